@@ -1,0 +1,21 @@
+// Small sketches that the tests of the rules share.
+import ./sketch { Sketch }
+
+pub fn drawn(width: Int, height: Int, is_ink: fn(Int, Int) -> Bool) -> Sketch {
+  Sketch(width, height, List.filled_by(height, y => List.filled_by(width, x => is_ink(x, y))))
+}
+
+pub type Coordinate = Int where 0 <= it < 24
+
+// A level or an upright line, of which a few make a sketch with rooms and gaps.
+pub data Line { x: Coordinate, y: Coordinate, length: Coordinate, is_upright: Bool }
+
+pub fn ruled(lines: [Line]) -> Sketch {
+  drawn(24, 20, (x, y) => lines.any(line => {
+    if line.is_upright {
+      x == line.x and line.y <= y <= line.y + line.length
+    } else {
+      y == line.y and line.x <= x <= line.x + line.length
+    }
+  }))
+}
