@@ -38,6 +38,12 @@ pub fn Sketch.size(self) -> Size { @clearance.size }
 
 pub fn Sketch.is_paper(self, spot: Int) -> Bool { @clearance[spot] > 0 }
 
+pub fn Sketch.squared_distance(self, from: Int, to: Int) -> Int {
+  across = from % @width - to % @width
+  down = from / @width - to / @width
+  across * across + down * down
+}
+
 // Whether the stick can turn all the way round on this spot without touching a line.
 pub fn Sketch.fits(self, stick: Stick, spot: Int) -> Bool {
   require 0 <= spot < @size()
