@@ -19,3 +19,8 @@ pub fn ruled(lines: [Line]) -> Sketch {
     }
   }))
 }
+
+// An 80 by 50 page, with a wall down the columns 39 to 41 that has a gap in it.
+pub fn two_rooms(gap: Int, gap_top: Int = 15) -> Sketch {
+  drawn(80, 50, (x, y) => 39 <= x <= 41 and not (gap_top <= y < gap_top + gap))
+}

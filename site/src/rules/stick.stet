@@ -12,3 +12,18 @@ pub fn clearance_for(stick: Stick) -> Int {
 
   stick * stick / 4 + 1
 }
+
+// The sticks that are tried in turn, down to one that fits on any pixel of paper. Each is only a
+// fifth shorter than the last, so a room has its narrow parts before a neighbor's stick gets in.
+pub fn sticks_after(stick: Stick) -> List<Stick> {
+  var sticks = List<Stick>(), last = stick
+  while last > 1 {
+    last = last * 4 / 5
+    sticks.push(last)
+  }
+
+  sticks
+}
+
+expect sticks_after(40) == [32, 25, 20, 16, 12, 9, 7, 5, 4, 3, 2, 1]
+expect sticks_after(1) == []
