@@ -1,0 +1,46 @@
+import ./layer { blank, paint }
+import ./samples { two_rooms }
+
+const red = 0xff0000
+const blue = 0x0000ff
+
+fn house() -> Plan { Plan(Frozen.of(two_rooms(8)), 12) }
+
+fn along_row(y: Int, from: Int, to: Int) -> List<Int> {
+  List.filled_by(to - from + 1, i => y * 80 + from + i)
+}
+
+// The colors of the page's top left, bottom left and top right corners.
+fn corners(plan: Plan, dabs: [Dab]) -> [i32; 3] {
+  layer = paint(plan, dabs)
+  [layer[0], layer[49 * 80], layer[79]]
+}
+
+test "a slip just over a line doesn't color the next room, but a stroke right into it does" {
+  plan = house()
+  expect corners(plan, dabs_for(plan, along_row(35, 10, 47), red)) == [red, red, blank]
+  expect corners(plan, dabs_for(plan, along_row(35, 10, 48), red)) == [red, red, red]
+}
+
+test "a tap in a corner starts the dog at the nearest spot where the stick fits" {
+  expect dabs_for(house(), [79], red) == [Dab { spot: 6 * 80 + 73, color: red }]
+}
+
+test "a scribble that hugs a wall means the room that has most of it" {
+  plan = house()
+  expect corners(plan, dabs_for(plan, along_row(35, 37, 45), red)) == [blank, blank, red]
+}
+
+test "a scribble that's all on a line, or has no spots, means nothing" {
+  expect dabs_for(house(), along_row(35, 39, 41), red) == []
+  expect dabs_for(house(), [], red) == []
+}
+
+test "fill replaces a room's color, share splits the room, and wipe clears it" {
+  plan = house()
+  before = dabs_for(plan, along_row(10, 10, 70), red)
+  fresh = dabs_for(plan, along_row(40, 10, 30), blue)
+  expect corners(plan, apply(plan, before, :fill, fresh)) == [blue, blue, red]
+  expect corners(plan, apply(plan, before, :share, fresh)) == [red, blue, red]
+  expect corners(plan, apply(plan, before, :wipe, fresh)) == [blank, blank, red]
+}
