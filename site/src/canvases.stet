@@ -1,0 +1,28 @@
+import browser
+
+pub type Pen = OffscreenCanvasRenderingContext2D
+
+// A pen on a new, clear canvas that isn't part of the page.
+pub fn new_pen(width: F64, height: F64) -> Pen {
+  OffscreenCanvas(width, height).get_context("2d") else panic("a new canvas has a 2D context")
+}
+
+// The same on white paper.
+pub fn new_sheet(width: F64, height: F64) -> Pen {
+  pen = new_pen(width, height)
+  pen.fill_style = "white"
+  pen.fill_rect(0, 0, width, height)
+  pen
+}
+
+// Red, green, blue and opacity for each pixel of a picture, once it's scaled onto white paper.
+pub fn bytes_of(picture: OffscreenCanvas, width: Int, height: Int) -> List<u8> {
+  pen = new_sheet(F64(width), F64(height))
+  pen.image_smoothing_quality = :high
+  pen.draw_image(picture, 0, 0, width, height)
+  pen.get_image_data(0, 0, width, height).data.list()
+}
+
+pub fn pen_of(canvas: HTMLCanvasElement) -> CanvasRenderingContext2D {
+  canvas.get_context("2d") else panic("the page's canvases are all 2D")
+}

@@ -1,0 +1,124 @@
+import ./shapes { Shape, backdrop, circle, cloud, line, oval, patch, puff, solid }
+
+const fur = 0xe8a95b
+const cream = 0xfff1d6
+const wood = 0x9a6238
+
+pub fn garden() -> List<Shape> {
+  scenery() + tree() + kennel() + toys() + dog_body() + dog_head()
+}
+
+fn scenery() -> List<Shape> {
+  [
+    backdrop(0x9bd8f2),
+    patch(0xffd23f, circle(1040, 150, 66), gap: 26),
+    line("M1040 64 v-20 M1102 88 l14 -14 M1126 150 h20 M1102 212 l14 14 M978 88 l-14 -14"),
+    line("M954 150 h-20 M978 212 l-14 14 M1040 236 v20"),
+    cloud(560, 170),
+    line("M470 290 q18 -20 34 2 q18 -20 36 -4 M570 330 q13 -15 25 1 q13 -15 27 -3"),
+    patch(0x5fb58a, "M380 640 C560 450 800 400 1220 470 V700 H380Z", gap: 28),
+    patch(0x86c98a, "M-20 520 C180 450 400 490 500 560 V700 H-20Z", gap: 28),
+    patch(0xb4dd6b, "M-20 660 C300 615 800 620 1220 665 V920 H-20Z", gap: 28),
+    line("M90 810 l-8 -22 M102 810 l2 -28 M114 810 l12 -20 M700 860 l-8 -20 M712 860 l8 -24"),
+    line("M1130 790 l-8 -22 M1142 790 l2 -28 M1154 790 l10 -18"),
+  ]
+}
+
+fn tree() -> List<Shape> {
+  leaves = [
+    (62, 290), (70, 170), (160, 90), (280, 84), (372, 160), (384, 280), (300, 362), (160, 366),
+  ]
+  [
+    patch(
+      wood,
+      "M182 340 C192 480 186 620 140 712 Q215 738 290 710 C250 620 248 480 262 340Z",
+      gap: 20,
+    ),
+    line("M212 470 q6 50 0 96 M230 600 q0 40 10 70"),
+    patch(0x3f9e5a, puff(leaves), gap: 26),
+    line("M190 140 q16 16 36 4 M110 290 q18 18 38 4 M290 300 q18 14 34 -2"),
+    apple(135, 200),
+    apple(300, 185),
+    apple(222, 275),
+  ]
+}
+
+fn apple(x: Int, y: Int) -> Shape {
+  patch(
+    0xe5484d,
+    "M{x} {y - 20} c26 -18 44 22 18 44 q-18 10 -36 0 c-26 -22 -8 -62 18 -44 q0 -12 8 -18",
+  )
+}
+
+fn kennel() -> List<Shape> {
+  [
+    patch(0xf7c873, "M742 500 L900 360 L1058 500 L1052 742 Q900 752 748 742Z", gap: 26),
+    line("M748 590 h44 M1010 560 h44 M1000 670 h50 M750 680 h30"),
+    patch(0x5a3a35, "M826 746 V650 C826 545 974 545 974 650 V746Z", gap: 22),
+    patch(0xe5484d, "M900 312 L1112 500 L1074 544 L900 388 L726 544 L688 500Z", gap: 20),
+    patch(
+      cream,
+      "M866 482 h68 c6 -30 46 -14 28 14 c18 28 -22 44 -28 14 h-68 c-6 30 -46 14 -28 -14 c-18 -28 22 -44 28 -14Z",
+    ),
+  ]
+}
+
+fn toys() -> List<Shape> {
+  [
+    patch(0x4a7fe0, "M868 796 L850 846 Q935 874 1020 846 L1002 796Z", gap: 18),
+    patch(0xc9ecff, oval(935, 794, 68, 18), gap: 0),
+    patch(0xff8a5c, circle(218, 812, 42)),
+    patch(
+      cream,
+      "M186 785 Q226 790 246 843 Q257 831 259 821 Q244 780 208 771 Q195 775 186 785Z",
+      gap: 0,
+    ),
+  ]
+}
+
+fn dog_body() -> List<Shape> {
+  [
+    patch(fur, "M570 770 C630 765 660 725 655 668 C705 715 690 820 570 822Z"),
+    patch(fur, "M405 720 C335 715 325 800 352 826 C318 830 322 858 356 858 H430Z"),
+    patch(fur, "M535 720 C605 715 615 800 588 826 C622 830 618 858 584 858 H510Z"),
+    patch(
+      fur,
+      "M412 600 C385 670 392 760 408 838 C384 872 468 884 466 846 H474 C472 884 556 872 532 838 C548 760 555 670 528 600Z",
+      gap: 18,
+    ),
+    line("M466 846 L464 782 M474 846 L476 782"),
+    patch(cream, "M432 640 C425 700 450 740 470 752 C490 740 515 700 508 640Z"),
+    patch(0xe5484d, "M404 606 Q470 650 536 606 L541 640 Q470 690 399 640Z", gap: 0),
+    patch(0xffd23f, circle(470, 678, 16), gap: 0),
+  ]
+}
+
+fn dog_head() -> List<Shape> {
+  [
+    patch(
+      fur,
+      "M470 420 C535 420 568 465 568 522 C568 588 525 622 470 622 C415 622 372 588 372 522 C372 465 405 420 470 420Z",
+      gap: 18,
+    ),
+    patch(
+      wood,
+      "M420 430 C362 408 312 478 318 534 C322 570 364 566 380 530 C392 500 400 462 420 430Z",
+    ),
+    patch(
+      wood,
+      "M520 430 C578 408 628 478 622 534 C618 570 576 566 560 530 C548 500 540 462 520 430Z",
+    ),
+    patch(
+      0xc98a4b,
+      "M318 596 L622 578 l26 -26 l16 14 l-12 12 h18 q12 13 0 26 L320 624 q-14 -14 -2 -28Z",
+    ),
+    patch(
+      cream,
+      "M470 520 C515 520 536 556 526 582 C516 608 482 604 470 586 C458 604 424 608 414 582 C404 556 425 520 470 520Z",
+    ),
+    solid("M450 538 Q470 528 490 538 Q488 558 470 562 Q452 558 450 538Z"),
+    line("M470 562 V586 M420 464 q12 -10 24 -4 M496 460 q12 -6 24 4"),
+    solid(oval(434, 494, 7, 10)),
+    solid(oval(506, 494, 7, 10)),
+  ]
+}
