@@ -5,8 +5,8 @@ import ./race { Race, nobody }
 import ./sketch { Sketch }
 import ./stick { Stick, clearance_for, longest_stick, sticks_after }
 
-// `stick` is the longest that was carried round the room, and `start` is a spot where it fits.
-pub data Room { start: Int, stick: Stick }
+// `stick` is the longest that was carried round the room, and `heart` is its widest spot.
+pub data Room { heart: Int, stick: Stick }
 
 pub type Plan {
   pub readonly sketch: Frozen<Sketch>,
@@ -18,7 +18,7 @@ pub type Plan {
 
 pub fn Plan.new(sketch: Frozen<Sketch>, stick: Stick) -> Plan {
   var race = Race(List.filled(sketch.size(), i32(0))), rooms = List<Room>()
-  open_rooms(edit race, edit rooms, sketch, stick, stick)
+  open_rooms(edit race, edit rooms, sketch, stick, room_width(stick))
   for shorter in sticks_after(stick) {
     race.run_round(sketch, clearance_for(shorter))
     open_rooms(edit race, edit rooms, sketch, shorter, nook_width(shorter))
@@ -27,6 +27,7 @@ pub fn Plan.new(sketch: Frozen<Sketch>, stick: Stick) -> Plan {
   // Rooms meet under the middle of each line, so that no white shows beside it. This round also
   // takes the specks of paper that are too small to be rooms.
   race.run_round(sketch, 0)
+  find_hearts(edit rooms, race.owners, sketch)
   Plan { sketch, stick, rooms, room_of: race.owners }
 }
 
@@ -35,6 +36,10 @@ pub fn Plan.is_roomy(self, spot: Int) -> Bool {
   room = @room_of[spot]
   room != nobody and @sketch.fits(@rooms[room].stick, spot)
 }
+
+// A room holds the stick with a pixel to spare at each end. Without that margin, a stray pixel
+// where the stick only just fits would be a room, and would leave a fleck of white.
+pub fn room_width(stick: Stick) -> Stick { min(stick + 2, longest_stick) }
 
 // A pocket that a stick can't get into is a room of its own if it's this wide inside. One that's
 // hardly wider than its way in is only a corner, and is left for a shorter stick.
@@ -45,7 +50,15 @@ fn open_rooms(edit race: Race, edit rooms: List<Room>, sketch: Sketch, stick: St
   for spot in 0..sketch.size() {
     if race.owners[spot] == nobody and sketch.fits(width, spot) {
       race.run_alone(sketch, clearance_for(stick), spot, i32(rooms.size))
-      rooms.push(Room { start: spot, stick })
+      rooms.push(Room { heart: spot, stick })
+    }
+  }
+}
+
+fn find_hearts(edit rooms: List<Room>, room_of: [i32], sketch: Sketch) {
+  for spot, room in room_of {
+    if room != nobody and sketch.clearance[spot] > sketch.clearance[rooms[room].heart] {
+      rooms[room].heart = spot
     }
   }
 }

@@ -59,6 +59,13 @@ test "a speck of paper inside a line isn't a room" {
   expect Plan(Frozen.of(sketch), 12).rooms.size == 2
 }
 
+test "a stray pixel where the stick only just fits isn't a room" (length: ShortStick, slope: u8) {
+  // A long wedge, at a slant, has a thin ridge of such pixels where it's as wide as the stick.
+  lean = Int(slope) % 20 + 1
+  sketch = drawn(160, 120, (x, y) => y * 40 < x * lean or y * 40 > x * (lean + 9))
+  expect Plan(Frozen.of(sketch), length).rooms.size == 1
+}
+
 test "a page of solid ink has no rooms" {
   plan = Plan(Frozen.of(drawn(9, 9, (_, _) => true)), 12)
   expect plan.rooms.is_empty() and plan.room_of.all(room => room == nobody)
@@ -68,6 +75,6 @@ test "if there are any rooms, every pixel is in one" (lines: List<Line>, stick: 
   plan = Plan(Frozen.of(ruled(lines)), stick)
   expect plan.rooms.is_empty() or plan.room_of.all(room => 0 <= room < plan.rooms.size)
   for index, room in plan.rooms {
-    expect plan.room_of[room.start] == index and plan.is_roomy(room.start)
+    expect plan.room_of[room.heart] == index and plan.is_roomy(room.heart)
   }
 }

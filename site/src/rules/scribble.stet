@@ -8,22 +8,31 @@ const dab_spacing = 6
 
 pub type Tool = fill | share | wipe
 
-// The dabs for a scribble that ran over these spots. It means each room where it got out into the
-// open, so a slip just over a line doesn't count. The room that has most of it always counts.
+// The dabs for a scribble that ran over these spots. It means each room that it got well inside,
+// so a slip just over a line doesn't count. The room that has most of it always counts.
 pub fn dabs_for(plan: Plan, trail: [Int], color: Color) -> List<Dab> {
   var spots = List<Int>(), counts = Map<i32, Int>()
-  for spot in trail {
-    if not plan.is_roomy(spot) { continue }
+  for spot in trail.filter(spot => plan.is_roomy(spot)) {
     edit count = counts.get_or_insert(plan.room_of[spot], 0)
     if count % dab_spacing == 0 { spots.push(spot) }
     count += 1
   }
 
-  if spot_in_main_room(plan, trail) is some(spot) and not counts.has(plan.room_of[spot]) {
+  var meant = trail.filter(spot => is_well_inside(plan, spot))
+  if spot_in_main_room(plan, trail) is some(spot) { meant.push(spot) }
+  for spot in meant {
+    if counts.has(plan.room_of[spot]) { continue }
+    counts[plan.room_of[spot]] = 1
     spots.push(nearest_roomy_spot(plan, spot))
   }
 
   spots.map(spot => Dab { spot, color })
+}
+
+// A small room has little floor where the stick fits, so halfway to its heart is far enough.
+fn is_well_inside(plan: Plan, spot: Int) -> Bool {
+  room = plan.rooms.get(plan.room_of[spot]) else return false
+  4 * Int(plan.sketch.clearance[spot]) >= plan.sketch.clearance[room.heart]
 }
 
 fn spot_in_main_room(plan: Plan, trail: [Int]) -> Int? {

@@ -1,5 +1,5 @@
 import ./layer { blank, paint }
-import ./samples { two_rooms }
+import ./samples { drawn, two_rooms }
 
 const red = 0xff0000
 const blue = 0x0000ff
@@ -20,6 +20,13 @@ test "a slip just over a line doesn't color the next room, but a stroke right in
   plan = house()
   expect corners(plan, dabs_for(plan, along_row(35, 10, 47), red)) == [red, red, blank]
   expect corners(plan, dabs_for(plan, along_row(35, 10, 48), red)) == [red, red, red]
+}
+
+test "a stroke across a small room colors it, even off its middle" {
+  box = drawn(80, 50, (x, y) => max((x - 40).abs(), (y - 25).abs()) == 8)
+  plan = Plan(Frozen.of(box), 12)
+  expect paint(plan, dabs_for(plan, along_row(21, 10, 70), red))[25 * 80 + 40] == red
+  expect paint(plan, dabs_for(plan, along_row(20, 10, 70), red))[25 * 80 + 40] == blank
 }
 
 test "a tap in a corner starts the dog at the nearest spot where the stick fits" {
