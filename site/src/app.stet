@@ -1,17 +1,23 @@
-import browser
-import ./canvases { pen_of }
+import ./artwork
 import ./gallery/garden { garden }
-import ./gallery/inking { inked }
+import ./studio
+import ./views/paintbox { Palette }
+import ./views/paper { Paper }
+
+task start {
+  studio.open(artwork.from_shapes("garden", "Garden", garden()))
+}
 
 view Page() {
-  <main>
-    <canvas
-      id="lines"
-      width="1200"
-      height="900"
-      role="img"
-      aria-label="A sketch of a dog in a garden"
-      on.mount={pen_of(element).draw_image(inked(garden(), 1.0), 0, 0)}
-    ></canvas>
-  </main>
+  <div class="app">
+    <header>
+      <h1>"The Dog Colors It In"</h1>
+    </header>
+    <main class="desk">
+      if studio.drawing is some(drawing) { <Paper key={drawing.key} drawing={drawing}/> }
+    </main>
+    <aside aria-label="Tools">
+      <Palette/>
+    </aside>
+  </div>
 }

@@ -19,14 +19,14 @@ fn scenery() -> List<Shape> {
     patch(0x5fb58a, "M380 640 C560 450 800 400 1220 470 V700 H380Z", gap: 28),
     patch(0x86c98a, "M-20 520 C180 450 400 490 500 560 V700 H-20Z", gap: 28),
     patch(0xb4dd6b, "M-20 660 C300 615 800 620 1220 665 V920 H-20Z", gap: 28),
-    line("M90 810 l-8 -22 M102 810 l2 -28 M114 810 l12 -20 M700 860 l-8 -20 M712 860 l8 -24"),
+    line("M90 810 l-8 -22 M102 810 l2 -28 M114 810 l12 -20 M720 850 l-8 -20 M732 850 l8 -24"),
     line("M1130 790 l-8 -22 M1142 790 l2 -28 M1154 790 l10 -18"),
   ]
 }
 
 fn tree() -> List<Shape> {
   leaves = [
-    (62, 290), (70, 170), (160, 90), (280, 84), (372, 160), (384, 280), (300, 362), (160, 366),
+    (84, 296), (88, 176), (166, 90), (280, 84), (372, 160), (384, 280), (300, 362), (160, 366),
   ]
   [
     patch(
@@ -36,10 +36,10 @@ fn tree() -> List<Shape> {
     ),
     line("M212 470 q6 50 0 96 M230 600 q0 40 10 70"),
     patch(0x3f9e5a, puff(leaves), gap: 26),
-    line("M190 140 q16 16 36 4 M110 290 q18 18 38 4 M290 300 q18 14 34 -2"),
-    apple(135, 200),
+    line("M200 125 q16 16 36 4"),
+    apple(150, 205),
     apple(300, 185),
-    apple(222, 275),
+    apple(240, 290),
   ]
 }
 
@@ -65,8 +65,8 @@ fn kennel() -> List<Shape> {
 
 fn toys() -> List<Shape> {
   [
-    patch(0x4a7fe0, "M868 796 L850 846 Q935 874 1020 846 L1002 796Z", gap: 18),
-    patch(0xc9ecff, oval(935, 794, 68, 18), gap: 0),
+    patch(0x4a7fe0, "M868 818 L850 868 Q935 896 1020 868 L1002 818Z", gap: 18),
+    patch(0xc9ecff, oval(935, 816, 68, 18), gap: 0),
     patch(0xff8a5c, circle(218, 812, 42)),
     patch(
       cream,

@@ -1,7 +1,14 @@
+import colors
+
 // Red, green and blue, with a byte for each, as in 0xff8800.
 pub type Color = Int where 0 <= it <= 0xffffff
 
 pub fn to_css(color: Color) -> Text { "#{color.hex(6)}" }
+
+// Markup's styles take only this type.
+pub fn for_style(color: Color) -> colors.Color {
+  colors.rgb(u8(color / 0x10000), u8.wrap(color / 0x100), u8.wrap(color))
+}
 
 pub fn from_css(text: Str) -> Color? {
   if text.size != 7 { return none }

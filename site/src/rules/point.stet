@@ -1,0 +1,38 @@
+// A position on a sketch, in its pixels. It may be off the page.
+pub data Point { x: F64, y: F64 }
+
+pub fn Point.distance_to(self, other: Point) -> F64 { (other.x - @x).hypot(other.y - @y) }
+
+pub fn Point.toward(self, other: Point, share: F64) -> Point {
+  Point { x: @x + (other.x - @x) * share, y: @y + (other.y - @y) * share }
+}
+
+pub fn Point.spot(self, width: Int, height: Int) -> Int? {
+  (column, row) = (try @x.floor().to_int(), try @y.floor().to_int())
+  if 0 <= column < width and 0 <= row < height { row * width + column } else { none }
+}
+
+pub fn middle_of(spot: Int, width: Int) -> Point {
+  Point { x: F64(spot % width) + 0.5, y: F64(spot / width) + 0.5 }
+}
+
+// The spots that a stroke runs over, a pixel apart however fast it was drawn.
+pub fn spots_along(stroke: [Point], width: Int, height: Int) -> List<Int> {
+  var spots = List<Int>()
+  for i, to in stroke {
+    from = stroke[max(i - 1, 0)]
+    steps = from.distance_to(to).ceil().to_int_clamped(1, 100_000)
+    for step in 1..=steps {
+      spot = from.toward(to, F64(step) / F64(steps)).spot(width, height) else continue
+      if spots.last() != spot { spots.push(spot) }
+    }
+  }
+
+  spots
+}
+
+// A stroke as an SVG path. It starts with a line of no length, so that a single point shows.
+pub fn path_through(stroke: [Point]) -> Text {
+  places = stroke.map(point => "{point.x.to_fixed(1)} {point.y.to_fixed(1)}")
+  "M{places.first() else return ""} L{places.join(" ")}"
+}

@@ -1,0 +1,62 @@
+// The drawing that's open, and what has been done to it.
+import worker
+import ./artwork { Artwork }
+import ./canvases { bytes_of }
+import ./rules/color { Color }
+import ./rules/ink { find_ink }
+import ./rules/layer { Dab, paint }
+import ./rules/plan { Plan }
+import ./rules/point { Point, spots_along }
+import ./rules/scribble { Tool, apply, dabs_for }
+import ./rules/sketch { Sketch }
+import ./rules/stick { Stick }
+
+pub data Coloring { stick: Stick = 36, dabs: List<Dab> = [] }
+
+pub var drawing: Artwork? = none
+pub var coloring = Coloring {}
+
+// It's none until the drawing has been measured. After the stick changes, it's out of date for a
+// moment.
+pub var floor_plan: Frozen<Plan>? = none
+
+pub live is_ready = @floor_plan?.stick == @coloring.stick
+
+pub live flats: Frozen<List<i32>>? = @floor_plan.map(it => Frozen.of(paint(it, @coloring.dabs)))
+
+pub fn open(take chosen: Artwork) {
+  @drawing = chosen
+  @floor_plan = none
+  @coloring = Coloring {}
+}
+
+task find_rooms {
+  restart on @drawing?.key, @coloring.stick
+
+  current = @drawing else return
+  measured = @floor_plan?.sketch else await measure(current)
+  length = @coloring.stick
+  found = await worker.run(() => Plan(measured, length)) else Plan(measured, length)
+  @floor_plan = Frozen.of(found)
+}
+
+fn measure(current: Artwork) -> Frozen<Sketch> {
+  (width, height) = (current.width, current.height)
+  bytes = bytes_of(current.lines, width, height)
+  found = await worker.run(() => read_sketch(bytes, width, height))
+  Frozen.of(found else read_sketch(bytes, width, height))
+}
+
+fn read_sketch(bytes: [u8], width: Int, height: Int) -> Sketch {
+  Sketch(width, height, find_ink(bytes, width, height))
+}
+
+// A scribble that's made while the rooms are being found waits for them.
+pub action release_dog(stroke: List<Point>, tool: Tool, with_color: Color) {
+  queue if running
+
+  await until @is_ready
+  rooms = @floor_plan else return
+  fresh = dabs_for(rooms, spots_along(stroke, rooms.sketch.width, rooms.sketch.height), with_color)
+  @coloring.dabs = apply(rooms, @coloring.dabs, tool, fresh)
+}

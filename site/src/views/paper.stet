@@ -1,0 +1,58 @@
+// The sheet that people scribble on.
+import ../artwork { Artwork }
+import ../rules/color { for_style }
+import ../rules/point { Point, path_through }
+import ../studio
+import ./layers { Layers }
+import ./paintbox
+
+data Stroke { pointer: Int, points: List<Point> }
+
+pub view Paper(drawing: Artwork) {
+  var stroke: Stroke? = none
+
+  fn point_of(event: PointerEvent) -> Point {
+    Point {
+      x: event.x / event.width * F64(drawing.width),
+      y: event.y / event.height * F64(drawing.height),
+    }
+  }
+
+  fn press(event: PointerEvent) {
+    if event.button == 0 {
+      @stroke = Stroke { pointer: event.id, points: [point_of(event)] }
+    }
+  }
+
+  fn move(event: PointerEvent) {
+    if edit @stroke is some(held) and held.pointer == event.id { held.points.push(point_of(event)) }
+  }
+
+  fn lift(event: PointerEvent) {
+    if @stroke?.pointer != event.id { return }
+    finished = @stroke.take() else return
+    studio.release_dog(finished.points, :fill, paintbox.in_hand)
+  }
+
+  <div
+    id="paper"
+    class="paper"
+    aria-busy={not studio.is_ready}
+    style.--shape={F64(drawing.width) / F64(drawing.height)}
+    on.pointerdown={press(event)}
+    on.pointermove={move(event)}
+    on.pointerup={lift(event)}
+    on.pointercancel={@stroke = none}
+  >
+    <Layers drawing={drawing}/>
+    <svg viewBox="0 0 {drawing.width} {drawing.height}" aria-hidden="true">
+      if @stroke is some(held) {
+        <path
+          class="scribble"
+          d={path_through(held.points)}
+          stroke="{for_style(paintbox.in_hand)}"
+        />
+      }
+    </svg>
+  </div>
+}
