@@ -24,7 +24,9 @@ pub fn paint(plan: Plan, dabs: [Dab]) -> List<i32> {
   var layer = plan.room_of.map(room => if room == nobody { i32(blank) } else { colors[room] })
   rivals =
     dabs.filter(dab => plan.room_of[dab.spot] != nobody and is_shared[plan.room_of[dab.spot]])
-  if not rivals.is_empty() { settle(edit layer, plan, rivals) }
+
+  // The newest dab enters the race first, so it wins a tie.
+  if not rivals.is_empty() { settle(edit layer, plan, rivals.reversed()) }
   layer
 }
 
@@ -40,9 +42,7 @@ fn settle(edit layer: List<i32>, plan: Plan, rivals: [Dab]) {
 // last under the lines. The runners are numbered as the dabs are.
 pub fn race_from(plan: Plan, dabs: [Dab]) -> Race {
   var race = Race(plan.room_of)
-
-  // The newest dab enters first, so it wins a tie.
-  for runner, dab in reverse dabs { race.enter(dab.spot, i32(runner)) }
+  for dab in dabs { race.enter(dab.spot) }
   race.run_round(plan.sketch, clearance_for(plan.stick))
   for stick in sticks_after(plan.stick) { race.run_round(plan.sketch, clearance_for(stick)) }
   race.run_round(plan.sketch, 0)

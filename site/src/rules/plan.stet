@@ -49,7 +49,7 @@ fn nook_width(stick: Stick) -> Stick { min(stick * 5 / 4 + 2, longest_stick) }
 fn open_rooms(edit race: Race, edit rooms: List<Room>, sketch: Sketch, stick: Stick, width: Stick) {
   for spot in 0..sketch.size() {
     if race.owners[spot] == nobody and sketch.fits(width, spot) {
-      race.run_alone(sketch, clearance_for(stick), spot, i32(rooms.size))
+      race.run_alone(sketch, clearance_for(stick), spot)
       rooms.push(Room { heart: spot, stick })
     }
   }

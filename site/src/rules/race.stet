@@ -1,6 +1,8 @@
 // Several runners spread over a sketch at one speed, and each spot goes to the first to reach it.
 import ./sketch { Sketch }
-import ./walking { can_walk, step }
+import ./walking { can_step, can_walk, step }
+
+part proofs/race
 
 pub const nobody = -1
 
@@ -8,8 +10,9 @@ pub const nobody = -1
 pub data Tick { reached: Int, clearance: Int }
 
 pub type Race {
-  // A runner never leaves the zone that it starts in.
   pub readonly zones: List<i32>,
+  // Runners are numbered as they enter, and these are the spots where they did.
+  pub readonly starts: List<Int> = [],
   pub readonly owners: List<i32>,
   pub readonly came_from: List<i32>,
   pub readonly order: List<i32> = [],
@@ -19,46 +22,135 @@ pub type Race {
   // Taken spots from which a shorter stick might go on.
   edge: List<i32> = [],
 }
+  claim @owners.size == @zones.size
+  claim every spot in @starts { 0 <= spot < @zones.size }
+  claim every spot in @edge { is_taken(@owners, spot) }
+  // A runner never leaves the zone that it starts in.
+  claim every spot, owner in @owners {
+    owner == nobody or (0 <= owner < @starts.size and @zones[@starts[owner]] == @zones[spot])
+  }
+
+pub spec fn is_taken(owners: [i32], spot: Int) -> Bool {
+  0 <= spot < owners.size and owners[spot] != nobody
+}
+
+// Whoever reached a spot first still has it.
+pub spec fn keeps_owners(before: [i32], after: [i32]) -> Bool {
+  before.size == after.size and every spot in 0..before.size {
+    if before[spot] != nobody { after[spot] == before[spot] }
+  }
+}
+
+// Each runner could have walked to all that it has.
+pub spec fn is_walked(sketch: Sketch, clearance: Int, starts: [Int], owners: [i32]) -> Bool {
+  every spot, owner in owners {
+    if 0 <= owner < starts.size { can_walk(sketch, clearance, starts[owner], spot) }
+  }
+}
+
+// Nothing that's a step away from the spot, in its zone, is still free.
+pub spec fn is_settled(
+  sketch: Sketch,
+  clearance: Int,
+  zones: [i32],
+  owners: [i32],
+  spot: Int,
+) -> Bool {
+  every next in 0..zones.size {
+    if can_step(sketch, clearance, spot, next)
+        and 0 <= spot < zones.size
+        and zones[next] == zones[spot] {
+      is_taken(owners, next)
+    }
+  }
+}
 
 pub fn Race.new(take zones: List<i32>) -> Race {
+  claim result.zones == zones and result.starts.is_empty()
+
   empty = List.filled(zones.size, i32(nobody))
   Race { zones, owners: empty, came_from: empty, origins: empty }
 }
 
-// Puts a runner on a spot, unless that's taken. It sets off in the next round.
-pub fn Race.enter(edit self, spot: Int, runner: i32) {
-  if @owners[spot] != nobody { return }
-  @owners[spot] = runner
-  @order.push(i32(spot))
-  @edge.push(i32(spot))
+// Puts a runner on a spot, from which it sets off in the next round. If the spot is taken, the
+// runner gets nothing.
+pub fn Race.enter(edit self, spot: Int) {
+  claim @zones == old @zones and @starts == old @starts + [spot]
+
+  if @owners[spot] == nobody {
+    @owners[spot] = i32(@starts.size)
+    @order.push(i32(spot))
+    @edge.push(i32(spot))
+  }
+
+  @starts.push(spot)
 }
 
 // Every runner spreads as far as it can over the spots that have this much clearance.
 pub fn Race.run_round(edit self, sketch: Sketch, clearance: Int) {
+  require sketch.size() == @zones.size
+  claim @zones == old @zones and @starts == old @starts and keeps_owners(old @owners, @owners)
+  claim if is_walked(sketch, clearance, @starts, old @owners) {
+    is_walked(sketch, clearance, @starts, @owners)
+  }
+
   @spread(sketch, clearance, replace(edit @edge, []))
 }
 
 // A late runner spreads from a free spot, while the others stand still.
-pub fn Race.run_alone(edit self, sketch: Sketch, clearance: Int, spot: Int, runner: i32) {
-  @owners[spot] = runner
-  @order.push(i32(spot))
-  @spread(sketch, clearance, [i32(spot)])
+pub fn Race.run_alone(edit self, sketch: Sketch, clearance: Int, start: Int) {
+  require sketch.size() == @zones.size and @owners[start] == nobody
+  claim @zones == old @zones and @starts == old @starts + [start]
+  claim keeps_owners(old @owners, @owners) and is_taken(@owners, start)
+  claim if is_walked(sketch, clearance, old @starts, old @owners) {
+    is_walked(sketch, clearance, @starts, @owners)
+  }
+
+  claim every spot, owner in @owners {
+    if owner != (old @owners)[spot] {
+      owner == old @starts.size and is_settled(sketch, clearance, @zones, @owners, spot)
+    }
+  }
+
+  @owners[start] = i32(@starts.size)
+  @starts.push(start)
+  @order.push(i32(start))
+  proof walking.stands_still(sketch, clearance, start)
+  @spread(sketch, clearance, [i32(start)])
 }
 
-fn Race.spread(edit self, sketch: Sketch, clearance: Int, starts: [i32]) {
+fn Race.spread(edit self, sketch: Sketch, clearance: Int, from: [i32]) {
+  proved require sketch.size() == @zones.size and every spot in from { is_taken(@owners, spot) }
+  claim has_spread(sketch, clearance, old self, self, from, [])
+
   var front = List<i32>(), time = 0
-  for spot in starts {
+  for spot in from {
     @origins[spot] = spot
     if sketch.clearance[spot] >= clearance { front.push(spot) } else { @edge.push(spot) }
   }
 
   while not front.is_empty() {
+    invariant has_spread(sketch, clearance, old self, self, from, front)
+
     time += 1
-    var next_front = List<i32>()
-    for spot in front { @advance(sketch, clearance, time, spot, edit next_front) }
-    front = next_front
-    @ticks.push(Tick { reached: @order.size, clearance })
+    front = @tick(sketch, clearance, time, front)
   }
+}
+
+// Returns the next front.
+fn Race.tick(edit self, sketch: Sketch, clearance: Int, time: Int, front: [i32]) -> List<i32> {
+  proved require sketch.size() == @zones.size and is_front(sketch, clearance, @owners, front)
+  claim has_spread(sketch, clearance, old self, self, front, result)
+
+  var next_front = List<i32>()
+  for done, spot in front {
+    invariant has_spread(sketch, clearance, old self, self, front[..done], next_front)
+
+    @advance(sketch, clearance, time, spot, edit next_front)
+  }
+
+  @ticks.push(Tick { reached: @order.size, clearance })
+  next_front
 }
 
 // Takes those of a spot's neighbors that its ripple has got to.
@@ -70,17 +162,37 @@ fn Race.advance(
   spot: i32,
   edit front: List<i32>,
 ) {
+  proved require sketch.size() == @zones.size and is_front(sketch, clearance, @owners, front)
+  proved require is_taken(@owners, spot) and sketch.clearance[spot] >= clearance
+  claim has_grown(sketch, clearance, old self, self) and is_front(sketch, clearance, @owners, front)
+  claim every other in old front { front.has(other) }
+  claim every other in front { (old front).has(other) or @owners[other] == @owners[spot] }
+  claim every other, owner in @owners {
+    if owner != (old @owners)[other] { owner == @owners[spot] and is_among(front, other) }
+  }
+
+  claim front.has(spot) or is_settled(sketch, clearance, @zones, @owners, spot)
+
   var is_waiting = false, is_blocked = false
   for direction in 0..4 {
+    invariant has_grown(sketch, clearance, old self, self)
+      and is_front(sketch, clearance, @owners, front)
+    invariant every other in old front { front.has(other) }
+    invariant every other in front { (old front).has(other) or @owners[other] == @owners[spot] }
+    invariant every other, owner in @owners {
+      if owner != (old @owners)[other] { owner == @owners[spot] and is_among(front, other) }
+    }
+
+    invariant is_waiting or every tried in 0..direction {
+      is_shut(sketch, clearance, self, spot, step(sketch, spot, tried))
+    }
+
     next = step(sketch, spot, direction)
     if @owners[next] != nobody or @zones[next] != @zones[spot] { continue }
     if sketch.clearance[next] < clearance {
       is_blocked = true
     } else if is_within_ripple(sketch, @origins[spot], next, time) {
-      @owners[next] = @owners[spot]
-      @origins[next] = @origins[spot]
-      @came_from[next] = spot
-      @order.push(i32(next))
+      @take_spot(sketch, clearance, spot, next)
       front.push(i32(next))
     } else {
       is_waiting = true
@@ -88,6 +200,28 @@ fn Race.advance(
   }
 
   if is_waiting { front.push(spot) } else if is_blocked { @edge.push(spot) }
+}
+
+fn Race.take_spot(edit self, sketch: Sketch, clearance: Int, from: i32, spot: Int) {
+  proved require sketch.size() == @zones.size and can_step(sketch, clearance, from, spot)
+  proved require is_taken(@owners, from)
+    and @owners[spot] == nobody
+    and @zones[spot] == @zones[from]
+  claim has_grown(sketch, clearance, old self, self)
+  claim every other, owner in @owners {
+    owner == (old @owners)[if other == spot { Int(from) } else { other }]
+  }
+
+  prove if is_walked(sketch, clearance, @starts, @owners) {
+    can_walk(sketch, clearance, @starts[@owners[from]], spot)
+  } by {
+    walking.walks_on(sketch, clearance, @starts[@owners[from]], from, spot)
+  }
+
+  @owners[spot] = @owners[from]
+  @origins[spot] = @origins[from]
+  @came_from[spot] = from
+  @order.push(i32(spot))
 }
 
 // A diagonal takes two steps, so a round ripple can grow by only 1/√2 of a pixel in a tick.

@@ -11,7 +11,7 @@ test "on an open page, each spot goes to the nearer runner, to within a pixel" (
   sketch = drawn(24, 24, (_, _) => false)
   starts = [ay * 24 + ax, by * 24 + bx]
   var race = open_race(sketch)
-  for runner, start in starts { race.enter(start, i32(runner)) }
+  for start in starts { race.enter(start) }
   race.run_round(sketch, 1)
   for spot, winner in race.owners {
     distances = starts.map(start => F64(sketch.squared_distance(start, spot)).sqrt())
@@ -22,8 +22,8 @@ test "on an open page, each spot goes to the nearer runner, to within a pixel" (
 test "a runner that has to go round a wall loses to one that's farther as the crow flies" {
   sketch = drawn(40, 40, (x, y) => x == 10 and y < 35)
   var race = open_race(sketch)
-  race.enter(9, 0)
-  race.enter(39, 1)
+  race.enter(9)
+  race.enter(39)
   race.run_round(sketch, 1)
   expect race.owners[11] == 1
   expect race.owners[39 * 40 + 11] == 0
@@ -32,7 +32,7 @@ test "a runner that has to go round a wall loses to one that's farther as the cr
 test "a runner stays in its zone" {
   sketch = drawn(4, 1, (_, _) => false)
   var race = Race([5, 5, 6, 5])
-  race.enter(0, 0)
+  race.enter(0)
   race.run_round(sketch, 1)
   expect race.owners == [0, 0, -1, -1]
 }
@@ -65,7 +65,7 @@ test "after each round, a runner has just what it can walk to" (lines: List<Line
   sketch = ruled(lines)
   spot = Int(start) % sketch.size()
   var race = open_race(sketch)
-  race.enter(spot, 0)
+  race.enter(spot)
   for clearance in [10, 5, 1, 0] {
     race.run_round(sketch, clearance)
     expect race.owners.map(owner => owner == 0) == slowly_reached(sketch, spot, clearance)

@@ -5,42 +5,86 @@ import ./sketch { Sketch }
 pub type Direction = Int where 0 <= it < 4
 
 // The next spot in a direction. At the edge of the page it's the same spot.
-pub fn step(sketch: Sketch, spot: Int, direction: Direction) -> Int {
-  proved require 0 <= spot < sketch.size()
-  claim 0 <= result < sketch.size()
-  claim result == spot or are_side_by_side(sketch.width, spot, result)
+pub fn step(sketch: Sketch, spot: Size, direction: Direction) -> Int {
+  claim if spot < sketch.size() {
+    0 <= result < sketch.size() and (result == spot or are_side_by_side(sketch.width, spot, result))
+  }
 
   width = sketch.width
   match direction {
     0 => if spot % width < width - 1 { spot + 1 } else { spot }
     1 => if spot % width > 0 { spot - 1 } else { spot }
-    2 => if spot + width < sketch.size() { spot + width } else { spot }
+    2 => if spot < sketch.size() - width { spot + width } else { spot }
     else => if spot >= width { spot - width } else { spot }
   }
 }
 
 pub spec fn are_side_by_side(width: Int, a: Int, b: Int) -> Bool {
+  opaque
+
   require width > 0
 
   (a % width - b % width).abs() + (a / width - b / width).abs() == 1
 }
 
-// No step between two spots that have this much clearance leads into the set or out of it.
-pub spec fn is_fenced(sketch: Sketch, clearance: Int, inside: Set<Int>) -> Bool {
-  every a in 0..sketch.size() {
-    every b in 0..sketch.size() {
-      if are_side_by_side(sketch.width, a, b)
-          and sketch.clearance[a] >= clearance
-          and sketch.clearance[b] >= clearance {
-        inside.has(a) == inside.has(b)
-      }
+// Whether the dog can go straight from one spot to the other, with a stick that needs this much
+// clearance.
+pub spec fn can_step(sketch: Sketch, clearance: Int, a: Int, b: Int) -> Bool {
+  0 <= a < sketch.size()
+    and 0 <= b < sketch.size()
+    and are_side_by_side(sketch.width, a, b)
+    and sketch.clearance[a] >= clearance
+    and sketch.clearance[b] >= clearance
+}
+
+// A set of spots is fenced if no step leads into it or out of it.
+pub spec fn is_fenced(sketch: Sketch, clearance: Int, inside: [Bool]) -> Bool {
+  inside.size == sketch.size() and every a in 0..inside.size {
+    every b in 0..inside.size {
+      if can_step(sketch, clearance, a, b) { inside[a] == inside[b] }
     }
   }
 }
 
 // There's a way between two spots just when no fence has one inside it and the other outside.
 pub spec fn can_walk(sketch: Sketch, clearance: Int, from: Int, to: Int) -> Bool {
-  every inside: Set<Int> {
-    if is_fenced(sketch, clearance, inside) { inside.has(from) == inside.has(to) }
+  opaque
+
+  0 <= from < sketch.size() and 0 <= to < sketch.size() and every inside: List<Bool> {
+    if is_fenced(sketch, clearance, inside) { inside[from] == inside[to] }
   }
+}
+
+pub proof fn stands_still(sketch: Sketch, clearance: Int, spot: Int) {
+  require 0 <= spot < sketch.size()
+  claim can_walk(sketch, clearance, spot, spot)
+}
+
+pub proof fn walks_on(sketch: Sketch, clearance: Int, from: Int, spot: Int, next: Int) {
+  require can_walk(sketch, clearance, from, spot) and can_step(sketch, clearance, spot, next)
+  claim can_walk(sketch, clearance, from, next)
+}
+
+pub proof fn walks_by_way_of(sketch: Sketch, clearance: Int, start: Int, a: Int, b: Int) {
+  require can_walk(sketch, clearance, start, a) and can_walk(sketch, clearance, start, b)
+  claim can_walk(sketch, clearance, a, b)
+}
+
+pub proof fn walks_with_less(sketch: Sketch, clearance: Int, less: Int, from: Int, to: Int) {
+  require less <= clearance and can_walk(sketch, clearance, from, to)
+  claim can_walk(sketch, less, from, to)
+}
+
+pub proof fn steps_back(sketch: Sketch, clearance: Int, a: Int, b: Int) {
+  require can_step(sketch, clearance, a, b)
+  claim can_step(sketch, clearance, b, a)
+}
+
+// The four directions leave out no neighbor.
+pub proof fn has_direction(sketch: Sketch, clearance: Int, a: Int, b: Int) {
+  require can_step(sketch, clearance, a, b)
+  claim b == step(sketch, a, 0)
+    or b == step(sketch, a, 1)
+    or b == step(sketch, a, 2)
+    or b == step(sketch, a, 3)
 }
