@@ -3,7 +3,7 @@
 import ./color { Color }
 import ./plan { Plan }
 import ./race { Race, nobody }
-import ./stick { clearance_for, sticks_after }
+import ./stick { clearance_for }
 
 // One point of a scribble.
 pub data Dab { spot: Size, color: Color }
@@ -44,7 +44,7 @@ pub fn race_from(plan: Plan, dabs: [Dab]) -> Race {
   var race = Race(plan.room_of)
   for dab in dabs { race.enter(dab.spot) }
   race.run_round(plan.sketch, clearance_for(plan.stick))
-  for stick in sticks_after(plan.stick) { race.run_round(plan.sketch, clearance_for(stick)) }
+  for stick in plan.shorter_sticks { race.run_round(plan.sketch, clearance_for(stick)) }
   race.run_round(plan.sketch, 0)
   race
 }

@@ -1,9 +1,12 @@
 // Divides a sketch into rooms, whether or not anyone has scribbled in them. A room with no color
 // still holds its own corners and its half of each doorway, which is what keeps the shorter sticks
 // from carrying a neighbor's color in.
-import ./race { Race, nobody }
+import ./race { Race, is_settled, is_walked, keeps_owners, nobody }
 import ./sketch { Sketch }
 import ./stick { Stick, clearance_for, longest_stick, sticks_after }
+import ./walking { can_step, can_walk }
+
+part proofs/plan
 
 // `stick` is the longest that was carried round the room, and `heart` is its widest spot.
 pub data Room { heart: Int, stick: Stick }
@@ -11,15 +14,68 @@ pub data Room { heart: Int, stick: Stick }
 pub type Plan {
   pub readonly sketch: Frozen<Sketch>,
   pub readonly stick: Stick,
+  pub readonly shorter_sticks: List<Stick>,
   pub readonly rooms: List<Room>,
   // For each spot, an index into `rooms`. They're all `nobody` if the sketch has no rooms.
   pub readonly room_of: List<i32>,
 }
+  claim @room_of.size == @sketch.size()
+  claim every room in @room_of { room == nobody or 0 <= room < @rooms.size }
+  // No room goes on through a gap that's too narrow for the stick.
+  claim has_no_leak(@sketch, @room_of, @stick, room_width(@stick))
+  // Nor does a shorter stick join two nooks that it can't get between.
+  claim every shorter in @shorter_sticks {
+    has_no_leak(@sketch, @room_of, shorter, nook_width(shorter))
+  }
+  // A room does go on wherever the stick can be carried.
+  claim has_whole_rooms(@sketch, @room_of, @stick)
+
+// Every spot that's `width` wide is in a room, and two such spots are in the same one only if the
+// stick can be carried from one to the other.
+pub spec fn has_no_leak(sketch: Sketch, room_of: [i32], stick: Stick, width: Stick) -> Bool {
+  room_of.size == sketch.size() and every a in 0..room_of.size {
+    if sketch.fits(width, a) {
+      room_of[a] != nobody and every b in 0..room_of.size {
+        if sketch.fits(width, b) and room_of[a] == room_of[b] {
+          can_walk(sketch, clearance_for(stick), a, b)
+        }
+      }
+    }
+  }
+}
+
+pub spec fn has_whole_rooms(sketch: Sketch, room_of: [i32], stick: Stick) -> Bool {
+  room_of.size == sketch.size() and every a in 0..room_of.size {
+    every b in 0..room_of.size {
+      if sketch.fits(room_width(stick), a) and can_walk(sketch, clearance_for(stick), a, b) {
+        room_of[a] == room_of[b]
+      }
+    }
+  }
+}
 
 pub fn Plan.new(sketch: Frozen<Sketch>, stick: Stick) -> Plan {
+  claim result.sketch == sketch and result.stick == stick
+
   var race = Race(List.filled(sketch.size(), i32(0))), rooms = List<Room>()
   open_rooms(edit race, edit rooms, sketch, stick, room_width(stick))
-  for shorter in sticks_after(stick) {
+  proof closed_rooms_are_whole(sketch, race.owners, stick)
+  spec first = race.owners
+
+  shorter_sticks = sticks_after(stick)
+  for done, shorter in shorter_sticks {
+    invariant is_under_way(
+      sketch,
+      race,
+      rooms,
+      if done == 0 { stick } else { shorter_sticks[done - 1] },
+    )
+    invariant keeps_owners(first, race.owners)
+    invariant every tried in shorter_sticks[..done] {
+      has_no_leak(sketch, race.owners, tried, nook_width(tried))
+    }
+
+    proof shortens(sketch, race, if done == 0 { stick } else { shorter_sticks[done - 1] }, shorter)
     race.run_round(sketch, clearance_for(shorter))
     open_rooms(edit race, edit rooms, sketch, shorter, nook_width(shorter))
   }
@@ -28,7 +84,7 @@ pub fn Plan.new(sketch: Frozen<Sketch>, stick: Stick) -> Plan {
   // takes the specks of paper that are too small to be rooms.
   race.run_round(sketch, 0)
   find_hearts(edit rooms, race.owners, sketch)
-  Plan { sketch, stick, rooms, room_of: race.owners }
+  Plan { sketch, stick, shorter_sticks, rooms, room_of: race.owners }
 }
 
 // Whether a spot is out in the open part of its room, and not by a wall or in a corner.
@@ -43,19 +99,38 @@ pub fn room_width(stick: Stick) -> Stick { min(stick + 2, longest_stick) }
 
 // A pocket that a stick can't get into is a room of its own if it's this wide inside. One that's
 // hardly wider than its way in is only a corner, and is left for a shorter stick.
-fn nook_width(stick: Stick) -> Stick { min(stick * 5 / 4 + 2, longest_stick) }
+pub fn nook_width(stick: Stick) -> Stick { min(stick * 5 / 4 + 2, longest_stick) }
 
 // Starts a room at each free spot that's `width` wide, and carries the stick all round it.
 fn open_rooms(edit race: Race, edit rooms: List<Room>, sketch: Sketch, stick: Stick, width: Stick) {
+  proved require stick <= width and is_under_way(sketch, race, rooms, stick)
+  claim is_under_way(sketch, race, rooms, stick) and keeps_owners((old race).owners, race.owners)
+  claim has_no_leak(sketch, race.owners, stick, width)
+  claim if (old rooms).is_empty() { is_closed(sketch, race.owners, stick) }
+
   for spot in 0..sketch.size() {
+    invariant is_under_way(sketch, race, rooms, stick)
+      and keeps_owners((old race).owners, race.owners)
+    invariant every passed in 0..spot {
+      if sketch.fits(width, passed) { race.owners[passed] != nobody }
+    }
+
+    invariant if (old rooms).is_empty() { is_closed(sketch, race.owners, stick) }
+
     if race.owners[spot] == nobody and sketch.fits(width, spot) {
+      spec before = race.owners
       race.run_alone(sketch, clearance_for(stick), spot)
+      proof stays_closed(sketch, stick, before, race, rooms.size)
       rooms.push(Room { heart: spot, stick })
     }
   }
+
+  proof walked_rooms_have_no_leak(sketch, race, stick, width)
 }
 
 fn find_hearts(edit rooms: List<Room>, room_of: [i32], sketch: Sketch) {
+  claim rooms.size == old rooms.size
+
   for spot, room in room_of {
     if room != nobody and sketch.clearance[spot] > sketch.clearance[rooms[room].heart] {
       rooms[room].heart = spot

@@ -16,8 +16,19 @@ pub fn clearance_for(stick: Stick) -> Int {
 // The sticks that are tried in turn, down to one that fits on any pixel of paper. Each is only a
 // fifth shorter than the last, so a room has its narrow parts before a neighbor's stick gets in.
 pub fn sticks_after(stick: Stick) -> List<Stick> {
+  claim every i, shorter in result {
+    shorter < if i == 0 { stick } else { result[i - 1] }
+  }
+
+  claim stick <= 1 or result.last() == 1
+
   var sticks = List<Stick>(), last = stick
   while last > 1 {
+    invariant last == (sticks.last() else stick) and (stick <= 1 or last >= 1)
+    invariant every i, shorter in sticks {
+      shorter < if i == 0 { stick } else { sticks[i - 1] }
+    }
+
     last = last * 4 / 5
     sticks.push(last)
   }

@@ -1,0 +1,95 @@
+part of plan
+
+spec fn is_under_way(sketch: Sketch, race: Race, rooms: [Room], stick: Stick) -> Bool {
+  race.zones.size == sketch.size()
+    and (every zone in race.zones { zone == 0 })
+    and race.starts.size == rooms.size
+    and is_walked(sketch, clearance_for(stick), race.starts, race.owners)
+}
+
+// No step with the stick leads out of a room.
+spec fn is_closed(sketch: Sketch, owners: [i32], stick: Stick) -> Bool {
+  every a in 0..owners.size {
+    every b in 0..owners.size {
+      if owners[a] != nobody and can_step(sketch, clearance_for(stick), a, b) {
+        owners[b] == owners[a]
+      }
+    }
+  }
+}
+
+proof fn shortens(sketch: Sketch, race: Race, stick: Stick, shorter: Stick) {
+  require shorter <= stick and is_walked(sketch, clearance_for(stick), race.starts, race.owners)
+  claim is_walked(sketch, clearance_for(shorter), race.starts, race.owners)
+
+  prove every spot, owner in race.owners {
+    if owner != nobody {
+      can_walk(sketch, clearance_for(shorter), race.starts[owner], spot)
+    }
+  } by {
+    walking.walks_with_less(
+      sketch,
+      clearance_for(stick),
+      clearance_for(shorter),
+      race.starts[owner],
+      spot,
+    )
+  }
+}
+
+// A new room can't be a step away from an old one, or the old one would have taken that spot.
+proof fn stays_closed(sketch: Sketch, stick: Stick, before: [i32], race: Race, room: Int) {
+  require keeps_owners(before, race.owners) and every zone in race.zones { zone == 0 }
+  require every spot, owner in race.owners {
+    if owner != before[spot] {
+      owner == room and is_settled(sketch, clearance_for(stick), race.zones, race.owners, spot)
+    }
+  }
+
+  claim if is_closed(sketch, before, stick) { is_closed(sketch, race.owners, stick) }
+
+  prove every a in 0..before.size {
+    every b in 0..before.size {
+      if can_step(sketch, clearance_for(stick), a, b) {
+        can_step(sketch, clearance_for(stick), b, a)
+      }
+    }
+  }
+}
+
+proof fn walked_rooms_have_no_leak(sketch: Sketch, race: Race, stick: Stick, width: Stick) {
+  require race.owners.size == sketch.size()
+    and is_walked(sketch, clearance_for(stick), race.starts, race.owners)
+  require every spot in 0..sketch.size() {
+    if sketch.fits(width, spot) { race.owners[spot] != nobody }
+  }
+
+  claim has_no_leak(sketch, race.owners, stick, width)
+
+  prove every a, owner in race.owners {
+    every b in 0..race.owners.size {
+      if owner != nobody and race.owners[b] == owner {
+        can_walk(sketch, clearance_for(stick), a, b)
+      }
+    }
+  } by {
+    walking.walks_by_way_of(sketch, clearance_for(stick), race.starts[owner], a, b)
+  }
+}
+
+// A closed room is a fence, so no walk leaves it.
+proof fn closed_rooms_are_whole(sketch: Sketch, owners: [i32], stick: Stick) {
+  require is_closed(sketch, owners, stick) and has_no_leak(sketch, owners, stick, room_width(stick))
+  claim has_whole_rooms(sketch, owners, stick)
+
+  prove every a in 0..owners.size {
+    if owners[a] != nobody {
+      every b in 0..owners.size {
+        if can_walk(sketch, clearance_for(stick), a, b) { owners[b] == owners[a] }
+      }
+    }
+  } by {
+    spec inside = owners.map(owner => owner == owners[a])
+    prove walking.is_fenced(sketch, clearance_for(stick), inside)
+  }
+}
