@@ -1,9 +1,10 @@
 // The layer of flat color that lies under a sketch. It's worked out from the rooms and the dabs,
 // so it can be made again for another stick, and it has no way to touch the lines.
 import ./color { Color }
-import ./plan { Plan }
+import ./plan { Plan, room_width }
 import ./race { Race, nobody }
 import ./stick { clearance_for }
+import ./walking { can_walk }
 
 // One point of a scribble.
 pub data Dab { spot: Size, color: Color }
@@ -12,9 +13,42 @@ pub data Dab { spot: Size, color: Color }
 pub const blank = -1
 
 pub fn paint(plan: Plan, dabs: [Dab]) -> List<i32> {
+  claim result.size == plan.room_of.size
+
+  // A pixel has the color of a dab in its own room, and is blank only if that room has none.
+  claim every spot, color in result {
+    if color == blank {
+      plan.room_of[spot] == nobody or not has_any_dab(plan, dabs, plan.room_of[spot])
+    } else {
+      has_dab(plan, dabs, plan.room_of[spot], color)
+    }
+  }
+
+  // The harm: if the scribbles are out in the open, no color turns up in the open anywhere that
+  // its dog couldn't have carried the stick.
+  claim if every dab in dabs { is_in_the_open(plan, dab.spot) } {
+    every spot, color in result {
+      if color != blank and is_in_the_open(plan, spot) {
+        any dab in dabs {
+          dab.color == color and can_walk(plan.sketch, clearance_for(plan.stick), dab.spot, spot)
+        }
+      }
+    }
+  }
+
   var colors = List.filled(plan.rooms.size, i32(blank))
   var is_shared = List.filled(plan.rooms.size, false)
-  for dab in dabs {
+  for done, dab in dabs {
+    invariant colors.size == plan.rooms.size
+    invariant every seen in dabs[..done] { seen.spot < plan.room_of.size }
+    invariant every room, color in colors {
+      if color == blank {
+        not has_any_dab(plan, dabs[..done], room)
+      } else {
+        has_dab(plan, dabs, room, color)
+      }
+    }
+
     room = plan.room_of[dab.spot]
     if room == nobody { continue }
     if colors[room] != blank and colors[room] != dab.color { is_shared[room] = true }
@@ -30,10 +64,37 @@ pub fn paint(plan: Plan, dabs: [Dab]) -> List<i32> {
   layer
 }
 
+pub spec fn has_any_dab(plan: Plan, dabs: [Dab], room: Int) -> Bool {
+  any dab in dabs {
+    plan.room_of.get(dab.spot) is some(its_room) and its_room == room
+  }
+}
+
+pub spec fn has_dab(plan: Plan, dabs: [Dab], room: Int, color: Int) -> Bool {
+  any dab in dabs {
+    dab.color == color and plan.room_of.get(dab.spot) is some(its_room) and its_room == room
+  }
+}
+
+pub spec fn is_in_the_open(plan: Plan, spot: Int) -> Bool {
+  0 <= spot < plan.sketch.size() and plan.sketch.fits(room_width(plan.stick), spot)
+}
+
 // Where a room has several colors, each spot gets the one that reaches it first.
 fn settle(edit layer: List<i32>, plan: Plan, rivals: [Dab]) {
+  proved require layer.size == plan.room_of.size
+  claim layer.size == old layer.size
+  claim every spot, color in layer {
+    color == (old layer)[spot] or has_dab(plan, rivals, plan.room_of[spot], color)
+  }
+
   race = race_from(plan, rivals)
   for spot, winner in race.owners {
+    invariant layer.size == old layer.size
+    invariant every other, color in layer {
+      color == (old layer)[other] or has_dab(plan, rivals, plan.room_of[other], color)
+    }
+
     if winner != nobody { layer[spot] = i32(rivals[winner].color) }
   }
 }
@@ -41,8 +102,17 @@ fn settle(edit layer: List<i32>, plan: Plan, rivals: [Dab]) {
 // Spreads from each dab over its own room: first with the whole stick, then with shorter ones, and
 // last under the lines. The runners are numbered as the dabs are.
 pub fn race_from(plan: Plan, dabs: [Dab]) -> Race {
+  claim result.zones == plan.room_of and result.starts.size == dabs.size
+  claim every runner, dab in dabs { result.starts[runner] == dab.spot }
+
   var race = Race(plan.room_of)
-  for dab in dabs { race.enter(dab.spot) }
+  for entered, dab in dabs {
+    invariant race.zones == plan.room_of and race.starts.size == entered
+    invariant every runner in 0..entered { race.starts[runner] == dabs[runner].spot }
+
+    race.enter(dab.spot)
+  }
+
   race.run_round(plan.sketch, clearance_for(plan.stick))
   for stick in plan.shorter_sticks { race.run_round(plan.sketch, clearance_for(stick)) }
   race.run_round(plan.sketch, 0)
@@ -51,13 +121,38 @@ pub fn race_from(plan: Plan, dabs: [Dab]) -> Race {
 
 // Red, green, blue and opacity for each pixel, as a canvas holds them.
 pub fn to_bytes(layer: [i32]) -> List<u8> {
+  claim result.size == 4 * layer.size
+  claim every spot, color in layer { shows(result, spot, color) }
+
   var bytes = List.filled(layer.size * 4, u8(0))
-  for spot, paint in layer { put_pixel(edit bytes, spot, paint) }
+  for spot, color in layer {
+    invariant bytes.size == 4 * layer.size
+      and every done in 0..spot { shows(bytes, done, layer[done]) }
+
+    put_pixel(edit bytes, spot, color)
+  }
+
   bytes
 }
 
-// A pixel is either solid or clear, and so is never a mix of two colors.
+// A pixel is either clear or solid, and so is never a mix of two colors.
+pub spec fn shows(bytes: [u8], spot: Int, color: Int) -> Bool {
+  at = 4 * spot
+  0 <= at < bytes.size - 3
+    and if color == blank {
+      bytes[at + 3] == 0
+    } else {
+      bytes[at + 3] == 255
+        and if 0 <= color <= 0xffffff {
+          bytes[at] * 0x10000 + bytes[at + 1] * 0x100 + bytes[at + 2] == color
+        }
+    }
+}
+
 pub fn put_pixel(edit bytes: [u8], spot: Int, paint: i32) {
+  claim shows(bytes, spot, paint)
+  claim every at, byte in bytes { at / 4 == spot or byte == (old bytes)[at] }
+
   color = if paint == blank { 0 } else { paint }
   bytes[spot * 4] = u8.wrap(color / 0x10000)
   bytes[spot * 4 + 1] = u8.wrap(color / 0x100)

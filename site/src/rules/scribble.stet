@@ -11,8 +11,13 @@ pub type Tool = fill | share | wipe
 // The dabs for a scribble that ran over these spots. It means each room that it got well inside,
 // so a slip just over a line doesn't count. The room that has most of it always counts.
 pub fn dabs_for(plan: Plan, trail: [Int], color: Color) -> List<Dab> {
+  claim every dab in result { dab.color == color and is_touched(plan, trail, dab.spot) }
+
   var spots = List<Int>(), counts = Map<i32, Int>()
-  for spot in trail.filter(spot => plan.is_roomy(spot)) {
+  for spot in trail {
+    invariant every chosen in spots { is_touched(plan, trail, chosen) }
+
+    if not plan.is_roomy(spot) { continue }
     edit count = counts.get_or_insert(plan.room_of[spot], 0)
     if count % dab_spacing == 0 { spots.push(spot) }
     count += 1
@@ -21,12 +26,20 @@ pub fn dabs_for(plan: Plan, trail: [Int], color: Color) -> List<Dab> {
   var meant = trail.filter(spot => is_well_inside(plan, spot))
   if spot_in_main_room(plan, trail) is some(spot) { meant.push(spot) }
   for spot in meant {
+    invariant every chosen in spots { is_touched(plan, trail, chosen) }
+
     if counts.has(plan.room_of[spot]) { continue }
     counts[plan.room_of[spot]] = 1
     spots.push(nearest_roomy_spot(plan, spot))
   }
 
   spots.map(spot => Dab { spot, color })
+}
+
+// The trail runs through the room that this spot is in.
+pub spec fn is_touched(plan: Plan, trail: [Int], spot: Int) -> Bool {
+  0 <= spot < plan.room_of.size
+    and any passed in trail { plan.room_of.get(passed) == plan.room_of[spot] }
 }
 
 // A small room has little floor where the stick fits, so halfway to its heart is far enough.
@@ -36,6 +49,8 @@ fn is_well_inside(plan: Plan, spot: Int) -> Bool {
 }
 
 fn spot_in_main_room(plan: Plan, trail: [Int]) -> Int? {
+  claim if result is some(spot) { trail.has(spot) }
+
   on_paper = trail.filter(spot => plan.sketch.is_paper(spot) and plan.room_of[spot] >= 0)
   var counts = List.filled(plan.rooms.size, 0)
   for spot in on_paper { counts[plan.room_of[spot]] += 1 }
@@ -44,6 +59,8 @@ fn spot_in_main_room(plan: Plan, trail: [Int]) -> Int? {
 
 // The dog can't start in a corner, since its stick wouldn't fit there.
 fn nearest_roomy_spot(plan: Plan, corner: Int) -> Int {
+  claim 0 <= result < plan.room_of.size and plan.room_of[result] == plan.room_of[corner]
+
   room = plan.room_of[corner]
   var nearest = corner, least = Int.max_value()
   for spot, owner in plan.room_of {
@@ -61,6 +78,18 @@ pub fn rooms_with(plan: Plan, dabs: [Dab]) -> Set<i32> {
 
 // All the dabs there are, once a tool has been used to make some fresh ones.
 pub fn apply(plan: Plan, dabs: [Dab], tool: Tool, fresh: [Dab]) -> List<Dab> {
+  // The rooms that weren't scribbled in keep their dabs, and gain none.
+  claim every dab in result { dabs.has(dab) or (fresh.has(dab) and tool != :wipe) }
+  claim every dab in dabs {
+    result.has(dab) or (tool != :share and shares_room(plan, fresh, dab))
+  }
+
+  // Those that were have the fresh ones, and lose the old ones unless they're shared.
+  claim tool == :wipe or every dab in fresh { result.has(dab) }
+  claim tool == :share or every dab in result {
+    (tool == :fill and fresh.has(dab)) or not shares_room(plan, fresh, dab)
+  }
+
   rooms = rooms_with(plan, fresh)
   elsewhere = dabs.filter(dab => not rooms.has(plan.room_of[dab.spot]))
   match tool {
@@ -68,4 +97,8 @@ pub fn apply(plan: Plan, dabs: [Dab], tool: Tool, fresh: [Dab]) -> List<Dab> {
     :share => dabs + fresh
     :wipe => elsewhere
   }
+}
+
+pub spec fn shares_room(plan: Plan, dabs: [Dab], dab: Dab) -> Bool {
+  any other in dabs { plan.room_of.get(other.spot) == plan.room_of.get(dab.spot) }
 }
