@@ -1,7 +1,13 @@
+import math { pi }
+
 // A position on a sketch, in its pixels. It may be off the page.
 pub data Point { x: F64, y: F64 }
 
 pub fn Point.distance_to(self, other: Point) -> F64 { (other.x - @x).hypot(other.y - @y) }
+
+pub fn Point.degrees_to(self, other: Point) -> F64 {
+  (other.y - @y).atan2(other.x - @x) * 180.0 / pi
+}
 
 pub fn Point.toward(self, other: Point, share: F64) -> Point {
   Point { x: @x + (other.x - @x) * share, y: @y + (other.y - @y) * share }
