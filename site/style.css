@@ -4,6 +4,7 @@
 
 :root {
   --ink: #241c1a;
+  --gap: #f0148c;
   --desk: light-dark(#f6e9d2, #211b18);
   --panel: light-dark(#fffaf0, #2d2521);
   --outline: light-dark(#241c1a, #0e0b0a);

@@ -1,5 +1,5 @@
 // What the page tests share. Their positions are in the pixels of a 1200 by 900 sketch.
-import test_tabs { BrowserTab, becomes_true, css, open_tab, wait }
+import test_tabs { BrowserTab, becomes_true, css, open_blank_tab, wait }
 
 pub const sky = (760.0, 260.0)
 pub const sun = (1040.0, 150.0)
@@ -8,9 +8,12 @@ pub const leaves = (210.0, 200.0)
 pub const roof = (900.0, 350.0)
 pub const lawn = (1120.0, 850.0)
 
-pub fn open_page() -> BrowserTab {
-  tab = open_tab("/")
+// The dogs' runs take a while to play, so a test that doesn't watch them asks for reduced motion.
+pub fn open_page(has_motion: Bool = false) -> BrowserTab {
+  tab = open_blank_tab()
+  tab.set_reduced_motion(not has_motion)
   tab.set_frame_rate(5)
+  tab.visit("/")
   settle(tab)
   tab
 }
@@ -38,9 +41,13 @@ pub fn start_scribble(tab: BrowserTab, points: [(F64, F64)]) {
   for point in points[1..] { point_at(tab, point) }
 }
 
-pub fn scribble(tab: BrowserTab, points: [(F64, F64)]) {
+pub fn release_dog(tab: BrowserTab, points: [(F64, F64)]) {
   start_scribble(tab, points)
   tab.pointer_up()
+}
+
+pub fn scribble(tab: BrowserTab, points: [(F64, F64)]) {
+  release_dog(tab, points)
   settle(tab)
 }
 

@@ -2,12 +2,15 @@
 import worker
 import ./artwork { Artwork }
 import ./canvases { bytes_of }
+import ./playback
 import ./rules/color { Color }
+import ./rules/gaps { Gap, find_gaps }
 import ./rules/ink { find_ink }
 import ./rules/layer { Dab, paint }
+import ./rules/outing { Outing }
 import ./rules/plan { Plan }
 import ./rules/point { Point, spots_along }
-import ./rules/scribble { Tool, apply, dabs_for }
+import ./rules/scribble { Tool, apply, dabs_for, sharing_rooms }
 import ./rules/sketch { Sketch }
 import ./rules/stick { Stick }
 
@@ -20,6 +23,8 @@ pub var coloring = Coloring {}
 // moment.
 pub var floor_plan: Frozen<Plan>? = none
 
+pub var gaps = List<Gap>()
+
 pub live is_ready = @floor_plan?.stick == @coloring.stick
 
 pub live flats: Frozen<List<i32>>? = @floor_plan.map(it => Frozen.of(paint(it, @coloring.dabs)))
@@ -27,6 +32,8 @@ pub live flats: Frozen<List<i32>>? = @floor_plan.map(it => Frozen.of(paint(it, @
 pub fn open(take chosen: Artwork) {
   @drawing = chosen
   @floor_plan = none
+  @gaps = []
+  playback.stop()
   @coloring = Coloring {}
 }
 
@@ -36,8 +43,15 @@ task find_rooms {
   current = @drawing else return
   measured = @floor_plan?.sketch else await measure(current)
   length = @coloring.stick
-  found = await worker.run(() => Plan(measured, length)) else Plan(measured, length)
-  @floor_plan = Frozen.of(found)
+  (plan, found) = await worker.run(() => survey(measured, length)) else survey(measured, length)
+  @floor_plan = Frozen.of(plan)
+  @gaps = found
+}
+
+fn survey(sketch: Frozen<Sketch>, stick: Stick) -> (Plan, List<Gap>) {
+  plan = Plan(sketch, stick)
+  found = find_gaps(plan)
+  (plan, found)
 }
 
 fn measure(current: Artwork) -> Frozen<Sketch> {
@@ -52,11 +66,14 @@ fn read_sketch(bytes: [u8], width: Int, height: Int) -> Sketch {
 }
 
 // A scribble that's made while the rooms are being found waits for them.
-pub action release_dog(stroke: List<Point>, tool: Tool, with_color: Color) {
+pub action release_dog(stroke: List<Point>, tool: Tool, color: Color) {
   queue if running
 
   await until @is_ready
-  rooms = @floor_plan else return
-  fresh = dabs_for(rooms, spots_along(stroke, rooms.sketch.width, rooms.sketch.height), with_color)
-  @coloring.dabs = apply(rooms, @coloring.dabs, tool, fresh)
+  plan = @floor_plan else return
+  fresh = dabs_for(plan, spots_along(stroke, plan.sketch.width, plan.sketch.height), color)
+  if fresh.is_empty() { return }
+  rivals = if tool == :share { sharing_rooms(plan, @coloring.dabs, fresh) } else { [] }
+  if playback.wants_motion() { playback.play(Outing(plan, @gaps, fresh, rivals)) }
+  @coloring.dabs = apply(plan, @coloring.dabs, tool, fresh)
 }

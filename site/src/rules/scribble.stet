@@ -76,6 +76,12 @@ pub fn rooms_with(plan: Plan, dabs: [Dab]) -> Set<i32> {
   Set.of(dabs.map(dab => plan.room_of[dab.spot]))
 }
 
+// Those of `dabs` that are in a room with a fresh one, newest first.
+pub fn sharing_rooms(plan: Plan, dabs: [Dab], fresh: [Dab]) -> List<Dab> {
+  rooms = rooms_with(plan, fresh)
+  dabs.filter(dab => rooms.has(plan.room_of[dab.spot])).reversed()
+}
+
 // All the dabs there are, once a tool has been used to make some fresh ones.
 pub fn apply(plan: Plan, dabs: [Dab], tool: Tool, fresh: [Dab]) -> List<Dab> {
   // The rooms that weren't scribbled in keep their dabs, and gain none.

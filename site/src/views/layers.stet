@@ -2,18 +2,43 @@
 import browser
 import ../artwork { Artwork }
 import ../canvases { pen_of }
-import ../rules/layer { to_bytes }
+import ../playback
+import ../rules/layer { put_pixel, to_bytes }
 import ../studio
+
+// In milliseconds. A hidden tab gets no frames, and its dogs wait for it.
+const longest_frame = 250.0
 
 pub view Layers(drawing: Artwork) {
   task repaint {
+    run while not playback.is_playing
     restart on studio.flats
 
     await next_draw()
     flats = studio.flats else return
-    canvas = document.element("canvas#flats")
     pixels = ImageData(Uint8ClampedArray(to_bytes(flats)), drawing.width, drawing.height)
-    pen_of(canvas).put_image_data(pixels, 0, 0)
+    flats_pen().put_image_data(pixels, 0, 0)
+  }
+
+  // Each spot is shown as the layer has it now, so an outing that a later one has overtaken doesn't
+  // leave an old color behind.
+  task spread {
+    run while playback.is_playing
+
+    var last_frame = await Window.next_frame()
+    pen = flats_pen()
+    pixels = pen.get_image_data(0, 0, drawing.width, drawing.height)
+    loop {
+      now = await Window.next_frame()
+      flats = studio.flats else return
+      reached = playback.advance(min(now - last_frame, longest_frame) / 1000.0)
+      last_frame = now
+      pixels.data.update((edit bytes) => {
+        for spot in reached { put_pixel(edit bytes, spot, flats[spot]) }
+      })
+
+      pen.put_image_data(pixels, 0, 0)
+    }
   }
 
   <canvas id="flats" width={drawing.width} height={drawing.height} aria-hidden="true"></canvas>
@@ -30,3 +55,5 @@ fn show(canvas: HTMLCanvasElement, picture: OffscreenCanvas) {
   canvas.height = picture.height
   pen_of(canvas).draw_image(picture, 0, 0)
 }
+
+fn flats_pen() -> CanvasRenderingContext2D { pen_of(document.element("canvas#flats")) }

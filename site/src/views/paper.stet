@@ -1,8 +1,10 @@
 // The sheet that people scribble on.
 import ../artwork { Artwork }
+import ../playback
 import ../rules/color { for_style }
 import ../rules/point { Point, path_through }
 import ../studio
+import ./dog { Pack }
 import ./layers { Layers }
 import ./paintbox
 
@@ -37,7 +39,7 @@ pub view Paper(drawing: Artwork) {
   <div
     id="paper"
     class="paper"
-    aria-busy={not studio.is_ready}
+    aria-busy={not studio.is_ready or playback.is_playing}
     style.--shape={F64(drawing.width) / F64(drawing.height)}
     on.pointerdown={press(event)}
     on.pointermove={move(event)}
@@ -53,6 +55,7 @@ pub view Paper(drawing: Artwork) {
           stroke="{for_style(paintbox.in_hand)}"
         />
       }
+      <Pack/>
     </svg>
   </div>
 }
