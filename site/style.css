@@ -29,6 +29,8 @@
   gap: 0.5rem 0.75rem;
 }
 
+.actions { display: flex; align-items: center; gap: 0.4rem; margin-inline-start: auto }
+
 h1 { margin: 0; font-size: 1.6rem; font-weight: 800; letter-spacing: -0.02em }
 
 .app > aside {
@@ -45,7 +47,11 @@ h1 { margin: 0; font-size: 1.6rem; font-weight: 800; letter-spacing: -0.02em }
 
 aside section { display: grid; gap: 0.5rem }
 aside h2 { display: flex; justify-content: space-between; align-items: baseline; margin: 0; font-size: 1rem; font-weight: 700 }
+aside p { margin: 0; font-size: 0.85rem; color: var(--muted-foreground) }
 aside h2 small { font-weight: 400; color: var(--muted-foreground) }
+
+.progress { margin-top: auto }
+.progress progress { width: 100% }
 
 /* The paper is as large as fits on the desk. */
 .desk { display: grid; place-items: center; container-type: size }

@@ -63,3 +63,13 @@ pub fn flat_at(tab: BrowserTab, at: (F64, F64)) -> Text {
 pub fn flats_at(tab: BrowserTab, points: [(F64, F64)]) -> List<Text> {
   points.map(point => flat_at(tab, point))
 }
+
+pub fn slide_stick(tab: BrowserTab, length: Int) {
+  tab.type("Stick length", "{length}")
+  settle(tab)
+}
+
+pub fn click_and_settle(tab: BrowserTab, target: Str) {
+  tab.click(target)
+  settle(tab)
+}

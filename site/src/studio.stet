@@ -1,5 +1,7 @@
 // The drawing that's open, and what has been done to it.
 import worker
+import extra/undo
+import widgets/toasts
 import ./artwork { Artwork }
 import ./canvases { bytes_of }
 import ./playback
@@ -10,7 +12,7 @@ import ./rules/layer { Dab, paint }
 import ./rules/outing { Outing }
 import ./rules/plan { Plan }
 import ./rules/point { Point, spots_along }
-import ./rules/scribble { Tool, apply, dabs_for, sharing_rooms }
+import ./rules/scribble { Tool, apply, dabs_for, rooms_with, sharing_rooms }
 import ./rules/sketch { Sketch }
 import ./rules/stick { Stick }
 
@@ -18,6 +20,10 @@ pub data Coloring { stick: Stick = 36, dabs: List<Dab> = [] }
 
 pub var drawing: Artwork? = none
 pub var coloring = Coloring {}
+pub var history = undo.History<Coloring>.new(max_steps: 200)
+
+// Whether the latest step was a change of stick. A run of those is undone as one.
+var is_trying_sticks = false
 
 // It's none until the drawing has been measured. After the stick changes, it's out of date for a
 // moment.
@@ -27,6 +33,9 @@ pub var gaps = List<Gap>()
 
 pub live is_ready = @floor_plan?.stick == @coloring.stick
 
+pub live room_count = @floor_plan?.rooms.size else 0
+pub live colored_count = @floor_plan.map(plan => rooms_with(plan, @coloring.dabs).size) else 0
+
 pub live flats: Frozen<List<i32>>? = @floor_plan.map(it => Frozen.of(paint(it, @coloring.dabs)))
 
 pub fn open(take chosen: Artwork) {
@@ -35,12 +44,50 @@ pub fn open(take chosen: Artwork) {
   @gaps = []
   playback.stop()
   @coloring = Coloring {}
+  @history.clear()
+  @is_trying_sticks = false
+}
+
+pub fn set_stick(stick: Stick) {
+  if stick == @coloring.stick { return }
+  playback.stop()
+  if not @is_trying_sticks { @history.record(@coloring) }
+  @is_trying_sticks = true
+  @coloring.stick = stick
+}
+
+fn set_dabs(take dabs: List<Dab>) {
+  if dabs == @coloring.dabs { return }
+  @history.record(@coloring)
+  @is_trying_sticks = false
+  @coloring.dabs = dabs
+}
+
+pub fn wipe_all() {
+  playback.stop()
+  set_dabs([])
+}
+
+pub fn step_back() {
+  playback.stop()
+  @is_trying_sticks = false
+  @history.undo(edit @coloring)
+}
+
+pub fn step_forward() {
+  playback.stop()
+  @is_trying_sticks = false
+  @history.redo(edit @coloring)
 }
 
 task find_rooms {
   restart on @drawing?.key, @coloring.stick
 
   current = @drawing else return
+  if @is_ready { return }
+
+  // The slider may still be moving.
+  if @floor_plan is not none { await sleep(120ms) }
   measured = @floor_plan?.sketch else await measure(current)
   length = @coloring.stick
   (plan, found) = await worker.run(() => survey(measured, length)) else survey(measured, length)
@@ -72,8 +119,16 @@ pub action release_dog(stroke: List<Point>, tool: Tool, color: Color) {
   await until @is_ready
   plan = @floor_plan else return
   fresh = dabs_for(plan, spots_along(stroke, plan.sketch.width, plan.sketch.height), color)
-  if fresh.is_empty() { return }
-  rivals = if tool == :share { sharing_rooms(plan, @coloring.dabs, fresh) } else { [] }
+  there = sharing_rooms(plan, @coloring.dabs, fresh)
+  if fresh.is_empty() {
+    return toasts.show("That's on a line. Scribble on the paper beside it.")
+  }
+
+  if tool == :wipe and there.is_empty() {
+    return toasts.show("There's no color there to wipe off.")
+  }
+
+  rivals = if tool == :share { there } else { [] }
   if playback.wants_motion() { playback.play(Outing(plan, @gaps, fresh, rivals)) }
-  @coloring.dabs = apply(plan, @coloring.dabs, tool, fresh)
+  set_dabs(apply(plan, @coloring.dabs, tool, fresh))
 }

@@ -18,3 +18,7 @@
 input.swatch { appearance: none; background: conic-gradient(#e5484d, #ffd23f, #3f9e5a, #3cc4c0, #4a7fe0, #b08be8, #e5484d) }
 input.swatch::-webkit-color-swatch { opacity: 0 }
 input.swatch::-moz-color-swatch { opacity: 0 }
+
+.tools { display: grid; grid-template-columns: repeat(3, 1fr); width: 100% }
+.tools button { justify-content: center; padding-inline: 0.25rem }
+.advice { min-height: 2lh }

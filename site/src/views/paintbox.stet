@@ -1,5 +1,7 @@
-// The color that's in hand.
+// The color and the tool that are in hand.
+import icons { Icon }
 import ../rules/color { Color, for_style, from_css, to_css }
+import ../rules/scribble { Tool }
 
 data Swatch { key name: Text, color: Color }
 
@@ -25,6 +27,42 @@ const swatches: List<Swatch> = [
 
 pub var in_hand: Color = 0xe8a95b
 
+pub var tool = Tool.fill
+
+// The color that a scribble is drawn in.
+pub live scribble_color: Color = if @tool == :wipe { 0xffffff } else { @in_hand }
+
+pub fn pick_tool(picked: Tool) { @tool = picked }
+
+// Someone who picks a color means to use it, so they're done with wiping.
+fn pick_color(color: Color) {
+  @in_hand = color
+  if @tool == :wipe { @tool = :fill }
+}
+
+table advice(about: Tool) -> Str {
+  :fill  => "Scribble in a room, and the dog colors all of it."
+  :share => "Scribble in a colored room, and the two colors race for it."
+  :wipe  => "Scribble in a room, and the dog licks it clean."
+}
+
+pub view Tools() {
+  <section>
+    <div class="segmented tools" role="group" aria-label="Tool">
+      <button aria-pressed={@tool == :fill} on.click={@tool = :fill}>
+        <Icon name={icons.paw_print}/>"Fill"
+      </button>
+      <button aria-pressed={@tool == :share} on.click={@tool = :share}>
+        <Icon name={icons.blend}/>"Share"
+      </button>
+      <button aria-pressed={@tool == :wipe} on.click={@tool = :wipe}>
+        <Icon name={icons.eraser}/>"Wipe"
+      </button>
+    </div>
+    <p class="advice">{advice(@tool)}</p>
+  </section>
+}
+
 pub view Palette() {
   live name = swatches.first_where(swatch => swatch.color == @in_hand)?.name
 
@@ -37,7 +75,7 @@ pub view Palette() {
           aria-label={swatch.name}
           aria-pressed={swatch.color == @in_hand}
           style.background-color="{for_style(swatch.color)}"
-          on.click={@in_hand = swatch.color}
+          on.click={pick_color(swatch.color)}
         ></button>
       }
       <input
@@ -46,7 +84,7 @@ pub view Palette() {
         class.chosen={@name is none}
         aria-label="Any color"
         value={to_css(@in_hand)}
-        on.input={@in_hand = from_css(value) else return}
+        on.input={pick_color(from_css(value) else return)}
       />
     </div>
   </section>

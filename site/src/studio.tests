@@ -1,0 +1,91 @@
+import test_tabs { css, wait }
+import ./steps {
+  click_and_settle, flat_at, flats_at, open_page, point_at, release_dog, roof, scribble,
+  slide_stick, settle, sky, sun,
+}
+
+with test_tabs
+
+const biscuit = "e8a95b"
+
+test "a short stick leaks through the gaps, and undo takes back the whole change of stick" {
+  set_time_limit(2m)
+  tab = open_page()
+  scribble(tab, [sky])
+  tab.type("Stick length", "20")
+  slide_stick(tab, 6)
+  expect tab.texts(css("#stick-length")) == ["6 pixels"]
+  expect flats_at(tab, [sky, sun]) == [biscuit, biscuit]
+  click_and_settle(tab, "Undo")
+  expect tab.value("Stick length") == "36" and flats_at(tab, [sky, sun]) == [biscuit, "blank"]
+}
+
+test "a scribble that's made just after the stick changes uses the new stick" {
+  set_time_limit(2m)
+  tab = open_page()
+  scribble(tab, [sun])
+  tab.click("Lilac")
+  tab.type("Stick length", "6")
+  release_dog(tab, [sky])
+  settle(tab)
+  expect flat_at(tab, sun) == "b08be8"
+}
+
+test "share splits a room halfway between two scribbles, and wipe clears both" {
+  set_time_limit(2m)
+  tab = open_page()
+  scribble(tab, [(700.0, 260.0)])
+  tab.click("Lilac")
+  tab.click("Share")
+  expect tab.count(css(".dabs")) == 1
+  scribble(tab, [(900.0, 260.0)])
+  expect flats_at(tab, [(795.0, 260.0), (805.0, 260.0), sun]) == [biscuit, "b08be8", "blank"]
+  tab.press("w")
+  scribble(tab, [sky])
+  expect flats_at(tab, [(795.0, 260.0), (805.0, 260.0)]) == ["blank", "blank"]
+}
+
+test "a scribble that does nothing says why, and leaves nothing to undo" {
+  tab = open_page()
+  scribble(tab, [(470.0, 545.0)])
+  expect tab.is_visible("That's on a line. Scribble on the paper beside it.")
+  tab.click("Wipe")
+  scribble(tab, [sun])
+  expect tab.is_visible("There's no color there to wipe off.") and tab.is_disabled("Undo")
+  tab.click("Tomato")
+  expect tab.attribute("Fill", "aria-pressed") == "true"
+}
+
+test "undo and redo step through scribbles and Wipe all" {
+  set_time_limit(2m)
+  tab = open_page()
+  scribble(tab, [sun])
+  scribble(tab, [roof])
+  click_and_settle(tab, "Wipe all")
+  expect flats_at(tab, [sun, roof]) == ["blank", "blank"] and tab.is_disabled("Wipe all")
+  tab.press("ctrl+z")
+  click_and_settle(tab, "Undo")
+  expect flats_at(tab, [sun, roof]) == [biscuit, "blank"]
+  click_and_settle(tab, "Redo")
+  expect flats_at(tab, [sun, roof]) == [biscuit, biscuit]
+}
+
+test "undo in the middle of a run calls the dog back, and leaves no color" {
+  set_time_limit(2m)
+  tab = open_page(has_motion: true)
+  release_dog(tab, [sky])
+  wait(800ms)
+  expect flat_at(tab, sky) == biscuit
+  tab.click("Undo")
+  expect tab.count(css(".runner")) == 0
+  settle(tab)
+  expect flat_at(tab, sky) == "blank"
+}
+
+test "the ring under the pointer shows where the stick fits" {
+  tab = open_page()
+  point_at(tab, sun)
+  expect tab.attribute(css(".ring"), "r") == "18" and tab.count(css(".ring.stuck")) == 0
+  point_at(tab, (1095.0, 150.0))
+  expect tab.count(css(".ring.stuck")) == 1
+}

@@ -1,0 +1,33 @@
+// Guides that are drawn over the sketch, in its coordinates. None of them is part of the picture.
+import ../rules/color { for_style }
+import ../rules/point { Point, middle_of, path_through }
+import ../studio
+
+// The disc that the stick sweeps, which changes color where it would hit a line.
+pub view StickRing(at: Point) {
+  sketch = studio.floor_plan?.sketch else return
+  spot = at.spot(sketch.width, sketch.height) else return
+  stick = studio.coloring.stick
+
+  <circle
+    class="ring"
+    class.stuck={not sketch.fits(stick, spot)}
+    cx={at.x}
+    cy={at.y}
+    r={F64(stick) / 2.0}
+  />
+}
+
+pub view Gaps() {
+  <path class="gaps" d={studio.gaps.map(gap => path_through([gap.from, gap.to])).join(" ")}/>
+}
+
+// The earlier scribbles, from which a shared room's colors will race.
+pub view Dabs(width: Int) {
+  for color in Set.of(studio.coloring.dabs.map(dab => dab.color)) {
+    dabs = studio.coloring.dabs.filter(dab => dab.color == color)
+    dots = dabs.map(dab => path_through([middle_of(dab.spot, width)])).join(" ")
+    <path class="dab-edges" d={dots}/>
+    <path class="dabs" d={dots} stroke="{for_style(color)}"/>
+  }
+}
