@@ -3,15 +3,13 @@ import widgets/toasts
 import widgets/tooltips
 import ./artwork
 import ./commands
-import ./gallery/garden { garden }
 import ./studio
 import ./views/paintbox { Palette, Tools }
 import ./views/paper { Paper }
+import ./views/picker { Picker }
 import ./views/stick_panel { StickPanel }
 
-task start {
-  studio.open(artwork.from_shapes("garden", "Garden", garden()))
-}
+task start { studio.open(artwork.from_sample(:garden)) }
 
 view Page() {
   <div class="app" on.keydown={commands.press(event)}>
@@ -31,6 +29,8 @@ view Page() {
 }
 
 view Header() {
+  var is_picking = false
+
   <header>
     <h1>"The Dog Colors It In"</h1>
     <div class="actions">
@@ -52,7 +52,9 @@ view Header() {
       >
         <Icon name={icons.redo_2}/>
       </button>
+      <button on.click={@is_picking = true}><Icon name={icons.images}/>"Sketches"</button>
     </div>
+    if @is_picking { <Picker on.close={@is_picking = false}/> }
   </header>
 }
 
@@ -73,6 +75,9 @@ view Progress() {
     </h2>
     <progress aria-label="Rooms colored" value={colored} max={max(rooms, 1)}></progress>
     <div class="row">
+      <button disabled={not studio.is_ready or colored == rooms} on.click={studio.release_pack()}>
+        <Icon name={icons.dog}/>"Let the pack finish"
+      </button>
       <button class="ghost" disabled={studio.coloring.dabs.is_empty()} on.click={studio.wipe_all()}>
         "Wipe all"
       </button>

@@ -26,3 +26,10 @@ pub fn bytes_of(picture: OffscreenCanvas, width: Int, height: Int) -> List<u8> {
 pub fn pen_of(canvas: HTMLCanvasElement) -> CanvasRenderingContext2D {
   canvas.get_context("2d") else panic("the page's canvases are all 2D")
 }
+
+// Makes a canvas of the page a copy of the picture.
+pub fn show(canvas: HTMLCanvasElement, picture: OffscreenCanvas) {
+  canvas.width = picture.width
+  canvas.height = picture.height
+  pen_of(canvas).draw_image(picture, 0, 0)
+}

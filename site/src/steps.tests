@@ -73,3 +73,8 @@ pub fn click_and_settle(tab: BrowserTab, target: Str) {
   tab.click(target)
   settle(tab)
 }
+
+pub fn pick_sketch(tab: BrowserTab, title: Str) {
+  tab.click("Sketches")
+  click_and_settle(tab, title)
+}

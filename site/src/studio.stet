@@ -10,6 +10,7 @@ import ./rules/gaps { Gap, find_gaps }
 import ./rules/ink { find_ink }
 import ./rules/layer { Dab, paint }
 import ./rules/outing { Outing }
+import ./rules/pack { dabs_for_the_rest }
 import ./rules/plan { Plan }
 import ./rules/point { Point, spots_along }
 import ./rules/scribble { Tool, apply, dabs_for, rooms_with, sharing_rooms }
@@ -39,6 +40,8 @@ pub live colored_count = @floor_plan.map(plan => rooms_with(plan, @coloring.dabs
 pub live flats: Frozen<List<i32>>? = @floor_plan.map(it => Frozen.of(paint(it, @coloring.dabs)))
 
 pub fn open(take chosen: Artwork) {
+  if @drawing?.key == chosen.key { return }
+  release_dog.stop()
   @drawing = chosen
   @floor_plan = none
   @gaps = []
@@ -131,4 +134,13 @@ pub action release_dog(stroke: List<Point>, tool: Tool, color: Color) {
   rivals = if tool == :share { there } else { [] }
   if playback.wants_motion() { playback.play(Outing(plan, @gaps, fresh, rivals)) }
   set_dabs(apply(plan, @coloring.dabs, tool, fresh))
+}
+
+pub fn release_pack() {
+  current = @drawing else return
+  plan = @floor_plan else return
+  suggestions = current.suggestions.map(picture => bytes_of(picture, current.width, current.height))
+  fresh = dabs_for_the_rest(plan, @coloring.dabs, suggestions)
+  if playback.wants_motion() { playback.play(Outing(plan, @gaps, fresh, [])) }
+  set_dabs(@coloring.dabs + fresh)
 }

@@ -16,9 +16,9 @@ fn scenery() -> List<Shape> {
     line("M954 150 h-20 M978 212 l-14 14 M1040 236 v20"),
     cloud(560, 170),
     line("M470 290 q18 -20 34 2 q18 -20 36 -4 M570 330 q13 -15 25 1 q13 -15 27 -3"),
-    patch(0x5fb58a, "M380 640 C560 450 800 400 1220 470 V700 H380Z", gap: 28),
+    patch(0x5fb58a, "M380 640 C560 450 800 400 1220 470 V720 H380Z", gap: 28),
     patch(0x86c98a, "M-20 520 C180 450 400 490 500 560 V700 H-20Z", gap: 28),
-    patch(0xb4dd6b, "M-20 660 C300 615 800 620 1220 665 V920 H-20Z", gap: 28),
+    patch(0xb4dd6b, "M-20 650 C300 680 800 630 1220 650 V920 H-20Z", gap: 28),
     line("M90 810 l-8 -22 M102 810 l2 -28 M114 810 l12 -20 M720 850 l-8 -20 M732 850 l8 -24"),
     line("M1130 790 l-8 -22 M1142 790 l2 -28 M1154 790 l10 -18"),
   ]
@@ -34,7 +34,7 @@ fn tree() -> List<Shape> {
       "M182 340 C192 480 186 620 140 712 Q215 738 290 710 C250 620 248 480 262 340Z",
       gap: 20,
     ),
-    line("M212 470 q6 50 0 96 M230 600 q0 40 10 70"),
+    line("M216 640 q-10 18 0 34 q12 -14 0 -34"),
     patch(0x3f9e5a, puff(leaves), gap: 26),
     line("M200 125 q16 16 36 4"),
     apple(150, 205),
@@ -53,7 +53,7 @@ fn apple(x: Int, y: Int) -> Shape {
 fn kennel() -> List<Shape> {
   [
     patch(0xf7c873, "M742 500 L900 360 L1058 500 L1052 742 Q900 752 748 742Z", gap: 26),
-    line("M748 590 h44 M1010 560 h44 M1000 670 h50 M750 680 h30"),
+    line("M748 580 h36 M1018 560 h36 M1026 670 h26 M750 680 h26"),
     patch(0x5a3a35, "M826 746 V650 C826 545 974 545 974 650 V746Z", gap: 22),
     patch(0xe5484d, "M900 312 L1112 500 L1074 544 L900 388 L726 544 L688 500Z", gap: 20),
     patch(
@@ -70,7 +70,7 @@ fn toys() -> List<Shape> {
     patch(0xff8a5c, circle(218, 812, 42)),
     patch(
       cream,
-      "M186 785 Q226 790 246 843 Q257 831 259 821 Q244 780 208 771 Q195 775 186 785Z",
+      "M177 803 Q208 812 222 854 Q236 851 245 844 Q232 792 190 781 Q180 790 177 803Z",
       gap: 0,
     ),
   ]
@@ -78,17 +78,17 @@ fn toys() -> List<Shape> {
 
 fn dog_body() -> List<Shape> {
   [
-    patch(fur, "M570 770 C630 765 660 725 655 668 C705 715 690 820 570 822Z"),
-    patch(fur, "M405 720 C335 715 325 800 352 826 C318 830 322 858 356 858 H430Z"),
-    patch(fur, "M535 720 C605 715 615 800 588 826 C622 830 618 858 584 858 H510Z"),
+    patch(fur, "M570 756 C630 755 660 725 650 678 C700 715 690 800 570 800Z"),
+    patch(fur, "M405 720 C335 705 325 786 352 810 C318 814 322 842 356 842 H430Z"),
+    patch(fur, "M535 720 C605 705 615 786 588 810 C622 814 618 842 584 842 H510Z"),
     patch(
       fur,
-      "M412 600 C385 670 392 760 408 838 C384 872 468 884 466 846 H474 C472 884 556 872 532 838 C548 760 555 670 528 600Z",
+      "M412 600 C385 670 392 750 408 820 C384 854 470 866 470 828 C470 866 556 854 532 820 C548 750 555 670 528 600Z",
       gap: 18,
     ),
-    line("M466 846 L464 782 M474 846 L476 782"),
+    line("M470 828 V752"),
     patch(cream, "M432 640 C425 700 450 740 470 752 C490 740 515 700 508 640Z"),
-    patch(0xe5484d, "M404 606 Q470 650 536 606 L541 640 Q470 690 399 640Z", gap: 0),
+    patch(0xe5484d, "M404 600 H536 L541 640 Q470 690 399 640Z", gap: 0),
     patch(0xffd23f, circle(470, 678, 16), gap: 0),
   ]
 }
@@ -97,7 +97,7 @@ fn dog_head() -> List<Shape> {
   [
     patch(
       fur,
-      "M470 420 C535 420 568 465 568 522 C568 588 525 622 470 622 C415 622 372 588 372 522 C372 465 405 420 470 420Z",
+      "M470 420 C535 420 568 465 568 522 C568 588 525 606 470 606 C415 606 372 588 372 522 C372 465 405 420 470 420Z",
       gap: 18,
     ),
     patch(
@@ -117,7 +117,7 @@ fn dog_head() -> List<Shape> {
       "M470 520 C515 520 536 556 526 582 C516 608 482 604 470 586 C458 604 424 608 414 582 C404 556 425 520 470 520Z",
     ),
     solid("M450 538 Q470 528 490 538 Q488 558 470 562 Q452 558 450 538Z"),
-    line("M470 562 V586 M420 464 q12 -10 24 -4 M496 460 q12 -6 24 4"),
+    line("M470 562 V586"),
     solid(oval(434, 494, 7, 10)),
     solid(oval(506, 494, 7, 10)),
   ]

@@ -3,6 +3,10 @@ import colors
 // Red, green and blue, with a byte for each, as in 0xff8800.
 pub type Color = Int where 0 <= it <= 0xffffff
 
+pub fn from_bytes(red: u8, green: u8, blue: u8) -> Color {
+  Int(red) * 0x10000 + Int(green) * 0x100 + blue
+}
+
 pub fn to_css(color: Color) -> Text { "#{color.hex(6)}" }
 
 // Markup's styles take only this type.

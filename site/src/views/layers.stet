@@ -1,7 +1,7 @@
 // The two canvases: the flat color, and the lines above it.
 import browser
 import ../artwork { Artwork }
-import ../canvases { pen_of }
+import ../canvases { pen_of, show }
 import ../playback
 import ../rules/layer { put_pixel, to_bytes }
 import ../studio
@@ -48,12 +48,6 @@ pub view Layers(drawing: Artwork) {
     aria-label={drawing.title}
     on.mount={show(element, drawing.lines)}
   ></canvas>
-}
-
-fn show(canvas: HTMLCanvasElement, picture: OffscreenCanvas) {
-  canvas.width = picture.width
-  canvas.height = picture.height
-  pen_of(canvas).draw_image(picture, 0, 0)
 }
 
 fn flats_pen() -> CanvasRenderingContext2D { pen_of(document.element("canvas#flats")) }

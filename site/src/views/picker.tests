@@ -1,0 +1,58 @@
+import test_tabs { css }
+import ../steps {
+  click_and_settle, flat_at, flats_at, open_page, pick_sketch, roof, scribble, sky, slide_stick,
+  sun,
+}
+
+with test_tabs
+
+// Inside the kennels whose doors are 10, 20, 30, 40, 50 and 60 wide.
+const kennels: List<(F64, F64)> = [
+  (230.0, 350.0), (600.0, 350.0), (970.0, 350.0), (230.0, 760.0), (600.0, 760.0), (970.0, 760.0),
+]
+
+test "the lawn's color gets into just the kennels whose doors are wider than the stick" {
+  set_time_limit(2m)
+  tab = open_page()
+  pick_sketch(tab, "Six doors")
+  scribble(tab, [(415.0, 440.0)])
+  for (stick, shut_out) in [(36, 3), (18, 1), (22, 2), (62, 6)] {
+    slide_stick(tab, stick)
+    expect flats_at(tab, kennels)
+      == List<Text>.filled_by(6, i => if i < shut_out { "blank" } else { "e8a95b" })
+  }
+}
+
+test "the page counts the rooms and the gaps" {
+  set_time_limit(2m)
+  tab = open_page()
+  pick_sketch(tab, "Six doors")
+
+  // The lawn, three shut kennels, six roofs, and the holes in six 0s, a 4 and a 6.
+  expect tab.texts(css(".progress h2")) == ["0 of 18 rooms colored"]
+  scribble(tab, [kennels[0], (415.0, 350.0)])
+  expect tab.texts(css(".progress h2")) == ["2 of 18 rooms colored"]
+  tab.click("Show the gaps it can't get through")
+  expect (tab.attribute(css(".gaps"), "d") else "").bytes.count(byte => byte == 'M') == 3
+}
+
+test "the pack colors only what's left, and one undo takes it back" {
+  set_time_limit(2m)
+  tab = open_page()
+  scribble(tab, [sun])
+  click_and_settle(tab, "Let the pack finish")
+  expect flats_at(tab, [sun, sky, roof]) == ["e8a95b", "9bd8f2", "e5484d"]
+  expect tab.is_visible("All colored in. Good dog!") and tab.is_disabled("Let the pack finish")
+  click_and_settle(tab, "Undo")
+  expect flats_at(tab, [sun, sky]) == ["e8a95b", "blank"]
+}
+
+test "picking the sketch that's open changes nothing, and another starts with nothing to undo" {
+  set_time_limit(2m)
+  tab = open_page()
+  scribble(tab, [sky])
+  pick_sketch(tab, "Garden")
+  expect flat_at(tab, sky) == "e8a95b" and tab.is_enabled("Undo")
+  pick_sketch(tab, "Harbor")
+  expect flat_at(tab, sky) == "blank" and tab.is_disabled("Undo")
+}
