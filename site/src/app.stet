@@ -1,15 +1,15 @@
 import icons { Icon }
 import widgets/toasts
 import widgets/tooltips
-import ./artwork
 import ./commands
+import ./library
 import ./studio
 import ./views/paintbox { Palette, Tools }
 import ./views/paper { Paper }
 import ./views/picker { Picker }
 import ./views/stick_panel { StickPanel }
 
-task start { studio.open(artwork.from_sample(:garden)) }
+task start { library.reopen() }
 
 view Page() {
   <div class="app" on.keydown={commands.press(event)}>

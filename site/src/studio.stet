@@ -1,4 +1,5 @@
 // The drawing that's open, and what has been done to it.
+import storage
 import worker
 import extra/undo
 import widgets/toasts
@@ -6,6 +7,7 @@ import ./artwork { Artwork }
 import ./canvases { bytes_of }
 import ./playback
 import ./rules/color { Color }
+import ./rules/coloring { Coloring }
 import ./rules/gaps { Gap, find_gaps }
 import ./rules/ink { find_ink }
 import ./rules/layer { Dab, paint }
@@ -17,7 +19,10 @@ import ./rules/scribble { Tool, apply, dabs_for, rooms_with, sharing_rooms }
 import ./rules/sketch { Sketch }
 import ./rules/stick { Stick }
 
-pub data Coloring { stick: Stick = 36, dabs: List<Dab> = [] }
+// Each drawing's coloring, by the drawing's key.
+live saved = storage.records<Coloring>("colorings", on.outside_change: follow_other_tab())
+
+pub live is_loading = @saved.is_loading
 
 pub var drawing: Artwork? = none
 pub var coloring = Coloring {}
@@ -45,10 +50,29 @@ pub fn open(take chosen: Artwork) {
   @drawing = chosen
   @floor_plan = none
   @gaps = []
+  start_from(saved_coloring())
+}
+
+fn saved_coloring() -> Coloring {
+  current = @drawing else return Coloring {}
+  (@saved.all.get(current.key) else return Coloring {}).within(current.width * current.height)
+}
+
+fn start_from(take earlier: Coloring) {
   playback.stop()
-  @coloring = Coloring {}
+  @coloring = earlier
   @history.clear()
   @is_trying_sticks = false
+}
+
+// The history goes, since Undo would otherwise erase the other tab's work.
+fn follow_other_tab() {
+  theirs = saved_coloring()
+  if theirs != @coloring { start_from(theirs) }
+}
+
+fn save() {
+  if @drawing is some(current) { @saved.set(current.key, @coloring) }
 }
 
 pub fn set_stick(stick: Stick) {
@@ -57,6 +81,7 @@ pub fn set_stick(stick: Stick) {
   if not @is_trying_sticks { @history.record(@coloring) }
   @is_trying_sticks = true
   @coloring.stick = stick
+  save()
 }
 
 fn set_dabs(take dabs: List<Dab>) {
@@ -64,6 +89,7 @@ fn set_dabs(take dabs: List<Dab>) {
   @history.record(@coloring)
   @is_trying_sticks = false
   @coloring.dabs = dabs
+  save()
 }
 
 pub fn wipe_all() {
@@ -74,13 +100,13 @@ pub fn wipe_all() {
 pub fn step_back() {
   playback.stop()
   @is_trying_sticks = false
-  @history.undo(edit @coloring)
+  if @history.undo(edit @coloring) { save() }
 }
 
 pub fn step_forward() {
   playback.stop()
   @is_trying_sticks = false
-  @history.redo(edit @coloring)
+  if @history.redo(edit @coloring) { save() }
 }
 
 task find_rooms {

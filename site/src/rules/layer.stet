@@ -1,5 +1,6 @@
 // The layer of flat color that lies under a sketch. It's worked out from the rooms and the dabs,
 // so it can be made again for another stick, and it has no way to touch the lines.
+import json { Json }
 import ./color { Color }
 import ./plan { Plan, room_width }
 import ./race { Race, nobody }
@@ -8,6 +9,7 @@ import ./walking { can_walk }
 
 // One point of a scribble.
 pub data Dab { spot: Size, color: Color }
+pub Dab is Json
 
 // A pixel of the layer is one Color, or this.
 pub const blank = -1

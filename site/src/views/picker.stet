@@ -1,9 +1,9 @@
 import browser
 import widgets/dialog
-import ../artwork
 import ../canvases { show }
 import ../gallery/catalog { Sample, shapes_of }
 import ../gallery/inking { inked }
+import ../library
 import ../studio
 
 pub view Picker(on.close) {
@@ -16,7 +16,7 @@ pub view Picker(on.close) {
             class="plain tile"
             aria-current={studio.drawing?.key == sample.name}
             on.click={
-              studio.open(artwork.from_sample(sample))
+              library.open(sample.name)
               on.close()
             }
           >
