@@ -16,7 +16,12 @@
   display: grid;
   grid-template: auto minmax(0, 1fr) / minmax(0, 1fr) 19.5rem;
   gap: 0.75rem 1.25rem;
+  place-items: stretch;
   height: 100dvh;
+  border: 0;
+  border-radius: 0;
+  color: var(--foreground);
+  text-align: start;
   padding: 0.75rem 1.25rem 1.25rem;
   background: radial-gradient(#9a623826 1.2px, transparent 1.6px) 0 0 / 14px 14px var(--desk);
 }
@@ -55,6 +60,7 @@ aside h2 small { font-weight: 400; color: var(--muted-foreground) }
 
 /* The paper is as large as fits on the desk. */
 .desk { display: grid; place-items: center; container-type: size }
+.dropping .desk { outline: 3px dashed var(--primary); outline-offset: 4px }
 
 @media (max-width: 760px) and (orientation: portrait) {
   .app { grid-template: auto / minmax(0, 1fr); align-content: start; height: auto; min-height: 100dvh; padding: 0.75rem }

@@ -1,4 +1,6 @@
 import icons { Icon }
+import uploads
+import widgets/dialog
 import widgets/toasts
 import widgets/tooltips
 import ./commands
@@ -12,7 +14,11 @@ import ./views/stick_panel { StickPanel }
 task start { library.reopen() }
 
 view Page() {
-  <div class="app" on.keydown={commands.press(event)}>
+  <uploads.DropZone
+    class="app"
+    on.files={library.add_first(value)}
+    on.keydown={commands.press(event)}
+  >
     <Header/>
     <main class="desk">
       if studio.drawing is some(drawing) { <Paper key={drawing.key} drawing={drawing}/> }
@@ -23,9 +29,10 @@ view Page() {
       <StickPanel/>
       <Progress/>
     </aside>
+    <dialog.ConfirmDialog/>
     <toasts.ToastList/>
     <tooltips.Tooltips/>
-  </div>
+  </uploads.DropZone>
 }
 
 view Header() {

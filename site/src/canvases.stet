@@ -27,9 +27,18 @@ pub fn pen_of(canvas: HTMLCanvasElement) -> CanvasRenderingContext2D {
   canvas.get_context("2d") else panic("the page's canvases are all 2D")
 }
 
-// Makes a canvas of the page a copy of the picture.
+// Makes a canvas of the page a copy of the picture, with no more pixels than a screen can use.
 pub fn show(canvas: HTMLCanvasElement, picture: OffscreenCanvas) {
-  canvas.width = picture.width
-  canvas.height = picture.height
-  pen_of(canvas).draw_image(picture, 0, 0)
+  (width, height) = shrunk(picture.width, picture.height, 3000)
+  canvas.width = width
+  canvas.height = height
+  pen = pen_of(canvas)
+  pen.image_smoothing_quality = :high
+  pen.draw_image(picture, 0, 0, width, height)
+}
+
+// A size of the same shape that has no side longer than `longest`.
+pub fn shrunk(width: Int, height: Int, longest: Int) -> (Int, Int) {
+  side = max(max(width, height), longest)
+  (max(width * longest / side, 1), max(height * longest / side, 1))
 }

@@ -1,11 +1,30 @@
-// The drawings that there are to choose from.
-import ./artwork
+// The drawings that there are to choose from: the page's samples, and people's own.
+import page
+import storage
+import widgets/dialog
+import widgets/toasts
+import ./artwork { Artwork }
 import ./gallery/catalog { Sample }
 import ./studio
 
 const last_opened = "last-opened"
+const folder = "sketches/"
+
+pub data Own { key key: Text, title: Text, file: File }
+
+pub var own = List<Own>()
+
+live watcher = storage.watch(folder, on.outside_change: list_own())
+
+action list_own() {
+  queue if running
+
+  files = await Storage.files(folder) else return
+  @own = files.map(((key, file)) => Own { key, title: artwork.title_of(Files.name(file)), file })
+}
 
 pub fn reopen() {
+  list_own()
   open(Storage.get(:local, last_opened) else Sample.garden.name)
 }
 
@@ -13,6 +32,62 @@ pub action open(key: Text) {
   restart if running
 
   await until not studio.is_loading
-  studio.open(artwork.from_sample(Sample.from_name(key) else :garden))
-  _ = Storage.set(:local, last_opened, key)
+  show(await find(key) else artwork.from_sample(:garden))
+}
+
+fn find(key: Str) -> Artwork? {
+  if Sample.from_name(key) is some(sample) { return artwork.from_sample(sample) }
+  :found(file) = await Storage.get_file(key) else return none
+  await artwork.from_file(key, file)
+}
+
+fn show(take chosen: Artwork) {
+  _ = Storage.set(:local, last_opened, chosen.key)
+  studio.open(chosen)
+}
+
+pub fn add_first(files: [File]) {
+  if files.first() is some(file) { add(file) }
+}
+
+pub action add(file: File) {
+  queue if running
+
+  // Keys are listed in order, so the time puts the newest last.
+  key = "{folder}{Clock.now().ms()}-{page.uuid()}"
+  chosen = await artwork.from_file(key, file) else return toasts.show(
+    "{Files.name(file)} couldn't be read as a picture. Try a PNG or a JPEG.",
+    kind: :error,
+  )
+
+  open.stop()
+  show(chosen)
+  if await Storage.set_file(key, file) {
+    list_own()
+  } else {
+    toasts.show(
+      "This browser couldn't keep the sketch, so save your picture before you leave it.",
+      kind: :warning,
+    )
+  }
+}
+
+pub action ask_to_remove(unwanted: Own) {
+  skip if running
+
+  is_sure = await dialog.confirm(
+    "Remove {unwanted.title}?",
+    detail: "Its colors will go too.",
+    accept: "Remove",
+    is_destructive: true,
+  )
+
+  if not is_sure { return }
+  if not await Storage.set_file(unwanted.key, none) {
+    return toasts.show("This browser wouldn't remove it.", kind: :error)
+  }
+
+  studio.forget(unwanted.key)
+  list_own()
+  if studio.drawing?.key == unwanted.key { open(Sample.garden.name) }
 }

@@ -1,7 +1,7 @@
 import test_tabs { css }
 import ./steps {
-  click_and_settle, flat_at, flats_at, open_page, pick_sketch, roof, scribble, settle, sky,
-  slide_stick, sun,
+  click_and_settle, drop_scan, flat_at, flats_at, open_page, pick_sketch, roof, scribble, settle,
+  sky, slide_stick, sun,
 }
 
 with test_tabs
@@ -44,4 +44,54 @@ test "a saved dab that's off the page is dropped" {
   tab.reload()
   settle(tab)
   expect flats_at(tab, [sun, sky]) == ["0000ff", "blank"]
+}
+
+const halves: List<(F64, F64)> = [(570.0, 450.0), (630.0, 450.0)]
+
+test "a scan of one's own can be colored, and is still there after a reload" {
+  set_time_limit(2m)
+  tab = open_page()
+  drop_scan(tab)
+  scribble(tab, [(200.0, 200.0)])
+  tab.reload()
+  settle(tab)
+  expect tab.name_of(css("#lines")) == "page 1" and tab.is_visible("1 of 2 rooms colored")
+  expect flats_at(tab, halves) == ["e8a95b", "blank"]
+}
+
+test "a sketch is removed only after a yes, and the page goes back to the garden" {
+  set_time_limit(2m)
+  tab = open_page()
+  drop_scan(tab)
+  tab.click("Sketches")
+  tab.click("Remove page 1")
+  click_and_settle(tab, "Cancel")
+  expect tab.texts(css(".tile")) == ["Garden", "Harbor", "Moon shot", "Six doors", "page 1"]
+  tab.click("Remove page 1")
+  click_and_settle(tab, "Remove")
+  expect tab.count(css(".tile")) == 4
+  click_and_settle(tab, "Close")
+  expect tab.name_of(css("#lines")) == "Garden"
+}
+
+test "a file that isn't a picture is refused, and the work in hand stays" {
+  set_time_limit(2m)
+  tab = open_page()
+  scribble(tab, [sun])
+  tab.add_file("notes.png", "image/png", "Buy more sticks".bytes)
+  tab.click("Sketches")
+  tab.type(css("input[type=file]"), "notes.png")
+  settle(tab)
+  expect tab.is_visible("notes.png couldn't be read as a picture. Try a PNG or a JPEG.")
+  expect flat_at(tab, sun) == "e8a95b"
+}
+
+test "with no room to store it, a sketch can still be colored, and the page says so" {
+  set_time_limit(2m)
+  tab = open_page()
+  tab.set_storage_full(true)
+  drop_scan(tab)
+  expect tab.has_text(css("body"), "couldn't keep the sketch")
+  scribble(tab, [(200.0, 200.0)])
+  expect flats_at(tab, halves) == ["e8a95b", "blank"]
 }

@@ -170,3 +170,5 @@ pub fn release_pack() {
   if playback.wants_motion() { playback.play(Outing(plan, @gaps, fresh, [])) }
   set_dabs(@coloring.dabs + fresh)
 }
+
+pub fn forget(key: Str) { @saved.remove(key) }

@@ -25,3 +25,5 @@
 
 .tile:hover :is(canvas, img) { rotate: -1.5deg }
 .tile[aria-current="true"] :is(canvas, img) { outline: 3px solid var(--primary); outline-offset: 2px }
+
+.remove { position: absolute; top: 0.35rem; right: 0.35rem; background: var(--panel) }
