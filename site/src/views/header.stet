@@ -1,0 +1,48 @@
+import icons { Icon }
+import widgets/menus
+import ../downloads
+import ../studio
+import ./picker { Picker }
+
+pub view Header() {
+  var is_picking = false
+
+  <header>
+    <h1>"The Dog Colors It In"</h1>
+    <div class="actions">
+      <button
+        class="ghost icon"
+        aria-label="Undo"
+        data-tip="Undo"
+        disabled={not studio.history.can_undo()}
+        on.click={studio.step_back()}
+      >
+        <Icon name={icons.undo_2}/>
+      </button>
+      <button
+        class="ghost icon"
+        aria-label="Redo"
+        data-tip="Redo"
+        disabled={not studio.history.can_redo()}
+        on.click={studio.step_forward()}
+      >
+        <Icon name={icons.redo_2}/>
+      </button>
+      <button aria-label="Sketches" on.click={@is_picking = true}>
+        <Icon name={icons.images}/><span class="wide-only">"Sketches"</span>
+      </button>
+      <SaveMenu/>
+    </div>
+    if @is_picking { <Picker on.close={@is_picking = false}/> }
+  </header>
+}
+
+view SaveMenu() {
+  <menus.Menu class="primary" aria-label="Save">
+    view label() {
+      <Icon name={icons.download}/><span class="wide-only">"Save"</span>
+    }
+    <menus.MenuItem on.click={downloads.save(:whole_picture)}>"The whole picture"</menus.MenuItem>
+    <menus.MenuItem on.click={downloads.save(:colors_only)}>"Just the color layer"</menus.MenuItem>
+  </menus.Menu>
+}
