@@ -1,0 +1,48 @@
+import test_tabs { css }
+import ../steps {
+  click_and_settle, cloud, flats_at, on_screen, open_page, roof, settle, sky, start_scribble, sun,
+}
+
+with test_tabs
+
+test "a pinch zooms and colors nothing, and a scribble then lands on what's under it" {
+  set_time_limit(2m)
+  tab = open_page()
+  (x, y) = on_screen(tab, sun)
+  tab.finger_down(css("#paper"), x - 20.0, y)
+  tab.finger_down(css("#paper"), x + 20.0, y, finger: 2)
+  tab.finger_move(css("#paper"), x - 70.0, y)
+  tab.finger_move(css("#paper"), x + 70.0, y, finger: 2)
+  tab.finger_up()
+  tab.finger_up(finger: 2)
+  settle(tab)
+  expect tab.is_disabled("Undo")
+
+  // The sun is now over three times as wide, and covers what was sky.
+  steps.scribble(tab, [(880.0, 150.0)])
+  tab.click("Zoom out")
+  click_and_settle(tab, "Zoom out")
+  expect flats_at(tab, [sun, sky]) == ["e8a95b", "blank"]
+}
+
+test "the arrow keys and Enter color a room" {
+  set_time_limit(2m)
+  tab = open_page()
+  tab.focus(css("#paper"))
+  for _ in 0..5 { tab.press("shift+up") }
+  tab.press("right")
+  expect tab.attribute(css(".ring"), "cx") == "610" and tab.attribute(css(".ring"), "cy") == "150"
+  tab.press("enter")
+  settle(tab)
+  expect flats_at(tab, [cloud, sky]) == ["e8a95b", "blank"]
+}
+
+test "Escape drops a scribble, and one that runs off the page still counts" {
+  set_time_limit(2m)
+  tab = open_page()
+  start_scribble(tab, [roof])
+  tab.press("escape")
+  tab.pointer_up()
+  steps.scribble(tab, [sky, (760.0, -40.0)])
+  expect flats_at(tab, [roof, sky]) == ["blank", "e8a95b"]
+}
