@@ -3,9 +3,12 @@ import widgets/menus
 import ../downloads
 import ../studio
 import ./picker { Picker }
+import ./sketchpad { Sketchpad }
+
+type Dialog = picker | sketchpad
 
 pub view Header() {
-  var is_picking = false
+  var shown: Dialog? = none
 
   <header>
     <h1>"The Dog Colors It In"</h1>
@@ -28,12 +31,13 @@ pub view Header() {
       >
         <Icon name={icons.redo_2}/>
       </button>
-      <button aria-label="Sketches" on.click={@is_picking = true}>
+      <button aria-label="Sketches" on.click={@shown = :picker}>
         <Icon name={icons.images}/><span class="wide-only">"Sketches"</span>
       </button>
       <SaveMenu/>
     </div>
-    if @is_picking { <Picker on.close={@is_picking = false}/> }
+    if @shown == :picker { <Picker on.close={@shown = none} on.draw={@shown = :sketchpad}/> }
+    if @shown == :sketchpad { <Sketchpad on.close={@shown = none}/> }
   </header>
 }
 

@@ -8,7 +8,7 @@ import ../gallery/inking { inked }
 import ../library
 import ../studio
 
-pub view Picker(on.close) {
+pub view Picker(on.close, on.draw) {
   <dialog.Dialog class="picker" aria-label="Sketches" on.close={on.close()}>
     <h2>"Pick a sketch"</h2>
     <ul class="tiles" tabindex="-1">
@@ -46,6 +46,7 @@ pub view Picker(on.close) {
       >
         <Icon name={icons.folder_open}/>"Open a picture"
       </uploads.FileButton>
+      <button on.click={on.draw()}><Icon name={icons.pen_line}/>"Draw your own"</button>
       <button on.click={on.close()}>"Close"</button>
     </footer>
   </dialog.Dialog>

@@ -1,0 +1,44 @@
+import test_tabs { BrowserTab, becomes_true, css }
+import ../steps { flats_at, open_page, scribble, settle }
+
+with test_tabs
+
+fn open_pad(tab: BrowserTab) {
+  tab.click("Sketches")
+  tab.click("Draw your own")
+}
+
+fn draw(tab: BrowserTab, points: [(F64, F64)]) {
+  tab.point_at(css("#pad"), points[0].0, points[0].1)
+  tab.pointer_down()
+  for (x, y) in points[1..] { tab.point_at(css("#pad"), x, y) }
+  tab.pointer_up()
+}
+
+test "a box that's drawn with a gap holds its color" {
+  set_time_limit(2m)
+  tab = open_page()
+  open_pad(tab)
+  expect tab.is_disabled("Color it in")
+  draw(tab, [(330.0, 200.0), (700.0, 200.0), (700.0, 600.0), (300.0, 600.0), (300.0, 200.0)])
+  draw(tab, [(500.0, 100.0), (500.0, 800.0)])
+  tab.click("Undo a line")
+  tab.click("Color it in")
+  expect becomes_true(10s, () => tab.name_of(css("#lines")) == "My sketch")
+  settle(tab)
+  scribble(tab, [(400.0, 400.0)])
+  expect flats_at(tab, [(690.0, 590.0), (710.0, 590.0), (315.0, 190.0)])
+    == ["e8a95b", "blank", "blank"]
+  open_pad(tab)
+  expect tab.name_of(css("#pad")) == "A sketch of 0 lines"
+}
+
+test "closing the pad by mistake loses nothing" {
+  set_time_limit(2m)
+  tab = open_page()
+  open_pad(tab)
+  draw(tab, [(100.0, 100.0), (500.0, 500.0)])
+  tab.press("escape")
+  open_pad(tab)
+  expect tab.name_of(css("#pad")) == "A sketch of 1 line"
+}
