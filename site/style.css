@@ -26,18 +26,6 @@
   background: radial-gradient(#9a623826 1.2px, transparent 1.6px) 0 0 / 14px 14px var(--desk);
 }
 
-.app > header {
-  grid-column: 1 / -1;
-  display: flex;
-  flex-wrap: wrap;
-  align-items: center;
-  gap: 0.5rem 0.75rem;
-}
-
-.actions { display: flex; align-items: center; gap: 0.4rem; margin-inline-start: auto }
-
-h1 { margin: 0; font-size: 1.6rem; font-weight: 800; letter-spacing: -0.02em }
-
 .app > aside {
   display: flex;
   flex-direction: column;
@@ -65,5 +53,4 @@ aside h2 small { font-weight: 400; color: var(--muted-foreground) }
 @media (max-width: 760px) and (orientation: portrait) {
   .app { grid-template: auto / minmax(0, 1fr); align-content: start; height: auto; min-height: 100dvh; padding: 0.75rem }
   .desk { container-type: inline-size }
-  h1 { font-size: 1.25rem }
 }

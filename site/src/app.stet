@@ -3,6 +3,7 @@ import widgets/dialog
 import widgets/toasts
 import widgets/tooltips
 import ./commands
+import ./demo
 import ./library
 import ./studio
 import ./views/header { Header }
@@ -11,13 +12,20 @@ import ./views/paper { Paper }
 import ./views/progress { Progress }
 import ./views/stick_panel { StickPanel }
 
-task start { library.reopen() }
+task start {
+  library.reopen()
+  demo.play()
+}
 
 view Page() {
   <uploads.DropZone
     class="app"
     on.files={library.add_first(value)}
-    on.keydown={commands.press(event)}
+    on.pointerdown={demo.stop()}
+    on.keydown={
+      demo.stop()
+      commands.press(event)
+    }
   >
     <Header/>
     <main class="desk">

@@ -53,3 +53,14 @@ test "a touch that's interrupted colors nothing, and the next one works" {
   settle(tab)
   expect flat_at(tab, sun) == "e8a95b"
 }
+
+test "the help lists the keys, and the page fits a phone" {
+  set_time_limit(2m)
+  tab = open_page()
+  tab.click("How it works")
+  expect tab.has_text(css("dl.shortcuts"), "Show or hide the gaps")
+  tab.click("Close")
+  tab.resize(360, 740)
+  expect not tab.overflows_horizontally(css("html"))
+  expect tab.bounding_box(css("#paper")).width > 320.0
+}

@@ -13,6 +13,7 @@ pub fn open_page(has_motion: Bool = false) -> BrowserTab {
   tab = open_blank_tab()
   tab.set_reduced_motion(not has_motion)
   tab.set_frame_rate(5)
+  tab.store(:local, "has-seen-demo", "yes")
   tab.visit("/")
   settle(tab)
   tab

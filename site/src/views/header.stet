@@ -2,16 +2,23 @@ import icons { Icon }
 import widgets/menus
 import ../downloads
 import ../studio
+import ./help { Help }
 import ./picker { Picker }
 import ./sketchpad { Sketchpad }
 
-type Dialog = picker | sketchpad
+type Dialog = picker | sketchpad | help
 
 pub view Header() {
   var shown: Dialog? = none
 
   <header>
-    <h1>"The Dog Colors It In"</h1>
+    <img src="/dog.svg" alt=""/>
+    <hgroup>
+      <h1>"The Dog Colors It In"</h1>
+      <p>
+        "Pick a color and scribble. The dog's stick won't fit through the gaps, so nothing leaks."
+      </p>
+    </hgroup>
     <div class="actions">
       <button
         class="ghost icon"
@@ -31,20 +38,31 @@ pub view Header() {
       >
         <Icon name={icons.redo_2}/>
       </button>
-      <button aria-label="Sketches" on.click={@shown = :picker}>
-        <Icon name={icons.images}/><span class="wide-only">"Sketches"</span>
+      <button
+        class="ghost icon"
+        aria-label="How it works"
+        data-tip="How it works"
+        on.click={@shown = :help}
+      >
+        <Icon name={icons.circle_question_mark}/>
+      </button>
+      <button on.click={@shown = :picker}>
+        <Icon name={icons.images}/>"Sketches"
       </button>
       <SaveMenu/>
     </div>
-    if @shown == :picker { <Picker on.close={@shown = none} on.draw={@shown = :sketchpad}/> }
+    if @shown == :picker {
+      <Picker on.close={@shown = none} on.draw={@shown = :sketchpad}/>
+    }
     if @shown == :sketchpad { <Sketchpad on.close={@shown = none}/> }
+    if @shown == :help { <Help on.close={@shown = none}/> }
   </header>
 }
 
 view SaveMenu() {
   <menus.Menu class="primary" aria-label="Save">
     view label() {
-      <Icon name={icons.download}/><span class="wide-only">"Save"</span>
+      <Icon name={icons.download}/>"Save"
     }
     <menus.MenuItem on.click={downloads.save(:whole_picture)}>"The whole picture"</menus.MenuItem>
     <menus.MenuItem on.click={downloads.save(:colors_only)}>"Just the color layer"</menus.MenuItem>

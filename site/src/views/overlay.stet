@@ -1,5 +1,6 @@
 // Guides that are drawn over the sketch, in its coordinates. None of them is part of the picture.
 import ../artwork { Artwork }
+import ../demo
 import ../rules/color { Color, for_style }
 import ../rules/point { Point, middle_of, path_through }
 import ../studio
@@ -15,6 +16,7 @@ pub view Overlay(drawing: Artwork, stroke: [Point], cursor: Point?) {
     if not stroke.is_empty() {
       <Scribble points={stroke} color={paintbox.scribble_color}/>
     }
+    if not demo.stroke.is_empty() { <Scribble points={demo.stroke} color={demo.color}/> }
     <Pack/>
   </svg>
 }

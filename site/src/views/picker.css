@@ -4,7 +4,7 @@
   display: grid;
   grid-template-columns: repeat(auto-fill, minmax(min(9.5rem, 45%), 1fr));
   gap: 1rem;
-  margin: 0;
+  margin: 1rem 0;
   padding: 0;
   list-style: none;
 }
