@@ -7,6 +7,7 @@ import ./demo
 import ./library
 import ./studio
 import ./views/header { Header }
+import ./views/magnifier { ZoomPanel }
 import ./views/paintbox { Palette, Tools }
 import ./views/paper { Paper }
 import ./views/progress { Progress }
@@ -35,6 +36,7 @@ view Page() {
       <Palette/>
       <Tools/>
       <StickPanel/>
+      <ZoomPanel/>
       <Progress/>
     </aside>
     <dialog.ConfirmDialog/>

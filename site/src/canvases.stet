@@ -27,9 +27,9 @@ pub fn pen_of(canvas: HTMLCanvasElement) -> CanvasRenderingContext2D {
   canvas.get_context("2d") else panic("the page's canvases are all 2D")
 }
 
-// Makes a canvas of the page a copy of the picture, with no more pixels than a screen can use.
-pub fn show(canvas: HTMLCanvasElement, picture: OffscreenCanvas) {
-  (width, height) = shrunk(picture.width, picture.height, 3000)
+// Makes a canvas of the page a copy of the picture, shrunk if it has a side over `longest`.
+pub fn show(canvas: HTMLCanvasElement, picture: OffscreenCanvas, longest: Int) {
+  (width, height) = shrunk(picture.width, picture.height, longest)
   canvas.width = width
   canvas.height = height
   pen = pen_of(canvas)

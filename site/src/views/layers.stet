@@ -5,6 +5,7 @@ import ../canvases { pen_of, show }
 import ../playback
 import ../rules/layer { put_pixel, to_bytes }
 import ../studio
+import ./magnifier
 
 // In milliseconds. A hidden tab gets no frames, and its dogs wait for it.
 const longest_frame = 250.0
@@ -42,11 +43,32 @@ pub view Layers(drawing: Artwork) {
   }
 
   <canvas id="flats" width={drawing.width} height={drawing.height} aria-hidden="true"></canvas>
+  <Lines drawing={drawing}/>
+}
+
+// A browser shrinks a canvas roughly, and can lose thin lines. So this one is redrawn at about the
+// size at which it's seen.
+view Lines(drawing: Artwork) {
+  var screen_pixels = 1200.0
+
+  live longest_side = (@screen_pixels * magnifier.in_view.scale.ceil()).to_int_clamped(1, 4000)
+
+  fn measure(canvas: HTMLCanvasElement) {
+    @screen_pixels = F64(max(canvas.client_width, canvas.client_height)) * window.device_pixel_ratio
+  }
+
+  task redraw {
+    restart on @longest_side
+
+    await next_draw()
+    show(document.element("canvas#lines"), drawing.lines, @longest_side)
+  }
+
   <canvas
     id="lines"
     role="img"
     aria-label={drawing.title}
-    on.mount={show(element, drawing.lines)}
+    on.mount={ResizeObserver(_ => measure(element)).observe(element)}
   ></canvas>
 }
 

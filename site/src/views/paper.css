@@ -1,6 +1,5 @@
-.easel { position: relative; width: min(100cqw, 100cqh * var(--shape)) }
-
 .paper {
+  width: min(100cqw, 100cqh * var(--shape));
   aspect-ratio: var(--shape);
   position: relative;
   overflow: hidden;

@@ -16,12 +16,13 @@ test "a pinch zooms and colors nothing, and a scribble then lands on what's unde
   tab.finger_up()
   tab.finger_up(finger: 2)
   settle(tab)
-  expect tab.is_disabled("Undo")
+  expect tab.is_disabled("Undo") and tab.texts(css("#zoom")) != ["100%"]
 
   // The sun is now over three times as wide, and covers what was sky.
   steps.scribble(tab, [(880.0, 150.0)])
   tab.click("Zoom out")
   click_and_settle(tab, "Zoom out")
+  expect tab.texts(css("#zoom")) == ["100%"]
   expect flats_at(tab, [sun, sky]) == ["e8a95b", "blank"]
 }
 

@@ -24,7 +24,7 @@ pub view Picker(on.close, on.draw) {
           >
             <canvas
               aria-hidden="true"
-              on.mount={show(element, inked(shapes_of(sample), 0.3))}
+              on.mount={show(element, inked(shapes_of(sample), 0.5), 360)}
             ></canvas>
             {sample.title}
           </button>

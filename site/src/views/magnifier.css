@@ -1,0 +1,2 @@
+section { grid-template-columns: 1fr auto; align-items: center }
+section > :global(div) { position: static }
