@@ -64,3 +64,18 @@ test "the help lists the keys, and the page fits a phone" {
   expect not tab.overflows_horizontally(css("html"))
   expect tab.bounding_box(css("#paper")).width > 320.0
 }
+
+test "a mixed color can be picked again for as long as it's in the picture" {
+  set_time_limit(2m)
+  tab = open_page()
+  tab.type("Any color", "#123456")
+  scribble(tab, [sun])
+  tab.click("Lilac")
+  scribble(tab, [cloud])
+  expect tab.count(css(".mixed button")) == 1
+  tab.click("#123456")
+  scribble(tab, [roof])
+  expect flat_at(tab, roof) == "123456"
+  tab.click("Wipe all")
+  expect tab.count(css(".mixed button")) == 0
+}

@@ -39,3 +39,12 @@ test "with reduced motion, the color is there at once" {
   wait(250ms)
   expect flat_at(tab, corner) == "e8a95b" and tab.count(css(".runner")) == 0
 }
+
+test "the pack is ten dogs, and isn't praised until it has finished" {
+  set_time_limit(2m)
+  tab = open_page(has_motion: true)
+  tab.click("Let the pack finish")
+  expect tab.count(css(".runner")) == 10 and tab.is_visible("Nearly there…")
+  settle(tab)
+  expect tab.is_visible("All colored in. Good dog!")
+}

@@ -145,7 +145,13 @@ fn read_sketch(bytes: [u8], width: Int, height: Int) -> Sketch {
 pub action release_dog(stroke: List<Point>, tool: Tool, color: Color) {
   queue if running
 
-  await until @is_ready
+  while not @is_ready {
+    await until @is_ready
+
+    // The new rooms are painted before the dog runs over them.
+    _ = await Window.next_frame()
+  }
+
   plan = @floor_plan else return
   fresh = dabs_for(plan, spots_along(stroke, plan.sketch.width, plan.sketch.height), color)
   there = sharing_rooms(plan, @coloring.dabs, fresh)

@@ -7,8 +7,8 @@ import ./plan { Plan }
 import ./point { Point, middle_of }
 import ./race { Race, Tick, nobody }
 
-// More dogs than this would only hide the picture.
-const most_dogs = 30
+// More dogs than this would only hide the picture, so just the widest rooms get one.
+const most_dogs = 10
 
 const narrowest_bonk = 6.0
 const steps_between_waypoints = 30
@@ -34,16 +34,20 @@ pub fn Outing.new(plan: Plan, gaps: [Gap], fresh: [Dab], rivals: [Dab]) -> Outin
   var places = List.filled(race.owners.size, i32(0))
   for place, spot in race.order { places[spot] = i32(place) }
 
-  var dogs = List<Dog>()
-  for room, goal in goals(plan, gaps, race, places, fresh.size) {
-    if dogs.size == most_dogs { break }
+  var widest_first = goals(plan, gaps, race, places, fresh.size).values(), dogs = List<Dog>()
+  widest_first.sort_by(
+    goal => -Int(plan.sketch.clearance[plan.rooms[plan.room_of[goal.spot]].heart])
+  )
+  widest_first.truncate(most_dogs)
+  for goal in widest_first {
+    room = plan.rooms[plan.room_of[goal.spot]]
     route = trail_to(race, goal.spot).map(spot => Waypoint {
       time: time_at(beats, places[spot]),
       point: middle_of(spot, plan.sketch.width),
     })
 
     color = fresh[race.owners[goal.spot]].color
-    dogs.push(Dog { color, stick: F64(plan.rooms[room].stick), route, gap: goal.gap })
+    dogs.push(Dog { color, stick: F64(room.stick), route, gap: goal.gap })
   }
 
   Outing { order: race.order, dogs, beats }

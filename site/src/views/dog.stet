@@ -1,7 +1,9 @@
 // The dog, from above.
 import ../playback
 import ../rules/color { Color, for_style }
-import ../rules/outing { Dog, Outing }
+import ../rules/gaps { Gap }
+import ../rules/outing { Dog }
+import ../rules/point { Point }
 
 // Every dog that's out, for an <svg> that has the sketch's coordinates.
 pub view Pack() {
@@ -42,17 +44,22 @@ view Runner(dog: Dog, time: F64, stick: F64) {
       />
     </g>
   </g>
-  if has_arrived and dog.gap is some(gap) {
-    <g class="bonk">
-      <line x1={gap.from.x} y1={gap.from.y} x2={gap.to.x} y2={gap.to.y}/>
-      <text
-        x={gap.middle().x}
-        y={gap.middle().y + if gap.middle().y < 70.0 { 55.0 } else { -30.0 }}
-      >
-        "bonk!"
-      </text>
-    </g>
+  if has_arrived and time < dog.arrival() + 1.0 and dog.gap is some(gap) {
+    <Bonk gap={gap} dog={at}/>
   }
+}
+
+// The word goes above or below the gap, on the side away from the dog.
+view Bonk(gap: Gap, dog: Point) {
+  middle = gap.middle()
+  is_below = middle.y > dog.y + 5.0 or middle.y < 70.0
+
+  <g class="bonk">
+    <line x1={gap.from.x} y1={gap.from.y} x2={gap.to.x} y2={gap.to.y}/>
+    <text x={max(middle.x, 55.0)} y={middle.y + if is_below { 42.0 } else { -28.0 }}>
+      "bonk!"
+    </text>
+  </g>
 }
 
 // The dog faces right, with the middle of its stick at the origin. The stick is drawn true to

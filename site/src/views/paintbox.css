@@ -1,5 +1,7 @@
 .swatches { display: grid; grid-template-columns: repeat(auto-fill, minmax(2.3rem, 1fr)); gap: 0.45rem }
 
+.mixed { grid-template-columns: repeat(9, minmax(0, 1.75rem)) }
+
 .swatch {
   width: 100%;
   height: auto;

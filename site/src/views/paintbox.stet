@@ -2,6 +2,7 @@
 import icons { Icon }
 import ../rules/color { Color, for_style, from_css, to_css }
 import ../rules/scribble { Tool }
+import ../studio
 
 data Swatch { key name: Text, color: Color }
 
@@ -25,12 +26,25 @@ const swatches: List<Swatch> = [
   Swatch { name: "White", color: 0xffffff },
 ]
 
+const most_mixed = 9
+
 pub var in_hand: Color = 0xe8a95b
 
 pub var tool = Tool.fill
 
 // The color that a scribble is drawn in.
 pub live scribble_color: Color = if @tool == :wipe { 0xffffff } else { @in_hand }
+
+// The picture's latest colors that aren't in the box, which would be hard to mix again.
+live mixed = {
+  var found = List<Color>()
+  for _, dab in reverse studio.coloring.dabs {
+    is_known = found.has(dab.color) or swatches.any(swatch => swatch.color == dab.color)
+    if not is_known and found.size < most_mixed { found.push(dab.color) }
+  }
+
+  found
+}
 
 pub fn pick_tool(picked: Tool) { @tool = picked }
 
@@ -69,15 +83,7 @@ pub view Palette() {
   <section>
     <h2>"Color " <small id="color-name">{@name else to_css(@in_hand)}</small></h2>
     <div class="swatches">
-      for swatch in swatches {
-        <button
-          class="plain swatch"
-          aria-label={swatch.name}
-          aria-pressed={swatch.color == @in_hand}
-          style.background-color="{for_style(swatch.color)}"
-          on.click={pick_color(swatch.color)}
-        ></button>
-      }
+      for swatch in swatches { <SwatchButton label={swatch.name} color={swatch.color}/> }
       <input
         type="color"
         class="swatch"
@@ -87,5 +93,20 @@ pub view Palette() {
         on.input={pick_color(from_css(value) else return)}
       />
     </div>
+    if not @mixed.is_empty() {
+      <div class="swatches mixed" role="group" aria-label="Other colors in this picture">
+        for color in @mixed { <SwatchButton label={to_css(color)} color={color}/> }
+      </div>
+    }
   </section>
+}
+
+view SwatchButton(label: Str, color: Color) {
+  <button
+    class="plain swatch"
+    aria-label={label}
+    aria-pressed={color == @in_hand}
+    style.background-color="{for_style(color)}"
+    on.click={pick_color(color)}
+  ></button>
 }

@@ -1,4 +1,5 @@
 import icons { Icon }
+import ../playback
 import ../studio
 
 pub view Progress() {
@@ -10,6 +11,8 @@ pub view Progress() {
         "Sniffing out the rooms…"
       } else if rooms == 0 {
         "There's no room for a dog here."
+      } else if colored == rooms and playback.is_playing {
+        "Nearly there…"
       } else if colored == rooms {
         "All colored in. Good dog!"
       } else {
