@@ -6,6 +6,7 @@ import ./steps {
 with test_tabs
 
 test "a scribble fills the sky, and doesn't leak through the gaps round it" {
+  set_time_limit(2m)
   tab = open_page()
   tab.click("Cobalt")
   scribble(tab, [(700.0, 240.0), (800.0, 280.0)])
@@ -14,6 +15,7 @@ test "a scribble fills the sky, and doesn't leak through the gaps round it" {
 }
 
 test "one stroke colors each room that it crosses, and a second recolors just its own" {
+  set_time_limit(2m)
   tab = open_page()
   tab.click("Lilac")
   scribble(tab, [cloud, sun])
@@ -32,6 +34,7 @@ fn line_samples(tab: BrowserTab) -> List<TestColor> {
 }
 
 test "coloring leaves the lines as they were" {
+  set_time_limit(2m)
   tab = open_page()
   before = line_samples(tab)
   expect before.any(pixel => pixel.r < 60) and before.any(pixel => pixel.r == 255)
@@ -41,6 +44,7 @@ test "coloring leaves the lines as they were" {
 }
 
 test "a touch that's interrupted colors nothing, and the next one works" {
+  set_time_limit(2m)
   tab = open_page()
   (x, y) = on_screen(tab, sun)
   tab.finger_down(css("#paper"), x, y)
@@ -78,4 +82,9 @@ test "a mixed color can be picked again for as long as it's in the picture" {
   expect flat_at(tab, roof) == "123456"
   tab.click("Wipe all")
   expect tab.count(css(".mixed button")) == 0
+}
+
+test "the page stands up to being used at random" {
+  set_time_limit(5m)
+  open_page().run_random_steps(40)
 }

@@ -23,8 +23,9 @@ pub fn bytes_of(picture: OffscreenCanvas, width: Int, height: Int) -> List<u8> {
   pen.get_image_data(0, 0, width, height).data.list()
 }
 
-pub fn pen_of(canvas: HTMLCanvasElement) -> CanvasRenderingContext2D {
-  canvas.get_context("2d") else panic("the page's canvases are all 2D")
+pub fn pen_of(canvas: HTMLCanvasElement, is_read_back: Bool = false) -> CanvasRenderingContext2D {
+  canvas.get_context("2d", will_read_frequently: is_read_back)
+    else panic("the page's canvases are all 2D")
 }
 
 // Makes a canvas of the page a copy of the picture, shrunk if it has a side over `longest`.

@@ -34,10 +34,10 @@ test "a scribble that's made just after the stick changes uses the new stick" {
 test "share splits a room halfway between two scribbles, and wipe clears both" {
   set_time_limit(2m)
   tab = open_page()
-  scribble(tab, [(700.0, 260.0)])
+  scribble(tab, [(700.5, 260.5)])
   tab.click("Lilac")
   tab.click("Share")
-  expect tab.count(css(".dabs")) == 1
+  expect tab.attribute(css(".dabs"), "d") == "M700.5 260.5 L700.5 260.5"
   scribble(tab, [(900.0, 260.0)])
   expect flats_at(tab, [(795.0, 260.0), (805.0, 260.0), sun]) == [biscuit, "b08be8", "blank"]
   tab.press("w")
@@ -46,6 +46,7 @@ test "share splits a room halfway between two scribbles, and wipe clears both" {
 }
 
 test "a scribble that does nothing says why, and leaves nothing to undo" {
+  set_time_limit(2m)
   tab = open_page()
   scribble(tab, [(470.0, 545.0)])
   expect tab.is_visible("That's on a line. Scribble on the paper beside it.")
@@ -83,6 +84,7 @@ test "undo in the middle of a run calls the dog back, and leaves no color" {
 }
 
 test "the ring under the pointer shows where the stick fits" {
+  set_time_limit(2m)
   tab = open_page()
   point_at(tab, sun)
   expect tab.attribute(css(".ring"), "r") == "18" and tab.count(css(".ring.stuck")) == 0

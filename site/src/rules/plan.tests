@@ -18,6 +18,40 @@ test "rooms meet in the wall, wherever its gap is, if that's narrower than the s
   }
 }
 
+test "no room strays past a thin, slanting wall by more than two pixels" (
+  length: ShortStick,
+  gap: u8,
+  slant: u8,
+) {
+  angle = F64(slant) / 255.0 * 3.1416
+  (half_gap, sine, cosine) = (F64(Int(gap) % (length - 2)) / 2.0, angle.sin(), angle.cos())
+  sketch = drawn(100, 100, (x, y) => {
+    (across, along) = turned(x, y, sine, cosine)
+    across.abs() <= 1.0 and along.abs() >= half_gap
+  })
+
+  plan = Plan(Frozen.of(sketch), length)
+  var sides = Map<i32, Bool>()
+  for spot, room in plan.room_of {
+    (across, _) = turned(spot % 100, spot / 100, sine, cosine)
+    if across.abs() > 3.0 {
+      expect sides.get_or_insert(room, across > 0.0) == (across > 0.0)
+    }
+  }
+}
+
+fn turned(x: Int, y: Int, sine: F64, cosine: F64) -> (F64, F64) {
+  (F64(x - 50) * cosine + F64(y - 50) * sine, F64(y - 50) * cosine - F64(x - 50) * sine)
+}
+
+test "a passage between two rooms is split where their shorter sticks meet" {
+  sketch = drawn(120, 40, (x, y) => 30 <= x < 80 and not (17 <= y < 23))
+  plan = Plan(Frozen.of(sketch), 20)
+  expect plan.rooms.size == 2
+  expect room_at(plan, 54, 20) == room_at(plan, 10, 20)
+  expect room_at(plan, 55, 20) == room_at(plan, 100, 20)
+}
+
 test "a gap that's wider than the stick joins two rooms" {
   expect Plan(Frozen.of(two_rooms(13)), 12).rooms.size == 1
 }

@@ -72,4 +72,6 @@ view Lines(drawing: Artwork) {
   ></canvas>
 }
 
-fn flats_pen() -> CanvasRenderingContext2D { pen_of(document.element("canvas#flats")) }
+fn flats_pen() -> CanvasRenderingContext2D {
+  pen_of(document.element("canvas#flats"), is_read_back: true)
+}

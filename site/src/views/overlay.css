@@ -3,5 +3,6 @@ path { fill: none; stroke-linecap: round; stroke-linejoin: round }
 .ring { fill: #ffffff33; stroke: var(--ink); stroke-width: 1.5; vector-effect: non-scaling-stroke }
 .ring.stuck { fill: none; stroke: var(--gap); stroke-dasharray: 4 3 }
 .gaps { stroke: var(--gap); stroke-width: 5 }
-.dab-edges, .scribble-edge { stroke: #241c1a88; stroke-width: 14 }
-.dabs, .scribble { stroke-width: 11 }
+.scribble-edge { stroke: #241c1a88; stroke-width: 14 }
+.dabs { stroke: #241c1a55; stroke-width: 10 }
+.scribble { stroke-width: 11 }

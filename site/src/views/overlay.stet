@@ -49,10 +49,7 @@ view Gaps() {
 
 // The earlier scribbles, from which a shared room's colors will race.
 view Dabs(width: Int) {
-  for color in Set.of(studio.coloring.dabs.map(dab => dab.color)) {
-    dabs = studio.coloring.dabs.filter(dab => dab.color == color)
-    dots = dabs.map(dab => path_through([middle_of(dab.spot, width)])).join(" ")
-    <path class="dab-edges" d={dots}/>
-    <path class="dabs" d={dots} stroke="{for_style(color)}"/>
-  }
+  dots = studio.coloring.dabs.map(dab => path_through([middle_of(dab.spot, width)]))
+
+  <path class="dabs" d={dots.join(" ")}/>
 }
