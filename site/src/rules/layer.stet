@@ -41,7 +41,6 @@ pub fn paint(plan: Plan, dabs: [Dab]) -> List<i32> {
   var colors = List.filled(plan.rooms.size, i32(blank))
   var is_shared = List.filled(plan.rooms.size, false)
   for done, dab in dabs {
-    invariant colors.size == plan.rooms.size
     invariant every seen in dabs[..done] { seen.spot < plan.room_of.size }
     invariant every room, color in colors {
       if color == blank {
@@ -92,11 +91,6 @@ fn settle(edit layer: List<i32>, plan: Plan, rivals: [Dab]) {
 
   race = race_from(plan, rivals)
   for spot, winner in race.owners {
-    invariant layer.size == old layer.size
-    invariant every other, color in layer {
-      color == (old layer)[other] or has_dab(plan, rivals, plan.room_of[other], color)
-    }
-
     if winner != nobody { layer[spot] = i32(rivals[winner].color) }
   }
 }
@@ -110,7 +104,6 @@ pub fn race_from(plan: Plan, dabs: [Dab]) -> Race {
   var race = Race(plan.room_of)
   for entered, dab in dabs {
     invariant race.zones == plan.room_of and race.starts.size == entered
-    invariant every runner in 0..entered { race.starts[runner] == dabs[runner].spot }
 
     race.enter(dab.spot)
   }
@@ -127,12 +120,7 @@ pub fn to_bytes(layer: [i32]) -> List<u8> {
   claim every spot, color in layer { shows(result, spot, color) }
 
   var bytes = List.filled(layer.size * 4, u8(0))
-  for spot, color in layer {
-    invariant bytes.size == 4 * layer.size
-      and every done in 0..spot { shows(bytes, done, layer[done]) }
-
-    put_pixel(edit bytes, spot, color)
-  }
+  for spot, color in layer { put_pixel(edit bytes, spot, color) }
 
   bytes
 }

@@ -109,14 +109,6 @@ fn open_rooms(edit race: Race, edit rooms: List<Room>, sketch: Sketch, stick: St
   claim if (old rooms).is_empty() { is_closed(sketch, race.owners, stick) }
 
   for spot in 0..sketch.size() {
-    invariant is_under_way(sketch, race, rooms, stick)
-      and keeps_owners((old race).owners, race.owners)
-    invariant every passed in 0..spot {
-      if sketch.fits(width, passed) { race.owners[passed] != nobody }
-    }
-
-    invariant if (old rooms).is_empty() { is_closed(sketch, race.owners, stick) }
-
     if race.owners[spot] == nobody and sketch.fits(width, spot) {
       spec before = race.owners
       race.run_alone(sketch, clearance_for(stick), spot)

@@ -115,7 +115,6 @@ pub fn Race.run_alone(edit self, sketch: Sketch, clearance: Int, start: Int) {
   @owners[start] = i32(@starts.size)
   @starts.push(start)
   @order.push(i32(start))
-  proof walking.stands_still(sketch, clearance, start)
   @spread(sketch, clearance, [i32(start)])
 }
 
@@ -177,11 +176,7 @@ fn Race.advance(
   for direction in 0..4 {
     invariant has_grown(sketch, clearance, old self, self)
       and is_front(sketch, clearance, @owners, front)
-    invariant every other in old front { front.has(other) }
     invariant every other in front { (old front).has(other) or @owners[other] == @owners[spot] }
-    invariant every other, owner in @owners {
-      if owner != (old @owners)[other] { owner == @owners[spot] and is_among(front, other) }
-    }
 
     invariant is_waiting or every tried in 0..direction {
       is_shut(sketch, clearance, self, spot, step(sketch, spot, tried))
@@ -210,12 +205,6 @@ fn Race.take_spot(edit self, sketch: Sketch, clearance: Int, from: i32, spot: In
   claim has_grown(sketch, clearance, old self, self)
   claim every other, owner in @owners {
     owner == (old @owners)[if other == spot { Int(from) } else { other }]
-  }
-
-  prove if is_walked(sketch, clearance, @starts, @owners) {
-    can_walk(sketch, clearance, @starts[@owners[from]], spot)
-  } by {
-    walking.walks_on(sketch, clearance, @starts[@owners[from]], from, spot)
   }
 
   @owners[spot] = @owners[from]

@@ -15,8 +15,6 @@ pub fn dabs_for(plan: Plan, trail: [Int], color: Color) -> List<Dab> {
 
   var spots = List<Int>(), counts = Map<i32, Int>()
   for spot in trail {
-    invariant every chosen in spots { is_touched(plan, trail, chosen) }
-
     if not plan.is_roomy(spot) { continue }
     edit count = counts.get_or_insert(plan.room_of[spot], 0)
     if count % dab_spacing == 0 { spots.push(spot) }

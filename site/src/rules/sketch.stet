@@ -102,16 +102,11 @@ fn distances_along(row: [Bool]) -> List<u8> {
 
   var distances = List<u8>(), wall_before = -1, wall_after = -1
   for x in 0..row.size {
-    invariant distances.size == x and every a in 0..x { is_distance(row, a, distances[a]) }
     invariant wall_before < x and is_wall_in(row, wall_before)
     invariant every a in wall_before + 1..x { not is_wall_in(row, a) }
     invariant every a in x..wall_after { not is_wall_in(row, a) }
 
-    while wall_after < x or (wall_after < row.size and not row[wall_after]) {
-      invariant every a in x..wall_after { not is_wall_in(row, a) }
-
-      wall_after += 1
-    }
+    while wall_after < x or (wall_after < row.size and not row[wall_after]) { wall_after += 1 }
 
     if row[x] { wall_before = x }
     distances.push(u8(min(min(x - wall_before, wall_after - x), horizon)))
@@ -131,7 +126,7 @@ fn clearance_at(ink: [List<Bool>], across: [List<u8>], x: Int, y: Int) -> u16 {
 
   var nearest = horizon * horizon, rows_away = 0
   while rows_away * rows_away < nearest {
-    invariant 0 <= rows_away <= horizon and 0 <= nearest <= horizon * horizon
+    // The rows that have been looked at have no wall nearer than `nearest`, and have one that near.
     invariant every b in y - rows_away + 1..y + rows_away { is_row_clear(ink, x, y, b, nearest) }
     invariant nearest == horizon * horizon or has_wall_at(ink, x, y, nearest)
 

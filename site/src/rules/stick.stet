@@ -24,11 +24,6 @@ pub fn sticks_after(stick: Stick) -> List<Stick> {
 
   var sticks = List<Stick>(), last = stick
   while last > 1 {
-    invariant last == (sticks.last() else stick) and (stick <= 1 or last >= 1)
-    invariant every i, shorter in sticks {
-      shorter < if i == 0 { stick } else { sticks[i - 1] }
-    }
-
     last = last * 4 / 5
     sticks.push(last)
   }

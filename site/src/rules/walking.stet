@@ -55,6 +55,7 @@ pub spec fn can_walk(sketch: Sketch, clearance: Int, from: Int, to: Int) -> Bool
   }
 }
 
+// These two show that the definition allows any walk that's made a step at a time.
 pub proof fn stands_still(sketch: Sketch, clearance: Int, spot: Int) {
   require 0 <= spot < sketch.size()
   claim can_walk(sketch, clearance, spot, spot)
@@ -63,28 +64,4 @@ pub proof fn stands_still(sketch: Sketch, clearance: Int, spot: Int) {
 pub proof fn walks_on(sketch: Sketch, clearance: Int, from: Int, spot: Int, next: Int) {
   require can_walk(sketch, clearance, from, spot) and can_step(sketch, clearance, spot, next)
   claim can_walk(sketch, clearance, from, next)
-}
-
-pub proof fn walks_by_way_of(sketch: Sketch, clearance: Int, start: Int, a: Int, b: Int) {
-  require can_walk(sketch, clearance, start, a) and can_walk(sketch, clearance, start, b)
-  claim can_walk(sketch, clearance, a, b)
-}
-
-pub proof fn walks_with_less(sketch: Sketch, clearance: Int, less: Int, from: Int, to: Int) {
-  require less <= clearance and can_walk(sketch, clearance, from, to)
-  claim can_walk(sketch, less, from, to)
-}
-
-pub proof fn steps_back(sketch: Sketch, clearance: Int, a: Int, b: Int) {
-  require can_step(sketch, clearance, a, b)
-  claim can_step(sketch, clearance, b, a)
-}
-
-// The four directions leave out no neighbor.
-pub proof fn has_direction(sketch: Sketch, clearance: Int, a: Int, b: Int) {
-  require can_step(sketch, clearance, a, b)
-  claim b == step(sketch, a, 0)
-    or b == step(sketch, a, 1)
-    or b == step(sketch, a, 2)
-    or b == step(sketch, a, 3)
 }

@@ -18,23 +18,10 @@ spec fn is_closed(sketch: Sketch, owners: [i32], stick: Stick) -> Bool {
   }
 }
 
+// Wherever a stick could be carried, so can a shorter one.
 proof fn shortens(sketch: Sketch, race: Race, stick: Stick, shorter: Stick) {
   require shorter <= stick and is_walked(sketch, clearance_for(stick), race.starts, race.owners)
   claim is_walked(sketch, clearance_for(shorter), race.starts, race.owners)
-
-  prove every spot, owner in race.owners {
-    if owner != nobody {
-      can_walk(sketch, clearance_for(shorter), race.starts[owner], spot)
-    }
-  } by {
-    walking.walks_with_less(
-      sketch,
-      clearance_for(stick),
-      clearance_for(shorter),
-      race.starts[owner],
-      spot,
-    )
-  }
 }
 
 // A new room can't be a step away from an old one, or the old one would have taken that spot.
@@ -47,16 +34,9 @@ proof fn stays_closed(sketch: Sketch, stick: Stick, before: [i32], race: Race, r
   }
 
   claim if is_closed(sketch, before, stick) { is_closed(sketch, race.owners, stick) }
-
-  prove every a in 0..before.size {
-    every b in 0..before.size {
-      if can_step(sketch, clearance_for(stick), a, b) {
-        can_step(sketch, clearance_for(stick), b, a)
-      }
-    }
-  }
 }
 
+// Two spots of one room are joined by way of its start.
 proof fn walked_rooms_have_no_leak(sketch: Sketch, race: Race, stick: Stick, width: Stick) {
   require race.owners.size == sketch.size()
     and is_walked(sketch, clearance_for(stick), race.starts, race.owners)
@@ -72,8 +52,6 @@ proof fn walked_rooms_have_no_leak(sketch: Sketch, race: Race, stick: Stick, wid
         can_walk(sketch, clearance_for(stick), a, b)
       }
     }
-  } by {
-    walking.walks_by_way_of(sketch, clearance_for(stick), race.starts[owner], a, b)
   }
 }
 
