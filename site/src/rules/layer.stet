@@ -26,14 +26,17 @@ pub fn paint(plan: Plan, dabs: [Dab]) -> List<i32> {
     }
   }
 
-  // The harm: if the scribbles are out in the open, no color turns up in the open anywhere that
-  // its dog couldn't have carried the stick.
-  claim if every dab in dabs { is_in_the_open(plan, dab.spot) } {
-    every spot, color in result {
-      if color != blank and is_in_the_open(plan, spot) {
-        any dab in dabs {
-          dab.color == color and can_walk(plan.sketch, clearance_for(plan.stick), dab.spot, spot)
-        }
+  // The harm: color never turns up out in the open where its dog couldn't have carried the stick.
+  // A dab that's in a corner counts for the room that has the corner.
+  claim every spot, color in result {
+    if color != blank and is_in_the_open(plan, spot) {
+      any dab in dabs {
+        dab.color == color
+          and if is_in_the_open(plan, dab.spot) {
+            can_walk(plan.sketch, clearance_for(plan.stick), dab.spot, spot)
+          } else {
+            plan.room_of.get(dab.spot) == plan.room_of[spot]
+          }
       }
     }
   }
