@@ -37,7 +37,7 @@ test "share splits a room halfway between two scribbles, and wipe clears both" {
   scribble(tab, [(700.5, 260.5)])
   tab.click("Lilac")
   tab.click("Share")
-  expect tab.attribute(css(".dabs"), "d") == "M700.5 260.5 L700.5 260.5"
+  expect tab.attribute(css(".dabs"), "d") == "M700.5 260.5 h.01 L700.5 260.5"
   scribble(tab, [(900.0, 260.0)])
   expect flats_at(tab, [(795.0, 260.0), (805.0, 260.0), sun]) == [biscuit, "b08be8", "blank"]
   tab.press("w")

@@ -37,8 +37,8 @@ pub fn spots_along(stroke: [Point], width: Int, height: Int) -> List<Int> {
   spots
 }
 
-// A stroke as an SVG path. It starts with a line of no length, so that a single point shows.
+// A stroke as an SVG path. It starts with a tiny line, since a canvas draws nothing for one point.
 pub fn path_through(stroke: [Point]) -> Text {
   places = stroke.map(point => "{point.x.to_fixed(1)} {point.y.to_fixed(1)}")
-  "M{places.first() else return ""} L{places.join(" ")}"
+  "M{places.first() else return ""} h.01 L{places.join(" ")}"
 }

@@ -10,4 +10,4 @@ test "the part of a stroke that's off the page doesn't wrap round to another row
 }
 
 expect path_through([]) == ""
-expect path_through([at(1.0, 2.0), at(3.0, 4.25)]).starts_with("M1.0 2.0 L1.0 2.0 3.0 4.")
+expect path_through([at(1.0, 2.0), at(3.0, 4.25)]).starts_with("M1.0 2.0 h.01 L1.0 2.0 3.0 4.")

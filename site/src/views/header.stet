@@ -16,7 +16,7 @@ pub view Header() {
     <hgroup>
       <h1>"The Dog Colors It In"</h1>
       <p>
-        "Pick a color and scribble. The dog's stick won't fit through the gaps, so nothing leaks."
+        "Pick a color and scribble. The dog's stick won't fit through small gaps, so the color stays in."
       </p>
     </hgroup>
     <div class="actions">

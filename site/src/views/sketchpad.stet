@@ -17,7 +17,7 @@ pub view Sketchpad(on.close) {
   action finish() {
     skip if running
 
-    png = await inked(@paths.map(path => line(path)), 2.0).convert_to_blob() catch _ {
+    png = await inked(@paths.map(path => line(path)), 1.0).convert_to_blob() catch _ {
       return toasts.show("This browser couldn't make a picture of it.", kind: :error)
     }
 
@@ -28,7 +28,7 @@ pub view Sketchpad(on.close) {
 
   <dialog.Dialog class="sketchpad" aria-label="Draw a sketch" on.close={on.close()}>
     <h2>"Draw a sketch"</h2>
-    <p class="muted">"Be as sloppy as you like. The dog doesn't mind gaps."</p>
+    <p class="muted">"Be as sloppy as you like. The dog doesn't mind small gaps."</p>
     <svg
       id="pad"
       viewBox="0 0 {sheet_width} {sheet_height}"

@@ -1,5 +1,5 @@
 import test_tabs { BrowserTab, becomes_true, css }
-import ../steps { flats_at, open_page, scribble, settle }
+import ../steps { flats_at, on_screen, open_page, scribble, settle }
 
 with test_tabs
 
@@ -15,17 +15,20 @@ fn draw(tab: BrowserTab, points: [(F64, F64)]) {
   tab.pointer_up()
 }
 
-test "a box that's drawn with a gap holds its color" {
+test "a box that's drawn with a gap holds its color, and a dot stays a dot" {
   set_time_limit(2m)
   tab = open_page()
   open_pad(tab)
   expect tab.is_disabled("Color it in")
   draw(tab, [(330.0, 200.0), (700.0, 200.0), (700.0, 600.0), (300.0, 600.0), (300.0, 200.0)])
+  draw(tab, [(900.0, 300.0)])
   draw(tab, [(500.0, 100.0), (500.0, 800.0)])
   tab.click("Undo a line")
   tab.click("Color it in")
   expect becomes_true(10s, () => tab.name_of(css("#lines")) == "My sketch")
   settle(tab)
+  (dot_x, dot_y) = on_screen(tab, (900.5, 300.5))
+  expect tab.color_at(css("#lines"), dot_x, dot_y).r < 128
   scribble(tab, [(400.0, 400.0)])
   expect flats_at(tab, [(690.0, 590.0), (710.0, 590.0), (315.0, 190.0)])
     == ["e8a95b", "blank", "blank"]
