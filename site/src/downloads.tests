@@ -33,6 +33,13 @@ test "the color layer has no lines, runs on under them, and is clear where it's 
   save_and_open(tab, "Just the color layer", "Garden flats")
   expect pixel_at(tab, sun) == biscuit and pixel_at(tab, nose) == biscuit
   expect pixel_at(tab, sky).a == 0
+
+  // On a screen this fine the picture isn't shrunk, and each pixel at the sun's edge can be read.
+  tab.resize(1400, 900, pixel_ratio: 3.0)
+  settle(tab)
+  expect tab.attribute(css("#lines"), "width") == "2400"
+  edge = List.filled_by(24, i => pixel_at(tab, (1100.25 + F64(i) / 2.0, 150.0)).a)
+  expect Set.of(edge) == Set.of([0, 255])
 }
 
 test "the whole picture has the lines over the color, on white" {

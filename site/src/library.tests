@@ -1,4 +1,4 @@
-import test_tabs { css }
+import test_tabs { becomes_true, css }
 import ./steps {
   click_and_settle, drop_scan, flat_at, flats_at, open_page, pick_sketch, roof, scribble, settle,
   sky, slide_stick, sun,
@@ -15,6 +15,8 @@ test "each sketch keeps its own colors and stick, even after a reload" {
   pick_sketch(tab, "Harbor")
   slide_stick(tab, 44)
   scribble(tab, [sky])
+  tab.click("Undo")
+  click_and_settle(tab, "Redo")
   tab.reload()
   settle(tab)
   expect tab.name_of(css("#lines")) == "Harbor"
@@ -34,6 +36,9 @@ test "two tabs add to one picture, and neither can undo the other's work" {
   settle(first)
   for tab in [first, second] { expect flats_at(tab, [sun, roof]) == ["e8a95b", "e8a95b"] }
   expect first.is_disabled("Undo")
+  drop_scan(first)
+  second.click("Sketches")
+  expect becomes_true(5s, () => second.is_visible("Remove page 1"))
 }
 
 test "a saved dab that's off the page is dropped" {

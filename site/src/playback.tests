@@ -1,4 +1,4 @@
-import test_tabs { becomes_true, css, wait }
+import test_tabs { BrowserTab, becomes_true, css, wait }
 import ./steps { flat_at, flats_at, open_page, release_dog, settle, sky, sun }
 
 with test_tabs
@@ -6,15 +6,21 @@ with test_tabs
 const far_sky = (40.0, 440.0)
 const corner = (3.0, 3.0)
 
+fn stick_ends(tab: BrowserTab) -> List<Text?> {
+  ["y1", "y2"].map(end => tab.attribute(css(".runner .stick-edge"), end))
+}
+
 test "color spreads out from the scribble, and the corners come after the dog has bumped a gap" {
   set_time_limit(2m)
   tab = open_page(has_motion: true)
   release_dog(tab, [sky])
   wait(800ms)
   expect tab.count(css(".runner")) == 1
+  expect stick_ends(tab) == [some("-18"), some("18")]
   expect flats_at(tab, [sky, far_sky]) == ["e8a95b", "blank"]
   expect becomes_true(5s, () => tab.count(css(".bonk")) == 1)
   expect flat_at(tab, corner) == "blank"
+  expect becomes_true(2s, () => stick_ends(tab) == [some("-4"), some("4")])
   settle(tab)
   expect flats_at(tab, [far_sky, corner]) == ["e8a95b", "e8a95b"]
   expect tab.count(css(".runner")) == 0

@@ -18,7 +18,13 @@ test "a pinch zooms and colors nothing, and a scribble then lands on what's unde
   settle(tab)
   expect tab.is_disabled("Undo") and tab.texts(css("#zoom")) != ["100%"]
 
-  // The sun is now over three times as wide, and covers what was sky.
+  sheet = tab.bounding_box(css(".sheet"))
+  frame = tab.bounding_box(css("#paper"))
+  expect (sheet.x + sheet.width * sun.0 / 1200.0 - (frame.x + x)).abs() < 10.0
+  expect (sheet.y + sheet.height * sun.1 / 900.0 - (frame.y + y)).abs() < 10.0
+
+  // The sun is still between the fingers. It's now over three times as wide, and covers what was
+  // sky.
   steps.scribble(tab, [(880.0, 150.0)])
   tab.click("Zoom out")
   click_and_settle(tab, "Zoom out")
