@@ -95,11 +95,19 @@ pub fn Plan.is_roomy(self, spot: Int) -> Bool {
 
 // A room holds the stick with a pixel to spare at each end. Without that margin, a stray pixel
 // where the stick only just fits would be a room, and would leave a fleck of white.
-pub fn room_width(stick: Stick) -> Stick { min(stick + 2, longest_stick) }
+pub fn room_width(stick: Stick) -> Stick {
+  claim stick <= result <= stick + 2
+
+  min(stick + 2, longest_stick)
+}
 
 // A pocket that a stick can't get into is a room of its own if it's this wide inside. One that's
 // hardly wider than its way in is only a corner, and is left for a shorter stick.
-pub fn nook_width(stick: Stick) -> Stick { min(stick * 5 / 4 + 2, longest_stick) }
+pub fn nook_width(stick: Stick) -> Stick {
+  claim stick <= result and 4 * (result - 2) <= 5 * stick
+
+  min(stick * 5 / 4 + 2, longest_stick)
+}
 
 // Starts a room at each free spot that's `width` wide, and carries the stick all round it.
 fn open_rooms(edit race: Race, edit rooms: List<Room>, sketch: Sketch, stick: Stick, width: Stick) {

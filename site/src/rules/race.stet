@@ -76,6 +76,7 @@ pub fn Race.new(take zones: List<i32>) -> Race {
 // runner gets nothing.
 pub fn Race.enter(edit self, spot: Int) {
   claim @zones == old @zones and @starts == old @starts + [spot]
+  claim keeps_owners(old @owners, @owners)
 
   if @owners[spot] == nobody {
     @owners[spot] = i32(@starts.size)
