@@ -1,0 +1,90 @@
+// The half of page.py that runs in the page.
+localStorage.setItem("has-seen-demo", "yes");
+
+const find = (selector) => document.querySelector(selector);
+const nextFrame = () => new Promise(requestAnimationFrame);
+
+// The picture that's open, as it was drawn.
+let picture, pictureFile, pictureCount = 0;
+
+// Waits until the page has nothing more to work out or to show.
+async function settle(title) {
+  const isSettled = () =>
+    find("#paper")?.ariaBusy === "false" && (!title || find("#lines").ariaLabel === title);
+  const deadline = performance.now() + 120_000;
+  do {
+    if (performance.now() > deadline) throw new Error("the page didn't settle");
+    await nextFrame();
+  } while (!isSettled());
+  await nextFrame();
+  await nextFrame();
+}
+
+async function drawPicture(width, height, draw) {
+  picture = new OffscreenCanvas(width, height);
+  const pen = picture.getContext("2d", { willReadFrequently: true });
+  pen.fillStyle = "white";
+  pen.fillRect(0, 0, width, height);
+  pen.fillStyle = "black";
+  draw(pen);
+  pictureFile = new File([await picture.convertToBlob()], `${++pictureCount}.png`, { type: "image/png" });
+}
+
+async function dropPicture() {
+  const dataTransfer = new DataTransfer();
+  dataTransfer.items.add(pictureFile);
+  find("#paper").dispatchEvent(new DragEvent("drop", { dataTransfer, bubbles: true, cancelable: true }));
+  await settle(`${pictureCount}`);
+}
+
+async function setField(label, value) {
+  const field = find(`input[aria-label="${label}"]`);
+  field.value = value;
+  field.dispatchEvent(new Event("input", { bubbles: true }));
+  await settle();
+}
+
+function onScreen(x, y) {
+  const sheet = find(".sheet").getBoundingClientRect();
+  return {
+    x: sheet.x + ((x + 0.5) / picture.width) * sheet.width,
+    y: sheet.y + ((y + 0.5) / picture.height) * sheet.height,
+  };
+}
+
+// Numbers from 0 to 1, which are the same on every run.
+function randomNumbers(seed) {
+  return () => (seed = (seed * 48271) % 2147483647) / 2147483647;
+}
+
+// Inks a closed polygon with a square nib and no smoothing, so a nib of 1 leaves pixels that only
+// touch at their corners.
+function inkPolygon(pen, corners, nib) {
+  corners.forEach(([fromX, fromY], i) => {
+    const [toX, toY] = corners[(i + 1) % corners.length];
+    const steps = Math.max(Math.abs(toX - fromX), Math.abs(toY - fromY));
+    for (let step = 0; step < steps; step++) {
+      const share = step / steps;
+      pen.fillRect(Math.round(fromX + (toX - fromX) * share), Math.round(fromY + (toY - fromY) * share), nib, nib);
+    }
+  });
+}
+
+// Four columns of six closed shapes, which differ in their place, slant, nib and shade. The palest
+// shade is only just ink.
+function inkShapes(pen, seed) {
+  const random = randomNumbers(seed);
+  const [across, down] = [pen.canvas.width / 4, pen.canvas.height / 6];
+  for (let i = 0; i < 24; i++) {
+    const [x, y] = [((i % 4) + 0.45 + random() / 10) * across, ((i >> 2) + 0.45 + random() / 10) * down];
+    const sides = i < 12 ? 4 : 5 + (i % 7);
+    const turn = i < 6 ? Math.PI / 4 : i < 9 ? 0 : random() * Math.PI;
+    const radius = Math.min(across, down) * 0.3;
+    const corners = Array.from({ length: sides }, (_, k) => {
+      const angle = turn + (2 * Math.PI * k) / sides;
+      return [Math.round(x + radius * Math.cos(angle)), Math.round(y + radius * Math.sin(angle))];
+    });
+    pen.fillStyle = ["#000", "#555", "#b0b0b0", "#000", "#b0b0b0"][i % 5];
+    inkPolygon(pen, corners, 1 + (i % 3));
+  }
+}
