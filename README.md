@@ -22,7 +22,7 @@ The **?** button lists the keys.
 
 The stick is a disc. The page first divides the whole sketch into *rooms*, colored or not: each is a stretch of paper that the disc can roll around in. Then all the rooms grow at once with shorter and shorter sticks, and at last under the lines. A blank room competes too, which is why a short stick can't carry color into it. A pocket that's too small for the stick becomes a room of its own if it's clearly wider than its way in.
 
-The code for that is in site/src/rules, and reads best in this order: sketch, walking, race, plan, layer, scribble. site/src/studio.stet has the state, views/ has the views, and gallery/ has the samples.
+The code for that is in site/src/rules, and reads best in this order: scan, walls, sketch, walking, race, plan, layer, scribble. site/src/studio.stet has the state, views/ has the views, and gallery/ has the samples.
 
 ## The rules, and how each is checked
 
@@ -34,6 +34,10 @@ A spot is *in the open* if the stick fits there with a pixel to spare at each en
 - Proved: a shorter stick never puts two spots in one room if it can't be carried between them, as long as both are a quarter plus two pixels wider than it.
 - Proved: a pixel only gets the color of a dab (a point of a scribble) in its own room, and a scribble only leaves dabs in rooms that it touched.
 - Only tested: where the border falls in the strip beside a wall and in the gap itself. On straight walls, it's within two pixels of the wall.
+
+**Color never crosses an unbroken line into another room.**
+- Proved: a step between two spots of paper crosses no ink of the scan, from the middle of one to the middle of the other.
+- Only tested: reading the picture into the scan, and telling dust from a line.
 
 **Every filled pixel has exactly one color, and a disputed corner goes to the area that reaches it first.**
 - Proved: each pixel of the layer is clear, or solid in the color of one dab. A room that has a dab has no clear pixel.
@@ -52,7 +56,8 @@ Everything else is only tested: telling ink from paper, which of the touched roo
 - Any narrow place stops the stick, whether or not it's a break in a line. So a long stick cuts a picture into more rooms, and a scribble has to visit each.
 - A scribble that slips a little over a line doesn't color the next room.
 - Your own picture is scaled to a grid of one to two million pixels, at most 2,000 along a side, and the stick is measured in those. It's saved at its own size, up to 8,192 along a side.
-- Ink is whatever is clearly darker than the page's paper as a whole, so a photo with shadows on it won't work well.
+- Ink is whatever is under 72% as bright as the page's paper as a whole, so a photo with shadows on it won't work well. It's looked for at the picture's own size, and a line is a wall however fine it is.
+- **Dust** is ink that fits in a square one of the stick's pixels across, and has no other ink within half that. Both are rounded up, so on an A4 page they're 5 and 3 pixels at 600 dpi, and 3 and 2 at 300. Dust isn't a wall, unless it's heavy enough to be ink on the grid too.
 - Rooms are found in a worker, but a race is run on the page's thread. On a test scan with 4,000 rooms, letting the pack finish paused the page for two seconds.
 
 ## Stet's parts

@@ -3,15 +3,17 @@ import ./canvases { new_pen, shrunk }
 import ./gallery/catalog { Sample, shapes_of }
 import ./gallery/inking { colored, inked }
 import ./gallery/shapes { sheet_height, sheet_width }
+import ./rules/scaling { longest_picture }
+import ./rules/scan { Scan, Scanner }
 import ./rules/sketch { Side, longest_side }
-
-// Browsers refuse a canvas that's much larger than this across.
-const longest_picture = 8192
 
 // A picture is scaled to a grid with this many pixels. With more the dog would be slow to start,
 // and with fewer it would be huge.
 const fewest_spots = 1_000_000
 const most_spots = 2_000_000
+
+// A picture is read in squares of this side, since it may be too large for one canvas.
+const tile_side = 1024
 
 // A drawing to color. `lines` is the picture itself, which is only ever read. The dog works on a
 // grid of `width` by `height`, which may be coarser.
@@ -19,6 +21,7 @@ pub data Artwork {
   key: Text,
   title: Text,
   lines: OffscreenCanvas,
+  scan: Frozen<Scan>,
   width: Side,
   height: Side,
   // A picture of the colors that the dogs choose when they're left to finish.
@@ -27,10 +30,12 @@ pub data Artwork {
 
 pub fn from_sample(sample: Sample) -> Artwork {
   shapes = shapes_of(sample)
+  bitmap = inked(shapes, 2.0).transfer_to_image_bitmap()
   Artwork {
     key: sample.name,
     title: sample.title,
-    lines: inked(shapes, 2.0),
+    lines: lines_of(bitmap),
+    scan: scan_of(bitmap, sheet_width, sheet_height),
     width: sheet_width,
     height: sheet_height,
     suggestions: colored(shapes),
@@ -40,12 +45,39 @@ pub fn from_sample(sample: Sample) -> Artwork {
 // It's none if the browser can't read the file as a picture.
 pub fn from_file(key: Str, file: File) -> Artwork? {
   bitmap = await window.create_image_bitmap(file) catch _ { return none }
-  (full_width, full_height) = shrunk(bitmap.width, bitmap.height, longest_picture)
-  pen = new_pen(F64(full_width), F64(full_height))
-  pen.draw_image(bitmap, 0, 0, full_width, full_height)
+  lines = lines_of(bitmap)
+  (width, height) = grid_for(lines.width, lines.height)
+  scan = scan_of(bitmap, width, height)
   bitmap.close()
-  (width, height) = grid_for(full_width, full_height)
-  Artwork { key, title: title_of(Files.name(file)), lines: pen.canvas, width, height }
+  Artwork { key, title: title_of(Files.name(file)), lines, scan, width, height }
+}
+
+fn lines_of(picture: ImageBitmap) -> OffscreenCanvas {
+  (width, height) = shrunk(picture.width, picture.height, longest_picture)
+  pen = new_pen(F64(width), F64(height))
+  pen.draw_image(picture, 0, 0, width, height)
+  pen.canvas
+}
+
+// The scan is of the size that's saved, or of the grid's if that's larger.
+fn scan_of(picture: ImageBitmap, grid_width: Int, grid_height: Int) -> Frozen<Scan> {
+  (width, height) = (max(picture.width, grid_width), max(picture.height, grid_height))
+  (scan_width, scan_height) = shrunk(width, height, longest_picture)
+  var scanner = Scanner(width, height, scan_width, scan_height)
+  pen = OffscreenCanvas(tile_side, tile_side).get_context("2d", will_read_frequently: true)
+    else panic("a new canvas has a 2D context")
+  pen.fill_style = "white"
+  pen.image_smoothing_enabled = false
+  for top in 0..height by tile_side {
+    for left in 0..width by tile_side {
+      (across, down) = (min(width - left, tile_side), min(height - top, tile_side))
+      pen.fill_rect(0, 0, across, down)
+      pen.draw_image(picture, -left, -top, width, height)
+      scanner.read_tile(left, top, across, down, pen.get_image_data(0, 0, across, down).data.list())
+    }
+  }
+
+  Frozen.of(scanner.finish())
 }
 
 pub fn title_of(file_name: Str) -> Text {

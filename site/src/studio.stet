@@ -15,9 +15,11 @@ import ./rules/outing { Outing }
 import ./rules/pack { dabs_for_the_rest }
 import ./rules/plan { Plan }
 import ./rules/point { Point, spots_along }
+import ./rules/scan { Scan }
 import ./rules/scribble { Tool, apply, dabs_for, rooms_with, sharing_rooms }
 import ./rules/sketch { Sketch }
 import ./rules/stick { Stick }
+import ./rules/walls { with_fine_lines }
 
 // Each drawing's coloring, by the drawing's key.
 live saved = storage.records<Coloring>("colorings", on.outside_change: follow_other_tab())
@@ -131,14 +133,15 @@ fn survey(sketch: Frozen<Sketch>, stick: Stick) -> (Plan, List<Gap>) {
 }
 
 fn measure(current: Artwork) -> Frozen<Sketch> {
-  (width, height) = (current.width, current.height)
+  (width, height, scan) = (current.width, current.height, current.scan)
   bytes = bytes_of(current.lines, width, height)
-  found = await worker.run(() => read_sketch(bytes, width, height))
-  Frozen.of(found else read_sketch(bytes, width, height))
+  found = await worker.run(() => read_sketch(bytes, scan, width, height))
+  Frozen.of(found else read_sketch(bytes, scan, width, height))
 }
 
-fn read_sketch(bytes: [u8], width: Int, height: Int) -> Sketch {
-  Sketch(width, height, find_ink(bytes, width, height))
+fn read_sketch(bytes: [u8], take scan: Scan, width: Int, height: Int) -> Sketch {
+  scan.remove_dust(max(scan.width, scan.height).ceil_div(max(width, height)))
+  Sketch(width, height, with_fine_lines(find_ink(bytes, width, height), scan, width, height))
 }
 
 // A scribble that's made while the rooms are being found waits for them.

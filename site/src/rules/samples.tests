@@ -1,8 +1,22 @@
 // Small sketches that the tests of the rules share.
+import ./scan { Scan, Scanner }
 import ./sketch { Sketch }
 
 pub fn drawn(width: Int, height: Int, is_ink: fn(Int, Int) -> Bool) -> Sketch {
   Sketch(width, height, List.filled_by(height, y => List.filled_by(width, x => is_ink(x, y))))
+}
+
+// A picture in black and white, as a canvas holds it.
+pub fn pictured(width: Int, height: Int, is_ink: fn(Int, Int) -> Bool) -> List<u8> {
+  List.filled_by(width * height * 4, at => {
+    if at % 4 < 3 and is_ink(at / 4 % width, at / 4 / width) { 0 } else { 255 }
+  })
+}
+
+pub fn scanned(width: Int, height: Int, is_ink: fn(Int, Int) -> Bool) -> Scan {
+  var scanner = Scanner(width, height, width, height)
+  scanner.read_tile(0, 0, width, height, pictured(width, height, is_ink))
+  scanner.finish()
 }
 
 pub type Coordinate = Int where 0 <= it < 24

@@ -1,0 +1,19 @@
+import ./samples { Coordinate, drawn, scanned }
+
+// Each spot of the 10 by 10 grid is 4 by 4 pixels.
+fn walls_of(is_bold: fn(Int, Int) -> Bool, is_ink: fn(Int, Int) -> Bool) -> List<List<Bool>> {
+  with_fine_lines(drawn(10, 10, is_bold).ink, scanned(40, 40, is_ink), 10, 10)
+}
+
+test "a fine line is a wall one spot thick, and its break is as wide as it was" (at: Coordinate) {
+  line = at + 8
+  expect walls_of((_, _) => false, (x, y) => x == line and not (12 <= y < 24))
+    == drawn(10, 10, (x, y) => x == line / 4 and not (3 <= y < 6)).ink
+  expect walls_of((_, _) => false, (x, y) => y == line and not (12 <= x < 24))
+    == drawn(10, 10, (x, y) => y == line / 4 and not (3 <= x < 6)).ink
+}
+
+test "the fringe of a bold line doesn't thicken it" {
+  expect walls_of((x, _) => 4 <= x <= 5, (x, _) => 15 <= x <= 24)
+    == drawn(10, 10, (x, _) => 4 <= x <= 5).ink
+}
