@@ -44,6 +44,55 @@ async function setField(label, value) {
   await settle();
 }
 
+async function click(label) {
+  const controls = [...document.querySelectorAll("button, [role=menuitem]")];
+  controls.find((control) => (control.ariaLabel ?? control.textContent.trim()) === label).click();
+  await settle();
+}
+
+// The pixels of the latest download.
+let saved, savedFile;
+
+async function save(item) {
+  const download = new Promise((resolve) => {
+    const makeAddress = URL.createObjectURL;
+    URL.createObjectURL = (file) => {
+      URL.createObjectURL = makeAddress;
+      resolve(file);
+      return makeAddress(file);
+    };
+  });
+  await click("Save");
+  await click(item);
+  savedFile = await download;
+}
+
+async function readSaved() {
+  saved = pixelsOf(await createImageBitmap(savedFile));
+}
+
+// `at` gives a pixel as 0xAABBGGRR.
+function pixelsOf(source) {
+  const { width, height } = source;
+  const pen = new OffscreenCanvas(width, height).getContext("2d", { willReadFrequently: true });
+  pen.drawImage(source, 0, 0);
+  const words = new Uint32Array(pen.getImageData(0, 0, width, height).data.buffer);
+  return { width, height, words, at: (x, y) => words[y * width + x] };
+}
+
+const [CLEAR, RED] = [0, 0xff0000ff];
+
+// On white paper, this grey and lighter ones aren't ink.
+const isPaper = (pixel) => (pixel & 0xff) >= 183;
+
+function countPixels({ width, height, at }, isCounted) {
+  let count = 0;
+  for (let y = 0; y < height; y++) {
+    for (let x = 0; x < width; x++) if (isCounted(at(x, y), x, y)) count++;
+  }
+  return count;
+}
+
 function onScreen(x, y) {
   const sheet = find(".sheet").getBoundingClientRect();
   return {

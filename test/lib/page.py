@@ -91,6 +91,16 @@ class Page:
     def set_stick(self, length):
         self.run(f"setField('Stick length', {length})")
 
+    def click(self, label):
+        self.run(f"click('{label}')")
+
+    def save(self, item):
+        """The picture is then `saved` in the page."""
+        start = time.monotonic()
+        self.run(f"save('{item}')")
+        print(f"{item} saved in {time.monotonic() - start:.1f} s", flush=True)
+        self.run("readSaved()")
+
     def status(self):
         return self.run("document.querySelector('.progress h2').textContent")
 
