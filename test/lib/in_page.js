@@ -137,3 +137,66 @@ function inkShapes(pen, seed) {
     inkPolygon(pen, corners, 1 + (i % 3));
   }
 }
+
+// Stars whose points taper to nothing, so that their tips are far narrower than a spot of the grid.
+function inkStars(pen, seed) {
+  const random = randomNumbers(seed);
+  const [across, down] = [pen.canvas.width / 2, pen.canvas.height / 3];
+  for (let i = 0; i < 6; i++) {
+    const [x, y] = [((i % 2) + 0.5) * across, ((i >> 1) + 0.5) * down];
+    const [turn, points] = [random() * Math.PI, 3 + i];
+    const corners = Array.from({ length: 2 * points }, (_, k) => {
+      const radius = Math.min(across, down) * (k % 2 ? 0.04 + random() / 50 : 0.48);
+      const angle = turn + (Math.PI * k) / points;
+      return [Math.round(x + radius * Math.cos(angle)), Math.round(y + radius * Math.sin(angle))];
+    });
+    pen.fillStyle = ["#000", "#999"][i % 2];
+    inkPolygon(pen, corners, 1 + (i % 3));
+  }
+}
+
+// What an ordinary paint bucket makes of the picture: `of` numbers the stretches of paper from 1,
+// and is 0 on ink.
+function findRegions() {
+  const { width, height, words } = pixelsOf(picture);
+  const [of, sizes, queue] = [new Int32Array(words.length), [0], new Int32Array(words.length)];
+  for (let first = 0; first < words.length; first++) {
+    let [done, count] = [0, 0];
+    const enter = (pixel) => {
+      if (of[pixel] === 0 && isPaper(words[pixel])) [of[pixel], queue[count++]] = [sizes.length, pixel];
+    };
+    if (of[first] !== 0) continue;
+    enter(first);
+    while (done < count) {
+      const pixel = queue[done++];
+      if (pixel % width > 0) enter(pixel - 1);
+      if (pixel % width < width - 1) enter(pixel + 1);
+      if (pixel >= width) enter(pixel - width);
+      if (pixel < words.length - width) enter(pixel + width);
+    }
+    if (count > 0) sizes.push(count);
+  }
+  return { width, height, of, sizes };
+}
+
+// Compares a colored picture of any size with the regions. Each should be of one solid color, and
+// no other. Sealed specks aren't rooms, and a pixel with ink in it may have the color of either side.
+function judge(colored, regions) {
+  const under = (count, otherCount) =>
+    Int32Array.from({ length: count }, (_, i) => Math.floor(((i + 0.5) * otherCount) / count));
+  const hasInk = new Uint8Array(colored.words.length);
+  const [columns, rows] = [under(regions.width, colored.width), under(regions.height, colored.height)];
+  for (let pixel = regions.of.indexOf(0); pixel >= 0; pixel = regions.of.indexOf(0, pixel + 1)) {
+    hasInk[rows[Math.floor(pixel / regions.width)] * colored.width + columns[pixel % regions.width]] = 1;
+  }
+
+  const [across, down] = [under(colored.width, regions.width), under(colored.height, regions.height)];
+  const colors = regions.sizes.map(() => undefined);
+  const flecks = countPixels(colored, (pixel, x, y) => {
+    const region = regions.of[down[y] * regions.width + across[x]];
+    if (hasInk[y * colored.width + x] || regions.sizes[region] < 200) return false;
+    colors[region] ??= pixel;
+    return pixel !== colors[region] || pixel >>> 24 !== 255;
+  });
+  return { colors: new Set(colors.filter((color) => color !== undefined)).size, flecks };
+}
