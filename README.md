@@ -22,7 +22,9 @@ The **?** button lists the keys.
 
 The stick is a disc. The page first divides the whole sketch into *rooms*, colored or not: each is a stretch of paper that the disc can roll around in. Then all the rooms grow at once with shorter and shorter sticks, and at last under the lines. A blank room competes too, which is why a short stick can't carry color into it. A pocket that's too small for the stick becomes a room of its own if it's clearly wider than its way in.
 
-The code for that is in site/src/rules, and reads best in this order: scan, walls, sketch, walking, race, plan, layer, scribble. site/src/studio.stet has the state, views/ has the views, and gallery/ has the samples.
+All of that happens on a grid, which may be coarser than the picture. So the picture is also read pixel by pixel, into a *scan*. Its fine lines become walls on the grid, and at the end each pixel near a line is traced along the paper to a spot of the grid, whose color it takes. The screen and the saved pictures are both drawn from that tracing.
+
+The code for that is in site/src/rules, and reads best in this order: scan, walls, sketch, walking, race, plan, layer, tracing, scribble. site/src/studio.stet has the state, views/ has the views, and gallery/ has the samples.
 
 ## The rules, and how each is checked
 
@@ -38,6 +40,7 @@ A spot is *in the open* if the stick fits there with a pixel to spare at each en
 **Color never crosses an unbroken line into another room.**
 - Proved: a step between two spots of paper crosses no ink of the scan, from the middle of one to the middle of the other.
 - Only tested: reading the picture into the scan, and telling dust from a line.
+- Only tested: that the paper beside a line has the color of its own side, on the screen and in both saved pictures. The scripts in test/ compare every pixel with a paint bucket's answer.
 
 **Every filled pixel has exactly one color, and a disputed corner goes to the area that reaches it first.**
 - Proved: each pixel of the layer is clear, or solid in the color of one dab. A room that has a dab has no clear pixel.

@@ -19,16 +19,16 @@ with open_page() as page:
         page.open(width, height, f"{drawing}(pen, {height})")
         page.set_stick(2)
         page.click("Let the pack finish")
-        page.run("regions = findRegions(); null")
 
         def judge(what, pixels):
             found[width, what] = page.run(f"judge({pixels}, regions)")
             wanted[width, what] = {"colors": rooms, "flecks": 0}
 
-        for item in ["Just the color layer", "The whole picture"]:
-            page.save(item)
-            judge(item, "saved")
-
+        page.save("Just the color layer")
+        page.run("regions = findRegions(); null")
+        judge("layer", "saved")
+        page.save("The whole picture")
+        judge("whole", "saved")
         judge("screen", "pixelsOf(find('#flats'))")
         for _ in range(3):
             page.click("Zoom in")

@@ -61,23 +61,21 @@ fn lines_of(picture: ImageBitmap) -> OffscreenCanvas {
 
 // The scan is of the size that's saved, or of the grid's if that's larger.
 fn scan_of(picture: ImageBitmap, grid_width: Int, grid_height: Int) -> Frozen<Scan> {
-  (width, height) = (max(picture.width, grid_width), max(picture.height, grid_height))
-  (scan_width, scan_height) = shrunk(width, height, longest_picture)
-  var scanner = Scanner(width, height, scan_width, scan_height)
+  (width, height) = shrunk(picture.width, picture.height, longest_picture)
+  var scanner = Scanner(picture.width, picture.height, width, height)
   pen = OffscreenCanvas(tile_side, tile_side).get_context("2d", will_read_frequently: true)
     else panic("a new canvas has a 2D context")
   pen.fill_style = "white"
-  pen.image_smoothing_enabled = false
-  for top in 0..height by tile_side {
-    for left in 0..width by tile_side {
-      (across, down) = (min(width - left, tile_side), min(height - top, tile_side))
+  for top in 0..picture.height by tile_side {
+    for left in 0..picture.width by tile_side {
+      (across, down) = (min(picture.width - left, tile_side), min(picture.height - top, tile_side))
       pen.fill_rect(0, 0, across, down)
-      pen.draw_image(picture, -left, -top, width, height)
+      pen.draw_image(picture, -left, -top)
       scanner.read_tile(left, top, across, down, pen.get_image_data(0, 0, across, down).data.list())
     }
   }
 
-  Frozen.of(scanner.finish())
+  Frozen.of(scanner.finish().enlarged(max(width, grid_width), max(height, grid_height)))
 }
 
 pub fn title_of(file_name: Str) -> Text {

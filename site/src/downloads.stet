@@ -6,6 +6,8 @@ import ./canvases { Pen, new_pen, new_sheet }
 import ./rules/layer { to_bytes }
 import ./studio
 
+const strip_height = 256
+
 pub type Content = whole_picture | colors_only
 
 pub action save(content: Content) {
@@ -13,7 +15,7 @@ pub action save(content: Content) {
 
   await until studio.is_ready
   drawing = studio.drawing else return
-  flats = studio.flats else return
+  flats = studio.layer_at(drawing.lines.width, drawing.lines.height) else return
   (pen, name) = match content {
     :whole_picture => (whole_picture(drawing, flats), "{drawing.title} colored.png")
     :colors_only => (colors_only(drawing, flats), "{drawing.title} flats.png")
@@ -27,18 +29,16 @@ pub action save(content: Content) {
 }
 
 fn colors_only(drawing: Artwork, flats: [i32]) -> Pen {
-  grid = new_pen(F64(drawing.width), F64(drawing.height))
-  grid.put_image_data(
-    ImageData(Uint8ClampedArray(to_bytes(flats)), drawing.width, drawing.height),
-    0,
-    0,
-  )
-  (width, height) = (F64(drawing.lines.width), F64(drawing.lines.height))
-  pen = new_pen(width, height)
+  (width, height) = (drawing.lines.width, drawing.lines.height)
+  pen = new_pen(F64(width), F64(height))
 
-  // Smoothing would mix the colors along their borders.
-  pen.image_smoothing_enabled = false
-  pen.draw_image(grid.canvas, 0, 0, width, height)
+  // A strip at a time, since the bytes of a whole page would be copied twice over.
+  for top in 0..height by strip_height {
+    bottom = min(top + strip_height, height)
+    bytes = to_bytes(flats[top * width..bottom * width])
+    pen.put_image_data(ImageData(Uint8ClampedArray(bytes), width, bottom - top), 0, top)
+  }
+
   pen
 }
 

@@ -54,3 +54,21 @@ test "the pack is ten dogs, and isn't praised until it has finished" {
   settle(tab)
   expect tab.is_visible("All colored in. Good dog!")
 }
+
+test "color spreads on an enlarged sheet too, and survives a zoom in the middle of the run" {
+  set_time_limit(2m)
+  tab = open_page(has_motion: true)
+  tab.click("Zoom in")
+  settle(tab)
+  expect tab.attribute(css("#flats"), "width") != "1200"
+
+  // At twice the size, this is where the sky's point is.
+  release_dog(tab, [(920.0, 70.0)])
+  wait(800ms)
+  tab.click("Zoom out")
+  wait(200ms)
+  expect tab.count(css(".runner")) == 1
+  expect flats_at(tab, [sky, corner]) == ["e8a95b", "blank"]
+  settle(tab)
+  expect flats_at(tab, [sky, corner, sun]) == ["e8a95b", "e8a95b", "blank"]
+}

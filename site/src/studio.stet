@@ -15,10 +15,12 @@ import ./rules/outing { Outing }
 import ./rules/pack { dabs_for_the_rest }
 import ./rules/plan { Plan }
 import ./rules/point { Point, spots_along }
+import ./rules/scaling { Span }
 import ./rules/scan { Scan }
 import ./rules/scribble { Tool, apply, dabs_for, rooms_with, sharing_rooms }
 import ./rules/sketch { Sketch }
 import ./rules/stick { Stick }
+import ./rules/tracing { Tracing }
 import ./rules/walls { with_fine_lines }
 
 // Each drawing's coloring, by the drawing's key.
@@ -37,20 +39,30 @@ var is_trying_sticks = false
 // moment.
 pub var floor_plan: Frozen<Plan>? = none
 
+// It's none until the drawing has been traced, which is the same for any stick.
+var tracing: Frozen<Tracing>? = none
+
 pub var gaps = List<Gap>()
 
-pub live is_ready = @floor_plan?.stick == @coloring.stick
+pub live is_ready = @floor_plan?.stick == @coloring.stick and @tracing is not none
 
 pub live room_count = @floor_plan?.rooms.size else 0
 pub live colored_count = @floor_plan.map(plan => rooms_with(plan, @coloring.dabs).size) else 0
 
-pub live flats: Frozen<List<i32>>? = @floor_plan.map(it => Frozen.of(paint(it, @coloring.dabs)))
+live flats: Frozen<List<i32>>? = @floor_plan.map(it => Frozen.of(paint(it, @coloring.dabs)))
+
+// The color of each pixel, at a size that the drawing is shown or saved at.
+pub fn layer_at(width: Span, height: Span) -> List<i32>? {
+  (try @tracing).layer(try @flats, width, height)
+}
 
 pub fn open(take chosen: Artwork) {
   if @drawing?.key == chosen.key { return }
   release_dog.stop()
+  trace_pixels.stop()
   @drawing = chosen
   @floor_plan = none
+  @tracing = none
   @gaps = []
   start_from(saved_coloring())
 }
@@ -136,12 +148,21 @@ fn measure(current: Artwork) -> Frozen<Sketch> {
   (width, height, scan) = (current.width, current.height, current.scan)
   bytes = bytes_of(current.lines, width, height)
   found = await worker.run(() => read_sketch(bytes, scan, width, height))
-  Frozen.of(found else read_sketch(bytes, scan, width, height))
+  sketch = Frozen.of(found else read_sketch(bytes, scan, width, height))
+  trace_pixels(scan, sketch)
+  sketch
 }
 
 fn read_sketch(bytes: [u8], take scan: Scan, width: Int, height: Int) -> Sketch {
   scan.remove_dust(max(scan.width, scan.height).ceil_div(max(width, height)))
   Sketch(width, height, with_fine_lines(find_ink(bytes, width, height), scan, width, height))
+}
+
+// This goes on while the rooms are being found.
+action trace_pixels(scan: Frozen<Scan>, sketch: Frozen<Sketch>) {
+  restart if running
+
+  @tracing = Frozen.of(await worker.run(() => Tracing(scan, sketch)) else Tracing(scan, sketch))
 }
 
 // A scribble that's made while the rooms are being found waits for them.

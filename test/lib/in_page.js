@@ -72,15 +72,14 @@ async function readSaved() {
 }
 
 // `at` gives a pixel as 0xAABBGGRR.
-function pixelsOf(source) {
-  const { width, height } = source;
+function pixelsOf(source, { width, height } = source) {
   const pen = new OffscreenCanvas(width, height).getContext("2d", { willReadFrequently: true });
-  pen.drawImage(source, 0, 0);
+  pen.drawImage(source, 0, 0, width, height);
   const words = new Uint32Array(pen.getImageData(0, 0, width, height).data.buffer);
   return { width, height, words, at: (x, y) => words[y * width + x] };
 }
 
-const [CLEAR, RED] = [0, 0xff0000ff];
+const [CLEAR, RED, WHITE] = [0, 0xff0000ff, 0xffffffff];
 
 // On white paper, this grey and lighter ones aren't ink.
 const isPaper = (pixel) => (pixel & 0xff) >= 183;
@@ -155,15 +154,15 @@ function inkStars(pen, seed) {
   }
 }
 
-// What an ordinary paint bucket makes of the picture: `of` numbers the stretches of paper from 1,
-// and is 0 on ink.
+// What an ordinary paint bucket makes of the picture, at the size that it's saved at: `of` numbers
+// the stretches of white from 1, and is 0 elsewhere.
 function findRegions() {
-  const { width, height, words } = pixelsOf(picture);
+  const { width, height, words } = pixelsOf(picture, saved);
   const [of, sizes, queue] = [new Int32Array(words.length), [0], new Int32Array(words.length)];
   for (let first = 0; first < words.length; first++) {
     let [done, count] = [0, 0];
     const enter = (pixel) => {
-      if (of[pixel] === 0 && isPaper(words[pixel])) [of[pixel], queue[count++]] = [sizes.length, pixel];
+      if (of[pixel] === 0 && words[pixel] === WHITE) [of[pixel], queue[count++]] = [sizes.length, pixel];
     };
     if (of[first] !== 0) continue;
     enter(first);

@@ -81,6 +81,16 @@ pub fn Scanner.finish(take self) -> Scan {
   Scan { width: @width, height: @height, limit: u8(ink_limit(@counts)), greys: take @greys }
 }
 
+pub fn Scan.enlarged(take self, width: Span, height: Span) -> Scan {
+  require width >= @width and height >= @height
+
+  if width == @width and height == @height { return self }
+  (columns, rows) = (under_middles(width, @width), under_middles(height, @height))
+  greys =
+    List.filled_by(width * height, at => @greys[rows[at / width] * @width + columns[at % width]])
+  Scan { width, height, greys, limit: @limit }
+}
+
 // Rubs out each bit of ink that fits in a square of this side, and has no other ink within half
 // that.
 pub fn Scan.remove_dust(edit self, side: Span) {

@@ -55,3 +55,8 @@ test "dots make a line if they're within half the square of each other" {
 test "a speck near a line goes, and the line stays" {
   expect left_after_dusting((x, y) => x == 20 or (x == 24 and y == 9)) == 40
 }
+
+test "a small picture is enlarged a pixel at a time" {
+  scan = scanned(2, 2, (x, y) => x == 1 and y == 0).enlarged(4, 6)
+  expect scan.greys == scanned(4, 6, (x, y) => x >= 2 and y < 3).greys
+}

@@ -1,0 +1,110 @@
+// Which spot of the dog's grid each of the picture's pixels takes its color from. A spot that a
+// fine line runs through has paper on both sides, so its own color won't do for all of its pixels.
+import ./layer { blank }
+import ./plan { nook_width }
+import ./scaling { Span, under_middles }
+import ./scan { Scan }
+import ./sketch { Sketch }
+import ./stick { clearance_for }
+
+// What a pixel holds until it has a spot. One that never gets one is on a page with no rooms.
+const paper = -1
+const ink = -2
+const margin = -3
+
+// `spots` has a margin of one pixel all round, so that a step needn't look out for the page's edge.
+pub type Tracing { width: Span, height: Span, spots: List<i32> }
+
+// `sketch` has a wall wherever the scan has a line.
+pub fn Tracing.new(scan: Scan, sketch: Sketch) -> Tracing {
+  (width, height) = (scan.width, scan.height)
+  var spots = List.filled((width + 2) * (height + 2), i32(margin))
+
+  // Every room has a spot that's this wide. Such a spot is ringed with paper, so no line between
+  // two rooms runs through it, and its pixels can keep its color.
+  least_clearance = clearance_for(nook_width(1))
+  columns = under_middles(width, sketch.width)
+  for y, row in under_middles(height, sketch.height) {
+    start = row_start(width, y)
+    for x, column in columns {
+      spot = row * sketch.width + column
+      spots[start + x] = if sketch.clearance[spot] >= least_clearance {
+        i32(spot)
+      } else if scan.is_ink_at(x, y) {
+        ink
+      } else {
+        paper
+      }
+    }
+  }
+
+  // From there each color goes as far as the paper does, and only then under the lines.
+  shore = spread(edit spots, width, rim(spots, width))
+  _ = spread(edit spots, width, shore, is_under_ink: true)
+  Tracing { width, height, spots }
+}
+
+fn row_start(width: Span, y: Int) -> Int { (y + 1) * (width + 2) + 1 }
+
+fn strides(width: Span) -> [i32; 4] { [1, -1, i32(width + 2), -i32(width + 2)] }
+
+// The pixels that have a spot, and are next to one that hasn't.
+fn rim(spots: [i32], width: Span) -> List<i32> {
+  var found = List<i32>()
+  steps = strides(width)
+  for pixel, spot in spots {
+    if spot >= 0 or spot == margin { continue }
+    for stride in steps {
+      if spots[pixel + stride] >= 0 { found.push(i32(pixel + stride)) }
+    }
+  }
+
+  found
+}
+
+// Each pixel of the front hands its spot on to its free neighbors, and they to theirs. Returns the
+// pixels at which ink was in the way.
+fn spread(
+  edit spots: List<i32>,
+  width: Span,
+  take front: List<i32>,
+  is_under_ink: Bool = false,
+) -> List<i32> {
+  var shore = List<i32>(), next_front = List<i32>()
+  steps = strides(width)
+  while not front.is_empty() {
+    for pixel in front {
+      for stride in steps {
+        next = pixel + stride
+        if spots[next] == paper or (spots[next] == ink and is_under_ink) {
+          spots[next] = spots[pixel]
+          next_front.push(next)
+        } else if spots[next] == ink {
+          shore.push(pixel)
+        }
+      }
+    }
+
+    front.clear()
+    front = replace(edit next_front, front)
+  }
+
+  shore
+}
+
+// The layer of color at any size, from `flats`, which has a color for each spot.
+pub fn Tracing.layer(self, flats: [i32], width: Span, height: Span) -> List<i32> {
+  claim result.size == width * height
+  claim every color in result { color == blank or flats.has(color) }
+
+  var layer = List.filled(width * height, i32(blank))
+  columns = under_middles(width, @width)
+  for y, row in under_middles(height, @height) {
+    spots = @spots[row_start(@width, row)..]
+    for x, column in columns {
+      if spots[column] >= 0 { layer[y * width + x] = flats[spots[column]] }
+    }
+  }
+
+  layer
+}
