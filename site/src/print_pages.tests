@@ -107,3 +107,21 @@ test "specks of dust don't cut up the rooms" {
   scribble(tab, [sheet.place(1000, 1000)])
   expect tab.texts(css(".progress h2")) == ["1 of 2 rooms colored"]
 }
+
+test "a kept coloring opens with each color where it was put, even right beside a fine line" {
+  set_time_limit(2m)
+  var sheet = boxed(4961, 7016, 2)
+  sheet.blocks.extend(outline(2000, 500, 3000, 1500, 2))
+  tab = sheet.open()
+
+  // On the grid of 1189 by 1682, the first box's line runs through column 120, whose middle is
+  // inside it. The other dab is in the middle of the second box.
+  dabs =
+    "[\{\"spot\":{240 * 1189 + 120},\"color\":255},\{\"spot\":{240 * 1189 + 600},\"color\":65280}]"
+  key = tab.stored(:local, "last-opened") else panic("the scan is open")
+  tab.store_file("colorings/{key}", "\{\"stick\":36,\"dabs\":{dabs}}".bytes)
+  tab.reload()
+  settle(tab)
+  places = [sheet.place(1000, 1000), sheet.place(2500, 1000), sheet.place(3000, 5000)]
+  expect places.map(place => flat_at(tab, place)) == ["0000ff", "00ff00", "blank"]
+}

@@ -162,7 +162,13 @@ fn read_sketch(bytes: [u8], take scan: Scan, width: Int, height: Int) -> Sketch 
 action trace_pixels(scan: Frozen<Scan>, sketch: Frozen<Sketch>) {
   restart if running
 
-  @tracing = Frozen.of(await worker.run(() => Tracing(scan, sketch)) else Tracing(scan, sketch))
+  traced = await worker.run(() => Tracing(scan, sketch)) else Tracing(scan, sketch)
+  dabs = @coloring.dabs.map(dab => traced.beside_line(sketch, dab))
+  @tracing = Frozen.of(traced)
+  if dabs != @coloring.dabs {
+    @coloring.dabs = dabs
+    save()
+  }
 }
 
 // A scribble that's made while the rooms are being found waits for them.

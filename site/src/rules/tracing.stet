@@ -1,6 +1,6 @@
 // Which spot of the dog's grid each of the picture's pixels takes its color from. A spot that a
 // fine line runs through has paper on both sides, so its own color won't do for all of its pixels.
-import ./layer { blank }
+import ./layer { Dab, blank }
 import ./plan { nook_width }
 import ./scaling { Span, under_middles }
 import ./scan { Scan }
@@ -90,6 +90,15 @@ fn spread(
   }
 
   shore
+}
+
+// A coloring that was kept before fine lines were seen may have a dab on a spot that's now a wall,
+// and so may be in either room. This moves it to the side of the line that it was put on.
+pub fn Tracing.beside_line(self, sketch: Sketch, dab: Dab) -> Dab {
+  if sketch.is_paper(dab.spot) { return dab }
+  x = under_middles(sketch.width, @width)[dab.spot % sketch.width]
+  y = under_middles(sketch.height, @height)[dab.spot / sketch.width]
+  Dab { spot: Size.of(@spots[row_start(@width, y) + x]) else dab.spot, color: dab.color }
 }
 
 // The layer of color at any size, from `flats`, which has a color for each spot.

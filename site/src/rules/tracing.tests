@@ -1,4 +1,4 @@
-import ./layer { Dab, paint }
+import ./layer { paint }
 import ./plan { Plan }
 import ./samples { drawn, scanned }
 import ./walls { with_fine_lines }
