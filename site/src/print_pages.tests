@@ -1,6 +1,6 @@
 // Pages of the sizes that comics are inked at. Positions are in the picture's own pixels.
 import test_tabs { BrowserTab, becomes_true, css }
-import ./steps { flat_at, open_page, scribble, settle, slide_stick }
+import ./steps { flat_at, flats_at, open_page, scribble, settle, slide_stick }
 
 with test_tabs
 
@@ -123,5 +123,24 @@ test "a kept coloring opens with each color where it was put, even right beside 
   tab.reload()
   settle(tab)
   places = [sheet.place(1000, 1000), sheet.place(2500, 1000), sheet.place(3000, 5000)]
-  expect places.map(place => flat_at(tab, place)) == ["0000ff", "00ff00", "blank"]
+  expect flats_at(tab, places) == ["0000ff", "00ff00", "blank"]
+}
+
+test "a lock of hair with a break in its side is a room at every stick from 16 up" {
+  set_time_limit(5m)
+  var sheet = Sheet { width: 1000, height: 1000, blocks: outline(297, 497, 702, 522, 3) }
+  sheet.blocks.push(Block { left: 500, top: 497, right: 513, bottom: 499, is_ink: false })
+  (sky, left, right) = (sheet.place(100, 100), sheet.place(350, 510), sheet.place(650, 510))
+  tab = sheet.open()
+  tab.click("Cobalt")
+  scribble(tab, [sky])
+  for stick in 16..=76 by 2 {
+    slide_stick(tab, stick)
+    expect (stick, flats_at(tab, [sky, left, right])) == (stick, ["4a7fe0", "blank", "blank"])
+  }
+
+  slide_stick(tab, 36)
+  tab.click("Tomato")
+  scribble(tab, [left])
+  expect flats_at(tab, [sky, left, right]) == ["4a7fe0", "e5484d", "e5484d"]
 }
