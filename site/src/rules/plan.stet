@@ -23,10 +23,8 @@ pub type Plan {
   claim every room in @room_of { room == nobody or 0 <= room < @rooms.size }
   // No room goes on through a gap that's too narrow for the stick.
   claim has_no_leak(@sketch, @room_of, @stick, room_width(@stick))
-  // Nor does a shorter stick join two nooks that it can't get between.
-  claim every shorter in @shorter_sticks {
-    has_no_leak(@sketch, @room_of, shorter, nook_width(shorter))
-  }
+  // Nor are two nooks joined if there's any shorter stick that can't get between them.
+  claim every shorter in 1..@stick { has_no_leak(@sketch, @room_of, shorter, nook_width(shorter)) }
   // A room does go on wherever the stick can be carried.
   claim has_whole_rooms(@sketch, @room_of, @stick)
 

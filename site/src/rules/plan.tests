@@ -70,6 +70,27 @@ test "a box that's too small for the stick is still a room, though it has a gap"
   }
 }
 
+type PocketWidth = Int where 3 <= it <= 25
+
+test "a pocket is a room if it's clearly wider than its way in, however long the stick is" (
+  size: PocketWidth,
+  gap: u8,
+  excess: u8,
+) {
+  // A square pocket in a solid block, with a passage from the left. Odd widths are measured
+  // exactly.
+  width = size / 2 * 2 + 1
+  way_in = Int(gap) % (width / 2) * 2 + 1
+  sketch = drawn(130, 84, (x, y) => {
+    is_pocket = max((x - 110).abs(), (y - 40).abs()) <= width / 2
+    x > 84 and not is_pocket and not (x < 110 and (y - 40).abs() <= way_in / 2)
+  })
+
+  plan = Plan(Frozen.of(sketch), width + Int(excess) % (77 - width))
+  stopped_stick = way_in + 1
+  expect (room_at(plan, 110, 40) != room_at(plan, 40, 40)) == (width >= stopped_stick * 5 / 4 + 2)
+}
+
 test "a room's narrow arm stays its own, though a neighbor is just through a gap" {
   // The right room has an arm along the top, 20 high, which ends at a wall with a gap of 14.
   sketch = drawn(200, 60, (x, y) => {
