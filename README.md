@@ -33,7 +33,8 @@ A spot is *in the open* if the stick fits there with a pixel to spare at each en
 **Color never escapes into another room through a gap narrower than the stick.**
 - Proved: the page says that the stick fits just where its disc touches no ink and no edge of the page.
 - Proved: two spots in the open are in one room exactly when the stick can be carried from one to the other.
-- Proved: a shorter stick never puts two spots in one room if it can't be carried between them, as long as both are a quarter plus two pixels wider than it.
+- Proved: two spots are never in one room if there's any shorter stick that can't be carried between them, as long as both are a quarter plus two pixels wider than that one.
+- Only tested: that any other pocket is a corner, and that a tapering corner fills to its tip.
 - Proved: a pixel only gets the color of a dab (a point of a scribble) in its own room, and a scribble only leaves dabs in rooms that it touched.
 - Only tested: where the border falls in the strip beside a wall and in the gap itself. On straight walls, it's within two pixels of the wall.
 
@@ -55,7 +56,7 @@ Everything else is only tested: telling ink from paper, which of the touched roo
 
 ## Choices and limits
 
-- A pocket that isn't in the open, and is hardly wider than its way in, counts as a corner of the room outside. So does a sealed speck under three pixels across.
+- **A pocket that's too small for the stick** is a room if it's wider than its way in by a quarter plus two pixels. To be exact, take the shortest stick that can't get in, add a quarter of it (rounded down) and 2, and see whether a stick of that length fits anywhere inside. So a break of 14 needs a width of 19, and the stick that you've chosen makes no difference. Any other pocket counts as a corner of the room outside. So does a sealed speck or sliver that's under three of the stick's pixels across.
 - Any narrow place stops the stick, whether or not it's a break in a line. So a long stick cuts a picture into more rooms, and a scribble has to visit each.
 - A scribble that slips a little over a line doesn't color the next room.
 - Your own picture is scaled to a grid of one to two million pixels, at most 2,000 along a side, and the stick is measured in those. It's saved at its own size, up to 8,192 along a side.

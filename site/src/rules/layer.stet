@@ -4,7 +4,7 @@ import json { Json }
 import ./color { Color }
 import ./plan { Plan, room_width }
 import ./race { Race, nobody }
-import ./stick { clearance_for }
+import ./stick { clearance_for, sticks_after }
 import ./walking { can_walk }
 
 // One point of a scribble.
@@ -112,7 +112,7 @@ pub fn race_from(plan: Plan, dabs: [Dab]) -> Race {
   }
 
   race.run_round(plan.sketch, clearance_for(plan.stick))
-  for stick in plan.shorter_sticks { race.run_round(plan.sketch, clearance_for(stick)) }
+  for stick in sticks_after(plan.stick) { race.run_round(plan.sketch, clearance_for(stick)) }
   race.run_round(plan.sketch, 0)
   race
 }

@@ -3,7 +3,7 @@
 // from carrying a neighbor's color in.
 import ./race { Race, is_settled, is_walked, keeps_owners, nobody }
 import ./sketch { Sketch }
-import ./stick { Stick, clearance_for, longest_stick, sticks_after }
+import ./stick { Stick, clearance_for, longest_stick }
 import ./walking { can_step, can_walk }
 
 part proofs/plan
@@ -14,7 +14,6 @@ pub data Room { heart: Int, stick: Stick }
 pub type Plan {
   pub readonly sketch: Frozen<Sketch>,
   pub readonly stick: Stick,
-  pub readonly shorter_sticks: List<Stick>,
   pub readonly rooms: List<Room>,
   // For each spot, an index into `rooms`. They're all `nobody` if the sketch has no rooms.
   pub readonly room_of: List<i32>,
@@ -60,20 +59,15 @@ pub fn Plan.new(sketch: Frozen<Sketch>, stick: Stick) -> Plan {
   proof closed_rooms_are_whole(sketch, race.owners, stick)
   spec first = race.owners
 
-  shorter_sticks = sticks_after(stick)
-  for done, shorter in shorter_sticks {
-    invariant is_under_way(
-      sketch,
-      race,
-      rooms,
-      if done == 0 { stick } else { shorter_sticks[done - 1] },
-    )
+  // No length is skipped, so whether a pocket is a room doesn't depend on which came first.
+  for shorter in reverse 1..stick {
+    invariant is_under_way(sketch, race, rooms, shorter)
     invariant keeps_owners(first, race.owners)
-    invariant every tried in shorter_sticks[..done] {
+    invariant every tried in shorter..stick {
       has_no_leak(sketch, race.owners, tried, nook_width(tried))
     }
 
-    proof shortens(sketch, race, if done == 0 { stick } else { shorter_sticks[done - 1] }, shorter)
+    proof shortens(sketch, race, shorter + 1, shorter)
     race.run_round(sketch, clearance_for(shorter))
     open_rooms(edit race, edit rooms, sketch, shorter, nook_width(shorter))
   }
@@ -82,7 +76,7 @@ pub fn Plan.new(sketch: Frozen<Sketch>, stick: Stick) -> Plan {
   // takes the specks of paper that are too small to be rooms.
   race.run_round(sketch, 0)
   find_hearts(edit rooms, race.owners, sketch)
-  Plan { sketch, stick, shorter_sticks, rooms, room_of: race.owners }
+  Plan { sketch, stick, rooms, room_of: race.owners }
 }
 
 // Whether a spot is out in the open part of its room, and not by a wall or in a corner.

@@ -13,8 +13,8 @@ pub fn clearance_for(stick: Stick) -> Int {
   stick * stick / 4 + 1
 }
 
-// The sticks that are tried in turn, down to one that fits on any pixel of paper. Each is only a
-// fifth shorter than the last, so a room has its narrow parts before a neighbor's stick gets in.
+// The sticks that a dog carries in turn, down to one that fits on any pixel of paper. Each is only
+// a fifth shorter than the last, so a color has its narrow parts before a rival's stick gets in.
 pub fn sticks_after(stick: Stick) -> List<Stick> {
   claim every i, shorter in result {
     shorter < if i == 0 { stick } else { result[i - 1] }

@@ -28,12 +28,13 @@ test "the page counts the rooms and the gaps" {
   tab = open_page()
   pick_sketch(tab, "Six doors")
 
-  // The lawn, three shut kennels, six roofs, and the holes in six 0s, a 4 and a 6.
-  expect tab.texts(css(".progress h2")) == ["0 of 18 rooms colored"]
+  // The lawn, three shut kennels, six roofs, the holes in six 0s, a 4 and a 6, and the pocket in
+  // the middle of the 20, which has two ways in.
+  expect tab.texts(css(".progress h2")) == ["0 of 19 rooms colored"]
   scribble(tab, [kennels[0], (415.0, 350.0)])
-  expect tab.texts(css(".progress h2")) == ["2 of 18 rooms colored"]
+  expect tab.texts(css(".progress h2")) == ["2 of 19 rooms colored"]
   tab.click("Show the gaps it can't get through")
-  expect (tab.attribute(css(".gaps"), "d") else "").bytes.count(byte => byte == 'M') == 3
+  expect (tab.attribute(css(".gaps"), "d") else "").bytes.count(byte => byte == 'M') == 5
 }
 
 test "the pack colors only what's left, and one undo takes it back" {
