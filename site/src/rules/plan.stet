@@ -1,7 +1,7 @@
 // Divides a sketch into rooms, whether or not anyone has scribbled in them. A room with no color
 // still holds its own corners and its half of each doorway, which is what keeps the shorter sticks
 // from carrying a neighbor's color in.
-import ./race { Race, is_settled, is_walked, keeps_owners, nobody }
+import ./race { Race, is_settled, is_taken, is_walked, keeps_owners, nobody }
 import ./sketch { Sketch }
 import ./stick { Stick, clearance_for, longest_stick }
 import ./walking { can_step, can_walk }
@@ -55,7 +55,8 @@ pub fn Plan.new(sketch: Frozen<Sketch>, stick: Stick) -> Plan {
   claim result.sketch == sketch and result.stick == stick
 
   var race = Race(List.filled(sketch.size(), i32(0))), rooms = List<Room>()
-  open_rooms(edit race, edit rooms, sketch, stick, room_width(stick))
+  var queue = Queue(sketch, room_width(stick))
+  open_rooms(edit race, edit rooms, edit queue, sketch, stick, room_width(stick))
   proof closed_rooms_are_whole(sketch, race.owners, stick)
   spec first = race.owners
 
@@ -63,13 +64,14 @@ pub fn Plan.new(sketch: Frozen<Sketch>, stick: Stick) -> Plan {
   for shorter in reverse 1..stick {
     invariant is_under_way(sketch, race, rooms, shorter)
     invariant keeps_owners(first, race.owners)
+    invariant has_free_spots(queue, sketch, race.owners)
     invariant every tried in shorter..stick {
       has_no_leak(sketch, race.owners, tried, nook_width(tried))
     }
 
     proof shortens(sketch, race, shorter + 1, shorter)
     race.run_round(sketch, clearance_for(shorter))
-    open_rooms(edit race, edit rooms, sketch, shorter, nook_width(shorter))
+    open_rooms(edit race, edit rooms, edit queue, sketch, shorter, nook_width(shorter))
   }
 
   // Rooms meet under the middle of each line, so that no white shows beside it. This round also
@@ -101,19 +103,59 @@ pub fn nook_width(stick: Stick) -> Stick {
   min(stick * 5 / 4 + 2, longest_stick)
 }
 
+// The spots that haven't yet been tried as the start of a room, so that no round has to search the
+// whole sketch. They're listed by clearance, and any that's over `most` counts as that.
+type Queue { most: Size, by_clearance: List<List<i32>> }
+
+fn Queue.new(sketch: Sketch, width: Stick) -> Queue {
+  claim every spot in 0..sketch.size() { is_queued(result, sketch, spot) }
+
+  var queue = Queue {
+    most: clearance_for(width),
+    by_clearance: List.filled(clearance_for(width) + 1, []),
+  }
+
+  for spot, clearance in sketch.clearance {
+    invariant queue.most == clearance_for(width) and queue.by_clearance.size == queue.most + 1
+    invariant every earlier in 0..spot { is_queued(queue, sketch, earlier) }
+
+    queue.by_clearance[min(Int(clearance), queue.most)].push(i32(spot))
+  }
+
+  queue
+}
+
 // Starts a room at each free spot that's `width` wide, and carries the stick all round it.
-fn open_rooms(edit race: Race, edit rooms: List<Room>, sketch: Sketch, stick: Stick, width: Stick) {
+fn open_rooms(
+  edit race: Race,
+  edit rooms: List<Room>,
+  edit queue: Queue,
+  sketch: Sketch,
+  stick: Stick,
+  width: Stick,
+) {
   proved require stick <= width and is_under_way(sketch, race, rooms, stick)
+  proved require has_free_spots(queue, sketch, race.owners)
   claim is_under_way(sketch, race, rooms, stick) and keeps_owners((old race).owners, race.owners)
+  claim has_free_spots(queue, sketch, race.owners)
   claim has_no_leak(sketch, race.owners, stick, width)
   claim if (old rooms).is_empty() { is_closed(sketch, race.owners, stick) }
 
-  for spot in 0..sketch.size() {
-    if race.owners[spot] == nobody and sketch.fits(width, spot) {
-      spec before = race.owners
-      race.run_alone(sketch, clearance_for(stick), spot)
-      proof stays_closed(sketch, stick, before, race, rooms.size)
-      rooms.push(Room { heart: spot, stick })
+  while queue.by_clearance.size > min(clearance_for(width), queue.most) {
+    invariant has_free_spots(queue, sketch, race.owners)
+
+    widest = queue.by_clearance.pop() else panic("the queue isn't empty")
+    spec earlier = race.owners
+    for done, spot in widest {
+      invariant keeps_owners(earlier, race.owners)
+      invariant every tried in widest[..done] { is_taken(race.owners, tried) }
+
+      if race.owners[spot] == nobody {
+        spec before = race.owners
+        race.run_alone(sketch, clearance_for(stick), spot)
+        proof stays_closed(sketch, stick, before, race, rooms.size)
+        rooms.push(Room { heart: spot, stick })
+      }
     }
   }
 

@@ -7,6 +7,18 @@ spec fn is_under_way(sketch: Sketch, race: Race, rooms: [Room], stick: Stick) ->
     and is_walked(sketch, clearance_for(stick), race.starts, race.owners)
 }
 
+spec fn is_queued(queue: Queue, sketch: Sketch, spot: Int) -> Bool {
+  0 <= spot < sketch.size()
+    and queue.by_clearance.get(min(Int(sketch.clearance[spot]), queue.most)) is some(spots)
+    and any other in spots { other == spot }
+}
+
+spec fn has_free_spots(queue: Queue, sketch: Sketch, owners: [i32]) -> Bool {
+  every spot, owner in owners {
+    if owner == nobody { is_queued(queue, sketch, spot) }
+  }
+}
+
 // No step with the stick leads out of a room.
 spec fn is_closed(sketch: Sketch, owners: [i32], stick: Stick) -> Bool {
   every a in 0..owners.size {
