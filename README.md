@@ -61,7 +61,7 @@ Everything else is only tested: telling ink from paper, which of the touched roo
 - A scribble that slips a little over a line doesn't color the next room.
 - Your own picture is scaled to a grid of one to two million pixels, at most 2,000 along a side, and the stick is measured in those. It's saved at its own size, up to 8,192 along a side.
 - Ink is whatever is under 72% as bright as the page's paper as a whole, so a photo with shadows on it won't work well. It's looked for at the picture's own size, and a line is a wall however fine it is.
-- **Dust** is ink that fits in a square one of the stick's pixels across, and has no other ink within half that. Both are rounded up, so on an A4 page they're 5 and 3 pixels at 600 dpi, and 3 and 2 at 300. Dust isn't a wall, unless it's heavy enough to be ink on the grid too.
+- **Dust** is ink that fits in a square one of the stick's pixels across, and has no other ink within half that. Both are rounded up, so on an A4 page they're 5 and 3 pixels at 600 dpi, and 3 and 2 at 300. Dust isn't a wall, with one exception for dotted lines: a speck that's heavy enough to be ink on the grid stays there if it has other ink within five such squares. A picture that's no larger than the grid has no dust.
 - Rooms are found in a worker, but a race is run on the page's thread. On a test scan with 4,000 rooms, letting the pack finish paused the page for two seconds.
 
 ## Stet's parts

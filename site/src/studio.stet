@@ -9,7 +9,6 @@ import ./playback
 import ./rules/color { Color }
 import ./rules/coloring { Coloring }
 import ./rules/gaps { Gap, find_gaps }
-import ./rules/ink { find_ink }
 import ./rules/layer { Dab, paint }
 import ./rules/outing { Outing }
 import ./rules/pack { dabs_for_the_rest }
@@ -21,7 +20,7 @@ import ./rules/scribble { Tool, apply, dabs_for, rooms_with, sharing_rooms }
 import ./rules/sketch { Sketch }
 import ./rules/stick { Stick }
 import ./rules/tracing { Tracing }
-import ./rules/walls { with_fine_lines }
+import ./rules/walls { find_walls }
 
 // Each drawing's coloring, by the drawing's key.
 live saved = storage.records<Coloring>("colorings", on.outside_change: follow_other_tab())
@@ -153,9 +152,8 @@ fn measure(current: Artwork) -> Frozen<Sketch> {
   sketch
 }
 
-fn read_sketch(bytes: [u8], take scan: Scan, width: Int, height: Int) -> Sketch {
-  scan.remove_dust(max(scan.width, scan.height).ceil_div(max(width, height)))
-  Sketch(width, height, with_fine_lines(find_ink(bytes, width, height), scan, width, height))
+fn read_sketch(bytes: [u8], scan: Scan, width: Int, height: Int) -> Sketch {
+  Sketch(width, height, find_walls(Scan(bytes, width, height), scan))
 }
 
 // This goes on while the rooms are being found.

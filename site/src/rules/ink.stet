@@ -4,14 +4,6 @@
 const ink_percent = 72
 
 // `bytes` has red, green, blue and opacity for each pixel of a picture that's nowhere clear.
-pub fn find_ink(bytes: [u8], width: Size, height: Size) -> List<List<Bool>> {
-  greys = List.filled_by(width * height, spot => grey_at(bytes, spot))
-  var counts = [0; 256]
-  for grey in greys { counts[grey] += 1 }
-  limit = ink_limit(counts)
-  List.filled_by(height, y => List.filled_by(width, x => greys[y * width + x] < limit))
-}
-
 pub fn grey_at(bytes: [u8], spot: Int) -> u8 {
   u8((3 * Int(bytes[spot * 4]) + 6 * Int(bytes[spot * 4 + 1]) + bytes[spot * 4 + 2]) / 10)
 }

@@ -1,5 +1,7 @@
+import ./scan { Scan }
+
 fn row_of(greys: [u8]) -> List<Bool> {
-  find_ink(greys.flat_map(grey => [grey, grey, grey, 255]), greys.size, 1)[0]
+  Scan(greys.flat_map(grey => [grey, grey, grey, 255]), greys.size, 1).rows()[0]
 }
 
 expect row_of([255, 0, 170, 200, 255]) == [false, true, true, false, false]

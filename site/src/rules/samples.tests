@@ -1,5 +1,5 @@
 // Small sketches that the tests of the rules share.
-import ./scan { Scan, Scanner }
+import ./scan { Scan }
 import ./sketch { Sketch }
 
 pub fn drawn(width: Int, height: Int, is_ink: fn(Int, Int) -> Bool) -> Sketch {
@@ -14,9 +14,7 @@ pub fn pictured(width: Int, height: Int, is_ink: fn(Int, Int) -> Bool) -> List<u
 }
 
 pub fn scanned(width: Int, height: Int, is_ink: fn(Int, Int) -> Bool) -> Scan {
-  var scanner = Scanner(width, height, width, height)
-  scanner.read_tile(0, 0, width, height, pictured(width, height, is_ink))
-  scanner.finish()
+  Scan(pictured(width, height, is_ink), width, height)
 }
 
 pub type Coordinate = Int where 0 <= it < 24

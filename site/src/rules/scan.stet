@@ -6,10 +6,21 @@ const white = 255
 
 pub type Scan { pub readonly width: Span, pub readonly height: Span, greys: List<u8>, limit: u8 }
 
+// A picture that's small enough to be read as one tile.
+pub fn Scan.new(bytes: [u8], width: Span, height: Span) -> Scan {
+  var scanner = Scanner(width, height, width, height)
+  scanner.read_tile(0, 0, width, height, bytes)
+  scanner.finish()
+}
+
 // Pixels are numbered row by row from the top left.
 pub fn Scan.is_ink(self, pixel: Int) -> Bool { @greys[pixel] < @limit }
 
 pub fn Scan.is_ink_at(self, x: Int, y: Int) -> Bool { @is_ink(y * @width + x) }
+
+pub fn Scan.rows(self) -> List<List<Bool>> {
+  List.filled_by(@height, y => List.filled_by(@width, x => @is_ink_at(x, y)))
+}
 
 pub spec fn Scan.has_ink(self, x: Int, y: Int) -> Bool {
   0 <= y * @width + x < @greys.size and @greys[y * @width + x] < @limit
@@ -91,29 +102,33 @@ pub fn Scan.enlarged(take self, width: Span, height: Span) -> Scan {
   Scan { width, height, greys, limit: @limit }
 }
 
-// Rubs out each bit of ink that fits in a square of this side, and has no other ink within half
-// that.
-pub fn Scan.remove_dust(edit self, side: Span) {
+// Each of its four edges is part of it.
+pub data Bounds { left: Int, top: Int, right: Int, bottom: Int }
+
+pub fn Scan.rub_out(edit self, bounds: Bounds) {
+  for y in bounds.top..=bounds.bottom {
+    for x in bounds.left..=bounds.right { @greys[y * @width + x] = white }
+  }
+}
+
+// Each bit of ink that fits in a square of this side, and has no other ink within `reach`.
+pub fn Scan.specks(self, side: Span, reach: Span) -> List<Bounds> {
+  var found = List<Bounds>()
   for pixel in 0..@width * @height {
     if not @is_ink(pixel) { continue }
 
     // Only a speck's first pixel has to be tried.
     (x, y) = (pixel % @width, pixel / @width)
     if (x > 0 and @is_ink(pixel - 1)) or (y > 0 and @is_ink(pixel - @width)) { continue }
-    speck = @speck_at(x, y, side) else continue
-    for row in speck.top..=speck.bottom {
-      for column in speck.left..=speck.right { @greys[row * @width + column] = white }
-    }
+    if @speck_at(x, y, side, reach) is some(speck) { found.push(speck) }
   }
-}
 
-// Each of its four edges is part of it.
-data Bounds { left: Int, top: Int, right: Int, bottom: Int }
+  found
+}
 
 // Takes in the ink that's near this pixel, and the ink near that, until there's no more or too
 // much.
-fn Scan.speck_at(self, x: Int, y: Int, side: Span) -> Bounds? {
-  reach = side.ceil_div(2)
+pub fn Scan.speck_at(self, x: Int, y: Int, side: Span, reach: Span) -> Bounds? {
   var speck = Bounds { left: x, top: y, right: x, bottom: y }
   loop {
     before = speck

@@ -6,7 +6,7 @@ fn ink_count(scan: Scan) -> Int {
 
 fn left_after_dusting(is_ink: fn(Int, Int) -> Bool) -> Int {
   var scan = scanned(40, 40, is_ink)
-  scan.remove_dust(5)
+  for speck in scan.specks(5, 3) { scan.rub_out(speck) }
   ink_count(scan)
 }
 
@@ -47,7 +47,7 @@ test "a stroke that's a pixel too long for the square isn't dust, whichever way 
   }) == 6
 }
 
-test "dots make a line if they're within half the square of each other" {
+test "dots make a line if they're within reach of each other" {
   expect left_after_dusting((x, y) => y == 20 and x % 3 == 0) == 14
   expect left_after_dusting((x, y) => y == 20 and x % 4 == 0) == 0
 }

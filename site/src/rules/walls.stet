@@ -1,7 +1,29 @@
-// Puts a picture's fine lines on the dog's grid.
+// Puts a picture's lines on the dog's grid, and leaves its dust off.
 import ./scaling { under_middles }
-import ./scan { Scan }
+import ./scan { Bounds, Scan }
 import ./sketch { Side }
+
+// A speck with no other ink within this many spots is no part of a dotted line.
+const lone_reach = 5
+
+// `bold` is the picture scaled to the grid, and `scan` is at least as large.
+pub fn find_walls(take bold: Scan, take scan: Scan) -> List<List<Bool>> {
+  spot_side = max(scan.width, scan.height).ceil_div(max(bold.width, bold.height))
+  dust = if spot_side > 1 { scan.specks(spot_side, spot_side.ceil_div(2)) } else { [] }
+  (columns, rows) = (under_middles(scan.width, bold.width), under_middles(scan.height, bold.height))
+  for speck in dust {
+    if scan.speck_at(speck.left, speck.top, spot_side, lone_reach * spot_side) is none { continue }
+    bold.rub_out(Bounds {
+      left: columns[speck.left],
+      top: rows[speck.top],
+      right: columns[speck.right],
+      bottom: rows[speck.bottom],
+    })
+  }
+
+  for speck in dust { scan.rub_out(speck) }
+  with_fine_lines(bold.rows(), scan, bold.width, bold.height)
+}
 
 // `bold` is the ink that still shows once the picture is scaled to the grid. The result has that,
 // and a wall wherever a step from the middle of one spot to the next would cross the scan's ink.

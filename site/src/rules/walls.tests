@@ -17,3 +17,18 @@ test "the fringe of a bold line doesn't thicken it" {
   expect walls_of((x, _) => 4 <= x <= 5, (x, _) => 15 <= x <= 24)
     == drawn(10, 10, (x, _) => 4 <= x <= 5).ink
 }
+
+test "a speck that shows on the grid is a wall only if it has company, or is too large for dust" {
+  lone = scanned(20, 20, (x, y) => x == 10 and y == 10)
+  expect find_walls(lone, scanned(80, 80, (x, y) => x / 4 == 10 and y / 4 == 10))
+    .all(row => not row.has(true))
+  expect find_walls(lone, scanned(80, 80, (x, y) => 40 <= x <= 44 and y / 4 == 10))[10][10]
+  dotted = scanned(20, 20, (x, y) => x % 5 == 0 and y == 10)
+  expect find_walls(dotted, scanned(80, 80, (x, y) => x / 4 % 5 == 0 and y / 4 == 10))
+    == dotted.rows()
+}
+
+test "a picture that's no larger than the grid has no dust" {
+  dot = scanned(20, 20, (x, y) => x == 10 and y == 10)
+  expect find_walls(dot, dot) == dot.rows()
+}
