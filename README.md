@@ -4,6 +4,7 @@ Scribble color into a gappy sketch, and a dog with a long stick spreads it every
 
     stet run --watch    # serves the page at http://127.0.0.1:8080
     stet test           # the page's tests need Chromium
+    stet test --scripts # also checks print-size pages, and needs Python
     stet prove
 
 It's written in Stet, whose pages are experimental. It has only been tried in Chromium.
@@ -28,23 +29,24 @@ The code for that is in site/src/rules, and reads best in this order: scan, wall
 
 ## The rules, and how each is checked
 
-A spot is *in the open* if the stick fits there with a pixel to spare at each end. The proofs are about calls that return, and start from a grid of ink and paper.
+A spot is *in the open* if the stick fits there with a pixel to spare at each end. The proofs are about calls that return, and start from a scan or a grid of ink and paper. A pixel in them is one of the grid's, unless they say otherwise.
 
 **Color never escapes into another room through a gap narrower than the stick.**
 - Proved: the page says that the stick fits just where its disc touches no ink and no edge of the page.
 - Proved: two spots in the open are in one room exactly when the stick can be carried from one to the other.
 - Proved: two spots are never in one room if there's any shorter stick that can't be carried between them, as long as both are a quarter plus two pixels wider than that one.
-- Only tested: that any other pocket is a corner, and that a tapering corner fills to its tip.
 - Proved: a pixel only gets the color of a dab (a point of a scribble) in its own room, and a scribble only leaves dabs in rooms that it touched.
+- Only tested: that any other pocket is a corner, and that a tapering corner fills to its tip.
 - Only tested: where the border falls in the strip beside a wall and in the gap itself. On straight walls, it's within two pixels of the wall.
 
 **Color never crosses an unbroken line into another room.**
-- Proved: a step between two spots of paper crosses no ink of the scan, from the middle of one to the middle of the other.
-- Only tested: reading the picture into the scan, and telling dust from a line.
+- Proved: once the dust is off the scan, a step between two spots of paper crosses none of its ink, from the middle of one to the middle of the other.
+- Only tested: reading the picture into the scan, telling dust from a line, and that the grid has no walls that the picture hasn't.
 - Only tested: that the paper beside a line has the color of its own side, on the screen and in both saved pictures. The scripts in test/ compare every pixel with a paint bucket's answer.
 
 **Every filled pixel has exactly one color, and a disputed corner goes to the area that reaches it first.**
 - Proved: each pixel of the layer is clear, or solid in the color of one dab. A room that has a dab has no clear pixel.
+- Proved: drawing the layer at another size mixes no colors. Which spot's color each pixel gets then is only tested.
 - Proved: a pixel that one area has reached is never taken by another in the same race.
 - Only tested: that the areas spread at the same speed, and that every pixel ends up in some room. Round an obstacle, color can go up to 1.4 times as fast in some directions.
 
@@ -59,9 +61,11 @@ Everything else is only tested: telling ink from paper, which of the touched roo
 - **A pocket that's too small for the stick** is a room if it's wider than its way in by a quarter plus two pixels. To be exact, take the shortest stick that can't get in, add a quarter of it (rounded down) and 2, and see whether a stick of that length fits anywhere inside. So a break of 14 needs a width of 19, and the stick that you've chosen makes no difference. Any other pocket counts as a corner of the room outside. So does a sealed speck or sliver that's under three of the stick's pixels across.
 - Any narrow place stops the stick, whether or not it's a break in a line. So a long stick cuts a picture into more rooms, and a scribble has to visit each.
 - A scribble that slips a little over a line doesn't color the next room.
-- Your own picture is scaled to a grid of one to two million pixels, at most 2,000 along a side, and the stick is measured in those. It's saved at its own size, up to 8,192 along a side.
+- Your own picture is scaled to a grid of one to two million pixels, at most 2,000 along a side, and the stick is measured in those. It's saved at its own size, up to 8,192 along a side. In a larger one every line is still a wall, but a crack of a pixel or two may close up.
 - Ink is whatever is under 72% as bright as the page's paper as a whole, so a photo with shadows on it won't work well. It's looked for at the picture's own size, and a line is a wall however fine it is.
 - **Dust** is ink that fits in a square one of the stick's pixels across, and has no other ink within half that. Both are rounded up, so on an A4 page they're 5 and 3 pixels at 600 dpi, and 3 and 2 at 300. Dust isn't a wall, with one exception for dotted lines: a speck that's heavy enough to be ink on the grid stays there if it has other ink within five such squares. A picture that's no larger than the grid has no dust.
+- A coloring that was kept before fine lines were seen opens with each dab on the side of the line that it was put on. A dab that's now sealed in a sliver, as between close hatching, is dropped.
+- An A4 page at 600 dpi opens in three to five seconds, and saves in about one and a half.
 - Rooms are found in a worker, but a race is run on the page's thread. On a test scan with 4,000 rooms, letting the pack finish paused the page for two seconds.
 
 ## Stet's parts

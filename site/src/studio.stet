@@ -161,7 +161,7 @@ action trace_pixels(scan: Frozen<Scan>, sketch: Frozen<Sketch>) {
   restart if running
 
   traced = await worker.run(() => Tracing(scan, sketch)) else Tracing(scan, sketch)
-  dabs = @coloring.dabs.map(dab => traced.beside_line(sketch, dab))
+  dabs = @coloring.dabs.filter_map(dab => traced.put_back(sketch, dab))
   @tracing = Frozen.of(traced)
   if dabs != @coloring.dabs {
     @coloring.dabs = dabs

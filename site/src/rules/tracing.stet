@@ -13,7 +13,13 @@ const ink = -2
 const margin = -3
 
 // `spots` has a margin of one pixel all round, so that a step needn't look out for the page's edge.
-pub type Tracing { width: Span, height: Span, spots: List<i32> }
+pub type Tracing {
+  width: Span,
+  height: Span,
+  spots: List<i32>,
+  // For each spot of the grid, the one that its middle is joined to by paper, or `paper` or `ink`.
+  joined: List<i32>,
+}
 
 // `sketch` has a wall wherever the scan has a line.
 pub fn Tracing.new(scan: Scan, sketch: Sketch) -> Tracing {
@@ -40,8 +46,9 @@ pub fn Tracing.new(scan: Scan, sketch: Sketch) -> Tracing {
 
   // From there each color goes as far as the paper does, and only then under the lines.
   shore = spread(edit spots, width, rim(spots, width))
+  joined = at_middles(spots, width, height, sketch)
   _ = spread(edit spots, width, shore, is_under_ink: true)
-  Tracing { width, height, spots }
+  Tracing { width, height, spots, joined }
 }
 
 fn row_start(width: Span, y: Int) -> Int { (y + 1) * (width + 2) + 1 }
@@ -92,13 +99,28 @@ fn spread(
   shore
 }
 
-// A coloring that was kept before fine lines were seen may have a dab on a spot that's now a wall,
-// and so may be in either room. This moves it to the side of the line that it was put on.
-pub fn Tracing.beside_line(self, sketch: Sketch, dab: Dab) -> Dab {
-  if sketch.is_paper(dab.spot) { return dab }
-  x = under_middles(sketch.width, @width)[dab.spot % sketch.width]
-  y = under_middles(sketch.height, @height)[dab.spot / sketch.width]
-  Dab { spot: Size.of(@spots[row_start(@width, y) + x]) else dab.spot, color: dab.color }
+// What each spot has at its middle, or just off it if that's on a fine line.
+fn at_middles(spots: [i32], width: Span, height: Span, sketch: Sketch) -> List<i32> {
+  (columns, rows) = (under_middles(sketch.width, width), under_middles(sketch.height, height))
+  reach = min(width / sketch.width, height / sketch.height) / 2
+  List.filled_by(sketch.size(), spot => {
+    middle = row_start(width, rows[spot / sketch.width]) + columns[spot % sketch.width]
+    var found = spots[middle]
+    if found == ink {
+      for stride in strides(width) { found = max(found, spots[middle + stride * reach]) }
+    }
+
+    found
+  })
+}
+
+// A coloring that was kept before fine lines were seen may have a dab on what's now a wall. That
+// goes to the side of the line that it was put on. One that's now sealed in a sliver is dropped,
+// since it would color the room outside.
+pub fn Tracing.put_back(self, sketch: Sketch, dab: Dab) -> Dab? {
+  joined = @joined[dab.spot]
+  if sketch.is_paper(dab.spot) and joined != paper { return dab }
+  Dab { spot: try Size.of(joined), color: dab.color }
 }
 
 // The layer of color at any size, from `flats`, which has a color for each spot.

@@ -1,6 +1,6 @@
 import ./layer { paint }
 import ./plan { Plan }
-import ./samples { drawn, scanned }
+import ./samples { Coordinate, drawn, scanned }
 import ./walls { with_fine_lines }
 
 const red = 0xff0000
@@ -65,6 +65,29 @@ test "color runs under a line to its middle" (grid: Grid) {
   }
 }
 
+test "an old dab stays on its own side of a new wall, and is dropped if it's sealed in" {
+  // The spots are 4 pixels wide, with their middles at 2, 6, 10 and so on.
+  scan = scanned(120, 120, (x, _) => [21, 43, 66, 89, 99].has(x))
+  sketch = Sketch(30, 30, with_fine_lines(drawn(30, 30, (_, _) => false).ink, scan, 30, 30))
+  tracing = Tracing(scan, sketch)
+  columns = [2, 4, 5, 10, 16, 22, 23].map(column => {
+    tracing.put_back(sketch, Dab { spot: 15 * 30 + column, color: red }).map(dab => dab.spot % 30)
+  })
+
+  expect columns == [some(2), some(4), some(7), some(8), some(18), none, none]
+}
+
 test "a page with no rooms is blank" {
   expect filled(30, 60, 60, (_, _) => true).all(color => color == blank)
+}
+
+test "a page of any shape can be traced" (
+  width: Coordinate,
+  height: Coordinate,
+  wider: Coordinate,
+  taller: Coordinate,
+) {
+  scan = scanned(width + wider + 1, height + taller + 1, (_, _) => true)
+  sketch = drawn(width + 1, height + 1, (_, _) => true)
+  expect Tracing(scan, sketch).layer([], 3, 3).all(color => color == blank)
 }
