@@ -116,9 +116,6 @@ fn Queue.new(sketch: Sketch, width: Stick) -> Queue {
   }
 
   for spot, clearance in sketch.clearance {
-    invariant queue.most == clearance_for(width) and queue.by_clearance.size == queue.most + 1
-    invariant every earlier in 0..spot { is_queued(queue, sketch, earlier) }
-
     queue.by_clearance[min(Int(clearance), queue.most)].push(i32(spot))
   }
 

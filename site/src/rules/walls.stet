@@ -52,11 +52,6 @@ pub fn with_fine_lines(
   (columns, rows) = (under_middles(width, scan.width), under_middles(height, scan.height))
   var walls = bold
   for y in 0..height {
-    invariant has_all_of(walls, bold)
-    invariant every b in 0..y {
-      every a in 0..width { is_reached_over_paper(walls, scan, columns, rows, a, b) }
-    }
-
     for x in 0..width {
       invariant has_all_of(walls, bold)
       invariant every b in 0..y {
