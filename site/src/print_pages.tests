@@ -1,10 +1,13 @@
 // Pages of the sizes that comics are inked at. Positions are in the picture's own pixels.
 import test_tabs { BrowserTab, becomes_true, css }
-import ./steps { flat_at, flats_at, open_page, scribble, settle, slide_stick }
+import ./steps { click_and_settle, flat_at, flats_at, open_page, scribble, settle, slide_stick }
 
 with test_tabs
 
 const biscuit = "e8a95b"
+const cobalt = "4a7fe0"
+const tomato = "e5484d"
+const green = "00ff00"
 
 // Each of its four edges is part of it.
 data Block { left: Int, top: Int, right: Int, bottom: Int, is_ink: Bool = true }
@@ -143,4 +146,91 @@ test "a lock of hair with a break in its side is a room at every stick from 16 u
   tab.click("Tomato")
   scribble(tab, [left])
   expect flats_at(tab, [sky, left, right]) == ["4a7fe0", "e5484d", "e5484d"]
+}
+
+// A box whose right quarter is cross-hatched.
+fn shaded_box() -> Sheet {
+  var blocks = outline(300, 300, 699, 699, 3)
+  for x in 600..=699 by 3 {
+    blocks.push(Block { left: x, top: 300, right: x, bottom: 699 })
+  }
+
+  for y in 300..=699 by 3 {
+    blocks.push(Block { left: 600, top: y, right: 699, bottom: y })
+  }
+
+  Sheet { width: 1000, height: 1000, blocks }
+}
+
+// Opens the shaded box, and colors the sky and the lit part of the box.
+fn open_shaded_box() -> (Sheet, BrowserTab) {
+  sheet = shaded_box()
+  tab = sheet.open()
+  tab.click("Cobalt")
+  scribble(tab, [sheet.place(100, 100)])
+  tab.click("Tomato")
+  scribble(tab, [sheet.place(400, 500)])
+  (sheet, tab)
+}
+
+// The colors of the sky, the lit part, and each side of the shadow.
+fn Sheet.shading(self, tab: BrowserTab) -> List<Text> {
+  flats_at(tab, [@place(100, 100), @place(400, 500), @place(610, 500), @place(691, 500)])
+}
+
+test "a cross-hatched shadow is one blank room at any stick" {
+  set_time_limit(2m)
+  (sheet, tab) = open_shaded_box()
+  for stick in [2, 36, 76] {
+    slide_stick(tab, stick)
+    expect sheet.shading(tab) == [cobalt, tomato, "blank", "blank"]
+    expect tab.texts(css(".progress h2")) == ["2 of 3 rooms colored"]
+  }
+}
+
+test "a tap colors a shadow and nothing else, and a tap on a stroke wipes it" {
+  set_time_limit(2m)
+  (sheet, tab) = open_shaded_box()
+  tab.type("Any color", "#{green}")
+  scribble(tab, [sheet.place(670, 500)])
+  expect sheet.shading(tab) == [cobalt, tomato, green, green]
+  tab.reload()
+  settle(tab)
+  expect sheet.shading(tab) == [cobalt, tomato, green, green]
+  tab.click("Wipe")
+  scribble(tab, [sheet.place(651, 501)])
+  expect sheet.shading(tab) == [cobalt, tomato, "blank", "blank"]
+  expect tab.texts(css(".progress h2")) == ["2 of 3 rooms colored"]
+}
+
+test "one scribble colors a shape and its shadow, and one undo takes both back" {
+  set_time_limit(2m)
+  (sheet, tab) = open_shaded_box()
+  tab.type("Any color", "#{green}")
+  scribble(tab, [sheet.place(520, 500), sheet.place(680, 500)])
+  expect sheet.shading(tab) == [cobalt, green, green, green]
+  click_and_settle(tab, "Undo")
+  expect sheet.shading(tab) == [cobalt, tomato, "blank", "blank"]
+  expect tab.texts(css(".progress h2")) == ["2 of 3 rooms colored"]
+}
+
+test "the pack gives a shadow one color" {
+  set_time_limit(2m)
+  (sheet, tab) = open_shaded_box()
+  click_and_settle(tab, "Let the pack finish")
+  shade = flat_at(tab, sheet.place(610, 500))
+  expect not ["blank", cobalt, tomato].has(shade)
+  expect sheet.shading(tab) == [cobalt, tomato, shade, shade]
+}
+
+test "a lone sliver, a lone speck and solid ink aren't rooms" {
+  set_time_limit(2m)
+  var blocks = outline(297, 497, 702, 504, 3) + outline(200, 200, 207, 207, 3)
+  blocks.push(Block { left: 750, top: 750, right: 899, bottom: 899 })
+  sheet = Sheet { width: 1000, height: 1000, blocks }
+  tab = sheet.open()
+  expect tab.texts(css(".progress h2")) == ["0 of 1 room colored"]
+  tab.click("Cobalt")
+  scribble(tab, [sheet.place(100, 100)])
+  expect flats_at(tab, [sheet.place(350, 500), sheet.place(203, 203)]) == [cobalt, cobalt]
 }

@@ -79,7 +79,7 @@ function pixelsOf(source, { width, height } = source) {
   return { width, height, words, at: (x, y) => words[y * width + x] };
 }
 
-const [CLEAR, RED, WHITE] = [0, 0xff0000ff, 0xffffffff];
+const [CLEAR, RED, BLUE, WHITE] = [0, 0xff0000ff, 0xffff0000, 0xffffffff];
 
 // On white paper, this grey and lighter ones aren't ink.
 const isPaper = (pixel) => (pixel & 0xff) >= 183;
@@ -152,6 +152,28 @@ function inkStars(pen, seed) {
     pen.fillStyle = ["#000", "#999"][i % 2];
     inkPolygon(pen, corners, 1 + (i % 3));
   }
+}
+
+// Rules the whole page with lines at this many degrees from level.
+function inkHatching(pen, degrees, apart, thickness) {
+  const reach = Math.hypot(pen.canvas.width, pen.canvas.height);
+  pen.save();
+  pen.rotate((degrees * Math.PI) / 180);
+  for (let y = -Math.ceil(reach / apart) * apart; y < reach; y += apart) pen.fillRect(-reach, y, 2 * reach, thickness);
+  pen.restore();
+}
+
+// A ball on an A4 page at 600 dpi, whose shadow is hatched along both diagonals.
+function inkBall(pen, apart) {
+  pen.lineWidth = 8;
+  pen.arc(2400, 3000, 900, 0, 2 * Math.PI);
+  pen.stroke();
+  pen.clip();
+  pen.beginPath();
+  pen.rect(0, 0, pen.canvas.width, pen.canvas.height);
+  pen.arc(2150, 2750, 900, 0, 2 * Math.PI);
+  pen.clip("evenodd");
+  for (const degrees of [45, -45]) inkHatching(pen, degrees, apart, 3);
 }
 
 // What an ordinary paint bucket makes of the picture, at the size that it's saved at: `of` numbers
