@@ -1,0 +1,124 @@
+// These take a picture all the way to its color layer, as the page does.
+import ./color { Color }
+import ./layer { Dab, blank, paint }
+import ./plan { Plan }
+import ./point { Point }
+import ./samples { scanned }
+import ./scan { Scan }
+import ./scribble { Tool, apply, dabs_for }
+import ./sketch { Sketch }
+import ./stick { Stick }
+import ./tracing { Tracing }
+import ./walls { find_walls }
+
+const red = 0xff0000
+const blue = 0x0000ff
+
+// The side of the grid.
+const side = 60
+
+// How many of the picture's pixels there are across a spot.
+type Scale = Int where 1 <= it <= 4
+
+type ChosenStick = Int where 2 <= it <= 76
+
+data Page { scale: Scale, scan: Scan, plan: Plan, tracing: Tracing, dabs: List<Dab> = [] }
+
+// `is_ink` is given the middle of each pixel, measured in spots from the middle of the page.
+fn opened(scale: Scale, stick: Stick, is_ink: fn(Point) -> Bool) -> Page {
+  scan = scanned(side * scale, side * scale, (x, y) => is_ink(place_of(scale, x, y)))
+  sketch = Frozen.of(Sketch(side, side, find_walls(scaled_down(scan, scale), scan)))
+  tracing = Tracing(scan, sketch)
+  Page { scale, scan, plan: Plan(sketch, stick), tracing }
+}
+
+fn place_of(scale: Scale, x: Int, y: Int) -> Point {
+  Point {
+    x: (F64(x) + 0.5) / F64(scale) - F64(side / 2),
+    y: (F64(y) + 0.5) / F64(scale) - F64(side / 2),
+  }
+}
+
+fn scaled_down(scan: Scan, scale: Scale) -> Scan {
+  var bytes = List<u8>()
+  for spot in 0..side * side {
+    var paper = 0
+    for y in 0..scale {
+      for x in 0..scale {
+        if not scan.is_ink_at(spot % side * scale + x, spot / side * scale + y) { paper += 1 }
+      }
+    }
+
+    bytes.grow_by(4, u8(255 * paper / (scale * scale)))
+  }
+
+  Scan(bytes, side, side)
+}
+
+fn spot_at(x: Int, y: Int) -> Int { (y + side / 2) * side + x + side / 2 }
+
+fn Page.tap(edit self, x: Int, y: Int, color: Color, tool: Tool = :fill) {
+  @dabs = apply(@plan, @dabs, tool, dabs_for(@plan, [spot_at(x, y)], color))
+}
+
+// The pixels of paper whose color isn't the one that's wanted there.
+fn Page.flecks(self, wanted: fn(Point) -> Int) -> Int {
+  width = side * @scale
+  var count = 0
+  for pixel, color in @tracing.layer(paint(@plan, @dabs), width, width) {
+    if not @scan.is_ink(pixel) and color != wanted(place_of(@scale, pixel % width, pixel / width)) {
+      count += 1
+    }
+  }
+
+  count
+}
+
+// Close hatching in a round or a square outline. Each number is a share of its range.
+data Shading { is_round: Bool, is_crossed: Bool, slant: u8, stroke: u8, gap: u8, outline: u8 }
+
+fn between(low: F64, high: F64, share: u8) -> F64 { low + (high - low) * F64(share) / 255.0 }
+
+fn Shading.radius_at(self, at: Point) -> F64 {
+  if @is_round { at.x.hypot(at.y) } else { max(at.x.abs(), at.y.abs()) }
+}
+
+// The outline begins 18 spots from the middle. No stroke or gap is too fine to be drawn unbroken.
+fn Shading.is_ink(self, scale: Scale, at: Point) -> Bool {
+  finest = 1.01 / F64(scale)
+  if @radius_at(at) >= 18.0 {
+    return @radius_at(at) < 18.0 + between(finest, 4.0, @outline)
+  }
+
+  (stroke, gap) = (between(finest, 3.0, @stroke), between(finest, 1.9, @gap))
+  angle = between(0.0, 3.1416, @slant)
+  (across, along) =
+    (at.x * angle.cos() + at.y * angle.sin(), at.y * angle.cos() - at.x * angle.sin())
+  (across + 100.0) % (stroke + gap) < stroke
+    or (@is_crossed and (along + 100.0) % (stroke + gap) < stroke)
+}
+
+type Offset = Int where -10 <= it <= 10
+
+test "a shape that's hatched all over is one room, which a tap anywhere in it colors" (
+  shading: Shading,
+  scale: Scale,
+  stick: ChosenStick,
+  x: Offset,
+  y: Offset,
+) {
+  var page = opened(scale, stick, at => shading.is_ink(scale, at))
+
+  // A long stick cuts the sky into several rooms.
+  for spot in 0..side * side {
+    if shading.radius_at(place_of(1, spot % side, spot / side)) > 23.0 {
+      page.dabs.push(Dab { spot, color: blue })
+    }
+  }
+
+  expect page.flecks(at => if shading.radius_at(at) < 18.0 { blank } else { blue }) == 0
+  page.tap(x, y, red)
+  expect page.flecks(at => if shading.radius_at(at) < 18.0 { red } else { blue }) == 0
+  page.tap(y, x, red, tool: :wipe)
+  expect page.flecks(at => if shading.radius_at(at) < 18.0 { blank } else { blue }) == 0
+}
