@@ -132,9 +132,13 @@ task find_rooms {
   if @floor_plan is not none { await sleep(120ms) }
   measured = @floor_plan?.sketch else await measure(current)
   length = @coloring.stick
-  (plan, found) = await worker.run(() => survey(measured, length)) else survey(measured, length)
+  var (plan, found) = await worker.run(() => survey(measured, length)) else survey(measured, length)
+  await until @tracing is not none
+  if @tracing?.patches is some(patches) { plan.add_patches(patches) }
+
+  // Two rooms may have met in a sliver that's now in a patch.
+  @gaps = found.filter(gap => plan.room_of[gap.sides.0] != plan.room_of[gap.sides.1])
   @floor_plan = Frozen.of(plan)
-  @gaps = found
 }
 
 fn survey(sketch: Frozen<Sketch>, stick: Stick) -> (Plan, List<Gap>) {

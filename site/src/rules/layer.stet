@@ -111,9 +111,9 @@ pub fn race_from(plan: Plan, dabs: [Dab]) -> Race {
     race.enter(dab.spot)
   }
 
-  race.run_round(plan.sketch, clearance_for(plan.stick))
-  for stick in sticks_after(plan.stick) { race.run_round(plan.sketch, clearance_for(stick)) }
-  race.run_round(plan.sketch, 0)
+  race.run_round(plan.floor, clearance_for(plan.stick))
+  for stick in sticks_after(plan.stick) { race.run_round(plan.floor, clearance_for(stick)) }
+  race.run_round(plan.floor, 0)
   race
 }
 

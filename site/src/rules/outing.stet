@@ -36,7 +36,7 @@ pub fn Outing.new(plan: Plan, gaps: [Gap], fresh: [Dab], rivals: [Dab]) -> Outin
 
   var widest_first = goals(plan, gaps, race, places, fresh.size).values(), dogs = List<Dog>()
   widest_first.sort_by(
-    goal => -Int(plan.sketch.clearance[plan.rooms[plan.room_of[goal.spot]].heart])
+    goal => -Int(plan.floor.clearance[plan.rooms[plan.room_of[goal.spot]].heart])
   )
   widest_first.truncate(most_dogs)
   for goal in widest_first {

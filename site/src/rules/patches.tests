@@ -3,10 +3,9 @@ import ./color { Color }
 import ./layer { Dab, blank, paint }
 import ./plan { Plan }
 import ./point { Point }
-import ./samples { scanned }
+import ./samples { Coordinate, ruled, scanned }
 import ./scan { Scan }
 import ./scribble { Tool, apply, dabs_for }
-import ./sketch { Sketch }
 import ./stick { Stick }
 import ./tracing { Tracing }
 import ./walls { find_walls }
@@ -29,7 +28,9 @@ fn opened(scale: Scale, stick: Stick, is_ink: fn(Point) -> Bool) -> Page {
   scan = scanned(side * scale, side * scale, (x, y) => is_ink(place_of(scale, x, y)))
   sketch = Frozen.of(Sketch(side, side, find_walls(scaled_down(scan, scale), scan)))
   tracing = Tracing(scan, sketch)
-  Page { scale, scan, plan: Plan(sketch, stick), tracing }
+  var plan = Plan(sketch, stick)
+  if tracing.patches is some(patches) { plan.add_patches(patches) }
+  Page { scale, scan, plan, tracing }
 }
 
 fn place_of(scale: Scale, x: Int, y: Int) -> Point {
@@ -119,6 +120,18 @@ test "a shape that's hatched all over is one room, which a tap anywhere in it co
   expect page.flecks(at => if shading.radius_at(at) < 18.0 { blank } else { blue }) == 0
   page.tap(x, y, red)
   expect page.flecks(at => if shading.radius_at(at) < 18.0 { red } else { blue }) == 0
+  expect page.dabs.last() is some(dab) and page.tracing.put_back(page.plan.sketch, dab) == dab
   page.tap(y, x, red, tool: :wipe)
   expect page.flecks(at => if shading.radius_at(at) < 18.0 { blank } else { blue }) == 0
+}
+
+test "a mark grows to a square, which stops at the page's edges" (
+  marks: List<(Coordinate, Coordinate)>,
+) {
+  is_marked = List.filled_by(24 * 20, spot => marks.has((spot % 24, spot / 24)))
+  for spot, is_reached in grown(ruled([]), is_marked) {
+    expect is_reached == marks.any(((x, y)) => {
+      y < 20 and (x - spot % 24).abs() <= 3 and (y - spot / 24).abs() <= 3
+    })
+  }
 }

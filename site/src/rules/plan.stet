@@ -1,6 +1,7 @@
 // Divides a sketch into rooms, whether or not anyone has scribbled in them. A room with no color
 // still holds its own corners and its half of each doorway, which is what keeps the shorter sticks
 // from carrying a neighbor's color in.
+import ./patches { Patches }
 import ./race { Race, is_settled, is_taken, is_walked, keeps_owners, nobody }
 import ./sketch { Sketch }
 import ./stick { Stick, clearance_for, longest_stick }
@@ -13,12 +14,16 @@ pub data Room { heart: Int, stick: Stick }
 
 pub type Plan {
   pub readonly sketch: Frozen<Sketch>,
+  // The sketch as scribbles and dogs meet it, which is with no hatching in its patches.
+  pub readonly floor: Frozen<Sketch>,
   pub readonly stick: Stick,
   pub readonly rooms: List<Room>,
   // For each spot, an index into `rooms`. They're all `nobody` if the sketch has no rooms.
   pub readonly room_of: List<i32>,
+  // Whether each spot is one that no room reached over paper. A patch may only take those.
+  pub readonly is_spare: List<Bool>,
 }
-  claim @room_of.size == @sketch.size()
+  claim @room_of.size == @sketch.size() == @floor.size() == @is_spare.size
   claim every room in @room_of { room == nobody or 0 <= room < @rooms.size }
   // No room goes on through a gap that's too narrow for the stick.
   claim has_no_leak(@sketch, @room_of, @stick, room_width(@stick))
@@ -26,6 +31,8 @@ pub type Plan {
   claim every shorter in 1..@stick { has_no_leak(@sketch, @room_of, shorter, nook_width(shorter)) }
   // A room does go on wherever the stick can be carried.
   claim has_whole_rooms(@sketch, @room_of, @stick)
+  // Nothing is spare that's wide enough for a room, or that the stick can be carried to.
+  claim spares_no_room(@sketch, @is_spare, @stick)
 
 // Every spot that's `width` wide is in a room, and two such spots are in the same one only if the
 // stick can be carried from one to the other.
@@ -46,6 +53,16 @@ pub spec fn has_whole_rooms(sketch: Sketch, room_of: [i32], stick: Stick) -> Boo
     every b in 0..room_of.size {
       if sketch.fits(room_width(stick), a) and can_walk(sketch, clearance_for(stick), a, b) {
         room_of[a] == room_of[b]
+      }
+    }
+  }
+}
+
+pub spec fn spares_no_room(sketch: Sketch, is_spare: [Bool], stick: Stick) -> Bool {
+  is_spare.size == sketch.size() and every b in 0..is_spare.size {
+    if is_spare[b] {
+      not sketch.fits(min(room_width(stick), nook_width(1)), b) and every a in 0..is_spare.size {
+        not (sketch.fits(room_width(stick), a) and can_walk(sketch, clearance_for(stick), a, b))
       }
     }
   }
@@ -74,17 +91,47 @@ pub fn Plan.new(sketch: Frozen<Sketch>, stick: Stick) -> Plan {
     open_rooms(edit race, edit rooms, edit queue, sketch, shorter, nook_width(shorter))
   }
 
+  is_spare = race.owners.map(owner => owner == nobody)
+
   // Rooms meet under the middle of each line, so that no white shows beside it. This round also
   // takes the specks of paper that are too small to be rooms.
   race.run_round(sketch, 0)
   find_hearts(edit rooms, race.owners, sketch)
-  Plan { sketch, stick, rooms, room_of: race.owners }
+  Plan { sketch, floor: sketch, stick, rooms, room_of: race.owners, is_spare }
+}
+
+// Makes each patch one more room.
+pub fn Plan.add_patches(edit self, patches: Patches) {
+  require patches.floor.size() == @sketch.size()
+  claim @sketch == old @sketch and @stick == old @stick
+  claim @rooms.size == old @rooms.size + patches.starts.size
+  claim every spot, patch in patches.patch_of {
+    @room_of[spot]
+      == if patch != nobody and @is_spare[spot] {
+        old @rooms.size + patch
+      } else {
+        (old @room_of)[spot]
+      }
+  }
+
+  first = @rooms.size
+  @floor = patches.floor
+  @rooms.append(patches.starts.map(start => Room { heart: start, stick: @stick }))
+  for spot, patch in patches.patch_of {
+    if patch != nobody and @is_spare[spot] { @room_of[spot] = i32(first + patch) }
+  }
+
+  // A narrow patch gets the stick that a narrow room would.
+  find_hearts(edit @rooms, @room_of, @floor)
+  for edit room in @rooms[first..] {
+    while room.stick > 1 and not @floor.fits(nook_width(room.stick), room.heart) { room.stick -= 1 }
+  }
 }
 
 // Whether a spot is out in the open part of its room, and not by a wall or in a corner.
 pub fn Plan.is_roomy(self, spot: Int) -> Bool {
   room = @room_of[spot]
-  room != nobody and @sketch.fits(@rooms[room].stick, spot)
+  room != nobody and @floor.fits(@rooms[room].stick, spot)
 }
 
 // A room holds the stick with a pixel to spare at each end. Without that margin, a stray pixel

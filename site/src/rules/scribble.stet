@@ -43,13 +43,13 @@ pub spec fn is_touched(plan: Plan, trail: [Int], spot: Int) -> Bool {
 // A small room has little floor where the stick fits, so halfway to its heart is far enough.
 fn is_well_inside(plan: Plan, spot: Int) -> Bool {
   room = plan.rooms.get(plan.room_of[spot]) else return false
-  4 * Int(plan.sketch.clearance[spot]) >= plan.sketch.clearance[room.heart]
+  4 * Int(plan.floor.clearance[spot]) >= plan.floor.clearance[room.heart]
 }
 
 fn spot_in_main_room(plan: Plan, trail: [Int]) -> Int? {
   claim if result is some(spot) { trail.has(spot) }
 
-  on_paper = trail.filter(spot => plan.sketch.is_paper(spot) and plan.room_of[spot] >= 0)
+  on_paper = trail.filter(spot => plan.floor.is_paper(spot) and plan.room_of[spot] >= 0)
   var counts = List.filled(plan.rooms.size, 0)
   for spot in on_paper { counts[plan.room_of[spot]] += 1 }
   on_paper.max_by(spot => counts[plan.room_of[spot]])
@@ -63,7 +63,7 @@ fn nearest_roomy_spot(plan: Plan, corner: Int) -> Int {
   var nearest = corner, least = Int.max_value()
   for spot, owner in plan.room_of {
     if owner != room or not plan.is_roomy(spot) { continue }
-    distance = plan.sketch.squared_distance(corner, spot)
+    distance = plan.floor.squared_distance(corner, spot)
     if distance < least { (nearest, least) = (spot, distance) }
   }
 

@@ -17,6 +17,7 @@ pub type Sketch {
   pub readonly ink: List<List<Bool>>,
   pub readonly clearance: List<u16>,
 }
+  claim @ink.size == @height and every row in @ink { row.size == @width }
   claim @clearance.size == @width * @height
   claim every spot in 0..@clearance.size {
     is_clearance(@ink, spot % @width, spot / @width, @clearance[spot])
@@ -32,6 +33,30 @@ pub fn Sketch.new(width: Side, height: Side, take ink: List<List<Bool>>) -> Sket
   })
 
   Sketch { width, height, ink, clearance }
+}
+
+// A copy that has paper at the marked spots.
+pub fn Sketch.rubbed_out(self, is_marked: [Bool]) -> Sketch {
+  claim result.width == @width and result.height == @height
+
+  ink = List.filled_by(@height, y => {
+    List.filled_by(@width, x => @ink[y][x] and not is_marked[y * @width + x])
+  })
+
+  prove every x: Int {
+    every y: Int {
+      if is_wall(ink, x, y) { is_wall(@ink, x, y) }
+    }
+  }
+
+  // Most of the time would go on the spots that are far from any ink, and they still are.
+  across = ink.map(row => distances_along(row))
+  clearance = List.filled_by(@size(), spot => {
+    if @clearance[spot] == horizon * horizon { return @clearance[spot] }
+    clearance_at(ink, across, spot % @width, spot / @width)
+  })
+
+  Sketch { width: @width, height: @height, ink, clearance }
 }
 
 pub fn Sketch.size(self) -> Size { @clearance.size }

@@ -1,7 +1,9 @@
 // Which spot of the dog's grid each of the picture's pixels takes its color from. A spot that a
 // fine line runs through has paper on both sides, so its own color won't do for all of its pixels.
 import ./layer { Dab, blank }
+import ./patches { Patches, find_patches }
 import ./plan { nook_width }
+import ./race { nobody }
 import ./scaling { Span, under_middles }
 import ./scan { Scan }
 import ./sketch { Sketch }
@@ -19,6 +21,7 @@ pub type Tracing {
   spots: List<i32>,
   // For each spot of the grid, the one that its middle is joined to by paper, or `paper` or `ink`.
   joined: List<i32>,
+  pub readonly patches: Patches?,
 }
 
 // `sketch` has a wall wherever the scan has a line.
@@ -45,10 +48,13 @@ pub fn Tracing.new(scan: Scan, sketch: Sketch) -> Tracing {
   }
 
   // From there each color goes as far as the paper does, and only then under the lines.
-  shore = spread(edit spots, width, rim(spots, width))
+  var shore = spread(edit spots, width, rim(spots, width))
   joined = at_middles(spots, width, height, sketch)
+  is_open = List.filled_by(sketch.size(), spot => sketch.is_paper(spot) and joined[spot] >= 0)
+  patches = find_patches(sketch, with_sealed_paper(spots, width, height, sketch), is_open)
+  if patches is some(found) { shore.append(fill_patches(edit spots, width, height, found)) }
   _ = spread(edit spots, width, shore, is_under_ink: true)
-  Tracing { width, height, spots, joined }
+  Tracing { width, height, spots, joined, patches }
 }
 
 fn row_start(width: Span, y: Int) -> Int { (y + 1) * (width + 2) + 1 }
@@ -114,10 +120,49 @@ fn at_middles(spots: [i32], width: Span, height: Span, sketch: Sketch) -> List<i
   })
 }
 
+// Whether each spot has a pixel that's still `paper`, though the rooms' colors have spread.
+fn with_sealed_paper(spots: [i32], width: Span, height: Span, sketch: Sketch) -> List<Bool> {
+  var has_sealed = List.filled(sketch.size(), false)
+  columns = under_middles(width, sketch.width)
+  for y, row in under_middles(height, sketch.height) {
+    pixels = spots[row_start(width, y)..][..width]
+    if not pixels.has(paper) { continue }
+    for x, column in columns {
+      if pixels[x] == paper { has_sealed[row * sketch.width + column] = true }
+    }
+  }
+
+  has_sealed
+}
+
+// Gives a spot to the sealed paper of each patch. Returns those of its pixels that are next to ink.
+fn fill_patches(edit spots: List<i32>, width: Span, height: Span, patches: Patches) -> List<i32> {
+  var shore = List<i32>()
+  (columns, steps) = (under_middles(width, patches.floor.width), strides(width))
+  for y, row in under_middles(height, patches.floor.height) {
+    start = row_start(width, y)
+    if not spots[start..start + width].has(paper) { continue }
+    sources = patches.sources[row * patches.floor.width..]
+    for x, column in columns {
+      pixel = start + x
+      if spots[pixel] != paper or sources[column] == nobody { continue }
+      spots[pixel] = sources[column]
+      if steps.any(stride => spots[pixel + stride] == ink) { shore.push(i32(pixel)) }
+    }
+  }
+
+  shore
+}
+
+fn Tracing.is_inside_patch(self, spot: Int) -> Bool {
+  @patches is some(patches) and patches.patch_of[spot] != nobody and patches.floor.is_paper(spot)
+}
+
 // A coloring that was kept before fine lines were seen may have a dab on what's now a wall. That
-// goes to the side of the line that it was put on. One that's now sealed in a sliver is dropped,
-// since it would color the room outside.
+// goes to the side of the line that it was put on. One that's now sealed in a lone sliver is
+// dropped, since it would color the room outside.
 pub fn Tracing.put_back(self, sketch: Sketch, dab: Dab) -> Dab? {
+  if @is_inside_patch(dab.spot) { return dab }
   joined = @joined[dab.spot]
   if sketch.is_paper(dab.spot) and joined != paper { return dab }
   Dab { spot: try Size.of(joined), color: dab.color }

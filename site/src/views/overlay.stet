@@ -30,7 +30,7 @@ view Scribble(points: [Point], color: Color) {
 
 // The disc that the stick sweeps, which changes color where it would hit a line.
 view StickRing(at: Point) {
-  sketch = studio.floor_plan?.sketch else return
+  sketch = studio.floor_plan?.floor else return
   spot = at.spot(sketch.width, sketch.height) else return
   stick = studio.coloring.stick
 
