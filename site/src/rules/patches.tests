@@ -58,8 +58,10 @@ fn scaled_down(scan: Scan, scale: Scale) -> Scan {
 
 fn spot_at(x: Int, y: Int) -> Int { (y + side / 2) * side + x + side / 2 }
 
+fn Page.dabs_at(self, spot: Int, color: Color) -> List<Dab> { dabs_for(@plan, [spot], color) }
+
 fn Page.tap(edit self, x: Int, y: Int, color: Color, tool: Tool = :fill) {
-  @dabs = apply(@plan, @dabs, tool, dabs_for(@plan, [spot_at(x, y)], color))
+  @dabs = apply(@plan, @dabs, tool, @dabs_at(spot_at(x, y), color))
 }
 
 // The pixels of paper whose color isn't the one that's wanted there.
@@ -134,4 +136,46 @@ test "a mark grows to a square, which stops at the page's edges" (
       y < 20 and (x - spot % 24).abs() <= 3 and (y - spot / 24).abs() <= 3
     })
   }
+}
+
+test "hatching that's open to a room fills from it, and no tap there colors the sky" (
+  scale: Scale,
+  slant: u8,
+  stroke: u8,
+  gap: u8,
+) {
+  // The strokes run out from a bare band, which is square to them.
+  shading = Shading { is_round: true, is_crossed: false, slant, stroke, gap, outline: 0 }
+  angle = between(0.0, 3.1416, slant)
+  var page = opened(scale, 8, at => {
+    is_bare = (at.y * angle.cos() - at.x * angle.sin()).abs() < 6.0 and shading.radius_at(at) < 18.0
+    shading.is_ink(scale, at) and not is_bare
+  })
+
+  page.tap(-24, -24, blue)
+  page.tap(0, 0, red)
+  width = side * scale
+  layer = page.tracing.layer(paint(page.plan, page.dabs), width, width)
+  for pixel in bucket(page.scan, width / 2 * width + width / 2) {
+    expect layer[pixel] == red
+    (x, y) = (pixel % width, pixel / width)
+    if x % scale != scale / 2 or y % scale != scale / 2 { continue }
+    for dab in page.dabs_at(y / scale * side + x / scale, red) {
+      expect page.plan.room_of[dab.spot] != page.plan.room_of[spot_at(-24, -24)]
+    }
+  }
+}
+
+// The pixels that a paint bucket would fill, in a shape that's clear of the page's edge.
+fn bucket(scan: Scan, start: Int) -> Set<Int> {
+  var filled = Set.of([start]), waiting: List<Int> = [start]
+  while waiting.pop() is some(pixel) {
+    for next in [pixel - 1, pixel + 1, pixel - scan.width, pixel + scan.width] {
+      if scan.is_ink(next) or filled.has(next) { continue }
+      filled.add(next)
+      waiting.push(next)
+    }
+  }
+
+  filled
 }
