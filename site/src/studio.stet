@@ -185,7 +185,9 @@ pub action release_dog(stroke: List<Point>, tool: Tool, color: Color) {
   }
 
   plan = @floor_plan else return
-  fresh = dabs_for(plan, spots_along(stroke, plan.sketch.width, plan.sketch.height), color)
+  traced = @tracing else return
+  trail = spots_along(stroke, plan.sketch.width, plan.sketch.height)
+  fresh = dabs_for(plan, traced.as_shown(plan, trail), color)
   there = sharing_rooms(plan, @coloring.dabs, fresh)
   if fresh.is_empty() {
     return toasts.show("That's on a line. Scribble on the paper beside it.")

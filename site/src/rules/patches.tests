@@ -58,7 +58,9 @@ fn scaled_down(scan: Scan, scale: Scale) -> Scan {
 
 fn spot_at(x: Int, y: Int) -> Int { (y + side / 2) * side + x + side / 2 }
 
-fn Page.dabs_at(self, spot: Int, color: Color) -> List<Dab> { dabs_for(@plan, [spot], color) }
+fn Page.dabs_at(self, spot: Int, color: Color) -> List<Dab> {
+  dabs_for(@plan, @tracing.as_shown(@plan, [spot]), color)
+}
 
 fn Page.tap(edit self, x: Int, y: Int, color: Color, tool: Tool = :fill) {
   @dabs = apply(@plan, @dabs, tool, @dabs_at(spot_at(x, y), color))

@@ -2,7 +2,7 @@
 // fine line runs through has paper on both sides, so its own color won't do for all of its pixels.
 import ./layer { Dab, blank }
 import ./patches { Patches, find_patches }
-import ./plan { nook_width }
+import ./plan { Plan, nook_width }
 import ./race { nobody }
 import ./scaling { Span, under_middles }
 import ./scan { Scan }
@@ -156,6 +156,18 @@ fn fill_patches(edit spots: List<i32>, width: Span, height: Span, patches: Patch
 
 fn Tracing.is_inside_patch(self, spot: Int) -> Bool {
   @patches is some(patches) and patches.patch_of[spot] != nobody and patches.floor.is_paper(spot)
+}
+
+// The grid can seal off paper that the picture leaves open, as in hatching, and then has it in
+// whichever room is nearest. A scribble there means the room whose color it shows.
+pub fn Tracing.as_shown(self, plan: Plan, trail: [Int]) -> List<Int> {
+  grid = plan.sketch
+  (columns, rows) = (under_middles(grid.width, @width), under_middles(grid.height, @height))
+  trail.map(spot => {
+    if not plan.is_spare[spot] or not grid.is_paper(spot) or @is_inside_patch(spot) { return spot }
+    shown = @spots[row_start(@width, rows[spot / grid.width]) + columns[spot % grid.width]]
+    if shown >= 0 { shown } else { spot }
+  })
 }
 
 // A coloring that was kept before fine lines were seen may have a dab on what's now a wall. That
