@@ -57,7 +57,7 @@ pub fn find_patches(sketch: Sketch, has_sealed: [Bool], is_open: [Bool]) -> Patc
   }
 
   if starts.is_empty() { return none }
-  floor = sketch.rubbed_out(floor_spots(sketch, patch_of, is_hatched))
+  floor = sketch.rubbed_out(floor_spots(sketch, patch_of))
   Patches { starts, patch_of, sources, floor: Frozen.of(floor) }
 }
 
@@ -100,9 +100,9 @@ fn square_corners(sketch: Sketch, is_hatched: [Bool]) -> List<i32> {
 }
 
 // The hatching to rub out. A wall that has other paper beside it stays, so no other room widens.
-fn floor_spots(sketch: Sketch, patch_of: [i32], is_hatched: [Bool]) -> List<Bool> {
+fn floor_spots(sketch: Sketch, patch_of: [i32]) -> List<Bool> {
   List.filled_by(sketch.size(), spot => {
-    if patch_of[spot] == nobody or not is_hatched[spot] { return false }
+    if patch_of[spot] == nobody { return false }
     for direction in 0..4 {
       next = step(sketch, spot, direction)
       if patch_of[next] != patch_of[spot] and sketch.is_paper(next) { return false }

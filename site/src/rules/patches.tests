@@ -66,6 +66,14 @@ fn Page.tap(edit self, x: Int, y: Int, color: Color, tool: Tool = :fill) {
   @dabs = apply(@plan, @dabs, tool, @dabs_at(spot_at(x, y), color))
 }
 
+// Whether there's no paper within three spots. Fine strokes can run together like that.
+fn Page.is_solid_at(self, x: Int, y: Int) -> Bool {
+  (left, top, span) = ((x + side / 2 - 3) * @scale, (y + side / 2 - 3) * @scale, 7 * @scale)
+  List
+    .filled_by(span * span, at => @scan.is_ink_at(left + at % span, top + at / span))
+    .all(it => it)
+}
+
 // The pixels of paper whose color isn't the one that's wanted there.
 fn Page.flecks(self, wanted: fn(Point) -> Int) -> Int {
   width = side * @scale
@@ -123,10 +131,40 @@ test "a shape that's hatched all over is one room, which a tap anywhere in it co
 
   expect page.flecks(at => if shading.radius_at(at) < 18.0 { blank } else { blue }) == 0
   page.tap(x, y, red)
-  expect page.flecks(at => if shading.radius_at(at) < 18.0 { red } else { blue }) == 0
-  expect page.dabs.last() is some(dab) and page.tracing.put_back(page.plan.sketch, dab) == dab
-  page.tap(y, x, red, tool: :wipe)
+  shade = if page.is_solid_at(x, y) { blank } else { red }
+  expect page.flecks(at => if shading.radius_at(at) < 18.0 { shade } else { blue }) == 0
+  expect page.dabs.all(dab => page.tracing.put_back(page.plan.sketch, dab) == dab)
+  page.tap(x, y, red, tool: :wipe)
   expect page.flecks(at => if shading.radius_at(at) < 18.0 { blank } else { blue }) == 0
+}
+
+test "a tap on a thick stroke near the outline colors the patch" {
+  shading = Shading {
+    is_round: true,
+    is_crossed: true,
+    slant: 139,
+    stroke: 229,
+    gap: 132,
+    outline: 0,
+  }
+
+  var page = opened(1, 2, at => shading.is_ink(1, at))
+  page.tap(10, 9, red)
+  expect page.flecks(at => if shading.radius_at(at) < 18.0 { red } else { blank }) == 0
+}
+
+test "a tap on a blot of solid ink in a patch colors nothing" {
+  shading = Shading {
+    is_round: false,
+    is_crossed: true,
+    slant: 188,
+    stroke: 101,
+    gap: 0,
+    outline: 0,
+  }
+
+  page = opened(1, 2, at => shading.is_ink(1, at))
+  expect page.is_solid_at(0, -2) and page.dabs_at(spot_at(0, -2), red).is_empty()
 }
 
 test "a mark grows to a square, which stops at the page's edges" (

@@ -161,10 +161,11 @@ fn Tracing.is_inside_patch(self, spot: Int) -> Bool {
 // The grid can seal off paper that the picture leaves open, as in hatching, and then has it in
 // whichever room is nearest. A scribble there means the room whose color it shows.
 pub fn Tracing.as_shown(self, plan: Plan, trail: [Int]) -> List<Int> {
-  grid = plan.sketch
+  grid = plan.floor
   (columns, rows) = (under_middles(grid.width, @width), under_middles(grid.height, @height))
   trail.map(spot => {
-    if not plan.is_spare[spot] or not grid.is_paper(spot) or @is_inside_patch(spot) { return spot }
+    if not plan.is_spare[spot] or not grid.is_paper(spot) { return spot }
+    if @is_inside_patch(spot) and @joined[spot] < 0 { return spot }
     shown = @spots[row_start(@width, rows[spot / grid.width]) + columns[spot % grid.width]]
     if shown >= 0 { shown } else { spot }
   })
