@@ -219,3 +219,96 @@ fn bucket(scan: Scan, start: Int) -> Set<Int> {
 
   filled
 }
+
+fn Page.patch_count(self) -> Int { @tracing.patches?.starts.size else 0 }
+
+fn Page.color_at(self, x: Int, y: Int) -> Int { paint(@plan, @dabs)[spot_at(x, y)] }
+
+test "a doubled outline is never a patch, whatever its shape and its strokes" (
+  shading: Shading,
+  scale: Scale,
+) {
+  angle = between(0.0, 3.1416, shading.slant)
+  (inner, outer) = (between(1.5, 6.0, shading.stroke), between(1.5, 6.0, shading.outline))
+  gap = between(0.2, 5.0, shading.gap)
+  page = opened(scale, 36, at => {
+    turned = Point {
+      x: at.x * angle.cos() + at.y * angle.sin(),
+      y: at.y * angle.cos() - at.x * angle.sin(),
+    }
+
+    out = shading.radius_at(turned) - 13.0
+    -inner <= out < 0.0 or gap <= out < gap + outer
+  })
+
+  expect page.patch_count() == 0
+}
+
+// A black page, with slits that are one spot wide in these columns.
+fn slit(columns: [Int], length: Int) -> Page {
+  opened(1, 36, at => not (0.0 < at.y < F64(length) and columns.any(x => F64(x) + 0.5 == at.x)))
+}
+
+test "a patch is at least 8 across both ways, and its strokes are at most 6 thick" {
+  expect slit([0, 3, 7], 8).patch_count() == 1
+  expect slit([0, 3, 6], 20).patch_count() == 0
+  expect slit([0, 3, 7], 7).patch_count() == 0
+  expect slit([-9, -2, 5, 12], 20).patch_count() == 1
+  expect slit([-9, -2, 6, 13], 20).patch_count() == 2
+  expect slit([-9, -1, 7, 15], 20).patch_count() == 0
+}
+
+// Cross-hatching with cells of 2 by 2 spots.
+fn is_mesh(at: Point) -> Bool { (at.x + 30.0) % 3.0 < 1.0 or (at.y + 30.0) % 3.0 < 1.0 }
+
+fn is_in_box(at: Point, left: F64, right: F64) -> Bool {
+  left < at.x < right and -12.0 < at.y < 13.0
+}
+
+test "hatched shapes that don't touch are two rooms, and the sky runs between them" (scale: Scale) {
+  var page =
+    opened(scale, 4, at => is_mesh(at) and (is_in_box(at, -21.0, -2.0) or is_in_box(at, 0.0, 19.0)))
+  page.tap(0, -20, blue)
+  page.tap(-10, 0, red)
+  expect page.plan.rooms.size == 3
+  expect page.flecks(at => {
+    if is_in_box(at, -21.0, -2.0) { red } else if is_in_box(at, 0.0, 19.0) { blank } else { blue }
+  }) == 0
+}
+
+test "a patch with a narrow waist is one room" (stick: ChosenStick, scale: Scale) {
+  var page =
+    opened(scale, stick, at => is_mesh(at) or (at.x.abs() < 8.0 and not (0.0 < at.y < 3.0)))
+  page.tap(-20, 0, red)
+  expect page.plan.rooms.size == 1 and page.flecks(_ => red) == 0
+}
+
+test "a cell that's wide enough stays a room, in the middle of a patch" (stick: ChosenStick) {
+  var page = opened(1, stick, at => is_mesh(at) and not (1.0 < at.x < 6.0 and 1.0 < at.y < 6.0))
+  page.tap(-20, 0, red)
+  expect page.plan.rooms.size == 2
+  expect page.flecks(at => if 1.0 < at.x < 6.0 and 1.0 < at.y < 6.0 { blank } else { red }) == 0
+}
+
+test "two colors share a patch halfway between them, and don't run along its slivers" {
+  var page = opened(1, 8, at => (at.y + 30.0) % 3.0 < 1.0)
+  page.tap(-15, 1, red)
+  page.tap(14, 1, blue, tool: :share)
+  expect page.flecks(at => if at.x < 0.0 { red } else { blue }) == 0
+}
+
+test "a slip over the edge of a patch doesn't count, either way" {
+  for (from, to, left, right) in [(-25, 4, red, blank), (-25, 12, red, red), (-4, 25, blank, red)] {
+    var page = opened(1, 20, at => at.x > 0.0 and is_mesh(at))
+    trail = List.filled_by(to - from + 1, i => spot_at(from + i, 0))
+    page.dabs = dabs_for(page.plan, page.tracing.as_shown(page.plan, trail), red)
+    expect (page.color_at(-15, 0), page.color_at(15, 0)) == (i32(left), i32(right))
+  }
+}
+
+test "an old dab on the outline of a patch stays on its own side" {
+  // The outline is the last pixel of column 29, and the middle of that column is outside it.
+  page = opened(4, 8, at => -0.25 < at.x < 0.0 or (at.x > 0.0 and (at.y + 30.0) % 2.0 < 0.5))
+  kept = page.tracing.put_back(page.plan.sketch, Dab { spot: spot_at(-1, 1), color: blue })
+  expect kept.map(dab => page.plan.room_of[dab.spot]) == page.plan.room_of[spot_at(-15, 0)]
+}
