@@ -1,6 +1,8 @@
 // Pages of the sizes that comics are inked at. Positions are in the picture's own pixels.
-import test_tabs { BrowserTab, becomes_true, css }
-import ./steps { click_and_settle, flat_at, flats_at, open_page, scribble, settle, slide_stick }
+import test_tabs { BrowserTab, becomes_true, css, wait }
+import ./steps {
+  click_and_settle, flat_at, flats_at, open_page, release_dog, scribble, settle, slide_stick,
+}
 
 with test_tabs
 
@@ -212,6 +214,21 @@ test "one scribble colors a shape and its shadow, and one undo takes both back" 
   click_and_settle(tab, "Undo")
   expect sheet.shading(tab) == [cobalt, tomato, "blank", "blank"]
   expect tab.texts(css(".progress h2")) == ["2 of 3 rooms colored"]
+}
+
+test "a dog runs through a shadow, whose strokes don't stop its stick or show as gaps" {
+  set_time_limit(2m)
+  (sheet, tab) = open_shaded_box()
+  tab.click("Show the gaps it can't get through")
+  expect tab.attribute(css(".gaps"), "d") == ""
+  tab.set_reduced_motion(false)
+  tab.type("Any color", "#{green}")
+  release_dog(tab, [sheet.place(650, 340)])
+  wait(600ms)
+  expect tab.count(css(".runner")) == 1 and tab.count(css(".ring.stuck")) == 0
+  expect flats_at(tab, [sheet.place(650, 370), sheet.place(650, 690)]) == [green, "blank"]
+  settle(tab)
+  expect sheet.shading(tab) == [cobalt, tomato, green, green]
 }
 
 test "the pack gives a shadow one color" {
