@@ -101,6 +101,13 @@ class Page:
         print(f"{item} saved in {time.monotonic() - start:.1f} s", flush=True)
         self.run("readSaved()")
 
+    def count_paper(self, condition):
+        """Counts each `pixel` of the saved picture that's on paper, at `x` and `y`, and meets the condition."""
+        return self.run(f"""{{
+          const lines = pixelsOf(picture);
+          countPixels(saved, (pixel, x, y) => isPaper(lines.at(x, y)) && ({condition}))
+        }}""")
+
     def status(self):
         return self.run("document.querySelector('.progress h2').textContent")
 
