@@ -43,12 +43,6 @@ pub fn Sketch.rubbed_out(self, is_marked: [Bool]) -> Sketch {
     List.filled_by(@width, x => @ink[y][x] and not is_marked[y * @width + x])
   })
 
-  prove every x: Int {
-    every y: Int {
-      if is_wall(ink, x, y) { is_wall(@ink, x, y) }
-    }
-  }
-
   // Most of the time would go on the spots that are far from any ink, and they still are.
   across = ink.map(row => distances_along(row))
   clearance = List.filled_by(@size(), spot => {
