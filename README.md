@@ -25,14 +25,16 @@ The stick is a disc. The page first divides the whole sketch into *rooms*, color
 
 All of that happens on a grid, which may be coarser than the picture. So the picture is also read pixel by pixel, into a *scan*. Its fine lines become walls on the grid, and at the end each pixel near a line is traced along the paper to a spot of the grid, whose color it takes. The screen and the saved pictures are both drawn from that tracing.
 
-The code for that is in site/src/rules, and reads best in this order: scan, walls, sketch, walking, race, plan, layer, tracing, scribble. site/src/studio.stet has the state, views/ has the views, and gallery/ has the samples.
+Paper that can't be traced to any room is *sealed*. Where close hatching has sealed a lot of it, that's a *patch*, which is one more room. Scribbles and dogs meet a patch as if its strokes had been rubbed out.
+
+The code for that is in site/src/rules, and reads best in this order: scan, walls, sketch, walking, race, plan, layer, tracing, patches, scribble. site/src/studio.stet has the state, views/ has the views, and gallery/ has the samples.
 
 ## The rules, and how each is checked
 
 A spot is *in the open* if the stick fits there with a pixel to spare at each end. The proofs are about calls that return, and start from a scan or a grid of ink and paper. A pixel in them is one of the grid's, unless they say otherwise.
 
 **Color never escapes into another room through a gap narrower than the stick.**
-- Proved: the page says that the stick fits just where its disc touches no ink and no edge of the page.
+- Proved: the page says that the stick fits just where its disc touches no ink and no edge of the page. The ink that's rubbed out of a patch doesn't count, and choosing that ink is only tested.
 - Proved: two spots in the open are in one room exactly when the stick can be carried from one to the other.
 - Proved: two spots are never in one room if there's any shorter stick that can't be carried between them, as long as both are a quarter plus two pixels wider than that one.
 - Proved: a pixel only gets the color of a dab (a point of a scribble) in its own room, and a scribble only leaves dabs in rooms that it touched.
@@ -43,6 +45,11 @@ A spot is *in the open* if the stick fits there with a pixel to spare at each en
 - Proved: once the dust is off the scan, a step between two spots of paper crosses none of its ink, from the middle of one to the middle of the other.
 - Only tested: reading the picture into the scan, telling dust from a line, and that the grid has no walls that the picture hasn't.
 - Only tested: that the paper beside a line has the color of its own side, on the screen and in both saved pictures. The scripts in test/ compare every pixel with a paint bucket's answer.
+
+**A patch of close hatching is one room, and coloring it changes no other.**
+- Proved: at any stick, each patch that was found adds just one room. That room takes no spot that's wide enough for another, or that the stick can be carried to from the open, and every spot outside a patch stays in the room that it was in.
+- Proved: a scribble changes the dabs of only the rooms that it leaves fresh ones in, or wipes.
+- Only tested: finding the patches, that all of a patch's paper has its color and no other paper does, and that a tap in hatching means the room whose color shows there.
 
 **Every filled pixel has exactly one color, and a disputed corner goes to the area that reaches it first.**
 - Proved: each pixel of the layer is clear, or solid in the color of one dab. A room that has a dab has no clear pixel.
@@ -58,14 +65,18 @@ Everything else is only tested: telling ink from paper, which of the touched roo
 
 ## Choices and limits
 
-- **A pocket that's too small for the stick** is a room if it's wider than its way in by a quarter plus two pixels. To be exact, take the shortest stick that can't get in, add a quarter of it (rounded down) and 2, and see whether a stick of that length fits anywhere inside. So a break of 14 needs a width of 19, and the stick that you've chosen makes no difference. Any other pocket counts as a corner of the room outside, though a stick that fits in it and not through its way in still makes it a room. A sealed speck or sliver that's under three of the stick's pixels across is always a corner.
+- **A pocket that's too small for the stick** is a room if it's wider than its way in by a quarter plus two pixels. To be exact, take the shortest stick that can't get in, add a quarter of it (rounded down) and 2, and see whether a stick of that length fits anywhere inside. So a break of 14 needs a width of 19, and the stick that you've chosen makes no difference. Any other pocket counts as a corner of the room outside, though a stick that fits in it and not through its way in still makes it a room. A sealed speck or sliver that's under three of the stick's pixels across is never a room by itself.
+- **A patch** is where such specks or slivers, with the strokes between them, fill a square 8 of the stick's pixels across. Only strokes up to 6 thick count. On an A4 page that's a square of 1.4 mm and strokes of 1 mm. From that square the patch takes in all the ink within 3 of its sealed paper, then any sealed paper that this ink touches, and so on. So hatched shapes that touch are one patch, and a doubled outline that runs into a patch is part of it.
+- Any other sealed paper is a lone speck or sliver, and takes the color of whichever room is nearest, which may be the one outside the outline. That goes for a hatched strip under 8 wide, and for the cut-off cells at the edge of hatching that's so coarse that its whole cells are rooms. On an A4 page, diagonal cross-hatching is that coarse from about 0.85 mm between strokes.
+- Ink that's more than 3 from any sealed paper is solid, even inside a patch, and a tap on it colors nothing.
+- **Screentone doesn't work.** Its dots can cut a page into thousands of rooms, so color the line art before you add it.
 - Any narrow place stops the stick, whether or not it's a break in a line. So a long stick cuts a picture into more rooms, and a scribble has to visit each.
 - A scribble that slips a little over a line doesn't color the next room.
 - Your own picture is scaled to a grid of one to two million pixels, at most 2,000 along a side, and the stick is measured in those. It's saved at its own size, up to 8,192 along a side. In a larger one every line is still a wall, but a crack of a pixel or two may close up.
 - Ink is whatever is under 72% as bright as the page's paper as a whole, so a photo with shadows on it won't work well. It's looked for at the picture's own size, and a line is a wall however fine it is.
 - **Dust** is ink that fits in a square one of the stick's pixels across, and has no other ink within half that. Both are rounded up, so on an A4 page they're 5 and 3 pixels at 600 dpi, and 3 and 2 at 300. Dust isn't a wall, with one exception for dotted lines: a speck that's heavy enough to be ink on the grid stays there if it has other ink within five such squares. A picture that's no larger than the grid has no dust.
-- A coloring that was kept before fine lines were seen opens with each dab on the side of the line that it was put on. A dab that's now sealed in a sliver, as between close hatching, is dropped.
-- An A4 page at 600 dpi opens in three to five seconds, and saves in about one and a half.
+- A coloring that was kept before fine lines were seen opens with each dab on the side of the line that it was put on. A dab that's now sealed in a lone sliver is dropped, and one in a patch colors the patch.
+- An A4 page at 600 dpi opens in three to five seconds, and saves in about one and a half. A hatched shadow adds about a second to opening it, and hatching from edge to edge doubles the time.
 - Rooms are found in a worker, but a race is run on the page's thread. On a test scan with 4,000 rooms, letting the pack finish paused the page for two seconds.
 
 ## Stet's parts
