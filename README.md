@@ -37,7 +37,7 @@ A spot is *in the open* if the stick fits there with a pixel to spare at each en
 - Proved: the page says that the stick fits just where its disc touches no ink and no edge of the page. The ink that's rubbed out of a patch doesn't count, and choosing that ink is only tested.
 - Proved: two spots in the open are in one room exactly when the stick can be carried from one to the other.
 - Proved: two spots are never in one room if there's any shorter stick that can't be carried between them, as long as both are a quarter plus two pixels wider than that one.
-- Proved: a pixel only gets the color of a dab (a point of a scribble) in its own room, and a scribble only leaves dabs in rooms that it touched.
+- Proved: a pixel only gets the color of a dab (a point of a scribble) in its own room, and a scribble only leaves dabs in rooms that it touched. On paper that the grid has sealed off, it touches the room whose color shows there, and finding that room is only tested.
 - Only tested: that any other pocket is a corner, and that a tapering corner fills to its tip.
 - Only tested: where the border falls in the strip beside a wall and in the gap itself. On straight walls, it's within two pixels of the wall.
 
