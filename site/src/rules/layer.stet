@@ -5,7 +5,7 @@ import ./color { Color }
 import ./plan { Plan, room_width }
 import ./race { Race, nobody }
 import ./stick { clearance_for, sticks_after }
-import ./walking { can_walk }
+import ./walking { any_paper, can_walk }
 
 // One point of a scribble.
 pub data Dab { spot: Size, color: Color }
@@ -37,6 +37,17 @@ pub fn paint(plan: Plan, dabs: [Dab]) -> List<i32> {
           } else {
             plan.room_of.get(dab.spot) == plan.room_of[spot]
           }
+      }
+    }
+  }
+
+  // Nor does it cross an unbroken line, even into the strip beside a wall.
+  claim every spot, color in result {
+    if color != blank and not plan.is_spare[spot] {
+      any dab in dabs {
+        dab.color == color
+          and plan.room_of.get(dab.spot) == plan.room_of[spot]
+          and (plan.is_spare[dab.spot] or can_walk(plan.sketch, any_paper, dab.spot, spot))
       }
     }
   }

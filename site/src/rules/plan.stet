@@ -5,7 +5,7 @@ import ./patches { Patches }
 import ./race { Race, is_settled, is_taken, is_walked, keeps_owners, nobody }
 import ./sketch { Sketch }
 import ./stick { Stick, clearance_for, longest_stick }
-import ./walking { can_step, can_walk }
+import ./walking { any_paper, can_step, can_walk }
 
 part proofs/plan
 
@@ -33,6 +33,12 @@ pub type Plan {
   claim has_whole_rooms(@sketch, @room_of, @stick)
   // Nothing is spare that's wide enough for a room, or that the stick can be carried to.
   claim spares_no_room(@sketch, @is_spare, @stick)
+  // No room goes on past an unbroken line, even into the narrowest strip.
+  claim crosses_no_line(@sketch, @room_of, @is_spare)
+  // Unless lines have sealed off the whole page, every spot is in a room.
+  claim every is_spare in @is_spare {
+    is_spare or every room in @room_of { room != nobody }
+  }
 
 // Every spot that's `width` wide is in a room, and two such spots are in the same one only if the
 // stick can be carried from one to the other.
@@ -68,8 +74,24 @@ pub spec fn spares_no_room(sketch: Sketch, is_spare: [Bool], stick: Stick) -> Bo
   }
 }
 
+// Ink is spare, and so is any paper that lines have sealed off from every room. The rest of a room
+// is joined up by paper.
+pub spec fn crosses_no_line(sketch: Sketch, room_of: [i32], is_spare: [Bool]) -> Bool {
+  room_of.size == is_spare.size == sketch.size() and every a in 0..room_of.size {
+    if not is_spare[a] {
+      sketch.clearance[a] >= any_paper and room_of[a] != nobody and every b in 0..room_of.size {
+        if is_spare[b] {
+          not can_walk(sketch, any_paper, a, b)
+        } else {
+          room_of[a] != room_of[b] or can_walk(sketch, any_paper, a, b)
+        }
+      }
+    }
+  }
+}
+
 pub fn Plan.new(sketch: Frozen<Sketch>, stick: Stick) -> Plan {
-  claim result.sketch == sketch and result.stick == stick
+  claim result.sketch == sketch and result.floor == sketch and result.stick == stick
 
   var race = Race(List.filled(sketch.size(), i32(0))), rooms = List<Room>()
   var queue = Queue(sketch, room_width(stick))
@@ -82,6 +104,7 @@ pub fn Plan.new(sketch: Frozen<Sketch>, stick: Stick) -> Plan {
     invariant is_under_way(sketch, race, rooms, shorter)
     invariant keeps_owners(first, race.owners)
     invariant has_free_spots(queue, sketch, race.owners)
+    invariant race.is_over(sketch, clearance_for(shorter))
     invariant every tried in shorter..stick {
       has_no_leak(sketch, race.owners, tried, nook_width(tried))
     }
@@ -92,10 +115,12 @@ pub fn Plan.new(sketch: Frozen<Sketch>, stick: Stick) -> Plan {
   }
 
   is_spare = race.owners.map(owner => owner == nobody)
+  proof rooms_cross_no_line(sketch, race, is_spare)
 
   // Rooms meet under the middle of each line, so that no white shows beside it. This round also
   // takes the specks of paper that are too small to be rooms.
   race.run_round(sketch, 0)
+  proof takes_every_spot(sketch, race)
   find_hearts(edit rooms, race.owners, sketch)
   Plan { sketch, floor: sketch, stick, rooms, room_of: race.owners, is_spare }
 }
@@ -156,6 +181,7 @@ type Queue { most: Size, by_clearance: List<List<i32>> }
 
 fn Queue.new(sketch: Sketch, width: Stick) -> Queue {
   claim every spot in 0..sketch.size() { is_queued(result, sketch, spot) }
+  claim is_sorted_out(result, sketch)
 
   var queue = Queue {
     most: clearance_for(width),
@@ -184,18 +210,23 @@ fn open_rooms(
   claim has_free_spots(queue, sketch, race.owners)
   claim has_no_leak(sketch, race.owners, stick, width)
   claim if (old rooms).is_empty() { is_closed(sketch, race.owners, stick) }
+  claim if (old race).is_over(sketch, clearance_for(stick)) {
+    race.is_over(sketch, clearance_for(stick))
+  }
 
   while queue.by_clearance.size > min(clearance_for(width), queue.most) {
     invariant has_free_spots(queue, sketch, race.owners)
+    invariant is_under_way(sketch, race, rooms, stick)
 
     widest = queue.by_clearance.pop() else panic("the queue isn't empty")
     spec earlier = race.owners
     for done, spot in widest {
-      invariant keeps_owners(earlier, race.owners)
+      invariant keeps_owners(earlier, race.owners) and is_under_way(sketch, race, rooms, stick)
       invariant every tried in widest[..done] { is_taken(race.owners, tried) }
 
       if race.owners[spot] == nobody {
         spec before = race.owners
+        prove sketch.clearance[spot] >= 1
         race.run_alone(sketch, clearance_for(stick), spot)
         proof stays_closed(sketch, stick, before, race, rooms.size)
         rooms.push(Room { heart: spot, stick })

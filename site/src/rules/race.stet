@@ -41,6 +41,12 @@ pub spec fn keeps_owners(before: [i32], after: [i32]) -> Bool {
   }
 }
 
+// The stick fits on each spot that has been taken since.
+pub spec fn has_room_for(sketch: Sketch, clearance: Int, before: [i32], after: [i32]) -> Bool {
+  before.size == after.size == sketch.size()
+    and every spot, owner in after { owner == before[spot] or sketch.clearance[spot] >= clearance }
+}
+
 // Each runner could have walked to all that it has.
 pub spec fn is_walked(sketch: Sketch, clearance: Int, starts: [Int], owners: [i32]) -> Bool {
   every spot, owner in owners {
@@ -61,6 +67,22 @@ pub spec fn is_settled(
         and 0 <= spot < zones.size
         and zones[next] == zones[spot] {
       is_taken(owners, next)
+    }
+  }
+}
+
+// No runner could take another step with this stick.
+pub spec fn Race.is_over(self, sketch: Sketch, clearance: Int) -> Bool {
+  every spot, owner in @owners {
+    if owner != nobody { is_settled(sketch, clearance, @zones, @owners, spot) }
+  }
+}
+
+// The race has forgotten no spot from which a shorter stick might go on.
+pub spec fn Race.has_whole_edge(self, sketch: Sketch) -> Bool {
+  every spot, owner in @owners {
+    if owner != nobody {
+      is_among(@edge, spot) or is_settled(sketch, 0, @zones, @owners, spot)
     }
   }
 }
@@ -95,6 +117,11 @@ pub fn Race.run_round(edit self, sketch: Sketch, clearance: Int) {
     is_walked(sketch, clearance, @starts, @owners)
   }
 
+  claim has_room_for(sketch, clearance, old @owners, @owners)
+  claim if (old self).has_whole_edge(sketch) {
+    @has_whole_edge(sketch) and @is_over(sketch, clearance)
+  }
+
   @spread(sketch, clearance, replace(edit @edge, []))
 }
 
@@ -112,6 +139,13 @@ pub fn Race.run_alone(edit self, sketch: Sketch, clearance: Int, start: Int) {
       owner == old @starts.size and is_settled(sketch, clearance, @zones, @owners, spot)
     }
   }
+
+  claim every spot, owner in @owners {
+    owner == (old @owners)[spot] or spot == start or sketch.clearance[spot] >= clearance
+  }
+
+  claim if (old self).has_whole_edge(sketch) { @has_whole_edge(sketch) }
+  claim if (old self).is_over(sketch, clearance) { @is_over(sketch, clearance) }
 
   @owners[start] = i32(@starts.size)
   @starts.push(start)
@@ -172,6 +206,7 @@ fn Race.advance(
   }
 
   claim front.has(spot) or is_settled(sketch, clearance, @zones, @owners, spot)
+  claim front.has(spot) or is_among(@edge, spot) or is_settled(sketch, 0, @zones, @owners, spot)
 
   var is_waiting = false, is_blocked = false
   for direction in 0..4 {
@@ -182,6 +217,10 @@ fn Race.advance(
     invariant is_waiting or every tried in 0..direction {
       is_shut(sketch, clearance, self, spot, step(sketch, spot, tried))
     }
+
+    invariant is_waiting
+      or is_blocked
+      or every tried in 0..direction { is_shut(sketch, 0, self, spot, step(sketch, spot, tried)) }
 
     next = step(sketch, spot, direction)
     if @owners[next] != nobody or @zones[next] != @zones[spot] { continue }

@@ -55,7 +55,13 @@ pub fn Sketch.rubbed_out(self, is_marked: [Bool]) -> Sketch {
 
 pub fn Sketch.size(self) -> Size { @clearance.size }
 
-pub fn Sketch.is_paper(self, spot: Int) -> Bool { @clearance[spot] > 0 }
+pub fn Sketch.is_paper(self, spot: Int) -> Bool {
+  claim result == not @ink[spot / @width][spot % @width]
+
+  clearance = @clearance[spot]
+  prove is_wall(@ink, spot % @width, spot / @width) == @ink[spot / @width][spot % @width]
+  clearance > 0
+}
 
 pub fn Sketch.squared_distance(self, from: Int, to: Int) -> Int {
   across = from % @width - to % @width

@@ -4,6 +4,9 @@ import ./sketch { Sketch }
 // Right, left, down and up. The dog takes no diagonal steps, which could slip through a thin line.
 pub type Direction = Int where 0 <= it < 4
 
+// All paper has this much clearance, so a walk that needs no more is stopped only by a line.
+pub const any_paper = 1
+
 // The next spot in a direction. At the edge of the page it's the same spot.
 pub fn step(sketch: Sketch, spot: Size, direction: Direction) -> Int {
   claim if spot < sketch.size() {
@@ -64,4 +67,16 @@ pub proof fn stands_still(sketch: Sketch, clearance: Int, spot: Int) {
 pub proof fn walks_on(sketch: Sketch, clearance: Int, from: Int, spot: Int, next: Int) {
   require can_walk(sketch, clearance, from, spot) and can_step(sketch, clearance, spot, next)
   claim can_walk(sketch, clearance, from, next)
+}
+
+// Nothing can fence in a dog that may go under the lines.
+pub proof fn has_no_fence(sketch: Sketch, inside: [Bool], spot: Int) {
+  require is_fenced(sketch, 0, inside) and 0 <= spot < sketch.size()
+  claim inside[spot] == inside[0]
+
+  if spot > 0 {
+    spec before = if spot % sketch.width > 0 { spot - 1 } else { spot - sketch.width }
+    prove can_step(sketch, 0, before, spot)
+    has_no_fence(sketch, inside, before)
+  }
 }

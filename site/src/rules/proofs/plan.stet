@@ -4,6 +4,9 @@ spec fn is_under_way(sketch: Sketch, race: Race, rooms: [Room], stick: Stick) ->
   race.zones.size == sketch.size()
     and (every zone in race.zones { zone == 0 })
     and race.starts.size == rooms.size
+    and race.has_whole_edge(sketch)
+    and (every start in race.starts { is_taken(race.owners, start) })
+    and (every spot, owner in race.owners { owner == nobody or sketch.is_paper(spot) })
     and is_walked(sketch, clearance_for(stick), race.starts, race.owners)
 }
 
@@ -14,8 +17,17 @@ spec fn is_queued(queue: Queue, sketch: Sketch, spot: Int) -> Bool {
 }
 
 spec fn has_free_spots(queue: Queue, sketch: Sketch, owners: [i32]) -> Bool {
-  every spot, owner in owners {
+  is_sorted_out(queue, sketch) and every spot, owner in owners {
     if owner == nobody { is_queued(queue, sketch, spot) }
+  }
+}
+
+// No spot is listed as wider than it is.
+spec fn is_sorted_out(queue: Queue, sketch: Sketch) -> Bool {
+  queue.most >= 1 and every clearance, spots in queue.by_clearance {
+    every spot in spots {
+      0 <= spot < sketch.size() and sketch.clearance[spot] >= clearance
+    }
   }
 }
 
@@ -81,5 +93,30 @@ proof fn closed_rooms_are_whole(sketch: Sketch, owners: [i32], stick: Stick) {
   } by {
     spec inside = owners.map(owner => owner == owners[a])
     prove walking.is_fenced(sketch, clearance_for(stick), inside)
+  }
+}
+
+// Once the shortest stick has been everywhere, the spots that are taken make a fence.
+proof fn rooms_cross_no_line(sketch: Sketch, race: Race, is_spare: [Bool]) {
+  require race.zones.size == sketch.size() and every zone in race.zones { zone == 0 }
+  require is_walked(sketch, any_paper, race.starts, race.owners) and race.is_over(sketch, any_paper)
+  require every spot, owner in race.owners { owner == nobody or sketch.is_paper(spot) }
+  require is_spare == race.owners.map(owner => owner == nobody)
+  claim crosses_no_line(sketch, race.owners, is_spare)
+
+  prove walking.is_fenced(sketch, any_paper, is_spare)
+}
+
+proof fn takes_every_spot(sketch: Sketch, race: Race) {
+  require race.zones.size == sketch.size() and every zone in race.zones { zone == 0 }
+  require race.is_over(sketch, 0)
+  claim every a in race.owners {
+    every b in race.owners { (a == nobody) == (b == nobody) }
+  }
+
+  spec inside = race.owners.map(owner => owner == nobody)
+  prove walking.is_fenced(sketch, 0, inside)
+  prove every spot in 0..inside.size { inside[spot] == inside[0] } by {
+    walking.has_no_fence(sketch, inside, spot)
   }
 }

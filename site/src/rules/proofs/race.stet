@@ -25,6 +25,8 @@ spec fn has_grown(sketch: Sketch, clearance: Int, before: Race, after: Race) -> 
   after.zones == before.zones
     and after.starts == before.starts
     and keeps_owners(before.owners, after.owners)
+    and has_room_for(sketch, clearance, before.owners, after.owners)
+    and (every spot in before.edge { is_among(after.edge, spot) })
     and if is_walked(sketch, clearance, before.starts, before.owners) {
       is_walked(sketch, clearance, after.starts, after.owners)
     }
@@ -43,7 +45,10 @@ spec fn has_spread(
     and is_front(sketch, clearance, after.owners, front)
     and (every spot, owner in after.owners {
       if owner != before.owners[spot] or is_among(from, spot) {
-        is_among(front, spot) or is_settled(sketch, clearance, after.zones, after.owners, spot)
+        is_among(front, spot)
+          or (is_settled(sketch, clearance, after.zones, after.owners, spot)
+            and (is_among(after.edge, spot)
+              or is_settled(sketch, 0, after.zones, after.owners, spot)))
       }
     })
     and (every spot, owner in after.owners {
