@@ -3,7 +3,7 @@
 import json { Json }
 import ./color { Color }
 import ./plan { Plan, room_width }
-import ./race { Race, nobody }
+import ./race { Race, is_in_reach, is_way, keeps_owners, nobody }
 import ./stick { clearance_for, sticks_after }
 import ./walking { any_paper, can_walk }
 
@@ -52,6 +52,9 @@ pub fn paint(plan: Plan, dabs: [Dab]) -> List<i32> {
     }
   }
 
+  // In a room with several colors, no dab loses a spot to one that's much farther from it.
+  claim every dab in dabs { holds_its_ground(plan, dabs, result, dab) }
+
   var colors = List.filled(plan.rooms.size, i32(blank))
   var is_shared = List.filled(plan.rooms.size, false)
   for done, dab in dabs {
@@ -62,6 +65,11 @@ pub fn paint(plan: Plan, dabs: [Dab]) -> List<i32> {
       } else {
         has_dab(plan, dabs, room, color)
       }
+    }
+
+    invariant every seen in dabs[..done] {
+      its_room = plan.room_of[seen.spot]
+      its_room == nobody or is_shared[its_room] or colors[its_room] == seen.color
     }
 
     room = plan.room_of[dab.spot]
@@ -76,6 +84,19 @@ pub fn paint(plan: Plan, dabs: [Dab]) -> List<i32> {
 
   // The newest dab enters the race first, so it wins a tie.
   if not rivals.is_empty() { settle(edit layer, plan, rivals.reversed()) }
+  prove every dab in dabs { holds_its_ground(plan, dabs, layer, dab) } by {
+    spec room = plan.room_of[dab.spot]
+    if room != nobody and is_shared[room] {
+      prove rivals.reversed().has(dab)
+      prove holds_its_ground(plan, rivals.reversed(), layer, dab)
+      prove every rival in rivals.reversed() { dabs.has(rival) }
+    } else {
+      prove every spot, color in layer {
+        room == nobody or plan.room_of[spot] != room or color == dab.color
+      }
+    }
+  }
+
   layer
 }
 
@@ -95,6 +116,23 @@ pub spec fn is_in_the_open(plan: Plan, spot: Int) -> Bool {
   0 <= spot < plan.sketch.size() and plan.sketch.fits(room_width(plan.stick), spot)
 }
 
+// Wherever the stick can be carried from this dab in its room, the layer has the dab's color, or
+// that of a rival within √2 times as many steps.
+pub spec fn holds_its_ground(plan: Plan, dabs: [Dab], layer: [i32], dab: Dab) -> Bool {
+  layer.size == plan.room_of.size and every way: List<Int> {
+    if is_way(plan.floor, clearance_for(plan.stick), plan.room_of, way)
+        and way[0] == dab.spot
+        and plan.room_of[dab.spot] != nobody {
+      spot = way[way.size - 1]
+      layer[spot] == dab.color or any rival in dabs {
+        rival.color == layer[spot]
+          and plan.room_of.get(rival.spot) == plan.room_of[spot]
+          and is_in_reach(plan.floor, rival.spot, spot, way.size - 1)
+      }
+    }
+  }
+}
+
 // Where a room has several colors, each spot gets the one that reaches it first.
 fn settle(edit layer: List<i32>, plan: Plan, rivals: [Dab]) {
   proved require layer.size == plan.room_of.size
@@ -102,6 +140,8 @@ fn settle(edit layer: List<i32>, plan: Plan, rivals: [Dab]) {
   claim every spot, color in layer {
     color == (old layer)[spot] or has_dab(plan, rivals, plan.room_of[spot], color)
   }
+
+  claim every dab in rivals { holds_its_ground(plan, rivals, layer, dab) }
 
   race = race_from(plan, rivals)
   for spot, winner in race.owners {
@@ -114,16 +154,23 @@ fn settle(edit layer: List<i32>, plan: Plan, rivals: [Dab]) {
 pub fn race_from(plan: Plan, dabs: [Dab]) -> Race {
   claim result.zones == plan.room_of and result.starts.size == dabs.size
   claim every runner, dab in dabs { result.starts[runner] == dab.spot }
+  claim result.is_fair(plan.floor, clearance_for(plan.stick))
 
   var race = Race(plan.room_of)
   for entered, dab in dabs {
-    invariant race.zones == plan.room_of and race.starts.size == entered
+    invariant race.zones == plan.room_of and race.starts.size == entered and race.is_at_start()
 
     race.enter(dab.spot)
   }
 
   race.run_round(plan.floor, clearance_for(plan.stick))
-  for stick in sticks_after(plan.stick) { race.run_round(plan.floor, clearance_for(stick)) }
+  spec first = race.owners
+  for stick in sticks_after(plan.stick) {
+    invariant keeps_owners(first, race.owners)
+
+    race.run_round(plan.floor, clearance_for(stick))
+  }
+
   race.run_round(plan.floor, 0)
   race
 }

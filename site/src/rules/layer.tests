@@ -1,4 +1,4 @@
-import ./samples { drawn, two_rooms }
+import ./samples { Coordinate, drawn, two_rooms }
 
 const red = 0xff0000
 const blue = 0x0000ff
@@ -21,6 +21,18 @@ test "two colors in one room meet halfway between their dabs" {
   plan = Plan(Frozen.of(drawn(80, 50, (_, _) => false)), 12)
   for spot, color in paint(plan, [dab_at(10, 25, red), dab_at(51, 25, blue)]) {
     expect color == if spot % 80 <= 30 { red } else { blue }
+  }
+}
+
+test "in a bare room, each spot has the color of the nearest dab, to within two pixels" (
+  places: List<(Coordinate, Coordinate)>,
+) {
+  plan = Plan(Frozen.of(drawn(80, 50, (_, _) => false)), 2)
+  dabs = List.filled_by(places.size, i => dab_at(3 * places[i].0 + 5, 2 * places[i].1 + 2, i))
+  for spot, color in paint(plan, dabs) {
+    distances =
+      dabs.map(dab => F64(dab.spot % 80 - spot % 80).hypot(F64(dab.spot / 80 - spot / 80)))
+    if distances.min() is some(least) { expect distances[color] <= least + 2.0 }
   }
 }
 

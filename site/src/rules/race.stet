@@ -1,6 +1,6 @@
 // Several runners spread over a sketch at one speed, and each spot goes to the first to reach it.
 import ./sketch { Sketch }
-import ./walking { can_step, can_walk, step }
+import ./walking { are_side_by_side, can_step, can_walk, step }
 
 part proofs/race
 
@@ -22,7 +22,7 @@ pub type Race {
   // Taken spots from which a shorter stick might go on.
   edge: List<i32> = [],
 }
-  claim @owners.size == @zones.size
+  claim @owners.size == @zones.size == @origins.size
   claim every spot in @starts { 0 <= spot < @zones.size }
   claim every spot in @edge { is_taken(@owners, spot) }
   // A runner never leaves the zone that it starts in.
@@ -87,8 +87,49 @@ pub spec fn Race.has_whole_edge(self, sketch: Sketch) -> Bool {
   }
 }
 
+// No runner has set off yet.
+pub spec fn Race.is_at_start(self) -> Bool {
+  (every start in @starts { is_taken(@owners, start) }) and every spot, owner in @owners {
+    owner == nobody or (@starts[owner] == spot and is_among(@edge, spot))
+  }
+}
+
+// If some runner had a way to a spot, the one that got it was hardly any farther off.
+pub spec fn Race.is_fair(self, sketch: Sketch, clearance: Int) -> Bool {
+  every way: List<Int> {
+    if is_way(sketch, clearance, @zones, way) and @starts.has(way[0]) {
+      spot = way[way.size - 1]
+      is_taken(@owners, spot) and is_in_reach(sketch, @starts[@owners[spot]], spot, way.size - 1)
+    }
+  }
+}
+
+// Each spot of a way is a step from the last, and in the same zone.
+pub spec fn is_way(sketch: Sketch, clearance: Int, zones: [i32], way: [Int]) -> Bool {
+  zones.size == sketch.size()
+    and way.size > 0
+    and 0 <= way[0] < zones.size
+    and every i in 1..way.size {
+      can_step(sketch, clearance, way[i - 1], way[i]) and zones[way[i]] == zones[way[0]]
+    }
+}
+
+// Whether two spots are within √2 times this many steps, as the crow flies.
+pub spec fn is_in_reach(sketch: Sketch, a: Int, b: Int, steps: Int) -> Bool {
+  has_rippled_to(sketch.width, a, b, 2 * steps)
+}
+
+pub spec fn has_rippled_to(width: Int, origin: Int, spot: Int, time: Int) -> Bool {
+  opaque
+
+  require width > 0
+
+  (across, down) = (origin % width - spot % width, origin / width - spot / width)
+  2 * (across * across + down * down) <= time * time
+}
+
 pub fn Race.new(take zones: List<i32>) -> Race {
-  claim result.zones == zones and result.starts.is_empty()
+  claim result.zones == zones and result.starts.is_empty() and result.is_at_start()
 
   empty = List.filled(zones.size, i32(nobody))
   Race { zones, owners: empty, came_from: empty, origins: empty }
@@ -99,6 +140,7 @@ pub fn Race.new(take zones: List<i32>) -> Race {
 pub fn Race.enter(edit self, spot: Int) {
   claim @zones == old @zones and @starts == old @starts + [spot]
   claim keeps_owners(old @owners, @owners)
+  claim if (old self).is_at_start() { @is_at_start() }
 
   if @owners[spot] == nobody {
     @owners[spot] = i32(@starts.size)
@@ -121,6 +163,8 @@ pub fn Race.run_round(edit self, sketch: Sketch, clearance: Int) {
   claim if (old self).has_whole_edge(sketch) {
     @has_whole_edge(sketch) and @is_over(sketch, clearance)
   }
+
+  claim if (old self).is_at_start() { @is_fair(sketch, clearance) }
 
   @spread(sketch, clearance, replace(edit @edge, []))
 }
@@ -155,19 +199,39 @@ pub fn Race.run_alone(edit self, sketch: Sketch, clearance: Int, start: Int) {
 
 fn Race.spread(edit self, sketch: Sketch, clearance: Int, from: [i32]) {
   proved require sketch.size() == @zones.size and every spot in from { is_taken(@owners, spot) }
+  spec is_first_round = sets_off_from(old self, from)
   claim has_spread(sketch, clearance, old self, self, from, [])
+  claim if is_first_round { @is_fair(sketch, clearance) }
 
   var front = List<i32>(), time = 0
-  for spot in from {
+  for done, spot in from {
+    invariant every other in from[..done] { @origins[other] == other }
+
     @origins[spot] = spot
     if sketch.clearance[spot] >= clearance { front.push(spot) } else { @edge.push(spot) }
   }
 
+  // When each spot was taken.
+  spec var times = @owners.map(_ => 0)
   while not front.is_empty() {
     invariant has_spread(sketch, clearance, old self, self, from, front)
+    invariant time >= 0
+    invariant if is_first_round { is_on_time(sketch, clearance, self, times, time) }
 
+    spec before = self
+    spec last_front = front
+    spec earlier = times
     time += 1
     front = @tick(sketch, clearance, time, front)
+    spec times = range_list(0, @owners.size)
+      .map(spot => if before.owners[spot] == nobody { time } else { earlier[spot] })
+    prove if is_first_round { is_on_time(sketch, clearance, self, times, time) } by {
+      stays_on_time(sketch, clearance, before, self, last_front, earlier, times, time)
+    }
+  }
+
+  prove if is_first_round { @is_fair(sketch, clearance) } by {
+    timely_race_is_fair(sketch, clearance, self, times, time)
   }
 }
 
@@ -176,9 +240,15 @@ fn Race.tick(edit self, sketch: Sketch, clearance: Int, time: Int, front: [i32])
   proved require sketch.size() == @zones.size and is_front(sketch, clearance, @owners, front)
   claim has_spread(sketch, clearance, old self, self, front, result)
 
+  // All the ripples have one speed. None takes a spot early, and none leaves one for later.
+  claim is_not_early(sketch, time, old self, self)
+  claim every spot in front { is_not_late(sketch, clearance, time, self, spot) }
+
   var next_front = List<i32>()
   for done, spot in front {
     invariant has_spread(sketch, clearance, old self, self, front[..done], next_front)
+    invariant is_not_early(sketch, time, old self, self)
+    invariant every other in front[..done] { is_not_late(sketch, clearance, time, self, other) }
 
     @advance(sketch, clearance, time, spot, edit next_front)
   }
@@ -208,6 +278,9 @@ fn Race.advance(
   claim front.has(spot) or is_settled(sketch, clearance, @zones, @owners, spot)
   claim front.has(spot) or is_among(@edge, spot) or is_settled(sketch, 0, @zones, @owners, spot)
 
+  claim is_not_early(sketch, time, old self, self)
+  claim is_not_late(sketch, clearance, time, self, spot)
+
   var is_waiting = false, is_blocked = false
   for direction in 0..4 {
     invariant has_grown(sketch, clearance, old self, self)
@@ -222,6 +295,12 @@ fn Race.advance(
       or is_blocked
       or every tried in 0..direction { is_shut(sketch, 0, self, spot, step(sketch, spot, tried)) }
 
+    invariant is_not_early(sketch, time, old self, self)
+    invariant every tried in 0..direction {
+      is_shut(sketch, clearance, self, spot, step(sketch, spot, tried))
+        or not has_rippled_to(sketch.width, @origins[spot], step(sketch, spot, tried), time)
+    }
+
     next = step(sketch, spot, direction)
     if @owners[next] != nobody or @zones[next] != @zones[spot] { continue }
     if sketch.clearance[next] < clearance {
@@ -234,6 +313,7 @@ fn Race.advance(
     }
   }
 
+  proof walking.has_four_steps(sketch, spot)
   if is_waiting { front.push(spot) } else if is_blocked { @edge.push(spot) }
 }
 
@@ -247,6 +327,10 @@ fn Race.take_spot(edit self, sketch: Sketch, clearance: Int, from: i32, spot: In
     owner == (old @owners)[if other == spot { Int(from) } else { other }]
   }
 
+  claim every other, origin in @origins {
+    origin == (old @origins)[if other == spot { Int(from) } else { other }]
+  }
+
   @owners[spot] = @owners[from]
   @origins[spot] = @origins[from]
   @came_from[spot] = from
@@ -255,5 +339,7 @@ fn Race.take_spot(edit self, sketch: Sketch, clearance: Int, from: i32, spot: In
 
 // A diagonal takes two steps, so a round ripple can grow by only 1/√2 of a pixel in a tick.
 fn is_within_ripple(sketch: Sketch, origin: Int, spot: Int, time: Int) -> Bool {
+  claim result == has_rippled_to(sketch.width, origin, spot, time)
+
   2 * sketch.squared_distance(origin, spot) <= time * time
 }

@@ -80,3 +80,15 @@ pub proof fn has_no_fence(sketch: Sketch, inside: [Bool], spot: Int) {
     has_no_fence(sketch, inside, before)
   }
 }
+
+pub proof fn has_four_steps(sketch: Sketch, spot: Size) {
+  require spot < sketch.size()
+  claim every next in 0..sketch.size() {
+    if are_side_by_side(sketch.width, spot, next) {
+      next == step(sketch, spot, 0)
+        or next == step(sketch, spot, 1)
+        or next == step(sketch, spot, 2)
+        or next == step(sketch, spot, 3)
+    }
+  }
+}
