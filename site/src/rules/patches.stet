@@ -2,7 +2,7 @@
 // they make one room together.
 import ./race { nobody }
 import ./sketch { Sketch }
-import ./walking { step }
+import ./walking { are_side_by_side, step }
 
 // A stroke that's up to twice this many spots thick is part of the hatching on each side of it.
 const reach = 3
@@ -23,10 +23,51 @@ pub type Patches {
   claim @patch_of.size == @floor.size()
   claim every patch in @patch_of { patch == nobody or 0 <= patch < @starts.size }
 
+// Whether the floor is this sketch's, with no wall added, and none missing outside a patch.
+pub fn Patches.are_for(self, sketch: Sketch) -> Bool {
+  claim result
+    == (@floor.width == sketch.width
+      and @floor.size() == sketch.size()
+      and every spot, clearance in sketch.clearance {
+        @floor.clearance[spot] >= clearance
+          and (clearance > 0 or @floor.clearance[spot] == 0 or @patch_of[spot] != nobody)
+      })
+
+  if @floor.width != sketch.width or @floor.size() != sketch.size() { return false }
+  for spot, clearance in sketch.clearance {
+    if @floor.clearance[spot] < clearance { return false }
+    if clearance == 0 and @floor.is_paper(spot) and @patch_of[spot] == nobody { return false }
+  }
+
+  true
+}
+
+// The floor is the sketch, less any ink of a patch that has no paper beside it but that patch's.
+pub spec fn Patches.has_floor_of(self, sketch: Sketch) -> Bool {
+  @floor.width == sketch.width
+    and @floor.size() == sketch.size()
+    and every spot in 0..sketch.size() {
+      @floor.clearance[spot] >= sketch.clearance[spot]
+        and (@floor.clearance[spot] > 0)
+          == (sketch.clearance[spot] > 0 or is_inner(sketch, @patch_of, spot))
+    }
+}
+
+pub spec fn is_inner(sketch: Sketch, patch_of: [i32], spot: Int) -> Bool {
+  0 <= spot < patch_of.size == sketch.size()
+    and patch_of[spot] != nobody
+    and every next in 0..sketch.size() {
+      if are_side_by_side(sketch.width, spot, next) and sketch.clearance[next] > 0 {
+        patch_of[next] == patch_of[spot]
+      }
+    }
+}
+
 // `has_sealed` marks the spots where the picture has some paper that isn't joined to any room, and
 // `is_open` the grid's paper that is. Beside a fine line, a spot can be both.
 pub fn find_patches(sketch: Sketch, has_sealed: [Bool], is_open: [Bool]) -> Patches? {
   require has_sealed.size == sketch.size() and is_open.size == sketch.size()
+  claim if result is some(patches) { patches.has_floor_of(sketch) }
 
   // Growing the sealed paper and shrinking it again fills in the strokes between.
   is_near = grown(sketch, has_sealed)
@@ -101,13 +142,25 @@ fn square_corners(sketch: Sketch, is_hatched: [Bool]) -> List<i32> {
 
 // The hatching to rub out. A wall that has other paper beside it stays, so no other room widens.
 fn floor_spots(sketch: Sketch, patch_of: [i32]) -> List<Bool> {
-  List.filled_by(sketch.size(), spot => {
-    if patch_of[spot] == nobody { return false }
-    for direction in 0..4 {
-      next = step(sketch, spot, direction)
-      if patch_of[next] != patch_of[spot] and sketch.is_paper(next) { return false }
-    }
+  proved require patch_of.size == sketch.size()
+  claim result.size == sketch.size()
+  claim every spot, is_rubbed_out in result { is_rubbed_out == is_inner(sketch, patch_of, spot) }
 
-    true
-  })
+  List.filled_by(
+    sketch.size(),
+    spot => patch_of[spot] != nobody and not borders_other_paper(sketch, patch_of, spot),
+  )
+}
+
+fn borders_other_paper(sketch: Sketch, patch_of: [i32], spot: Size) -> Bool {
+  proved require spot < patch_of.size == sketch.size() and patch_of[spot] != nobody
+  claim result == not is_inner(sketch, patch_of, spot)
+
+  for direction in 0..4 {
+    next = step(sketch, spot, direction)
+    if patch_of[next] != patch_of[spot] and sketch.is_paper(next) { return true }
+  }
+
+  proof walking.has_four_steps(sketch, spot)
+  false
 }

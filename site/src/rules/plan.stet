@@ -25,6 +25,10 @@ pub type Plan {
 }
   claim @room_of.size == @sketch.size() == @floor.size() == @is_spare.size
   claim every room in @room_of { room == nobody or 0 <= room < @rooms.size }
+  claim every room in @rooms { room.stick <= @stick }
+  // The floor has no wall that the sketch hasn't.
+  claim @floor.width == @sketch.width
+  claim every spot, clearance in @sketch.clearance { @floor.clearance[spot] >= clearance }
   // No room goes on through a gap that's too narrow for the stick.
   claim has_no_leak(@sketch, @room_of, @stick, room_width(@stick))
   // Nor are two nooks joined if there's any shorter stick that can't get between them.
@@ -127,8 +131,9 @@ pub fn Plan.new(sketch: Frozen<Sketch>, stick: Stick) -> Plan {
 
 // Makes each patch one more room.
 pub fn Plan.add_patches(edit self, patches: Patches) {
-  require patches.floor.size() == @sketch.size()
-  claim @sketch == old @sketch and @stick == old @stick
+  require patches.are_for(@sketch)
+  claim @sketch == old @sketch and @stick == old @stick and @is_spare == old @is_spare
+  claim @floor == patches.floor
   claim @rooms.size == old @rooms.size + patches.starts.size
   claim every spot, patch in patches.patch_of {
     @room_of[spot]
@@ -206,6 +211,7 @@ fn open_rooms(
 ) {
   proved require stick <= width and is_under_way(sketch, race, rooms, stick)
   proved require has_free_spots(queue, sketch, race.owners)
+  claim every room in rooms { room.stick == stick or (old rooms).has(room) }
   claim is_under_way(sketch, race, rooms, stick) and keeps_owners((old race).owners, race.owners)
   claim has_free_spots(queue, sketch, race.owners)
   claim has_no_leak(sketch, race.owners, stick, width)
@@ -239,6 +245,7 @@ fn open_rooms(
 
 fn find_hearts(edit rooms: List<Room>, room_of: [i32], sketch: Sketch) {
   claim rooms.size == old rooms.size
+  claim every index, room in rooms { room.stick == (old rooms)[index].stick }
 
   for spot, room in room_of {
     if room != nobody and sketch.clearance[spot] > sketch.clearance[rooms[room].heart] {

@@ -19,6 +19,7 @@ pub type Sketch {
 }
   claim @ink.size == @height and every row in @ink { row.size == @width }
   claim @clearance.size == @width * @height
+  claim every clearance in @clearance { clearance <= horizon * horizon }
   claim every spot in 0..@clearance.size {
     is_clearance(@ink, spot % @width, spot / @width, @clearance[spot])
   }
@@ -38,6 +39,10 @@ pub fn Sketch.new(width: Side, height: Side, take ink: List<List<Bool>>) -> Sket
 // A copy that has paper at the marked spots.
 pub fn Sketch.rubbed_out(self, is_marked: [Bool]) -> Sketch {
   claim result.width == @width and result.height == @height
+  claim every spot in 0..@size() {
+    (result.clearance[spot] > 0) == (@clearance[spot] > 0 or is_marked.get(spot) == true)
+      and result.clearance[spot] >= @clearance[spot]
+  }
 
   ink = List.filled_by(@height, y => {
     List.filled_by(@width, x => @ink[y][x] and not is_marked[y * @width + x])
@@ -50,7 +55,17 @@ pub fn Sketch.rubbed_out(self, is_marked: [Bool]) -> Sketch {
     clearance_at(ink, across, spot % @width, spot / @width)
   })
 
-  Sketch { width: @width, height: @height, ink, clearance }
+  floor = Sketch { width: @width, height: @height, ink, clearance }
+  prove every spot in 0..@size() {
+    (floor.clearance[spot] > 0) == (@clearance[spot] > 0 or is_marked.get(spot) == true)
+      and floor.clearance[spot] >= @clearance[spot]
+  } by {
+    widens(self, floor, spot)
+    has_clearance_on_paper(self, spot)
+    has_clearance_on_paper(floor, spot)
+  }
+
+  floor
 }
 
 pub fn Sketch.size(self) -> Size { @clearance.size }
@@ -59,7 +74,7 @@ pub fn Sketch.is_paper(self, spot: Int) -> Bool {
   claim result == not @ink[spot / @width][spot % @width]
 
   clearance = @clearance[spot]
-  prove is_wall(@ink, spot % @width, spot / @width) == @ink[spot / @width][spot % @width]
+  proof has_clearance_on_paper(self, spot)
   clearance > 0
 }
 
@@ -147,7 +162,7 @@ fn clearance_at(ink: [List<Bool>], across: [List<u8>], x: Int, y: Int) -> u16 {
     0 <= x < across[b].size and is_distance(ink[b], x, across[b][x])
   }
 
-  claim is_clearance(ink, x, y, result)
+  claim is_clearance(ink, x, y, result) and result <= horizon * horizon
 
   var nearest = horizon * horizon, rows_away = 0
   while rows_away * rows_away < nearest {

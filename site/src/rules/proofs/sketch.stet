@@ -19,3 +19,30 @@ proof fn far_rows_are_clear(ink: [List<Bool>], x: Int, y: Int, rows_away: Int, c
   require every b in y - rows_away + 1..y + rows_away { is_row_clear(ink, x, y, b, clearance) }
   claim has_no_wall_within(ink, x, y, clearance)
 }
+
+pub proof fn has_clearance_on_paper(sketch: Sketch, spot: Int) {
+  require 0 <= spot < sketch.size()
+
+  spec (x, y) = (spot % sketch.width, spot / sketch.width)
+  claim (sketch.clearance[spot] > 0) == not sketch.ink[y][x]
+
+  prove is_wall(sketch.ink, x, y) == sketch.ink[y][x]
+}
+
+// Taking ink away narrows nothing.
+proof fn widens(before: Sketch, after: Sketch, spot: Int) {
+  require before.width == after.width
+    and before.height == after.height
+    and 0 <= spot < before.size()
+  require every y, row in after.ink {
+    every x, is_ink in row { before.ink[y][x] or not is_ink }
+  }
+
+  claim after.clearance[spot] >= before.clearance[spot]
+
+  prove every x: Int {
+    every y: Int {
+      if is_wall(after.ink, x, y) { is_wall(before.ink, x, y) }
+    }
+  }
+}
