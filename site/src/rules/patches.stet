@@ -1,14 +1,13 @@
 // Finds the patches of close hatching. No speck or sliver in one is wide enough to be a room, so
 // they make one room together.
-import ./race { nobody }
+import ./hatching {
+  are_linked, do_touch, is_corner, is_marked_at, is_near, is_part, least_side, reach,
+}
+import ./race { keeps_owners, nobody }
 import ./sketch { Sketch }
 import ./walking { are_side_by_side, step }
 
-// A stroke that's up to twice this many spots thick is part of the hatching on each side of it.
-const reach = 3
-
-// Hatching is a patch if it fills a square of this side somewhere. A lone sliver is too narrow.
-const least_side = 8
+part proofs/patches
 
 pub type Patches {
   // A spot of each.
@@ -69,32 +68,46 @@ pub fn find_patches(sketch: Sketch, has_sealed: [Bool], is_open: [Bool]) -> Patc
   require has_sealed.size == sketch.size() and is_open.size == sketch.size()
   claim if result is some(patches) { patches.has_floor_of(sketch) }
 
+  // Every square of hatching is in a patch, and every patch starts from one.
+  claim every spot in 0..sketch.size() {
+    if is_corner(sketch, has_sealed, is_open, spot) {
+      result is some(patches) and patches.patch_of[spot] != nobody
+    }
+  }
+
+  claim if result is some(patches) {
+    every patch, start in patches.starts {
+      is_corner(sketch, has_sealed, is_open, start) and patches.patch_of[start] == patch
+    }
+  }
+
+  // A patch has all that's linked to its start, and nothing else.
+  claim if result is some(patches) {
+    is_linked_up(sketch, has_sealed, is_open, patches.starts, patches.patch_of, patches.sources)
+      and is_whole(sketch, has_sealed, is_open, patches.patch_of, patches.sources)
+  }
+
   // Growing the sealed paper and shrinking it again fills in the strokes between.
-  is_near = grown(sketch, has_sealed)
-  is_outside = grown(sketch, is_near.map(it => not it))
+  is_close = grown(sketch, has_sealed)
+  is_outside = grown(sketch, is_close.map(it => not it))
   is_hatched = List.filled_by(sketch.size(), spot => not is_open[spot] and not is_outside[spot])
+
+  corners = square_corners(sketch, is_hatched)
+  proof finds_corners(sketch, has_sealed, is_open, is_close, is_outside, is_hatched, corners)
 
   var starts = List<Int>()
   var patch_of = List.filled(sketch.size(), i32(nobody)), sources = patch_of
-  for start in square_corners(sketch, is_hatched) {
-    if patch_of[start] != nobody { continue }
-    var found: List<i32> = [start], done = 0
-    sources[start] = start
-    while found.get(done) is some(spot) {
-      done += 1
-      if not is_open[spot] { patch_of[spot] = i32(starts.size) }
-      for direction in 0..4 {
-        next = step(sketch, spot, direction)
-        is_part = has_sealed[next] or (is_near[next] and not is_open[next])
-        if not is_part or sources[next] != nobody { continue }
-
-        // An open spot stays its room's, so its sealed paper takes the color of one nearby.
-        sources[next] = if is_open[next] { sources[spot] } else { i32(next) }
-        found.push(i32(next))
-      }
+  for tried, start in corners {
+    invariant is_linked_up(sketch, has_sealed, is_open, starts, patch_of, sources)
+    invariant is_whole(sketch, has_sealed, is_open, patch_of, sources)
+    invariant every corner in corners[..tried] { patch_of[corner] != nobody }
+    invariant every patch, spot in starts {
+      is_corner(sketch, has_sealed, is_open, spot) and patch_of[spot] == patch
     }
 
+    if patch_of[start] != nobody { continue }
     starts.push(start)
+    spread_patch(edit patch_of, edit sources, starts, sketch, has_sealed, is_open, is_close)
   }
 
   if starts.is_empty() { return none }
@@ -102,8 +115,124 @@ pub fn find_patches(sketch: Sketch, has_sealed: [Bool], is_open: [Bool]) -> Patc
   Patches { starts, patch_of, sources, floor: Frozen.of(floor) }
 }
 
+// Each spot with a source is linked to the start of that source's patch. It's in the patch itself,
+// unless it's a room's paper.
+pub spec fn is_linked_up(
+  sketch: Sketch,
+  has_sealed: [Bool],
+  is_open: [Bool],
+  starts: [Int],
+  patch_of: [i32],
+  sources: [i32],
+) -> Bool {
+  patch_of.size == sources.size == is_open.size == sketch.size() and every spot, source in sources {
+    if source == nobody {
+      patch_of[spot] == nobody
+    } else {
+      0 <= source < patch_of.size
+        and 0 <= patch_of[source] < starts.size
+        and is_part(sketch, has_sealed, is_open, spot)
+        and are_linked(sketch, has_sealed, is_open, starts[patch_of[source]], spot)
+        and if is_open[spot] { patch_of[spot] == nobody } else { source == spot }
+    }
+  }
+}
+
+// Parts that touch have their sources in the same patch.
+pub spec fn is_whole(
+  sketch: Sketch,
+  has_sealed: [Bool],
+  is_open: [Bool],
+  patch_of: [i32],
+  sources: [i32],
+) -> Bool {
+  every a in 0..sources.size {
+    every b in 0..sources.size {
+      if sources[a] != nobody and do_touch(sketch, has_sealed, is_open, a, b) {
+        sources[b] != nobody and patch_of.get(sources[a]) == patch_of.get(sources[b])
+      }
+    }
+  }
+}
+
+// Gives the newest patch all that's linked to its start.
+fn spread_patch(
+  edit patch_of: List<i32>,
+  edit sources: List<i32>,
+  starts: [Int],
+  sketch: Sketch,
+  has_sealed: [Bool],
+  is_open: [Bool],
+  is_close: [Bool],
+) {
+  proved require has_sealed.size == sketch.size()
+    and is_grown_to(sketch, has_sealed, is_close, 0, sketch.height)
+  proved require starts.size > 0
+    and is_linked_up(sketch, has_sealed, is_open, starts, patch_of, sources)
+  proved require is_whole(sketch, has_sealed, is_open, patch_of, sources)
+  proved require starts.last() is some(last)
+    and is_part(sketch, has_sealed, is_open, last)
+    and not is_open[last]
+    and patch_of[last] == nobody
+  claim is_linked_up(sketch, has_sealed, is_open, starts, patch_of, sources)
+  claim is_whole(sketch, has_sealed, is_open, patch_of, sources)
+  claim keeps_owners(old patch_of, patch_of)
+    and patch_of[starts[starts.size - 1]] == starts.size - 1
+
+  patch = i32(starts.size - 1)
+  start = i32(starts[patch])
+  var found: List<i32> = [start], done = 0
+  sources[start] = start
+  patch_of[start] = patch
+  proof hatching.links_to_itself(sketch, has_sealed, is_open, start)
+  while found.get(done) is some(spot) {
+    invariant 0 <= done <= found.size
+      and keeps_owners(old patch_of, patch_of)
+      and patch_of[start] == patch
+    invariant is_linked_up(sketch, has_sealed, is_open, starts, patch_of, sources)
+    invariant is_spreading(sketch, has_sealed, is_open, patch_of, sources, patch, found, done)
+
+    for direction in 0..4 {
+      invariant 0 <= done < found.size
+        and found[done] == spot
+        and keeps_owners(old patch_of, patch_of)
+        and patch_of[start] == patch
+      invariant is_linked_up(sketch, has_sealed, is_open, starts, patch_of, sources)
+      invariant is_spreading(sketch, has_sealed, is_open, patch_of, sources, patch, found, done)
+      invariant every tried in 0..direction {
+        sources[step(sketch, spot, tried)] != nobody
+          or not is_part(sketch, has_sealed, is_open, step(sketch, spot, tried))
+      }
+
+      next = step(sketch, spot, direction)
+      belongs = has_sealed[next] or (is_close[next] and not is_open[next])
+      if not belongs or sources[next] != nobody { continue }
+      proof hatching.links_on(sketch, has_sealed, is_open, start, spot, next)
+
+      // An open spot stays its room's, so its sealed paper takes the color of one nearby.
+      if is_open[next] {
+        sources[next] = sources[spot]
+      } else {
+        sources[next] = i32(next)
+        patch_of[next] = patch
+      }
+
+      found.push(i32(next))
+    }
+
+    proof walking.has_four_steps(sketch, spot)
+    done += 1
+  }
+}
+
 // Whether each spot has a marked one within reach, both across and down.
 fn grown(sketch: Sketch, is_marked: [Bool]) -> List<Bool> {
+  proved require is_marked.size == sketch.size()
+  claim result.size == sketch.size()
+  claim every spot, is_reached in result {
+    is_reached == is_near(sketch, is_marked, spot % sketch.width, spot / sketch.width)
+  }
+
   (width, height) = (sketch.width, sketch.height)
   var is_reached = List.filled(sketch.size(), false)
 
@@ -111,12 +240,30 @@ fn grown(sketch: Sketch, is_marked: [Bool]) -> List<Bool> {
   // which has been seen so far reaches.
   var bottoms = List.filled(width, -1)
   for y in 0..height + reach {
+    invariant bottoms.size == width
+      and every column, bottom in bottoms { is_bottom(sketch, is_marked, column, y, bottom) }
+    invariant is_grown_to(sketch, is_marked, is_reached, 0, y - reach)
+
     var right = -1
     for x in 0..width + reach {
+      invariant is_right(sketch, is_marked, x, y, right)
+      invariant bottoms.size == width and every column, bottom in bottoms {
+        is_bottom(sketch, is_marked, column, if column < x - reach { y + 1 } else { y }, bottom)
+      }
+
+      invariant is_grown_to(sketch, is_marked, is_reached, x - reach, y - reach)
+
       if x < width and y < height and is_marked[y * width + x] { right = x + reach }
       (column, row) = (x - reach, y - reach)
       if column < 0 { continue }
+      prove is_right(sketch, is_marked, x + 1, y, right)
+      prove (column <= right) == is_near_in_row(sketch, is_marked, column, y)
       if column <= right { bottoms[column] = y + reach }
+      prove is_bottom(sketch, is_marked, column, y + 1, bottoms[column])
+      prove if row >= 0 {
+        (row <= bottoms[column]) == is_near(sketch, is_marked, column, row)
+      }
+
       if 0 <= row <= bottoms[column] { is_reached[row * width + column] = true }
     }
   }
@@ -126,13 +273,31 @@ fn grown(sketch: Sketch, is_marked: [Bool]) -> List<Bool> {
 
 // The bottom right corner of each square of `least_side` that's all hatched.
 fn square_corners(sketch: Sketch, is_hatched: [Bool]) -> List<i32> {
+  proved require is_hatched.size == sketch.size()
+  claim lists_corners(sketch, is_hatched, result, sketch.size())
+
   var corners = List<i32>(), heights = List.filled(sketch.width, 0)
   for y in 0..sketch.height {
+    invariant heights.size == sketch.width
+      and every x, height in heights { is_height(sketch, is_hatched, x, y, height) }
+    invariant lists_corners(sketch, is_hatched, corners, y * sketch.width)
+
     var run = 0
-    for x, edit height in heights {
+    for x in 0..sketch.width {
+      invariant heights.size == sketch.width and every a, height in heights {
+        is_height(sketch, is_hatched, a, if a < x { y + 1 } else { y }, height)
+      }
+
+      invariant 0 <= run <= x and (run == x or heights[x - run - 1] < least_side)
+      invariant every a in x - run..x { heights[a] >= least_side }
+      invariant lists_corners(sketch, is_hatched, corners, y * sketch.width + x)
+
       spot = y * sketch.width + x
-      height = if is_hatched[spot] { height + 1 } else { 0 }
-      run = if height >= least_side { run + 1 } else { 0 }
+      heights[x] = if is_hatched[spot] { heights[x] + 1 } else { 0 }
+      run = if heights[x] >= least_side { run + 1 } else { 0 }
+      prove is_height(sketch, is_hatched, x, y + 1, heights[x])
+      prove (run >= least_side) == ends_square(sketch, is_hatched, x, y)
+      prove spot % sketch.width == x and spot / sketch.width == y
       if run >= least_side { corners.push(i32(spot)) }
     }
   }

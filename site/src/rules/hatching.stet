@@ -1,0 +1,101 @@
+// What it means for hatching to be a patch. Nothing here runs: patches.stet is proved to follow it.
+import ./sketch { Sketch }
+import ./walking { are_side_by_side }
+
+// A stroke that's up to twice this many spots thick is part of the hatching on each side of it.
+pub const reach = 3
+
+// Hatching is a patch if it fills a square of this side somewhere. A lone sliver is too narrow.
+pub const least_side = 8
+
+pub spec fn is_marked_at(sketch: Sketch, is_marked: [Bool], x: Int, y: Int) -> Bool {
+  0 <= x < sketch.width and 0 <= y < sketch.height and is_marked.get(y * sketch.width + x) == true
+}
+
+// Some marked spot is within reach, both across and down.
+pub spec fn is_near(sketch: Sketch, is_marked: [Bool], x: Int, y: Int) -> Bool {
+  any b in y - reach..=y + reach {
+    any a in x - reach..=x + reach { is_marked_at(sketch, is_marked, a, b) }
+  }
+}
+
+// The spot is no room's paper, and there's sealed paper near everything that's near it.
+pub spec fn is_hatched(
+  sketch: Sketch,
+  has_sealed: [Bool],
+  is_open: [Bool],
+  x: Int,
+  y: Int,
+) -> Bool {
+  0 <= x < sketch.width
+    and 0 <= y < sketch.height
+    and not is_marked_at(sketch, is_open, x, y)
+    and every b in y - reach..=y + reach {
+      every a in x - reach..=x + reach {
+        if 0 <= a < sketch.width and 0 <= b < sketch.height { is_near(sketch, has_sealed, a, b) }
+      }
+    }
+}
+
+// The spot is the bottom right corner of a square that's all hatched.
+pub spec fn is_corner(sketch: Sketch, has_sealed: [Bool], is_open: [Bool], spot: Int) -> Bool {
+  (x, y) = (spot % sketch.width, spot / sketch.width)
+  0 <= spot < sketch.size() and every b in y - least_side + 1..=y {
+    every a in x - least_side + 1..=x { is_hatched(sketch, has_sealed, is_open, a, b) }
+  }
+}
+
+// A patch goes on over sealed paper, and over the ink that's near it.
+pub spec fn is_part(sketch: Sketch, has_sealed: [Bool], is_open: [Bool], spot: Int) -> Bool {
+  0 <= spot < sketch.size()
+    and has_sealed.size == is_open.size == sketch.size()
+    and (has_sealed[spot]
+      or (not is_open[spot]
+        and is_near(sketch, has_sealed, spot % sketch.width, spot / sketch.width)))
+}
+
+pub spec fn do_touch(sketch: Sketch, has_sealed: [Bool], is_open: [Bool], a: Int, b: Int) -> Bool {
+  are_side_by_side(sketch.width, a, b)
+    and is_part(sketch, has_sealed, is_open, a)
+    and is_part(sketch, has_sealed, is_open, b)
+}
+
+// There's a chain of touching parts between the two. As for `can_walk`, that's so just when no
+// fence divides them.
+pub spec fn are_linked(
+  sketch: Sketch,
+  has_sealed: [Bool],
+  is_open: [Bool],
+  from: Int,
+  to: Int,
+) -> Bool {
+  opaque
+
+  0 <= from < sketch.size() and 0 <= to < sketch.size() and every inside: List<Bool> {
+    if inside.size == sketch.size() and every a in 0..inside.size {
+      every b in 0..inside.size {
+        if do_touch(sketch, has_sealed, is_open, a, b) { inside[a] == inside[b] }
+      }
+    } {
+      inside[from] == inside[to]
+    }
+  }
+}
+
+pub proof fn links_to_itself(sketch: Sketch, has_sealed: [Bool], is_open: [Bool], spot: Int) {
+  require 0 <= spot < sketch.size()
+  claim are_linked(sketch, has_sealed, is_open, spot, spot)
+}
+
+pub proof fn links_on(
+  sketch: Sketch,
+  has_sealed: [Bool],
+  is_open: [Bool],
+  from: Int,
+  spot: Int,
+  next: Int,
+) {
+  require are_linked(sketch, has_sealed, is_open, from, spot)
+    and do_touch(sketch, has_sealed, is_open, spot, next)
+  claim are_linked(sketch, has_sealed, is_open, from, next)
+}
