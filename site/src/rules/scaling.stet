@@ -11,7 +11,20 @@ pub fn under_middles(count: Size, other_count: Span) -> List<i32> {
     2 * other * count <= (2 * pixel + 1) * other_count < 2 * (other + 1) * count
   }
 
+  claim every pixel, other in result {
+    other == under_middle(pixel, count, other_count) and 0 <= other < other_count
+  }
+
   List.filled_by(count, pixel => i32((2 * pixel + 1) * other_count / (2 * count)))
+}
+
+// The same for one pixel.
+pub spec fn under_middle(pixel: Int, count: Int, other_count: Int) -> Int {
+  opaque
+
+  claim if 0 <= pixel < count and other_count > 0 { 0 <= result < other_count }
+
+  if count > 0 { (2 * pixel + 1) * other_count / (2 * count) } else { 0 }
 }
 
 expect under_middles(3, 3) == [0, 1, 2]

@@ -5,6 +5,7 @@ import ./scaling { Span, under_middles }
 const white = 255
 
 pub type Scan { pub readonly width: Span, pub readonly height: Span, greys: List<u8>, limit: u8 }
+  claim @greys.size == @width * @height
 
 // A picture that's small enough to be read as one tile.
 pub fn Scan.new(bytes: [u8], width: Span, height: Span) -> Scan {
@@ -16,9 +17,17 @@ pub fn Scan.new(bytes: [u8], width: Span, height: Span) -> Scan {
 // Pixels are numbered row by row from the top left.
 pub fn Scan.is_ink(self, pixel: Int) -> Bool { @greys[pixel] < @limit }
 
-pub fn Scan.is_ink_at(self, x: Int, y: Int) -> Bool { @is_ink(y * @width + x) }
+pub fn Scan.is_ink_at(self, x: Int, y: Int) -> Bool {
+  claim result == @has_ink(x, y)
+
+  @is_ink(y * @width + x)
+}
 
 pub fn Scan.rows(self) -> List<List<Bool>> {
+  claim result.size == @height and every y, row in result {
+    row.size == @width and every x, is_ink in row { is_ink == @has_ink(x, y) }
+  }
+
   List.filled_by(@height, y => List.filled_by(@width, x => @is_ink_at(x, y)))
 }
 
@@ -26,7 +35,10 @@ pub spec fn Scan.has_ink(self, x: Int, y: Int) -> Bool {
   0 <= y * @width + x < @greys.size and @greys[y * @width + x] < @limit
 }
 
+pub spec fn Scan.has_pixel(self, x: Int, y: Int) -> Bool { 0 <= x < @width and 0 <= y < @height }
+
 pub fn Scan.first_ink_across(self, y: Int, from: Int, to: Int) -> Int? {
+  claim if result is some(x) { from <= x <= to and @has_ink(x, y) }
   claim (result is none) == every x in from..=to { not @has_ink(x, y) }
 
   for x in from..=to {
@@ -37,6 +49,7 @@ pub fn Scan.first_ink_across(self, y: Int, from: Int, to: Int) -> Int? {
 }
 
 pub fn Scan.first_ink_down(self, x: Int, from: Int, to: Int) -> Int? {
+  claim if result is some(y) { from <= y <= to and @has_ink(x, y) }
   claim (result is none) == every y in from..=to { not @has_ink(x, y) }
 
   for y in from..=to {
@@ -57,6 +70,7 @@ pub type Scanner {
   greys: List<u8>,
   counts: [Int; 256] = [0; 256],
 }
+  claim @greys.size == @width * @height
 
 pub fn Scanner.new(
   picture_width: Size,
@@ -105,14 +119,63 @@ pub fn Scan.enlarged(take self, width: Span, height: Span) -> Scan {
 // Each of its four edges is part of it.
 pub data Bounds { left: Int, top: Int, right: Int, bottom: Int }
 
+pub spec fn Bounds.has(self, x: Int, y: Int) -> Bool {
+  @left <= x <= @right and @top <= y <= @bottom
+}
+
 pub fn Scan.rub_out(edit self, bounds: Bounds) {
-  for y in bounds.top..=bounds.bottom {
-    for x in bounds.left..=bounds.right { @greys[y * @width + x] = white }
+  require bounds.left >= 0 and bounds.right < @width
+  claim @width == old @width and @height == old @height
+  claim every y in 0..@height {
+    every x in 0..@width {
+      @has_ink(x, y) == ((old self).has_ink(x, y) and not bounds.has(x, y))
+    }
+  }
+
+  for y in bounds.top..bounds.bottom + 1 {
+    invariant is_rubbed_out_to(old self, @greys, bounds, bounds.left, y)
+
+    for x in bounds.left..bounds.right + 1 {
+      invariant is_rubbed_out_to(old self, @greys, bounds, x, y)
+
+      @greys[y * @width + x] = white
+    }
+  }
+}
+
+spec fn is_rubbed_out_to(before: Scan, greys: [u8], bounds: Bounds, column: Int, row: Int) -> Bool {
+  greys.size == before.greys.size and every pixel, grey in greys {
+    (x, y) = (pixel % before.width, pixel / before.width)
+    grey
+      == if bounds.has(x, y) and (y < row or (y == row and x < column)) {
+        white
+      } else {
+        before.greys[pixel]
+      }
+  }
+}
+
+// The bounds are on the page, and fit in a square of this side.
+pub spec fn Scan.is_small(self, bounds: Bounds, side: Int) -> Bool {
+  @has_pixel(bounds.left, bounds.top)
+    and @has_pixel(bounds.right, bounds.bottom)
+    and 0 <= bounds.right - bounds.left < side
+    and 0 <= bounds.bottom - bounds.top < side
+}
+
+// They also have all the ink that's within `reach` of them.
+pub spec fn Scan.is_speck(self, bounds: Bounds, side: Int, reach: Int) -> Bool {
+  @is_small(bounds, side) and every y in bounds.top - reach..=bounds.bottom + reach {
+    every x in bounds.left - reach..=bounds.right + reach {
+      if @has_pixel(x, y) and @has_ink(x, y) { bounds.has(x, y) }
+    }
   }
 }
 
 // Each bit of ink that fits in a square of this side, and has no other ink within `reach`.
 pub fn Scan.specks(self, side: Span, reach: Span) -> List<Bounds> {
+  claim every speck in result { @is_speck(speck, side, reach) }
+
   var found = List<Bounds>()
   for pixel in 0..@width * @height {
     if not @is_ink(pixel) { continue }
@@ -129,11 +192,28 @@ pub fn Scan.specks(self, side: Span, reach: Span) -> List<Bounds> {
 // Takes in the ink that's near this pixel, and the ink near that, until there's no more or too
 // much.
 pub fn Scan.speck_at(self, x: Int, y: Int, side: Span, reach: Span) -> Bounds? {
+  proved require @has_pixel(x, y)
+  claim if result is some(speck) { speck.has(x, y) and @is_speck(speck, side, reach) }
+
   var speck = Bounds { left: x, top: y, right: x, bottom: y }
   loop {
+    invariant speck.has(x, y) and @is_small(speck, side)
+
     before = speck
     for row in max(before.top - reach, 0)..min(before.bottom + reach + 1, @height) {
+      invariant speck.has(x, y) and @is_small(speck, side)
+      invariant every b in max(before.top - reach, 0)..row {
+        every a in max(before.left - reach, 0)..min(before.right + reach + 1, @width) {
+          speck.has(a, b) or not @has_ink(a, b)
+        }
+      }
+
       for column in max(before.left - reach, 0)..min(before.right + reach + 1, @width) {
+        invariant speck.has(x, y) and @is_small(speck, side)
+        invariant every a in max(before.left - reach, 0)..column {
+          speck.has(a, row) or not @has_ink(a, row)
+        }
+
         if not @is_ink_at(column, row) { continue }
         speck = Bounds {
           left: min(speck.left, column),
