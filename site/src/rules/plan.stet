@@ -160,6 +160,8 @@ pub fn Plan.add_patches(edit self, patches: Patches) {
 
 // Whether a spot is out in the open part of its room, and not by a wall or in a corner.
 pub fn Plan.is_roomy(self, spot: Int) -> Bool {
+  claim if @sketch.fits(room_width(@stick), spot) { result }
+
   room = @room_of[spot]
   room != nobody and @floor.fits(@rooms[room].stick, spot)
 }

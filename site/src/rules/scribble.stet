@@ -1,6 +1,6 @@
 // Decides which rooms a rough scribble means, and what it does to the dabs that are there.
 import ./color { Color }
-import ./layer { Dab }
+import ./layer { Dab, has_any_dab, is_in_the_open }
 import ./plan { Plan }
 
 // A scribble is kept as dabs about this many pixels apart.
@@ -13,8 +13,23 @@ pub type Tool = fill | share | wipe
 pub fn dabs_for(plan: Plan, trail: [Int], color: Color) -> List<Dab> {
   claim every dab in result { dab.color == color and is_touched(plan, trail, dab.spot) }
 
+  // The harm: a scribble is never lost. Each room that it ran through in the open gets a dab, and
+  // so does some room, if it touched any paper at all.
+  claim every spot in trail {
+    if is_in_the_open(plan, spot) { has_any_dab(plan, result, plan.room_of[spot]) }
+  }
+
+  claim every spot in trail {
+    if is_on_paper(plan, spot) { not result.is_empty() }
+  }
+
   var spots = List<Int>(), counts = Map<i32, Int>()
-  for spot in trail {
+  for done, spot in trail {
+    invariant every room, count in counts { count > 0 and has_spot_in(plan, spots, room) }
+    invariant every passed in trail[..done] {
+      if is_in_the_open(plan, passed) { counts.has(plan.room_of[passed]) }
+    }
+
     if not plan.is_roomy(spot) { continue }
     edit count = counts.get_or_insert(plan.room_of[spot], 0)
     if count % dab_spacing == 0 { spots.push(spot) }
@@ -23,8 +38,14 @@ pub fn dabs_for(plan: Plan, trail: [Int], color: Color) -> List<Dab> {
 
   var meant = trail.filter(spot => is_well_inside(plan, spot))
   if spot_in_main_room(plan, trail) is some(spot) { meant.push(spot) }
-  for spot in meant {
+  for done, spot in meant {
     invariant every chosen in spots { is_touched(plan, trail, chosen) }
+    invariant every room, _ in counts { has_spot_in(plan, spots, room) }
+    invariant every passed in trail {
+      if is_in_the_open(plan, passed) { counts.has(plan.room_of[passed]) }
+    }
+
+    invariant done == 0 or not spots.is_empty()
 
     if counts.has(plan.room_of[spot]) { continue }
     counts[plan.room_of[spot]] = 1
@@ -40,6 +61,16 @@ pub spec fn is_touched(plan: Plan, trail: [Int], spot: Int) -> Bool {
     and any passed in trail { plan.room_of.get(passed) == plan.room_of[spot] }
 }
 
+pub spec fn is_on_paper(plan: Plan, spot: Int) -> Bool {
+  0 <= spot < plan.room_of.size and plan.floor.clearance[spot] > 0 and plan.room_of[spot] >= 0
+}
+
+spec fn has_spot_in(plan: Plan, spots: [Int], room: Int) -> Bool {
+  any spot in spots {
+    plan.room_of.get(spot) is some(its_room) and its_room == room
+  }
+}
+
 // A small room has little floor where the stick fits, so halfway to its heart is far enough.
 fn is_well_inside(plan: Plan, spot: Int) -> Bool {
   room = plan.rooms.get(plan.room_of[spot]) else return false
@@ -48,6 +79,7 @@ fn is_well_inside(plan: Plan, spot: Int) -> Bool {
 
 fn spot_in_main_room(plan: Plan, trail: [Int]) -> Int? {
   claim if result is some(spot) { trail.has(spot) }
+  claim result is not none or every spot in trail { not is_on_paper(plan, spot) }
 
   on_paper = trail.filter(spot => plan.floor.is_paper(spot) and plan.room_of[spot] >= 0)
   var counts = List.filled(plan.rooms.size, 0)
