@@ -2,6 +2,7 @@
 import ./color { Color }
 import ./layer { Dab, has_any_dab, is_in_the_open }
 import ./plan { Plan }
+import ./walking { any_paper, can_walk }
 
 // A scribble is kept as dabs about this many pixels apart.
 const dab_spacing = 6
@@ -25,6 +26,7 @@ pub fn dabs_for(plan: Plan, trail: [Int], color: Color) -> List<Dab> {
 
   var spots = List<Int>(), counts = Map<i32, Int>()
   for done, spot in trail {
+    invariant every chosen in spots { is_touched(plan, trail, chosen) }
     invariant every room, count in counts { count > 0 and has_spot_in(plan, spots, room) }
     invariant every passed in trail[..done] {
       if is_in_the_open(plan, passed) { counts.has(plan.room_of[passed]) }
@@ -55,10 +57,14 @@ pub fn dabs_for(plan: Plan, trail: [Int], color: Color) -> List<Dab> {
   spots.map(spot => Dab { spot, color })
 }
 
-// The trail runs through the room that this spot is in.
+// The spot is paper, and the trail runs over paper in the same room. There's no line between them,
+// unless that part of the trail is sealed off, as in a patch.
 pub spec fn is_touched(plan: Plan, trail: [Int], spot: Int) -> Bool {
-  0 <= spot < plan.room_of.size
-    and any passed in trail { plan.room_of.get(passed) == plan.room_of[spot] }
+  is_on_paper(plan, spot) and any passed in trail {
+    is_on_paper(plan, passed)
+      and plan.room_of[passed] == plan.room_of[spot]
+      and (plan.is_spare[passed] or can_walk(plan.sketch, any_paper, passed, spot))
+  }
 }
 
 pub spec fn is_on_paper(plan: Plan, spot: Int) -> Bool {
@@ -73,12 +79,15 @@ spec fn has_spot_in(plan: Plan, spots: [Int], room: Int) -> Bool {
 
 // A small room has little floor where the stick fits, so halfway to its heart is far enough.
 fn is_well_inside(plan: Plan, spot: Int) -> Bool {
+  claim if result { is_on_paper(plan, spot) }
+
   room = plan.rooms.get(plan.room_of[spot]) else return false
-  4 * Int(plan.floor.clearance[spot]) >= plan.floor.clearance[room.heart]
+  plan.floor.is_paper(spot)
+    and 4 * Int(plan.floor.clearance[spot]) >= plan.floor.clearance[room.heart]
 }
 
 fn spot_in_main_room(plan: Plan, trail: [Int]) -> Int? {
-  claim if result is some(spot) { trail.has(spot) }
+  claim if result is some(spot) { trail.has(spot) and is_on_paper(plan, spot) }
   claim result is not none or every spot in trail { not is_on_paper(plan, spot) }
 
   on_paper = trail.filter(spot => plan.floor.is_paper(spot) and plan.room_of[spot] >= 0)
@@ -87,14 +96,18 @@ fn spot_in_main_room(plan: Plan, trail: [Int]) -> Int? {
   on_paper.max_by(spot => counts[plan.room_of[spot]])
 }
 
-// The dog can't start in a corner, since its stick wouldn't fit there.
+// The dog can't start in a corner, since its stick wouldn't fit there. Nor can it start in a sealed
+// pocket behind the corner's wall, where a dab wouldn't be kept.
 fn nearest_roomy_spot(plan: Plan, corner: Int) -> Int {
-  claim 0 <= result < plan.room_of.size and plan.room_of[result] == plan.room_of[corner]
+  proved require is_on_paper(plan, corner)
+  claim is_on_paper(plan, result) and plan.room_of[result] == plan.room_of[corner]
+  claim plan.is_spare[corner] or not plan.is_spare[result]
 
   room = plan.room_of[corner]
   var nearest = corner, least = Int.max_value()
   for spot, owner in plan.room_of {
     if owner != room or not plan.is_roomy(spot) { continue }
+    if plan.is_spare[spot] and not plan.is_spare[corner] { continue }
     distance = plan.floor.squared_distance(corner, spot)
     if distance < least { (nearest, least) = (spot, distance) }
   }

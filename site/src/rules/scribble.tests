@@ -33,6 +33,16 @@ test "a tap in a corner starts the dog at the nearest spot where the stick fits"
   expect dabs_for(house(), [79], red) == [Dab { spot: 6 * 80 + 73, color: red }]
 }
 
+test "a tap in a corner doesn't start the dog in a sealed pocket, though that's nearer" {
+  // A passage runs right from the room, and ends beside a pocket in the shape of a plus.
+  sketch = drawn(80, 50, (x, y) => {
+    x >= 30 and not (y == 20 and x < 50) and (x - 53).abs() + (y - 20).abs() > 1
+  })
+
+  dabs = dabs_for(Plan(Frozen.of(sketch), 2), [20 * 80 + 49], red)
+  expect dabs == [Dab { spot: 20 * 80 + 29, color: red }]
+}
+
 test "a scribble that hugs a wall means the room that has most of it" {
   plan = house()
   expect corners(plan, dabs_for(plan, along_row(35, 37, 45), red)) == [blank, blank, red]

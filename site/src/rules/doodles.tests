@@ -1,0 +1,141 @@
+// Takes generated doodles all the way to their color layer, as the page does.
+import random
+import ./layer { Dab, blank, paint }
+import ./pack { dabs_for_the_rest }
+import ./plan { Plan }
+import ./samples { scanned }
+import ./scaling { under_middles }
+import ./scan { Scan }
+import ./scribble { dabs_for }
+import ./sketch { Sketch }
+import ./stick { Stick }
+import ./tracing { Tracing }
+import ./walls { find_walls }
+
+const red = 0xff0000
+
+const grid_width = 44
+const grid_height = 36
+
+type ChosenStick = Int where 2 <= it <= 20
+
+// From the size of the grid to over four times that, and seldom a whole multiple.
+type PictureWidth = Int where grid_width <= it <= 190
+
+data Doodle { scan: Scan, sketch: Frozen<Sketch>, tracing: Tracing }
+
+fn doodle(seed: u32, width: PictureWidth) -> Doodle {
+  height = width * grid_height / grid_width
+  ink = doodled(seed, width, height)
+  scan = scanned(width, height, (x, y) => ink[y * width + x])
+  sketch = Frozen.of(Sketch(grid_width, grid_height, find_walls(scaled_down(scan), scan)))
+  Doodle { scan, sketch, tracing: Tracing(scan, sketch) }
+}
+
+// Strokes, rings, hatched boxes and specks, which cross each other anyhow.
+fn doodled(seed: u32, width: Int, height: Int) -> List<Bool> {
+  var rng = random.new(Int(seed)), ink = List.filled(width * height, false)
+  spot = F64(width) / F64(grid_width)
+  for _ in 0..rng.below(14) + 2 {
+    (kind, angle) = (rng.below(7), rng.float() * 3.1416)
+    (x, y) = (rng.float() * F64(width), rng.float() * F64(height))
+    (size, nib) = ((2.0 + 14.0 * rng.float()) * spot, 1.0 + rng.float() * rng.float() * 2.0 * spot)
+    (apart, sine, cosine) = (nib + (0.5 + 3.0 * rng.float()) * spot, angle.sin(), angle.cos())
+    for pixel, edit is_ink in ink {
+      (right, down) = (F64(pixel % width) - x, F64(pixel / width) - y)
+      (across, along) = (right * cosine + down * sine, down * cosine - right * sine)
+      is_boxed = max(across.abs(), along.abs()) < size
+      is_ruled = (across + 1000.0) % apart < nib
+      is_ink = is_ink or match kind {
+        0 | 1 => 0.0 <= across < nib
+        2 => 0.0 <= across < nib and along.abs() < 2.0 * size
+        3 => size <= across.hypot(along) < size + nib
+        4 => is_boxed and is_ruled
+        5 => is_boxed and (is_ruled or (along + 1000.0) % apart < nib)
+        else => is_boxed and is_ruled and (along + 1000.0) % apart < nib
+      }
+    }
+  }
+
+  ink
+}
+
+fn scaled_down(scan: Scan) -> Scan {
+  var light = List.filled(grid_width * grid_height, 0), counts = copy light
+  columns = under_middles(scan.width, grid_width)
+  for y, row in under_middles(scan.height, grid_height) {
+    for x, column in columns {
+      counts[row * grid_width + column] += 1
+      if not scan.is_ink_at(x, y) { light[row * grid_width + column] += 255 }
+    }
+  }
+
+  Scan(
+    List.filled_by(4 * light.size, at => u8(light[at / 4] / counts[at / 4])),
+    grid_width,
+    grid_height,
+  )
+}
+
+fn Doodle.plan(self, stick: Stick) -> Plan {
+  var plan = Plan(@sketch, stick)
+  if @tracing.patches is some(patches) { plan.add_patches(patches) }
+  plan
+}
+
+fn Doodle.tap(self, plan: Plan, spot: Int) -> List<Dab> {
+  dabs_for(plan, @tracing.as_shown(plan, [spot]), red)
+}
+
+fn Doodle.layer(self, plan: Plan, dabs: [Dab]) -> List<i32> {
+  @tracing.layer(paint(plan, dabs), @scan.width, @scan.height)
+}
+
+fn Doodle.middle(self, spot: Int) -> Int {
+  (2 * (spot / grid_width) + 1) * @scan.height / (2 * grid_height) * @scan.width
+    + (2 * (spot % grid_width) + 1) * @scan.width / (2 * grid_width)
+}
+
+test "whatever a tap colors is still colored when the picture is opened again" (
+  seed: u32,
+  width: PictureWidth,
+  stick: ChosenStick,
+) {
+  page = doodle(seed, width)
+  plan = page.plan(stick)
+  for spot in 0..plan.room_of.size {
+    for dab in page.tap(plan, spot) {
+      expect (spot, page.tracing.put_back(page.sketch, dab)) == (spot, some(dab))
+    }
+  }
+}
+
+test "the pack colors every room, and its dabs are kept" (
+  seed: u32,
+  width: PictureWidth,
+  stick: ChosenStick,
+) {
+  page = doodle(seed, width)
+  plan = page.plan(stick)
+  dabs = dabs_for_the_rest(plan, [], none)
+  expect dabs.map(dab => Int(plan.room_of[dab.spot]))
+    == List.filled_by(plan.rooms.size, room => room)
+  expect dabs.all(dab => page.tracing.put_back(page.sketch, dab) == dab)
+  expect plan.rooms.is_empty() or not page.layer(plan, dabs).has(blank)
+}
+
+test "a tap on paper that the grid has sealed off means the room whose color shows there" (
+  seed: u32,
+  width: PictureWidth,
+  stick: ChosenStick,
+) {
+  page = doodle(seed, width)
+  plan = page.plan(stick)
+  shown = page.tracing.layer(plan.room_of, page.scan.width, page.scan.height)
+  for spot in 0..plan.room_of.size {
+    if not plan.is_spare[spot] or page.scan.is_ink(page.middle(spot)) { continue }
+    for dab in page.tap(plan, spot) {
+      expect (spot, plan.room_of[dab.spot]) == (spot, shown[page.middle(spot)])
+    }
+  }
+}
