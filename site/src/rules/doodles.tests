@@ -3,6 +3,7 @@ import random
 import ./layer { Dab, blank, paint }
 import ./pack { dabs_for_the_rest }
 import ./plan { Plan }
+import ./race { nobody }
 import ./samples { scanned }
 import ./scaling { under_middles }
 import ./scan { Scan }
@@ -10,6 +11,7 @@ import ./scribble { dabs_for }
 import ./sketch { Sketch }
 import ./stick { Stick }
 import ./tracing { Tracing }
+import ./walking { step }
 import ./walls { find_walls }
 
 const red = 0xff0000
@@ -138,4 +140,32 @@ test "a tap on paper that the grid has sealed off means the room whose color sho
       expect (spot, plan.room_of[dab.spot]) == (spot, shown[page.middle(spot)])
     }
   }
+}
+
+// The spots of the rooms' own paper that are in a patch, or beside a wall that it has rubbed out.
+fn Doodle.spots_lost_to_patches(self) -> List<Int> {
+  patches = @tracing.patches else return []
+  plan = @plan(8)
+  List.filled_by(plan.room_of.size, spot => spot).filter(spot => {
+    is_widened = [0, 1, 2, 3].any(direction => {
+      next = step(@sketch, spot, direction)
+      plan.floor.is_paper(next) != @sketch.is_paper(next)
+    })
+
+    not plan.is_spare[spot] and (patches.patch_of[spot] != nobody or is_widened)
+  })
+}
+
+test "a patch takes none of a room's paper, and none of its walls" (
+  seed: u32,
+  width: PictureWidth,
+) {
+  expect doodle(seed, width).spots_lost_to_patches() == []
+}
+
+test "a spot with dust on its middle is still its room's, though a patch is near" {
+  page = doodle(0, 78)
+  spot = 14 * grid_width + 5
+  expect page.sketch.is_paper(spot) and page.scan.is_ink(page.middle(spot))
+  expect page.tracing.patches is not none and page.spots_lost_to_patches() == []
 }

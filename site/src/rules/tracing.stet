@@ -8,6 +8,7 @@ import ./scaling { Span, under_middles }
 import ./scan { Scan }
 import ./sketch { Sketch }
 import ./stick { clearance_for }
+import ./walking { step }
 
 // What a pixel holds until it has a spot. One that never gets one is on a page with no rooms.
 const paper = -1
@@ -49,7 +50,8 @@ pub fn Tracing.new(scan: Scan, sketch: Sketch) -> Tracing {
 
   // From there each color goes as far as the paper does, and only then under the lines.
   var shore = spread(edit spots, width, rim(spots, width))
-  joined = at_middles(spots, width, height, sketch)
+  var joined = at_middles(spots, width, height, sketch)
+  join_past_dust(edit joined, sketch)
   is_open = List.filled_by(sketch.size(), spot => sketch.is_paper(spot) and joined[spot] >= 0)
   patches = find_patches(sketch, with_sealed_paper(spots, width, height, sketch), is_open)
   if patches is some(found) { shore.append(fill_patches(edit spots, width, height, found)) }
@@ -118,6 +120,28 @@ fn at_middles(spots: [i32], width: Span, height: Span, sketch: Sketch) -> List<i
 
     found
   })
+}
+
+// Dust can hide the middle of a spot of paper, which is then joined to whatever its neighbors are.
+fn join_past_dust(edit joined: List<i32>, sketch: Sketch) {
+  var waiting = List<i32>()
+  for spot, to in joined {
+    if to < 0 and sketch.is_paper(spot) { waiting.push(i32(spot)) }
+  }
+
+  while waiting.pop() is some(spot) {
+    if joined[spot] >= 0 { continue }
+    for direction in 0..4 {
+      next = step(sketch, spot, direction)
+      if joined[next] >= 0 and sketch.is_paper(next) { joined[spot] = joined[next] }
+    }
+
+    if joined[spot] < 0 { continue }
+    for direction in 0..4 {
+      next = step(sketch, spot, direction)
+      if joined[next] < 0 and sketch.is_paper(next) { waiting.push(i32(next)) }
+    }
+  }
 }
 
 // Whether each spot has a pixel that's still `paper`, though the rooms' colors have spread.
