@@ -19,7 +19,8 @@ pub type Patches {
   // The sketch with the hatching of its patches rubbed out.
   pub readonly floor: Frozen<Sketch>,
 }
-  claim @patch_of.size == @floor.size()
+  claim @patch_of.size == @sources.size == @floor.size()
+  claim every source in @sources { source >= nobody }
   claim every patch in @patch_of { patch == nobody or 0 <= patch < @starts.size }
 
 // Whether the floor is this sketch's, with no wall added, and none missing outside a patch.

@@ -4,11 +4,16 @@ import ./layer { Dab, blank }
 import ./patches { Patches, find_patches }
 import ./plan { Plan, nook_width }
 import ./race { nobody }
-import ./scaling { Span, under_middles }
+import ./scaling { Span, under_middle, under_middles }
 import ./scan { Scan }
+import ./sides {
+  are_joined, is_clear, is_outlined, is_wide, leads_to, leads_to_room, no_dust, spot_under,
+}
 import ./sketch { Sketch }
 import ./stick { clearance_for }
 import ./walking { step }
+
+part proofs/tracing
 
 // What a pixel holds until it has a spot. One that never gets one is on a page with no rooms.
 const paper = -1
@@ -23,10 +28,77 @@ pub type Tracing {
   // For each spot of the grid, the one that its middle is joined to by paper, or `paper` or `ink`.
   joined: List<i32>,
   pub readonly patches: Patches?,
+  // What it was traced from.
+  pub readonly scan: ProofOnly<Scan>,
+  pub readonly sketch: ProofOnly<Sketch>,
 }
+  claim @width == @scan.width >= @sketch.width and @height == @scan.height >= @sketch.height
+  claim @spots.size == (@width + 2) * (@height + 2)
+  // Paper that's joined to any room takes its color from a spot that it's joined to. In a wide spot
+  // it's that one.
+  claim every y in 0..@height {
+    every x in 0..@width {
+      keeps_to_its_side(@scan, @sketch, x, y, spot_in(@spots, @width, x, y))
+    }
+  }
+
+pub spec fn keeps_to_its_side(scan: Scan, sketch: Sketch, x: Int, y: Int, spot: Int) -> Bool {
+  own = spot_under(sketch, scan.width, scan.height, x, y)
+  if is_wide(sketch, own) { return spot == own }
+  if not scan.has_ink(x, y) and leads_to_room(scan, sketch, x, y) {
+    leads_to(scan, sketch, x, y, spot)
+  }
+}
+
+pub spec fn spot_in(spots: [i32], width: Int, x: Int, y: Int) -> Int {
+  spots.get(place(width, x, y)) else margin
+}
+
+// The spot whose color a pixel of the scan shows. It's negative if there's none.
+pub spec fn Tracing.spot_at(self, x: Int, y: Int) -> Int { spot_in(@spots, @width, x, y) }
 
 // `sketch` has a wall wherever the scan has a line.
 pub fn Tracing.new(scan: Scan, sketch: Sketch) -> Tracing {
+  require scan.width >= sketch.width and scan.height >= sketch.height
+  claim result.scan == scan and result.sketch == sketch
+
+  (width, height) = (scan.width, scan.height)
+  var spots = seeded(scan, sketch)
+  spec seeds = spots
+
+  // From there each color goes as far as the paper does, and only then under the lines.
+  var shore = spread(edit spots, width, rim(spots, width))
+  proof traces_the_paper(scan, sketch, seeds, spots, shore)
+  spec traced = spots
+  var joined = at_middles(spots, width, height, sketch)
+  join_past_dust(edit joined, sketch)
+  is_open = List.filled_by(sketch.size(), spot => sketch.is_paper(spot) and joined[spot] >= 0)
+  patches = find_patches(sketch, with_sealed_paper(spots, width, height, sketch), is_open)
+  if patches is some(found) { shore.append(fill_patches(edit spots, width, height, found)) }
+  _ = spread(edit spots, width, shore, is_under_ink: true)
+  prove every y in 0..height {
+    every x in 0..width {
+      keeps_to_its_side(scan, sketch, x, y, spot_in(spots, width, x, y))
+    }
+  } by {
+    has_place(width, height, x, y)
+  }
+
+  Tracing {
+    width,
+    height,
+    spots,
+    joined,
+    patches,
+    scan: proof_only(scan),
+    sketch: proof_only(sketch),
+  }
+}
+
+// Gives the pixels of each wide spot that spot.
+fn seeded(scan: Scan, sketch: Sketch) -> List<i32> {
+  claim is_seeded_to(scan, sketch, result, 0, scan.height)
+
   (width, height) = (scan.width, scan.height)
   var spots = List.filled((width + 2) * (height + 2), i32(margin))
 
@@ -35,8 +107,13 @@ pub fn Tracing.new(scan: Scan, sketch: Sketch) -> Tracing {
   least_clearance = clearance_for(nook_width(1))
   columns = under_middles(width, sketch.width)
   for y, row in under_middles(height, sketch.height) {
+    invariant is_seeded_to(scan, sketch, spots, 0, y)
+
     start = row_start(width, y)
     for x, column in columns {
+      invariant is_seeded_to(scan, sketch, spots, x, y)
+
+      proof has_place(width, height, x, y)
       spot = row * sketch.width + column
       spots[start + x] = if sketch.clearance[spot] >= least_clearance {
         i32(spot)
@@ -48,16 +125,10 @@ pub fn Tracing.new(scan: Scan, sketch: Sketch) -> Tracing {
     }
   }
 
-  // From there each color goes as far as the paper does, and only then under the lines.
-  var shore = spread(edit spots, width, rim(spots, width))
-  var joined = at_middles(spots, width, height, sketch)
-  join_past_dust(edit joined, sketch)
-  is_open = List.filled_by(sketch.size(), spot => sketch.is_paper(spot) and joined[spot] >= 0)
-  patches = find_patches(sketch, with_sealed_paper(spots, width, height, sketch), is_open)
-  if patches is some(found) { shore.append(fill_patches(edit spots, width, height, found)) }
-  _ = spread(edit spots, width, shore, is_under_ink: true)
-  Tracing { width, height, spots, joined, patches }
+  spots
 }
+
+pub spec fn place(width: Int, x: Int, y: Int) -> Int { (y + 1) * (width + 2) + 1 + x }
 
 fn row_start(width: Span, y: Int) -> Int { (y + 1) * (width + 2) + 1 }
 
@@ -65,9 +136,20 @@ fn strides(width: Span) -> [i32; 4] { [1, -1, i32(width + 2), -i32(width + 2)] }
 
 // The pixels that have a spot, and are next to one that hasn't.
 fn rim(spots: [i32], width: Span) -> List<i32> {
+  claim is_rim(spots, width, result)
+
   var found = List<i32>()
   steps = strides(width)
   for pixel, spot in spots {
+    invariant have_spots(spots, found)
+    invariant every a in 0..spots.size {
+      every b in 0..pixel {
+        if spots[a] >= 0 and are_neighbors(width, a, b) and is_free(spots[b], true) {
+          is_among(found, a)
+        }
+      }
+    }
+
     if spot >= 0 or spot == margin { continue }
     for stride in steps {
       if spots[pixel + stride] >= 0 { found.push(i32(pixel + stride)) }
@@ -85,13 +167,43 @@ fn spread(
   take front: List<i32>,
   is_under_ink: Bool = false,
 ) -> List<i32> {
+  proved require have_spots(spots, front)
+  spec was_rim = is_rim(old spots, width, old front)
+  claim has_flowed(old spots, spots, width, is_under_ink) and have_spots(spots, result)
+  claim if was_rim { has_spread(spots, width, result, is_under_ink, [], []) }
+
   var shore = List<i32>(), next_front = List<i32>()
   steps = strides(width)
   while not front.is_empty() {
-    for pixel in front {
-      for stride in steps {
+    invariant has_flowed(old spots, spots, width, is_under_ink) and next_front.is_empty()
+    invariant have_spots(spots, front) and have_spots(spots, shore)
+    invariant if was_rim { has_spread(spots, width, shore, is_under_ink, front, []) }
+
+    for done, pixel in front {
+      invariant has_flowed(old spots, spots, width, is_under_ink)
+      invariant have_spots(spots, front)
+        and have_spots(spots, shore)
+        and have_spots(spots, next_front)
+      invariant if was_rim {
+        has_spread(spots, width, shore, is_under_ink, front[done..], next_front)
+      }
+
+      for tried, stride in steps {
+        invariant has_flowed(old spots, spots, width, is_under_ink)
+        invariant have_spots(spots, front)
+          and have_spots(spots, shore)
+          and have_spots(spots, next_front)
+        invariant if was_rim {
+          has_spread(spots, width, shore, is_under_ink, front[done..], next_front)
+        }
+
+        invariant every i in 0..tried {
+          has_tried(spots, shore, is_under_ink, pixel, pixel + steps[i])
+        }
+
         next = pixel + stride
         if spots[next] == paper or (spots[next] == ink and is_under_ink) {
+          proof flows_on(old spots, spots, width, is_under_ink, pixel, next)
           spots[next] = spots[pixel]
           next_front.push(next)
         } else if spots[next] == ink {
@@ -161,6 +273,9 @@ fn with_sealed_paper(spots: [i32], width: Span, height: Span, sketch: Sketch) ->
 
 // Gives a spot to the sealed paper of each patch. Returns those of its pixels that are next to ink.
 fn fill_patches(edit spots: List<i32>, width: Span, height: Span, patches: Patches) -> List<i32> {
+  claim spots.size == old spots.size and have_spots(spots, result)
+  claim every pixel, spot in old spots { spot == paper or spots[pixel] == spot }
+
   var shore = List<i32>()
   (columns, steps) = (under_middles(width, patches.floor.width), strides(width))
   for y, row in under_middles(height, patches.floor.height) {
@@ -210,14 +325,27 @@ pub fn Tracing.layer(self, flats: [i32], width: Span, height: Span) -> List<i32>
   claim result.size == width * height
   claim every color in result { color == blank or flats.has(color) }
 
+  // Each pixel has the color of the spot that the scan's pixel under its middle was traced to.
+  claim every pixel, color in result {
+    color == @color_at(flats, width, height, pixel % width, pixel / width)
+  }
+
   var layer = List.filled(width * height, i32(blank))
   columns = under_middles(width, @width)
   for y, row in under_middles(height, @height) {
+    invariant is_drawn_to(self, flats, width, height, layer, 0, y)
+
     spots = @spots[row_start(@width, row)..]
     for x, column in columns {
+      invariant is_drawn_to(self, flats, width, height, layer, x, y)
+
       if spots[column] >= 0 { layer[y * width + x] = flats[spots[column]] }
     }
   }
 
   layer
+}
+
+pub spec fn Tracing.color_at(self, flats: [i32], width: Int, height: Int, x: Int, y: Int) -> Int {
+  flats.get(@spot_at(under_middle(x, width, @width), under_middle(y, height, @height))) else blank
 }

@@ -1,0 +1,323 @@
+part of tracing
+
+// Where a place in `spots` is on the picture. In the margin it's just off it.
+spec fn column_of(width: Span, pixel: Int) -> Int { pixel % (width + 2) - 1 }
+
+spec fn row_of(width: Span, pixel: Int) -> Int { pixel / (width + 2) - 1 }
+
+spec fn are_neighbors(width: Span, a: Int, b: Int) -> Bool {
+  b == a + 1 or b == a - 1 or b == a + width + 2 or b == a - width - 2
+}
+
+proof fn has_place(width: Span, height: Span, x: Int, y: Int) {
+  require -1 <= x <= width and -1 <= y <= height
+
+  spec pixel = place(width, x, y)
+  claim 0 <= pixel < (width + 2) * (height + 2)
+  claim column_of(width, pixel) == x and row_of(width, pixel) == y
+}
+
+// What a pixel holds before any color has spread.
+spec fn seed(scan: Scan, sketch: Sketch, x: Int, y: Int) -> Int {
+  if not scan.has_pixel(x, y) { return margin }
+  spot = spot_under(sketch, scan.width, scan.height, x, y)
+  if is_wide(sketch, spot) { spot } else if scan.has_ink(x, y) { ink } else { paper }
+}
+
+spec fn is_seeded_to(scan: Scan, sketch: Sketch, spots: [i32], column: Int, row: Int) -> Bool {
+  spots.size == (scan.width + 2) * (scan.height + 2) and every pixel, spot in spots {
+    (x, y) = (column_of(scan.width, pixel), row_of(scan.width, pixel))
+    spot == if y < row or (y == row and x < column) { seed(scan, sketch, x, y) } else { margin }
+  }
+}
+
+spec fn is_free(spot: Int, is_under_ink: Bool) -> Bool {
+  spot == paper or (spot == ink and is_under_ink)
+}
+
+spec fn is_among(pixels: [i32], pixel: Int) -> Bool {
+  any other in pixels { other == pixel }
+}
+
+spec fn have_spots(spots: [i32], pixels: [i32]) -> Bool {
+  every pixel in pixels { 0 <= pixel < spots.size and spots[pixel] >= 0 }
+}
+
+// The front has every pixel from which a color could go on.
+spec fn is_rim(spots: [i32], width: Span, front: [i32]) -> Bool {
+  have_spots(spots, front) and every a in 0..spots.size {
+    every b in 0..spots.size {
+      if spots[a] >= 0 and are_neighbors(width, a, b) and is_free(spots[b], true) {
+        is_among(front, a)
+      }
+    }
+  }
+}
+
+// The pixel has handed its spot on to this neighbor if it could, and is on the shore if that's ink.
+spec fn has_tried(spots: [i32], shore: [i32], is_under_ink: Bool, pixel: Int, next: Int) -> Bool {
+  if 0 <= next < spots.size {
+    not is_free(spots[next], is_under_ink) and (spots[next] != ink or is_among(shore, pixel))
+  }
+}
+
+spec fn has_spread(
+  spots: [i32],
+  width: Span,
+  shore: [i32],
+  is_under_ink: Bool,
+  front: [i32],
+  next_front: [i32],
+) -> Bool {
+  have_spots(spots, shore)
+    and have_spots(spots, front)
+    and have_spots(spots, next_front)
+    and every a in 0..spots.size {
+      every b in 0..spots.size {
+        if spots[a] >= 0 and are_neighbors(width, a, b) {
+          has_tried(spots, shore, is_under_ink, a, b)
+            or is_among(front, a)
+            or is_among(next_front, a)
+        }
+      }
+    }
+}
+
+spec fn is_dammed(spots: [i32], width: Span, inside: [Bool]) -> Bool {
+  inside.size == spots.size and every a in 0..spots.size {
+    every b in 0..spots.size {
+      if are_neighbors(width, a, b) and spots[a] >= paper and spots[b] >= paper {
+        inside[a] == inside[b]
+      }
+    }
+  }
+}
+
+// This is `are_joined`, for places in `spots`.
+spec fn can_flow(spots: [i32], width: Span, from: Int, to: Int) -> Bool {
+  opaque
+
+  0 <= from < spots.size and 0 <= to < spots.size and every inside: List<Bool> {
+    if is_dammed(spots, width, inside) { inside[from] == inside[to] }
+  }
+}
+
+// Only free pixels have changed, and each spot has come from a pixel that had it before.
+spec fn has_flowed(before: [i32], after: [i32], width: Span, is_under_ink: Bool) -> Bool {
+  before.size == after.size and every pixel, spot in after {
+    spot == before[pixel]
+      or (is_free(before[pixel], is_under_ink)
+        and spot >= 0
+        and comes_from(before, width, is_under_ink, pixel, spot))
+  }
+}
+
+spec fn comes_from(before: [i32], width: Span, is_under_ink: Bool, pixel: Int, spot: Int) -> Bool {
+  any from in 0..before.size {
+    before[from] == spot and (is_under_ink or can_flow(before, width, from, pixel))
+  }
+}
+
+proof fn flows_on(
+  before: [i32],
+  after: [i32],
+  width: Span,
+  is_under_ink: Bool,
+  pixel: Int,
+  next: Int,
+) {
+  require has_flowed(before, after, width, is_under_ink)
+    and 0 <= pixel < after.size
+    and 0 <= next < after.size
+  require are_neighbors(width, pixel, next)
+    and after[pixel] >= 0
+    and is_free(after[next], is_under_ink)
+  claim comes_from(before, width, is_under_ink, next, after[pixel])
+
+  if not is_under_ink {
+    prove can_flow(before, width, pixel, next)
+    prove every from in 0..before.size {
+      if can_flow(before, width, from, pixel) { can_flow(before, width, from, next) }
+    }
+  }
+}
+
+// A pixel has a spot just if it leads to a room, and then that's a spot that it leads to.
+spec fn is_traced(scan: Scan, sketch: Sketch, spots: [i32]) -> Bool {
+  spots.size == (scan.width + 2) * (scan.height + 2) and every pixel, spot in spots {
+    (x, y) = (column_of(scan.width, pixel), row_of(scan.width, pixel))
+    if seed(scan, sketch, x, y) == paper and leads_to_room(scan, sketch, x, y) {
+      leads_to(scan, sketch, x, y, spot)
+    } else {
+      spot == seed(scan, sketch, x, y)
+    }
+  }
+}
+
+proof fn neighbors_touch(width: Span, height: Span, a: Int, b: Int) {
+  require a >= 0
+    and are_neighbors(width, a, b)
+    and 0 <= column_of(width, a) < width
+    and row_of(width, a) >= 0
+  claim (column_of(width, a) - column_of(width, b)).abs()
+      + (row_of(width, a) - row_of(width, b)).abs()
+    == 1
+}
+
+proof fn clear_is_seeded(scan: Scan, sketch: Sketch, x: Int, y: Int) {
+  claim is_clear(scan, sketch, no_dust, x, y) == (seed(scan, sketch, x, y) >= paper)
+}
+
+// Any outline is a dam.
+proof fn flow_joins(scan: Scan, sketch: Sketch, seeds: [i32], from: Int, to: Int) {
+  spec width = scan.width
+
+  require is_seeded_to(scan, sketch, seeds, 0, scan.height) and can_flow(seeds, width, from, to)
+  require 0 <= from < seeds.size
+    and 0 <= to < seeds.size
+    and seeds[from] >= paper
+    and seeds[to] >= paper
+
+  claim are_joined(
+    scan,
+    sketch,
+    no_dust,
+    column_of(width, from),
+    row_of(width, from),
+    column_of(width, to),
+    row_of(width, to),
+  )
+
+  prove every inside: List<List<Bool>> {
+    if is_outlined(scan, sketch, no_dust, inside) {
+      inside[row_of(width, from)][column_of(width, from)]
+        == inside[row_of(width, to)][column_of(width, to)]
+    }
+  } by {
+    spec dammed = range_list(0, seeds.size).map(pixel => {
+      (x, y) = (column_of(width, pixel), row_of(width, pixel))
+      scan.has_pixel(x, y) and inside[y][x]
+    })
+
+    prove every a in 0..seeds.size {
+      every b in 0..seeds.size {
+        if are_neighbors(width, a, b) and seeds[a] >= paper and seeds[b] >= paper {
+          dammed[a] == dammed[b]
+        }
+      }
+    } by {
+      neighbors_touch(width, scan.height, a, b)
+      clear_is_seeded(scan, sketch, column_of(width, a), row_of(width, a))
+      clear_is_seeded(scan, sketch, column_of(width, b), row_of(width, b))
+    }
+
+    prove is_dammed(seeds, width, dammed)
+  }
+}
+
+// Once the colors have stopped, the pixels that have one make an outline.
+proof fn reaches_all_that_is_joined(
+  scan: Scan,
+  sketch: Sketch,
+  seeds: [i32],
+  spots: [i32],
+  shore: [i32],
+) {
+  spec width = scan.width
+
+  require is_seeded_to(scan, sketch, seeds, 0, scan.height)
+    and has_flowed(seeds, spots, width, false)
+  require has_spread(spots, width, shore, false, [], [])
+
+  claim every y in 0..scan.height {
+    every x in 0..width {
+      if leads_to_room(scan, sketch, x, y) {
+        spots.get(place(width, x, y)) is some(spot) and spot >= 0
+      }
+    }
+  }
+
+  prove every y in 0..scan.height {
+    every x in 0..width {
+      seeds.get(place(width, x, y)) is some(spot) and spot == seed(scan, sketch, x, y)
+    }
+  } by {
+    has_place(width, scan.height, x, y)
+  }
+
+  spec inside = range_list(0, scan.height).map(
+    y => range_list(0, width).map(x => spots.get(place(width, x, y)) is some(spot) and spot >= 0)
+  )
+  prove every y in 0..scan.height {
+    every x in 0..width {
+      if is_clear(scan, sketch, no_dust, x, y) {
+        (not is_clear(scan, sketch, no_dust, x + 1, y) or inside[y][x + 1] == inside[y][x])
+          and (not is_clear(scan, sketch, no_dust, x, y + 1) or inside[y + 1][x] == inside[y][x])
+      }
+    }
+  } by {
+    prove are_neighbors(width, place(width, x, y), place(width, x + 1, y))
+    prove are_neighbors(width, place(width, x, y), place(width, x, y + 1))
+    clear_is_seeded(scan, sketch, x, y)
+    clear_is_seeded(scan, sketch, x + 1, y)
+    clear_is_seeded(scan, sketch, x, y + 1)
+  }
+
+  prove is_outlined(scan, sketch, no_dust, inside)
+  prove every y in 0..scan.height {
+    every x in 0..width {
+      if is_wide(sketch, spot_under(sketch, width, scan.height, x, y)) { inside[y][x] }
+    }
+  }
+
+  sides.outline_has_all_that_leads_in(scan, sketch, inside)
+}
+
+proof fn traces_the_paper(scan: Scan, sketch: Sketch, seeds: [i32], spots: [i32], shore: [i32]) {
+  spec width = scan.width
+
+  require is_seeded_to(scan, sketch, seeds, 0, scan.height)
+    and has_flowed(seeds, spots, width, false)
+  require has_spread(spots, width, shore, false, [], [])
+
+  claim is_traced(scan, sketch, spots)
+
+  reaches_all_that_is_joined(scan, sketch, seeds, spots, shore)
+  prove every pixel, spot in spots {
+    if spot != seeds[pixel] {
+      leads_to(scan, sketch, column_of(width, pixel), row_of(width, pixel), spot)
+    }
+  } by {
+    prove every from in 0..seeds.size {
+      if seeds[from] == spot and can_flow(seeds, width, from, pixel) {
+        leads_to(scan, sketch, column_of(width, pixel), row_of(width, pixel), spot)
+      }
+    } by {
+      flow_joins(scan, sketch, seeds, from, pixel)
+    }
+  }
+
+  prove every pixel in 0..spots.size {
+    place(width, column_of(width, pixel), row_of(width, pixel)) == pixel
+  }
+}
+
+spec fn is_drawn_to(
+  tracing: Tracing,
+  flats: [i32],
+  width: Span,
+  height: Span,
+  layer: [i32],
+  column: Int,
+  row: Int,
+) -> Bool {
+  layer.size == width * height and every pixel, color in layer {
+    (x, y) = (pixel % width, pixel / width)
+    color
+      == if y < row or (y == row and x < column) {
+        tracing.color_at(flats, width, height, x, y)
+      } else {
+        blank
+      }
+  }
+}
