@@ -45,7 +45,7 @@ pub fn Patches.are_for(self, sketch: Sketch) -> Bool {
 // The floor is the sketch, less any ink of a patch that has no paper beside it but that patch's.
 pub spec fn Patches.has_floor_of(self, sketch: Sketch) -> Bool {
   @floor.width == sketch.width
-    and @floor.size() == sketch.size()
+    and @floor.height == sketch.height
     and every spot in 0..sketch.size() {
       @floor.clearance[spot] >= sketch.clearance[spot]
         and (@floor.clearance[spot] > 0)
@@ -67,26 +67,7 @@ pub spec fn is_inner(sketch: Sketch, patch_of: [i32], spot: Int) -> Bool {
 // `is_open` the grid's paper that is. Beside a fine line, a spot can be both.
 pub fn find_patches(sketch: Sketch, has_sealed: [Bool], is_open: [Bool]) -> Patches? {
   require has_sealed.size == sketch.size() and is_open.size == sketch.size()
-  claim if result is some(patches) { patches.has_floor_of(sketch) }
-
-  // Every square of hatching is in a patch, and every patch starts from one.
-  claim every spot in 0..sketch.size() {
-    if is_corner(sketch, has_sealed, is_open, spot) {
-      result is some(patches) and patches.patch_of[spot] != nobody
-    }
-  }
-
-  claim if result is some(patches) {
-    every patch, start in patches.starts {
-      is_corner(sketch, has_sealed, is_open, start) and patches.patch_of[start] == patch
-    }
-  }
-
-  // A patch has all that's linked to its start, and nothing else.
-  claim if result is some(patches) {
-    is_linked_up(sketch, has_sealed, is_open, patches.starts, patches.patch_of, patches.sources)
-      and is_whole(sketch, has_sealed, is_open, patches.patch_of, patches.sources)
-  }
+  claim are_the_patches(result, sketch, has_sealed, is_open)
 
   // Growing the sealed paper and shrinking it again fills in the strokes between.
   is_close = grown(sketch, has_sealed)
@@ -114,6 +95,27 @@ pub fn find_patches(sketch: Sketch, has_sealed: [Bool], is_open: [Bool]) -> Patc
   if starts.is_empty() { return none }
   floor = sketch.rubbed_out(floor_spots(sketch, patch_of))
   Patches { starts, patch_of, sources, floor: Frozen.of(floor) }
+}
+
+// Every square of hatching is in a patch, and every patch starts from one. A patch has all that's
+// linked to its start, and nothing else.
+pub spec fn are_the_patches(
+  found: Patches?,
+  sketch: Sketch,
+  has_sealed: [Bool],
+  is_open: [Bool],
+) -> Bool {
+  patches = found
+    else return every spot in 0..sketch.size() { not is_corner(sketch, has_sealed, is_open, spot) }
+  patches.has_floor_of(sketch)
+    and (every spot, patch in patches.patch_of {
+      patch != nobody or not is_corner(sketch, has_sealed, is_open, spot)
+    })
+    and (every patch, start in patches.starts {
+      is_corner(sketch, has_sealed, is_open, start) and patches.patch_of[start] == patch
+    })
+    and is_linked_up(sketch, has_sealed, is_open, patches.starts, patches.patch_of, patches.sources)
+    and is_whole(sketch, has_sealed, is_open, patches.patch_of, patches.sources)
 }
 
 // Each spot with a source is linked to the start of that source's patch. It's in the patch itself,

@@ -27,6 +27,14 @@ pub spec fn under_middle(pixel: Int, count: Int, other_count: Int) -> Int {
   if count > 0 { (2 * pixel + 1) * other_count / (2 * count) } else { 0 }
 }
 
+// Where the pixels are the finer, the next one is in the same coarse pixel or the one after.
+pub proof fn skips_none(pixel: Int, count: Int, other_count: Int) {
+  require 0 < other_count <= count and 0 <= pixel
+  claim 0
+    <= under_middle(pixel + 1, count, other_count) - under_middle(pixel, count, other_count)
+    <= 1
+}
+
 expect under_middles(3, 3) == [0, 1, 2]
 expect under_middles(2, 10) == [2, 7]
 expect under_middles(5, 2) == [0, 0, 1, 1, 1]

@@ -69,7 +69,6 @@ pub spec fn leads_to(scan: Scan, sketch: Sketch, x: Int, y: Int, spot: Int) -> B
   }
 }
 
-// Any other pixel is ink, or sealed paper.
 pub spec fn leads_to_room(scan: Scan, sketch: Sketch, x: Int, y: Int) -> Bool {
   any spot in 0..sketch.size() { leads_to(scan, sketch, x, y, spot) }
 }
@@ -85,6 +84,26 @@ pub proof fn outline_has_all_that_leads_in(scan: Scan, sketch: Sketch, inside: [
   claim every y in 0..scan.height {
     every x in 0..scan.width {
       if leads_to_room(scan, sketch, x, y) { inside[y][x] }
+    }
+  }
+}
+
+pub spec fn is_sealed(scan: Scan, sketch: Sketch, x: Int, y: Int) -> Bool {
+  scan.has_pixel(x, y)
+    and not scan.has_ink(x, y)
+    and not is_wide(sketch, spot_under(sketch, scan.width, scan.height, x, y))
+    and not leads_to_room(scan, sketch, x, y)
+}
+
+// Whether each spot has any sealed paper.
+pub spec fn sealed_spots(scan: Scan, sketch: Sketch) -> [Bool] {
+  range_list(0, sketch.size()).map(spot => has_sealed_paper(scan, sketch, spot))
+}
+
+pub spec fn has_sealed_paper(scan: Scan, sketch: Sketch, spot: Int) -> Bool {
+  any y in 0..scan.height {
+    any x in 0..scan.width {
+      spot_under(sketch, scan.width, scan.height, x, y) == spot and is_sealed(scan, sketch, x, y)
     }
   }
 }

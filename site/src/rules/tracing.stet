@@ -1,16 +1,18 @@
 // Which spot of the dog's grid each of the picture's pixels takes its color from. A spot that a
 // fine line runs through has paper on both sides, so its own color won't do for all of its pixels.
 import ./layer { Dab, blank }
-import ./patches { Patches, find_patches }
+import ./patches { Patches, are_the_patches, find_patches }
 import ./plan { Plan, nook_width }
 import ./race { nobody }
 import ./scaling { Span, under_middle, under_middles }
 import ./scan { Scan }
 import ./sides {
-  are_joined, is_clear, is_outlined, is_wide, leads_to, leads_to_room, no_dust, spot_under,
+  are_joined, is_clear, is_outlined, is_sealed, is_wide, sealed_spots, leads_to, leads_to_room,
+  no_dust, spot_under,
 }
 import ./sketch { Sketch }
 import ./stick { clearance_for }
+import ./hatching
 import ./walking { step }
 
 part proofs/tracing
@@ -41,6 +43,56 @@ pub type Tracing {
       keeps_to_its_side(@scan, @sketch, x, y, spot_in(@spots, @width, x, y))
     }
   }
+  claim @joined.size == @sketch.size()
+  claim are_the_patches(
+    @patches,
+    @sketch,
+    sealed_spots(@scan, @sketch),
+    open_spots(@sketch, @joined),
+  )
+  claim every y in 0..@height {
+    every x in 0..@width {
+      keeps_to_its_patch(@scan, @sketch, @patches, x, y, spot_in(@spots, @width, x, y))
+    }
+  }
+  // The colors meet under the lines, so either every pixel has a spot or none has.
+  claim every y in 0..@height {
+    every x in 0..@width {
+      (spot_in(@spots, @width, x, y) >= 0) == (spot_in(@spots, @width, 0, 0) >= 0)
+    }
+  }
+
+pub spec fn open_spots(sketch: Sketch, joined: [i32]) -> [Bool] {
+  range_list(0, sketch.size())
+    .map(spot => sketch.clearance[spot] > 0 and joined.get(spot) is some(to) and to >= 0)
+}
+
+// Sealed paper in a patch has the patch's color. No pixel has that of any other narrow spot.
+pub spec fn keeps_to_its_patch(
+  scan: Scan,
+  sketch: Sketch,
+  found: Patches?,
+  x: Int,
+  y: Int,
+  spot: Int,
+) -> Bool {
+  source = source_of(found, spot_under(sketch, scan.width, scan.height, x, y))
+  (if source != nobody and is_sealed(scan, sketch, x, y) { spot == source })
+    and is_shown(sketch, found, spot)
+}
+
+pub spec fn source_of(found: Patches?, spot: Int) -> Int {
+  patches = found else return nobody
+  patches.sources.get(spot) else nobody
+}
+
+pub spec fn is_in_patch(found: Patches?, spot: Int) -> Bool {
+  found is some(patches) and patches.patch_of.get(spot) is some(patch) and patch != nobody
+}
+
+pub spec fn is_shown(sketch: Sketch, found: Patches?, spot: Int) -> Bool {
+  spot < 0 or is_wide(sketch, spot) or is_in_patch(found, spot)
+}
 
 pub spec fn keeps_to_its_side(scan: Scan, sketch: Sketch, x: Int, y: Int, spot: Int) -> Bool {
   own = spot_under(sketch, scan.width, scan.height, x, y)
@@ -73,9 +125,31 @@ pub fn Tracing.new(scan: Scan, sketch: Sketch) -> Tracing {
   var joined = at_middles(spots, width, height, sketch)
   join_past_dust(edit joined, sketch)
   is_open = List.filled_by(sketch.size(), spot => sketch.is_paper(spot) and joined[spot] >= 0)
-  patches = find_patches(sketch, with_sealed_paper(spots, width, height, sketch), is_open)
-  if patches is some(found) { shore.append(fill_patches(edit spots, width, height, found)) }
-  _ = spread(edit spots, width, shore, is_under_ink: true)
+  has_sealed = with_sealed_paper(spots, width, height, sketch)
+  proof finds_sealed_spots(scan, sketch, spots, has_sealed)
+  prove is_open == open_spots(sketch, joined)
+  patches = find_patches(sketch, has_sealed, is_open)
+  if patches is some(found) {
+    spec first_shore = shore
+    fill_patches(edit spots, edit shore, width, height, found)
+    proof leaves_no_paper_beside_patch(scan, sketch, found, is_open, traced, spots)
+    proof keeps_a_rim(traced, spots, width, first_shore, shore)
+  }
+
+  spec filled = spots
+  prove is_filled_to(traced, filled, sketch, patches, width, height, 0, height)
+  prove is_rim(spots, width, shore)
+  last_shore = spread(edit spots, width, shore, is_under_ink: true)
+  proof shows_only_rooms(scan, sketch, patches, is_open, traced, filled, spots)
+  proof leaves_no_hole(scan, sketch, traced, spots, last_shore)
+  prove every y in 0..height {
+    every x in 0..width {
+      keeps_to_its_patch(scan, sketch, patches, x, y, spot_in(spots, width, x, y))
+    }
+  } by {
+    has_place(width, height, x, y)
+  }
+
   prove every y in 0..height {
     every x in 0..width {
       keeps_to_its_side(scan, sketch, x, y, spot_in(spots, width, x, y))
@@ -221,6 +295,8 @@ fn spread(
 
 // What each spot has at its middle, or just off it if that's on a fine line.
 fn at_middles(spots: [i32], width: Span, height: Span, sketch: Sketch) -> List<i32> {
+  claim result.size == sketch.size()
+
   (columns, rows) = (under_middles(sketch.width, width), under_middles(sketch.height, height))
   reach = min(width / sketch.width, height / sketch.height) / 2
   List.filled_by(sketch.size(), spot => {
@@ -236,6 +312,8 @@ fn at_middles(spots: [i32], width: Span, height: Span, sketch: Sketch) -> List<i
 
 // Dust can hide the middle of a spot of paper, which is then joined to whatever its neighbors are.
 fn join_past_dust(edit joined: List<i32>, sketch: Sketch) {
+  claim joined.size == old joined.size
+
   var waiting = List<i32>()
   for spot, to in joined {
     if to < 0 and sketch.is_paper(spot) { waiting.push(i32(spot)) }
@@ -258,12 +336,19 @@ fn join_past_dust(edit joined: List<i32>, sketch: Sketch) {
 
 // Whether each spot has a pixel that's still `paper`, though the rooms' colors have spread.
 fn with_sealed_paper(spots: [i32], width: Span, height: Span, sketch: Sketch) -> List<Bool> {
+  claim is_marked_to(spots, width, height, sketch, result, 0, height)
+
   var has_sealed = List.filled(sketch.size(), false)
   columns = under_middles(width, sketch.width)
   for y, row in under_middles(height, sketch.height) {
+    invariant is_marked_to(spots, width, height, sketch, has_sealed, 0, y)
+
     pixels = spots[row_start(width, y)..][..width]
+    prove every x in 0..width { pixels[x] == spot_in(spots, width, x, y) }
     if not pixels.has(paper) { continue }
     for x, column in columns {
+      invariant is_marked_to(spots, width, height, sketch, has_sealed, x, y)
+
       if pixels[x] == paper { has_sealed[row * sketch.width + column] = true }
     }
   }
@@ -271,26 +356,45 @@ fn with_sealed_paper(spots: [i32], width: Span, height: Span, sketch: Sketch) ->
   has_sealed
 }
 
-// Gives a spot to the sealed paper of each patch. Returns those of its pixels that are next to ink.
-fn fill_patches(edit spots: List<i32>, width: Span, height: Span, patches: Patches) -> List<i32> {
-  claim spots.size == old spots.size and have_spots(spots, result)
-  claim every pixel, spot in old spots { spot == paper or spots[pixel] == spot }
+// Gives a spot to the sealed paper of each patch. Those pixels of it that are next to ink join
+// the shore.
+fn fill_patches(
+  edit spots: List<i32>,
+  edit shore: List<i32>,
+  width: Span,
+  height: Span,
+  patches: Patches,
+) {
+  proved require spots.size == (width + 2) * (height + 2) and have_spots(spots, shore)
+  claim is_filled_to(old spots, spots, patches.floor, patches, width, height, 0, height)
+  claim is_new_shore(old spots, spots, width, shore)
+  claim every pixel in old shore { is_among(shore, pixel) }
 
-  var shore = List<i32>()
   (columns, steps) = (under_middles(width, patches.floor.width), strides(width))
   for y, row in under_middles(height, patches.floor.height) {
+    invariant is_filled_to(old spots, spots, patches.floor, patches, width, height, 0, y)
+    invariant is_new_shore(old spots, spots, width, shore)
+
     start = row_start(width, y)
+    prove every pixel in 0..spots.size {
+      if row_of(width, pixel) == y and 0 <= column_of(width, pixel) < width {
+        start <= pixel < start + width
+      }
+    }
+
     if not spots[start..start + width].has(paper) { continue }
     sources = patches.sources[row * patches.floor.width..]
     for x, column in columns {
+      invariant is_filled_to(old spots, spots, patches.floor, patches, width, height, x, y)
+      invariant is_new_shore(old spots, spots, width, shore)
+
+      proof has_place(width, height, x, y)
       pixel = start + x
       if spots[pixel] != paper or sources[column] == nobody { continue }
       spots[pixel] = sources[column]
       if steps.any(stride => spots[pixel + stride] == ink) { shore.push(i32(pixel)) }
     }
   }
-
-  shore
 }
 
 fn Tracing.is_inside_patch(self, spot: Int) -> Bool {

@@ -321,3 +321,211 @@ spec fn is_drawn_to(
       }
   }
 }
+
+spec fn is_marked_to(
+  spots: [i32],
+  width: Span,
+  height: Span,
+  sketch: Sketch,
+  has_sealed: [Bool],
+  column: Int,
+  row: Int,
+) -> Bool {
+  has_sealed.size == sketch.size() and every spot, is_marked in has_sealed {
+    is_marked == any y in 0..height {
+      any x in 0..width {
+        (y < row or (y == row and x < column))
+          and spot_under(sketch, width, height, x, y) == spot
+          and spot_in(spots, width, x, y) == paper
+      }
+    }
+  }
+}
+
+proof fn finds_sealed_spots(scan: Scan, sketch: Sketch, spots: [i32], has_sealed: [Bool]) {
+  require is_traced(scan, sketch, spots)
+  require is_marked_to(spots, scan.width, scan.height, sketch, has_sealed, 0, scan.height)
+  claim has_sealed == sealed_spots(scan, sketch)
+
+  prove every y in 0..scan.height {
+    every x in 0..scan.width {
+      (spot_in(spots, scan.width, x, y) == paper) == is_sealed(scan, sketch, x, y)
+    }
+  } by {
+    has_place(scan.width, scan.height, x, y)
+  }
+
+  prove every spot, is_marked in has_sealed {
+    is_marked == sides.has_sealed_paper(scan, sketch, spot)
+  }
+}
+
+spec fn is_filled_to(
+  before: [i32],
+  after: [i32],
+  grid: Sketch,
+  found: Patches?,
+  width: Span,
+  height: Span,
+  column: Int,
+  row: Int,
+) -> Bool {
+  before.size == after.size and every pixel, spot in after {
+    (x, y) = (column_of(width, pixel), row_of(width, pixel))
+    is_done = 0 <= x < width and y >= 0 and (y < row or (y == row and x < column))
+    source = source_of(found, spot_under(grid, width, height, x, y))
+    if is_done and before[pixel] == paper and source != nobody {
+      spot == source
+    } else {
+      spot == before[pixel]
+    }
+  }
+}
+
+// The shore has each pixel that has been filled and is next to ink.
+spec fn is_new_shore(before: [i32], after: [i32], width: Span, shore: [i32]) -> Bool {
+  before.size == after.size and have_spots(after, shore) and every a in 0..after.size {
+    every b in 0..after.size {
+      if after[a] != before[a] and are_neighbors(width, a, b) and after[b] == ink {
+        is_among(shore, a)
+      }
+    }
+  }
+}
+
+proof fn spots_touch(sketch: Sketch, width: Span, height: Span, x: Int, y: Int, a: Int, b: Int) {
+  require width >= sketch.width and height >= sketch.height
+  require 0 <= x < width and 0 <= y < height and 0 <= a < width and 0 <= b < height
+  require (x - a).abs() + (y - b).abs() == 1
+
+  spec one = spot_under(sketch, width, height, x, y)
+  spec other = spot_under(sketch, width, height, a, b)
+  claim one == other or walking.are_side_by_side(sketch.width, one, other)
+
+  scaling.skips_none(min(x, a), width, sketch.width)
+  scaling.skips_none(min(y, b), height, sketch.height)
+  prove one % sketch.width == under_middle(x, width, sketch.width)
+    and one / sketch.width == under_middle(y, height, sketch.height)
+  prove other % sketch.width == under_middle(a, width, sketch.width)
+    and other / sketch.width == under_middle(b, height, sketch.height)
+}
+
+// Sealed paper that touches a patch's is in the patch too.
+proof fn leaves_no_paper_beside_patch(
+  scan: Scan,
+  sketch: Sketch,
+  patches: Patches,
+  is_open: [Bool],
+  traced: [i32],
+  filled: [i32],
+) {
+  spec width = scan.width
+
+  require width >= sketch.width and scan.height >= sketch.height and is_traced(scan, sketch, traced)
+  require are_the_patches(patches, sketch, sealed_spots(scan, sketch), is_open)
+  require is_filled_to(traced, filled, sketch, patches, width, scan.height, 0, scan.height)
+
+  claim every a in 0..filled.size {
+    every b in 0..filled.size {
+      if filled[a] != traced[a] and are_neighbors(width, a, b) { filled[b] != paper }
+    }
+  }
+
+  prove every a in 0..filled.size {
+    every b in 0..filled.size {
+      if filled[a] != traced[a] and are_neighbors(width, a, b) and traced[b] == paper {
+        filled[b] != paper
+      }
+    }
+  } by {
+    spec (x, y, next_x, next_y) =
+      (column_of(width, a), row_of(width, a), column_of(width, b), row_of(width, b))
+    spec one = spot_under(sketch, width, scan.height, x, y)
+    spec other = spot_under(sketch, width, scan.height, next_x, next_y)
+    prove is_sealed(scan, sketch, x, y) and is_sealed(scan, sketch, next_x, next_y)
+    neighbors_touch(width, scan.height, a, b)
+    spots_touch(sketch, width, scan.height, x, y, next_x, next_y)
+    prove sides.has_sealed_paper(scan, sketch, one) and sides.has_sealed_paper(scan, sketch, other)
+    prove one == other or hatching.do_touch(sketch, sealed_spots(scan, sketch), is_open, one, other)
+    prove source_of(patches, other) != nobody
+  }
+}
+
+proof fn shows_only_rooms(
+  scan: Scan,
+  sketch: Sketch,
+  found: Patches?,
+  is_open: [Bool],
+  traced: [i32],
+  filled: [i32],
+  spots: [i32],
+) {
+  require is_traced(scan, sketch, traced)
+    and are_the_patches(found, sketch, sealed_spots(scan, sketch), is_open)
+  require is_filled_to(traced, filled, sketch, found, scan.width, scan.height, 0, scan.height)
+  require has_flowed(filled, spots, scan.width, true)
+  claim every spot in spots { is_shown(sketch, found, spot) }
+  claim every pixel, spot in spots { (spot <= margin) == (traced[pixel] <= margin) }
+
+  prove every spot in traced { is_shown(sketch, found, spot) }
+  prove every spot in filled { is_shown(sketch, found, spot) }
+}
+
+proof fn leaves_no_hole(scan: Scan, sketch: Sketch, traced: [i32], spots: [i32], shore: [i32]) {
+  spec width = scan.width
+
+  require is_traced(scan, sketch, traced) and has_spread(spots, width, shore, true, [], [])
+  require spots.size == traced.size
+    and every pixel, spot in spots { (spot <= margin) == (traced[pixel] <= margin) }
+
+  claim every y in 0..scan.height {
+    every x in 0..width {
+      (spot_in(spots, width, x, y) >= 0) == (spot_in(spots, width, 0, 0) >= 0)
+    }
+  }
+
+  prove every y in 0..scan.height {
+    every x in 0..width { spot_in(spots, width, x, y) > margin }
+  } by {
+    has_place(width, scan.height, x, y)
+  }
+
+  prove every y in 0..scan.height {
+    every x in 0..width {
+      (spot_in(spots, width, x, y) >= 0) == (spot_in(spots, width, 0, 0) >= 0)
+    }
+  } by {
+    is_like_the_corner(spots, width, scan.height, shore, x, y)
+  }
+}
+
+proof fn is_like_the_corner(spots: [i32], width: Span, height: Span, shore: [i32], x: Int, y: Int) {
+  require has_spread(spots, width, shore, true, [], []) and 0 <= x < width and 0 <= y < height
+  require every b in 0..height {
+    every a in 0..width { spot_in(spots, width, a, b) > margin }
+  }
+
+  claim (spot_in(spots, width, x, y) >= 0) == (spot_in(spots, width, 0, 0) >= 0)
+  decreases x + y
+
+  if x + y > 0 {
+    spec (a, b) = if x > 0 { (x - 1, y) } else { (x, y - 1) }
+    prove are_neighbors(width, place(width, x, y), place(width, a, b))
+    prove spot_in(spots, width, x, y) > margin and spot_in(spots, width, a, b) > margin
+    is_like_the_corner(spots, width, height, shore, a, b)
+  }
+}
+
+proof fn keeps_a_rim(traced: [i32], filled: [i32], width: Span, first_shore: [i32], shore: [i32]) {
+  require has_spread(traced, width, first_shore, false, [], [])
+    and is_new_shore(traced, filled, width, shore)
+  require every pixel in first_shore { is_among(shore, pixel) }
+  require every a, spot in filled { spot == traced[a] or (traced[a] == paper and spot >= 0) }
+  require every a in 0..filled.size {
+    every b in 0..filled.size {
+      if filled[a] != traced[a] and are_neighbors(width, a, b) { filled[b] != paper }
+    }
+  }
+
+  claim is_rim(filled, width, shore)
+}
