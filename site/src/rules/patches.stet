@@ -27,13 +27,13 @@ pub type Patches {
 pub fn Patches.are_for(self, sketch: Sketch) -> Bool {
   claim result
     == (@floor.width == sketch.width
-      and @floor.size() == sketch.size()
+      and @floor.height == sketch.height
       and every spot, clearance in sketch.clearance {
         @floor.clearance[spot] >= clearance
           and (clearance > 0 or @floor.clearance[spot] == 0 or @patch_of[spot] != nobody)
       })
 
-  if @floor.width != sketch.width or @floor.size() != sketch.size() { return false }
+  if @floor.width != sketch.width or @floor.height != sketch.height { return false }
   for spot, clearance in sketch.clearance {
     if @floor.clearance[spot] < clearance { return false }
     if clearance == 0 and @floor.is_paper(spot) and @patch_of[spot] == nobody { return false }

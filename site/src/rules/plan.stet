@@ -27,7 +27,7 @@ pub type Plan {
   claim every room in @room_of { room == nobody or 0 <= room < @rooms.size }
   claim every room in @rooms { room.stick <= @stick }
   // The floor has no wall that the sketch hasn't.
-  claim @floor.width == @sketch.width
+  claim @floor.width == @sketch.width and @floor.height == @sketch.height
   claim every spot, clearance in @sketch.clearance { @floor.clearance[spot] >= clearance }
   // No room goes on through a gap that's too narrow for the stick.
   claim has_no_leak(@sketch, @room_of, @stick, room_width(@stick))
@@ -150,6 +150,8 @@ pub fn Plan.add_patches(edit self, patches: Patches) {
   for spot, patch in patches.patch_of {
     if patch != nobody and @is_spare[spot] { @room_of[spot] = i32(first + patch) }
   }
+
+  proof spares_the_rooms(@sketch, old @room_of, @room_of, @is_spare, @stick)
 
   // A narrow patch gets the stick that a narrow room would.
   find_hearts(edit @rooms, @room_of, @floor)

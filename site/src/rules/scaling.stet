@@ -35,6 +35,16 @@ pub proof fn skips_none(pixel: Int, count: Int, other_count: Int) {
     <= 1
 }
 
+// A coarse pixel has the fine one that's under its middle, and that's half a coarse one from the
+// page's edge.
+pub proof fn comes_back(pixel: Int, count: Int, other_count: Int) {
+  require 0 <= pixel < count <= other_count
+
+  spec middle = under_middle(pixel, count, other_count)
+  claim under_middle(middle, other_count, count) == pixel
+  claim other_count / count / 2 <= middle <= other_count - other_count / count / 2
+}
+
 expect under_middles(3, 3) == [0, 1, 2]
 expect under_middles(2, 10) == [2, 7]
 expect under_middles(5, 2) == [0, 0, 1, 1, 1]

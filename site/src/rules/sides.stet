@@ -107,3 +107,57 @@ pub spec fn has_sealed_paper(scan: Scan, sketch: Sketch, spot: Int) -> Bool {
     }
   }
 }
+
+// The pixel under a spot's middle.
+pub spec fn middle_x(sketch: Sketch, width: Int, spot: Int) -> Int {
+  under_middle(spot % sketch.width, sketch.width, width)
+}
+
+pub spec fn middle_y(sketch: Sketch, height: Int, spot: Int) -> Int {
+  under_middle(spot / sketch.width, sketch.height, height)
+}
+
+pub spec fn has_sealed_middle(scan: Scan, sketch: Sketch, spot: Int) -> Bool {
+  is_sealed(scan, sketch, middle_x(sketch, scan.width, spot), middle_y(sketch, scan.height, spot))
+}
+
+// The spot's middle is paper that's joined to some room.
+pub spec fn has_open_middle(scan: Scan, sketch: Sketch, spot: Int) -> Bool {
+  (x, y) = (middle_x(sketch, scan.width, spot), middle_y(sketch, scan.height, spot))
+  not scan.has_ink(x, y) and leads_to_room(scan, sketch, x, y)
+}
+
+// The spot's middle leads to the other. If it's on ink, a pixel within half a spot of it does.
+pub spec fn looks_onto(scan: Scan, sketch: Sketch, spot: Int, other: Int) -> Bool {
+  (x, y) = (middle_x(sketch, scan.width, spot), middle_y(sketch, scan.height, spot))
+  reach = if scan.has_ink(x, y) {
+    min(scan.width / sketch.width, scan.height / sketch.height) / 2
+  } else {
+    0
+  }
+
+  any b in y - reach..=y + reach {
+    any a in x - reach..=x + reach { leads_to(scan, sketch, a, b, other) }
+  }
+}
+
+pub proof fn has_its_middle(sketch: Sketch, width: Int, height: Int, spot: Int) {
+  require width >= sketch.width and height >= sketch.height and 0 <= spot < sketch.size()
+
+  spec x = middle_x(sketch, width, spot)
+  spec y = middle_y(sketch, height, spot)
+  claim 0 <= x < width and 0 <= y < height and spot_under(sketch, width, height, x, y) == spot
+
+  scaling.comes_back(spot % sketch.width, sketch.width, width)
+  scaling.comes_back(spot / sketch.width, sketch.height, height)
+}
+
+pub proof fn leads_to_its_own(scan: Scan, sketch: Sketch, x: Int, y: Int) {
+  spec spot = spot_under(sketch, scan.width, scan.height, x, y)
+
+  require scan.has_pixel(x, y) and is_wide(sketch, spot)
+
+  claim leads_to(scan, sketch, x, y, spot)
+
+  prove are_joined(scan, sketch, no_dust, x, y, x, y)
+}

@@ -7,13 +7,13 @@ import ./race { nobody }
 import ./scaling { Span, under_middle, under_middles }
 import ./scan { Scan }
 import ./sides {
-  are_joined, is_clear, is_outlined, is_sealed, is_wide, sealed_spots, leads_to, leads_to_room,
-  no_dust, spot_under,
+  are_joined, has_open_middle, has_sealed_middle, looks_onto, middle_x, middle_y, is_clear,
+  is_outlined, is_sealed, is_wide, sealed_spots, leads_to, leads_to_room, no_dust, spot_under,
 }
 import ./sketch { Sketch }
 import ./stick { clearance_for }
 import ./hatching
-import ./walking { step }
+import ./walking { any_paper, are_side_by_side, can_walk, is_fenced, step }
 
 part proofs/tracing
 
@@ -43,7 +43,8 @@ pub type Tracing {
       keeps_to_its_side(@scan, @sketch, x, y, spot_in(@spots, @width, x, y))
     }
   }
-  claim @joined.size == @sketch.size()
+  claim is_joined_up(@scan, @sketch, @joined)
+  claim is_fenced(@sketch, any_paper, open_spots(@sketch, @joined))
   claim are_the_patches(
     @patches,
     @sketch,
@@ -61,6 +62,22 @@ pub type Tracing {
       (spot_in(@spots, @width, x, y) >= 0) == (spot_in(@spots, @width, 0, 0) >= 0)
     }
   }
+
+// Each spot is joined to one that it looks onto, or else that some paper which it can walk to does.
+pub spec fn is_joined_up(scan: Scan, sketch: Sketch, joined: [i32]) -> Bool {
+  joined.size == sketch.size() and every spot, to in joined {
+    if to >= 0 {
+      looks_onto(scan, sketch, spot, to)
+        or (sketch.clearance[spot] > 0 and any from in 0..joined.size {
+          can_walk(sketch, any_paper, from, spot) and looks_onto(scan, sketch, from, to)
+        })
+    } else {
+      not is_wide(sketch, spot)
+        and not has_open_middle(scan, sketch, spot)
+        and (to == paper or not has_sealed_middle(scan, sketch, spot))
+    }
+  }
+}
 
 pub spec fn open_spots(sketch: Sketch, joined: [i32]) -> [Bool] {
   range_list(0, sketch.size())
@@ -123,7 +140,9 @@ pub fn Tracing.new(scan: Scan, sketch: Sketch) -> Tracing {
   proof traces_the_paper(scan, sketch, seeds, spots, shore)
   spec traced = spots
   var joined = at_middles(spots, width, height, sketch)
+  spec middles = joined
   join_past_dust(edit joined, sketch)
+  proof joins_up(scan, sketch, spots, middles, joined)
   is_open = List.filled_by(sketch.size(), spot => sketch.is_paper(spot) and joined[spot] >= 0)
   has_sealed = with_sealed_paper(spots, width, height, sketch)
   proof finds_sealed_spots(scan, sketch, spots, has_sealed)
@@ -295,43 +314,80 @@ fn spread(
 
 // What each spot has at its middle, or just off it if that's on a fine line.
 fn at_middles(spots: [i32], width: Span, height: Span, sketch: Sketch) -> List<i32> {
+  proved require width >= sketch.width and height >= sketch.height
   claim result.size == sketch.size()
+  claim every spot, found in result { is_at_middle(spots, width, height, sketch, spot, found) }
 
   (columns, rows) = (under_middles(sketch.width, width), under_middles(sketch.height, height))
   reach = min(width / sketch.width, height / sketch.height) / 2
   List.filled_by(sketch.size(), spot => {
     middle = row_start(width, rows[spot / sketch.width]) + columns[spot % sketch.width]
-    var found = spots[middle]
-    if found == ink {
-      for stride in strides(width) { found = max(found, spots[middle + stride * reach]) }
-    }
-
-    found
+    found = spots[middle]
+    if found != ink { return found }
+    across = max(spots[middle - reach], spots[middle + reach])
+    down = max(spots[middle - (width + 2) * reach], spots[middle + (width + 2) * reach])
+    max(found, max(across, down))
   })
 }
 
 // Dust can hide the middle of a spot of paper, which is then joined to whatever its neighbors are.
 fn join_past_dust(edit joined: List<i32>, sketch: Sketch) {
-  claim joined.size == old joined.size
+  proved require joined.size == sketch.size()
+  claim has_walked(sketch, old joined, joined)
+  claim is_waiting_on(sketch, joined, [], -1)
 
   var waiting = List<i32>()
   for spot, to in joined {
+    invariant are_paper(sketch, waiting)
+    invariant every other in 0..spot {
+      joined[other] >= 0 or sketch.clearance[other] == 0 or is_among(waiting, other)
+    }
+
     if to < 0 and sketch.is_paper(spot) { waiting.push(i32(spot)) }
   }
 
   while waiting.pop() is some(spot) {
-    if joined[spot] >= 0 { continue }
-    for direction in 0..4 {
-      next = step(sketch, spot, direction)
-      if joined[next] >= 0 and sketch.is_paper(next) { joined[spot] = joined[next] }
-    }
+    invariant has_walked(sketch, old joined, joined) and are_paper(sketch, waiting)
+    invariant is_waiting_on(sketch, joined, waiting, -1)
 
-    if joined[spot] < 0 { continue }
+    if joined[spot] >= 0 { continue }
+    from = joined_neighbor(joined, sketch, spot) else continue
+    proof walks_past(sketch, old joined, joined, from, spot)
+    joined[spot] = joined[from]
     for direction in 0..4 {
+      invariant are_paper(sketch, waiting) and is_waiting_on(sketch, joined, waiting, spot)
+      invariant every tried in 0..direction {
+        other = step(sketch, spot, tried)
+        joined[other] >= 0 or sketch.clearance[other] == 0 or is_among(waiting, other)
+      }
+
       next = step(sketch, spot, direction)
       if joined[next] < 0 and sketch.is_paper(next) { waiting.push(i32(next)) }
     }
+
+    proof walking.has_four_steps(sketch, spot)
   }
+}
+
+fn joined_neighbor(joined: [i32], sketch: Sketch, spot: Size) -> Int? {
+  proved require spot < joined.size == sketch.size()
+    and joined[spot] < 0
+    and sketch.clearance[spot] > 0
+  claim if result is some(next) {
+    walking.can_step(sketch, any_paper, next, spot) and joined[next] >= 0
+  }
+
+  claim result is not none or every next, to in joined {
+    to < 0 or not walking.can_step(sketch, any_paper, spot, next)
+  }
+
+  for direction in 0..4 {
+    next = step(sketch, spot, direction)
+    if joined[next] >= 0 and sketch.is_paper(next) { return next }
+  }
+
+  proof walking.has_four_steps(sketch, spot)
+  none
 }
 
 // Whether each spot has a pixel that's still `paper`, though the rooms' colors have spread.
@@ -404,9 +460,15 @@ fn Tracing.is_inside_patch(self, spot: Int) -> Bool {
 // The grid can seal off paper that the picture leaves open, as in hatching, and then has it in
 // whichever room is nearest. A scribble there means the room whose color it shows.
 pub fn Tracing.as_shown(self, plan: Plan, trail: [Int]) -> List<Int> {
+  claim result.size == trail.size
+  claim if identical(plan.sketch, @sketch) {
+    every i, spot in trail { @means(plan, spot, result[i]) }
+  }
+
   grid = plan.floor
   (columns, rows) = (under_middles(grid.width, @width), under_middles(grid.height, @height))
   trail.map(spot => {
+    proof reads_middle_of(self, spot)
     if not plan.is_spare[spot] or not grid.is_paper(spot) { return spot }
     if @is_inside_patch(spot) and @joined[spot] < 0 { return spot }
     shown = @spots[row_start(@width, rows[spot / grid.width]) + columns[spot % grid.width]]
@@ -414,14 +476,52 @@ pub fn Tracing.as_shown(self, plan: Plan, trail: [Int]) -> List<Int> {
   })
 }
 
+pub spec fn Tracing.means(self, plan: Plan, spot: Int, meant: Int) -> Bool {
+  (x, y) = (middle_x(@sketch, @width, spot), middle_y(@sketch, @height, spot))
+  if plan.is_spare.get(spot) != true or plan.floor.clearance[spot] == 0 { return meant == spot }
+  if has_open_middle(@scan, @sketch, spot) {
+    return meant == @spot_at(x, y) and leads_to(@scan, @sketch, x, y, meant)
+  }
+
+  if is_in_patch(@patches, spot) and has_sealed_middle(@scan, @sketch, spot) {
+    return meant == spot
+  }
+
+  if @spot_at(x, y) < 0 { return meant == spot }
+  meant == @spot_at(x, y) or (meant == spot and is_in_patch(@patches, spot))
+}
+
 // A coloring that was kept before fine lines were seen may have a dab on what's now a wall. That
 // goes to the side of the line that it was put on. One that's now sealed in a lone sliver is
 // dropped, since it would color the room outside.
 pub fn Tracing.put_back(self, sketch: Sketch, dab: Dab) -> Dab? {
+  claim if result is some(kept) { kept.color == dab.color }
+  claim if identical(sketch, @sketch) { @may_become(dab.spot, result?.spot) }
+
   if @is_inside_patch(dab.spot) { return dab }
   joined = @joined[dab.spot]
   if sketch.is_paper(dab.spot) and joined != paper { return dab }
   Dab { spot: try Size.of(joined), color: dab.color }
+}
+
+pub spec fn Tracing.may_become(self, spot: Int, kept: Int?) -> Bool {
+  is_paper = 0 <= spot < @sketch.size() and @sketch.clearance[spot] > 0
+  if @is_open(spot) or @is_on_floor_of_patch(spot) { return kept == spot }
+  other = kept else return not has_open_middle(@scan, @sketch, spot)
+  if is_paper {
+    other == spot and not has_sealed_middle(@scan, @sketch, spot)
+  } else {
+    looks_onto(@scan, @sketch, spot, other)
+  }
+}
+
+// The spot is paper on the grid, and the picture joins it to some room.
+pub spec fn Tracing.is_open(self, spot: Int) -> Bool {
+  open_spots(@sketch, @joined).get(spot) == true
+}
+
+pub spec fn Tracing.is_on_floor_of_patch(self, spot: Int) -> Bool {
+  is_in_patch(@patches, spot) and @patches is some(patches) and patches.floor.clearance[spot] > 0
 }
 
 // The layer of color at any size, from `flats`, which has a color for each spot.

@@ -120,3 +120,30 @@ proof fn takes_every_spot(sketch: Sketch, race: Race) {
     walking.has_no_fence(sketch, inside, spot)
   }
 }
+
+// Whatever becomes of the spare spots, the rooms still keep their rules.
+proof fn spares_the_rooms(
+  sketch: Sketch,
+  before: [i32],
+  after: [i32],
+  is_spare: [Bool],
+  stick: Stick,
+) {
+  require spares_no_room(sketch, is_spare, stick) and before.size == after.size == is_spare.size
+  require every spot, room in after { is_spare[spot] or room == before[spot] }
+  claim if has_no_leak(sketch, before, stick, room_width(stick)) {
+    has_no_leak(sketch, after, stick, room_width(stick))
+  }
+
+  claim every shorter in 1..stick {
+    if has_no_leak(sketch, before, shorter, nook_width(shorter)) {
+      has_no_leak(sketch, after, shorter, nook_width(shorter))
+    }
+  }
+
+  prove every shorter in 1..stick {
+    every spot, room in after {
+      if sketch.fits(nook_width(shorter), spot) { room == before[spot] }
+    }
+  }
+}

@@ -529,3 +529,147 @@ proof fn keeps_a_rim(traced: [i32], filled: [i32], width: Span, first_shore: [i3
 
   claim is_rim(filled, width, shore)
 }
+
+spec fn is_at_middle(
+  spots: [i32],
+  width: Span,
+  height: Span,
+  sketch: Sketch,
+  spot: Int,
+  found: Int,
+) -> Bool {
+  (x, y) = (middle_x(sketch, width, spot), middle_y(sketch, height, spot))
+  reach = min(width / sketch.width, height / sketch.height) / 2
+  found == spot_in(spots, width, x, y)
+    or (spot_in(spots, width, x, y) == ink
+      and (found == spot_in(spots, width, x - reach, y)
+        or found == spot_in(spots, width, x + reach, y)
+        or found == spot_in(spots, width, x, y - reach)
+        or found == spot_in(spots, width, x, y + reach)))
+}
+
+spec fn are_paper(sketch: Sketch, spots: [i32]) -> Bool {
+  every spot in spots { 0 <= spot < sketch.size() and sketch.clearance[spot] > 0 }
+}
+
+// Each spot that has been joined since has the join of one that it can walk to.
+spec fn has_walked(sketch: Sketch, before: [i32], after: [i32]) -> Bool {
+  before.size == after.size == sketch.size() and every spot, to in after {
+    to == before[spot]
+      or (before[spot] < 0
+        and to >= 0
+        and sketch.clearance[spot] > 0
+        and walks_from(sketch, before, spot, to))
+  }
+}
+
+spec fn walks_from(sketch: Sketch, before: [i32], spot: Int, to: Int) -> Bool {
+  any from in 0..before.size {
+    before[from] == to and can_walk(sketch, any_paper, from, spot)
+  }
+}
+
+// Paper that's next to any joined paper but `latest` is joined too, or waiting to be.
+spec fn is_waiting_on(sketch: Sketch, joined: [i32], waiting: [i32], latest: Int) -> Bool {
+  every a, to in joined {
+    every b in 0..joined.size {
+      if to >= 0 and a != latest and walking.can_step(sketch, any_paper, a, b) {
+        joined[b] >= 0 or is_among(waiting, b)
+      }
+    }
+  }
+}
+
+proof fn walks_past(sketch: Sketch, before: [i32], after: [i32], from: Int, spot: Int) {
+  require has_walked(sketch, before, after) and walking.can_step(sketch, any_paper, from, spot)
+  claim walks_from(sketch, before, spot, after[from])
+
+  prove can_walk(sketch, any_paper, from, spot)
+  prove every first in 0..before.size {
+    if can_walk(sketch, any_paper, first, from) { can_walk(sketch, any_paper, first, spot) }
+  }
+}
+
+proof fn reads_pixel(scan: Scan, sketch: Sketch, spots: [i32], x: Int, y: Int) {
+  require is_traced(scan, sketch, spots) and -1 <= x <= scan.width and -1 <= y <= scan.height
+
+  spec spot = spot_in(spots, scan.width, x, y)
+  claim spot < 0 or leads_to(scan, sketch, x, y, spot)
+  claim (spot == paper) == is_sealed(scan, sketch, x, y)
+  claim spot != ink or scan.has_ink(x, y)
+  claim if scan.has_pixel(x, y)
+      and is_wide(sketch, spot_under(sketch, scan.width, scan.height, x, y)) {
+    spot >= 0
+  }
+
+  claim if not scan.has_ink(x, y) and scan.has_pixel(x, y) and leads_to_room(scan, sketch, x, y) {
+    spot >= 0
+  }
+
+  has_place(scan.width, scan.height, x, y)
+  if scan.has_pixel(x, y) and is_wide(sketch, spot_under(sketch, scan.width, scan.height, x, y)) {
+    sides.leads_to_its_own(scan, sketch, x, y)
+  }
+}
+
+proof fn reads_middle(scan: Scan, sketch: Sketch, spots: [i32], spot: Int, to: Int) {
+  require scan.width >= sketch.width and scan.height >= sketch.height and 0 <= spot < sketch.size()
+  require is_traced(scan, sketch, spots)
+    and is_at_middle(spots, scan.width, scan.height, sketch, spot, to)
+  claim to < 0 or looks_onto(scan, sketch, spot, to)
+  claim to >= 0 or (not is_wide(sketch, spot) and not has_open_middle(scan, sketch, spot))
+  claim to == paper or not has_sealed_middle(scan, sketch, spot)
+
+  spec (x, y) = (middle_x(sketch, scan.width, spot), middle_y(sketch, scan.height, spot))
+  spec reach = min(scan.width / sketch.width, scan.height / sketch.height) / 2
+  sides.has_its_middle(sketch, scan.width, scan.height, spot)
+  scaling.comes_back(spot % sketch.width, sketch.width, scan.width)
+  scaling.comes_back(spot / sketch.width, sketch.height, scan.height)
+  reads_pixel(scan, sketch, spots, x, y)
+  reads_pixel(scan, sketch, spots, x - reach, y)
+  reads_pixel(scan, sketch, spots, x + reach, y)
+  reads_pixel(scan, sketch, spots, x, y - reach)
+  reads_pixel(scan, sketch, spots, x, y + reach)
+}
+
+proof fn joins_up(scan: Scan, sketch: Sketch, spots: [i32], middles: [i32], joined: [i32]) {
+  require scan.width >= sketch.width
+    and scan.height >= sketch.height
+    and is_traced(scan, sketch, spots)
+  require every spot, to in middles {
+    is_at_middle(spots, scan.width, scan.height, sketch, spot, to)
+  }
+
+  require has_walked(sketch, middles, joined) and is_waiting_on(sketch, joined, [], -1)
+  claim is_joined_up(scan, sketch, joined)
+  claim is_fenced(sketch, any_paper, open_spots(sketch, joined))
+
+  prove every spot, to in middles {
+    (to < 0 or looks_onto(scan, sketch, spot, to))
+      and (to >= 0 or (not is_wide(sketch, spot) and not has_open_middle(scan, sketch, spot)))
+      and (to == paper or not has_sealed_middle(scan, sketch, spot))
+  } by {
+    reads_middle(scan, sketch, spots, spot, to)
+  }
+}
+
+proof fn reads_middle_of(tracing: Tracing, spot: Int) {
+  spec scan = tracing.scan
+  spec sketch = tracing.sketch
+  spec x = middle_x(sketch, scan.width, spot)
+  spec y = middle_y(sketch, scan.height, spot)
+  claim if 0 <= spot < sketch.size() and has_open_middle(scan, sketch, spot) {
+    leads_to(scan, sketch, x, y, tracing.spot_at(x, y))
+  }
+
+  claim if is_in_patch(tracing.patches, spot) and has_sealed_middle(scan, sketch, spot) {
+    tracing.spot_at(x, y) == spot
+  }
+
+  if 0 <= spot < sketch.size() {
+    sides.has_its_middle(sketch, scan.width, scan.height, spot)
+    prove keeps_to_its_side(scan, sketch, x, y, tracing.spot_at(x, y))
+    prove keeps_to_its_patch(scan, sketch, tracing.patches, x, y, tracing.spot_at(x, y))
+    if is_wide(sketch, spot) { sides.leads_to_its_own(scan, sketch, x, y) }
+  }
+}
