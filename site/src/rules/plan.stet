@@ -5,7 +5,7 @@ import ./patches { Patches }
 import ./race { Race, is_settled, is_taken, is_walked, keeps_owners, nobody }
 import ./sketch { Sketch }
 import ./stick { Stick, clearance_for, longest_stick }
-import ./walking { any_paper, can_step, can_walk }
+import ./walking { any_paper, can_step, can_walk, is_wide }
 
 part proofs/plan
 
@@ -39,6 +39,10 @@ pub type Plan {
   claim spares_no_room(@sketch, @is_spare, @stick)
   // No room goes on past an unbroken line, even into the narrowest strip.
   claim crosses_no_line(@sketch, @room_of, @is_spare)
+  // Paper is a room's own only if the room has a wide spot.
+  claim @stick == 0 or every spot, is_spare in @is_spare {
+    is_spare or has_wide_spot(@sketch, @room_of, @is_spare, @room_of[spot])
+  }
   // Unless lines have sealed off the whole page, every spot is in a room.
   claim every is_spare in @is_spare {
     is_spare or every room in @room_of { room != nobody }
@@ -94,8 +98,27 @@ pub spec fn crosses_no_line(sketch: Sketch, room_of: [i32], is_spare: [Bool]) ->
   }
 }
 
+pub spec fn has_wide_spot(sketch: Sketch, room_of: [i32], is_spare: [Bool], room: Int) -> Bool {
+  any spot, its_room in room_of {
+    its_room == room and is_wide(sketch, spot) and is_spare.get(spot) == false
+  }
+}
+
+// The last rooms are these patches. Each has the spare spots of its patch, and no others.
+pub spec fn Plan.has_patches(self, found: Patches?) -> Bool {
+  patches = found else return identical(@floor, @sketch)
+  first = @rooms.size - patches.starts.size
+  identical(@floor, patches.floor) and first >= 0 and every spot, patch in patches.patch_of {
+    if patch != nobody and @is_spare[spot] {
+      @room_of[spot] == first + patch
+    } else {
+      @room_of[spot] < first
+    }
+  }
+}
+
 pub fn Plan.new(sketch: Frozen<Sketch>, stick: Stick) -> Plan {
-  claim result.sketch == sketch and result.floor == sketch and result.stick == stick
+  claim identical(result.sketch, sketch) and result.stick == stick and result.has_patches(none)
 
   var race = Race(List.filled(sketch.size(), i32(0))), rooms = List<Room>()
   var queue = Queue(sketch, room_width(stick))
@@ -109,6 +132,7 @@ pub fn Plan.new(sketch: Frozen<Sketch>, stick: Stick) -> Plan {
     invariant keeps_owners(first, race.owners)
     invariant has_free_spots(queue, sketch, race.owners)
     invariant race.is_over(sketch, clearance_for(shorter))
+    invariant stick == 0 or (queue.most >= 3 and starts_wide(sketch, race))
     invariant every tried in shorter..stick {
       has_no_leak(sketch, race.owners, tried, nook_width(tried))
     }
@@ -132,8 +156,8 @@ pub fn Plan.new(sketch: Frozen<Sketch>, stick: Stick) -> Plan {
 // Makes each patch one more room.
 pub fn Plan.add_patches(edit self, patches: Patches) {
   require patches.are_for(@sketch)
-  claim @sketch == old @sketch and @stick == old @stick and @is_spare == old @is_spare
-  claim @floor == patches.floor
+  claim identical(@sketch, old @sketch) and @stick == old @stick and @is_spare == old @is_spare
+  claim @has_patches(patches)
   claim @rooms.size == old @rooms.size + patches.starts.size
   claim every spot, patch in patches.patch_of {
     @room_of[spot]
@@ -190,7 +214,7 @@ type Queue { most: Size, by_clearance: List<List<i32>> }
 
 fn Queue.new(sketch: Sketch, width: Stick) -> Queue {
   claim every spot in 0..sketch.size() { is_queued(result, sketch, spot) }
-  claim is_sorted_out(result, sketch)
+  claim is_sorted_out(result, sketch) and result.most == clearance_for(width)
 
   var queue = Queue {
     most: clearance_for(width),
@@ -215,6 +239,11 @@ fn open_rooms(
 ) {
   proved require stick <= width and is_under_way(sketch, race, rooms, stick)
   proved require has_free_spots(queue, sketch, race.owners)
+  claim if width >= 3 and queue.most >= 3 and starts_wide(sketch, old race) {
+    starts_wide(sketch, race)
+  }
+
+  claim queue.most == old queue.most
   claim every room in rooms { room.stick == stick or (old rooms).has(room) }
   claim is_under_way(sketch, race, rooms, stick) and keeps_owners((old race).owners, race.owners)
   claim has_free_spots(queue, sketch, race.owners)
@@ -227,11 +256,18 @@ fn open_rooms(
   while queue.by_clearance.size > min(clearance_for(width), queue.most) {
     invariant has_free_spots(queue, sketch, race.owners)
     invariant is_under_way(sketch, race, rooms, stick)
+    invariant if width >= 3 and queue.most >= 3 and starts_wide(sketch, old race) {
+      starts_wide(sketch, race)
+    }
 
     widest = queue.by_clearance.pop() else panic("the queue isn't empty")
     spec earlier = race.owners
     for done, spot in widest {
       invariant keeps_owners(earlier, race.owners) and is_under_way(sketch, race, rooms, stick)
+      invariant if width >= 3 and queue.most >= 3 and starts_wide(sketch, old race) {
+        starts_wide(sketch, race)
+      }
+
       invariant every tried in widest[..done] { is_taken(race.owners, tried) }
 
       if race.owners[spot] == nobody {

@@ -173,7 +173,7 @@ pub fn Race.run_round(edit self, sketch: Sketch, clearance: Int) {
 pub fn Race.run_alone(edit self, sketch: Sketch, clearance: Int, start: Int) {
   require sketch.size() == @zones.size and @owners[start] == nobody
   claim @zones == old @zones and @starts == old @starts + [start]
-  claim keeps_owners(old @owners, @owners) and is_taken(@owners, start)
+  claim keeps_owners(old @owners, @owners) and @owners[start] == old @starts.size
   claim if is_walked(sketch, clearance, old @starts, old @owners) {
     is_walked(sketch, clearance, @starts, @owners)
   }

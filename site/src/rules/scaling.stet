@@ -27,6 +27,11 @@ pub spec fn under_middle(pixel: Int, count: Int, other_count: Int) -> Int {
   if count > 0 { (2 * pixel + 1) * other_count / (2 * count) } else { 0 }
 }
 
+pub proof fn keeps_order(pixel: Int, later: Int, count: Int, other_count: Int) {
+  require 0 <= pixel <= later and count > 0 and other_count > 0
+  claim under_middle(pixel, count, other_count) <= under_middle(later, count, other_count)
+}
+
 // Where the pixels are the finer, the next one is in the same coarse pixel or the one after.
 pub proof fn skips_none(pixel: Int, count: Int, other_count: Int) {
   require 0 < other_count <= count and 0 <= pixel

@@ -4,14 +4,10 @@ import ./lines { is_line }
 import ./scaling { under_middle }
 import ./scan { Scan }
 import ./sketch { Sketch }
+import ./walking { is_wide }
 
 // With this for the size of dust, all ink is a line.
 pub const no_dust = 1
-
-// The spot has paper all round it, even at its corners. Each room is started from such a spot.
-pub spec fn is_wide(sketch: Sketch, spot: Int) -> Bool {
-  0 <= spot < sketch.size() and sketch.clearance[spot] >= 3
-}
 
 // The spot that a pixel is in, for a picture of this size.
 pub spec fn spot_under(sketch: Sketch, width: Int, height: Int, x: Int, y: Int) -> Int {

@@ -8,12 +8,12 @@ import ./scaling { Span, under_middle, under_middles }
 import ./scan { Scan }
 import ./sides {
   are_joined, has_open_middle, has_sealed_middle, looks_onto, middle_x, middle_y, is_clear,
-  is_outlined, is_sealed, is_wide, sealed_spots, leads_to, leads_to_room, no_dust, spot_under,
+  is_outlined, is_sealed, sealed_spots, leads_to, leads_to_room, no_dust, spot_under,
 }
 import ./sketch { Sketch }
 import ./stick { clearance_for }
 import ./hatching
-import ./walking { any_paper, are_side_by_side, can_walk, is_fenced, step }
+import ./walking { any_paper, are_side_by_side, can_walk, is_fenced, is_wide, step }
 
 part proofs/tracing
 

@@ -7,6 +7,11 @@ pub type Direction = Int where 0 <= it < 4
 // All paper has this much clearance, so a walk that needs no more is stopped only by a line.
 pub const any_paper = 1
 
+// The spot has paper all round it, even at its corners. Each room is started from such a spot.
+pub spec fn is_wide(sketch: Sketch, spot: Int) -> Bool {
+  0 <= spot < sketch.size() and sketch.clearance[spot] >= 3
+}
+
 // The next spot in a direction. At the edge of the page it's the same spot.
 pub fn step(sketch: Sketch, spot: Size, direction: Direction) -> Int {
   claim if spot < sketch.size() {

@@ -10,6 +10,10 @@ spec fn is_under_way(sketch: Sketch, race: Race, rooms: [Room], stick: Stick) ->
     and is_walked(sketch, clearance_for(stick), race.starts, race.owners)
 }
 
+spec fn starts_wide(sketch: Sketch, race: Race) -> Bool {
+  every runner, start in race.starts { is_wide(sketch, start) and race.owners[start] == runner }
+}
+
 spec fn is_queued(queue: Queue, sketch: Sketch, spot: Int) -> Bool {
   0 <= spot < sketch.size()
     and queue.by_clearance.get(min(Int(sketch.clearance[spot]), queue.most)) is some(spots)

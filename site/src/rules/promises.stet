@@ -1,0 +1,149 @@
+// The page's promises about the picture itself, which follow from the claims of its steps.
+import ./color { Color }
+import ./layer { Dab, blank, paint }
+import ./lines { side_of_spot, walls_off_lines }
+import ./plan { Plan }
+import ./race { nobody }
+import ./scaling { under_middle }
+import ./scan { Scan }
+import ./scribble { dabs_for }
+import ./sides {
+  are_joined, is_clear, is_outlined, is_sealed, leads_to, leads_to_room, middle_x, middle_y,
+  no_dust, spot_under,
+}
+import ./sketch { Sketch, has_clearance_on_paper }
+import ./tracing { Tracing, is_in_patch }
+import ./walking { any_paper, can_walk, is_wide }
+
+part proofs/promises
+
+// This is how the page opens a picture: `find_walls` makes the sketch, which is then traced and
+// planned, and the plan is given the patches. The slider has no stick of 0.
+pub spec fn is_opened(tracing: Tracing, plan: Plan) -> Bool {
+  walls_off_lines(tracing.sketch.ink, tracing.scan, tracing.sketch.width, tracing.sketch.height)
+    and identical(plan.sketch, tracing.sketch)
+    and plan.has_patches(tracing.patches)
+    and plan.stick > 0
+}
+
+// The pixel is paper that's joined to some room.
+pub spec fn is_open_paper(tracing: Tracing, x: Int, y: Int) -> Bool {
+  tracing.scan.has_pixel(x, y)
+    and not tracing.scan.has_ink(x, y)
+    and leads_to_room(tracing.scan, tracing.sketch, x, y)
+}
+
+// Color never crosses an unbroken line. A room's paper only shows the color of a dab that a paint
+// bucket could get to from there, unless the dab is on a spare spot. `dabs_stay_put` shows that a
+// scribble leaves no such dab outside a patch, and `patch_is_its_own_room` that one in a patch
+// doesn't show here.
+pub proof fn color_keeps_to_its_side(tracing: Tracing, plan: Plan, dabs: [Dab], x: Int, y: Int) {
+  spec scan = tracing.scan
+  spec sketch = tracing.sketch
+
+  require is_opened(tracing, plan) and is_open_paper(tracing, x, y)
+
+  claim if paint(plan, dabs) returns flats {
+    flats.get(tracing.spot_at(x, y)) is some(color)
+      and (color == blank or any dab in dabs {
+        dab.color == color
+          and plan.room_of.get(dab.spot) == plan.room_of.get(tracing.spot_at(x, y))
+          and (plan.is_spare[dab.spot] or is_on_same_side(scan, sketch, dab.spot, x, y))
+      })
+  }
+
+  open_paper_shows_a_wide_spot(tracing, x, y)
+  prove not plan.is_spare[tracing.spot_at(x, y)]
+  prove every spot in 0..sketch.size() {
+    if can_walk(sketch, any_paper, spot, tracing.spot_at(x, y)) {
+      is_on_same_side(scan, sketch, spot, x, y)
+    }
+  } by {
+    walk_joins(scan, sketch, spot, tracing.spot_at(x, y), x, y)
+  }
+}
+
+// Only dust lies between the spot's middle and the pixel.
+pub spec fn is_on_same_side(scan: Scan, sketch: Sketch, spot: Int, x: Int, y: Int) -> Bool {
+  dust = side_of_spot(scan, sketch.width, sketch.height)
+  are_joined(
+    scan,
+    sketch,
+    dust,
+    middle_x(sketch, scan.width, spot),
+    middle_y(sketch, scan.height, spot),
+    x,
+    y,
+  )
+}
+
+// Coloring a patch colors all its sealed paper, and none of the paper of any other room.
+pub proof fn patch_is_its_own_room(tracing: Tracing, plan: Plan, x: Int, y: Int) {
+  spec own = spot_under(tracing.sketch, tracing.scan.width, tracing.scan.height, x, y)
+  spec shown = plan.room_of.get(tracing.spot_at(x, y))
+
+  require is_opened(tracing, plan)
+
+  claim if tracing.patches is some(patches) {
+    first = plan.rooms.size - patches.starts.size
+    (if is_open_paper(tracing, x, y) { shown is some(room) and 0 <= room < first })
+      and if is_sealed(tracing.scan, tracing.sketch, x, y) and patches.sources[own] != nobody {
+        shown is some(room) and room == first + patches.patch_of[patches.sources[own]]
+      }
+  }
+
+  patches_are_spare(tracing, plan)
+  if is_open_paper(tracing, x, y) { open_paper_shows_a_wide_spot(tracing, x, y) }
+}
+
+// If the page has a room, every pixel shows the color of one, so coloring them all leaves no hole.
+pub proof fn every_pixel_is_in_a_room(tracing: Tracing, plan: Plan, wide: Int, x: Int, y: Int) {
+  require is_opened(tracing, plan) and is_wide(plan.sketch, wide) and tracing.scan.has_pixel(x, y)
+  claim plan.room_of.get(tracing.spot_at(x, y)) is some(room) and room != nobody
+
+  shows_everywhere(tracing, wide)
+  prove not plan.is_spare[wide]
+}
+
+// A scribble's dabs are on a room's own paper or in a patch, and are just where they were when the
+// picture is opened again.
+pub proof fn dabs_stay_put(tracing: Tracing, plan: Plan, wide: Int, trail: [Int], color: Color) {
+  require is_opened(tracing, plan) and is_wide(plan.sketch, wide)
+  require every spot in trail { 0 <= spot < plan.sketch.size() }
+  claim if tracing.as_shown(plan, trail) returns shown {
+    if dabs_for(plan, shown, color) returns dabs {
+      every dab in dabs {
+        (not plan.is_spare[dab.spot] or is_in_patch(tracing.patches, dab.spot))
+          and if tracing.put_back(plan.sketch, dab) returns kept { kept == dab }
+      }
+    }
+  }
+
+  patches_are_spare(tracing, plan)
+  shows_everywhere(tracing, wide)
+  prove every spot in 0..plan.sketch.size() {
+    every meant: Int {
+      if tracing.means(plan, spot, meant) and scribble.is_on_paper(plan, meant) {
+        is_fit_for_dab(tracing, plan, meant)
+      }
+    }
+  } by {
+    sides.has_its_middle(plan.sketch, tracing.scan.width, tracing.scan.height, spot)
+  }
+
+  prove every spot in 0..plan.sketch.size() {
+    if is_fit_for_dab(tracing, plan, spot) and scribble.is_on_paper(plan, spot) {
+      tracing.is_open(spot) or tracing.is_on_floor_of_patch(spot)
+    }
+  }
+
+  prove every a in 0..plan.sketch.size() {
+    every b in 0..plan.sketch.size() {
+      if is_fit_for_dab(tracing, plan, a)
+          and plan.room_of[a] == plan.room_of[b]
+          and (plan.is_spare[a] or can_walk(plan.sketch, any_paper, a, b)) {
+        is_fit_for_dab(tracing, plan, b)
+      }
+    }
+  }
+}
