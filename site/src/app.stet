@@ -13,6 +13,10 @@ import ./views/paper { Paper }
 import ./views/progress { Progress }
 import ./views/stick_panel { StickPanel }
 
+// These hold for every handler, action and task.
+claim never uses studio.set_dabs except [studio.release_dog, studio.release_pack, studio.wipe_all]
+claim before studio.forget(_) { dialog.confirm returned true }
+
 task start {
   library.reopen()
   demo.play()

@@ -1,7 +1,7 @@
 import test_tabs { becomes_true, css }
 import ./steps {
-  click_and_settle, drop_scan, flat_at, flats_at, open_page, pick_sketch, roof, scribble, settle,
-  sky, slide_stick, sun,
+  click_and_settle, drop_scan, flat_at, flats_at, open_page, pick_sketch, release_dog, roof,
+  scribble, settle, sky, slide_stick, sun,
 }
 
 with test_tabs
@@ -62,6 +62,18 @@ test "a scan of one's own can be colored, and is still there after a reload" {
   settle(tab)
   expect tab.name_of(css("#lines")) == "page 1" and tab.is_visible("1 of 2 rooms colored")
   expect flats_at(tab, halves) == ["e8a95b", "blank"]
+}
+
+test "a scribble and a stick that are still being worked out don't follow you to another sketch" {
+  set_time_limit(2m)
+  tab = open_page()
+  drop_scan(tab)
+  tab.type("Stick length", "6")
+  release_dog(tab, [sun])
+  pick_sketch(tab, "Garden")
+  expect tab.value("Stick length") == "36" and tab.is_disabled("Wipe all")
+  scribble(tab, [sun])
+  expect flats_at(tab, [sun, sky]) == ["e8a95b", "blank"]
 }
 
 test "a sketch is removed only after a yes, and the page goes back to the garden" {

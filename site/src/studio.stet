@@ -10,6 +10,7 @@ import ./rules/color { Color }
 import ./rules/coloring { Coloring }
 import ./rules/gaps { Gap, find_gaps }
 import ./rules/layer { Dab, paint }
+import ./rules/lines { walls_off_lines }
 import ./rules/outing { Outing }
 import ./rules/pack { dabs_for_the_rest }
 import ./rules/plan { Plan }
@@ -17,7 +18,7 @@ import ./rules/point { Point, spots_along }
 import ./rules/scaling { Span }
 import ./rules/scan { Scan }
 import ./rules/scribble { Tool, apply, dabs_for, rooms_with, sharing_rooms }
-import ./rules/sketch { Sketch }
+import ./rules/sketch { Side, Sketch }
 import ./rules/stick { Stick }
 import ./rules/tracing { Tracing }
 import ./rules/walls { find_walls }
@@ -43,6 +44,13 @@ var tracing: Frozen<Tracing>? = none
 
 pub var gaps = List<Gap>()
 
+// The plan and the dabs always fit the drawing that's open, whatever was under way when it opened.
+tested claim if @drawing is some(current) {
+  (if @floor_plan is some(plan) {
+    plan.sketch.width == current.width and plan.sketch.height == current.height
+  }) and @coloring.dabs.all(dab => dab.spot < current.width * current.height)
+}
+
 pub live is_ready = @floor_plan?.stick == @coloring.stick and @tracing is not none
 
 pub live room_count = @floor_plan?.rooms.size else 0
@@ -52,6 +60,13 @@ live flats: Frozen<List<i32>>? = @floor_plan.map(it => Frozen.of(paint(it, @colo
 
 // The color of each pixel, at a size that the drawing is shown or saved at.
 pub fn layer_at(width: Span, height: Span) -> List<i32>? {
+  claim if result is some(colors) {
+    last Tracing.layer(_, _, across, down) returned drawn
+      and drawn == colors
+      and across == width
+      and down == height
+  }
+
   (try @tracing).layer(try @flats, width, height)
 }
 
@@ -156,7 +171,9 @@ fn measure(current: Artwork) -> Frozen<Sketch> {
   sketch
 }
 
-fn read_sketch(bytes: [u8], scan: Scan, width: Int, height: Int) -> Sketch {
+fn read_sketch(bytes: [u8], scan: Scan, width: Side, height: Side) -> Sketch {
+  claim walls_off_lines(result.ink, scan, result.width, result.height)
+
   Sketch(width, height, find_walls(Scan(bytes, width, height), scan))
 }
 
@@ -176,6 +193,21 @@ action trace_pixels(scan: Frozen<Scan>, sketch: Frozen<Sketch>) {
 // A scribble that's made while the rooms are being found waits for them.
 pub action release_dog(stroke: List<Point>, tool: Tool, color: Color) {
   queue if running
+
+  // The scribble means the rooms whose colors show under it, and its tool does the rest.
+  claim before Tracing.as_shown(_, _, trail) {
+    last spots_along(drawn, _, _) returned spots and spots == trail and identical(drawn, stroke)
+  }
+
+  claim before dabs_for(_, trail, chosen) {
+    chosen == color and last Tracing.as_shown returned shown and shown == trail
+  }
+
+  claim before apply(_, _, used, fresh) {
+    used == tool and last dabs_for returned dabs and dabs == fresh
+  }
+
+  claim before set_dabs(dabs) { last apply returned applied and applied == dabs }
 
   while not @is_ready {
     await until @is_ready
@@ -203,12 +235,18 @@ pub action release_dog(stroke: List<Point>, tool: Tool, color: Color) {
 }
 
 pub fn release_pack() {
+  // The pack keeps every dab that's there, and adds only its own.
+  claim before set_dabs(dabs) {
+    last dabs_for_the_rest(_, kept, _) returned fresh and dabs == kept + fresh
+  }
+
   current = @drawing else return
   plan = @floor_plan else return
   suggestions = current.suggestions.map(picture => bytes_of(picture, current.width, current.height))
-  fresh = dabs_for_the_rest(plan, @coloring.dabs, suggestions)
+  earlier = @coloring.dabs
+  fresh = dabs_for_the_rest(plan, earlier, suggestions)
   if playback.wants_motion() { playback.play(Outing(plan, @gaps, fresh, [])) }
-  set_dabs(@coloring.dabs + fresh)
+  set_dabs(earlier + fresh)
 }
 
 pub fn forget(key: Str) { @saved.remove(key) }

@@ -9,6 +9,9 @@ pub type Scan { pub readonly width: Span, pub readonly height: Span, greys: List
 
 // A picture that's small enough to be read as one tile.
 pub fn Scan.new(bytes: [u8], width: Span, height: Span) -> Scan {
+  require bytes.size == 4 * width * height
+  claim result.width == width and result.height == height
+
   var scanner = Scanner(width, height, width, height)
   scanner.read_tile(0, 0, width, height, bytes)
   scanner.finish()
