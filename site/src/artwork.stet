@@ -1,8 +1,9 @@
 import browser
-import ./canvases { new_pen, shrunk }
+import ./canvases { shrunk }
 import ./gallery/catalog { Sample, shapes_of }
 import ./gallery/inking { colored, inked }
 import ./gallery/shapes { sheet_height, sheet_width }
+import ./line_art { LineArt }
 import ./rules/scaling { longest_picture }
 import ./rules/scan { Scan, Scanner }
 import ./rules/sketch { Side, longest_side }
@@ -15,12 +16,12 @@ const most_spots = 2_000_000
 // A picture is read in squares of this side, since it may be too large for one canvas.
 const tile_side = 1024
 
-// A drawing to color. `lines` is the picture itself, which is only ever read. The dog works on a
-// grid of `width` by `height`, which may be coarser.
+// A drawing to color. `lines` is the picture itself. The dog works on a grid of `width` by
+// `height`, which may be coarser.
 pub data Artwork {
   key: Text,
   title: Text,
-  lines: OffscreenCanvas,
+  lines: LineArt,
   scan: Frozen<Scan>,
   width: Side,
   height: Side,
@@ -34,7 +35,7 @@ pub fn from_sample(sample: Sample) -> Artwork {
   Artwork {
     key: sample.name,
     title: sample.title,
-    lines: lines_of(bitmap),
+    lines: LineArt(bitmap),
     scan: scan_of(bitmap, sheet_width, sheet_height),
     width: sheet_width,
     height: sheet_height,
@@ -45,18 +46,11 @@ pub fn from_sample(sample: Sample) -> Artwork {
 // It's none if the browser can't read the file as a picture.
 pub fn from_file(key: Str, file: File) -> Artwork? {
   bitmap = await window.create_image_bitmap(file) catch _ { return none }
-  lines = lines_of(bitmap)
+  lines = LineArt(bitmap)
   (width, height) = grid_for(lines.width, lines.height)
   scan = scan_of(bitmap, width, height)
   bitmap.close()
   Artwork { key, title: title_of(Files.name(file)), lines, scan, width, height }
-}
-
-fn lines_of(picture: ImageBitmap) -> OffscreenCanvas {
-  (width, height) = shrunk(picture.width, picture.height, longest_picture)
-  pen = new_pen(F64(width), F64(height))
-  pen.draw_image(picture, 0, 0, width, height)
-  pen.canvas
 }
 
 // The scan is of the size that's saved, or of the grid's if that's larger.

@@ -46,6 +46,6 @@ fn whole_picture(drawing: Artwork, flats: [i32]) -> Pen {
   pen = new_sheet(F64(drawing.lines.width), F64(drawing.lines.height))
   pen.draw_image(colors_only(drawing, flats).canvas, 0, 0)
   pen.global_composite_operation = :multiply
-  pen.draw_image(drawing.lines, 0, 0)
+  drawing.lines.draw_with(pen)
   pen
 }

@@ -164,7 +164,7 @@ fn survey(sketch: Frozen<Sketch>, stick: Stick) -> (Plan, List<Gap>) {
 
 fn measure(current: Artwork) -> Frozen<Sketch> {
   (width, height, scan) = (current.width, current.height, current.scan)
-  bytes = bytes_of(current.lines, width, height)
+  bytes = current.lines.bytes_at(width, height)
   found = await worker.run(() => read_sketch(bytes, scan, width, height))
   sketch = Frozen.of(found else read_sketch(bytes, scan, width, height))
   trace_pixels(scan, sketch)

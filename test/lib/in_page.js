@@ -7,15 +7,17 @@ const nextFrame = () => new Promise(requestAnimationFrame);
 // The picture that's open, as it was drawn.
 let picture, pictureFile, pictureCount = 0;
 
-// Waits until the page has nothing more to work out or to show.
-async function settle(title) {
-  const isSettled = () =>
-    find("#paper")?.ariaBusy === "false" && (!title || find("#lines").ariaLabel === title);
+async function until(isTrue) {
   const deadline = performance.now() + 120_000;
   do {
-    if (performance.now() > deadline) throw new Error("the page didn't settle");
+    if (performance.now() > deadline) throw new Error(`this never came true: ${isTrue}`);
     await nextFrame();
-  } while (!isSettled());
+  } while (!isTrue());
+}
+
+// Waits until the page has nothing more to work out or to show.
+async function settle(title) {
+  await until(() => find("#paper")?.ariaBusy === "false" && (!title || find("#lines").ariaLabel === title));
   await nextFrame();
   await nextFrame();
 }
@@ -90,6 +92,20 @@ function countPixels({ width, height, at }, isCounted) {
     for (let x = 0; x < width; x++) if (isCounted(at(x, y), x, y)) count++;
   }
   return count;
+}
+
+// The pixels at which two pictures differ, which is all of them if their sizes do.
+function countDifferences(one, other) {
+  if (one.width !== other.width || one.height !== other.height) return one.words.length;
+  return countPixels(one, (pixel, x, y) => pixel !== other.at(x, y));
+}
+
+// The paper's color, darkened by a pixel of the lines. A browser may round that either way.
+function isMultiplied(pixel, flat, line) {
+  const paper = flat === CLEAR ? WHITE : flat;
+  const part = (color, shift) => (color >>> shift) & 0xff;
+  return [0, 8, 16, 24].every(
+    (shift) => Math.abs(part(pixel, shift) - (part(paper, shift) * part(line, shift)) / 255) < 1.5);
 }
 
 function onScreen(x, y) {

@@ -83,6 +83,9 @@ class Page:
 
     def fill(self, x, y, color):
         self.run(f"setField('Any color', '{color}')")
+        self.tap(x, y)
+
+    def tap(self, x, y):
         place = self.run(f"onScreen({x}, {y})")
         for kind in ["mousePressed", "mouseReleased"]:
             self.send("Input.dispatchMouseEvent", type=kind, button="left", clickCount=1, **place)

@@ -1,7 +1,7 @@
 // The two canvases: the flat color, and the lines above it.
 import browser
 import ../artwork { Artwork }
-import ../canvases { pen_of, show, shrunk }
+import ../canvases { pen_of, shrunk }
 import ../playback
 import ../rules/layer { put_pixel, to_bytes }
 import ../studio
@@ -25,7 +25,7 @@ pub view Layers(drawing: Artwork) {
     restart on @longest_side
 
     await next_draw()
-    show(document.element("canvas#lines"), drawing.lines, @longest_side)
+    drawing.lines.show_on(document.element("canvas#lines"), @longest_side)
   }
 
   <Flats drawing={drawing} longest_side={max(@longest_side, max(drawing.width, drawing.height))}/>

@@ -1,0 +1,59 @@
+#!/usr/bin/env python3
+"""No pixel of the lines changes, on the screen or when it's saved, whatever is done to the colors."""
+import sys
+
+sys.dont_write_bytecode = True
+from lib.page import expect, open_page
+
+with open_page() as page:
+    # The dogs get to run, since other code draws their colors.
+    page.send("Emulation.setEmulatedMedia", features=[{"name": "prefers-reduced-motion", "value": "no-preference"}])
+    page.open(1500, 1200, """
+        inkShapes(pen, 7);
+        pen.fillStyle = "black";
+        pen.fillRect(700, 20, 2, 2);
+        pen.rect(340, 500, 70, 200);
+        pen.clip();
+        for (const degrees of [45, -45]) inkHatching(pen, degrees, 4, 1.5);
+    """)
+    page.run("linesAtFirst = pixelsOf(find('#lines')); flatsBefore = pixelsOf(find('#flats')); null")
+    expect("the lines show", page.run("countPixels(linesAtFirst, (pixel) => !isPaper(pixel)) > 1000"), True)
+
+    def fill(x, y, color, tool="Fill"):
+        page.run(f"setField('Any color', '{color}')")
+        page.click(tool)
+        page.tap(x, y)
+
+    steps = {
+        "fill": lambda: fill(20, 20, "#ff0000"),
+        "share": lambda: fill(1480, 1180, "#0000ff", "Share"),
+        "fill a patch": lambda: fill(375, 600, "#00ff00"),
+        "the pack": lambda: page.click("Let the pack finish"),
+        "wipe": lambda: fill(187, 100, "#00ff00", "Wipe"),
+        "another stick": lambda: page.set_stick(2),
+        "wipe all": lambda: page.click("Wipe all"),
+        "undo": lambda: page.click("Undo"),
+    }
+
+    for name, step in steps.items():
+        step()
+        expect(f"what {name} changes", page.run("""{
+          const flats = pixelsOf(find('#flats'));
+          const hasNewColors = countDifferences(flats, flatsBefore) > 0;
+          flatsBefore = flats;
+          ({ hasNewColors, lines: countDifferences(pixelsOf(find('#lines')), linesAtFirst) })
+        }"""), {"hasNewColors": True, "lines": 0})
+
+    page.save("Just the color layer")
+    page.run("layer = saved; null")
+    page.save("The whole picture")
+    expect("the pixels that aren't the lines over the layer", page.run("""{
+      const lines = pixelsOf(picture);
+      countPixels(saved, (pixel, x, y) => !isMultiplied(pixel, layer.at(x, y), lines.at(x, y)))
+    }"""), 0)
+
+    page.click("Wipe all")
+    page.save("The whole picture")
+    expect("the pixels that differ once it's wiped", page.run("countDifferences(saved, pixelsOf(picture))"), 0)
+    page.save("Just the color layer")
+    expect("what's left in the layer", page.run("countPixels(saved, (pixel) => pixel !== CLEAR)"), 0)
