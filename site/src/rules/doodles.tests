@@ -169,3 +169,48 @@ test "a spot with dust on its middle is still its room's, though a patch is near
   expect page.sketch.is_paper(spot) and page.scan.is_ink(page.middle(spot))
   expect page.tracing.patches is not none and page.spots_lost_to_patches() == []
 }
+
+// What a paint bucket makes of the picture. Each pixel of paper gets the number of the first one
+// that it's joined to.
+fn Doodle.regions(self) -> List<Int> {
+  (width, height) = (@scan.width, @scan.height)
+  var regions = List.filled(width * height, nobody)
+  for first in 0..regions.size {
+    var waiting: List<(Int, Int)> = [(first % width, first / width)]
+    while waiting.pop() is some((x, y)) {
+      if not (0 <= x < width and 0 <= y < height) { continue }
+      if @scan.is_ink_at(x, y) or regions[y * width + x] != nobody { continue }
+      regions[y * width + x] = first
+      waiting.extend([(x - 1, y), (x + 1, y), (x, y - 1), (x, y + 1)])
+    }
+  }
+
+  regions
+}
+
+test "rooms that a paint bucket keeps apart share no color, even after a change of stick" (
+  seed: u32,
+  width: PictureWidth,
+  stick: ChosenStick,
+  next_stick: ChosenStick,
+) {
+  page = doodle(seed, width)
+  (plan, regions) = (page.plan(stick), page.regions())
+
+  // Each tap has the number of its region for a color.
+  var dabs = List<Dab>(), tapped = Set<Int>()
+  for spot, is_spare in plan.is_spare {
+    region = regions[page.middle(spot)]
+    if is_spare or region == nobody { continue }
+    dabs.append(dabs_for(plan, page.tracing.as_shown(plan, [spot]), region))
+    tapped.add(region)
+  }
+
+  for pixel, color in page.layer(page.plan(next_stick), dabs) {
+    if tapped.has(regions[pixel]) { expect color == regions[pixel] or color == blank }
+  }
+
+  for pixel, color in page.layer(plan, dabs) {
+    if tapped.has(regions[pixel]) { expect color == regions[pixel] }
+  }
+}
