@@ -58,7 +58,6 @@ pub fn paint(plan: Plan, dabs: [Dab]) -> List<i32> {
   var colors = List.filled(plan.rooms.size, i32(blank))
   var is_shared = List.filled(plan.rooms.size, false)
   for done, dab in dabs {
-    invariant every seen in dabs[..done] { seen.spot < plan.room_of.size }
     invariant every room, color in colors {
       if color == blank {
         not has_any_dab(plan, dabs[..done], room)

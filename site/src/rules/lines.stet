@@ -34,8 +34,6 @@ pub proof fn stroke_is_a_line(scan: Scan, side: Int, stroke: [(Int, Int)], first
       if is_dust(scan, side, speck) {
         speck.has(stroke[i].0, stroke[i].1) == speck.has(stroke[0].0, stroke[0].1)
       }
-    } by {
-      stays_in_speck(scan, side, stroke, speck, i)
     }
   }
 }
@@ -49,13 +47,6 @@ pub spec fn is_stroke(scan: Scan, stroke: [(Int, Int)]) -> Bool {
       and (pixel.0 - before.0).abs() <= 1
       and (pixel.1 - before.1).abs() <= 1
   }
-}
-
-proof fn stays_in_speck(scan: Scan, side: Int, stroke: [(Int, Int)], speck: Bounds, i: Int) {
-  require is_stroke(scan, stroke) and is_dust(scan, side, speck) and 0 <= i < stroke.size
-  claim speck.has(stroke[i].0, stroke[i].1) == speck.has(stroke[0].0, stroke[0].1)
-
-  if i > 0 { stays_in_speck(scan, side, stroke, speck, i - 1) }
 }
 
 // No step between two spots of paper crosses a line, from the middle of one to that of the other.

@@ -81,11 +81,7 @@ pub fn find_patches(sketch: Sketch, has_sealed: [Bool], is_open: [Bool]) -> Patc
   var patch_of = List.filled(sketch.size(), i32(nobody)), sources = patch_of
   for tried, start in corners {
     invariant is_linked_up(sketch, has_sealed, is_open, starts, patch_of, sources)
-    invariant is_whole(sketch, has_sealed, is_open, patch_of, sources)
     invariant every corner in corners[..tried] { patch_of[corner] != nobody }
-    invariant every patch, spot in starts {
-      is_corner(sketch, has_sealed, is_open, spot) and patch_of[spot] == patch
-    }
 
     if patch_of[start] != nobody { continue }
     starts.push(start)
@@ -243,8 +239,6 @@ fn grown(sketch: Sketch, is_marked: [Bool]) -> List<Bool> {
   // which has been seen so far reaches.
   var bottoms = List.filled(width, -1)
   for y in 0..height + reach {
-    invariant bottoms.size == width
-      and every column, bottom in bottoms { is_bottom(sketch, is_marked, column, y, bottom) }
     invariant is_grown_to(sketch, is_marked, is_reached, 0, y - reach)
 
     var right = -1
@@ -259,14 +253,7 @@ fn grown(sketch: Sketch, is_marked: [Bool]) -> List<Bool> {
       if x < width and y < height and is_marked[y * width + x] { right = x + reach }
       (column, row) = (x - reach, y - reach)
       if column < 0 { continue }
-      prove is_right(sketch, is_marked, x + 1, y, right)
-      prove (column <= right) == is_near_in_row(sketch, is_marked, column, y)
       if column <= right { bottoms[column] = y + reach }
-      prove is_bottom(sketch, is_marked, column, y + 1, bottoms[column])
-      prove if row >= 0 {
-        (row <= bottoms[column]) == is_near(sketch, is_marked, column, row)
-      }
-
       if 0 <= row <= bottoms[column] { is_reached[row * width + column] = true }
     }
   }
@@ -281,10 +268,6 @@ fn square_corners(sketch: Sketch, is_hatched: [Bool]) -> List<i32> {
 
   var corners = List<i32>(), heights = List.filled(sketch.width, 0)
   for y in 0..sketch.height {
-    invariant heights.size == sketch.width
-      and every x, height in heights { is_height(sketch, is_hatched, x, y, height) }
-    invariant lists_corners(sketch, is_hatched, corners, y * sketch.width)
-
     var run = 0
     for x in 0..sketch.width {
       invariant heights.size == sketch.width and every a, height in heights {
@@ -298,9 +281,7 @@ fn square_corners(sketch: Sketch, is_hatched: [Bool]) -> List<i32> {
       spot = y * sketch.width + x
       heights[x] = if is_hatched[spot] { heights[x] + 1 } else { 0 }
       run = if heights[x] >= least_side { run + 1 } else { 0 }
-      prove is_height(sketch, is_hatched, x, y + 1, heights[x])
       prove (run >= least_side) == ends_square(sketch, is_hatched, x, y)
-      prove spot % sketch.width == x and spot / sketch.width == y
       if run >= least_side { corners.push(i32(spot)) }
     }
   }

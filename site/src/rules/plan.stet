@@ -255,10 +255,6 @@ fn open_rooms(
 
   while queue.by_clearance.size > min(clearance_for(width), queue.most) {
     invariant has_free_spots(queue, sketch, race.owners)
-    invariant is_under_way(sketch, race, rooms, stick)
-    invariant if width >= 3 and queue.most >= 3 and starts_wide(sketch, old race) {
-      starts_wide(sketch, race)
-    }
 
     widest = queue.by_clearance.pop() else panic("the queue isn't empty")
     spec earlier = race.owners

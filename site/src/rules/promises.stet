@@ -102,7 +102,6 @@ pub proof fn every_pixel_is_in_a_room(tracing: Tracing, plan: Plan, wide: Int, x
   claim plan.room_of.get(tracing.spot_at(x, y)) is some(room) and room != nobody
 
   shows_everywhere(tracing, wide)
-  prove not plan.is_spare[wide]
 }
 
 // A scribble's dabs are on a room's own paper or in a patch, and are just where they were when the

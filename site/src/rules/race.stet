@@ -215,8 +215,6 @@ fn Race.spread(edit self, sketch: Sketch, clearance: Int, from: [i32]) {
   spec var times = @owners.map(_ => 0)
   while not front.is_empty() {
     invariant has_spread(sketch, clearance, old self, self, from, front)
-    invariant time >= 0
-    invariant if is_first_round { is_on_time(sketch, clearance, self, times, time) }
 
     spec before = self
     spec last_front = front
@@ -248,7 +246,6 @@ fn Race.tick(edit self, sketch: Sketch, clearance: Int, time: Int, front: [i32])
   for done, spot in front {
     invariant has_spread(sketch, clearance, old self, self, front[..done], next_front)
     invariant is_not_early(sketch, time, old self, self)
-    invariant every other in front[..done] { is_not_late(sketch, clearance, time, self, other) }
 
     @advance(sketch, clearance, time, spot, edit next_front)
   }
@@ -285,7 +282,6 @@ fn Race.advance(
   for direction in 0..4 {
     invariant has_grown(sketch, clearance, old self, self)
       and is_front(sketch, clearance, @owners, front)
-    invariant every other in front { (old front).has(other) or @owners[other] == @owners[spot] }
 
     invariant is_waiting or every tried in 0..direction {
       is_shut(sketch, clearance, self, spot, step(sketch, spot, tried))
@@ -295,7 +291,6 @@ fn Race.advance(
       or is_blocked
       or every tried in 0..direction { is_shut(sketch, 0, self, spot, step(sketch, spot, tried)) }
 
-    invariant is_not_early(sketch, time, old self, self)
     invariant every tried in 0..direction {
       is_shut(sketch, clearance, self, spot, step(sketch, spot, tried))
         or not has_rippled_to(sketch.width, @origins[spot], step(sketch, spot, tried), time)

@@ -138,11 +138,7 @@ pub fn Scan.rub_out(edit self, bounds: Bounds) {
   for y in bounds.top..bounds.bottom + 1 {
     invariant is_rubbed_out_to(old self, @greys, bounds, bounds.left, y)
 
-    for x in bounds.left..bounds.right + 1 {
-      invariant is_rubbed_out_to(old self, @greys, bounds, x, y)
-
-      @greys[y * @width + x] = white
-    }
+    for x in bounds.left..bounds.right + 1 { @greys[y * @width + x] = white }
   }
 }
 
@@ -200,8 +196,6 @@ pub fn Scan.speck_at(self, x: Int, y: Int, side: Span, reach: Span) -> Bounds? {
 
   var speck = Bounds { left: x, top: y, right: x, bottom: y }
   loop {
-    invariant speck.has(x, y) and @is_small(speck, side)
-
     before = speck
     for row in max(before.top - reach, 0)..min(before.bottom + reach + 1, @height) {
       invariant speck.has(x, y) and @is_small(speck, side)
@@ -212,11 +206,6 @@ pub fn Scan.speck_at(self, x: Int, y: Int, side: Span, reach: Span) -> Bounds? {
       }
 
       for column in max(before.left - reach, 0)..min(before.right + reach + 1, @width) {
-        invariant speck.has(x, y) and @is_small(speck, side)
-        invariant every a in max(before.left - reach, 0)..column {
-          speck.has(a, row) or not @has_ink(a, row)
-        }
-
         if not @is_ink_at(column, row) { continue }
         speck = Bounds {
           left: min(speck.left, column),

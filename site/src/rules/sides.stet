@@ -154,6 +154,4 @@ pub proof fn leads_to_its_own(scan: Scan, sketch: Sketch, x: Int, y: Int) {
   require scan.has_pixel(x, y) and is_wide(sketch, spot)
 
   claim leads_to(scan, sketch, x, y, spot)
-
-  prove are_joined(scan, sketch, no_dust, x, y, x, y)
 }

@@ -60,6 +60,7 @@ pub fn Sketch.rubbed_out(self, is_marked: [Bool]) -> Sketch {
     (floor.clearance[spot] > 0) == (@clearance[spot] > 0 or is_marked.get(spot) == true)
       and floor.clearance[spot] >= @clearance[spot]
   } by {
+    // Taking ink away narrows nothing.
     widens(self, floor, spot)
     has_clearance_on_paper(self, spot)
     has_clearance_on_paper(floor, spot)
@@ -179,6 +180,7 @@ fn clearance_at(ink: [List<Bool>], across: [List<u8>], x: Int, y: Int) -> u16 {
     rows_away += 1
   }
 
+  // The rows that haven't been looked at are too far away to matter.
   proof far_rows_are_clear(ink, x, y, rows_away, nearest)
   u16(nearest)
 }

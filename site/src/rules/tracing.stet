@@ -146,7 +146,6 @@ pub fn Tracing.new(scan: Scan, sketch: Sketch) -> Tracing {
   is_open = List.filled_by(sketch.size(), spot => sketch.is_paper(spot) and joined[spot] >= 0)
   has_sealed = with_sealed_paper(spots, width, height, sketch)
   proof finds_sealed_spots(scan, sketch, spots, has_sealed)
-  prove is_open == open_spots(sketch, joined)
   patches = find_patches(sketch, has_sealed, is_open)
   if patches is some(found) {
     spec first_shore = shore
@@ -156,8 +155,6 @@ pub fn Tracing.new(scan: Scan, sketch: Sketch) -> Tracing {
   }
 
   spec filled = spots
-  prove is_filled_to(traced, filled, sketch, patches, width, height, 0, height)
-  prove is_rim(spots, width, shore)
   last_shore = spread(edit spots, width, shore, is_under_ink: true)
   proof shows_only_rooms(scan, sketch, patches, is_open, traced, filled, spots)
   proof leaves_no_hole(scan, sketch, traced, spots, last_shore)
@@ -200,13 +197,10 @@ fn seeded(scan: Scan, sketch: Sketch) -> List<i32> {
   least_clearance = clearance_for(nook_width(1))
   columns = under_middles(width, sketch.width)
   for y, row in under_middles(height, sketch.height) {
-    invariant is_seeded_to(scan, sketch, spots, 0, y)
-
     start = row_start(width, y)
     for x, column in columns {
       invariant is_seeded_to(scan, sketch, spots, x, y)
 
-      proof has_place(width, height, x, y)
       spot = row * sketch.width + column
       spots[start + x] = if sketch.clearance[spot] >= least_clearance {
         i32(spot)
@@ -268,21 +262,12 @@ fn spread(
   var shore = List<i32>(), next_front = List<i32>()
   steps = strides(width)
   while not front.is_empty() {
-    invariant has_flowed(old spots, spots, width, is_under_ink) and next_front.is_empty()
-    invariant have_spots(spots, front) and have_spots(spots, shore)
-    invariant if was_rim { has_spread(spots, width, shore, is_under_ink, front, []) }
-
     for done, pixel in front {
-      invariant has_flowed(old spots, spots, width, is_under_ink)
-      invariant have_spots(spots, front)
-        and have_spots(spots, shore)
-        and have_spots(spots, next_front)
       invariant if was_rim {
         has_spread(spots, width, shore, is_under_ink, front[done..], next_front)
       }
 
       for tried, stride in steps {
-        invariant has_flowed(old spots, spots, width, is_under_ink)
         invariant have_spots(spots, front)
           and have_spots(spots, shore)
           and have_spots(spots, next_front)
@@ -296,7 +281,6 @@ fn spread(
 
         next = pixel + stride
         if spots[next] == paper or (spots[next] == ink and is_under_ink) {
-          proof flows_on(old spots, spots, width, is_under_ink, pixel, next)
           spots[next] = spots[pixel]
           next_front.push(next)
         } else if spots[next] == ink {
@@ -338,7 +322,6 @@ fn join_past_dust(edit joined: List<i32>, sketch: Sketch) {
 
   var waiting = List<i32>()
   for spot, to in joined {
-    invariant are_paper(sketch, waiting)
     invariant every other in 0..spot {
       joined[other] >= 0 or sketch.clearance[other] == 0 or is_among(waiting, other)
     }
@@ -355,7 +338,6 @@ fn join_past_dust(edit joined: List<i32>, sketch: Sketch) {
     proof walks_past(sketch, old joined, joined, from, spot)
     joined[spot] = joined[from]
     for direction in 0..4 {
-      invariant are_paper(sketch, waiting) and is_waiting_on(sketch, joined, waiting, spot)
       invariant every tried in 0..direction {
         other = step(sketch, spot, tried)
         joined[other] >= 0 or sketch.clearance[other] == 0 or is_among(waiting, other)
@@ -400,7 +382,6 @@ fn with_sealed_paper(spots: [i32], width: Span, height: Span, sketch: Sketch) ->
     invariant is_marked_to(spots, width, height, sketch, has_sealed, 0, y)
 
     pixels = spots[row_start(width, y)..][..width]
-    prove every x in 0..width { pixels[x] == spot_in(spots, width, x, y) }
     if not pixels.has(paper) { continue }
     for x, column in columns {
       invariant is_marked_to(spots, width, height, sketch, has_sealed, x, y)
@@ -432,19 +413,9 @@ fn fill_patches(
     invariant is_new_shore(old spots, spots, width, shore)
 
     start = row_start(width, y)
-    prove every pixel in 0..spots.size {
-      if row_of(width, pixel) == y and 0 <= column_of(width, pixel) < width {
-        start <= pixel < start + width
-      }
-    }
-
     if not spots[start..start + width].has(paper) { continue }
     sources = patches.sources[row * patches.floor.width..]
     for x, column in columns {
-      invariant is_filled_to(old spots, spots, patches.floor, patches, width, height, x, y)
-      invariant is_new_shore(old spots, spots, width, shore)
-
-      proof has_place(width, height, x, y)
       pixel = start + x
       if spots[pixel] != paper or sources[column] == nobody { continue }
       spots[pixel] = sources[column]
@@ -537,8 +508,6 @@ pub fn Tracing.layer(self, flats: [i32], width: Span, height: Span) -> List<i32>
   var layer = List.filled(width * height, i32(blank))
   columns = under_middles(width, @width)
   for y, row in under_middles(height, @height) {
-    invariant is_drawn_to(self, flats, width, height, layer, 0, y)
-
     spots = @spots[row_start(@width, row)..]
     for x, column in columns {
       invariant is_drawn_to(self, flats, width, height, layer, x, y)

@@ -81,7 +81,6 @@ pub proof fn has_no_fence(sketch: Sketch, inside: [Bool], spot: Int) {
 
   if spot > 0 {
     spec before = if spot % sketch.width > 0 { spot - 1 } else { spot - sketch.width }
-    prove can_step(sketch, 0, before, spot)
     has_no_fence(sketch, inside, before)
   }
 }

@@ -119,7 +119,6 @@ proof fn takes_every_spot(sketch: Sketch, race: Race) {
   }
 
   spec inside = race.owners.map(owner => owner == nobody)
-  prove walking.is_fenced(sketch, 0, inside)
   prove every spot in 0..inside.size { inside[spot] == inside[0] } by {
     walking.has_no_fence(sketch, inside, spot)
   }

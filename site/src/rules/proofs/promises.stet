@@ -7,13 +7,6 @@ spec fn is_fit_for_dab(tracing: Tracing, plan: Plan, spot: Int) -> Bool {
 proof fn open_paper_shows_a_wide_spot(tracing: Tracing, x: Int, y: Int) {
   require is_open_paper(tracing, x, y)
   claim leads_to(tracing.scan, tracing.sketch, x, y, tracing.spot_at(x, y))
-
-  if is_wide(
-    tracing.sketch,
-    spot_under(tracing.sketch, tracing.scan.width, tracing.scan.height, x, y),
-  ) {
-    sides.leads_to_its_own(tracing.scan, tracing.sketch, x, y)
-  }
 }
 
 proof fn shows_everywhere(tracing: Tracing, wide: Int) {
@@ -43,12 +36,6 @@ proof fn patches_are_spare(tracing: Tracing, plan: Plan) {
 
   prove every wide in 0..plan.sketch.size() {
     if is_wide(plan.sketch, wide) { tracing.is_open(wide) }
-  }
-
-  prove every a in 0..plan.sketch.size() {
-    every b in 0..plan.sketch.size() {
-      if can_walk(plan.sketch, any_paper, a, b) { tracing.is_open(a) == tracing.is_open(b) }
-    }
   }
 }
 
@@ -125,7 +112,6 @@ proof fn stays_in_spot(
   prove every row in min(y, b)..=max(y, b) {
     under_middle(row, scan.height, sketch.height) == spot / sketch.width
   } by {
-    scaling.keeps_order(min(y, b), row, scan.height, sketch.height)
     scaling.keeps_order(row, max(y, b), scan.height, sketch.height)
   }
 
@@ -154,10 +140,11 @@ proof fn stays_on_step(scan: Scan, sketch: Sketch, inside: [List<Bool>], a: Int,
   if a / sketch.width == y {
     prove a % sketch.width == x - 1
     scaling.keeps_order(x - 1, x, sketch.width, scan.width)
+
+    // The walls leave only clear pixels between the two middles, either way.
     stays_in_row(scan, sketch, dust, inside, to_y, from_x, to_x)
   } else {
     prove a % sketch.width == x and a / sketch.width == y - 1
-    scaling.keeps_order(y - 1, y, sketch.height, scan.height)
     stays_in_column(scan, sketch, dust, inside, to_x, from_y, to_y)
   }
 }
@@ -175,7 +162,6 @@ proof fn walk_joins(scan: Scan, sketch: Sketch, from: Int, wide: Int, x: Int, y:
   sides.has_its_middle(sketch, scan.width, scan.height, from)
   sides.has_its_middle(sketch, scan.width, scan.height, wide)
   spec (wide_x, wide_y) = (middle_x(sketch, scan.width, wide), middle_y(sketch, scan.height, wide))
-  prove scan.has_pixel(x, y)
   prove every inside: List<List<Bool>> {
     if is_outlined(scan, sketch, dust, inside) {
       inside[middle_y(sketch, scan.height, from)][middle_x(sketch, scan.width, from)]
@@ -192,8 +178,6 @@ proof fn walk_joins(scan: Scan, sketch: Sketch, from: Int, wide: Int, x: Int, y:
         if walking.can_step(sketch, any_paper, a, b) { fenced[a] == fenced[b] }
       }
     } by {
-      sides.has_its_middle(sketch, scan.width, scan.height, a)
-      sides.has_its_middle(sketch, scan.width, scan.height, b)
       stays_on_step(scan, sketch, inside, min(a, b), max(a, b))
     }
 

@@ -29,7 +29,6 @@ pub proof fn has_clearance_on_paper(sketch: Sketch, spot: Int) {
   prove is_wall(sketch.ink, x, y) == sketch.ink[y][x]
 }
 
-// Taking ink away narrows nothing.
 proof fn widens(before: Sketch, after: Sketch, spot: Int) {
   require before.width == after.width
     and before.height == after.height

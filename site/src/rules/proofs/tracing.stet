@@ -118,30 +118,6 @@ spec fn comes_from(before: [i32], width: Span, is_under_ink: Bool, pixel: Int, s
   }
 }
 
-proof fn flows_on(
-  before: [i32],
-  after: [i32],
-  width: Span,
-  is_under_ink: Bool,
-  pixel: Int,
-  next: Int,
-) {
-  require has_flowed(before, after, width, is_under_ink)
-    and 0 <= pixel < after.size
-    and 0 <= next < after.size
-  require are_neighbors(width, pixel, next)
-    and after[pixel] >= 0
-    and is_free(after[next], is_under_ink)
-  claim comes_from(before, width, is_under_ink, next, after[pixel])
-
-  if not is_under_ink {
-    prove can_flow(before, width, pixel, next)
-    prove every from in 0..before.size {
-      if can_flow(before, width, from, pixel) { can_flow(before, width, from, next) }
-    }
-  }
-}
-
 // A pixel has a spot just if it leads to a room, and then that's a spot that it leads to.
 spec fn is_traced(scan: Scan, sketch: Sketch, spots: [i32]) -> Bool {
   spots.size == (scan.width + 2) * (scan.height + 2) and every pixel, spot in spots {
@@ -241,8 +217,6 @@ proof fn reaches_all_that_is_joined(
     every x in 0..width {
       seeds.get(place(width, x, y)) is some(spot) and spot == seed(scan, sketch, x, y)
     }
-  } by {
-    has_place(width, scan.height, x, y)
   }
 
   spec inside = range_list(0, scan.height).map(
@@ -261,13 +235,6 @@ proof fn reaches_all_that_is_joined(
     clear_is_seeded(scan, sketch, x, y)
     clear_is_seeded(scan, sketch, x + 1, y)
     clear_is_seeded(scan, sketch, x, y + 1)
-  }
-
-  prove is_outlined(scan, sketch, no_dust, inside)
-  prove every y in 0..scan.height {
-    every x in 0..width {
-      if is_wide(sketch, spot_under(sketch, width, scan.height, x, y)) { inside[y][x] }
-    }
   }
 
   sides.outline_has_all_that_leads_in(scan, sketch, inside)
@@ -295,10 +262,6 @@ proof fn traces_the_paper(scan: Scan, sketch: Sketch, seeds: [i32], spots: [i32]
     } by {
       flow_joins(scan, sketch, seeds, from, pixel)
     }
-  }
-
-  prove every pixel in 0..spots.size {
-    place(width, column_of(width, pixel), row_of(width, pixel)) == pixel
   }
 }
 
@@ -351,8 +314,6 @@ proof fn finds_sealed_spots(scan: Scan, sketch: Sketch, spots: [i32], has_sealed
     every x in 0..scan.width {
       (spot_in(spots, scan.width, x, y) == paper) == is_sealed(scan, sketch, x, y)
     }
-  } by {
-    has_place(scan.width, scan.height, x, y)
   }
 
   prove every spot, is_marked in has_sealed {
@@ -403,11 +364,8 @@ proof fn spots_touch(sketch: Sketch, width: Span, height: Span, x: Int, y: Int, 
   claim one == other or walking.are_side_by_side(sketch.width, one, other)
 
   scaling.skips_none(min(x, a), width, sketch.width)
-  scaling.skips_none(min(y, b), height, sketch.height)
   prove one % sketch.width == under_middle(x, width, sketch.width)
     and one / sketch.width == under_middle(y, height, sketch.height)
-  prove other % sketch.width == under_middle(a, width, sketch.width)
-    and other / sketch.width == under_middle(b, height, sketch.height)
 }
 
 // Sealed paper that touches a patch's is in the patch too.
@@ -445,9 +403,7 @@ proof fn leaves_no_paper_beside_patch(
     prove is_sealed(scan, sketch, x, y) and is_sealed(scan, sketch, next_x, next_y)
     neighbors_touch(width, scan.height, a, b)
     spots_touch(sketch, width, scan.height, x, y, next_x, next_y)
-    prove sides.has_sealed_paper(scan, sketch, one) and sides.has_sealed_paper(scan, sketch, other)
     prove one == other or hatching.do_touch(sketch, sealed_spots(scan, sketch), is_open, one, other)
-    prove source_of(patches, other) != nobody
   }
 }
 
@@ -466,9 +422,6 @@ proof fn shows_only_rooms(
   require has_flowed(filled, spots, scan.width, true)
   claim every spot in spots { is_shown(sketch, found, spot) }
   claim every pixel, spot in spots { (spot <= margin) == (traced[pixel] <= margin) }
-
-  prove every spot in traced { is_shown(sketch, found, spot) }
-  prove every spot in filled { is_shown(sketch, found, spot) }
 }
 
 proof fn leaves_no_hole(scan: Scan, sketch: Sketch, traced: [i32], spots: [i32], shore: [i32]) {
@@ -482,12 +435,6 @@ proof fn leaves_no_hole(scan: Scan, sketch: Sketch, traced: [i32], spots: [i32],
     every x in 0..width {
       (spot_in(spots, width, x, y) >= 0) == (spot_in(spots, width, 0, 0) >= 0)
     }
-  }
-
-  prove every y in 0..scan.height {
-    every x in 0..width { spot_in(spots, width, x, y) > margin }
-  } by {
-    has_place(width, scan.height, x, y)
   }
 
   prove every y in 0..scan.height {
@@ -510,8 +457,6 @@ proof fn is_like_the_corner(spots: [i32], width: Span, height: Span, shore: [i32
 
   if x + y > 0 {
     spec (a, b) = if x > 0 { (x - 1, y) } else { (x, y - 1) }
-    prove are_neighbors(width, place(width, x, y), place(width, a, b))
-    prove spot_in(spots, width, x, y) > margin and spot_in(spots, width, a, b) > margin
     is_like_the_corner(spots, width, height, shore, a, b)
   }
 }
@@ -583,11 +528,6 @@ spec fn is_waiting_on(sketch: Sketch, joined: [i32], waiting: [i32], latest: Int
 proof fn walks_past(sketch: Sketch, before: [i32], after: [i32], from: Int, spot: Int) {
   require has_walked(sketch, before, after) and walking.can_step(sketch, any_paper, from, spot)
   claim walks_from(sketch, before, spot, after[from])
-
-  prove can_walk(sketch, any_paper, from, spot)
-  prove every first in 0..before.size {
-    if can_walk(sketch, any_paper, first, from) { can_walk(sketch, any_paper, first, spot) }
-  }
 }
 
 proof fn reads_pixel(scan: Scan, sketch: Sketch, spots: [i32], x: Int, y: Int) {
@@ -607,9 +547,6 @@ proof fn reads_pixel(scan: Scan, sketch: Sketch, spots: [i32], x: Int, y: Int) {
   }
 
   has_place(scan.width, scan.height, x, y)
-  if scan.has_pixel(x, y) and is_wide(sketch, spot_under(sketch, scan.width, scan.height, x, y)) {
-    sides.leads_to_its_own(scan, sketch, x, y)
-  }
 }
 
 proof fn reads_middle(scan: Scan, sketch: Sketch, spots: [i32], spot: Int, to: Int) {
@@ -622,7 +559,6 @@ proof fn reads_middle(scan: Scan, sketch: Sketch, spots: [i32], spot: Int, to: I
 
   spec (x, y) = (middle_x(sketch, scan.width, spot), middle_y(sketch, scan.height, spot))
   spec reach = min(scan.width / sketch.width, scan.height / sketch.height) / 2
-  sides.has_its_middle(sketch, scan.width, scan.height, spot)
   scaling.comes_back(spot % sketch.width, sketch.width, scan.width)
   scaling.comes_back(spot / sketch.width, sketch.height, scan.height)
   reads_pixel(scan, sketch, spots, x, y)
@@ -669,7 +605,5 @@ proof fn reads_middle_of(tracing: Tracing, spot: Int) {
   if 0 <= spot < sketch.size() {
     sides.has_its_middle(sketch, scan.width, scan.height, spot)
     prove keeps_to_its_side(scan, sketch, x, y, tracing.spot_at(x, y))
-    prove keeps_to_its_patch(scan, sketch, tracing.patches, x, y, tracing.spot_at(x, y))
-    if is_wide(sketch, spot) { sides.leads_to_its_own(scan, sketch, x, y) }
   }
 }
