@@ -1,18 +1,18 @@
 // Takes generated doodles all the way to their color layer, as the page does.
 import random
+import ./color { Color }
 import ./layer { Dab, blank, paint }
 import ./pack { dabs_for_the_rest }
 import ./plan { Plan }
+import ./promises { open_picture }
 import ./race { nobody }
 import ./samples { scanned }
 import ./scaling { under_middles }
 import ./scan { Scan }
 import ./scribble { dabs_for }
-import ./sketch { Sketch }
 import ./stick { Stick }
 import ./tracing { Tracing }
 import ./walking { step }
-import ./walls { find_walls }
 
 const red = 0xff0000
 
@@ -24,14 +24,14 @@ type ChosenStick = Int where 2 <= it <= 20
 // From the size of the grid to over four times that, and seldom a whole multiple.
 type PictureWidth = Int where grid_width <= it <= 190
 
-data Doodle { scan: Scan, sketch: Frozen<Sketch>, tracing: Tracing }
+data Doodle { scan: Scan, plan: Plan, tracing: Tracing }
 
-fn doodle(seed: u32, width: PictureWidth) -> Doodle {
+fn doodle(seed: u32, width: PictureWidth, stick: Stick) -> Doodle {
   height = width * grid_height / grid_width
   ink = doodled(seed, width, height)
   scan = scanned(width, height, (x, y) => ink[y * width + x])
-  sketch = Frozen.of(Sketch(grid_width, grid_height, find_walls(scaled_down(scan), scan)))
-  Doodle { scan, sketch, tracing: Tracing(scan, sketch) }
+  (tracing, plan) = open_picture(scaled_down(scan), scan, stick)
+  Doodle { scan, plan, tracing }
 }
 
 // Strokes, rings, hatched boxes and specks, which cross each other anyhow.
@@ -79,18 +79,12 @@ fn scaled_down(scan: Scan) -> Scan {
   )
 }
 
-fn Doodle.plan(self, stick: Stick) -> Plan {
-  var plan = Plan(@sketch, stick)
-  if @tracing.patches is some(patches) { plan.add_patches(patches) }
-  plan
+fn Doodle.tap(self, spot: Int, color: Color = red) -> List<Dab> {
+  dabs_for(@plan, @tracing.as_shown(@plan, [spot]), color)
 }
 
-fn Doodle.tap(self, plan: Plan, spot: Int) -> List<Dab> {
-  dabs_for(plan, @tracing.as_shown(plan, [spot]), red)
-}
-
-fn Doodle.layer(self, plan: Plan, dabs: [Dab]) -> List<i32> {
-  @tracing.layer(paint(plan, dabs), @scan.width, @scan.height)
+fn Doodle.layer(self, dabs: [Dab]) -> List<i32> {
+  @tracing.layer(paint(@plan, dabs), @scan.width, @scan.height)
 }
 
 fn Doodle.middle(self, spot: Int) -> Int {
@@ -103,11 +97,11 @@ test "whatever a tap colors is still colored when the picture is opened again" (
   width: PictureWidth,
   stick: ChosenStick,
 ) {
-  page = doodle(seed, width)
-  plan = page.plan(stick)
+  page = doodle(seed, width, stick)
+  plan = page.plan
   for spot in 0..plan.room_of.size {
-    for dab in page.tap(plan, spot) {
-      expect (spot, page.tracing.put_back(page.sketch, dab)) == (spot, some(dab))
+    for dab in page.tap(spot) {
+      expect (spot, page.tracing.put_back(page.plan.sketch, dab)) == (spot, some(dab))
     }
   }
 }
@@ -117,13 +111,13 @@ test "the pack colors every room, and its dabs are kept" (
   width: PictureWidth,
   stick: ChosenStick,
 ) {
-  page = doodle(seed, width)
-  plan = page.plan(stick)
+  page = doodle(seed, width, stick)
+  plan = page.plan
   dabs = dabs_for_the_rest(plan, [], none)
   expect dabs.map(dab => Int(plan.room_of[dab.spot]))
     == List.filled_by(plan.rooms.size, room => room)
-  expect dabs.all(dab => page.tracing.put_back(page.sketch, dab) == dab)
-  expect plan.rooms.is_empty() or not page.layer(plan, dabs).has(blank)
+  expect dabs.all(dab => page.tracing.put_back(page.plan.sketch, dab) == dab)
+  expect plan.rooms.is_empty() or not page.layer(dabs).has(blank)
 }
 
 test "a tap on paper that the grid has sealed off means the room whose color shows there" (
@@ -131,12 +125,12 @@ test "a tap on paper that the grid has sealed off means the room whose color sho
   width: PictureWidth,
   stick: ChosenStick,
 ) {
-  page = doodle(seed, width)
-  plan = page.plan(stick)
+  page = doodle(seed, width, stick)
+  plan = page.plan
   shown = page.tracing.layer(plan.room_of, page.scan.width, page.scan.height)
   for spot in 0..plan.room_of.size {
     if not plan.is_spare[spot] or page.scan.is_ink(page.middle(spot)) { continue }
-    for dab in page.tap(plan, spot) {
+    for dab in page.tap(spot) {
       expect (spot, plan.room_of[dab.spot]) == (spot, shown[page.middle(spot)])
     }
   }
@@ -145,11 +139,11 @@ test "a tap on paper that the grid has sealed off means the room whose color sho
 // The spots of the rooms' own paper that are in a patch, or beside a wall that it has rubbed out.
 fn Doodle.spots_lost_to_patches(self) -> List<Int> {
   patches = @tracing.patches else return []
-  plan = @plan(8)
+  plan = @plan
   List.filled_by(plan.room_of.size, spot => spot).filter(spot => {
     is_widened = [0, 1, 2, 3].any(direction => {
-      next = step(@sketch, spot, direction)
-      plan.floor.is_paper(next) != @sketch.is_paper(next)
+      next = step(@plan.sketch, spot, direction)
+      plan.floor.is_paper(next) != @plan.sketch.is_paper(next)
     })
 
     not plan.is_spare[spot] and (patches.patch_of[spot] != nobody or is_widened)
@@ -160,13 +154,13 @@ test "a patch takes none of a room's paper, and none of its walls" (
   seed: u32,
   width: PictureWidth,
 ) {
-  expect doodle(seed, width).spots_lost_to_patches() == []
+  expect doodle(seed, width, 8).spots_lost_to_patches() == []
 }
 
 test "a spot with dust on its middle is still its room's, though a patch is near" {
-  page = doodle(0, 78)
+  page = doodle(0, 78, 8)
   spot = 14 * grid_width + 5
-  expect page.sketch.is_paper(spot) and page.scan.is_ink(page.middle(spot))
+  expect page.plan.sketch.is_paper(spot) and page.scan.is_ink(page.middle(spot))
   expect page.tracing.patches is not none and page.spots_lost_to_patches() == []
 }
 
@@ -194,23 +188,23 @@ test "rooms that a paint bucket keeps apart share no color, even after a change 
   stick: ChosenStick,
   next_stick: ChosenStick,
 ) {
-  page = doodle(seed, width)
-  (plan, regions) = (page.plan(stick), page.regions())
+  page = doodle(seed, width, stick)
+  regions = page.regions()
 
   // Each tap has the number of its region for a color.
   var dabs = List<Dab>(), tapped = Set<Int>()
-  for spot, is_spare in plan.is_spare {
+  for spot, is_spare in page.plan.is_spare {
     region = regions[page.middle(spot)]
     if is_spare or region == nobody { continue }
-    dabs.append(dabs_for(plan, page.tracing.as_shown(plan, [spot]), region))
+    dabs.append(page.tap(spot, color: region))
     tapped.add(region)
   }
 
-  for pixel, color in page.layer(page.plan(next_stick), dabs) {
+  for pixel, color in doodle(seed, width, next_stick).layer(dabs) {
     if tapped.has(regions[pixel]) { expect color == regions[pixel] or color == blank }
   }
 
-  for pixel, color in page.layer(plan, dabs) {
+  for pixel, color in page.layer(dabs) {
     if tapped.has(regions[pixel]) { expect color == regions[pixel] }
   }
 }

@@ -3,12 +3,12 @@ import ./color { Color }
 import ./layer { Dab, blank, paint }
 import ./plan { Plan }
 import ./point { Point }
+import ./promises { open_picture }
 import ./samples { Coordinate, ruled, scanned }
 import ./scan { Scan }
 import ./scribble { Tool, apply, dabs_for }
 import ./stick { Stick }
 import ./tracing { Tracing }
-import ./walls { find_walls }
 
 const red = 0xff0000
 const blue = 0x0000ff
@@ -26,10 +26,7 @@ data Page { scale: Scale, scan: Scan, plan: Plan, tracing: Tracing, dabs: List<D
 // `is_ink` is given the middle of each pixel, measured in spots from the middle of the page.
 fn opened(scale: Scale, stick: Stick, is_ink: fn(Point) -> Bool) -> Page {
   scan = scanned(side * scale, side * scale, (x, y) => is_ink(place_of(scale, x, y)))
-  sketch = Frozen.of(Sketch(side, side, find_walls(scaled_down(scan, scale), scan)))
-  tracing = Tracing(scan, sketch)
-  var plan = Plan(sketch, stick)
-  if tracing.patches is some(patches) { plan.add_patches(patches) }
+  (tracing, plan) = open_picture(scaled_down(scan, scale), scan, stick)
   Page { scale, scan, plan, tracing }
 }
 

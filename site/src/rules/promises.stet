@@ -12,13 +12,26 @@ import ./sides {
   no_dust, spot_under,
 }
 import ./sketch { Sketch, has_clearance_on_paper }
+import ./stick { Stick }
 import ./tracing { Tracing, is_in_patch }
 import ./walking { any_paper, can_walk, is_wide }
+import ./walls { find_walls }
 
 part proofs/promises
 
-// This is how the page opens a picture: `find_walls` makes the sketch, which is then traced and
-// planned, and the plan is given the patches. The slider has no stick of 0.
+// The steps by which a picture is opened. The page takes the same ones in its workers, and the
+// tests of the rules call this. The slider has no stick of 0.
+pub fn open_picture(bold: Scan, scan: Scan, stick: Stick) -> (Tracing, Plan) {
+  require stick > 0
+  claim is_opened(result.0, result.1) and identical(result.0.scan, scan)
+
+  sketch = Frozen.of(Sketch(bold.width, bold.height, find_walls(bold, scan)))
+  tracing = Tracing(scan, sketch)
+  var plan = Plan(sketch, stick)
+  if tracing.patches is some(patches) { plan.add_patches(patches) }
+  (tracing, plan)
+}
+
 pub spec fn is_opened(tracing: Tracing, plan: Plan) -> Bool {
   walls_off_lines(tracing.sketch.ink, tracing.scan, tracing.sketch.width, tracing.sketch.height)
     and identical(plan.sketch, tracing.sketch)

@@ -1,5 +1,6 @@
 // Which spot of the dog's grid each of the picture's pixels takes its color from. A spot that a
 // fine line runs through has paper on both sides, so its own color won't do for all of its pixels.
+import ./hatching { do_touch }
 import ./layer { Dab, blank }
 import ./patches { Patches, are_the_patches, find_patches }
 import ./plan { Plan, nook_width }
@@ -7,13 +8,12 @@ import ./race { nobody }
 import ./scaling { Span, under_middle, under_middles }
 import ./scan { Scan }
 import ./sides {
-  are_joined, has_open_middle, has_sealed_middle, looks_onto, middle_x, middle_y, is_clear,
-  is_outlined, is_sealed, sealed_spots, leads_to, leads_to_room, no_dust, spot_under,
+  are_joined, has_open_middle, has_sealed_middle, is_clear, is_outlined, is_sealed, leads_to,
+  leads_to_room, looks_onto, middle_x, middle_y, no_dust, sealed_spots, spot_under,
 }
 import ./sketch { Sketch }
 import ./stick { clearance_for }
-import ./hatching
-import ./walking { any_paper, are_side_by_side, can_walk, is_fenced, is_wide, step }
+import ./walking { any_paper, can_walk, is_fenced, is_wide, step }
 
 part proofs/tracing
 
@@ -43,8 +43,10 @@ pub type Tracing {
       keeps_to_its_side(@scan, @sketch, x, y, spot_in(@spots, @width, x, y))
     }
   }
+  // The grid's paper is open just where it's joined to a room, on the picture or over the grid.
   claim is_joined_up(@scan, @sketch, @joined)
   claim is_fenced(@sketch, any_paper, open_spots(@sketch, @joined))
+  // The patches are those that the picture's sealed paper makes, and that paper has their color.
   claim are_the_patches(
     @patches,
     @sketch,
@@ -63,73 +65,10 @@ pub type Tracing {
     }
   }
 
-// Each spot is joined to one that it looks onto, or else that some paper which it can walk to does.
-pub spec fn is_joined_up(scan: Scan, sketch: Sketch, joined: [i32]) -> Bool {
-  joined.size == sketch.size() and every spot, to in joined {
-    if to >= 0 {
-      looks_onto(scan, sketch, spot, to)
-        or (sketch.clearance[spot] > 0 and any from in 0..joined.size {
-          can_walk(sketch, any_paper, from, spot) and looks_onto(scan, sketch, from, to)
-        })
-    } else {
-      not is_wide(sketch, spot)
-        and not has_open_middle(scan, sketch, spot)
-        and (to == paper or not has_sealed_middle(scan, sketch, spot))
-    }
-  }
-}
-
-pub spec fn open_spots(sketch: Sketch, joined: [i32]) -> [Bool] {
-  range_list(0, sketch.size())
-    .map(spot => sketch.clearance[spot] > 0 and joined.get(spot) is some(to) and to >= 0)
-}
-
-// Sealed paper in a patch has the patch's color. No pixel has that of any other narrow spot.
-pub spec fn keeps_to_its_patch(
-  scan: Scan,
-  sketch: Sketch,
-  found: Patches?,
-  x: Int,
-  y: Int,
-  spot: Int,
-) -> Bool {
-  source = source_of(found, spot_under(sketch, scan.width, scan.height, x, y))
-  (if source != nobody and is_sealed(scan, sketch, x, y) { spot == source })
-    and is_shown(sketch, found, spot)
-}
-
-pub spec fn source_of(found: Patches?, spot: Int) -> Int {
-  patches = found else return nobody
-  patches.sources.get(spot) else nobody
-}
-
-pub spec fn is_in_patch(found: Patches?, spot: Int) -> Bool {
-  found is some(patches) and patches.patch_of.get(spot) is some(patch) and patch != nobody
-}
-
-pub spec fn is_shown(sketch: Sketch, found: Patches?, spot: Int) -> Bool {
-  spot < 0 or is_wide(sketch, spot) or is_in_patch(found, spot)
-}
-
-pub spec fn keeps_to_its_side(scan: Scan, sketch: Sketch, x: Int, y: Int, spot: Int) -> Bool {
-  own = spot_under(sketch, scan.width, scan.height, x, y)
-  if is_wide(sketch, own) { return spot == own }
-  if not scan.has_ink(x, y) and leads_to_room(scan, sketch, x, y) {
-    leads_to(scan, sketch, x, y, spot)
-  }
-}
-
-pub spec fn spot_in(spots: [i32], width: Int, x: Int, y: Int) -> Int {
-  spots.get(place(width, x, y)) else margin
-}
-
-// The spot whose color a pixel of the scan shows. It's negative if there's none.
-pub spec fn Tracing.spot_at(self, x: Int, y: Int) -> Int { spot_in(@spots, @width, x, y) }
-
 // `sketch` has a wall wherever the scan has a line.
 pub fn Tracing.new(scan: Scan, sketch: Sketch) -> Tracing {
   require scan.width >= sketch.width and scan.height >= sketch.height
-  claim result.scan == scan and result.sketch == sketch
+  claim identical(result.scan, scan) and identical(result.sketch, sketch)
 
   (width, height) = (scan.width, scan.height)
   var spots = seeded(scan, sketch)
@@ -156,24 +95,7 @@ pub fn Tracing.new(scan: Scan, sketch: Sketch) -> Tracing {
 
   spec filled = spots
   last_shore = spread(edit spots, width, shore, is_under_ink: true)
-  proof shows_only_rooms(scan, sketch, patches, is_open, traced, filled, spots)
-  proof leaves_no_hole(scan, sketch, traced, spots, last_shore)
-  prove every y in 0..height {
-    every x in 0..width {
-      keeps_to_its_patch(scan, sketch, patches, x, y, spot_in(spots, width, x, y))
-    }
-  } by {
-    has_place(width, height, x, y)
-  }
-
-  prove every y in 0..height {
-    every x in 0..width {
-      keeps_to_its_side(scan, sketch, x, y, spot_in(spots, width, x, y))
-    }
-  } by {
-    has_place(width, height, x, y)
-  }
-
+  proof keeps_its_rules(scan, sketch, patches, is_open, traced, filled, spots, last_shore)
   Tracing {
     width,
     height,
@@ -214,8 +136,6 @@ fn seeded(scan: Scan, sketch: Sketch) -> List<i32> {
 
   spots
 }
-
-pub spec fn place(width: Int, x: Int, y: Int) -> Int { (y + 1) * (width + 2) + 1 + x }
 
 fn row_start(width: Span, y: Int) -> Int { (y + 1) * (width + 2) + 1 }
 
@@ -447,6 +367,8 @@ pub fn Tracing.as_shown(self, plan: Plan, trail: [Int]) -> List<Int> {
   })
 }
 
+// Only spare paper means another spot, and then it's the one that its middle shows. A patch's own
+// sealed paper never does.
 pub spec fn Tracing.means(self, plan: Plan, spot: Int, meant: Int) -> Bool {
   (x, y) = (middle_x(@sketch, @width, spot), middle_y(@sketch, @height, spot))
   if plan.is_spare.get(spot) != true or plan.floor.clearance[spot] == 0 { return meant == spot }
@@ -475,6 +397,8 @@ pub fn Tracing.put_back(self, sketch: Sketch, dab: Dab) -> Dab? {
   Dab { spot: try Size.of(joined), color: dab.color }
 }
 
+// A dab stays on open paper and in a patch. One on a wall goes to a spot that it looks onto,
+// and none is dropped if its middle is joined to a room.
 pub spec fn Tracing.may_become(self, spot: Int, kept: Int?) -> Bool {
   is_paper = 0 <= spot < @sketch.size() and @sketch.clearance[spot] > 0
   if @is_open(spot) or @is_on_floor_of_patch(spot) { return kept == spot }
@@ -522,3 +446,68 @@ pub fn Tracing.layer(self, flats: [i32], width: Span, height: Span) -> List<i32>
 pub spec fn Tracing.color_at(self, flats: [i32], width: Int, height: Int, x: Int, y: Int) -> Int {
   flats.get(@spot_at(under_middle(x, width, @width), under_middle(y, height, @height))) else blank
 }
+
+// Each spot is joined to one that it looks onto, or else that some paper which it can walk to does.
+pub spec fn is_joined_up(scan: Scan, sketch: Sketch, joined: [i32]) -> Bool {
+  joined.size == sketch.size() and every spot, to in joined {
+    if to >= 0 {
+      looks_onto(scan, sketch, spot, to)
+        or (sketch.clearance[spot] > 0 and any from in 0..joined.size {
+          can_walk(sketch, any_paper, from, spot) and looks_onto(scan, sketch, from, to)
+        })
+    } else {
+      not is_wide(sketch, spot)
+        and not has_open_middle(scan, sketch, spot)
+        and (to == paper or not has_sealed_middle(scan, sketch, spot))
+    }
+  }
+}
+
+pub spec fn open_spots(sketch: Sketch, joined: [i32]) -> [Bool] {
+  range_list(0, sketch.size())
+    .map(spot => sketch.clearance[spot] > 0 and joined.get(spot) is some(to) and to >= 0)
+}
+
+// Sealed paper in a patch has the patch's color. No pixel has that of any other narrow spot.
+pub spec fn keeps_to_its_patch(
+  scan: Scan,
+  sketch: Sketch,
+  found: Patches?,
+  x: Int,
+  y: Int,
+  spot: Int,
+) -> Bool {
+  source = source_of(found, spot_under(sketch, scan.width, scan.height, x, y))
+  (if source != nobody and is_sealed(scan, sketch, x, y) { spot == source })
+    and is_shown(sketch, found, spot)
+}
+
+pub spec fn source_of(found: Patches?, spot: Int) -> Int {
+  patches = found else return nobody
+  patches.sources.get(spot) else nobody
+}
+
+pub spec fn is_in_patch(found: Patches?, spot: Int) -> Bool {
+  found is some(patches) and patches.patch_of.get(spot) is some(patch) and patch != nobody
+}
+
+pub spec fn is_shown(sketch: Sketch, found: Patches?, spot: Int) -> Bool {
+  spot < 0 or is_wide(sketch, spot) or is_in_patch(found, spot)
+}
+
+pub spec fn keeps_to_its_side(scan: Scan, sketch: Sketch, x: Int, y: Int, spot: Int) -> Bool {
+  own = spot_under(sketch, scan.width, scan.height, x, y)
+  if is_wide(sketch, own) { return spot == own }
+  if not scan.has_ink(x, y) and leads_to_room(scan, sketch, x, y) {
+    leads_to(scan, sketch, x, y, spot)
+  }
+}
+
+pub spec fn spot_in(spots: [i32], width: Int, x: Int, y: Int) -> Int {
+  spots.get(place(width, x, y)) else margin
+}
+
+// The spot whose color a pixel of the scan shows. It's negative if there's none.
+pub spec fn Tracing.spot_at(self, x: Int, y: Int) -> Int { spot_in(@spots, @width, x, y) }
+
+pub spec fn place(width: Int, x: Int, y: Int) -> Int { (y + 1) * (width + 2) + 1 + x }

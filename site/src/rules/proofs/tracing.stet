@@ -403,8 +403,51 @@ proof fn leaves_no_paper_beside_patch(
     prove is_sealed(scan, sketch, x, y) and is_sealed(scan, sketch, next_x, next_y)
     neighbors_touch(width, scan.height, a, b)
     spots_touch(sketch, width, scan.height, x, y, next_x, next_y)
-    prove one == other or hatching.do_touch(sketch, sealed_spots(scan, sketch), is_open, one, other)
+    prove one == other or do_touch(sketch, sealed_spots(scan, sketch), is_open, one, other)
   }
+}
+
+proof fn keeps_its_rules(
+  scan: Scan,
+  sketch: Sketch,
+  found: Patches?,
+  is_open: [Bool],
+  traced: [i32],
+  filled: [i32],
+  spots: [i32],
+  shore: [i32],
+) {
+  spec width = scan.width
+
+  require is_traced(scan, sketch, traced)
+    and are_the_patches(found, sketch, sealed_spots(scan, sketch), is_open)
+  require is_filled_to(traced, filled, sketch, found, width, scan.height, 0, scan.height)
+  require has_flowed(filled, spots, width, true) and has_spread(spots, width, shore, true, [], [])
+
+  claim every y in 0..scan.height {
+    every x in 0..width {
+      keeps_to_its_side(scan, sketch, x, y, spot_in(spots, width, x, y))
+    }
+  } by {
+    has_place(width, scan.height, x, y)
+  }
+
+  claim every y in 0..scan.height {
+    every x in 0..width {
+      keeps_to_its_patch(scan, sketch, found, x, y, spot_in(spots, width, x, y))
+    }
+  } by {
+    has_place(width, scan.height, x, y)
+  }
+
+  claim every y in 0..scan.height {
+    every x in 0..width {
+      (spot_in(spots, width, x, y) >= 0) == (spot_in(spots, width, 0, 0) >= 0)
+    }
+  }
+
+  shows_only_rooms(scan, sketch, found, is_open, traced, filled, spots)
+  leaves_no_hole(scan, sketch, traced, spots, shore)
 }
 
 proof fn shows_only_rooms(
