@@ -207,7 +207,9 @@ pub action release_dog(stroke: List<Point>, tool: Tool, color: Color) {
     used == tool and last dabs_for returned dabs and dabs == fresh
   }
 
-  claim before set_dabs(dabs) { last apply returned applied and applied == dabs }
+  claim before set_dabs(dabs) {
+    last apply(_, earlier, _, _) returned applied and applied == dabs and earlier == @coloring.dabs
+  }
 
   while not @is_ready {
     await until @is_ready
@@ -237,7 +239,7 @@ pub action release_dog(stroke: List<Point>, tool: Tool, color: Color) {
 pub fn release_pack() {
   // The pack keeps every dab that's there, and adds only its own.
   claim before set_dabs(dabs) {
-    last dabs_for_the_rest(_, kept, _) returned fresh and dabs == kept + fresh
+    last dabs_for_the_rest returned fresh and dabs == @coloring.dabs + fresh
   }
 
   current = @drawing else return
