@@ -27,41 +27,54 @@ All of that happens on a grid, which may be coarser than the picture. So the pic
 
 Paper that can't be traced to any room is *sealed*. Where close hatching has sealed a lot of it, that's a *patch*, which is one more room. Scribbles and dogs meet a patch as if its strokes had been rubbed out.
 
-The code for that is in site/src/rules, and reads best in this order: scan, walls, sketch, walking, race, plan, layer, tracing, patches, scribble. site/src/studio.stet has the state, views/ has the views, and gallery/ has the samples.
+The code for that is in site/src/rules, and reads best in this order: scan, walls, sketch, walking, race, plan, layer, tracing, patches, scribble. The words that its claims use are defined in walking, lines, sides and hatching, and the longer proofs are in rules/proofs. site/src/studio.stet has the state, views/ has the views, and gallery/ has the samples.
 
 ## The rules, and how each is checked
 
-A spot is *in the open* if the stick fits there with a pixel to spare at each end. The proofs are about calls that return, and start from a scan or a grid of ink and paper. A pixel in them is one of the grid's, unless they say otherwise.
+A spot is one pixel of the grid. It's *in the open* if the stick fits there with a pixel to spare at each end, and *wide* if it has paper all round it. A dab is a point of a scribble. The proofs are about calls that return, and start from a scan or a grid of ink and paper. They end at the bytes of the color layer. rules/promises.stet has those that go all the way from the picture's pixels to their colors.
 
 **Color never escapes into another room through a gap narrower than the stick.**
-- Proved: the page says that the stick fits just where its disc touches no ink and no edge of the page. The ink that's rubbed out of a patch doesn't count, and choosing that ink is only tested.
+- Proved: the page says that the stick fits just where its disc touches no ink and no edge of the page. The ink that's rubbed out of a patch doesn't count.
 - Proved: two spots in the open are in one room exactly when the stick can be carried from one to the other.
 - Proved: two spots are never in one room if there's any shorter stick that can't be carried between them, as long as both are a quarter plus two pixels wider than that one.
-- Proved: a pixel only gets the color of a dab (a point of a scribble) in its own room, and a scribble only leaves dabs in rooms that it touched. On paper that the grid has sealed off, it touches the room whose color shows there, and finding that room is only tested.
+- Proved: a spot only gets the color of a dab in its own room, and the scan's pixels in a wide spot show that spot's color.
+- Proved: a scribble leaves dabs only in rooms whose paper it touched, and leaves one in each room that it ran through in the open. On paper that the grid has sealed off, it touches the room whose color shows at the spot's middle, or else the patch that it's in.
 - Only tested: that any other pocket is a corner, and that a tapering corner fills to its tip.
-- Only tested: where the border falls in the strip beside a wall and in the gap itself. On straight walls, it's within two pixels of the wall.
+- Only tested: where the border falls in and beside a gap. On straight walls, it's within two pixels of the wall.
 
 **Color never crosses an unbroken line into another room.**
-- Proved: once the dust is off the scan, a step between two spots of paper crosses none of its ink, from the middle of one to the middle of the other.
-- Only tested: reading the picture into the scan, telling dust from a line, and that the grid has no walls that the picture hasn't.
-- Only tested: that the paper beside a line has the color of its own side, on the screen and in both saved pictures. The scripts in test/ compare every pixel with a paint bucket's answer.
+- Proved: any ink but dust is a line, and no step between two spots of paper crosses one, from middle to middle. A stroke that's longer than dust can be loses no pixel to the dust rule, however fine it is.
+- Proved: ink that shows on the grid stays a wall unless its spot has a lone speck, and any other wall has ink within half a step of its middle.
+- Proved: paper that's joined to a room only shows the color of a dab that a paint bucket could get to from there, even in the narrowest strip beside a wall. The bucket ignores dust, and flecks of ink in a wide spot. This leaves out a dab that the grid has sealed off. A scribble leaves none of those outside a patch, but a coloring from an older version may have one.
+- Proved: a scribble's dabs are just where they were when the picture is opened again. An older dab that's now on a wall moves only to a spot that its middle is joined to, or if that's ink, that a pixel within half a spot is. None is dropped if its middle is joined to a room.
+- Only tested: reading the picture into the scan and scaling it to the grid, that all the dust is found, and that the pack's dabs are each in their own room.
+- Only tested: which side's color goes under a line, or into a lone speck or sliver.
 
 **A patch of close hatching is one room, and coloring it changes no other.**
-- Proved: at any stick, each patch that was found adds just one room. That room takes no spot that's wide enough for another, or that the stick can be carried to from the open, and every spot outside a patch stays in the room that it was in.
+- Proved: the patches that are found are just those that the rule under Choices and limits gives. None is missed, and two are one only if a chain of sealed paper and the ink near it links them.
+- Proved: at any stick, each patch adds just one room. It takes none of another room's own paper, and every spot outside a patch stays in the room that it was in.
+- Proved: all of a patch's sealed paper shows its color, and no paper that's joined to another room does. A tap on a patch's sealed paper means that patch.
+- Proved: the only ink that's rubbed out for scribbles and dogs is a patch's, where it has no paper beside it but that patch's. The rest is still in their way.
 - Proved: a scribble changes the dabs of only the rooms that it leaves fresh ones in, or wipes.
-- Only tested: finding the patches, that all of a patch's paper has its color and no other paper does, and that a tap in hatching means the room whose color shows there.
+- Checked each time that patches are added to a plan: that they add no wall to its sketch, and take none from outside themselves.
 
 **Every filled pixel has exactly one color, and a disputed corner goes to the area that reaches it first.**
-- Proved: each pixel of the layer is clear, or solid in the color of one dab. A room that has a dab has no clear pixel.
-- Proved: drawing the layer at another size mixes no colors. Which spot's color each pixel gets then is only tested.
-- Proved: a pixel that one area has reached is never taken by another in the same race.
-- Only tested: that the areas spread at the same speed, and that every pixel ends up in some room. Round an obstacle, color can go up to 1.4 times as fast in some directions.
+- Proved: each spot is clear, or solid in the color of one dab. A room that has a dab has no clear spot. If the page has a wide spot at all, every spot and every pixel of the scan is in some room.
+- Proved: at any size, each pixel of the layer has the color of the scan's pixel under its middle, so no colors are mixed.
+- Proved: all areas spread as round ripples of one speed. In each tick of a race, an area takes just those free neighbors that its ripple has got to and its stick fits, unless a rival has just done so. A spot that's taken is never taken back.
+- Proved: if the stick can be carried from a dab to a spot of its room in so many steps, the spot has that dab's color, or that of a dab within 1.42 times as many pixels. This leaves out the corners, and rooms that are too small for the stick.
+- Only tested: that in a bare room the nearest dab wins, to within two pixels, and that two rooms split a passage where their shorter sticks meet. Round an obstacle, color can go up to 1.4 times as fast in some directions.
 
 **The line drawing is never changed.**
 - Proved: measuring a sketch and finding its rooms leave its ink as it was. No other module can write to it.
-- Only tested: that the lines on the screen stay the same, and that the saved color layer has none in it.
+- Checked by the compiler: only line_art.stet can reach the picture's own canvas. It hands that to canvases.stet to be copied, and that neither draws on it is only tested.
+- Only tested: that no pixel of the lines on the screen changes, after each tool, the pack, a new stick, Wipe all and Undo. The same script checks that the saved picture is the lines over the saved layer, pixel for pixel, and that a blank layer has no lines in it.
 
-Everything else is only tested: telling ink from paper, which of the touched rooms a scribble means, the dogs' runs, drawing on the canvas, undo, storage and the PNGs. Pasting a picture was tried once, and has no test.
+**The page** is proved to use those rules in these ways, as far as Stet's experimental claims on pages go.
+- A scribble goes through them with its own stroke, color and tool, and starts from the dabs that are there. The pack only adds dabs. Nothing but those two and Wipe all makes a new step of coloring, and a sketch's saved colors are only removed after a yes.
+- Only tested: that the workers' scan, sketch, plan and tracing all belong to the picture that's open, and that the layer's bytes reach the screen and both saved pictures. The scripts in test/ compare every pixel of those with a paint bucket's answer.
+
+Everything else is only tested: telling ink from paper, whether a scribble means a room that it only grazed, the dogs' runs, undo, storage, and opening, dropping or pasting a picture.
 
 ## Choices and limits
 
@@ -71,7 +84,7 @@ Everything else is only tested: telling ink from paper, which of the touched roo
 - Ink that's more than 3 from any sealed paper is solid, even inside a patch, and a tap on it colors nothing.
 - **Screentone doesn't work.** Its dots can cut a page into thousands of rooms, so color the line art before you add it.
 - Any narrow place stops the stick, whether or not it's a break in a line. So a long stick cuts a picture into more rooms, and a scribble has to visit each.
-- A scribble that slips a little over a line doesn't color the next room.
+- A scribble that slips a little over a line doesn't color the next room. One in a corner starts the dog at the nearest spot on its own side of the lines where the stick fits.
 - Your own picture is scaled to a grid of one to two million pixels, at most 2,000 along a side, and the stick is measured in those. It's saved at its own size, up to 8,192 along a side. In a larger one every line is still a wall, but a crack of a pixel or two may close up.
 - Ink is whatever is under 72% as bright as the page's paper as a whole, so a photo with shadows on it won't work well. It's looked for at the picture's own size, and a line is a wall however fine it is.
 - **Dust** is ink that fits in a square one of the stick's pixels across, and has no other ink within half that. Both are rounded up, so on an A4 page they're 5 and 3 pixels at 600 dpi, and 3 and 2 at 300. Dust isn't a wall, with one exception for dotted lines: a speck that's heavy enough to be ink on the grid stays there if it has other ink within five such squares. A picture that's no larger than the grid has no dust.
