@@ -28,6 +28,15 @@ test "a speck that shows on the grid is a wall only if it has company, or is too
     == dotted.rows()
 }
 
+test "a speck has company if there's other ink within five spots" {
+  lone = scanned(20, 20, (x, y) => x == 10 and y == 10)
+  walls = [63, 64].map(line => {
+    find_walls(lone, scanned(80, 80, (x, y) => x == line or (x / 4 == 10 and y / 4 == 10)))[10][10]
+  })
+
+  expect walls == [true, false]
+}
+
 test "a picture that's no larger than the grid has no dust" {
   dot = scanned(20, 20, (x, y) => x == 10 and y == 10)
   expect find_walls(dot, dot) == dot.rows()
