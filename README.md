@@ -31,7 +31,7 @@ The code for that is in site/src/rules, and reads best in this order: scan, wall
 
 ## The rules, and how each is checked
 
-A spot is one pixel of the grid. It's *in the open* if the stick fits there with a pixel to spare at each end, and *wide* if it has paper all round it. A dab is a point of a scribble. The proofs are about calls that return, and start from a scan or a grid of ink and paper. They end at the bytes of the color layer. rules/promises.stet has those that go all the way from the picture's pixels to their colors.
+A spot is one pixel of the grid. It's *in the open* if the stick fits there with a pixel to spare at each end, and *wide* if it has paper all round it. A dab is a point of a scribble. The proofs are about calls that return, and start from a scan or a grid of ink and paper. They end at the bytes of the color layer. rules/promises.stet has those that go all the way from the picture's pixels to their colors. They suppose that the page has a wide spot, so one that's hatched from edge to edge is only tested. The sizes in the rules for patches and lone specks are shared by the claims and the code, and only tests check them.
 
 **Color never escapes into another room through a gap narrower than the stick.**
 - Proved: the page says that the stick fits just where its disc touches no ink and no edge of the page. The ink that's rubbed out of a patch doesn't count.
@@ -53,7 +53,7 @@ A spot is one pixel of the grid. It's *in the open* if the stick fits there with
 **A patch of close hatching is one room, and coloring it changes no other.**
 - Proved: the patches that are found are just those that the rule under Choices and limits gives. None is missed, and two are one only if a chain of sealed paper and the ink near it links them.
 - Proved: at any stick, each patch adds just one room. It takes none of another room's own paper, and every spot outside a patch stays in the room that it was in.
-- Proved: all of a patch's sealed paper shows its color, and no paper that's joined to another room does. A tap on a patch's sealed paper means that patch.
+- Proved: all of a patch's sealed paper shows its color, and no paper that's joined to another room does. A tap on a spot of a patch, whose middle is sealed paper, means no other room.
 - Proved: the only ink that's rubbed out for scribbles and dogs is a patch's, where it has no paper beside it but that patch's. The rest is still in their way.
 - Proved: a scribble changes the dabs of only the rooms that it leaves fresh ones in, or wipes.
 - Checked each time that patches are added to a plan: that they add no wall to its sketch, and take none from outside themselves.
@@ -61,7 +61,7 @@ A spot is one pixel of the grid. It's *in the open* if the stick fits there with
 **Every filled pixel has exactly one color, and a disputed corner goes to the area that reaches it first.**
 - Proved: each spot is clear, or solid in the color of one dab. A room that has a dab has no clear spot. If the page has a wide spot at all, every spot and every pixel of the scan is in some room.
 - Proved: at any size, each pixel of the layer has the color of the scan's pixel under its middle, so no colors are mixed.
-- Proved: all areas spread as round ripples of one speed. In each tick of a race, an area takes just those free neighbors that its ripple has got to and its stick fits, unless a rival has just done so. A spot that's taken is never taken back.
+- Proved: all areas spread as round ripples of one speed. In each tick of a race, none takes a spot that its ripple hasn't got to or its stick doesn't fit, and none leaves a neighbor free that it could have taken. A spot that's taken is never taken back.
 - Proved: if the stick can be carried from a dab to a spot of its room in so many steps, the spot has that dab's color, or that of a dab within 1.42 times as many pixels. This leaves out the corners, and rooms that are too small for the stick.
 - Only tested: that in a bare room the nearest dab wins, to within two pixels, and that two rooms split a passage where their shorter sticks meet. Round an obstacle, color can go up to 1.4 times as fast in some directions.
 
@@ -70,11 +70,12 @@ A spot is one pixel of the grid. It's *in the open* if the stick fits there with
 - Checked by the compiler: only line_art.stet can reach the picture's own canvas. It hands that to canvases.stet to be copied, and that neither draws on it is only tested.
 - Only tested: that no pixel of the lines on the screen changes, after each tool, the pack, a new stick, Wipe all and Undo. The same script checks that the saved picture is the lines over the saved layer, pixel for pixel, and that a blank layer has no lines in it.
 
-**The page** is proved to use those rules in these ways, as far as Stet's experimental claims on pages go.
-- A scribble goes through them with its own stroke, color and tool, and starts from the dabs that are there. The pack only adds dabs. Nothing but those two and Wipe all makes a new step of coloring, and a sketch's saved colors are only removed after a yes.
+**The page uses those rules.** Stet's claims about a page's handlers are experimental.
+- Proved: a scribble goes through them with its own stroke, color and tool, and starts from the dabs that are there. The pack only adds dabs. Nothing but those two and Wipe all calls `set_dabs`. Removing a sketch forgets its colors only after a yes.
+- Only tested: the other ways in which the dabs change, which are undo, opening a picture and following another tab.
 - Only tested: that the workers' scan, sketch, plan and tracing all belong to the picture that's open, and that the layer's bytes reach the screen and both saved pictures. The scripts in test/ compare every pixel of those with a paint bucket's answer.
 
-Everything else is only tested: telling ink from paper, whether a scribble means a room that it only grazed, the dogs' runs, undo, storage, and opening, dropping or pasting a picture.
+Everything else is only tested: telling ink from paper, whether a scribble means a room that it only grazed, the dogs' runs, storage, and opening, dropping or pasting a picture.
 
 ## Choices and limits
 
