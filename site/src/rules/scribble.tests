@@ -43,6 +43,19 @@ test "a tap in a corner doesn't start the dog in a sealed pocket, though that's 
   expect dabs == [Dab { spot: 20 * 80 + 29, color: red }]
 }
 
+test "a tap in the tip of a leaky shape still colors that shape once the stick is longer" {
+  // A wedge that points right, with a gap of 13 in its left side.
+  wedge = Frozen.of(drawn(120, 90, (x, y) => {
+    from_edge = (100 - x) / 4 - (y - 45).abs()
+    (20 <= x <= 100 and from_edge == 0) or (x == 20 and from_edge >= 0 and (y - 45).abs() > 6)
+  }))
+
+  (tip, middle, outside) = (45 * 120 + 92, 45 * 120 + 40, 5 * 120 + 110)
+  dabs = dabs_for(Plan(wedge, 10), [tip], red)
+  layer = paint(Plan(wedge, 16), dabs)
+  expect [layer[tip], layer[middle], layer[outside]] == [red, red, blank]
+}
+
 test "a scribble that hugs a wall means the room that has most of it" {
   plan = house()
   expect corners(plan, dabs_for(plan, along_row(35, 37, 45), red)) == [blank, blank, red]
