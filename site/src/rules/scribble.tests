@@ -56,6 +56,35 @@ test "a tap in the tip of a leaky shape still colors that shape once the stick i
   expect [layer[tip], layer[middle], layer[outside]] == [red, red, blank]
 }
 
+type LeakyStick = Int where 2 <= it <= 12
+
+test "a tap's dab is on the tap's side of an outline, though a gap makes one room of both sides" (
+  stick: LeakyStick,
+  slant: u8,
+  taper: u8,
+) {
+  // A wedge at any angle, with a gap in the middle of its base.
+  angle = F64(slant) / 40.0
+  (sine, cosine, spread) = (angle.sin(), angle.cos(), 0.25 + F64(taper) / 1000.0)
+  places = List.filled_by(100 * 100, spot => {
+    (right, down) = (F64(spot % 100 - 50), F64(spot / 100 - 50))
+    (right * cosine + down * sine + 20.0, down * cosine - right * sine)
+  })
+
+  depths = places.map(((along, aside)) => min(along, (60.0 - along) * spread - aside.abs()))
+  from_gap = places.map(((along, aside)) => along.hypot(aside))
+  sketch =
+    drawn(100, 100, (x, y) => depths[y * 100 + x].abs() < 0.8 and from_gap[y * 100 + x] > 8.0)
+  plan = Plan(Frozen.of(sketch), stick)
+
+  // In the gap itself, either side will do.
+  for spot, depth in depths {
+    if depth.abs() > 3.0 or from_gap[spot] < 16.0 or plan.is_spare[spot] { continue }
+    sides = dabs_for(plan, [spot], red).map(dab => depths[dab.spot] > 0.0)
+    expect (spot, sides) == (spot, [depth > 0.0])
+  }
+}
+
 test "a scribble that hugs a wall means the room that has most of it" {
   plan = house()
   expect corners(plan, dabs_for(plan, along_row(35, 37, 45), red)) == [blank, blank, red]
