@@ -2,7 +2,7 @@
 import ./color { Color }
 import ./layer { Dab, has_any_dab, is_in_the_open }
 import ./plan { Plan }
-import ./walking { any_paper, can_walk }
+import ./walking { any_paper, can_walk, step }
 
 // A scribble is kept as dabs about this many pixels apart.
 const dab_spacing = 6
@@ -95,23 +95,38 @@ fn spot_in_main_room(plan: Plan, trail: [Int]) -> Int? {
   on_paper.max_by(spot => counts[plan.room_of[spot]])
 }
 
-// The dog can't start in a corner, since its stick wouldn't fit there. Nor can it start in a sealed
-// pocket behind the corner's wall, where a dab wouldn't be kept.
+// The dog can't start in a corner, since its stick wouldn't fit there, so it walks out. As the crow
+// flies, the nearest spot may be behind the corner's wall.
 fn nearest_roomy_spot(plan: Plan, corner: Int) -> Int {
   proved require is_on_paper(plan, corner)
-  claim is_on_paper(plan, result) and plan.room_of[result] == plan.room_of[corner]
-  claim plan.is_spare[corner] or not plan.is_spare[result]
+  claim may_start_for(plan, corner, result)
 
-  room = plan.room_of[corner]
-  var nearest = corner, least = Int.max_value()
-  for spot, owner in plan.room_of {
-    if owner != room or not plan.is_roomy(spot) { continue }
-    if plan.is_spare[spot] and not plan.is_spare[corner] { continue }
-    distance = plan.floor.squared_distance(corner, spot)
-    if distance < least { (nearest, least) = (spot, distance) }
+  var found: List<Int> = [corner], seen = Set.of(found), done = 0
+  while found.get(done) is some(spot) {
+    invariant every reached in found { may_start_for(plan, corner, reached) }
+
+    if plan.is_roomy(spot) { return spot }
+    done += 1
+    for direction in 0..4 {
+      next = step(plan.floor, spot, direction)
+      if seen.has(next) or not plan.floor.is_paper(next) { continue }
+      if plan.room_of[next] != plan.room_of[corner] { continue }
+      if plan.is_spare[next] and not plan.is_spare[corner] { continue }
+      seen.add(next)
+      found.push(next)
+    }
   }
 
-  nearest
+  // Walls can cut off part of a patch's floor.
+  corner
+}
+
+// The spot is paper in the corner's room, and not in a sealed pocket, where a dab wouldn't be kept.
+spec fn may_start_for(plan: Plan, corner: Int, spot: Int) -> Bool {
+  is_on_paper(plan, corner)
+    and is_on_paper(plan, spot)
+    and plan.room_of[spot] == plan.room_of[corner]
+    and (plan.is_spare[corner] or not plan.is_spare[spot])
 }
 
 pub fn rooms_with(plan: Plan, dabs: [Dab]) -> Set<i32> {
