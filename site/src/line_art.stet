@@ -9,6 +9,7 @@ pub type LineArt { pub readonly width: Int, pub readonly height: Int, canvas: Of
 pub fn LineArt.new(picture: ImageBitmap) -> LineArt {
   (width, height) = shrunk(picture.width, picture.height, longest_picture)
   pen = new_pen(F64(width), F64(height))
+  pen.image_smoothing_quality = :high
   pen.draw_image(picture, 0, 0, width, height)
   LineArt { width, height, canvas: pen.canvas }
 }
