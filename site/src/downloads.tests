@@ -1,5 +1,5 @@
 import test_tabs { BrowserTab, TestColor, becomes_true, css }
-import ./steps { on_screen, open_page, scribble, settle, sky, sun }
+import ./steps { on_screen, open_page, release_dog, scribble, settle, sky, sun }
 
 with test_tabs
 
@@ -50,4 +50,13 @@ test "the whole picture has the lines over the color, on white" {
   expect pixel_at(tab, sun) == biscuit
   expect pixel_at(tab, nose) == TestColor { r: 0x24, g: 0x1c, b: 0x1a, a: 255 }
   expect pixel_at(tab, sky) == TestColor { r: 255, g: 255, b: 255, a: 255 }
+}
+
+test "a saved picture has a scribble that was still waiting for the rooms" {
+  set_time_limit(2m)
+  tab = open_page()
+  tab.type("Stick length", "40")
+  release_dog(tab, [sun])
+  save_and_open(tab, "The whole picture", "Garden colored")
+  expect pixel_at(tab, sun) == biscuit
 }

@@ -31,6 +31,15 @@ test "a scribble that's made just after the stick changes uses the new stick" {
   expect flat_at(tab, sun) == "b08be8"
 }
 
+test "undo takes back a scribble that's still waiting for the rooms, and not the step before it" {
+  set_time_limit(2m)
+  tab = open_page()
+  tab.type("Stick length", "40")
+  release_dog(tab, [sun])
+  click_and_settle(tab, "Undo")
+  expect (tab.value("Stick length"), flat_at(tab, sun)) == ("40", "blank")
+}
+
 test "share splits a room halfway between two scribbles, and wipe clears both" {
   set_time_limit(2m)
   tab = open_page()
