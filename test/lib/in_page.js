@@ -7,8 +7,8 @@ const nextFrame = () => new Promise(requestAnimationFrame);
 // The picture that's open, as it was drawn.
 let picture, pictureFile, pictureCount = 0;
 
-async function until(isTrue) {
-  const deadline = performance.now() + 120_000;
+async function until(isTrue, seconds = 120) {
+  const deadline = performance.now() + seconds * 1000;
   do {
     if (performance.now() > deadline) throw new Error(`this never came true: ${isTrue}`);
     await nextFrame();
