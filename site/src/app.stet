@@ -4,6 +4,8 @@ import widgets/toasts
 import widgets/tooltips
 import ./commands
 import ./demo
+import ./downloads
+import ./errands
 import ./library
 import ./studio
 import ./views/header { Header }
@@ -16,6 +18,14 @@ import ./views/stick_panel { StickPanel }
 // These hold for every handler, action and task.
 claim never uses studio.set_dabs except [studio.release_dog, studio.release_pack, studio.wipe_all]
 claim before studio.forget(_) { dialog.confirm returned true }
+
+// Nothing overtakes an errand that's waiting.
+claim never uses studio.release_dog except [errands.run]
+claim never uses studio.release_pack except [errands.run]
+claim never uses studio.wipe_all except [errands.run]
+claim never uses studio.step_back except [errands.run]
+claim never uses studio.step_forward except [errands.run]
+claim never uses downloads.save except [errands.run]
 
 task start {
   library.reopen()

@@ -1,7 +1,7 @@
 // The keyboard's shortcuts.
 import widgets/shortcuts { Command }
+import ./errands
 import ./rules/scribble { Tool }
-import ./studio
 import ./views/paintbox
 import ./views/stick_panel
 
@@ -23,7 +23,7 @@ pub fn press(event: KeyEvent) {
   match pressed {
     :use_tool(tool) => paintbox.pick_tool(tool)
     :show_gaps => stick_panel.toggle_gaps()
-    :undo => studio.step_back()
-    :redo => studio.step_forward()
+    :undo => errands.run(:undo)
+    :redo => errands.run(:redo)
   }
 }

@@ -1,4 +1,5 @@
 // On a first visit, the page makes two scribbles itself, to show what to do.
+import ./errands
 import ./gallery/catalog { Sample }
 import ./playback
 import ./rules/color { Color }
@@ -39,5 +40,5 @@ fn scribble_at(start: Point, with_color: Color) {
     await sleep(20ms)
   }
 
-  studio.release_dog(replace(edit @stroke, []), :fill, with_color)
+  errands.run(:scribble(replace(edit @stroke, []), :fill, with_color))
 }

@@ -10,9 +10,7 @@ const strip_height = 256
 
 pub type Content = whole_picture | colors_only
 
-pub action save(content: Content) {
-  skip if running
-
+pub fn save(content: Content) {
   await until studio.is_ready
   drawing = studio.drawing else return
   flats = studio.layer_at(drawing.lines.width, drawing.lines.height) else return

@@ -4,6 +4,7 @@ import storage
 import widgets/dialog
 import widgets/toasts
 import ./artwork { Artwork }
+import ./errands
 import ./gallery/catalog { Sample }
 import ./studio
 
@@ -32,7 +33,8 @@ pub action open(key: Text) {
   restart if running
 
   await until not studio.is_loading
-  show(await find(key) else artwork.from_sample(:garden))
+  chosen = await find(key) else artwork.from_sample(:garden)
+  await show(chosen)
 }
 
 fn find(key: Str) -> Artwork? {
@@ -42,6 +44,8 @@ fn find(key: Str) -> Artwork? {
 }
 
 fn show(take chosen: Artwork) {
+  // Any errands are meant for the drawing that's open now.
+  await until not errands.run.running
   _ = Storage.set(:local, last_opened, chosen.key)
   studio.open(chosen)
 }
@@ -60,8 +64,6 @@ pub action add(file: File) {
     kind: :error,
   )
 
-  open.stop()
-  show(chosen)
   if await Storage.set_file(key, file) {
     list_own()
   } else {
@@ -70,6 +72,9 @@ pub action add(file: File) {
       kind: :warning,
     )
   }
+
+  open.stop()
+  await show(chosen)
 }
 
 pub action ask_to_remove(unwanted: Own) {

@@ -72,7 +72,6 @@ pub fn layer_at(width: Span, height: Span) -> List<i32>? {
 
 pub fn open(take chosen: Artwork) {
   if @drawing?.key == chosen.key { return }
-  release_dog.stop()
   trace_pixels.stop()
   @drawing = chosen
   @floor_plan = none
@@ -190,10 +189,16 @@ action trace_pixels(scan: Frozen<Scan>, sketch: Frozen<Sketch>) {
   }
 }
 
-// A scribble that's made while the rooms are being found waits for them.
-pub action release_dog(stroke: List<Point>, tool: Tool, color: Color) {
-  queue if running
+fn wait_for_rooms() {
+  while not @is_ready {
+    await until @is_ready
 
+    // The new rooms are painted before a dog runs over them.
+    _ = await Window.next_frame()
+  }
+}
+
+pub fn release_dog(stroke: List<Point>, tool: Tool, color: Color) {
   // The scribble means the rooms whose colors show under it, and its tool does the rest.
   claim before Tracing.as_shown(_, _, trail) {
     last spots_along(drawn, _, _) returned spots and spots == trail and identical(drawn, stroke)
@@ -211,13 +216,7 @@ pub action release_dog(stroke: List<Point>, tool: Tool, color: Color) {
     last apply(_, earlier, _, _) returned applied and applied == dabs and earlier == @coloring.dabs
   }
 
-  while not @is_ready {
-    await until @is_ready
-
-    // The new rooms are painted before the dog runs over them.
-    _ = await Window.next_frame()
-  }
-
+  await wait_for_rooms()
   plan = @floor_plan else return
   traced = @tracing else return
   trail = spots_along(stroke, plan.sketch.width, plan.sketch.height)
@@ -242,6 +241,7 @@ pub fn release_pack() {
     last dabs_for_the_rest returned fresh and dabs == @coloring.dabs + fresh
   }
 
+  await wait_for_rooms()
   current = @drawing else return
   plan = @floor_plan else return
   suggestions = current.suggestions.map(picture => bytes_of(picture, current.width, current.height))

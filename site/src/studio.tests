@@ -1,7 +1,7 @@
 import test_tabs { css, wait }
 import ./steps {
-  click_and_settle, flat_at, flats_at, open_page, point_at, release_dog, roof, scribble,
-  slide_stick, settle, sky, sun,
+  click_and_settle, flat_at, flats_at, open_page, point_at, roof, scribble, slide_stick, settle,
+  sky, sun,
 }
 
 with test_tabs
@@ -26,7 +26,7 @@ test "a scribble that's made just after the stick changes uses the new stick" {
   scribble(tab, [sun])
   tab.click("Lilac")
   tab.type("Stick length", "6")
-  release_dog(tab, [sky])
+  steps.release_dog(tab, [sky])
   settle(tab)
   expect flat_at(tab, sun) == "b08be8"
 }
@@ -35,7 +35,7 @@ test "undo takes back a scribble that's still waiting for the rooms, and not the
   set_time_limit(2m)
   tab = open_page()
   tab.type("Stick length", "40")
-  release_dog(tab, [sun])
+  steps.release_dog(tab, [sun])
   click_and_settle(tab, "Undo")
   expect (tab.value("Stick length"), flat_at(tab, sun)) == ("40", "blank")
 }
@@ -83,7 +83,7 @@ test "undo and redo step through scribbles and Wipe all" {
 test "undo in the middle of a run calls the dog back, and leaves no color" {
   set_time_limit(2m)
   tab = open_page(has_motion: true)
-  release_dog(tab, [sky])
+  steps.release_dog(tab, [sky])
   wait(800ms)
   expect flat_at(tab, sky) == biscuit
   tab.click("Undo")

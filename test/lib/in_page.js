@@ -42,7 +42,7 @@ async function dropPicture() {
 async function setField(label, value) {
   const field = find(`input[aria-label="${label}"]`);
   field.value = value;
-  field.dispatchEvent(new Event("input", { bubbles: true }));
+  for (const kind of ["input", "change"]) field.dispatchEvent(new Event(kind, { bubbles: true }));
   await settle();
 }
 

@@ -1,6 +1,6 @@
 import icons { Icon }
 import widgets/menus
-import ../downloads
+import ../errands
 import ../studio
 import ./help { Help }
 import ./picker { Picker }
@@ -25,7 +25,7 @@ pub view Header() {
         aria-label="Undo"
         data-tip="Undo"
         disabled={not studio.history.can_undo()}
-        on.click={studio.step_back()}
+        on.click={errands.run(:undo)}
       >
         <Icon name={icons.undo_2}/>
       </button>
@@ -34,7 +34,7 @@ pub view Header() {
         aria-label="Redo"
         data-tip="Redo"
         disabled={not studio.history.can_redo()}
-        on.click={studio.step_forward()}
+        on.click={errands.run(:redo)}
       >
         <Icon name={icons.redo_2}/>
       </button>
@@ -64,7 +64,11 @@ view SaveMenu() {
     view label() {
       <Icon name={icons.download}/>"Save"
     }
-    <menus.MenuItem on.click={downloads.save(:whole_picture)}>"The whole picture"</menus.MenuItem>
-    <menus.MenuItem on.click={downloads.save(:colors_only)}>"Just the color layer"</menus.MenuItem>
+    <menus.MenuItem on.click={errands.run(:save(:whole_picture))}>
+      "The whole picture"
+    </menus.MenuItem>
+    <menus.MenuItem on.click={errands.run(:save(:colors_only))}>
+      "Just the color layer"
+    </menus.MenuItem>
   </menus.Menu>
 }

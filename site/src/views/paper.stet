@@ -1,6 +1,7 @@
 // The sheet that people scribble on. One pointer scribbles, and two move and zoom the sheet.
 import extra/gestures
 import ../artwork { Artwork }
+import ../errands
 import ../playback
 import ../rules/point { Point }
 import ../rules/stylus { Stylus }
@@ -106,5 +107,5 @@ pub view Paper(drawing: Artwork) {
 }
 
 fn scribble(stroke: [Point]) {
-  studio.release_dog(stroke, paintbox.tool, paintbox.scribble_color)
+  errands.run(:scribble(stroke, paintbox.tool, paintbox.scribble_color))
 }

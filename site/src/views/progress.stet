@@ -1,4 +1,5 @@
 import icons { Icon }
+import ../errands
 import ../playback
 import ../studio
 
@@ -21,10 +22,14 @@ pub view Progress() {
     </h2>
     <progress aria-label="Rooms colored" value={colored} max={max(rooms, 1)}></progress>
     <div class="row">
-      <button disabled={not studio.is_ready or colored == rooms} on.click={studio.release_pack()}>
+      <button disabled={not studio.is_ready or colored == rooms} on.click={errands.run(:pack)}>
         <Icon name={icons.dog}/>"Let the pack finish"
       </button>
-      <button class="ghost" disabled={studio.coloring.dabs.is_empty()} on.click={studio.wipe_all()}>
+      <button
+        class="ghost"
+        disabled={studio.coloring.dabs.is_empty()}
+        on.click={errands.run(:wipe_all)}
+      >
         "Wipe all"
       </button>
     </div>
