@@ -1,5 +1,5 @@
 import test_tabs { BrowserTab, becomes_true, css, open_blank_tab, wait }
-import ./steps { click_and_settle, flats_at, settle, sky }
+import ./steps { click_and_settle, drop_scan, flats_at, settle, sky }
 
 with test_tabs
 
@@ -32,4 +32,13 @@ test "the demo stops as soon as the visitor does anything" {
   tab.click("Tomato")
   wait(3s)
   expect tab.count(css(".scribble")) == 0 and flats_at(tab, [sky, door]) == ["blank", "blank"]
+}
+
+test "the demo doesn't scribble on a picture that's dropped while it plays" {
+  set_time_limit(2m)
+  tab = first_visit()
+  drop_scan(tab)
+  wait(3s)
+  settle(tab)
+  expect tab.texts(css(".progress h2")) == ["0 of 2 rooms colored"]
 }
