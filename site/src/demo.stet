@@ -30,6 +30,8 @@ pub fn stop() {
 }
 
 fn scribble_at(start: Point, with_color: Color) {
+  claim before errands.run(_) { studio.drawing?.key == Sample.garden.name }
+
   @color = with_color
   for i in 0..45 {
     @stroke.push(Point {
