@@ -35,7 +35,10 @@ task start {
 view Page() {
   <uploads.DropZone
     class="app"
-    on.files={library.add_first(value)}
+    on.files={
+      demo.stop()
+      library.add_first(value)
+    }
     on.pointerdown={demo.stop()}
     on.keydown={
       demo.stop()

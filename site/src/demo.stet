@@ -42,5 +42,8 @@ fn scribble_at(start: Point, with_color: Color) {
     await sleep(20ms)
   }
 
-  errands.run(:scribble(replace(edit @stroke, []), :fill, with_color))
+  drawn = replace(edit @stroke, [])
+
+  // A screen reader can open another sketch without a press or a key.
+  if studio.drawing?.key == Sample.garden.name { errands.run(:scribble(drawn, :fill, with_color)) }
 }
