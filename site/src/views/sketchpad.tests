@@ -45,3 +45,15 @@ test "closing the pad by mistake loses nothing" {
   open_pad(tab)
   expect tab.name_of(css("#pad")) == "A sketch of 1 line"
 }
+
+test "the lines on the pad are still there after a reload" {
+  set_time_limit(2m)
+  tab = open_page()
+  open_pad(tab)
+  draw(tab, [(100.0, 100.0), (500.0, 500.0)])
+  draw(tab, [(200.0, 100.0), (600.0, 500.0)])
+  tab.reload()
+  settle(tab)
+  open_pad(tab)
+  expect tab.name_of(css("#pad")) == "A sketch of 2 lines"
+}
