@@ -1,5 +1,7 @@
 // A pad for drawing a new sketch. It's apart from the coloring, which never changes any lines.
 import browser
+import json { Json }
+import storage
 import widgets/dialog
 import widgets/toasts
 import ../gallery/inking { inked }
@@ -8,8 +10,12 @@ import ../library
 import ../rules/point { Point, path_through }
 import ../rules/stylus { Stylus }
 
-// These outlast the dialog, so that closing it by mistake loses nothing.
-var paths = List<Text>()
+data Pad { paths: List<Text> = [] }
+Pad is Json
+
+// This is kept in the browser, so that closing the dialog or the tab by mistake loses nothing.
+live pad = storage.slot("pad", Pad {})
+live paths = @pad.value.paths
 
 pub view Sketchpad(on.close) {
   var stylus = Stylus()
@@ -17,12 +23,13 @@ pub view Sketchpad(on.close) {
   action finish() {
     skip if running
 
-    png = await inked(@paths.map(path => line(path)), 1.0).convert_to_blob() catch _ {
+    finished = @paths
+    png = await inked(finished.map(path => line(path)), 1.0).convert_to_blob() catch _ {
       return toasts.show("This browser couldn't make a picture of it.", kind: :error)
     }
 
     library.add(File([png], "My sketch.png", type: "image/png"))
-    @paths.clear()
+    @pad.change(it => it.paths.retain(path => not finished.has(path)))
     await on.close()
   }
 
@@ -36,14 +43,16 @@ pub view Sketchpad(on.close) {
       aria-label="A sketch of {@paths.size.with_noun("line", "lines")}"
       on.pointerdown={if event.button == 0 { @stylus.press(event.id, point_of(event)) }}
       on.pointermove={@stylus.move(event.id, point_of(event))}
-      on.pointerup={if @stylus.lift(event.id) is some(stroke) { @paths.push(path_through(stroke)) }}
+      on.pointerup={if @stylus.lift(event.id) is some(stroke) { add_line(path_through(stroke)) }}
       on.pointercancel={@stylus.cancel()}
     >
       <path d={@paths.join(" ")}/>
       <path d={path_through(@stylus.points)}/>
     </svg>
     <footer>
-      <button disabled={@paths.is_empty()} on.click={_ = @paths.pop()}>"Undo a line"</button>
+      <button disabled={@paths.is_empty()} on.click={_ = @pad.change(it => it.paths.pop())}>
+        "Undo a line"
+      </button>
       <button on.click={on.close()}>"Close"</button>
       <button class="primary" disabled={@paths.is_empty()} on.click={finish()}>
         "Color it in"
@@ -51,6 +60,8 @@ pub view Sketchpad(on.close) {
     </footer>
   </dialog.Dialog>
 }
+
+fn add_line(path: Text) { @pad.change(it => it.paths.push(path)) }
 
 fn point_of(event: PointerEvent) -> Point {
   Point {

@@ -57,3 +57,13 @@ test "the lines on the pad are still there after a reload" {
   open_pad(tab)
   expect tab.name_of(css("#pad")) == "A sketch of 2 lines"
 }
+
+test "the pad can still be drawn on when the browser has no room to keep its lines" {
+  set_time_limit(2m)
+  tab = open_page()
+  tab.set_storage_full(true)
+  open_pad(tab)
+  draw(tab, [(100.0, 100.0), (500.0, 500.0)])
+  draw(tab, [(200.0, 100.0), (600.0, 500.0)])
+  expect tab.name_of(css("#pad")) == "A sketch of 2 lines"
+}
