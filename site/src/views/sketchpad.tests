@@ -67,3 +67,16 @@ test "the pad can still be drawn on when the browser has no room to keep its lin
   draw(tab, [(200.0, 100.0), (600.0, 500.0)])
   expect tab.name_of(css("#pad")) == "A sketch of 2 lines"
 }
+
+test "a finger that brushes the pad doesn't take away the line that's being drawn" {
+  set_time_limit(2m)
+  tab = open_page()
+  open_pad(tab)
+  tab.finger_down(css("#pad"), 100.0, 100.0)
+  tab.finger_move(css("#pad"), 300.0, 100.0)
+  line = tab.attribute(css("#pad path:last-child"), "d")
+  tab.finger_down(css("#pad"), 500.0, 400.0, finger: 2)
+  tab.finger_up(finger: 2)
+  tab.finger_up()
+  expect tab.attribute(css("#pad path:first-child"), "d") == line
+}
