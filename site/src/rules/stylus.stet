@@ -7,16 +7,23 @@ pub fn Stylus.new() -> Stylus { Stylus {} }
 
 pub fn Stylus.is_down(self) -> Bool { @pointer is not none }
 
-pub fn Stylus.press(edit self, pointer: Int, point: Point) {
+// A pen or a mouse takes over a stroke that's under way, since that may be a resting palm's.
+pub fn Stylus.press(edit self, pointer: Int, point: Point, is_finger: Bool = false) {
+  claim if is_finger and old @is_down() { identical(self, old self) } else { @pointer == pointer }
+
   self = Stylus { pointer, points: [point] }
 }
 
 pub fn Stylus.move(edit self, pointer: Int, point: Point) {
+  claim old @pointer == pointer or identical(self, old self)
+
   if @pointer == pointer { @points.push(point) }
 }
 
 // Returns the stroke, if this pointer was drawing one.
 pub fn Stylus.lift(edit self, pointer: Int) -> List<Point>? {
+  claim old @pointer == pointer or (result is none and identical(self, old self))
+
   if @pointer != pointer { return none }
   @pointer = none
   replace(edit @points, [])
