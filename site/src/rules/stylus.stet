@@ -11,6 +11,7 @@ pub fn Stylus.is_down(self) -> Bool { @pointer is not none }
 pub fn Stylus.press(edit self, pointer: Int, point: Point, is_finger: Bool = false) {
   claim if is_finger and old @is_down() { identical(self, old self) } else { @pointer == pointer }
 
+  if is_finger and @is_down() { return }
   self = Stylus { pointer, points: [point] }
 }
 

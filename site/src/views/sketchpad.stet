@@ -41,10 +41,14 @@ pub view Sketchpad(on.close) {
       viewBox="0 0 {sheet_width} {sheet_height}"
       role="img"
       aria-label="A sketch of {@paths.size.with_noun("line", "lines")}"
-      on.pointerdown={if event.button == 0 { @stylus.press(event.id, point_of(event)) }}
+      on.pointerdown={
+        if event.button == 0 {
+          @stylus.press(event.id, point_of(event), is_finger: event.touch)
+        }
+      }
       on.pointermove={@stylus.move(event.id, point_of(event))}
       on.pointerup={if @stylus.lift(event.id) is some(stroke) { add_line(path_through(stroke)) }}
-      on.pointercancel={@stylus.cancel()}
+      on.pointercancel={_ = @stylus.lift(event.id)}
     >
       <path d={@paths.join(" ")}/>
       <path d={path_through(@stylus.points)}/>
