@@ -91,6 +91,18 @@ test "a sketch is removed only after a yes, and the page goes back to the garden
   expect tab.name_of(css("#lines")) == "Garden"
 }
 
+test "a sketch that's removed in another tab is closed in this one" {
+  set_time_limit(3m)
+  first = open_page()
+  drop_scan(first)
+  second = open_page()
+  second.click("Sketches")
+  second.click("Remove page 1")
+  click_and_settle(second, "Remove")
+  settle(first)
+  expect first.name_of(css("#lines")) == "Garden" and first.is_visible("page 1 has been removed.")
+}
+
 test "a file that isn't a picture is refused, and the work in hand stays" {
   set_time_limit(2m)
   tab = open_page()
