@@ -91,16 +91,19 @@ test "a sketch is removed only after a yes, and the page goes back to the garden
   expect tab.name_of(css("#lines")) == "Garden"
 }
 
-test "a sketch that's removed in another tab is closed in this one" {
+test "a sketch that's removed in another tab is closed in this one, and no other sketch is" {
   set_time_limit(3m)
+  (before, after) = each(("page 1", "Garden"), ("Harbor", "Harbor"))
   first = open_page()
   drop_scan(first)
+  pick_sketch(first, before)
   second = open_page()
   second.click("Sketches")
   second.click("Remove page 1")
   click_and_settle(second, "Remove")
   settle(first)
-  expect first.name_of(css("#lines")) == "Garden" and first.is_visible("page 1 has been removed.")
+  expect first.name_of(css("#lines")) == after
+  expect first.is_visible("page 1 has been removed.") == (before != after)
 }
 
 test "a file that isn't a picture is refused, and the work in hand stays" {
