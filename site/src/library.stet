@@ -21,7 +21,14 @@ action list_own() {
   queue if running
 
   files = await Storage.files(folder) else return
+  current = @own.first_where(it => it.key == studio.drawing?.key)
   @own = files.map(((key, file)) => Own { key, title: artwork.title_of(Files.name(file)), file })
+
+  // Whichever tab removed it, any more work on it would be lost.
+  if current is some(listed) and not @own.any(it => it.key == listed.key) {
+    toasts.show("{listed.title} has been removed.")
+    open(Sample.garden.name)
+  }
 }
 
 pub fn reopen() {
@@ -94,5 +101,4 @@ pub action ask_to_remove(unwanted: Own) {
 
   studio.forget(unwanted.key)
   list_own()
-  if studio.drawing?.key == unwanted.key { open(Sample.garden.name) }
 }
