@@ -44,6 +44,17 @@ test "the arrow keys and Enter color a room" {
   expect flats_at(tab, [cloud, sky]) == ["e8a95b", "blank"]
 }
 
+test "zoomed in, the arrow keys can aim at a room that's only three pixels wide" {
+  set_time_limit(2m)
+  tab = open_page()
+  while tab.is_enabled("Zoom in") { tab.click("Zoom in") }
+  tab.focus(css("#paper"))
+  tab.press("right")
+  tab.press("down")
+  expect tab.attribute(css(".ring"), "cx") == "601.25"
+  expect tab.attribute(css(".ring"), "cy") == "451.25"
+}
+
 test "Escape drops a scribble, and one that runs off the page still counts" {
   set_time_limit(2m)
   tab = open_page()
