@@ -1,4 +1,4 @@
-import test_tabs { css }
+import test_tabs { BrowserTab, css }
 import ../steps {
   click_and_settle, cloud, flats_at, on_screen, open_page, roof, settle, sky, start_scribble, sun,
 }
@@ -53,6 +53,26 @@ test "zoomed in, the arrow keys can aim at a room that's only three pixels wide"
   tab.press("down")
   expect tab.attribute(css(".ring"), "cx") == "601.25"
   expect tab.attribute(css(".ring"), "cy") == "451.25"
+}
+
+test "an arrow key moves as far across the screen at any zoom" {
+  set_time_limit(2m)
+  tab = open_page()
+  tab.focus(css("#paper"))
+  tab.press("left")
+  for scale in [1.0, 2.0, 4.0, 8.0] {
+    for (key, stride) in [("right", 10.0), ("shift+right", 60.0)] {
+      before = ring_x(tab)
+      tab.press_in(css("#paper"), key)
+      expect (ring_x(tab) - before) * scale == stride
+    }
+
+    if scale < 8.0 { tab.click("Zoom in") }
+  }
+}
+
+fn ring_x(tab: BrowserTab) -> F64 {
+  tab.attribute(css(".ring"), "cx")?.to_float() else panic("the ring is showing")
 }
 
 test "Escape drops a scribble, and one that runs off the page still counts" {
