@@ -57,7 +57,7 @@ pub view Paper(drawing: Artwork) {
 
   fn press_key(event: KeyEvent) {
     at = @cursor else Point { x: @zoom.x * @size.x, y: @zoom.y * @size.y }
-    stride = if event.shift { 60.0 } else { 10.0 }
+    stride = (if event.shift { 60.0 } else { 10.0 }) / @zoom.scale
     match event.key {
       "ArrowLeft" => move_cursor(at.x - stride, at.y)
       "ArrowRight" => move_cursor(at.x + stride, at.y)
