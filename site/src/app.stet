@@ -18,6 +18,7 @@ import ./views/stick_panel { StickPanel }
 // These hold for every handler, action and task.
 claim never uses studio.set_dabs except [studio.release_dog, studio.release_pack, studio.wipe_all]
 claim before studio.forget(_) { dialog.confirm returned true }
+claim before library.erase(_) { dialog.confirm returned true }
 
 // Nothing overtakes an errand that's waiting.
 claim never uses studio.release_dog except [errands.run]

@@ -95,10 +95,12 @@ pub action ask_to_remove(unwanted: Own) {
   )
 
   if not is_sure { return }
-  if not await Storage.set_file(unwanted.key, none) {
+  if not await erase(unwanted.key) {
     return toasts.show("This browser wouldn't remove it.", kind: :error)
   }
 
   studio.forget(unwanted.key)
   list_own()
 }
+
+fn erase(key: Str) -> Bool { await Storage.set_file(key, none) }
