@@ -14,10 +14,10 @@ It's written in Stet, whose pages are experimental. It has only been tried in Ch
 - **Pick a color and scribble.** Fill colors each room that you scribble in. Share makes your color race the one that's there, which helps where a line is missing. Wipe clears a room.
 - **Change the stick** at any time, and the whole picture is worked out again from your scribbles. A switch shows the gaps that are holding color back. The sketch called Six doors is for trying sticks on.
 - **Let the pack finish** colors every room that's left.
-- **Sketches** has four samples and a pad to draw on. You can also open, drop or paste a picture of your own. Your sketches and colors stay in the browser.
+- **Sketches** has four samples and a pad to draw on. You can also open, drop or paste a picture of your own. Your sketches and colors stay in the browser, and so do the lines on the pad.
 - **Save** gives a PNG of the whole picture, or of just the color layer.
 
-The **?** button lists the keys.
+The **?** button lists the keys. The arrows take finer steps as you zoom in. The pad can't be drawn on with keys.
 
 ## How it works
 
@@ -27,7 +27,7 @@ All of that happens on a grid, which may be coarser than the picture. So the pic
 
 Paper that can't be traced to any room is *sealed*. Where close hatching has sealed a lot of it, that's a *patch*, which is one more room. Scribbles and dogs meet a patch as if its strokes had been rubbed out.
 
-The code for that is in site/src/rules, and reads best in this order: scan, walls, sketch, walking, race, plan, layer, tracing, patches, scribble. The words that its claims use are defined in walking, lines, sides and hatching, and the longer proofs are in rules/proofs. site/src/studio.stet has the state, views/ has the views, and gallery/ has the samples.
+The code for that is in site/src/rules, and reads best in this order: scan, walls, sketch, walking, race, plan, layer, tracing, patches, scribble. The words that its claims use are defined in walking, lines, sides and hatching, and the longer proofs are in rules/proofs. site/src/studio.stet has the state, errands.stet keeps the changes to it in order, views/ has the views, and gallery/ has the samples.
 
 ## The rules, and how each is checked
 
@@ -39,6 +39,7 @@ A spot is one pixel of the grid. It's *in the open* if the stick fits there with
 - Proved: two spots are never in one room if there's any shorter stick that can't be carried between them, as long as both are a quarter plus two pixels wider than that one.
 - Proved: a spot only gets the color of a dab in its own room, and the scan's pixels in a wide spot show that spot's color.
 - Proved: a scribble leaves dabs only in rooms whose paper it touched, and leaves one in each room that it ran through in the open. On paper that the grid has sealed off, it touches the room whose color shows at the spot's middle, or else the patch that it's in.
+- Only tested: that a scribble in a corner leaves its dab on its own side of an outline, where a gap makes one room of both sides.
 - Only tested: that any other pocket is a corner, and that a tapering corner fills to its tip.
 - Only tested: where the border falls in and beside a gap. On straight walls, it's within two pixels of the wall.
 
@@ -46,7 +47,7 @@ A spot is one pixel of the grid. It's *in the open* if the stick fits there with
 - Proved: any ink but dust is a line, and no step between two spots of paper crosses one, from middle to middle. A stroke that's longer than dust can be loses no pixel to the dust rule, however fine it is.
 - Proved: ink that shows on the grid stays a wall unless its spot has a lone speck, and any other wall has ink within half a step of its middle.
 - Proved: paper that's joined to a room only shows the color of a dab that a paint bucket could get to from there, even in the narrowest strip beside a wall. The bucket ignores dust, and flecks of ink in a wide spot. This leaves out a dab that the grid has sealed off. A scribble leaves none of those outside a patch, but a coloring from an older version may have one.
-- Proved: a scribble's dabs are just where they were when the picture is opened again. An older dab that's now on a wall moves only to a spot that its middle is joined to, or if that's ink, that a pixel within half a spot is. None is dropped if its middle is joined to a room.
+- Proved: a scribble's dabs are just where they were when the picture is opened again, if it gives the same scan and grid. An older dab that's now on a wall moves only to a spot that its middle is joined to, or if that's ink, that a pixel within half a spot is. None is dropped if its middle is joined to a room.
 - Only tested: reading the picture into the scan and scaling it to the grid, that all the dust is found, and that the pack's dabs are each in their own room.
 - Only tested: which side's color goes under a line, or into a lone speck or sliver.
 
@@ -68,10 +69,12 @@ A spot is one pixel of the grid. It's *in the open* if the stick fits there with
 **The line drawing is never changed.**
 - Proved: measuring a sketch and finding its rooms leave its ink as it was. No other module can write to it.
 - Checked by the compiler: only line_art.stet can reach the picture's own canvas. It hands that to canvases.stet to be copied, and that neither draws on it is only tested.
-- Only tested: that no pixel of the lines on the screen changes, after each tool, the pack, a new stick, Wipe all and Undo. The same script checks that the saved picture is the lines over the saved layer, pixel for pixel, and that a blank layer has no lines in it.
+- Only tested: that no pixel of the lines on the screen changes, after each tool, the pack, a new stick, Wipe all and Undo. The same script checks that the saved picture is the lines over the saved layer, pixel for pixel, and that a blank layer has no lines in it. Another checks that a picture which has to be shrunk keeps every hairline.
 
 **The page uses those rules.** Stet's claims about a page's handlers are experimental.
-- Proved: a scribble goes through them with its own stroke, color and tool, and starts from the dabs that are there. The pack only adds dabs. Nothing but those two and Wipe all calls `set_dabs`. Removing a sketch forgets its colors only after a yes.
+- Proved: a scribble goes through them with its own stroke, color and tool, and starts from the dabs that are there. The pack only adds dabs. Nothing but those two and Wipe all calls `set_dabs`. Removing a sketch erases it and its colors only after a yes. The demo scribbles only on the garden.
+- Checked by the compiler: scribbles, the pack, Wipe all, Undo, Redo and Save all go through one queue.
+- Only tested: that each of those is carried out and kept, in the order that they were asked for, and before another sketch opens. The claims would pass a handler that did nothing.
 - Only tested: the other ways in which the dabs change, which are undo, opening a picture and following another tab.
 - Only tested: that the workers' scan, sketch, plan and tracing all belong to the picture that's open, and that the layer's bytes reach the screen and both saved pictures. The scripts in test/ compare every pixel of those with a paint bucket's answer.
 
@@ -85,9 +88,11 @@ Everything else is only tested: telling ink from paper, whether a scribble means
 - Ink that's more than 3 from any sealed paper is solid, even inside a patch, and a tap on it colors nothing.
 - **Screentone doesn't work.** Its dots can cut a page into thousands of rooms, so color the line art before you add it.
 - Any narrow place stops the stick, whether or not it's a break in a line. So a long stick cuts a picture into more rooms, and a scribble has to visit each.
-- A scribble that slips a little over a line doesn't color the next room. One in a corner starts the dog at the nearest spot on its own side of the lines where the stick fits.
-- Your own picture is scaled to a grid of one to two million pixels, at most 2,000 along a side, and the stick is measured in those. It's saved at its own size, up to 8,192 along a side. In a larger one every line is still a wall, but a crack of a pixel or two may close up.
-- Ink is whatever is under 72% as bright as the page's paper as a whole, so a photo with shadows on it won't work well. It's looked for at the picture's own size, and a line is a wall however fine it is.
+- A scribble that slips a little over a line doesn't color the next room. One in a corner starts the dog at the nearest spot that it can walk to where the stick fits. That goes for Share too, so to give a narrow arm of a room its own color, shorten the stick until it fits there.
+- While the rooms are being found, a scribble or a Save waits for them, and whatever you do next waits its turn. Only the stick changes at once.
+- Removing a sketch closes it in every tab.
+- Your own picture is scaled to a grid of one to two million pixels, at most 2,000 along a side, and the stick is measured in those. Gaps are rounded to the grid too, so one in a hairline that's a fraction of a spot narrower than the stick may let it through. The picture is saved at its own size, up to 8,192 along a side. In a larger one every line is still a wall, but a hairline comes out paler, and a crack of a pixel or two may close up.
+- Ink is whatever is under 72% as bright as the brightest tenth of the page, so a photo with shadows on it won't work well, and dark toned paper with a wide white margin counts as ink. It's looked for at the picture's own size, and a line is a wall however fine it is.
 - **Dust** is ink that fits in a square one of the stick's pixels across, and has no other ink within half that. Both are rounded up, so on an A4 page they're 5 and 3 pixels at 600 dpi, and 3 and 2 at 300. Dust isn't a wall, with one exception for dotted lines: a speck that's heavy enough to be ink on the grid stays there if it has other ink within five such squares. A picture that's no larger than the grid has no dust.
 - A coloring that was kept before fine lines were seen opens with each dab on the side of the line that it was put on. A dab that's now sealed in a lone sliver is dropped, and one in a patch colors the patch.
 - An A4 page at 600 dpi opens in three to five seconds, and saves in about one and a half. A hatched shadow adds about a second to opening it, and hatching from edge to edge doubles the time.
