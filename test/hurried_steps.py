@@ -92,3 +92,15 @@ with open_page() as page:
             print(steps, "gave", ((stick, boxes), saved), "and not", wanted)
 
     expect("the runs that came out wrong", wrong, [])
+
+    # After a reload, Save can be pressed before the picture has even been read.
+    page.send("Page.addScriptToEvaluateOnNewDocument", source="""
+      const readPicture = createImageBitmap.bind(window);
+      createImageBitmap = (file) => new Promise((resolve) => window.finishReading = () => resolve(readPicture(file)));
+    """)
+    page.send("Page.navigate", url=page.run("location.href"))
+    page.run("until(() => window.finishReading)")
+    page.run(HELPERS + "fallBehind()")
+    page.click("Save")
+    page.click(SAVES[0])
+    page.run("finishReading(); catchUp(); until(() => downloads.length === 1, 20)")
