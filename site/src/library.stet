@@ -51,8 +51,9 @@ fn find(key: Str) -> Artwork? {
 }
 
 fn show(take chosen: Artwork) {
-  // Any errands are meant for the drawing that's open now.
-  await until not errands.run.running
+  // Any errands are meant for the drawing that's open now. If there's none, they're waiting for
+  // one.
+  await until studio.drawing is none or not errands.run.running
   _ = Storage.set(:local, last_opened, chosen.key)
   studio.open(chosen)
 }
