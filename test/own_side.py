@@ -20,15 +20,16 @@ with open_page() as page:
         page.set_stick(2)
         page.click("Let the pack finish")
 
-        def judge(what, pixels):
-            found[width, what] = page.run(f"judge({pixels}, regions)")
+        def judge(what, pixels, regions="regions"):
+            found[width, what] = page.run(f"judge({pixels}, {regions})")
             wanted[width, what] = {"colors": rooms, "flecks": 0}
 
         page.save("Just the color layer")
         page.run("regions = findRegions(); null")
         judge("layer", "saved")
         page.save("The whole picture")
-        judge("whole", "saved")
+        # This one has the lines in it, and they have a faint fringe if they've been shrunk.
+        judge("whole", "saved", "findRegions('high')")
         judge("screen", "pixelsOf(find('#flats'))")
         for _ in range(3):
             page.click("Zoom in")

@@ -74,8 +74,9 @@ async function readSaved() {
 }
 
 // `at` gives a pixel as 0xAABBGGRR.
-function pixelsOf(source, { width, height } = source) {
+function pixelsOf(source, { width, height } = source, quality = "low") {
   const pen = new OffscreenCanvas(width, height).getContext("2d", { willReadFrequently: true });
+  pen.imageSmoothingQuality = quality;
   pen.drawImage(source, 0, 0, width, height);
   const words = new Uint32Array(pen.getImageData(0, 0, width, height).data.buffer);
   return { width, height, words, at: (x, y) => words[y * width + x] };
@@ -194,8 +195,8 @@ function inkBall(pen, apart) {
 
 // What an ordinary paint bucket makes of the picture, at the size that it's saved at: `of` numbers
 // the stretches of white from 1, and is 0 elsewhere.
-function findRegions() {
-  const { width, height, words } = pixelsOf(picture, saved);
+function findRegions(quality) {
+  const { width, height, words } = pixelsOf(picture, saved, quality);
   const [of, sizes, queue] = [new Int32Array(words.length), [0], new Int32Array(words.length)];
   for (let first = 0; first < words.length; first++) {
     let [done, count] = [0, 0];
