@@ -12,12 +12,13 @@ It's written in Stet, whose pages are experimental. It has only been tried in Ch
 ## Using it
 
 - **Pick a color and scribble.** Fill colors each room that you scribble in. Share makes your color race the one that's there, which helps where a line is missing. Wipe clears a room.
+- **Fence** closes a gap by hand. Drag to put one up, and the rooms are found again as if a fine line were there. Tap one to take it down, or press the button that takes down all of them. Fences show while Fence is the tool or the gaps are shown, and never in a saved picture.
 - **Change the stick** at any time, and the whole picture is worked out again from your scribbles. A switch shows the gaps that are holding color back. The sketch called Six doors is for trying sticks on.
 - **Let the pack finish** colors every room that's left.
-- **Sketches** has four samples and a pad to draw on. You can also open, drop or paste a picture of your own. Your sketches and colors stay in the browser, and so do the lines on the pad.
+- **Sketches** has four samples and a pad to draw on. You can also open, drop or paste a picture of your own. Your sketches, colors and fences stay in the browser, and so do the lines on the pad.
 - **Save** gives a PNG of the whole picture, or of just the color layer.
 
-The **?** button lists the keys. The arrows take finer steps as you zoom in. The pad can't be drawn on with keys.
+The **?** button lists the keys. The arrows take finer steps as you zoom in. With Fence, Enter starts one, the arrows draw it, and Enter again puts it up. Two Enters with no move between are a tap. The pad can't be drawn on with keys.
 
 ## How it works
 
@@ -89,6 +90,11 @@ Everything else is only tested: telling ink from paper, whether a scribble means
 - **Screentone doesn't work.** Its dots can cut a page into thousands of rooms, so color the line art before you add it.
 - Any narrow place stops the stick, whether or not it's a break in a line. So a long stick cuts a picture into more rooms, and a scribble has to visit each.
 - A scribble that slips a little over a line doesn't color the next room. One in a corner starts the dog at the nearest spot that it can walk to where the stick fits. That goes for Share too, so to give a narrow arm of a room its own color, shorten the stick until it fits there.
+- **A fence** is a wall on each of the stick's pixels that its stroke runs over. It's never dust or hatching, and its colors meet on the stroke. Each part of a room that it splits keeps the scribbles that lie in it. No fence moves or removes a scribble, so taking one down gives back the picture that was there.
+- A tap with Fence takes down the nearest one within 8 screen pixels, or the newest if they tie. Wipe and Wipe all leave fences standing. Putting one up, taking one down and taking all down are each a step for Undo.
+- A fence splits a patch if it gets to the outline on both sides. One that stops short inside a patch doesn't, since no gap does. It can also make a patch, by closing off hatching that was open to a room.
+- **A piece that's too small to be a patch** is one with no square of 8 left that's clear of fences. It isn't a room, and nor is any other piece under 3 across. Where the fence cut through its paper, it takes the color from across the fence. The rest of it is lone specks and slivers.
+- A dab or a tap that's under a fence counts for one side, and never for a room behind a line. So where fences leave a dab no room on its own side of the lines, it colors nothing until they come down.
 - While the rooms are being found, a scribble or a Save waits for them, and whatever you do next waits its turn. Only the stick changes at once.
 - Removing a sketch closes it in every tab.
 - Your own picture is scaled to a grid of one to two million pixels, at most 2,000 along a side, and the stick is measured in those. Gaps are rounded to the grid too, so one in a hairline that's a fraction of a spot narrower than the stick may let it through. The picture is saved at its own size, up to 8,192 along a side. In a larger one every line is still a wall, but a hairline comes out paler, and a crack of a pixel or two may close up.
