@@ -61,7 +61,7 @@ pub spec fn do_touch(sketch: Sketch, has_sealed: [Bool], is_open: [Bool], a: Int
 }
 
 // There's a chain of touching parts between the two. As for `can_walk`, that's so just when no
-// fence divides them.
+// enclosure divides them.
 pub spec fn are_linked(
   sketch: Sketch,
   has_sealed: [Bool],

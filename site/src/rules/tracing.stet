@@ -13,7 +13,7 @@ import ./sides {
 }
 import ./sketch { Sketch }
 import ./stick { clearance_for }
-import ./walking { any_paper, can_walk, is_fenced, is_wide, step }
+import ./walking { any_paper, can_walk, is_enclosure, is_wide, step }
 
 part proofs/tracing
 
@@ -45,7 +45,7 @@ pub type Tracing {
   }
   // The grid's paper is open just where it's joined to a room, on the picture or over the grid.
   claim is_joined_up(@scan, @sketch, @joined)
-  claim is_fenced(@sketch, any_paper, open_spots(@sketch, @joined))
+  claim is_enclosure(@sketch, any_paper, open_spots(@sketch, @joined))
   // The patches are those that the picture's sealed paper makes, and that paper has their color.
   claim are_the_patches(
     @patches,

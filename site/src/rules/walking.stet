@@ -45,8 +45,8 @@ pub spec fn can_step(sketch: Sketch, clearance: Int, a: Int, b: Int) -> Bool {
     and sketch.clearance[b] >= clearance
 }
 
-// A set of spots is fenced if no step leads into it or out of it.
-pub spec fn is_fenced(sketch: Sketch, clearance: Int, inside: [Bool]) -> Bool {
+// A set of spots is an enclosure if no step leads into it or out of it.
+pub spec fn is_enclosure(sketch: Sketch, clearance: Int, inside: [Bool]) -> Bool {
   inside.size == sketch.size() and every a in 0..inside.size {
     every b in 0..inside.size {
       if can_step(sketch, clearance, a, b) { inside[a] == inside[b] }
@@ -54,12 +54,12 @@ pub spec fn is_fenced(sketch: Sketch, clearance: Int, inside: [Bool]) -> Bool {
   }
 }
 
-// There's a way between two spots just when no fence has one inside it and the other outside.
+// There's a way between two spots just when no enclosure has one inside it and the other outside.
 pub spec fn can_walk(sketch: Sketch, clearance: Int, from: Int, to: Int) -> Bool {
   opaque
 
   0 <= from < sketch.size() and 0 <= to < sketch.size() and every inside: List<Bool> {
-    if is_fenced(sketch, clearance, inside) { inside[from] == inside[to] }
+    if is_enclosure(sketch, clearance, inside) { inside[from] == inside[to] }
   }
 }
 
@@ -74,14 +74,14 @@ pub proof fn walks_on(sketch: Sketch, clearance: Int, from: Int, spot: Int, next
   claim can_walk(sketch, clearance, from, next)
 }
 
-// Nothing can fence in a dog that may go under the lines.
-pub proof fn has_no_fence(sketch: Sketch, inside: [Bool], spot: Int) {
-  require is_fenced(sketch, 0, inside) and 0 <= spot < sketch.size()
+// Nothing can enclose a dog that may go under the lines.
+pub proof fn has_no_enclosure(sketch: Sketch, inside: [Bool], spot: Int) {
+  require is_enclosure(sketch, 0, inside) and 0 <= spot < sketch.size()
   claim inside[spot] == inside[0]
 
   if spot > 0 {
     spec before = if spot % sketch.width > 0 { spot - 1 } else { spot - sketch.width }
-    has_no_fence(sketch, inside, before)
+    has_no_enclosure(sketch, inside, before)
   }
 }
 

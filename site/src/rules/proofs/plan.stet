@@ -83,7 +83,7 @@ proof fn walked_rooms_have_no_leak(sketch: Sketch, race: Race, stick: Stick, wid
   }
 }
 
-// A closed room is a fence, so no walk leaves it.
+// A closed room is an enclosure, so no walk leaves it.
 proof fn closed_rooms_are_whole(sketch: Sketch, owners: [i32], stick: Stick) {
   require is_closed(sketch, owners, stick) and has_no_leak(sketch, owners, stick, room_width(stick))
   claim has_whole_rooms(sketch, owners, stick)
@@ -96,11 +96,11 @@ proof fn closed_rooms_are_whole(sketch: Sketch, owners: [i32], stick: Stick) {
     }
   } by {
     spec inside = owners.map(owner => owner == owners[a])
-    prove walking.is_fenced(sketch, clearance_for(stick), inside)
+    prove walking.is_enclosure(sketch, clearance_for(stick), inside)
   }
 }
 
-// Once the shortest stick has been everywhere, the spots that are taken make a fence.
+// Once the shortest stick has been everywhere, the spots that are taken make an enclosure.
 proof fn rooms_cross_no_line(sketch: Sketch, race: Race, is_spare: [Bool]) {
   require race.zones.size == sketch.size() and every zone in race.zones { zone == 0 }
   require is_walked(sketch, any_paper, race.starts, race.owners) and race.is_over(sketch, any_paper)
@@ -108,7 +108,7 @@ proof fn rooms_cross_no_line(sketch: Sketch, race: Race, is_spare: [Bool]) {
   require is_spare == race.owners.map(owner => owner == nobody)
   claim crosses_no_line(sketch, race.owners, is_spare)
 
-  prove walking.is_fenced(sketch, any_paper, is_spare)
+  prove walking.is_enclosure(sketch, any_paper, is_spare)
 }
 
 proof fn takes_every_spot(sketch: Sketch, race: Race) {
@@ -120,7 +120,7 @@ proof fn takes_every_spot(sketch: Sketch, race: Race) {
 
   spec inside = race.owners.map(owner => owner == nobody)
   prove every spot in 0..inside.size { inside[spot] == inside[0] } by {
-    walking.has_no_fence(sketch, inside, spot)
+    walking.has_no_enclosure(sketch, inside, spot)
   }
 }
 

@@ -149,7 +149,7 @@ proof fn stays_on_step(scan: Scan, sketch: Sketch, inside: [List<Bool>], a: Int,
   }
 }
 
-// So an outline on the picture is a fence on the grid.
+// So an outline on the picture is an enclosure on the grid.
 proof fn walk_joins(scan: Scan, sketch: Sketch, from: Int, wide: Int, x: Int, y: Int) {
   spec dust = side_of_spot(scan, sketch.width, sketch.height)
 
@@ -168,21 +168,21 @@ proof fn walk_joins(scan: Scan, sketch: Sketch, from: Int, wide: Int, x: Int, y:
         == inside[y][x]
     }
   } by {
-    spec fenced = range_list(0, sketch.size()).map(spot => {
+    spec enclosed = range_list(0, sketch.size()).map(spot => {
       inside.get(middle_y(sketch, scan.height, spot)) is some(row)
         and row.get(middle_x(sketch, scan.width, spot)) == true
     })
 
     prove every a in 0..sketch.size() {
       every b in 0..sketch.size() {
-        if walking.can_step(sketch, any_paper, a, b) { fenced[a] == fenced[b] }
+        if walking.can_step(sketch, any_paper, a, b) { enclosed[a] == enclosed[b] }
       }
     } by {
       stays_on_step(scan, sketch, inside, min(a, b), max(a, b))
     }
 
-    prove walking.is_fenced(sketch, any_paper, fenced)
-    prove fenced[from] == fenced[wide]
+    prove walking.is_enclosure(sketch, any_paper, enclosed)
+    prove enclosed[from] == enclosed[wide]
     prove is_outlined(scan, sketch, no_dust, inside)
     prove every b in 0..scan.height {
       every a in 0..scan.width {

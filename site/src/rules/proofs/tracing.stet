@@ -621,7 +621,7 @@ proof fn joins_up(scan: Scan, sketch: Sketch, spots: [i32], middles: [i32], join
 
   require has_walked(sketch, middles, joined) and is_waiting_on(sketch, joined, [], -1)
   claim is_joined_up(scan, sketch, joined)
-  claim is_fenced(sketch, any_paper, open_spots(sketch, joined))
+  claim is_enclosure(sketch, any_paper, open_spots(sketch, joined))
 
   prove every spot, to in middles {
     (to < 0 or looks_onto(scan, sketch, spot, to))
