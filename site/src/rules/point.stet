@@ -1,9 +1,20 @@
+import json { Json }
 import math { pi }
 
 // A position on a sketch, in its pixels. It may be off the page.
 pub data Point { x: F64, y: F64 }
+pub Point is Json
 
 pub fn Point.distance_to(self, other: Point) -> F64 { (other.x - @x).hypot(other.y - @y) }
+
+// The distance to the nearest point of a straight line, which stops at these ends.
+pub fn Point.distance_to_line(self, from: Point, to: Point) -> F64 {
+  (across, down) = (to.x - from.x, to.y - from.y)
+  squared_length = across * across + down * down
+  if squared_length == 0.0 { return @distance_to(from) }
+  share = ((@x - from.x) * across + (@y - from.y) * down) / squared_length
+  @distance_to(from.toward(to, share.clamp(0.0, 1.0)))
+}
 
 pub fn Point.degrees_to(self, other: Point) -> F64 {
   (other.y - @y).atan2(other.x - @x) * 180.0 / pi

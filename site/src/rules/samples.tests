@@ -1,4 +1,6 @@
 // Small sketches that the tests of the rules share.
+import ./fence { Fence }
+import ./point { Point }
 import ./scan { Scan }
 import ./sketch { Sketch }
 
@@ -35,4 +37,8 @@ pub fn ruled(lines: [Line]) -> Sketch {
 // An 80 by 50 page, with a wall down the columns 39 to 41 that has a gap in it.
 pub fn two_rooms(gap: Int, gap_top: Int = 15) -> Sketch {
   drawn(80, 50, (x, y) => 39 <= x <= 41 and not (gap_top <= y < gap_top + gap))
+}
+
+pub fn fence_through(points: [(F64, F64)]) -> Fence {
+  Fence { points: points.map(((x, y)) => Point { x, y }) }
 }
