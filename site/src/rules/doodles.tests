@@ -6,8 +6,7 @@ import ./pack { dabs_for_the_rest }
 import ./plan { Plan }
 import ./promises { open_picture }
 import ./race { nobody }
-import ./samples { scanned }
-import ./scaling { under_middles }
+import ./samples { scaled_to, scanned }
 import ./scan { Scan }
 import ./scribble { dabs_for }
 import ./stick { Stick }
@@ -30,7 +29,7 @@ fn doodle(seed: u32, width: PictureWidth, stick: Stick) -> Doodle {
   height = width * grid_height / grid_width
   ink = doodled(seed, width, height)
   scan = scanned(width, height, (x, y) => ink[y * width + x])
-  (tracing, plan) = open_picture(scaled_down(scan), scan, stick)
+  (tracing, plan) = open_picture(scaled_to(scan, grid_width, grid_height), scan, stick)
   Doodle { scan, plan, tracing }
 }
 
@@ -60,23 +59,6 @@ fn doodled(seed: u32, width: Int, height: Int) -> List<Bool> {
   }
 
   ink
-}
-
-fn scaled_down(scan: Scan) -> Scan {
-  var light = List.filled(grid_width * grid_height, 0), counts = copy light
-  columns = under_middles(scan.width, grid_width)
-  for y, row in under_middles(scan.height, grid_height) {
-    for x, column in columns {
-      counts[row * grid_width + column] += 1
-      if not scan.is_ink_at(x, y) { light[row * grid_width + column] += 255 }
-    }
-  }
-
-  Scan(
-    List.filled_by(4 * light.size, at => u8(light[at / 4] / counts[at / 4])),
-    grid_width,
-    grid_height,
-  )
 }
 
 fn Doodle.tap(self, spot: Int, color: Color = red) -> List<Dab> {

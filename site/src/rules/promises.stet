@@ -1,5 +1,7 @@
 // The page's promises about the picture itself, which follow from the claims of its steps.
 import ./color { Color }
+import ./fence { Fence }
+import ./fencing { Fencing }
 import ./layer { Dab, blank, paint }
 import ./lines { side_of_spot, walls_off_lines }
 import ./plan { Plan }
@@ -15,18 +17,19 @@ import ./sketch { Sketch, has_clearance_on_paper }
 import ./stick { Stick }
 import ./tracing { Tracing, is_in_patch }
 import ./walking { any_paper, can_walk, is_wide }
-import ./walls { find_walls }
 
 part proofs/promises
 
 // The steps by which a picture is opened. The page takes the same ones in its workers, and the
 // tests of the rules call this. The slider has no stick of 0.
-pub fn open_picture(bold: Scan, scan: Scan, stick: Stick) -> (Tracing, Plan) {
+pub fn open_picture(bold: Scan, scan: Scan, stick: Stick, fences: [Fence] = []) -> (Tracing, Plan) {
   require stick > 0
-  claim is_opened(result.0, result.1) and identical(result.0.scan, scan)
+  claim is_opened(result.0, result.1)
+  claim if fences.is_empty() { identical(result.0.scan, scan) }
 
-  sketch = Frozen.of(Sketch(bold.width, bold.height, find_walls(bold, scan)))
-  tracing = Tracing(scan, sketch)
+  fencing = Fencing(fences, scan, bold.width, bold.height)
+  sketch = Frozen.of(Sketch(bold.width, bold.height, fencing.walls(bold, scan)))
+  tracing = Tracing(fencing.over(scan), sketch, fencing: fencing)
   var plan = Plan(sketch, stick)
   if tracing.patches is some(patches) { plan.add_patches(patches) }
   (tracing, plan)

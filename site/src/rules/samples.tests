@@ -1,6 +1,7 @@
 // Small sketches that the tests of the rules share.
 import ./fence { Fence }
 import ./point { Point }
+import ./scaling { under_middles }
 import ./scan { Scan }
 import ./sketch { Sketch }
 
@@ -17,6 +18,19 @@ pub fn pictured(width: Int, height: Int, is_ink: fn(Int, Int) -> Bool) -> List<u
 
 pub fn scanned(width: Int, height: Int, is_ink: fn(Int, Int) -> Bool) -> Scan {
   Scan(pictured(width, height, is_ink), width, height)
+}
+
+pub fn scaled_to(scan: Scan, width: Int, height: Int) -> Scan {
+  var light = List.filled(width * height, 0), counts = copy light
+  columns = under_middles(scan.width, width)
+  for y, row in under_middles(scan.height, height) {
+    for x, column in columns {
+      counts[row * width + column] += 1
+      if not scan.is_ink_at(x, y) { light[row * width + column] += 255 }
+    }
+  }
+
+  Scan(List.filled_by(4 * light.size, at => u8(light[at / 4] / counts[at / 4])), width, height)
 }
 
 pub type Coordinate = Int where 0 <= it < 24

@@ -3,6 +3,7 @@ import ./ink { grey_at, ink_limit }
 import ./scaling { Span, under_middles }
 
 const white = 255
+const black = 0
 
 pub type Scan { pub readonly width: Span, pub readonly height: Span, greys: List<u8>, limit: u8 }
   claim @greys.size == @width * @height
@@ -117,6 +118,12 @@ pub fn Scan.enlarged(take self, width: Span, height: Span) -> Scan {
   greys =
     List.filled_by(width * height, at => @greys[rows[at / width] * @width + columns[at % width]])
   Scan { width, height, greys, limit: @limit }
+}
+
+pub fn Scan.inked(take self, pixels: [Int]) -> Scan {
+  for pixel in pixels { @greys[pixel] = black }
+
+  self
 }
 
 // Each of its four edges is part of it.

@@ -1,5 +1,6 @@
 // Which spot of the dog's grid each of the picture's pixels takes its color from. A spot that a
 // fine line runs through has paper on both sides, so its own color won't do for all of its pixels.
+import ./fencing { Fencing, no_fences }
 import ./hatching { do_touch }
 import ./layer { Dab, blank }
 import ./patches { Patches, are_the_patches, find_patches }
@@ -65,8 +66,8 @@ pub type Tracing {
     }
   }
 
-// `sketch` has a wall wherever the scan has a line.
-pub fn Tracing.new(scan: Scan, sketch: Sketch) -> Tracing {
+// `sketch` has a wall wherever the scan has a line, and both already have the fences on them.
+pub fn Tracing.new(scan: Scan, sketch: Sketch, fencing: Fencing = no_fences()) -> Tracing {
   require scan.width >= sketch.width and scan.height >= sketch.height
   claim identical(result.scan, scan) and identical(result.sketch, sketch)
 
@@ -94,6 +95,7 @@ pub fn Tracing.new(scan: Scan, sketch: Sketch) -> Tracing {
   }
 
   spec filled = spots
+  if not fencing.is_fence.is_empty() { shore = under_fences(edit spots, width, shore, fencing) }
   last_shore = spread(edit spots, width, shore, is_under_ink: true)
   proof keeps_its_rules(scan, sketch, patches, is_open, traced, filled, spots, last_shore)
   Tracing {
@@ -341,6 +343,28 @@ fn fill_patches(
       spots[pixel] = sources[column]
       if steps.any(stride => spots[pixel + stride] == ink) { shore.push(i32(pixel)) }
     }
+  }
+}
+
+// Gives back the paper that the fences have covered, and returns the new shore. This comes before
+// any color goes under a line, so that none gets to that paper from behind one.
+fn under_fences(
+  edit spots: List<i32>,
+  width: Span,
+  take shore: List<i32>,
+  fencing: Fencing,
+) -> List<i32> {
+  // The strokes are left for last, so that the colors meet on them and not along the spots' edges.
+  uncover(edit spots, width, fencing.covered.filter(pixel => not fencing.strokes.has(pixel)))
+  beside_strokes = spread(edit spots, width, shore)
+  uncover(edit spots, width, fencing.covered)
+  spread(edit spots, width, beside_strokes)
+}
+
+fn uncover(edit spots: List<i32>, width: Span, pixels: [Int]) {
+  for pixel in pixels {
+    at = row_start(width, pixel / width) + pixel % width
+    if spots[at] == ink { spots[at] = paper }
   }
 }
 

@@ -1,0 +1,119 @@
+// These take a picture with fences all the way to its color layer, as the page does.
+import ./color { Color }
+import ./gaps { find_gaps }
+import ./layer { Dab, blank, paint }
+import ./plan { Plan }
+import ./promises { open_picture }
+import ./samples { fence_through, scaled_to, scanned }
+import ./scribble { dabs_for }
+import ./stick { Stick }
+import ./tracing { Tracing }
+
+const red = 0xff0000
+const blue = 0x0000ff
+
+// The side of the grid.
+const side = 60
+
+// From the size of the grid to over four times that, and seldom a whole multiple.
+type PictureSide = Int where side <= it <= 250
+
+type ChosenStick = Int where 2 <= it <= 76
+
+data Page { scan: Scan, plan: Plan, tracing: Tracing }
+
+// `is_ink` is given the middle of each pixel, measured in spots.
+fn opened(size: PictureSide, stick: Stick, fences: [Fence], is_ink: fn(Point) -> Bool) -> Page {
+  scan = scanned(size, size, (x, y) => is_ink(place_of(size, y * size + x)))
+  (tracing, plan) = open_picture(scaled_to(scan, side, side), scan, stick, fences: fences)
+  Page { scan, plan, tracing }
+}
+
+fn place_of(size: Int, pixel: Int) -> Point {
+  spots = F64(side) / F64(size)
+  Point { x: (F64(pixel % size) + 0.5) * spots, y: (F64(pixel / size) + 0.5) * spots }
+}
+
+fn Page.tap(self, x: Int, y: Int, color: Color) -> List<Dab> {
+  dabs_for(@plan, @tracing.as_shown(@plan, [y * side + x]), color)
+}
+
+// The places of the picture's paper whose color isn't right.
+fn Page.flecks(self, dabs: [Dab], is_right: fn(Point, Int) -> Bool) -> List<Point> {
+  var found = List<Point>()
+  for pixel, color in @tracing.layer(paint(@plan, dabs), @scan.width, @scan.height) {
+    at = place_of(@scan.width, pixel)
+    if not @scan.is_ink(pixel) and not is_right(at, color) { found.push(at) }
+  }
+
+  found
+}
+
+// It runs through the middle of the page, and off it at both ends.
+fn slanting(angle: F64) -> Fence {
+  fence_through(
+    [-70.0, 70.0].map(along => (30.2 + along * angle.cos(), 30.2 + along * angle.sin()))
+  )
+}
+
+fn right_of(angle: F64, at: Point) -> F64 {
+  (at.y - 30.2) * angle.cos() - (at.x - 30.2) * angle.sin()
+}
+
+// One color on each side of `slanting`.
+fn Page.tap_both_sides(self, angle: F64) -> List<Dab> {
+  [(8.0, red), (-8.0, blue)].flat_map(((aside, color)) => {
+    x = (30.0 - aside * angle.sin()).to_int_clamped(0, side)
+    @tap(x, (30.0 + aside * angle.cos()).to_int_clamped(0, side), color)
+  })
+}
+
+test "a fence at any slant makes two rooms at any stick, whose colors meet on its stroke" (
+  size: PictureSide,
+  stick: ChosenStick,
+  slant: u8,
+) {
+  angle = F64(slant) / 40.0
+  page = opened(size, stick, [slanting(angle)], _ => false)
+  expect page.plan.rooms.size == 2 and find_gaps(page.plan).is_empty()
+  leeway = 1.7 * F64(side) / F64(size)
+  expect page.flecks(page.tap_both_sides(angle), (at, color) => {
+    (color == red and right_of(angle, at) > -leeway)
+      or (color == blue and right_of(angle, at) < leeway)
+  }) == []
+}
+
+fn is_outline(at: Point, thickness: F64) -> Bool {
+  20.0 <= max((at.x - 30.0).abs(), (at.y - 30.0).abs()) < 20.0 + thickness
+}
+
+fn is_in_box(at: Point) -> Bool { max((at.x - 30.0).abs(), (at.y - 30.0).abs()) < 20.0 }
+
+fn is_open_box(at: Point) -> Bool {
+  is_outline(at, 2.0) and not (at.y < 30.0 and 20.0 < at.x < 40.0)
+}
+
+test "the space between a fence's end and a line is a gap like any other" (size: PictureSide) {
+  short = [fence_through([(23.5, 9.0), (41.0, 9.0)])]
+  for (stick, outside) in [(2, red), (6, blank), (76, blank)] {
+    page = opened(size, stick, short, at => is_open_box(at))
+    expect (stick, paint(page.plan, page.tap(30, 30, red))[3 * side + 3]) == (stick, i32(outside))
+  }
+}
+
+test "the shortest fence is still a wall, and not dust" (size: PictureSide) {
+  page = opened(size, 8, [fence_through([(30.5, 20.5), (30.5, 20.5)])], _ => false)
+  expect page.plan.sketch.clearance.count(clearance => clearance == 0) == 1
+  expect page.flecks(page.tap(5, 5, red), (_, color) => color == red) == []
+}
+
+test "fences that hug a hairline let no color through it" (size: PictureSide, offsets: (u8, u8)) {
+  fences = [offsets.0, offsets.1].map(offset => {
+    y = 9.0 + F64(offset) / 100.0
+    fence_through([(15.0, y), (45.0, y + 0.4)])
+  })
+
+  page = opened(size, 8, fences, at => is_outline(at, 1.01 * F64(side) / F64(size)))
+  dabs = page.tap(30, 30, red) + page.tap(4, 4, blue)
+  expect page.flecks(dabs, (at, color) => color == if is_in_box(at) { red } else { blue }) == []
+}
