@@ -1,11 +1,14 @@
 // Lays fences over a picture and its grid. While the rooms are found, each spot that a fence runs
 // over is solid ink. That's on copies, and the tracing then gives back the paper that was covered.
 import ./fence { Fence }
+import ./hatching { reach }
 import ./lines { walls_off_lines }
+import ./patches { grown }
 import ./point { Point }
 import ./scaling { under_middle, under_middles }
 import ./scan { Scan }
-import ./sketch { Side }
+import ./sketch { Side, Sketch }
+import ./walking { Direction, step }
 import ./walls { find_walls }
 
 pub type Fencing {
@@ -14,6 +17,8 @@ pub type Fencing {
   // The picture's paper in those spots, and the pixels that the strokes themselves run over.
   pub readonly covered: List<Int> = [],
   pub readonly strokes: Set<Int> = Set(),
+  // The spots at which the fences start and stop.
+  ends: List<Int> = [],
 }
 
 pub fn no_fences() -> Fencing { Fencing {} }
@@ -22,16 +27,19 @@ pub fn no_fences() -> Fencing { Fencing {} }
 pub fn Fencing.new(fences: [Fence], scan: Scan, width: Side, height: Side) -> Fencing {
   if fences.is_empty() { return no_fences() }
   (columns, rows) = (under_middles(scan.width, width), under_middles(scan.height, height))
-  var is_fence = List.filled(width * height, false), strokes = Set<Int>()
+  var is_fence = List.filled(width * height, false), strokes = Set<Int>(), ends = List<Int>()
   for fence in fences {
-    for (x, y) in fence.pixels(scale_of(scan, width, height)) {
+    pixels = fence.pixels(scale_of(scan, width, height))
+    for i, (x, y) in pixels {
       if not (0 <= x < scan.width and 0 <= y < scan.height) { continue }
-      is_fence[rows[y] * width + columns[x]] = true
+      spot = rows[y] * width + columns[x]
+      is_fence[spot] = true
       strokes.add(y * scan.width + x)
+      if i == 0 or i == pixels.size - 1 { ends.push(spot) }
     }
   }
 
-  Fencing { covered: paper_in(is_fence, scan, width, height), is_fence, strokes }
+  Fencing { covered: paper_in(is_fence, scan, width, height), is_fence, strokes, ends }
 }
 
 // How many of the picture's pixels there are to a spot, across and down.
@@ -70,4 +78,39 @@ pub fn Fencing.walls(self, take bold: Scan, take scan: Scan) -> List<List<Bool>>
   for spot in spots { walls[spot / width][spot % width] = true }
 
   walls
+}
+
+// The spots that no patch may have, if there are any fences. A patch takes in the inside of its
+// outline, and would get round a fence that stops there, so the cut goes on through that ink.
+pub fn Fencing.cuts(self, sketch: Sketch, has_sealed: [Bool], is_open: [Bool]) -> List<Bool> {
+  var is_cut = @is_fence
+  if @ends.is_empty() { return is_cut }
+  is_close = grown(sketch, has_sealed)
+  is_outside = List.filled_by(sketch.size(), spot => is_open[spot] or not is_close[spot])
+  for end in @ends {
+    ways = [0, 1, 2, 3].filter_map(toward => way_out(sketch, has_sealed, is_outside, end, toward))
+    for spot in ways.min_by(way => way.size) else [] { is_cut[spot] = true }
+  }
+
+  is_cut
+}
+
+// The ink between a fence's end and the outside of a patch, if there's nothing else that way.
+fn way_out(
+  sketch: Sketch,
+  has_sealed: [Bool],
+  is_outside: [Bool],
+  end: Int,
+  direction: Direction,
+) -> List<Int>? {
+  var way = List<Int>(), spot = end
+  while way.size <= 2 * reach {
+    next = step(sketch, spot, direction)
+    if has_sealed[next] { return none }
+    if next == spot or is_outside[next] { return way }
+    way.push(next)
+    spot = next
+  }
+
+  none
 }

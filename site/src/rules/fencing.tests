@@ -117,3 +117,85 @@ test "fences that hug a hairline let no color through it" (size: PictureSide, of
   dabs = page.tap(30, 30, red) + page.tap(4, 4, blue)
   expect page.flecks(dabs, (at, color) => color == if is_in_box(at) { red } else { blue }) == []
 }
+
+// Close hatching, of which each number is a share of its range.
+data Hatching { is_crossed: Bool, slant: u8, stroke: u8, gap: u8 }
+
+// No stroke or gap is too fine to be drawn unbroken, and no gap can be rounded up to a room. The
+// outline is 4 thick.
+fn Hatching.is_ink(self, size: Int, at: Point) -> Bool {
+  if not is_in_box(at) { return is_outline(at, 4.0) }
+  finest = 1.01 * F64(side) / F64(size)
+  stroke = finest + (2.0 - finest) * F64(@stroke) / 255.0
+  apart = stroke + finest + (1.5 - finest) * F64(@gap) / 255.0
+  angle = F64(@slant) / 80.0
+  (right_of(angle, at) + 100.0) % apart < stroke
+    or (@is_crossed and (right_of(angle + 1.5708, at) + 100.0) % apart < stroke)
+}
+
+const upright = Hatching { is_crossed: false, slant: 126, stroke: 0, gap: 128 }
+
+fn hatched(size: PictureSide, hatching: Hatching, fences: [Fence]) -> Page {
+  opened(size, 8, fences, at => hatching.is_ink(size, at))
+}
+
+fn Page.patch_count(self) -> Int { @tracing.patches?.starts.size else 0 }
+
+test "a fence right across a patch makes two rooms, whose colors meet on it" (
+  size: PictureSide,
+  hatching: Hatching,
+  slant: u8,
+) {
+  expect_two_halves(size, hatching, F64(slant) / 40.0)
+}
+
+test "a cell of hatching that's all under a fence doesn't show the room behind the outline" {
+  expect_two_halves(151, Hatching { is_crossed: true, slant: 223, stroke: 252, gap: 95 }, 2.325)
+}
+
+fn expect_two_halves(size: PictureSide, hatching: Hatching, angle: F64) {
+  page = hatched(size, hatching, [slanting(angle)])
+  expect page.patch_count() == 2
+  expect page.flecks(page.tap_both_sides(angle), (at, color) => {
+    if not is_in_box(at) { return color == blank }
+    (color == red and right_of(angle, at) > -2.0) or (color == blue and right_of(angle, at) < 2.0)
+  }) == []
+}
+
+test "a fence splits a patch if it gets to the outline, and not if it stops inside" (
+  size: PictureSide,
+  hatching: Hatching,
+) {
+  for (end, count) in [(30.0, 1), (42.0, 1), (50.1, 2), (52.0, 2)] {
+    page = hatched(size, hatching, [fence_through([(9.9, 30.5), (end, 30.5)])])
+    expect (end, page.patch_count()) == (end, count)
+  }
+}
+
+test "a piece that's too small for a patch is no room, and has the color from across the fence" {
+  page = hatched(side, upright, [fence_through([(0.0, 16.5), (60.0, 16.5)])])
+  expect page.patch_count() == 1
+  expect page.flecks(page.tap(30, 35, red), (at, color) => (color == red) == is_in_box(at)) == []
+}
+
+// A hatched box that has no top.
+fn comb(size: PictureSide, fences: [Fence]) -> Page {
+  opened(size, 8, fences, at => at.y > 11.0 and upright.is_ink(size, at))
+}
+
+fn comb_lid() -> Fence { fence_through([(5.0, 12.5), (55.0, 12.5)]) }
+
+test "a fence can close off hatching, which is then a patch" (size: PictureSide) {
+  expect comb(size, []).patch_count() == 0
+  expect comb(size, [comb_lid()]).patch_count() == 1
+}
+
+test "fences are never hatching, however close together" (size: PictureSide, apart: u8) {
+  rungs = List.filled_by(10, i => {
+    y = 15.5 + F64(i) * (1.0 + F64(apart) / 128.0)
+    fence_through([(5.0, y), (55.0, y)])
+  })
+
+  page = opened(size, 8, rungs, at => is_outline(at, 1.5))
+  expect page.patch_count() == 0
+}

@@ -224,8 +224,28 @@ fn spread_patch(
   }
 }
 
+// The steps across and down to each spot within reach, nearest first.
+const surroundings: List<(Int, Int)> = {
+  span = 2 * reach + 1
+  List
+    .filled_by(span * span, at => (at % span - reach, at / span - reach))
+    .sorted_by(((across, down)) => across * across + down * down)
+}
+
+// The nearest spot within reach that's wanted, which may be this one.
+pub fn nearest_in_reach(sketch: Sketch, spot: Int, is_wanted: fn(Int) -> Bool) -> Int? {
+  for (across, down) in surroundings {
+    (x, y) = (spot % sketch.width + across, spot / sketch.width + down)
+    if 0 <= x < sketch.width and 0 <= y < sketch.height and is_wanted(y * sketch.width + x) {
+      return y * sketch.width + x
+    }
+  }
+
+  none
+}
+
 // Whether each spot has a marked one within reach, both across and down.
-fn grown(sketch: Sketch, is_marked: [Bool]) -> List<Bool> {
+pub fn grown(sketch: Sketch, is_marked: [Bool]) -> List<Bool> {
   proved require is_marked.size == sketch.size()
   claim result.size == sketch.size()
   claim every spot, is_reached in result {

@@ -3,7 +3,7 @@
 import ./fencing { Fencing, no_fences }
 import ./hatching { do_touch }
 import ./layer { Dab, blank }
-import ./patches { Patches, are_the_patches, find_patches }
+import ./patches { Patches, are_the_patches, find_patches, nearest_in_reach }
 import ./plan { Plan, nook_width }
 import ./race { nobody }
 import ./scaling { Span, under_middle, under_middles }
@@ -31,6 +31,8 @@ pub type Tracing {
   // For each spot of the grid, the one that its middle is joined to by paper, or `paper` or `ink`.
   joined: List<i32>,
   pub readonly patches: Patches?,
+  // Whether a fence keeps the patches off each spot. It's empty if there are no fences.
+  pub readonly is_cut: List<Bool>,
   // What it was traced from.
   pub readonly scan: ProofOnly<Scan>,
   pub readonly sketch: ProofOnly<Sketch>,
@@ -52,7 +54,7 @@ pub type Tracing {
     @patches,
     @sketch,
     sealed_spots(@scan, @sketch),
-    open_spots(@sketch, @joined),
+    off_limits(open_spots(@sketch, @joined), @is_cut),
   )
   claim every y in 0..@height {
     every x in 0..@width {
@@ -86,24 +88,31 @@ pub fn Tracing.new(scan: Scan, sketch: Sketch, fencing: Fencing = no_fences()) -
   is_open = List.filled_by(sketch.size(), spot => sketch.is_paper(spot) and joined[spot] >= 0)
   has_sealed = with_sealed_paper(spots, width, height, sketch)
   proof finds_sealed_spots(scan, sketch, spots, has_sealed)
-  patches = find_patches(sketch, has_sealed, is_open)
+  is_cut = fencing.cuts(sketch, has_sealed, is_open)
+  is_off_limits = List.filled_by(sketch.size(), spot => is_open[spot] or is_cut.get(spot) == true)
+  patches = find_patches(sketch, has_sealed, is_off_limits)
   if patches is some(found) {
     spec first_shore = shore
     fill_patches(edit spots, edit shore, width, height, found)
-    proof leaves_no_paper_beside_patch(scan, sketch, found, is_open, traced, spots)
+    proof leaves_no_paper_beside_patch(scan, sketch, found, is_off_limits, traced, spots)
     proof keeps_a_rim(traced, spots, width, first_shore, shore)
   }
 
   spec filled = spots
-  if not fencing.is_fence.is_empty() { shore = under_fences(edit spots, width, shore, fencing) }
+  if not fencing.is_fence.is_empty() {
+    shore = under_fences(edit spots, width, shore, fencing)
+    if patches is some(found) { shore = into_cells(edit spots, width, height, shore, fencing, found) }
+  }
+
   last_shore = spread(edit spots, width, shore, is_under_ink: true)
-  proof keeps_its_rules(scan, sketch, patches, is_open, traced, filled, spots, last_shore)
+  proof keeps_its_rules(scan, sketch, patches, is_off_limits, traced, filled, spots, last_shore)
   Tracing {
     width,
     height,
     spots,
     joined,
     patches,
+    is_cut,
     scan: proof_only(scan),
     sketch: proof_only(sketch),
   }
@@ -368,6 +377,31 @@ fn uncover(edit spots: List<i32>, width: Span, pixels: [Int]) {
   }
 }
 
+// A fence can cover a whole cell of cross-hatching, which no color then gets to over paper. It has
+// that of the patch beside it, or it could show the room behind the outline.
+fn into_cells(
+  edit spots: List<i32>,
+  width: Span,
+  height: Span,
+  take shore: List<i32>,
+  fencing: Fencing,
+  patches: Patches,
+) -> List<i32> {
+  grid = patches.floor
+  (columns, rows) = (under_middles(width, grid.width), under_middles(height, grid.height))
+  for pixel in fencing.covered {
+    (x, y) = (pixel % width, pixel / width)
+    at = row_start(width, y) + x
+    if spots[at] != paper { continue }
+    spot = rows[y] * grid.width + columns[x]
+    source = nearest_in_reach(grid, spot, near => patches.patch_of[near] != nobody) else continue
+    spots[at] = i32(source)
+    shore.push(i32(at))
+  }
+
+  spread(edit spots, width, shore)
+}
+
 fn Tracing.is_inside_patch(self, spot: Int) -> Bool {
   @patches is some(patches) and patches.patch_of[spot] != nobody and patches.floor.is_paper(spot)
 }
@@ -490,6 +524,11 @@ pub spec fn is_joined_up(scan: Scan, sketch: Sketch, joined: [i32]) -> Bool {
 pub spec fn open_spots(sketch: Sketch, joined: [i32]) -> [Bool] {
   range_list(0, sketch.size())
     .map(spot => sketch.clearance[spot] > 0 and joined.get(spot) is some(to) and to >= 0)
+}
+
+// A fence is no more a stroke of hatching than a room's paper is.
+pub spec fn off_limits(is_open: [Bool], is_cut: [Bool]) -> [Bool] {
+  range_list(0, is_open.size).map(spot => is_open[spot] or is_cut.get(spot) == true)
 }
 
 // Sealed paper in a patch has the patch's color. No pixel has that of any other narrow spot.
