@@ -1,12 +1,14 @@
 // Takes generated doodles all the way to their color layer, as the page does.
 import random
 import ./color { Color }
+import ./fence { Fence }
+import ./footing { Footing }
 import ./layer { Dab, blank, paint }
 import ./pack { dabs_for_the_rest }
 import ./plan { Plan }
 import ./promises { open_picture }
 import ./race { nobody }
-import ./samples { scaled_to, scanned }
+import ./samples { fence_through, scaled_to, scanned }
 import ./scan { Scan }
 import ./scribble { dabs_for }
 import ./stick { Stick }
@@ -25,11 +27,12 @@ type PictureWidth = Int where grid_width <= it <= 190
 
 data Doodle { scan: Scan, plan: Plan, tracing: Tracing }
 
-fn doodle(seed: u32, width: PictureWidth, stick: Stick) -> Doodle {
+fn doodle(seed: u32, width: PictureWidth, stick: Stick, fences: [Fence] = []) -> Doodle {
   height = width * grid_height / grid_width
   ink = doodled(seed, width, height)
   scan = scanned(width, height, (x, y) => ink[y * width + x])
-  (tracing, plan) = open_picture(scaled_to(scan, grid_width, grid_height), scan, stick)
+  (tracing, plan) =
+    open_picture(scaled_to(scan, grid_width, grid_height), scan, stick, fences: fences)
   Doodle { scan, plan, tracing }
 }
 
@@ -189,4 +192,92 @@ test "rooms that a paint bucket keeps apart share no color, even after a change 
   for pixel, color in page.layer(dabs) {
     if tapped.has(regions[pixel]) { expect color == regions[pixel] }
   }
+}
+
+// A few fences, which bend and may run off the page.
+fn fenced_doodle(seed: u32, width: PictureWidth, stick: Stick) -> Doodle {
+  var rng = random.new(Int(seed) + 1), fences = List<Fence>()
+  for _ in 0..rng.below(4) + 1 {
+    var points = List<(F64, F64)>()
+    for _ in 0..rng.below(3) + 2 {
+      points.push((rng.float() * 54.0 - 5.0, rng.float() * 46.0 - 5.0))
+    }
+
+    fences.push(fence_through(points))
+  }
+
+  doodle(seed, width, stick, fences: fences)
+}
+
+test "no tap under a fence is refused" (seed: u32, width: PictureWidth, stick: ChosenStick) {
+  page = fenced_doodle(seed, width, stick)
+  for spot, is_cut in page.tracing.is_cut {
+    if is_cut {
+      expect (spot, page.tap(spot).is_empty()) == (spot, page.plan.rooms.is_empty())
+    }
+  }
+}
+
+test "no fence makes a dab count behind a line, or loses one that still has a room on its side" (
+  seed: u32,
+  width: PictureWidth,
+  stick: ChosenStick,
+) {
+  (before, after) = (doodle(seed, width, stick), fenced_doodle(seed, width, stick))
+  regions = before.regions()
+  with_rooms = after.regions_with_rooms(regions)
+  for spot, is_spare in before.plan.is_spare {
+    region = regions[before.middle(spot)]
+    if is_spare or region == nobody { continue }
+    dab = Dab { spot, color: red }
+    counted = Footing(after.tracing, after.plan, [dab]).of(dab) else {
+      expect (spot, with_rooms.has(region)) == (spot, false)
+      continue
+    }
+
+    // A patch can take in what a fence has sealed off beside it.
+    if after.plan.is_spare[counted.spot] { continue }
+    expect (spot, [region, nobody].has(regions[after.middle(counted.spot)])) == (spot, true)
+  }
+}
+
+fn Doodle.regions_with_rooms(self, regions: [Int]) -> Set<Int> {
+  var found = Set<Int>()
+  for spot, is_spare in @plan.is_spare {
+    if not is_spare and regions[@middle(spot)] != nobody { found.add(regions[@middle(spot)]) }
+  }
+
+  found
+}
+
+test "fences let no color through a line" (seed: u32, width: PictureWidth, stick: ChosenStick) {
+  (before, after) = (doodle(seed, width, stick), fenced_doodle(seed, width, stick))
+  regions = before.regions()
+  with_rooms = after.regions_with_rooms(regions)
+
+  // Each spot of a room's own paper has the number of its region for a color.
+  shown = after.tracing.layer(
+    List.filled_by(after.plan.room_of.size, spot => {
+      i32(if after.plan.is_spare[spot] { nobody } else { regions[after.middle(spot)] })
+    }),
+    after.scan.width,
+    after.scan.height,
+  )
+
+  for pixel, region in regions {
+    if with_rooms.has(region) {
+      expect (pixel, [region, nobody].has(shown[pixel])) == (pixel, true)
+    }
+  }
+}
+
+test "the pack colors every room that fences have made" (
+  seed: u32,
+  width: PictureWidth,
+  stick: ChosenStick,
+) {
+  page = fenced_doodle(seed, width, stick)
+  dabs = dabs_for_the_rest(page.plan, [], none)
+  expect page.plan.rooms.is_empty()
+    or not page.layer(Footing(page.tracing, page.plan, dabs).all(dabs)).has(blank)
 }

@@ -1,11 +1,13 @@
 // These take a picture with fences all the way to its color layer, as the page does.
 import ./color { Color }
+import ./footing { Footing }
 import ./gaps { find_gaps }
 import ./layer { Dab, blank, paint }
+import ./patches { nearest_in_reach }
 import ./plan { Plan }
 import ./promises { open_picture }
 import ./samples { fence_through, scaled_to, scanned }
-import ./scribble { dabs_for }
+import ./scribble { apply, dabs_for }
 import ./stick { Stick }
 import ./tracing { Tracing }
 
@@ -38,10 +40,14 @@ fn Page.tap(self, x: Int, y: Int, color: Color) -> List<Dab> {
   dabs_for(@plan, @tracing.as_shown(@plan, [y * side + x]), color)
 }
 
+fn Page.flats(self, dabs: [Dab]) -> List<i32> {
+  paint(@plan, Footing(@tracing, @plan, dabs).all(dabs))
+}
+
 // The places of the picture's paper whose color isn't right.
 fn Page.flecks(self, dabs: [Dab], is_right: fn(Point, Int) -> Bool) -> List<Point> {
   var found = List<Point>()
-  for pixel, color in @tracing.layer(paint(@plan, dabs), @scan.width, @scan.height) {
+  for pixel, color in @tracing.layer(@flats(dabs), @scan.width, @scan.height) {
     at = place_of(@scan.width, pixel)
     if not @scan.is_ink(pixel) and not is_right(at, color) { found.push(at) }
   }
@@ -97,7 +103,7 @@ test "the space between a fence's end and a line is a gap like any other" (size:
   short = [fence_through([(23.5, 9.0), (41.0, 9.0)])]
   for (stick, outside) in [(2, red), (6, blank), (76, blank)] {
     page = opened(size, stick, short, at => is_open_box(at))
-    expect (stick, paint(page.plan, page.tap(30, 30, red))[3 * side + 3]) == (stick, i32(outside))
+    expect (stick, page.flats(page.tap(30, 30, red))[3 * side + 3]) == (stick, i32(outside))
   }
 }
 
@@ -198,4 +204,87 @@ test "fences are never hatching, however close together" (size: PictureSide, apa
 
   page = opened(size, 8, rungs, at => is_outline(at, 1.5))
   expect page.patch_count() == 0
+}
+
+// Whether the box is red on just one side of `slanting`, and nothing else is.
+fn Page.has_one_red_half(self, dabs: [Dab], angle: F64) -> Bool {
+  [1.0, -1.0].any(sign => {
+    @flecks(dabs, (at, color) => {
+      aside = sign * right_of(angle, at)
+      if is_in_box(at) {
+        aside.abs() < 2.0 or (color == red) == (aside > 0.0)
+      } else {
+        color == blank
+      }
+    }).is_empty()
+  })
+}
+
+test "a dab or a tap that's under a fence counts for one side, in a bare room or a patch" (
+  size: PictureSide,
+  shading: Hatching?,
+  slant: u8,
+) {
+  angle = F64(slant) / 40.0
+  page = opened(size, 8, [slanting(angle)], at => {
+    shading.map(hatching => hatching.is_ink(size, at)) else is_outline(at, 4.0)
+  })
+
+  spot = nearest_in_reach(page.plan.sketch, 30 * side + 30, near => page.tracing.is_cut_at(near))
+    else panic("the fence runs through the middle")
+  expect page.has_one_red_half([Dab { spot, color: red }], angle)
+  expect page.has_one_red_half(page.tap(spot % side, spot / side, red), angle)
+}
+
+test "a fence that's too small to hold a room leaves the color of a dab inside it" (
+  size: PictureSide,
+) {
+  ring = fence_through([(29.5, 29.5), (32.5, 29.5), (32.5, 32.5), (29.5, 32.5), (29.5, 29.5)])
+  page = opened(size, 8, [ring], at => is_outline(at, 2.0))
+  dabs = [Dab { spot: 30 * side + 30, color: red }]
+  expect page.flecks(dabs, (at, color) => (color == red) == is_in_box(at)) == []
+}
+
+test "a dab in a room that a fence has cut to slivers doesn't color the room outside" {
+  page = opened(side, 2, [fence_through([(0.0, 30.5), (60.0, 30.5)])], at => {
+    2.5 < max((at.x - 30.5).abs(), (at.y - 30.5).abs()) < 3.5
+  })
+
+  expect page.flats([Dab { spot: 30 * side + 30, color: red }]).all(color => color == blank)
+}
+
+test "Fill replaces a dab that's under a fence only from the side that it counts for" {
+  page = opened(side, 8, [slanting(0.0)], _ => false)
+  under = Dab { spot: 30 * side + 30, color: red }
+  footing = Footing(page.tracing, page.plan, [under])
+  for y in [10, 50] {
+    dabs = apply(page.plan, [under], :fill, page.tap(30, y, blue), footing: footing)
+    expect dabs.has(under) == (page.flats([under])[y * side + 30] == blank)
+  }
+}
+
+test "a dab that a fence has crowded still wins its share of a room" {
+  page = opened(side, 12, [fence_through([(0.0, 10.5), (60.0, 10.5)])], _ => false)
+  flats = page.flats([
+    Dab { spot: 12 * side + 30, color: red },
+    Dab { spot: 50 * side + 30, color: blue },
+  ])
+  expect [5, 30, 40].map(y => flats[y * side + 30]) == [blank, red, blue]
+}
+
+test "a scribble that slips onto a fence doesn't color the far side, even with a short stick" {
+  page = opened(side, 2, [slanting(0.0)], _ => false)
+  for rows in [[27, 28, 29, 30], [33, 32, 31, 30]] {
+    trail = page.tracing.as_shown(page.plan, rows.map(y => y * side + 30))
+    expect Set.of(dabs_for(page.plan, trail, red).map(dab => page.plan.room_of[dab.spot])).size == 1
+  }
+}
+
+test "a tap in a patch that a fence made still counts when the fence has come down" (
+  size: PictureSide,
+) {
+  (closed, open) = (comb(size, [comb_lid()]), comb(size, []))
+  for x in 28..34 {
+    expect open.flecks(closed.tap(x, 30, red), (_, color) => color == red) == []
+  }
 }

@@ -1,5 +1,6 @@
 // Decides which rooms a rough scribble means, and what it does to the dabs that are there.
 import ./color { Color }
+import ./footing { Footing, undisturbed }
 import ./layer { Dab, has_any_dab, is_in_the_open }
 import ./plan { Plan }
 import ./walking { any_paper, can_walk, step }
@@ -97,7 +98,7 @@ fn spot_in_main_room(plan: Plan, trail: [Int]) -> Int? {
 
 // The dog can't start in a corner, since its stick wouldn't fit there, so it walks out. As the crow
 // flies, the nearest spot may be behind the corner's wall.
-fn nearest_roomy_spot(plan: Plan, corner: Int) -> Int {
+pub fn nearest_roomy_spot(plan: Plan, corner: Int) -> Int {
   proved require is_on_paper(plan, corner)
   claim may_start_for(plan, corner, result)
 
@@ -140,21 +141,28 @@ pub fn sharing_rooms(plan: Plan, dabs: [Dab], fresh: [Dab]) -> List<Dab> {
 }
 
 // All the dabs there are, once a tool has been used to make some fresh ones.
-pub fn apply(plan: Plan, dabs: [Dab], tool: Tool, fresh: [Dab]) -> List<Dab> {
+pub fn apply(
+  plan: Plan,
+  dabs: [Dab],
+  tool: Tool,
+  fresh: [Dab],
+  footing: Footing = undisturbed(),
+) -> List<Dab> {
   // The rooms that weren't scribbled in keep their dabs, and gain none.
   claim every dab in result { dabs.has(dab) or (fresh.has(dab) and tool != :wipe) }
   claim every dab in dabs {
-    result.has(dab) or (tool != :share and shares_room(plan, fresh, dab))
+    result.has(dab) or (tool != :share and shares_room(plan, fresh, footing.of(dab)))
   }
 
   // Those that were have the fresh ones, and lose the old ones unless they're shared.
   claim tool == :wipe or every dab in fresh { result.has(dab) }
   claim tool == :share or every dab in result {
-    (tool == :fill and fresh.has(dab)) or not shares_room(plan, fresh, dab)
+    (tool == :fill and fresh.has(dab)) or not shares_room(plan, fresh, footing.of(dab))
   }
 
   rooms = rooms_with(plan, fresh)
-  elsewhere = dabs.filter(dab => not rooms.has(plan.room_of[dab.spot]))
+  elsewhere =
+    dabs.filter(dab => not (footing.of(dab) is some(it) and rooms.has(plan.room_of[it.spot])))
   match tool {
     :fill => elsewhere + fresh
     :share => dabs + fresh
@@ -162,6 +170,7 @@ pub fn apply(plan: Plan, dabs: [Dab], tool: Tool, fresh: [Dab]) -> List<Dab> {
   }
 }
 
-pub spec fn shares_room(plan: Plan, dabs: [Dab], dab: Dab) -> Bool {
+pub spec fn shares_room(plan: Plan, dabs: [Dab], counted: Dab?) -> Bool {
+  dab = counted else return false
   any other in dabs { plan.room_of.get(other.spot) == plan.room_of.get(dab.spot) }
 }

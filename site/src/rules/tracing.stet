@@ -33,6 +33,9 @@ pub type Tracing {
   pub readonly patches: Patches?,
   // Whether a fence keeps the patches off each spot. It's empty if there are no fences.
   pub readonly is_cut: List<Bool>,
+  // What `joined` has, once the paper under the fences has its colors. It's empty if there are
+  // none.
+  joined_under_fences: List<i32>,
   // What it was traced from.
   pub readonly scan: ProofOnly<Scan>,
   pub readonly sketch: ProofOnly<Sketch>,
@@ -99,9 +102,14 @@ pub fn Tracing.new(scan: Scan, sketch: Sketch, fencing: Fencing = no_fences()) -
   }
 
   spec filled = spots
+  var joined_under_fences = List<i32>()
   if not fencing.is_fence.is_empty() {
     shore = under_fences(edit spots, width, shore, fencing)
-    if patches is some(found) { shore = into_cells(edit spots, width, height, shore, fencing, found) }
+    if patches is some(found) {
+      shore = into_cells(edit spots, width, height, shore, fencing, found)
+    }
+
+    joined_under_fences = at_middles(spots, width, height, sketch)
   }
 
   last_shore = spread(edit spots, width, shore, is_under_ink: true)
@@ -113,6 +121,7 @@ pub fn Tracing.new(scan: Scan, sketch: Sketch, fencing: Fencing = no_fences()) -
     joined,
     patches,
     is_cut,
+    joined_under_fences,
     scan: proof_only(scan),
     sketch: proof_only(sketch),
   }
@@ -406,8 +415,45 @@ fn Tracing.is_inside_patch(self, spot: Int) -> Bool {
   @patches is some(patches) and patches.patch_of[spot] != nobody and patches.floor.is_paper(spot)
 }
 
+pub fn Tracing.is_cut_at(self, spot: Int) -> Bool { @is_cut.get(spot) == true }
+
+// The spot is a room's own paper, or the floor of a patch.
+pub fn Tracing.can_hold_dab(self, plan: Plan, spot: Int) -> Bool {
+  plan.room_of.get(spot) is some(room)
+    and room != nobody
+    and plan.floor.is_paper(spot)
+    and (not plan.is_spare[spot] or @is_inside_patch(spot))
+}
+
+// A spot that can hold a dab, on the same side of the lines as this one. There's none if the fences
+// have left no room on that side.
+pub fn Tracing.step_aside(self, plan: Plan, spot: Int) -> Int? {
+  if @can_hold_dab(plan, spot) { return spot }
+  sides = if @joined_under_fences.is_empty() { @joined[..] } else { @joined_under_fences[..] }
+  if sides[spot] >= 0 { return @stand_in_for(plan, sides[spot]) }
+  if sides[spot] == paper and not @is_cut_at(spot) { return none }
+
+  // What's left is on a stroke of hatching, which may no longer be a patch. If it's now lone
+  // specks, any room nearby is behind their outline.
+  grid = plan.floor
+  if nearest_in_reach(grid, spot, near => @is_inside_patch(near)) is some(near) {
+    return @stand_in_for(plan, near)
+  }
+
+  if nearest_in_reach(grid, spot, near => sides[near] == paper) is not none { return none }
+  @stand_in_for(plan, sides[try nearest_in_reach(grid, spot, near => sides[near] >= 0)])
+}
+
+// The paper at the edge of a patch can show a spot that's a wall, where no dab can go.
+fn Tracing.stand_in_for(self, plan: Plan, shown: Int) -> Int? {
+  if @can_hold_dab(plan, shown) { return shown }
+  heart = (try plan.rooms.get(try plan.room_of.get(shown))).heart
+  if @can_hold_dab(plan, heart) { heart } else { none }
+}
+
 // The grid can seal off paper that the picture leaves open, as in hatching, and then has it in
-// whichever room is nearest. A scribble there means the room whose color it shows.
+// whichever room is nearest. A scribble there means the room whose color it shows. One that's all
+// under fences means a side of them, but any other has only slipped onto one.
 pub fn Tracing.as_shown(self, plan: Plan, trail: [Int]) -> List<Int> {
   claim result.size == trail.size
   claim if identical(plan.sketch, @sketch) {
@@ -416,11 +462,16 @@ pub fn Tracing.as_shown(self, plan: Plan, trail: [Int]) -> List<Int> {
 
   grid = plan.floor
   (columns, rows) = (under_middles(grid.width, @width), under_middles(grid.height, @height))
+  has_paper = trail.any(spot => grid.is_paper(spot))
   trail.map(spot => {
     proof reads_middle_of(self, spot)
+    shown = @spots[row_start(@width, rows[spot / grid.width]) + columns[spot % grid.width]]
+    if @is_cut_at(spot) and not has_paper {
+      return @step_aside(plan, spot) else @stand_in_for(plan, shown) else spot
+    }
+
     if not plan.is_spare[spot] or not grid.is_paper(spot) { return spot }
     if @is_inside_patch(spot) and @joined[spot] < 0 { return spot }
-    shown = @spots[row_start(@width, rows[spot / grid.width]) + columns[spot % grid.width]]
     if shown >= 0 { shown } else { spot }
   })
 }
