@@ -24,6 +24,7 @@ claim before library.erase(_) { dialog.confirm returned true }
 claim never uses studio.release_dog except [errands.run]
 claim never uses studio.release_pack except [errands.run]
 claim never uses studio.wipe_all except [errands.run]
+claim never uses studio.put_up except [errands.run]
 claim never uses studio.step_back except [errands.run]
 claim never uses studio.step_forward except [errands.run]
 claim never uses downloads.save except [errands.run]

@@ -1,16 +1,16 @@
 // The keyboard's shortcuts.
 import widgets/shortcuts { Command }
 import ./errands
-import ./rules/scribble { Tool }
-import ./views/paintbox
+import ./views/paintbox { Implement }
 import ./views/stick_panel
 
-pub type Action = use_tool(Tool) | show_gaps | undo | redo
+pub type Action = use_tool(Implement) | show_gaps | undo | redo
 
 pub const commands: List<Command<Action>> = [
-  Command { id: :use_tool(:fill), label: "Fill", keys: "f" },
-  Command { id: :use_tool(:share), label: "Share", keys: "s" },
-  Command { id: :use_tool(:wipe), label: "Wipe", keys: "w" },
+  Command { id: :use_tool(:dog(:fill)), label: "Fill", keys: "f" },
+  Command { id: :use_tool(:dog(:share)), label: "Share", keys: "s" },
+  Command { id: :use_tool(:dog(:wipe)), label: "Wipe", keys: "w" },
+  Command { id: :use_tool(:fence), label: "Fence", keys: "e" },
   Command { id: :show_gaps, label: "Show or hide the gaps", keys: "g" },
   Command { id: :undo, label: "Undo", keys: "mod+z" },
   Command { id: :redo, label: "Redo", keys: "mod+shift+z" },

@@ -1,8 +1,7 @@
 // Pages of the sizes that comics are inked at. Positions are in the picture's own pixels.
-import test_tabs { BrowserTab, becomes_true, css, wait }
-import ./steps {
-  click_and_settle, flat_at, flats_at, open_page, release_dog, scribble, settle, slide_stick,
-}
+import test_tabs { BrowserTab, css, wait }
+import ./sheets { Block, Sheet, outline }
+import ./steps { click_and_settle, flat_at, flats_at, release_dog, scribble, settle, slide_stick }
 
 with test_tabs
 
@@ -11,60 +10,8 @@ const cobalt = "4a7fe0"
 const tomato = "e5484d"
 const green = "00ff00"
 
-// Each of its four edges is part of it.
-data Block { left: Int, top: Int, right: Int, bottom: Int, is_ink: Bool = true }
-
-// A white page, on which the blocks are inked or erased in turn.
-data Sheet { width: Int, height: Int, blocks: List<Block> }
-
-fn outline(left: Int, top: Int, right: Int, bottom: Int, thickness: Int) -> List<Block> {
-  [
-    Block { left, top, right, bottom: top + thickness - 1 },
-    Block { left, top: bottom - thickness + 1, right, bottom },
-    Block { left, top, right: left + thickness - 1, bottom },
-    Block { left: right - thickness + 1, top, right, bottom },
-  ]
-}
-
 fn boxed(width: Int, height: Int, thickness: Int) -> Sheet {
   Sheet { width, height, blocks: outline(500, 500, 1500, 1500, thickness) }
-}
-
-// It has a bit for each pixel, and starts from the bottom row.
-fn Sheet.to_bmp(self) -> List<u8> {
-  (start, stride) = (62, @width.ceil_div(32) * 4)
-  var bmp = concat(["BM"])
-  for field in [start + stride * @height, 0, start, 40, @width, @height, 1 << 16 | 1] {
-    bmp.put_le32(u32(field))
-  }
-
-  for field in [0, 0, 0, 0, 0, 0, 0xffffff, 0] { bmp.put_le32(u32(field)) }
-  bmp.grow_by(stride * @height, 0)
-  for block in @blocks {
-    for y in block.top..=block.bottom {
-      for x in block.left..=block.right {
-        edit byte = bmp[start + (@height - 1 - y) * stride + x / 8]
-        bit = u8(0x80 >> (x % 8))
-        byte = if block.is_ink { byte | bit } else { byte & ~bit }
-      }
-    }
-  }
-
-  bmp
-}
-
-fn Sheet.open(self) -> BrowserTab {
-  tab = open_page()
-  tab.add_file("scan.bmp", "image/bmp", @to_bmp())
-  tab.drop_files(css("#paper"), ["scan.bmp"])
-  expect becomes_true(10s, () => tab.name_of(css("#lines")) == "scan")
-  settle(tab)
-  tab
-}
-
-// The middle of a pixel, as the shared steps count positions.
-fn Sheet.place(self, x: Int, y: Int) -> (F64, F64) {
-  ((F64(x) + 0.5) / F64(@width) * 1200.0, (F64(y) + 0.5) / F64(@height) * 900.0)
 }
 
 test "a closed box holds its color at any stick, however fine its line is" {

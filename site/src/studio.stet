@@ -8,6 +8,9 @@ import ./canvases { bytes_of }
 import ./playback
 import ./rules/color { Color }
 import ./rules/coloring { Coloring }
+import ./rules/fence { Fence }
+import ./rules/fencing { Fencing }
+import ./rules/footing { Footing, undisturbed }
 import ./rules/gaps { Gap, find_gaps }
 import ./rules/layer { Dab, paint }
 import ./rules/lines { walls_off_lines }
@@ -21,7 +24,6 @@ import ./rules/scribble { Tool, apply, dabs_for, rooms_with, sharing_rooms }
 import ./rules/sketch { Side, Sketch }
 import ./rules/stick { Stick }
 import ./rules/tracing { Tracing }
-import ./rules/walls { find_walls }
 
 // Each drawing's coloring, by the drawing's key.
 live saved = storage.records<Coloring>("colorings", on.outside_change: follow_other_tab())
@@ -35,12 +37,17 @@ pub var history = undo.History<Coloring>.new(max_steps: 200)
 // Whether the latest step was a change of stick. A run of those is undone as one.
 var is_trying_sticks = false
 
-// It's none until the drawing has been measured. After the stick changes, it's out of date for a
-// moment.
+// It's none until the drawing has been measured. After the stick or the fences change, it's out of
+// date for a moment.
 pub var floor_plan: Frozen<Plan>? = none
 
-// It's none until the drawing has been traced, which is the same for any stick.
+// The tracing that goes with the plan, which is the same for any stick, and the fences that both
+// have.
 var tracing: Frozen<Tracing>? = none
+var standing = List<Fence>()
+
+// The tracing for the plan that's being made. It's none until it has been traced.
+var next_tracing: Frozen<Tracing>? = none
 
 pub var gaps = List<Gap>()
 
@@ -51,12 +58,26 @@ tested claim if @drawing is some(current) {
   }) and @coloring.dabs.all(dab => dab.spot < current.width * current.height)
 }
 
-pub live is_ready = @floor_plan?.stick == @coloring.stick and @tracing is not none
+live is_measured = @floor_plan is not none and @standing == @coloring.fences
+pub live is_ready = @is_measured and @floor_plan?.stick == @coloring.stick
+
+live footing = if @coloring.has_met_fences() or not @standing.is_empty() {
+  footing_of(@tracing, @floor_plan, @coloring.dabs) else undisturbed()
+} else {
+  undisturbed()
+}
+
+// The dabs as they count, which isn't where they were put if a fence is in their way.
+pub live counted = @footing.all(@coloring.dabs)
 
 pub live room_count = @floor_plan?.rooms.size else 0
-pub live colored_count = @floor_plan.map(plan => rooms_with(plan, @coloring.dabs).size) else 0
+pub live colored_count = @floor_plan.map(plan => rooms_with(plan, @counted).size) else 0
 
-live flats: Frozen<List<i32>>? = @floor_plan.map(it => Frozen.of(paint(it, @coloring.dabs)))
+live flats: Frozen<List<i32>>? = @floor_plan.map(it => Frozen.of(paint(it, @counted)))
+
+fn footing_of(traced: Frozen<Tracing>?, plan: Frozen<Plan>?, dabs: [Dab]) -> Footing? {
+  Footing(try traced, try plan, dabs)
+}
 
 // The color of each pixel, at a size that the drawing is shown or saved at.
 pub fn layer_at(width: Span, height: Span) -> List<i32>? {
@@ -116,8 +137,20 @@ fn set_dabs(take dabs: List<Dab>) {
   @history.record(@coloring)
   @is_trying_sticks = false
   @coloring.dabs = dabs
+  @coloring.was_colored_with_fences = @coloring.has_met_fences()
   save()
 }
+
+fn set_fences(take fences: List<Fence>) {
+  if fences == @coloring.fences { return }
+  playback.stop()
+  @history.record(@coloring)
+  @is_trying_sticks = false
+  @coloring.fences = fences
+  save()
+}
+
+pub fn put_up(fence: Fence) { set_fences(@coloring.fences + [fence]) }
 
 pub fn wipe_all() {
   playback.stop()
@@ -137,17 +170,23 @@ pub fn step_forward() {
 }
 
 task find_rooms {
-  restart on @drawing?.key, @coloring.stick
+  restart on @drawing?.key, @coloring.stick, @coloring.fences
 
   current = @drawing else return
+  trace_pixels.stop()
+  @next_tracing = @tracing
   if @is_ready { return }
 
   // The slider may still be moving.
-  if @floor_plan is not none { await sleep(120ms) }
-  measured = @floor_plan?.sketch else await measure(current)
+  if @floor_plan is some(last) and last.stick != @coloring.stick { await sleep(120ms) }
+  fences = @coloring.fences
+  known = if @is_measured { @floor_plan?.sketch } else { none }
+  measured = known else await measure(current, fences)
   length = @coloring.stick
   var (plan, found) = await worker.run(() => survey(measured, length)) else survey(measured, length)
-  await until @tracing is not none
+  await until @next_tracing is not none
+  @tracing = @next_tracing
+  @standing = fences
   if @tracing?.patches is some(patches) { plan.add_patches(patches) }
 
   // Two rooms may have met in a sliver that's now in a patch.
@@ -161,28 +200,45 @@ fn survey(sketch: Frozen<Sketch>, stick: Stick) -> (Plan, List<Gap>) {
   (plan, found)
 }
 
-fn measure(current: Artwork) -> Frozen<Sketch> {
+fn measure(current: Artwork, fences: List<Fence>) -> Frozen<Sketch> {
   (width, height, scan) = (current.width, current.height, current.scan)
   bytes = current.lines.bytes_at(width, height)
-  found = await worker.run(() => read_sketch(bytes, scan, width, height))
-  sketch = Frozen.of(found else read_sketch(bytes, scan, width, height))
-  trace_pixels(scan, sketch)
+  found = await worker.run(() => read_sketch(bytes, scan, width, height, fences))
+  (measured, fencing) = found else read_sketch(bytes, scan, width, height, fences)
+  sketch = Frozen.of(measured)
+  trace_pixels(scan, sketch, Frozen.of(fencing))
   sketch
 }
 
-fn read_sketch(bytes: [u8], scan: Scan, width: Side, height: Side) -> Sketch {
-  claim walls_off_lines(result.ink, scan, result.width, result.height)
+fn read_sketch(
+  bytes: [u8],
+  scan: Scan,
+  width: Side,
+  height: Side,
+  fences: [Fence],
+) -> (Sketch, Fencing) {
+  claim walls_off_lines(result.0.ink, result.1.over(scan), result.0.width, result.0.height)
 
-  Sketch(width, height, find_walls(Scan(bytes, width, height), scan))
+  fencing = Fencing(fences, scan, width, height)
+  (Sketch(width, height, fencing.walls(Scan(bytes, width, height), scan)), fencing)
+}
+
+fn trace_fenced(scan: Scan, sketch: Sketch, fencing: Fencing) -> Tracing {
+  Tracing(fencing.over(scan), sketch, fencing: fencing)
 }
 
 // This goes on while the rooms are being found.
-action trace_pixels(scan: Frozen<Scan>, sketch: Frozen<Sketch>) {
+action trace_pixels(scan: Frozen<Scan>, sketch: Frozen<Sketch>, fencing: Frozen<Fencing>) {
   restart if running
 
-  traced = await worker.run(() => Tracing(scan, sketch)) else Tracing(scan, sketch)
+  @next_tracing = none
+  found = await worker.run(() => trace_fenced(scan, sketch, fencing))
+  traced = Frozen.of(found else trace_fenced(scan, sketch, fencing))
+  @next_tracing = traced
+
+  // A fence must never move a dab for good.
+  if @coloring.has_met_fences() or not fencing.is_fence.is_empty() { return }
   dabs = @coloring.dabs.filter_map(dab => traced.put_back(sketch, dab))
-  @tracing = Frozen.of(traced)
   if dabs != @coloring.dabs {
     @coloring.dabs = dabs
     save()
@@ -208,12 +264,14 @@ pub fn release_dog(stroke: List<Point>, tool: Tool, color: Color) {
     chosen == color and last Tracing.as_shown returned shown and shown == trail
   }
 
-  claim before apply(_, _, used, fresh) {
+  claim before apply(_, _, used, fresh, _) {
     used == tool and last dabs_for returned dabs and dabs == fresh
   }
 
   claim before set_dabs(dabs) {
-    last apply(_, earlier, _, _) returned applied and applied == dabs and earlier == @coloring.dabs
+    last apply(_, earlier, _, _, _) returned applied
+      and applied == dabs
+      and earlier == @coloring.dabs
   }
 
   await wait_for_rooms()
@@ -221,7 +279,7 @@ pub fn release_dog(stroke: List<Point>, tool: Tool, color: Color) {
   traced = @tracing else return
   trail = spots_along(stroke, plan.sketch.width, plan.sketch.height)
   fresh = dabs_for(plan, traced.as_shown(plan, trail), color)
-  there = sharing_rooms(plan, @coloring.dabs, fresh)
+  there = sharing_rooms(plan, @counted, fresh)
   if fresh.is_empty() {
     return toasts.show("That's on a line. Scribble on the paper beside it.")
   }
@@ -232,7 +290,7 @@ pub fn release_dog(stroke: List<Point>, tool: Tool, color: Color) {
 
   rivals = if tool == :share { there } else { [] }
   if playback.wants_motion() { playback.play(Outing(plan, @gaps, fresh, rivals)) }
-  set_dabs(apply(plan, @coloring.dabs, tool, fresh))
+  set_dabs(apply(plan, @coloring.dabs, tool, fresh, footing: @footing))
 }
 
 pub fn release_pack() {
@@ -246,7 +304,7 @@ pub fn release_pack() {
   plan = @floor_plan else return
   suggestions = current.suggestions.map(picture => bytes_of(picture, current.width, current.height))
   earlier = @coloring.dabs
-  fresh = dabs_for_the_rest(plan, earlier, suggestions)
+  fresh = dabs_for_the_rest(plan, @counted, suggestions)
   if playback.wants_motion() { playback.play(Outing(plan, @gaps, fresh, [])) }
   set_dabs(earlier + fresh)
 }

@@ -1,15 +1,28 @@
 import json { Json }
+import ./fence { Fence }
 import ./layer { Dab }
 import ./stick { Stick }
 
 // All that someone has done to a sketch. The picture follows from this.
-pub data Coloring { stick: Stick = 36, dabs: List<Dab> = [] }
+pub data Coloring {
+  stick: Stick = 36,
+  dabs: List<Dab> = [],
+  // The newest is last.
+  fences: List<Fence> = [],
+  // Whether the dabs have changed while a fence stood. One may then be in a patch that has gone.
+  was_colored_with_fences: Bool = false,
+}
+
 pub Coloring is Json
 
 // What's saved may have been made for a sketch of another size.
 pub fn Coloring.within(self, spot_count: Int) -> Coloring {
-  claim result.stick == @stick and every dab in result.dabs { dab.spot < spot_count }
-  claim if @dabs.all(dab => dab.spot < spot_count) { result == self }
+  claim result.stick == @stick and identical(result.fences, @fences)
+  claim every dab in result.dabs { dab.spot < spot_count }
+  claim if @dabs.all(dab => dab.spot < spot_count) { identical(result, self) }
 
-  Coloring { stick: @stick, dabs: @dabs.filter(dab => dab.spot < spot_count) }
+  Coloring { ..self, dabs: @dabs.filter(dab => dab.spot < spot_count) }
 }
+
+// Whether a fence could have left any dab on a wall.
+pub fn Coloring.has_met_fences(self) -> Bool { @was_colored_with_fences or not @fences.is_empty() }

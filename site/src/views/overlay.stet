@@ -5,16 +5,24 @@ import ../rules/color { Color, for_style }
 import ../rules/point { Point, middle_of, path_through }
 import ../studio
 import ./dog { Pack }
+import ./magnifier
 import ./paintbox
 import ./stick_panel
 
 pub view Overlay(drawing: Artwork, stroke: [Point], cursor: Point?) {
   <svg viewBox="0 0 {drawing.width} {drawing.height}" aria-hidden="true">
-    if paintbox.tool == :share { <Dabs width={drawing.width}/> }
+    if paintbox.tool == :dog(:share) { <Dabs width={drawing.width}/> }
     if stick_panel.shows_gaps { <Gaps/> }
+    if paintbox.tool == :fence or stick_panel.shows_gaps {
+      for i, fence in studio.coloring.fences key i { <Railing points={fence.points}/> }
+    }
     if cursor is some(point) { <StickRing at={point}/> }
     if not stroke.is_empty() {
-      <Scribble points={stroke} color={paintbox.scribble_color}/>
+      if paintbox.tool == :fence {
+        <Railing points={stroke}/>
+      } else {
+        <Scribble points={stroke} color={paintbox.scribble_color}/>
+      }
     }
     if not demo.stroke.is_empty() { <Scribble points={demo.stroke} color={demo.color}/> }
     <Pack/>
@@ -26,6 +34,17 @@ view Scribble(points: [Point], color: Color) {
 
   <path class="scribble-edge" d={path}/>
   <path class="scribble" d={path} stroke="{for_style(color)}"/>
+}
+
+// A fence has a dark stripe and a light one, so that it shows on any color. It's as thick at any
+// zoom.
+view Railing(points: [Point]) {
+  path = path_through(points)
+
+  <g class="fence" style.--zoom={magnifier.in_view.scale}>
+    <path class="rail" d={path}/>
+    <path class="posts" d={path}/>
+  </g>
 }
 
 // The disc that the stick sweeps, which changes color where it would hit a line.
@@ -49,7 +68,7 @@ view Gaps() {
 
 // The earlier scribbles, from which a shared room's colors will race.
 view Dabs(width: Int) {
-  dots = studio.coloring.dabs.map(dab => path_through([middle_of(dab.spot, width)]))
+  dots = studio.counted.map(dab => path_through([middle_of(dab.spot, width)]))
 
   <path class="dabs" d={dots.join(" ")}/>
 }

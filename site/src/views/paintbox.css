@@ -21,6 +21,6 @@ input.swatch { appearance: none; background: conic-gradient(#e5484d, #ffd23f, #3
 input.swatch::-webkit-color-swatch { opacity: 0 }
 input.swatch::-moz-color-swatch { opacity: 0 }
 
-.tools { display: grid; grid-template-columns: repeat(3, 1fr); width: 100% }
-.tools button { justify-content: center; padding-inline: 0.25rem }
+.tools { display: grid; grid-template-columns: repeat(4, auto); width: 100% }
+.tools button { justify-content: center; gap: 0.25rem; padding-inline: 0.125rem }
 .advice { min-height: 2lh }

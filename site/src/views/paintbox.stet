@@ -30,10 +30,13 @@ const most_mixed = 9
 
 pub var in_hand: Color = 0xe8a95b
 
-pub var tool = Tool.fill
+// A stroke either lets a dog loose, or is a fence.
+pub type Implement = dog(Tool) | fence
+
+pub var tool = Implement.dog(:fill)
 
 // The color that a scribble is drawn in.
-pub live scribble_color: Color = if @tool == :wipe { 0xffffff } else { @in_hand }
+pub live scribble_color: Color = if @tool == :dog(:wipe) { 0xffffff } else { @in_hand }
 
 // The picture's latest colors that aren't in the box, which would be hard to mix again.
 live mixed = {
@@ -46,31 +49,35 @@ live mixed = {
   found
 }
 
-pub fn pick_tool(picked: Tool) { @tool = picked }
+pub fn pick_tool(picked: Implement) { @tool = picked }
 
-// Someone who picks a color means to use it, so they're done with wiping.
+// Someone who picks a color means to use it, so they're done with wiping or fencing.
 fn pick_color(color: Color) {
   @in_hand = color
-  if @tool == :wipe { @tool = :fill }
+  if @tool is :dog(:wipe) | :fence { @tool = :dog(:fill) }
 }
 
-table advice(about: Tool) -> Str {
-  :fill  => "Scribble in a room, and the dog colors all of it."
-  :share => "Scribble in a colored room, and the two colors race for it."
-  :wipe  => "Scribble in a room, and the dog licks it clean."
+table advice(about: Implement) -> Str {
+  :dog(:fill)  => "Scribble in a room, and the dog colors all of it."
+  :dog(:share) => "Scribble in a colored room, and the two colors race for it."
+  :dog(:wipe)  => "Scribble in a room, and the dog licks it clean."
+  :fence       => "Drag across a gap to put up a fence."
 }
 
 pub view Tools() {
   <section>
     <div class="segmented tools" role="group" aria-label="Tool">
-      <button aria-pressed={@tool == :fill} on.click={@tool = :fill}>
+      <button aria-pressed={@tool == :dog(:fill)} on.click={@tool = :dog(:fill)}>
         <Icon name={icons.paw_print}/>"Fill"
       </button>
-      <button aria-pressed={@tool == :share} on.click={@tool = :share}>
+      <button aria-pressed={@tool == :dog(:share)} on.click={@tool = :dog(:share)}>
         <Icon name={icons.blend}/>"Share"
       </button>
-      <button aria-pressed={@tool == :wipe} on.click={@tool = :wipe}>
+      <button aria-pressed={@tool == :dog(:wipe)} on.click={@tool = :dog(:wipe)}>
         <Icon name={icons.eraser}/>"Wipe"
+      </button>
+      <button aria-pressed={@tool == :fence} on.click={@tool = :fence}>
+        <Icon name={icons.fence}/>"Fence"
       </button>
     </div>
     <p class="advice">{advice(@tool)}</p>

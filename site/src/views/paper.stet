@@ -3,6 +3,7 @@ import extra/gestures
 import ../artwork { Artwork }
 import ../errands
 import ../playback
+import ../rules/fence { Fence }
 import ../rules/point { Point }
 import ../rules/stylus { Stylus }
 import ../studio
@@ -44,8 +45,8 @@ pub view Paper(drawing: Artwork) {
   }
 
   fn lift(event: PointerEvent) {
-    @pointers.lift(event)
-    if @stylus.lift(event.id) is some(stroke) { scribble(stroke) }
+    is_tap = @pointers.lift(event)
+    if @stylus.lift(event.id) is some(stroke) { finish(stroke, is_tap) }
   }
 
   // Until the sheet is enlarged, a plain turn of the wheel is left to scroll the page.
@@ -63,7 +64,7 @@ pub view Paper(drawing: Artwork) {
       "ArrowRight" => move_cursor(at.x + stride, at.y)
       "ArrowUp" => move_cursor(at.x, at.y - stride)
       "ArrowDown" => move_cursor(at.x, at.y + stride)
-      "Enter" | " " => scribble([at])
+      "Enter" | " " => finish([at], true)
       "Escape" => @stylus.cancel()
       else => return
     }
@@ -106,6 +107,9 @@ pub view Paper(drawing: Artwork) {
   </div>
 }
 
-fn scribble(stroke: [Point]) {
-  errands.run(:scribble(stroke, paintbox.tool, paintbox.scribble_color))
+fn finish(stroke: [Point], is_tap: Bool) {
+  match paintbox.tool {
+    :dog(tool) => errands.run(:scribble(stroke, tool, paintbox.scribble_color))
+    :fence => if not is_tap { errands.run(:put_up(Fence { points: stroke })) }
+  }
 }

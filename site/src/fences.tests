@@ -1,0 +1,128 @@
+// Positions are in the pixels of a picture that's 1000 by 1000.
+import test_tabs { BrowserTab, css }
+import ./sheets { Block, Sheet, outline }
+import ./steps { click_and_settle, flats_at, open_page, pick_sketch, scribble, settle, slide_stick }
+
+with test_tabs
+
+const red = "ff0000"
+const green = "00ff00"
+const blue = "0000ff"
+
+const across_the_gap: List<(Int, Int)> = [(390, 202), (610, 202)]
+
+fn open_box() -> BrowserTab {
+  gap = Block { left: 400, top: 200, right: 600, bottom: 203, is_ink: false }
+  Sheet { width: 1000, height: 1000, blocks: outline(200, 200, 800, 800, 4) + [gap] }.open()
+}
+
+fn places(points: [(Int, Int)]) -> List<(F64, F64)> {
+  points.map(((x, y)) => Sheet { width: 1000, height: 1000, blocks: [] }.place(x, y))
+}
+
+fn fill(tab: BrowserTab, color: Str, x: Int, y: Int) {
+  tab.type("Any color", "#{color}")
+  scribble(tab, places([(x, y)]))
+}
+
+fn use_fence(tab: BrowserTab, points: [(Int, Int)]) {
+  tab.click("Fence")
+  scribble(tab, places(points))
+}
+
+fn colors(tab: BrowserTab, points: [(Int, Int)]) -> List<Text> { flats_at(tab, places(points)) }
+
+fn rooms(tab: BrowserTab) -> Int? { tab.attribute(css("progress"), "max")?.to_int() }
+
+fn fences_shown(tab: BrowserTab) -> Int { tab.count(css(".fence")) }
+
+// It's red inside, and blue outside.
+fn fenced_box() -> BrowserTab {
+  tab = open_box()
+  fill(tab, red, 500, 500)
+  use_fence(tab, across_the_gap)
+  fill(tab, blue, 100, 100)
+  tab
+}
+
+test "a fence splits a colored room, and the part with no scribble goes blank" {
+  set_time_limit(2m)
+  tab = open_box()
+  fill(tab, red, 500, 500)
+  expect rooms(tab) == 1 and colors(tab, [(100, 100)]) == [red]
+  use_fence(tab, across_the_gap)
+  for stick in [2, 76, 36] {
+    slide_stick(tab, stick)
+    expect rooms(tab) == 2
+    expect colors(tab, [(500, 210), (500, 190), (100, 100)]) == [red, "blank", "blank"]
+  }
+
+  fill(tab, blue, 100, 100)
+  expect colors(tab, [(500, 199), (500, 205)]) == [blue, red]
+}
+
+test "a fence that stops short leaves gaps, which show, and which a short stick gets through" {
+  set_time_limit(2m)
+  tab = open_box()
+  fill(tab, red, 500, 500)
+  use_fence(tab, [(410, 202), (590, 202)])
+  tab.click("Show the gaps it can't get through")
+  for (stick, count, outside, gaps) in [(76, 2, "blank", 2), (36, 2, "blank", 2), (4, 1, red, 0)] {
+    slide_stick(tab, stick)
+    expect rooms(tab) == count and colors(tab, [(100, 100)]) == [outside]
+    expect (tab.attribute(css(".gaps"), "d") else "").bytes.count(byte => byte == 'M') == gaps
+  }
+}
+
+test "a fence that ends where it began makes a room, which the pack colors too" {
+  set_time_limit(2m)
+  tab = fenced_box()
+  use_fence(tab, [(490, 600), (510, 600), (510, 620), (490, 620), (490, 600)])
+  expect rooms(tab) == 3 and colors(tab, [(500, 610)]) == ["blank"]
+  click_and_settle(tab, "Let the pack finish")
+  expect not ["blank", red].has(colors(tab, [(500, 610)])[0])
+  fill(tab, green, 500, 610)
+  expect colors(tab, [(500, 610), (500, 590)]) == [green, red]
+}
+
+test "a patch is split once its fences run right across it" {
+  set_time_limit(2m)
+  var blocks = outline(300, 400, 700, 600, 3)
+  for x in 303..700 by 3 {
+    blocks.push(Block { left: x, top: 400, right: x, bottom: 600 })
+  }
+
+  tab = Sheet { width: 1000, height: 1000, blocks }.open()
+  expect rooms(tab) == 2
+  use_fence(tab, [(280, 500), (500, 500)])
+  expect rooms(tab) == 2
+  use_fence(tab, [(490, 500), (720, 500)])
+  expect rooms(tab) == 3
+  fill(tab, green, 401, 450)
+  expect colors(tab, [(602, 450), (401, 550), (602, 550), (100, 100)])
+    == [green, "blank", "blank", "blank"]
+}
+
+test "a fence shows with its tool or the gaps, in every tab, and only on its own sketch" {
+  set_time_limit(2m)
+  tab = fenced_box()
+  expect fences_shown(tab) == 0
+  tab.press("e")
+  expect fences_shown(tab) == 1
+  tab.click("Fill")
+  expect fences_shown(tab) == 0
+  tab.click("Show the gaps it can't get through")
+  expect fences_shown(tab) == 1
+
+  second = open_page()
+  second.click("Fence")
+  expect fences_shown(second) == 1 and colors(second, [(500, 190), (500, 210)]) == [blue, red]
+  use_fence(second, [(190, 600), (810, 600)])
+  settle(tab)
+  expect fences_shown(tab) == 2 and rooms(tab) == 3
+
+  pick_sketch(tab, "Harbor")
+  expect fences_shown(tab) == 0
+  pick_sketch(tab, "scan")
+  expect fences_shown(tab) == 2 and colors(tab, [(500, 210), (500, 700)]) == [red, "blank"]
+}
