@@ -12,6 +12,8 @@ pub type Errand =
   | pack
   | wipe_all
   | put_up(Fence)
+  | take_down(tap: Point, magnification: F64)
+  | take_all_down
   | undo
   | redo
   | save(Content)
@@ -28,6 +30,8 @@ pub action run(errand: Errand) {
     :pack => await studio.release_pack()
     :wipe_all => studio.wipe_all()
     :put_up(fence) => studio.put_up(fence)
+    :take_down(tap, magnification) => studio.take_down(tap, magnification)
+    :take_all_down => studio.take_all_down()
     :undo => studio.step_back()
     :redo => studio.step_forward()
     :save(content) => await downloads.save(content)

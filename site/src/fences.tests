@@ -1,7 +1,9 @@
 // Positions are in the pixels of a picture that's 1000 by 1000.
 import test_tabs { BrowserTab, css }
 import ./sheets { Block, Sheet, outline }
-import ./steps { click_and_settle, flats_at, open_page, pick_sketch, scribble, settle, slide_stick }
+import ./steps {
+  click_and_settle, flats_at, on_screen, open_page, pick_sketch, scribble, settle, slide_stick,
+}
 
 with test_tabs
 
@@ -125,4 +127,63 @@ test "a fence shows with its tool or the gaps, in every tab, and only on its own
   expect fences_shown(tab) == 0
   pick_sketch(tab, "scan")
   expect fences_shown(tab) == 2 and colors(tab, [(500, 210), (500, 700)]) == [red, "blank"]
+}
+
+const how_to_fence = "Drag to put up a fence. Tap on one to take it down."
+
+test "a tap on a fence takes it down, a tap elsewhere says how, and each is a step to undo" {
+  set_time_limit(2m)
+  tab = fenced_box()
+  use_fence(tab, [(500, 400)])
+  expect tab.is_visible(how_to_fence) and fences_shown(tab) == 1
+  use_fence(tab, [(500, 204)])
+  expect fences_shown(tab) == 0 and rooms(tab) == 1
+  expect colors(tab, [(500, 500), (100, 100)]) == [red, blue]
+  click_and_settle(tab, "Undo")
+  expect rooms(tab) == 2 and colors(tab, [(500, 199), (500, 205)]) == [blue, red]
+  tab.click("Undo")
+  click_and_settle(tab, "Undo")
+  expect fences_shown(tab) == 0 and colors(tab, [(500, 500), (100, 100)]) == [red, red]
+  click_and_settle(tab, "Redo")
+  expect fences_shown(tab) == 1 and colors(tab, [(500, 500), (100, 100)]) == [red, "blank"]
+}
+
+test "a tap that's under a fence is kept, and only the fences' own button takes them all down" {
+  set_time_limit(2m)
+  tab = fenced_box()
+  halves: List<(Int, Int)> = [(500, 300), (500, 700)]
+  use_fence(tab, [(190, 500), (810, 500)])
+  split = colors(tab, halves)
+  expect rooms(tab) == 3 and split.sorted() == ["blank", red]
+  tab.reload()
+  settle(tab)
+  expect colors(tab, halves) == split and tab.is_visible("2 of 3 rooms colored")
+  use_fence(tab, [(300, 500)])
+  expect colors(tab, halves) == [red, red]
+  tab.click("Wipe")
+  scribble(tab, places([(500, 202)]))
+  expect tab.is_visible("1 of 2 rooms colored")
+  click_and_settle(tab, "Wipe all")
+  expect tab.is_visible("0 of 2 rooms colored")
+  click_and_settle(tab, "Take down all the fences")
+  expect rooms(tab) == 1
+  click_and_settle(tab, "Undo")
+  expect rooms(tab) == 2
+}
+
+test "a finger puts up a fence, and a tap's reach is in screen pixels at any zoom" {
+  set_time_limit(2m)
+  tab = open_page()
+  tab.click("Fence")
+  for _ in 0..each(0, 3) { tab.click("Zoom in") }
+  (x, y) = on_screen(tab, (700.0, 300.0))
+  tab.finger_down(css("#paper"), x - 50.0, y)
+  tab.finger_move(css("#paper"), x + 50.0, y)
+  tab.finger_up()
+  for (away, left) in [(9.0, 1), (7.0, 0)] {
+    tab.finger_down(css("#paper"), x, y + away)
+    tab.finger_up()
+    settle(tab)
+    expect fences_shown(tab) == left
+  }
 }

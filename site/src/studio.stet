@@ -8,7 +8,7 @@ import ./canvases { bytes_of }
 import ./playback
 import ./rules/color { Color }
 import ./rules/coloring { Coloring }
-import ./rules/fence { Fence }
+import ./rules/fence { Fence, tapped }
 import ./rules/fencing { Fencing }
 import ./rules/footing { Footing, undisturbed }
 import ./rules/gaps { Gap, find_gaps }
@@ -141,16 +141,25 @@ fn set_dabs(take dabs: List<Dab>) {
   save()
 }
 
-fn set_fences(take fences: List<Fence>) {
-  if fences == @coloring.fences { return }
+fn change_fences(take changed: Coloring) {
+  if changed == @coloring { return }
   playback.stop()
   @history.record(@coloring)
   @is_trying_sticks = false
-  @coloring.fences = fences
+  @coloring = changed
   save()
 }
 
-pub fn put_up(fence: Fence) { set_fences(@coloring.fences + [fence]) }
+pub fn put_up(fence: Fence) { change_fences(@coloring.with_fence(fence)) }
+
+// A spot is `magnification` screen pixels across.
+pub fn take_down(tap: Point, magnification: F64) {
+  index = tapped(@coloring.fences, tap, magnification)
+    else return toasts.show("Drag to put up a fence. Tap on one to take it down.")
+  change_fences(@coloring.without_fence(index))
+}
+
+pub fn take_all_down() { change_fences(Coloring { ..@coloring, fences: [] }) }
 
 pub fn wipe_all() {
   playback.stop()

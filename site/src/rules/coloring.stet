@@ -26,3 +26,24 @@ pub fn Coloring.within(self, spot_count: Int) -> Coloring {
 
 // Whether a fence could have left any dab on a wall.
 pub fn Coloring.has_met_fences(self) -> Bool { @was_colored_with_fences or not @fences.is_empty() }
+
+pub fn Coloring.with_fence(self, fence: Fence) -> Coloring {
+  claim identical(result, Coloring { ..self, fences: result.fences })
+  claim identical(result.fences, @fences + [fence])
+
+  Coloring { ..self, fences: @fences + [fence] }
+}
+
+pub fn Coloring.without_fence(self, index: Int) -> Coloring {
+  require 0 <= index < @fences.size
+  claim identical(result, Coloring { ..self, fences: result.fences })
+  claim identical(result.fences, @fences[..index] + @fences[index + 1..])
+
+  var rest = self
+  rest.fences.remove(index)
+  rest
+}
+
+pub proof fn fence_leaves_no_trace(coloring: Coloring, fence: Fence) {
+  claim identical(coloring.with_fence(fence).without_fence(coloring.fences.size), coloring)
+}

@@ -1,5 +1,6 @@
 // The color and the tool that are in hand.
 import icons { Icon }
+import ../errands
 import ../rules/color { Color, for_style, from_css, to_css }
 import ../rules/scribble { Tool }
 import ../studio
@@ -61,7 +62,7 @@ table advice(about: Implement) -> Str {
   :dog(:fill)  => "Scribble in a room, and the dog colors all of it."
   :dog(:share) => "Scribble in a colored room, and the two colors race for it."
   :dog(:wipe)  => "Scribble in a room, and the dog licks it clean."
-  :fence       => "Drag across a gap to put up a fence."
+  :fence       => "Drag across a gap to put up a fence. Tap one to take it down."
 }
 
 pub view Tools() {
@@ -81,6 +82,15 @@ pub view Tools() {
       </button>
     </div>
     <p class="advice">{advice(@tool)}</p>
+    if @tool == :fence or not studio.coloring.fences.is_empty() {
+      <button
+        class="small"
+        disabled={studio.coloring.fences.is_empty()}
+        on.click={errands.run(:take_all_down)}
+      >
+        "Take down all the fences"
+      </button>
+    }
   </section>
 }
 

@@ -1,4 +1,5 @@
 // The sheet that people scribble on. One pointer scribbles, and two move and zoom the sheet.
+import browser
 import extra/gestures
 import ../artwork { Artwork }
 import ../errands
@@ -47,6 +48,19 @@ pub view Paper(drawing: Artwork) {
   fn lift(event: PointerEvent) {
     is_tap = @pointers.lift(event)
     if @stylus.lift(event.id) is some(stroke) { finish(stroke, is_tap) }
+  }
+
+  fn finish(stroke: [Point], is_tap: Bool) {
+    errands.run(match paintbox.tool {
+      :dog(tool) => :scribble(stroke, tool, paintbox.scribble_color)
+      :fence if is_tap => :take_down(stroke[0], magnification())
+      :fence => :put_up(Fence { points: stroke })
+    })
+  }
+
+  // How many screen pixels there are across a spot.
+  fn magnification() -> F64 {
+    document.element("div#paper").get_bounding_client_rect().width * @zoom.scale / @size.x
   }
 
   // Until the sheet is enlarged, a plain turn of the wheel is left to scroll the page.
@@ -105,11 +119,4 @@ pub view Paper(drawing: Artwork) {
       <Overlay drawing={drawing} stroke={@stylus.points} cursor={@cursor}/>
     </div>
   </div>
-}
-
-fn finish(stroke: [Point], is_tap: Bool) {
-  match paintbox.tool {
-    :dog(tool) => errands.run(:scribble(stroke, tool, paintbox.scribble_color))
-    :fence => if not is_tap { errands.run(:put_up(Fence { points: stroke })) }
-  }
 }
