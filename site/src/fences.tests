@@ -187,3 +187,34 @@ test "a finger puts up a fence, and a tap's reach is in screen pixels at any zoo
     expect fences_shown(tab) == left
   }
 }
+
+fn press_keys(tab: BrowserTab, keys: Str) {
+  for key in keys.split(' ') { tab.press_in(css("#paper"), key) }
+
+  settle(tab)
+}
+
+test "the keys put up a fence, whatever the mouse does meanwhile, and take it down" {
+  set_time_limit(2m)
+  tab = open_box()
+  fill(tab, red, 500, 500)
+  press_keys(tab, "e shift+up shift+up shift+up shift+up shift+up shift+left shift+left enter")
+  steps.point_at(tab, (100.0, 800.0))
+  press_keys(tab, "shift+right shift+right shift+right shift+right")
+  expect rooms(tab) == 1
+  press_keys(tab, "enter")
+  expect rooms(tab) == 2 and colors(tab, [(500, 210), (500, 190)]) == [red, "blank"]
+  press_keys(tab, "left enter enter")
+  expect rooms(tab) == 1 and fences_shown(tab) == 0
+}
+
+test "Escape or another tool drops a fence that the keys have begun" {
+  set_time_limit(2m)
+  tab = open_page()
+  for way_out in ["escape", "f e"] {
+    press_keys(tab, "e enter shift+right")
+    expect fences_shown(tab) == 1
+    press_keys(tab, way_out)
+    expect fences_shown(tab) == 0 and tab.is_disabled("Undo")
+  }
+}

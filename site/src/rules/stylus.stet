@@ -7,6 +7,8 @@ pub fn Stylus.new() -> Stylus { Stylus {} }
 
 pub fn Stylus.is_down(self) -> Bool { @pointer is not none }
 
+pub fn Stylus.follows(self, pointer: Int) -> Bool { @pointer == pointer }
+
 // A pen or a mouse takes over a stroke that's under way, since that may be a resting palm's.
 pub fn Stylus.press(edit self, pointer: Int, point: Point, is_finger: Bool = false) {
   claim if is_finger and old @is_down() { identical(self, old self) } else { @pointer == pointer }

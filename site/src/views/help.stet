@@ -23,12 +23,17 @@ pub view Help(on.close) {
         "It's a layer of its own, which you can save without them."
       </li>
     </ol>
-    <p>"Where a line is missing altogether, use Share, and scribble a color on each side."</p>
+    <p>
+      "Where a line is missing altogether, draw the border yourself with Fence. "
+      "Or use Share, and scribble a color on each side."
+    </p>
     <div class="stack wide-only">
       <h3>"Keys"</h3>
       <shortcuts.Sheet commands={commands}/>
       <p class="muted">
-        "On the sketch, the arrows move and Enter lets the dog go. Pinch, or hold Ctrl and scroll, to zoom."
+        "On the sketch, the arrows move and Enter lets the dog go. "
+        "With Fence, Enter starts one and Enter again ends it. Press it twice on a fence to take that down. "
+        "Pinch, or hold Ctrl and scroll, to zoom."
       </p>
     </div>
     <footer><button on.click={on.close()}>"Close"</button></footer>

@@ -13,6 +13,9 @@ import ./magnifier
 import ./overlay { Overlay }
 import ./paintbox
 
+// The keys draw a fence as a pointer would, under a number that none has.
+const keys = -1
+
 pub view Paper(drawing: Artwork) {
   var stylus = Stylus()
   var pointers = gestures.Pointers.new()
@@ -24,6 +27,12 @@ pub view Paper(drawing: Artwork) {
   live size = Point { x: F64(drawing.width), y: F64(drawing.height) }
 
   task start_whole { magnifier.show_all() }
+
+  task drop_keyed_fence {
+    restart on paintbox.tool
+
+    _ = @stylus.lift(keys)
+  }
 
   fn point_of(event: PointerEvent) -> Point { magnifier.point_under(event, @size) }
 
@@ -71,13 +80,16 @@ pub view Paper(drawing: Artwork) {
   }
 
   fn press_key(event: KeyEvent) {
-    at = @cursor else Point { x: @zoom.x * @size.x, y: @zoom.y * @size.y }
+    // The mouse may have moved the cursor since a fence was begun.
+    fence_end = if @stylus.follows(keys) { @stylus.points.last() } else { none }
+    at = fence_end else @cursor else Point { x: @zoom.x * @size.x, y: @zoom.y * @size.y }
     stride = (if event.shift { 60.0 } else { 10.0 }) / @zoom.scale
     match event.key {
       "ArrowLeft" => move_cursor(at.x - stride, at.y)
       "ArrowRight" => move_cursor(at.x + stride, at.y)
       "ArrowUp" => move_cursor(at.x, at.y - stride)
       "ArrowDown" => move_cursor(at.x, at.y + stride)
+      "Enter" | " " if paintbox.tool == :fence => if not event.repeat { start_or_end_fence(at) }
       "Enter" | " " => finish([at], true)
       "Escape" => @stylus.cancel()
       else => return
@@ -86,8 +98,15 @@ pub view Paper(drawing: Artwork) {
     event.prevent_default()
   }
 
+  fn start_or_end_fence(at: Point) {
+    stroke = @stylus.lift(keys) else return @stylus.press(keys, at)
+    finish(stroke, stroke.all(point => point == at))
+  }
+
   fn move_cursor(x: F64, y: F64) {
-    @cursor = Point { x: x.clamp(0.0, @size.x - 1.0), y: y.clamp(0.0, @size.y - 1.0) }
+    to = Point { x: x.clamp(0.0, @size.x - 1.0), y: y.clamp(0.0, @size.y - 1.0) }
+    @cursor = to
+    @stylus.move(keys, to)
     magnifier.look_at(x / @size.x, y / @size.y)
   }
 
@@ -96,7 +115,13 @@ pub view Paper(drawing: Artwork) {
     class="paper"
     role="application"
     tabindex="0"
-    aria-label="Scribble here, or move with the arrow keys and press Enter"
+    aria-label={
+      if paintbox.tool == :fence {
+        "Drag a fence here, or press Enter, move with the arrow keys and press Enter again"
+      } else {
+        "Scribble here, or move with the arrow keys and press Enter"
+      }
+    }
     aria-busy={not studio.is_ready or playback.is_playing}
     style.--shape={@size.x / @size.y}
     on.pointerdown={press(event)}
