@@ -14,9 +14,9 @@ import ./walls { find_walls }
 pub type Fencing {
   // Whether a fence runs over each spot. It's empty if there are no fences.
   pub readonly is_fence: List<Bool> = [],
-  // The picture's paper in those spots, and the pixels that the strokes themselves run over.
+  // The picture's paper in those spots, and the part of it that's not on a stroke itself.
   pub readonly covered: List<Int> = [],
-  pub readonly strokes: Set<Int> = Set(),
+  pub readonly verges: List<Int> = [],
   // The spots at which the fences start and stop.
   ends: List<Int> = [],
 }
@@ -39,7 +39,8 @@ pub fn Fencing.new(fences: [Fence], scan: Scan, width: Side, height: Side) -> Fe
     }
   }
 
-  Fencing { covered: paper_in(is_fence, scan, width, height), is_fence, strokes, ends }
+  covered = paper_in(is_fence, scan, width, height)
+  Fencing { is_fence, verges: covered.filter(pixel => not strokes.has(pixel)), covered, ends }
 }
 
 // How many of the picture's pixels there are to a spot, across and down.
@@ -48,17 +49,26 @@ pub fn scale_of(scan: Scan, width: Side, height: Side) -> Point {
 }
 
 fn paper_in(is_marked: [Bool], scan: Scan, width: Side, height: Side) -> List<Int> {
-  var pixels = List<Int>()
   columns = under_middles(scan.width, width)
+  marked_in_row = List.filled_by(height, row => under_marks(is_marked, row * width, columns))
+  var pixels = List<Int>()
   for y, row in under_middles(scan.height, height) {
-    marks = is_marked[row * width..][..width]
-    if not marks.has(true) { continue }
-    for x, column in columns {
-      if marks[column] and not scan.is_ink_at(x, y) { pixels.push(y * scan.width + x) }
+    for x in marked_in_row[row] {
+      if not scan.is_ink_at(x, y) { pixels.push(y * scan.width + x) }
     }
   }
 
   pixels
+}
+
+// The picture's columns that are in a marked spot, in the row of the grid that begins at `start`.
+fn under_marks(is_marked: [Bool], start: Int, columns: [i32]) -> List<Int> {
+  var found = List<Int>()
+  for x, column in columns {
+    if is_marked[start + column] { found.push(x) }
+  }
+
+  found
 }
 
 // The picture that the rooms are found on.

@@ -101,12 +101,16 @@ pub fn Tracing.new(scan: Scan, sketch: Sketch, fencing: Fencing = no_fences()) -
     proof keeps_a_rim(traced, spots, width, first_shore, shore)
   }
 
+  // The paper under the fences comes before the lines, so no color gets to it from behind one.
   spec filled = spots
   var joined_under_fences = List<i32>()
   if not fencing.is_fence.is_empty() {
-    shore = under_fences(edit spots, width, shore, fencing)
+    // The strokes are left for last, so that the colors meet on them and not along the spots'
+    // edges.
+    uncover(edit spots, edit shore, width, fencing.verges)
+    uncover(edit spots, edit shore, width, fencing.covered)
     if patches is some(found) {
-      shore = into_cells(edit spots, width, height, shore, fencing, found)
+      fill_covered_cells(edit spots, edit shore, width, height, fencing.covered, found)
     }
 
     joined_under_fences = at_middles(spots, width, height, sketch)
@@ -364,51 +368,47 @@ fn fill_patches(
   }
 }
 
-// Gives back the paper that the fences have covered, and returns the new shore. This comes before
-// any color goes under a line, so that none gets to that paper from behind one.
-fn under_fences(
-  edit spots: List<i32>,
-  width: Span,
-  take shore: List<i32>,
-  fencing: Fencing,
-) -> List<i32> {
-  // The strokes are left for last, so that the colors meet on them and not along the spots' edges.
-  uncover(edit spots, width, fencing.covered.filter(pixel => not fencing.strokes.has(pixel)))
-  beside_strokes = spread(edit spots, width, shore)
-  uncover(edit spots, width, fencing.covered)
-  spread(edit spots, width, beside_strokes)
-}
-
-fn uncover(edit spots: List<i32>, width: Span, pixels: [Int]) {
+// Gives back some paper that the fences have covered, and spreads the colors beside it over that.
+fn uncover(edit spots: List<i32>, edit shore: List<i32>, width: Span, pixels: [Int]) {
+  var front = List<i32>()
+  steps = strides(width)
   for pixel in pixels {
     at = row_start(width, pixel / width) + pixel % width
-    if spots[at] == ink { spots[at] = paper }
+    if spots[at] != ink { continue }
+    spots[at] = paper
+    for stride in steps {
+      if spots[at + stride] >= 0 { front.push(i32(at + stride)) }
+    }
   }
+
+  shore.append(spread(edit spots, width, front))
 }
 
 // A fence can cover a whole cell of cross-hatching, which no color then gets to over paper. It has
 // that of the patch beside it, or it could show the room behind the outline.
-fn into_cells(
+fn fill_covered_cells(
   edit spots: List<i32>,
+  edit shore: List<i32>,
   width: Span,
   height: Span,
-  take shore: List<i32>,
-  fencing: Fencing,
+  pixels: [Int],
   patches: Patches,
-) -> List<i32> {
+) {
+  var front = List<i32>()
   grid = patches.floor
   (columns, rows) = (under_middles(width, grid.width), under_middles(height, grid.height))
-  for pixel in fencing.covered {
+  for pixel in pixels {
     (x, y) = (pixel % width, pixel / width)
     at = row_start(width, y) + x
     if spots[at] != paper { continue }
     spot = rows[y] * grid.width + columns[x]
     source = nearest_in_reach(grid, spot, near => patches.patch_of[near] != nobody) else continue
     spots[at] = i32(source)
-    shore.push(i32(at))
+    front.push(i32(at))
   }
 
-  spread(edit spots, width, shore)
+  shore.extend(front)
+  shore.append(spread(edit spots, width, front))
 }
 
 fn Tracing.is_inside_patch(self, spot: Int) -> Bool {
