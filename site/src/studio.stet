@@ -212,8 +212,9 @@ fn survey(sketch: Frozen<Sketch>, stick: Stick) -> (Plan, List<Gap>) {
 fn measure(current: Artwork, fences: List<Fence>) -> Frozen<Sketch> {
   (width, height, scan) = (current.width, current.height, current.scan)
   bytes = current.lines.bytes_at(width, height)
-  found = await worker.run(() => read_sketch(bytes, scan, width, height, fences))
-  (measured, fencing) = found else read_sketch(bytes, scan, width, height, fences)
+  earlier = @floor_plan?.sketch
+  found = await worker.run(() => read_sketch(bytes, scan, width, height, fences, earlier))
+  (measured, fencing) = found else read_sketch(bytes, scan, width, height, fences, earlier)
   sketch = Frozen.of(measured)
   trace_pixels(scan, sketch, Frozen.of(fencing))
   sketch
@@ -225,11 +226,19 @@ fn read_sketch(
   width: Side,
   height: Side,
   fences: [Fence],
+  earlier: Frozen<Sketch>?,
 ) -> (Sketch, Fencing) {
   claim walls_off_lines(result.0.ink, result.1.over(scan), result.0.width, result.0.height)
 
   fencing = Fencing(fences, scan, width, height)
-  (Sketch(width, height, fencing.walls(Scan(bytes, width, height), scan)), fencing)
+  walls = fencing.walls(Scan(bytes, width, height), scan)
+  sketch = if earlier is some(before) {
+    before.redrawn(walls)
+  } else {
+    Sketch(width, height, walls)
+  }
+
+  (sketch, fencing)
 }
 
 fn trace_fenced(scan: Scan, sketch: Sketch, fencing: Fencing) -> Tracing {

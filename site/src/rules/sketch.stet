@@ -1,3 +1,4 @@
+import ./scan { Bounds }
 import ./stick { Stick, clearance_for, longest_stick }
 
 part proofs/sketch
@@ -34,6 +35,43 @@ pub fn Sketch.new(width: Side, height: Side, take ink: List<List<Bool>>) -> Sket
   })
 
   Sketch { width, height, ink, clearance }
+}
+
+// The same as a new sketch with this ink, and far quicker if little of that has changed.
+pub fn Sketch.redrawn(self, take ink: List<List<Bool>>) -> Sketch {
+  require ink.size == @height and ink.all(row => row.size == @width)
+  claim result.ink == ink and result.width == @width and result.height == @height
+
+  changed = differences(@ink, ink)
+  across = ink.map(row => distances_along(row))
+  clearance = List.filled_by(@size(), spot => {
+    (x, y) = (spot % @width, spot / @width)
+    if changed.left - horizon <= x <= changed.right + horizon
+        and changed.top - horizon <= y <= changed.bottom + horizon {
+      return clearance_at(ink, across, x, y)
+    }
+
+    @clearance[spot]
+  })
+
+  Sketch { width: @width, height: @height, ink, clearance }
+}
+
+fn differences(before: [List<Bool>], after: [List<Bool>]) -> Bounds {
+  var found = Bounds { left: longest_side, top: longest_side, right: -1, bottom: -1 }
+  for y, row in after {
+    for x, is_ink in row {
+      if is_ink == before[y][x] { continue }
+      found = Bounds {
+        left: min(found.left, x),
+        top: min(found.top, y),
+        right: max(found.right, x),
+        bottom: max(found.bottom, y),
+      }
+    }
+  }
+
+  found
 }
 
 // A copy that has paper at the marked spots.

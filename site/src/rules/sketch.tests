@@ -27,3 +27,11 @@ test "the longest stick fits in the middle of an empty page" {
   expect sketch.fits(longest_stick, 50 * 100 + 50)
   expect not sketch.fits(longest_stick, 50 * 100 + 39)
 }
+
+test "a sketch that's redrawn is the same as a new one" (before: (u8, u8), after: (u8, u8)) {
+  [first, second] = [before, after].map(((left, top)) => {
+    samples.drawn(150, 130, (x, y) => (x == left and y == top) or (x == 70 and y == 60))
+  }) else panic("there are two")
+
+  expect first.redrawn(second.ink).clearance == second.clearance
+}
