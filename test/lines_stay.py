@@ -31,6 +31,7 @@ with open_page() as page:
         "the pack": lambda: page.click("Let the pack finish"),
         "wipe": lambda: fill(187, 100, "#00ff00", "Wipe"),
         "another stick": lambda: page.set_stick(2),
+        "a fence": lambda: page.fence((0, 300), (1520, 320)),
         "wipe all": lambda: page.click("Wipe all"),
         "undo": lambda: page.click("Undo"),
     }
@@ -44,6 +45,8 @@ with open_page() as page:
           ({ hasNewColors, lines: countDifferences(pixelsOf(find('#lines')), linesAtFirst) })
         }"""), {"hasNewColors": True, "lines": 0})
 
+    # The fence is showing while the pictures are saved.
+    page.click("Fence")
     page.save("Just the color layer")
     page.run("layer = saved; null")
     page.save("The whole picture")

@@ -91,6 +91,15 @@ class Page:
             self.send("Input.dispatchMouseEvent", type=kind, button="left", clickCount=1, **place)
         self.run("settle()")
 
+    def fence(self, *points):
+        """Drags through the points with a pen, or taps if there's only one."""
+        self.click("Fence")
+        places = [self.run(f"onScreen({x}, {y})") for x, y in points]
+        moves = [("mouseMoved", place) for place in places[1:]]
+        for kind, place in [("mousePressed", places[0]), *moves, ("mouseReleased", places[-1])]:
+            self.send("Input.dispatchMouseEvent", type=kind, button="left", clickCount=1, pointerType="pen", **place)
+        self.run("settle()")
+
     def set_stick(self, length):
         self.run(f"setField('Stick length', {length})")
 
