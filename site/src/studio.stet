@@ -228,7 +228,9 @@ fn read_sketch(
   fences: [Fence],
   earlier: Frozen<Sketch>?,
 ) -> (Sketch, Fencing) {
-  claim walls_off_lines(result.0.ink, result.1.over(scan), result.0.width, result.0.height)
+  claim if result.1.over(scan) returns fenced {
+    walls_off_lines(result.0.ink, fenced, result.0.width, result.0.height)
+  }
 
   fencing = Fencing(fences, scan, width, height)
   walls = fencing.walls(Scan(bytes, width, height), scan)

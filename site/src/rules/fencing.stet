@@ -25,12 +25,32 @@ pub fn no_fences() -> Fencing { Fencing {} }
 
 // `width` and `height` are the grid's.
 pub fn Fencing.new(fences: [Fence], scan: Scan, width: Side, height: Side) -> Fencing {
+  claim every fence in fences {
+    if fence.pixels(scale_of(scan, width, height)) returns pixels {
+      are_marked(result.is_fence, scan, width, height, pixels)
+    }
+  }
+
+  claim lists_paper(result.covered, result.is_fence, scan, width, height, scan.height)
+  claim if fences.is_empty() { result.covered.is_empty() }
+
   if fences.is_empty() { return no_fences() }
   (columns, rows) = (under_middles(scan.width, width), under_middles(scan.height, height))
   var is_fence = List.filled(width * height, false), strokes = Set<Int>(), ends = List<Int>()
-  for fence in fences {
+  for done, fence in fences {
+    invariant is_fence.size == width * height and every earlier in fences[..done] {
+      if earlier.pixels(scale_of(scan, width, height)) returns pixels {
+        are_marked(is_fence, scan, width, height, pixels)
+      }
+    }
+
+    spec before = is_fence
     pixels = fence.pixels(scale_of(scan, width, height))
     for i, (x, y) in pixels {
+      invariant is_fence.size == before.size
+        and every spot, was in before { is_fence[spot] or not was }
+      invariant are_marked(is_fence, scan, width, height, pixels[..i])
+
       if not (0 <= x < scan.width and 0 <= y < scan.height) { continue }
       spot = rows[y] * width + columns[x]
       is_fence[spot] = true
@@ -43,17 +63,70 @@ pub fn Fencing.new(fences: [Fence], scan: Scan, width: Side, height: Side) -> Fe
   Fencing { is_fence, verges: covered.filter(pixel => not strokes.has(pixel)), covered, ends }
 }
 
+// The pixel is on the page, and in a marked spot.
+pub spec fn is_under_mark(
+  is_marked: [Bool],
+  scan: Scan,
+  width: Int,
+  height: Int,
+  x: Int,
+  y: Int,
+) -> Bool {
+  spot = under_middle(y, scan.height, height) * width + under_middle(x, scan.width, width)
+  scan.has_pixel(x, y) and is_marked.get(spot) == true
+}
+
+pub spec fn are_marked(
+  is_marked: [Bool],
+  scan: Scan,
+  width: Int,
+  height: Int,
+  pixels: [(Int, Int)],
+) -> Bool {
+  every pixel in pixels {
+    is_under_mark(is_marked, scan, width, height, pixel.0, pixel.1)
+      or not scan.has_pixel(pixel.0, pixel.1)
+  }
+}
+
+// The list has all the paper in marked spots, in the rows above `end`.
+pub spec fn lists_paper(
+  pixels: [Int],
+  is_marked: [Bool],
+  scan: Scan,
+  width: Int,
+  height: Int,
+  end: Int,
+) -> Bool {
+  every y in 0..end {
+    every x in 0..scan.width {
+      if is_under_mark(is_marked, scan, width, height, x, y) {
+        scan.has_ink(x, y) or pixels.has(y * scan.width + x)
+      }
+    }
+  }
+}
+
 // How many of the picture's pixels there are to a spot, across and down.
 pub fn scale_of(scan: Scan, width: Side, height: Side) -> Point {
   Point { x: F64(scan.width) / F64(width), y: F64(scan.height) / F64(height) }
 }
 
 fn paper_in(is_marked: [Bool], scan: Scan, width: Side, height: Side) -> List<Int> {
+  claim lists_paper(result, is_marked, scan, width, height, scan.height)
+
   columns = under_middles(scan.width, width)
   marked_in_row = List.filled_by(height, row => under_marks(is_marked, row * width, columns))
   var pixels = List<Int>()
   for y, row in under_middles(scan.height, height) {
-    for x in marked_in_row[row] {
+    invariant lists_paper(pixels, is_marked, scan, width, height, y)
+
+    for done, x in marked_in_row[row] {
+      invariant lists_paper(pixels, is_marked, scan, width, height, y)
+      invariant every a in marked_in_row[row][..done] {
+        scan.has_ink(a, y) or pixels.has(y * scan.width + a)
+      }
+
       if not scan.is_ink_at(x, y) { pixels.push(y * scan.width + x) }
     }
   }
@@ -63,6 +136,8 @@ fn paper_in(is_marked: [Bool], scan: Scan, width: Side, height: Side) -> List<In
 
 // The picture's columns that are in a marked spot, in the row of the grid that begins at `start`.
 fn under_marks(is_marked: [Bool], start: Int, columns: [i32]) -> List<Int> {
+  claim every x, column in columns { result.has(x) or is_marked.get(start + column) != true }
+
   var found = List<Int>()
   for x, column in columns {
     if is_marked[start + column] { found.push(x) }
@@ -76,8 +151,20 @@ pub fn Fencing.over(self, take scan: Scan) -> Scan { scan.inked(@covered) }
 
 // `bold` is the picture scaled to the grid, and neither it nor `scan` has the fences yet.
 pub fn Fencing.walls(self, take bold: Scan, take scan: Scan) -> List<List<Bool>> {
+  claim result.size == old bold.height and every row in result { row.size == old bold.width }
+  claim if @over(old scan) returns fenced {
+    walls_off_lines(result, fenced, old bold.width, old bold.height)
+  }
+
+  // A fence is never dust.
+  claim every y, row in result {
+    every x, is_wall in row { is_wall or @is_fence.get(y * row.size + x) != true }
+  }
+
   var spots = List<Int>()
   for spot, is_fence in @is_fence {
+    invariant every passed in 0..spot { spots.has(passed) or not @is_fence[passed] }
+
     if is_fence { spots.push(spot) }
   }
 
@@ -85,7 +172,15 @@ pub fn Fencing.walls(self, take bold: Scan, take scan: Scan) -> List<List<Bool>>
   var walls = find_walls(bold.inked(spots), @over(scan))
 
   // A very short fence may have been taken for dust.
-  for spot in spots { walls[spot / width][spot % width] = true }
+  spec found = walls
+  for done, spot in spots {
+    invariant walls.size == found.size and every y, row in walls {
+      row.size == width
+        and every x, is_wall in row { is_wall == (found[y][x] or spots[..done].has(y * width + x)) }
+    }
+
+    walls[spot / width][spot % width] = true
+  }
 
   walls
 }
@@ -93,6 +188,9 @@ pub fn Fencing.walls(self, take bold: Scan, take scan: Scan) -> List<List<Bool>>
 // The spots that no patch may have, if there are any fences. A patch takes in the inside of its
 // outline, and would get round a fence that stops there, so the cut goes on through that ink.
 pub fn Fencing.cuts(self, sketch: Sketch, has_sealed: [Bool], is_open: [Bool]) -> List<Bool> {
+  require has_sealed.size == sketch.size()
+  claim every spot, is_fence in @is_fence { result.get(spot) == true or not is_fence }
+
   var is_cut = @is_fence
   if @ends.is_empty() { return is_cut }
   is_close = grown(sketch, has_sealed)

@@ -13,13 +13,29 @@ pub type Footing { moves: Map<Int, Int> = Map() }
 pub fn undisturbed() -> Footing { Footing {} }
 
 pub fn Footing.new(tracing: Tracing, plan: Plan, dabs: [Dab]) -> Footing {
+  // A dab only counts from paper. One that's in a room or a patch always counts, and for that one.
+  claim every dab in dabs {
+    may_count_from(tracing, plan, dab.spot, result.of(dab)?.spot)
+  }
+
   var moves = Map<Int, Int>()
-  for dab in dabs {
+  for done, dab in dabs {
+    invariant every spot, to in moves { may_count_from(tracing, plan, spot, Size.of(to)) }
+    invariant every seen in dabs[..done] {
+      moves.has(seen.spot) or may_count_from(tracing, plan, seen.spot, seen.spot)
+    }
+
     spot = start_for(tracing, plan, dab.spot) else nobody
     if spot != dab.spot { moves[dab.spot] = spot }
   }
 
   Footing { moves }
+}
+
+pub spec fn may_count_from(tracing: Tracing, plan: Plan, spot: Int, counted: Int?) -> Bool {
+  from = counted else return not tracing.can_hold_dab(plan, spot)
+  scribble.is_on_paper(plan, from)
+    and if tracing.can_hold_dab(plan, spot) { plan.room_of[from] == plan.room_of[spot] }
 }
 
 pub fn Footing.of(self, dab: Dab) -> Dab? {
@@ -30,6 +46,8 @@ pub fn Footing.all(self, dabs: [Dab]) -> List<Dab> { dabs.filter_map(dab => @of(
 
 // A dog whose stick is caught on a fence would lose every race, so it walks out as from a corner.
 fn start_for(tracing: Tracing, plan: Plan, spot: Int) -> Int? {
+  claim may_count_from(tracing, plan, spot, result)
+
   aside = try tracing.step_aside(plan, spot)
   is_caught = not plan.is_roomy(aside) and is_by_fence(tracing, plan, aside)
   if is_caught { nearest_roomy_spot(plan, aside) } else { aside }

@@ -1,7 +1,7 @@
 // The page's promises about the picture itself, which follow from the claims of its steps.
 import ./color { Color }
 import ./fence { Fence }
-import ./fencing { Fencing }
+import ./fencing { Fencing, scale_of }
 import ./layer { Dab, blank, paint }
 import ./lines { side_of_spot, walls_off_lines }
 import ./plan { Plan }
@@ -27,6 +27,20 @@ pub fn open_picture(bold: Scan, scan: Scan, stick: Stick, fences: [Fence] = []) 
   claim is_opened(result.0, result.1)
   claim if fences.is_empty() { identical(result.0.scan, scan) }
 
+  // Every line is still there, and each fence is one more, so the promises below hold for both.
+  claim result.0.scan.width == scan.width and result.0.scan.height == scan.height
+  claim every y in 0..scan.height {
+    every x in 0..scan.width { result.0.scan.has_ink(x, y) or not scan.has_ink(x, y) }
+  }
+
+  claim every fence in fences {
+    if fence.pixels(scale_of(scan, bold.width, bold.height)) returns pixels {
+      every pixel in pixels {
+        if scan.has_pixel(pixel.0, pixel.1) { is_barred(result.0, result.1, pixel.0, pixel.1) }
+      }
+    }
+  }
+
   fencing = Fencing(fences, scan, bold.width, bold.height)
   sketch = Frozen.of(Sketch(bold.width, bold.height, fencing.walls(bold, scan)))
   tracing = Tracing(fencing.over(scan), sketch, fencing: fencing)
@@ -40,6 +54,15 @@ pub spec fn is_opened(tracing: Tracing, plan: Plan) -> Bool {
     and identical(plan.sketch, tracing.sketch)
     and plan.has_patches(tracing.patches)
     and plan.stick > 0
+}
+
+// The pixel is ink, and its spot is a wall that's in no patch, and so is in every dog's way.
+pub spec fn is_barred(tracing: Tracing, plan: Plan, x: Int, y: Int) -> Bool {
+  spot = spot_under(plan.sketch, tracing.scan.width, tracing.scan.height, x, y)
+  tracing.scan.has_ink(x, y)
+    and plan.sketch.clearance.get(spot) == 0
+    and plan.floor.clearance.get(spot) == 0
+    and not is_in_patch(tracing.patches, spot)
 }
 
 // The pixel is paper that's joined to some room.

@@ -6,7 +6,7 @@ const white = 255
 const black = 0
 
 pub type Scan { pub readonly width: Span, pub readonly height: Span, greys: List<u8>, limit: u8 }
-  claim @greys.size == @width * @height
+  claim @greys.size == @width * @height and @limit > black
 
 // A picture that's small enough to be read as one tile.
 pub fn Scan.new(bytes: [u8], width: Span, height: Span) -> Scan {
@@ -121,7 +121,22 @@ pub fn Scan.enlarged(take self, width: Span, height: Span) -> Scan {
 }
 
 pub fn Scan.inked(take self, pixels: [Int]) -> Scan {
-  for pixel in pixels { @greys[pixel] = black }
+  claim result.width == old @width and result.height == old @height
+  claim every y in 0..result.height {
+    every x in 0..result.width {
+      result.has_ink(x, y) == ((old self).has_ink(x, y) or pixels.has(y * result.width + x))
+    }
+  }
+
+  claim if pixels.is_empty() { identical(result, old self) }
+
+  for done, pixel in pixels {
+    invariant @greys.size == old @greys.size and every at, grey in @greys {
+      grey == if pixels[..done].has(at) { black } else { (old @greys)[at] }
+    }
+
+    @greys[pixel] = black
+  }
 
   self
 }

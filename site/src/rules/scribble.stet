@@ -123,7 +123,7 @@ pub fn nearest_roomy_spot(plan: Plan, corner: Int) -> Int {
 }
 
 // The spot is paper in the corner's room, and not in a sealed pocket, where a dab wouldn't be kept.
-spec fn may_start_for(plan: Plan, corner: Int, spot: Int) -> Bool {
+pub spec fn may_start_for(plan: Plan, corner: Int, spot: Int) -> Bool {
   is_on_paper(plan, corner)
     and is_on_paper(plan, spot)
     and plan.room_of[spot] == plan.room_of[corner]

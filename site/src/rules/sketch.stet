@@ -51,6 +51,7 @@ pub fn Sketch.redrawn(self, take ink: List<List<Bool>>) -> Sketch {
       return clearance_at(ink, across, x, y)
     }
 
+    proof keeps_its_clearance(@ink, ink, changed, x, y, @clearance[spot])
     @clearance[spot]
   })
 
@@ -58,6 +59,9 @@ pub fn Sketch.redrawn(self, take ink: List<List<Bool>>) -> Sketch {
 }
 
 fn differences(before: [List<Bool>], after: [List<Bool>]) -> Bounds {
+  proved require before.size == after.size and every y, row in after { row.size == before[y].size }
+  claim differ_only_in(before, after, result)
+
   var found = Bounds { left: longest_side, top: longest_side, right: -1, bottom: -1 }
   for y, row in after {
     for x, is_ink in row {

@@ -75,6 +75,7 @@ pub type Tracing {
 pub fn Tracing.new(scan: Scan, sketch: Sketch, fencing: Fencing = no_fences()) -> Tracing {
   require scan.width >= sketch.width and scan.height >= sketch.height
   claim identical(result.scan, scan) and identical(result.sketch, sketch)
+  claim every spot, is_fence in fencing.is_fence { result.is_cut_at(spot) or not is_fence }
 
   (width, height) = (scan.width, scan.height)
   var spots = seeded(scan, sketch)
@@ -93,6 +94,7 @@ pub fn Tracing.new(scan: Scan, sketch: Sketch, fencing: Fencing = no_fences()) -
   proof finds_sealed_spots(scan, sketch, spots, has_sealed)
   is_cut = fencing.cuts(sketch, has_sealed, is_open)
   is_off_limits = List.filled_by(sketch.size(), spot => is_open[spot] or is_cut.get(spot) == true)
+  prove is_off_limits == off_limits(open_spots(sketch, joined), is_cut)
   patches = find_patches(sketch, has_sealed, is_off_limits)
   if patches is some(found) {
     spec first_shore = shore
@@ -105,19 +107,15 @@ pub fn Tracing.new(scan: Scan, sketch: Sketch, fencing: Fencing = no_fences()) -
   spec filled = spots
   var joined_under_fences = List<i32>()
   if not fencing.is_fence.is_empty() {
-    // The strokes are left for last, so that the colors meet on them and not along the spots'
-    // edges.
-    uncover(edit spots, edit shore, width, fencing.verges)
-    uncover(edit spots, edit shore, width, fencing.covered)
-    if patches is some(found) {
-      fill_covered_cells(edit spots, edit shore, width, height, fencing.covered, found)
-    }
-
+    spread_under_fences(edit spots, edit shore, width, height, fencing, patches)
     joined_under_fences = at_middles(spots, width, height, sketch)
   }
 
+  spec uncovered = spots
   last_shore = spread(edit spots, width, shore, is_under_ink: true)
-  proof keeps_its_rules(scan, sketch, patches, is_off_limits, traced, filled, spots, last_shore)
+  proof keeps_its_rules(
+    scan, sketch, patches, is_off_limits, traced, filled, uncovered, spots, last_shore,
+  )
   Tracing {
     width,
     height,
@@ -202,11 +200,15 @@ fn spread(
   spec was_rim = is_rim(old spots, width, old front)
   claim has_flowed(old spots, spots, width, is_under_ink) and have_spots(spots, result)
   claim if was_rim { has_spread(spots, width, result, is_under_ink, [], []) }
+  claim has_gone_on(old spots, spots, width, result, is_under_ink, [], [])
 
   var shore = List<i32>(), next_front = List<i32>()
   steps = strides(width)
   while not front.is_empty() {
+    invariant has_gone_on(old spots, spots, width, shore, is_under_ink, front, next_front)
+
     for done, pixel in front {
+      invariant has_gone_on(old spots, spots, width, shore, is_under_ink, front[done..], next_front)
       invariant if was_rim {
         has_spread(spots, width, shore, is_under_ink, front[done..], next_front)
       }
@@ -219,6 +221,15 @@ fn spread(
           has_spread(spots, width, shore, is_under_ink, front[done..], next_front)
         }
 
+        invariant has_gone_on(
+          old spots,
+          spots,
+          width,
+          shore,
+          is_under_ink,
+          front[done..],
+          next_front,
+        )
         invariant every i in 0..tried {
           has_tried(spots, shore, is_under_ink, pixel, pixel + steps[i])
         }
@@ -368,11 +379,38 @@ fn fill_patches(
   }
 }
 
+fn spread_under_fences(
+  edit spots: List<i32>,
+  edit shore: List<i32>,
+  width: Span,
+  height: Span,
+  fencing: Fencing,
+  patches: Patches?,
+) {
+  proved require is_rim(spots, width, shore)
+  claim is_rim(spots, width, shore) and has_filled_in(old spots, spots, patches)
+
+  // The strokes are left for last, so that the colors meet on them and not along the spots' edges.
+  uncover(edit spots, edit shore, width, fencing.verges)
+  uncover(edit spots, edit shore, width, fencing.covered)
+  if patches is some(found) {
+    fill_covered_cells(edit spots, edit shore, width, height, fencing.covered, found)
+  }
+}
+
 // Gives back some paper that the fences have covered, and spreads the colors beside it over that.
 fn uncover(edit spots: List<i32>, edit shore: List<i32>, width: Span, pixels: [Int]) {
+  proved require is_rim(spots, width, shore)
+  claim is_rim(spots, width, shore) and has_filled_in(old spots, spots, none)
+
   var front = List<i32>()
   steps = strides(width)
   for pixel in pixels {
+    invariant have_spots(spots, front) and spots.size == old spots.size
+    invariant every place, spot in spots {
+      spot == (old spots)[place] or (spot == paper and (old spots)[place] == ink)
+    }
+
     at = row_start(width, pixel / width) + pixel % width
     if spots[at] != ink { continue }
     spots[at] = paper
@@ -380,6 +418,14 @@ fn uncover(edit spots: List<i32>, edit shore: List<i32>, width: Span, pixels: [I
       if spots[at + stride] >= 0 { front.push(i32(at + stride)) }
     }
   }
+
+  spread_from(edit spots, edit shore, width, front)
+}
+
+// Spreads from just a part of the shore, since all of it may be far longer.
+fn spread_from(edit spots: List<i32>, edit shore: List<i32>, width: Span, take front: List<i32>) {
+  proved require is_rim(spots, width, shore) and have_spots(spots, front)
+  claim is_rim(spots, width, shore) and has_filled_in(old spots, spots, none)
 
   shore.append(spread(edit spots, width, front))
 }
@@ -394,10 +440,19 @@ fn fill_covered_cells(
   pixels: [Int],
   patches: Patches,
 ) {
+  proved require is_rim(spots, width, shore)
+  claim is_rim(spots, width, shore) and has_filled_in(old spots, spots, patches)
+
   var front = List<i32>()
   grid = patches.floor
   (columns, rows) = (under_middles(width, grid.width), under_middles(height, grid.height))
   for pixel in pixels {
+    invariant have_spots(spots, front) and spots.size == old spots.size
+    invariant every place, spot in spots {
+      spot == (old spots)[place]
+        or ((old spots)[place] == paper and is_in_patch(patches, spot) and is_among(front, place))
+    }
+
     (x, y) = (pixel % width, pixel / width)
     at = row_start(width, y) + x
     if spots[at] != paper { continue }
@@ -408,7 +463,7 @@ fn fill_covered_cells(
   }
 
   shore.extend(front)
-  shore.append(spread(edit spots, width, front))
+  spread_from(edit spots, edit shore, width, front)
 }
 
 fn Tracing.is_inside_patch(self, spot: Int) -> Bool {
@@ -428,6 +483,9 @@ pub fn Tracing.can_hold_dab(self, plan: Plan, spot: Int) -> Bool {
 // A spot that can hold a dab, on the same side of the lines as this one. There's none if the fences
 // have left no room on that side.
 pub fn Tracing.step_aside(self, plan: Plan, spot: Int) -> Int? {
+  claim if result is some(aside) { @can_hold_dab(plan, aside) }
+  claim if @can_hold_dab(plan, spot) { result == spot }
+
   if @can_hold_dab(plan, spot) { return spot }
   sides = if @joined_under_fences.is_empty() { @joined[..] } else { @joined_under_fences[..] }
   if sides[spot] >= 0 { return @stand_in_for(plan, sides[spot]) }
@@ -446,6 +504,8 @@ pub fn Tracing.step_aside(self, plan: Plan, spot: Int) -> Int? {
 
 // The paper at the edge of a patch can show a spot that's a wall, where no dab can go.
 fn Tracing.stand_in_for(self, plan: Plan, shown: Int) -> Int? {
+  claim if result is some(spot) { @can_hold_dab(plan, spot) }
+
   if @can_hold_dab(plan, shown) { return shown }
   heart = (try plan.rooms.get(try plan.room_of.get(shown))).heart
   if @can_hold_dab(plan, heart) { heart } else { none }
@@ -477,9 +537,13 @@ pub fn Tracing.as_shown(self, plan: Plan, trail: [Int]) -> List<Int> {
 }
 
 // Only spare paper means another spot, and then it's the one that its middle shows. A patch's own
-// sealed paper never does.
+// sealed paper never does. A spot under a fence may mean any that can hold a dab.
 pub spec fn Tracing.means(self, plan: Plan, spot: Int, meant: Int) -> Bool {
   (x, y) = (middle_x(@sketch, @width, spot), middle_y(@sketch, @height, spot))
+  if @is_cut_at(spot) and plan.floor.clearance.get(spot) == 0 {
+    return meant == spot or @can_hold_dab(plan, meant)
+  }
+
   if plan.is_spare.get(spot) != true or plan.floor.clearance[spot] == 0 { return meant == spot }
   if has_open_middle(@scan, @sketch, spot) {
     return meant == @spot_at(x, y) and leads_to(@scan, @sketch, x, y, meant)

@@ -45,3 +45,33 @@ proof fn widens(before: Sketch, after: Sketch, spot: Int) {
     }
   }
 }
+
+spec fn differ_only_in(before: [List<Bool>], after: [List<Bool>], bounds: Bounds) -> Bool {
+  before.size == after.size and every y, row in after {
+    row.size == before[y].size
+      and every x, is_ink in row { is_ink == before[y][x] or bounds.has(x, y) }
+  }
+}
+
+// A change that's beyond the horizon makes no difference.
+proof fn keeps_its_clearance(
+  before: [List<Bool>],
+  after: [List<Bool>],
+  changed: Bounds,
+  x: Int,
+  y: Int,
+  clearance: Int,
+) {
+  require differ_only_in(before, after, changed)
+  require is_clearance(before, x, y, clearance) and clearance <= horizon * horizon
+  require not (changed.left - horizon <= x <= changed.right + horizon
+    and changed.top - horizon <= y <= changed.bottom + horizon)
+  claim is_clearance(after, x, y, clearance)
+
+  prove every a: Int {
+    every b: Int {
+      is_wall(before, a, b) == is_wall(after, a, b)
+        or squared(a - x) + squared(b - y) > horizon * horizon
+    }
+  }
+}

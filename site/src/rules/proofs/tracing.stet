@@ -83,6 +83,34 @@ spec fn has_spread(
     }
 }
 
+// The same for just the pixels that have got a spot since, which holds whatever the front was.
+spec fn has_gone_on(
+  before: [i32],
+  spots: [i32],
+  width: Span,
+  shore: [i32],
+  is_under_ink: Bool,
+  front: [i32],
+  next_front: [i32],
+) -> Bool {
+  before.size == spots.size and every a in 0..spots.size {
+    every b in 0..spots.size {
+      if spots[a] != before[a] and are_neighbors(width, a, b) {
+        has_tried(spots, shore, is_under_ink, a, b) or is_among(front, a) or is_among(next_front, a)
+      }
+    }
+  }
+}
+
+// Only free pixels have changed, and any spot that they've got is a patch's or was there before.
+spec fn has_filled_in(before: [i32], after: [i32], found: Patches?) -> Bool {
+  before.size == after.size and every pixel, spot in after {
+    spot == before[pixel]
+      or (is_free(before[pixel], true)
+        and (spot == paper or (spot >= 0 and (is_in_patch(found, spot) or is_among(before, spot)))))
+  }
+}
+
 spec fn is_dammed(spots: [i32], width: Span, inside: [Bool]) -> Bool {
   inside.size == spots.size and every a in 0..spots.size {
     every b in 0..spots.size {
@@ -414,6 +442,7 @@ proof fn keeps_its_rules(
   is_open: [Bool],
   traced: [i32],
   filled: [i32],
+  uncovered: [i32],
   spots: [i32],
   shore: [i32],
 ) {
@@ -422,7 +451,9 @@ proof fn keeps_its_rules(
   require is_traced(scan, sketch, traced)
     and are_the_patches(found, sketch, sealed_spots(scan, sketch), is_open)
   require is_filled_to(traced, filled, sketch, found, width, scan.height, 0, scan.height)
-  require has_flowed(filled, spots, width, true) and has_spread(spots, width, shore, true, [], [])
+  require has_filled_in(filled, uncovered, found)
+  require has_flowed(uncovered, spots, width, true)
+    and has_spread(spots, width, shore, true, [], [])
 
   claim every y in 0..scan.height {
     every x in 0..width {
@@ -446,7 +477,7 @@ proof fn keeps_its_rules(
     }
   }
 
-  shows_only_rooms(scan, sketch, found, is_open, traced, filled, spots)
+  shows_only_rooms(scan, sketch, found, is_open, traced, filled, uncovered, spots)
   leaves_no_hole(scan, sketch, traced, spots, shore)
 }
 
@@ -457,14 +488,18 @@ proof fn shows_only_rooms(
   is_open: [Bool],
   traced: [i32],
   filled: [i32],
+  uncovered: [i32],
   spots: [i32],
 ) {
   require is_traced(scan, sketch, traced)
     and are_the_patches(found, sketch, sealed_spots(scan, sketch), is_open)
   require is_filled_to(traced, filled, sketch, found, scan.width, scan.height, 0, scan.height)
-  require has_flowed(filled, spots, scan.width, true)
+  require has_filled_in(filled, uncovered, found) and has_flowed(uncovered, spots, scan.width, true)
   claim every spot in spots { is_shown(sketch, found, spot) }
   claim every pixel, spot in spots { (spot <= margin) == (traced[pixel] <= margin) }
+
+  prove every spot in filled { is_shown(sketch, found, spot) }
+  prove every spot in uncovered { is_shown(sketch, found, spot) }
 }
 
 proof fn leaves_no_hole(scan: Scan, sketch: Sketch, traced: [i32], spots: [i32], shore: [i32]) {
