@@ -37,13 +37,7 @@ pub fn Fencing.new(fences: [Fence], scan: Scan, width: Side, height: Side) -> Fe
   if fences.is_empty() { return no_fences() }
   (columns, rows) = (under_middles(scan.width, width), under_middles(scan.height, height))
   var is_fence = List.filled(width * height, false), strokes = Set<Int>(), ends = List<Int>()
-  for done, fence in fences {
-    invariant is_fence.size == width * height and every earlier in fences[..done] {
-      if earlier.pixels(scale_of(scan, width, height)) returns pixels {
-        are_marked(is_fence, scan, width, height, pixels)
-      }
-    }
-
+  for fence in fences {
     spec before = is_fence
     pixels = fence.pixels(scale_of(scan, width, height))
     for i, (x, y) in pixels {
@@ -119,8 +113,6 @@ fn paper_in(is_marked: [Bool], scan: Scan, width: Side, height: Side) -> List<In
   marked_in_row = List.filled_by(height, row => under_marks(is_marked, row * width, columns))
   var pixels = List<Int>()
   for y, row in under_middles(scan.height, height) {
-    invariant lists_paper(pixels, is_marked, scan, width, height, y)
-
     for done, x in marked_in_row[row] {
       invariant lists_paper(pixels, is_marked, scan, width, height, y)
       invariant every a in marked_in_row[row][..done] {

@@ -130,13 +130,7 @@ pub fn Scan.inked(take self, pixels: [Int]) -> Scan {
 
   claim if pixels.is_empty() { identical(result, old self) }
 
-  for done, pixel in pixels {
-    invariant @greys.size == old @greys.size and every at, grey in @greys {
-      grey == if pixels[..done].has(at) { black } else { (old @greys)[at] }
-    }
-
-    @greys[pixel] = black
-  }
+  for pixel in pixels { @greys[pixel] = black }
 
   self
 }

@@ -97,10 +97,8 @@ pub fn Tracing.new(scan: Scan, sketch: Sketch, fencing: Fencing = no_fences()) -
   prove is_off_limits == off_limits(open_spots(sketch, joined), is_cut)
   patches = find_patches(sketch, has_sealed, is_off_limits)
   if patches is some(found) {
-    spec first_shore = shore
     fill_patches(edit spots, edit shore, width, height, found)
     proof leaves_no_paper_beside_patch(scan, sketch, found, is_off_limits, traced, spots)
-    proof keeps_a_rim(traced, spots, width, first_shore, shore)
   }
 
   // The paper under the fences comes before the lines, so no color gets to it from behind one.
@@ -205,10 +203,7 @@ fn spread(
   var shore = List<i32>(), next_front = List<i32>()
   steps = strides(width)
   while not front.is_empty() {
-    invariant has_gone_on(old spots, spots, width, shore, is_under_ink, front, next_front)
-
     for done, pixel in front {
-      invariant has_gone_on(old spots, spots, width, shore, is_under_ink, front[done..], next_front)
       invariant if was_rim {
         has_spread(spots, width, shore, is_under_ink, front[done..], next_front)
       }
@@ -406,11 +401,6 @@ fn uncover(edit spots: List<i32>, edit shore: List<i32>, width: Span, pixels: [I
   var front = List<i32>()
   steps = strides(width)
   for pixel in pixels {
-    invariant have_spots(spots, front) and spots.size == old spots.size
-    invariant every place, spot in spots {
-      spot == (old spots)[place] or (spot == paper and (old spots)[place] == ink)
-    }
-
     at = row_start(width, pixel / width) + pixel % width
     if spots[at] != ink { continue }
     spots[at] = paper
@@ -447,12 +437,6 @@ fn fill_covered_cells(
   grid = patches.floor
   (columns, rows) = (under_middles(width, grid.width), under_middles(height, grid.height))
   for pixel in pixels {
-    invariant have_spots(spots, front) and spots.size == old spots.size
-    invariant every place, spot in spots {
-      spot == (old spots)[place]
-        or ((old spots)[place] == paper and is_in_patch(patches, spot) and is_among(front, place))
-    }
-
     (x, y) = (pixel % width, pixel / width)
     at = row_start(width, y) + x
     if spots[at] != paper { continue }

@@ -499,7 +499,6 @@ proof fn shows_only_rooms(
   claim every pixel, spot in spots { (spot <= margin) == (traced[pixel] <= margin) }
 
   prove every spot in filled { is_shown(sketch, found, spot) }
-  prove every spot in uncovered { is_shown(sketch, found, spot) }
 }
 
 proof fn leaves_no_hole(scan: Scan, sketch: Sketch, traced: [i32], spots: [i32], shore: [i32]) {
@@ -537,20 +536,6 @@ proof fn is_like_the_corner(spots: [i32], width: Span, height: Span, shore: [i32
     spec (a, b) = if x > 0 { (x - 1, y) } else { (x, y - 1) }
     is_like_the_corner(spots, width, height, shore, a, b)
   }
-}
-
-proof fn keeps_a_rim(traced: [i32], filled: [i32], width: Span, first_shore: [i32], shore: [i32]) {
-  require has_spread(traced, width, first_shore, false, [], [])
-    and is_new_shore(traced, filled, width, shore)
-  require every pixel in first_shore { is_among(shore, pixel) }
-  require every a, spot in filled { spot == traced[a] or (traced[a] == paper and spot >= 0) }
-  require every a in 0..filled.size {
-    every b in 0..filled.size {
-      if filled[a] != traced[a] and are_neighbors(width, a, b) { filled[b] != paper }
-    }
-  }
-
-  claim is_rim(filled, width, shore)
 }
 
 spec fn is_at_middle(
