@@ -218,3 +218,35 @@ test "Escape or another tool drops a fence that the keys have begun" {
     expect fences_shown(tab) == 0 and tab.is_disabled("Undo")
   }
 }
+
+test "a tap on hatching that a fence closed off still counts once it's down, and after a reload" {
+  set_time_limit(2m)
+  var blocks: List<Block> = [Block { left: 300, top: 598, right: 700, bottom: 600 }]
+  for x in 300..700 by 6 {
+    blocks.push(Block { left: x, top: 400, right: x + 3, bottom: 600 })
+  }
+
+  tab = Sheet { width: 1000, height: 1000, blocks }.open()
+  use_fence(tab, [(280, 410), (720, 410)])
+
+  // This is on a stroke, which is a wall again when the fence is down.
+  fill(tab, green, 500, 500)
+  expect colors(tab, [(400, 500), (100, 100)]) == [green, "blank"]
+  click_and_settle(tab, "Take down all the fences")
+  expect colors(tab, [(400, 500), (100, 100)]) == [green, green]
+  tab.reload()
+  settle(tab)
+  expect colors(tab, [(400, 500), (100, 100)]) == [green, green]
+}
+
+test "a fence waits its turn behind a scribble, and undo takes them back in that order" {
+  set_time_limit(2m)
+  tab = open_box()
+  tab.type("Any color", "#{red}")
+  tab.type("Stick length", "40")
+  steps.release_dog(tab, places([(500, 500)]))
+  tab.click("Fence")
+  steps.release_dog(tab, places(across_the_gap))
+  click_and_settle(tab, "Undo")
+  expect fences_shown(tab) == 0 and colors(tab, [(500, 500), (100, 100)]) == [red, red]
+}
