@@ -11,7 +11,7 @@ It's written in Stet, whose pages are experimental. It has only been tried in Ch
 
 ## Using it
 
-- **Pick a color and scribble.** Fill colors each room that you scribble in. Share makes your color race the one that's there, which helps where a line is missing. Wipe clears a room.
+- **Pick a color and scribble.** Fill colors each room that you scribble in. Share makes your color race the one that's there. Wipe clears a room.
 - **Fence** closes a gap by hand. Drag to put one up, and the rooms are found again as if a fine line were there. Tap one to take it down, or press the button that takes down all of them. Fences show while Fence is the tool or the gaps are shown, and never in a saved picture.
 - **Change the stick** at any time, and the whole picture is worked out again from your scribbles. A switch shows the gaps that are holding color back. The sketch called Six doors is for trying sticks on.
 - **Let the pack finish** colors every room that's left.
@@ -28,7 +28,9 @@ All of that happens on a grid, which may be coarser than the picture. So the pic
 
 Paper that can't be traced to any room is *sealed*. Where close hatching has sealed a lot of it, that's a *patch*, which is one more room. Scribbles and dogs meet a patch as if its strokes had been rubbed out.
 
-The code for that is in site/src/rules, and reads best in this order: scan, walls, sketch, walking, race, plan, layer, tracing, patches, scribble. The words that its claims use are defined in walking, lines, sides and hatching, and the longer proofs are in rules/proofs. site/src/studio.stet has the state, errands.stet keeps the changes to it in order, views/ has the views, and gallery/ has the samples.
+A *fence* is inked onto copies of the scan and the grid, and the rooms are found on those. The tracing then gives back the paper that it covered, before any color goes under a line.
+
+The code for that is in site/src/rules, and reads best in this order: scan, walls, sketch, walking, race, plan, layer, tracing, patches, scribble, fence, fencing, footing. The words that its claims use are defined in walking, lines, sides and hatching, and the longer proofs are in rules/proofs. site/src/studio.stet has the state, errands.stet keeps the changes to it in order, views/ has the views, and gallery/ has the samples.
 
 ## The rules, and how each is checked
 
@@ -57,8 +59,20 @@ A spot is one pixel of the grid. It's *in the open* if the stick fits there with
 - Proved: at any stick, each patch adds just one room. It takes none of another room's own paper, and every spot outside a patch stays in the room that it was in.
 - Proved: all of a patch's sealed paper shows its color, and no paper that's joined to another room does. A tap on a spot of a patch, whose middle is sealed paper, means no other room.
 - Proved: the only ink that's rubbed out for scribbles and dogs is a patch's, where it has no paper beside it but that patch's. The rest is still in their way.
-- Proved: a scribble changes the dabs of only the rooms that it leaves fresh ones in, or wipes.
+- Proved: a scribble changes the dabs of only the rooms that it leaves fresh ones in, or wipes. A dab that's under a fence goes with the room that it counts for.
 - Checked each time that patches are added to a plan: that they add no wall to its sketch, and take none from outside themselves.
+
+**Color never crosses a fence into another room, or gets round its end through a gap narrower than the stick.**
+- Proved: a fence's pixels are an unbroken chain through all its points. Each one that's on the page is ink on the scan that's traced, and its spot is a wall that's in no patch and is never rubbed out. No ink is lost from that scan. So the proofs above hold with fences for lines, which leaves out the paper in a fence's own spots.
+- Proved: a dab only counts from paper that's in a room. One that's on a room's own paper or a patch's floor always counts, and for that room.
+- Only tested: that the chain keeps to the stroke between its points, that the colors meet on it, and that none gets to the paper under a fence from behind a line.
+- Only tested: that a fence right across a patch splits it, and that one which stops inside doesn't.
+- Only tested: that a dab or a tap that's under a fence counts for one side.
+
+**Putting up a fence and taking it down leaves every pixel as it was.**
+- Proved: it gives back the very same coloring.
+- Proved: a tap takes down the fence whose distance is least, the newest if they tie, and none beyond 8 screen pixels. Measuring the distances is only tested.
+- Only tested: that the same coloring gives the same pixels, on the screen and when it's saved, even if the sketch was opened again in between.
 
 **Every filled pixel has exactly one color, and a disputed corner goes to the area that reaches it first.**
 - Proved: each spot is clear, or solid in the color of one dab. A room that has a dab has no clear spot. If the page has a wide spot at all, every spot and every pixel of the scan is in some room.
@@ -70,11 +84,11 @@ A spot is one pixel of the grid. It's *in the open* if the stick fits there with
 **The line drawing is never changed.**
 - Proved: measuring a sketch and finding its rooms leave its ink as it was. No other module can write to it.
 - Checked by the compiler: only line_art.stet can reach the picture's own canvas. It hands that to canvases.stet to be copied, and that neither draws on it is only tested.
-- Only tested: that no pixel of the lines on the screen changes, after each tool, the pack, a new stick, Wipe all and Undo. The same script checks that the saved picture is the lines over the saved layer, pixel for pixel, and that a blank layer has no lines in it. Another checks that a picture which has to be shrunk keeps every hairline.
+- Only tested: that no pixel of the lines on the screen changes, after each tool, the pack, a new stick, Wipe all and Undo. The same script checks that the saved picture is the lines over the saved layer, pixel for pixel, and that a blank layer has no lines or fences in it. Another checks that a picture which has to be shrunk keeps every hairline.
 
 **The page uses those rules.** Stet's claims about a page's handlers are experimental.
 - Proved: a scribble goes through them with its own stroke, color and tool, and starts from the dabs that are there. The pack only adds dabs. Nothing but those two and Wipe all calls `set_dabs`. Removing a sketch erases it and its colors only after a yes. The demo scribbles only on the garden.
-- Checked by the compiler: scribbles, the pack, Wipe all, Undo, Redo and Save all go through one queue.
+- Checked by the compiler: scribbles, fences, the pack, Wipe all, Undo, Redo and Save all go through one queue.
 - Only tested: that each of those is carried out and kept, in the order that they were asked for, and before another sketch opens. The claims would pass a handler that did nothing.
 - Only tested: the other ways in which the dabs change, which are undo, opening a picture and following another tab.
 - Only tested: that the workers' scan, sketch, plan and tracing all belong to the picture that's open, and that the layer's bytes reach the screen and both saved pictures. The scripts in test/ compare every pixel of those with a paint bucket's answer.
@@ -92,16 +106,18 @@ Everything else is only tested: telling ink from paper, whether a scribble means
 - A scribble that slips a little over a line doesn't color the next room. One in a corner starts the dog at the nearest spot that it can walk to where the stick fits. That goes for Share too, so to give a narrow arm of a room its own color, shorten the stick until it fits there.
 - **A fence** is a wall on each of the stick's pixels that its stroke runs over. It's never dust or hatching, and its colors meet on the stroke. Each part of a room that it splits keeps the scribbles that lie in it. No fence moves or removes a scribble, so taking one down gives back the picture that was there.
 - A tap with Fence takes down the nearest one within 8 screen pixels, or the newest if they tie. Wipe and Wipe all leave fences standing. Putting one up, taking one down and taking all down are each a step for Undo.
-- A fence splits a patch if it gets to the outline on both sides. One that stops short inside a patch doesn't, since no gap does. It can also make a patch, by closing off hatching that was open to a room.
-- **A piece that's too small to be a patch** is one with no square of 8 left that's clear of fences. It isn't a room, and nor is any other piece under 3 across. Where the fence cut through its paper, it takes the color from across the fence. The rest of it is lone specks and slivers.
-- A dab or a tap that's under a fence counts for one side, and never for a room behind a line. So where fences leave a dab no room on its own side of the lines, it colors nothing until they come down.
+- A fence splits a patch if it gets to the outline on both sides. One that stops short inside a patch doesn't, however small the gap, since a patch is one room at any stick. It can also make a patch, by closing off hatching that was open to a room.
+- **A piece that's too small to be a patch** is one with no square of 8 left that's clear of fences. It isn't a room, and nor is any other piece under 3 across. Where the fence cut through its paper, it takes the color from across the fence. The rest of it is lone specks and slivers, and a dab in one of those colors nothing while the fence stands.
+- A dab or a tap that's under a fence counts for one side. A dab whose stick is caught on a fence starts its dog where the stick fits, as one in a corner does. Where fences cut a dab's whole room to slivers, it colors nothing until they come down, since the nearest room is behind a line.
+- A scribble is kept only where the stick fitted. So a part that a fence cuts off goes blank if the scribble only ran along its edge, or into a corner of it.
+- A press that moves no more than 4 screen pixels is a tap, or 10 for a finger, so zoom in to draw a shorter fence.
 - While the rooms are being found, a scribble or a Save waits for them, and whatever you do next waits its turn. Only the stick changes at once.
 - Removing a sketch closes it in every tab.
 - Your own picture is scaled to a grid of one to two million pixels, at most 2,000 along a side, and the stick is measured in those. Gaps are rounded to the grid too, so one in a hairline that's a fraction of a spot narrower than the stick may let it through. The picture is saved at its own size, up to 8,192 along a side. In a larger one every line is still a wall, but a hairline comes out paler, and a crack of a pixel or two may close up.
 - Ink is whatever is under 72% as bright as the brightest tenth of the page, so a photo with shadows on it won't work well, and dark toned paper with a wide white margin counts as ink. It's looked for at the picture's own size, and a line is a wall however fine it is.
 - **Dust** is ink that fits in a square one of the stick's pixels across, and has no other ink within half that. Both are rounded up, so on an A4 page they're 5 and 3 pixels at 600 dpi, and 3 and 2 at 300. Dust isn't a wall, with one exception for dotted lines: a speck that's heavy enough to be ink on the grid stays there if it has other ink within five such squares. A picture that's no larger than the grid has no dust.
 - A coloring that was kept before fine lines were seen opens with each dab on the side of the line that it was put on. A dab that's now sealed in a lone sliver is dropped, and one in a patch colors the patch.
-- An A4 page at 600 dpi opens in three to five seconds, and saves in about one and a half. A hatched shadow adds about a second to opening it, and hatching from edge to edge doubles the time.
+- An A4 page at 600 dpi opens in three to five seconds, and saves in about one and a half. A hatched shadow adds about a second to opening it, and hatching from edge to edge doubles the time. A fence across a gap takes effect in about two thirds of the time that its page takes to open. One from corner to corner, or on a page that's hatched all over, takes nearly as long as opening, and so can a scrawl that makes hundreds of rooms, or longer.
 - Rooms are found in a worker, but a race is run on the page's thread. On a test scan with 4,000 rooms, letting the pack finish paused the page for two seconds.
 
 ## Stet's parts
