@@ -55,7 +55,7 @@ A spot is one pixel of the grid. It's *in the open* if the stick fits there with
 - Only tested: which side's color goes under a line, or into a lone speck or sliver.
 
 **A patch of close hatching is one room, and coloring it changes no other.**
-- Proved: the patches that are found are just those that the rule under Choices and limits gives. None is missed, and two are one only if a chain of sealed paper and the ink near it links them.
+- Proved: the patches that are found are just those that the rule under Choices and limits gives. None is missed, and two are one only if a chain of sealed paper and the ink near it links them. Where there are fences, that rule leaves out the spots that they cut, and finding the ink that's cut beyond a fence's end is only tested.
 - Proved: at any stick, each patch adds just one room. It takes none of another room's own paper, and every spot outside a patch stays in the room that it was in.
 - Proved: all of a patch's sealed paper shows its color, and no paper that's joined to another room does. A tap on a spot of a patch, whose middle is sealed paper, means no other room.
 - Proved: the only ink that's rubbed out for scribbles and dogs is a patch's, where it has no paper beside it but that patch's. The rest is still in their way.

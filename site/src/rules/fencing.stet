@@ -32,7 +32,7 @@ pub fn Fencing.new(fences: [Fence], scan: Scan, width: Side, height: Side) -> Fe
   }
 
   claim lists_paper(result.covered, result.is_fence, scan, width, height, scan.height)
-  claim if fences.is_empty() { result.covered.is_empty() }
+  claim if fences.is_empty() { identical(result, no_fences()) }
 
   if fences.is_empty() { return no_fences() }
   (columns, rows) = (under_middles(scan.width, width), under_middles(scan.height, height))
@@ -182,6 +182,7 @@ pub fn Fencing.walls(self, take bold: Scan, take scan: Scan) -> List<List<Bool>>
 pub fn Fencing.cuts(self, sketch: Sketch, has_sealed: [Bool], is_open: [Bool]) -> List<Bool> {
   require has_sealed.size == sketch.size()
   claim every spot, is_fence in @is_fence { result.get(spot) == true or not is_fence }
+  claim if identical(self, no_fences()) { result.is_empty() }
 
   var is_cut = @is_fence
   if @ends.is_empty() { return is_cut }

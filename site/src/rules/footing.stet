@@ -39,6 +39,9 @@ pub spec fn may_count_from(tracing: Tracing, plan: Plan, spot: Int, counted: Int
 }
 
 pub fn Footing.of(self, dab: Dab) -> Dab? {
+  claim if result is some(counted) { counted.color == dab.color }
+  claim if identical(self, undisturbed()) { result == dab }
+
   Dab { spot: try Size.of(@moves.get(dab.spot) else dab.spot), color: dab.color }
 }
 

@@ -76,6 +76,7 @@ pub fn Tracing.new(scan: Scan, sketch: Sketch, fencing: Fencing = no_fences()) -
   require scan.width >= sketch.width and scan.height >= sketch.height
   claim identical(result.scan, scan) and identical(result.sketch, sketch)
   claim every spot, is_fence in fencing.is_fence { result.is_cut_at(spot) or not is_fence }
+  claim if identical(fencing, no_fences()) { result.is_cut.is_empty() }
 
   (width, height) = (scan.width, scan.height)
   var spots = seeded(scan, sketch)
