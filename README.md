@@ -14,6 +14,7 @@ It's written in Stet, whose pages are experimental. It has only been tried in Ch
 - **Pick a color and scribble.** Fill colors each room that you scribble in. Share makes your color race the one that's there. Wipe clears a room.
 - **Fence** closes a gap by hand. Drag to put one up, and the rooms are found again as if a fine line were there. Tap one to take it down, or press the button that takes down all of them. Fences show while Fence is the tool or the gaps are shown, and never in a saved picture.
 - **Change the stick** at any time, and the whole picture is worked out again from your scribbles. A switch shows the gaps that are holding color back. The sketch called Six doors is for trying sticks on.
+- **Ignore blue pencil** is a switch for ink that's on top of a rough in blue. While it's on, the pencil is paper to the dogs. It still shows on the screen and in the whole picture that's saved.
 - **Let the pack finish** colors every room that's left.
 - **Sketches** has four samples and a pad to draw on. You can also open, drop or paste a picture of your own. Your sketches, colors and fences stay in the browser, and so do the lines on the pad.
 - **Save** gives a PNG of the whole picture, or of just the color layer.
@@ -111,6 +112,10 @@ Everything else is only tested: telling ink from paper, whether a scribble means
 - A dab or a tap that's under a fence counts for one side. A dab whose stick is caught on a fence starts its dog where the stick fits, as one in a corner does. Where fences cut a dab's whole room to slivers, it colors nothing until they come down, since the nearest room is behind a line.
 - A scribble is kept only where the stick fitted. So a part that a fence cuts off goes blank if the scribble only ran along its edge, or into a corner of it.
 - A press that moves no more than 4 screen pixels is a tap, or 10 for a finger, so zoom in to draw a shorter fence.
+- **Blue pencil** is any pixel whose hue is from 190° to 225°, and whose blue part alone is too bright to be ink. On white paper that's a blue part of 183 (#b7) or more, as in #a4dded, #7fb8e6, #5aa0e0 and #4a90d9. So pencil is paper however lightly it's laid on, and ink that's drawn over it is still ink.
+- The rule goes by color alone. It takes a bright blue pen for pencil, and a pale bluish grey, and a dark blue hairline of that hue if it has come out pale. Navy, steel blue (#4682b4), pure blue (#0000ff), violet and turquoise are still lines. So is pencil that strongly tinted paper or a wash has pushed out of those hues, or darkened.
+- The switch starts off, and is kept with each sketch's colors. Each turn is a step for Undo, and no turn moves or removes a scribble.
+- **A scribble that's on the pencil colors nothing while the switch is off,** since the nearest paper may be behind an inked line. That goes dab by dab, so the parts beside the pencil color the rooms that they're in, and one in a patch of pencil hatching colors the patch. A dab that colors nothing is kept, even if you fill or wipe the rooms round it, and counts again when the switch is on. Only Wipe all removes it meanwhile.
 - While the rooms are being found, a scribble or a Save waits for them, and whatever you do next waits its turn. Only the stick changes at once.
 - Removing a sketch closes it in every tab.
 - Your own picture is scaled to a grid of one to two million pixels, at most 2,000 along a side, and the stick is measured in those. Gaps are rounded to the grid too, so one in a hairline that's a fraction of a spot narrower than the stick may let it through. The picture is saved at its own size, up to 8,192 along a side. In a larger one every line is still a wall, but a hairline comes out paler, and a crack of a pixel or two may close up.
