@@ -112,8 +112,8 @@ Everything else is only tested: telling ink from paper, whether a scribble means
 - A dab or a tap that's under a fence counts for one side. A dab whose stick is caught on a fence starts its dog where the stick fits, as one in a corner does. Where fences cut a dab's whole room to slivers, it colors nothing until they come down, since the nearest room is behind a line.
 - A scribble is kept only where the stick fitted. So a part that a fence cuts off goes blank if the scribble only ran along its edge, or into a corner of it.
 - A press that moves no more than 4 screen pixels is a tap, or 10 for a finger, so zoom in to draw a shorter fence.
-- **Blue pencil** is any pixel whose hue is from 190° to 225°, and whose blue part alone is too bright to be ink. On white paper that's a blue part of 183 (#b7) or more, as in #a4dded, #7fb8e6, #5aa0e0 and #4a90d9. So pencil is paper however lightly it's laid on, and ink that's drawn over it is still ink.
-- The rule goes by color alone. It takes a bright blue pen for pencil, and a pale bluish grey, and a dark blue hairline of that hue if it has come out pale. Navy, steel blue (#4682b4), pure blue (#0000ff), violet and turquoise are still lines. So is pencil that strongly tinted paper or a wash has pushed out of those hues, or darkened.
+- **Blue pencil** is any pixel whose hue is from 190° to 225°, and whose blue part alone is too bright to be ink. On white paper that's a blue part of 183 (#b7) or more, as in #a4dded, #7fb8e6, #5aa0e0 and #4a90d9. So pencil is paper however lightly it's laid on, and black ink that's drawn over it is still ink, however fine.
+- The rule goes by color alone. It takes a bright blue pen for pencil, and a pale bluish grey, and a dark blue hairline that has come out pale, if it has such a hue or lies on the pencil. Solid navy, steel blue (#4682b4), pure blue (#0000ff), violet and turquoise are still lines. So is pencil that strongly tinted paper or a wash has pushed out of those hues, or darkened.
 - The switch starts off, and is kept with each sketch's colors. Each turn is a step for Undo, and no turn moves or removes a scribble.
 - **A scribble that's on the pencil colors nothing while the switch is off,** since the nearest paper may be behind an inked line. That goes dab by dab, so the parts beside the pencil color the rooms that they're in, and one in a patch of pencil hatching colors the patch. A dab that colors nothing is kept, even if you fill or wipe the rooms round it, and counts again when the switch is on. Only Wipe all removes it meanwhile.
 - While the rooms are being found, a scribble or a Save waits for them, and whatever you do next waits its turn. Only the stick changes at once.

@@ -69,7 +69,7 @@ fn scan_of(picture: ImageBitmap, grid_width: Int, grid_height: Int) -> Frozen<Sc
     }
   }
 
-  Frozen.of(scanner.finish().enlarged(max(width, grid_width), max(height, grid_height)))
+  Frozen.of(scanner.finish().0.enlarged(max(width, grid_width), max(height, grid_height)))
 }
 
 pub fn title_of(file_name: Str) -> Text {

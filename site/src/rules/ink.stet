@@ -3,13 +3,17 @@
 // A pixel is ink if it's darker than this many hundredths of the paper's brightness.
 const ink_percent = 72
 
-// `bytes` has red, green, blue and opacity for each pixel of a picture that's nowhere clear.
-pub fn grey_at(bytes: [u8], spot: Int) -> u8 {
-  u8((3 * Int(bytes[spot * 4]) + 6 * Int(bytes[spot * 4 + 1]) + bytes[spot * 4 + 2]) / 10)
+// This grey is paper on any page, and so is any lighter one.
+pub const always_paper = 255 * ink_percent / 100
+
+pub fn grey_of(red: u8, green: u8, blue: u8) -> u8 {
+  u8((3 * Int(red) + 6 * Int(green) + blue) / 10)
 }
 
 // Any grey below this is ink, on a page that has so many pixels of each grey.
 pub fn ink_limit(counts: [Int; 256]) -> Int {
+  claim result <= always_paper
+
   // Even on a page that's all black, black isn't paper.
   max(paper_brightness(counts) * ink_percent / 100, 40)
 }

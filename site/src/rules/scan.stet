@@ -1,5 +1,6 @@
 // A picture's ink, pixel by pixel. Scaling the picture to the dog's grid would fade its fine lines.
-import ./ink { grey_at, ink_limit }
+import ./ink { always_paper, grey_of, ink_limit }
+import ./pencil { filtered_grey }
 import ./scaling { Span, under_middles }
 
 const white = 255
@@ -9,13 +10,14 @@ pub type Scan { pub readonly width: Span, pub readonly height: Span, greys: List
   claim @greys.size == @width * @height and @limit > black
 
 // A picture that's small enough to be read as one tile.
-pub fn Scan.new(bytes: [u8], width: Span, height: Span) -> Scan {
+pub fn Scan.new(bytes: [u8], width: Span, height: Span, ignores_pencil: Bool = false) -> Scan {
   require bytes.size == 4 * width * height
   claim result.width == width and result.height == height
 
   var scanner = Scanner(width, height, width, height)
   scanner.read_tile(0, 0, width, height, bytes)
-  scanner.finish()
+  (with_pencil, without_pencil) = scanner.finish()
+  if ignores_pencil { without_pencil } else { with_pencil }
 }
 
 // Pixels are numbered row by row from the top left.
@@ -72,9 +74,11 @@ pub type Scanner {
   columns: List<i32>,
   rows: List<i32>,
   greys: List<u8>,
+  // The same while blue pencil is ignored.
+  filtered: List<u8>,
   counts: [Int; 256] = [0; 256],
 }
-  claim @greys.size == @width * @height
+  claim @greys.size == @filtered.size == @width * @height
 
 pub fn Scanner.new(
   picture_width: Size,
@@ -90,24 +94,32 @@ pub fn Scanner.new(
     columns: under_middles(picture_width, width),
     rows: under_middles(picture_height, height),
     greys: List.filled(width * height, u8(white)),
+    filtered: List.filled(width * height, u8(white)),
   }
 }
 
-// `bytes` has four for each pixel of a tile that's nowhere clear.
+// `bytes` has red, green, blue and opacity for each pixel of a tile that's nowhere clear.
 pub fn Scanner.read_tile(edit self, left: Int, top: Int, width: Span, height: Span, bytes: [u8]) {
   for y in 0..height {
     row_start = @rows[top + y] * @width
     row = bytes[y * width * 4..(y + 1) * width * 4]
     for x, column in @columns[left..left + width] {
-      grey = grey_at(row, x)
+      (red, green, blue) = (row[x * 4], row[x * 4 + 1], row[x * 4 + 2])
+      grey = grey_of(red, green, blue)
       @counts[grey] += 1
-      if grey < @greys[row_start + column] { @greys[row_start + column] = grey }
+      if grey >= always_paper { continue }
+      pixel = row_start + column
+      @greys[pixel] = min(@greys[pixel], grey)
+      @filtered[pixel] = min(@filtered[pixel], filtered_grey(red, green, blue))
     }
   }
 }
 
-pub fn Scanner.finish(take self) -> Scan {
-  Scan { width: @width, height: @height, limit: u8(ink_limit(@counts)), greys: take @greys }
+// The picture with its blue pencil, and without. Both judge ink against the same paper.
+pub fn Scanner.finish(take self) -> (Scan, Scan) {
+  (width, height, limit) = (@width, @height, u8(ink_limit(@counts)))
+  with_pencil = Scan { width, height, limit, greys: take @greys }
+  (with_pencil, Scan { width, height, limit, greys: take @filtered })
 }
 
 pub fn Scan.enlarged(take self, width: Span, height: Span) -> Scan {

@@ -16,9 +16,11 @@ test "a pixel of ink is never lost when a picture is shrunk" (x: Coordinate, y: 
     scanner.read_tile(left, 0, 12, 24, pictured(12, 24, (a, b) => left + a == x and b == y))
   }
 
-  scan = scanner.finish()
-  expect ink_count(scan) == 1
-  expect scan.is_ink_at((2 * x + 1) * 7 / 48, (2 * y + 1) * 5 / 48)
+  (with_pencil, without_pencil) = scanner.finish()
+  for scan in [with_pencil, without_pencil] {
+    expect ink_count(scan) == 1
+    expect scan.is_ink_at((2 * x + 1) * 7 / 48, (2 * y + 1) * 5 / 48)
+  }
 }
 
 test "ink is judged against the paper at the picture's own size" {
@@ -26,7 +28,7 @@ test "ink is judged against the paper at the picture's own size" {
   var scanner = Scanner(4, 1, 2, 1)
   greys: List<u8> = [255, 182, 183, 255]
   scanner.read_tile(0, 0, 4, 1, greys.flat_map(grey => [grey, grey, grey, 255]))
-  scan = scanner.finish()
+  (scan, _) = scanner.finish()
   expect scan.is_ink(0) and not scan.is_ink(1)
 }
 
