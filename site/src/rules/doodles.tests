@@ -2,7 +2,7 @@
 import random
 import ./color { Color }
 import ./fence { Fence }
-import ./footing { Footing }
+import ./footing { Footing, spots_on_pencil }
 import ./layer { Dab, blank, paint }
 import ./pack { dabs_for_the_rest }
 import ./plan { Plan }
@@ -28,8 +28,13 @@ type PictureWidth = Int where grid_width <= it <= 190
 data Doodle { scan: Scan, plan: Plan, tracing: Tracing }
 
 fn doodle(seed: u32, width: PictureWidth, stick: Stick, fences: [Fence] = []) -> Doodle {
-  height = width * grid_height / grid_width
-  ink = doodled(seed, width, height)
+  opened(doodled(seed, width, height_for(width)), width, stick, fences)
+}
+
+fn height_for(width: PictureWidth) -> Int { width * grid_height / grid_width }
+
+fn opened(ink: [Bool], width: PictureWidth, stick: Stick, fences: [Fence]) -> Doodle {
+  height = height_for(width)
   scan = scanned(width, height, (x, y) => ink[y * width + x])
   (tracing, plan) =
     open_picture(scaled_to(scan, grid_width, grid_height), scan, stick, fences: fences)
@@ -280,4 +285,47 @@ test "the pack colors every room that fences have made" (
   dabs = dabs_for_the_rest(page.plan, [], none)
   expect page.plan.rooms.is_empty()
     or not page.layer(Footing(page.tracing, page.plan, dabs).all(dabs)).has(blank)
+}
+
+// A doodle that's inked over another in blue pencil, with the pencil and without it.
+fn over_pencil(seed: u32, width: PictureWidth, stick: Stick) -> (Doodle, Doodle) {
+  ink = doodled(seed, width, height_for(width))
+  pencil = doodled(seed +% 1, width, height_for(width))
+  both = List.filled_by(ink.size, pixel => ink[pixel] or pencil[pixel])
+  (opened(both, width, stick, []), opened(ink, width, stick, []))
+}
+
+test "no turn of the switch makes a dab count behind an inked line" (
+  seed: u32,
+  width: PictureWidth,
+  stick: ChosenStick,
+) {
+  (off, on) = over_pencil(seed, width, stick)
+  regions = on.regions()
+  for (before, after) in [(on, off), (off, on)] {
+    for spot in 0..before.plan.room_of.size {
+      region = regions[on.middle(spot)]
+      if region == nobody or not before.plan.is_roomy(spot) { continue }
+      if not before.tracing.can_hold_dab(before.plan, spot) { continue }
+      dabs = [Dab { spot, color: red }]
+      on_pencil = spots_on_pencil(after.scan, on.scan, after.plan.sketch, dabs)
+      counted =
+        Footing(after.tracing, after.plan, dabs, on_pencil: on_pencil).of(dabs[0]) else continue
+
+      // A patch has the paper on both sides of its strokes.
+      if after.plan.is_spare[counted.spot] { continue }
+      expect (spot, [region, nobody].has(regions[on.middle(counted.spot)])) == (spot, true)
+    }
+  }
+}
+
+test "a dab on broad pencil beside an inked line colors nothing, and one off the pencil counts" {
+  lines = List.filled_by(grid_width * grid_height, spot => spot % grid_width == 20)
+  both = List.filled_by(lines.size, spot => 20 <= spot % grid_width <= 30)
+  (off, on) = (opened(both, grid_width, 2, []), opened(lines, grid_width, 2, []))
+  (buried, clear) = (on.tap(10 * grid_width + 22), on.tap(10 * grid_width + 35))
+  dabs = buried + clear
+  on_pencil = spots_on_pencil(off.scan, on.scan, off.plan.sketch, dabs)
+  expect dabs.size == 2
+  expect Footing(off.tracing, off.plan, dabs, on_pencil: on_pencil).all(dabs) == clear
 }

@@ -1,9 +1,12 @@
-// Where the dabs count from while fences are in their way. The dabs that are kept never move, so
-// each is where it was when a fence comes down.
+// Where the dabs count from while fences or blue pencil are in their way. The dabs that are kept
+// never move, so each is where it was when a fence comes down, or the pencil is ignored again.
 import ./layer { Dab }
 import ./plan { Plan }
 import ./race { nobody }
+import ./scaling { under_middles }
+import ./scan { Scan }
 import ./scribble { nearest_roomy_spot }
+import ./sketch { Sketch }
 import ./tracing { Tracing }
 
 // For each spot whose dabs count from another, that spot, or `nobody` if they don't count at all.
@@ -12,7 +15,8 @@ pub type Footing { moves: Map<Int, Int> = Map() }
 // Every dab counts from its own spot.
 pub fn undisturbed() -> Footing { Footing {} }
 
-pub fn Footing.new(tracing: Tracing, plan: Plan, dabs: [Dab]) -> Footing {
+// `on_pencil` has the spots of any dabs that blue pencil now covers.
+pub fn Footing.new(tracing: Tracing, plan: Plan, dabs: [Dab], on_pencil: Set<Int> = Set()) -> Footing {
   // A dab only counts from paper. One that's in a room or a patch always counts, and for that one.
   claim every dab in dabs {
     may_count_from(tracing, plan, dab.spot, result.of(dab)?.spot)
@@ -25,11 +29,26 @@ pub fn Footing.new(tracing: Tracing, plan: Plan, dabs: [Dab]) -> Footing {
       moves.has(seen.spot) or may_count_from(tracing, plan, seen.spot, seen.spot)
     }
 
-    spot = start_for(tracing, plan, dab.spot) else nobody
+    // Pencil can be broad, and then the nearest paper may be behind an inked line.
+    is_buried = on_pencil.has(dab.spot) and not tracing.can_hold_dab(plan, dab.spot)
+    spot = if is_buried { nobody } else { start_for(tracing, plan, dab.spot) else nobody }
     if spot != dab.spot { moves[dab.spot] = spot }
   }
 
   Footing { moves }
+}
+
+// The spots of the dabs that have blue pencil at their middle.
+pub fn spots_on_pencil(with_pencil: Scan, without_pencil: Scan, grid: Sketch, dabs: [Dab]) -> Set<Int> {
+  columns = under_middles(grid.width, with_pencil.width)
+  rows = under_middles(grid.height, with_pencil.height)
+  var spots = Set<Int>()
+  for dab in dabs {
+    (x, y) = (columns[dab.spot % grid.width], rows[dab.spot / grid.width])
+    if with_pencil.is_ink_at(x, y) and not without_pencil.is_ink_at(x, y) { spots.add(dab.spot) }
+  }
+
+  spots
 }
 
 pub spec fn may_count_from(tracing: Tracing, plan: Plan, spot: Int, counted: Int?) -> Bool {
