@@ -17,7 +17,14 @@ import ./views/stick_panel { StickPanel }
 
 // These hold for every handler, action and task.
 claim never uses studio.set_dabs except [studio.release_dog, studio.release_pack, studio.wipe_all]
-claim never uses studio.change_fences except [studio.put_up, studio.take_down, studio.take_all_down]
+
+claim never uses studio.change_walls except [
+  studio.put_up,
+  studio.take_down,
+  studio.take_all_down,
+  studio.turn_switch,
+]
+
 claim before studio.forget(_) { dialog.confirm returned true }
 claim before library.erase(_) { dialog.confirm returned true }
 
@@ -28,6 +35,7 @@ claim never uses studio.wipe_all except [errands.run]
 claim never uses studio.put_up except [errands.run]
 claim never uses studio.take_down except [errands.run]
 claim never uses studio.take_all_down except [errands.run]
+claim never uses studio.turn_switch except [errands.run]
 claim never uses studio.step_back except [errands.run]
 claim never uses studio.step_forward except [errands.run]
 claim never uses downloads.save except [errands.run]

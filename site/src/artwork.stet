@@ -23,20 +23,27 @@ pub data Artwork {
   title: Text,
   lines: LineArt,
   scan: Frozen<Scan>,
+  scan_without_pencil: Frozen<Scan>,
   width: Side,
   height: Side,
   // A picture of the colors that the dogs choose when they're left to finish.
   suggestions: OffscreenCanvas? = none,
 }
 
+pub fn Artwork.scan_for(self, ignores_pencil: Bool) -> Frozen<Scan> {
+  if ignores_pencil { @scan_without_pencil } else { @scan }
+}
+
 pub fn from_sample(sample: Sample) -> Artwork {
   shapes = shapes_of(sample)
   bitmap = inked(shapes, 2.0).transfer_to_image_bitmap()
+  (scan, scan_without_pencil) = scans_of(bitmap, sheet_width, sheet_height)
   Artwork {
     key: sample.name,
     title: sample.title,
     lines: LineArt(bitmap),
-    scan: scan_of(bitmap, sheet_width, sheet_height),
+    scan,
+    scan_without_pencil,
     width: sheet_width,
     height: sheet_height,
     suggestions: colored(shapes),
@@ -48,13 +55,26 @@ pub fn from_file(key: Str, file: File) -> Artwork? {
   bitmap = await window.create_image_bitmap(file) catch _ { return none }
   lines = LineArt(bitmap)
   (width, height) = grid_for(lines.width, lines.height)
-  scan = scan_of(bitmap, width, height)
+  (scan, scan_without_pencil) = scans_of(bitmap, width, height)
   bitmap.close()
-  Artwork { key, title: title_of(Files.name(file)), lines, scan, width, height }
+  Artwork {
+    key,
+    title: title_of(Files.name(file)),
+    lines,
+    scan,
+    scan_without_pencil,
+    width,
+    height,
+  }
 }
 
-// The scan is of the size that's saved, or of the grid's if that's larger.
-fn scan_of(picture: ImageBitmap, grid_width: Int, grid_height: Int) -> Frozen<Scan> {
+// The scans with blue pencil and without. They're of the size that's saved, or of the grid's if
+// that's larger.
+fn scans_of(
+  picture: ImageBitmap,
+  grid_width: Int,
+  grid_height: Int,
+) -> (Frozen<Scan>, Frozen<Scan>) {
   (width, height) = shrunk(picture.width, picture.height, longest_picture)
   var scanner = Scanner(picture.width, picture.height, width, height)
   pen = OffscreenCanvas(tile_side, tile_side).get_context("2d", will_read_frequently: true)
@@ -69,7 +89,12 @@ fn scan_of(picture: ImageBitmap, grid_width: Int, grid_height: Int) -> Frozen<Sc
     }
   }
 
-  Frozen.of(scanner.finish().0.enlarged(max(width, grid_width), max(height, grid_height)))
+  (with_pencil, without_pencil) = scanner.finish()
+  (columns, rows) = (max(width, grid_width), max(height, grid_height))
+  (
+    Frozen.of(with_pencil.enlarged(columns, rows)),
+    Frozen.of(without_pencil.enlarged(columns, rows)),
+  )
 }
 
 pub fn title_of(file_name: Str) -> Text {

@@ -1,9 +1,17 @@
 // Pictures for the page tests to open. Positions are in the picture's own pixels.
 import test_tabs { BrowserTab, becomes_true, css }
+import ./rules/color { Color }
 import ./steps { open_page, settle }
 
 // Each of its four edges is part of it.
-pub data Block { left: Int, top: Int, right: Int, bottom: Int, is_ink: Bool = true }
+pub data Block {
+  left: Int,
+  top: Int,
+  right: Int,
+  bottom: Int,
+  is_ink: Bool = true,
+  color: Color = 0,
+}
 
 // A white page, on which the blocks are inked or erased in turn.
 pub data Sheet { width: Int, height: Int, blocks: List<Block> }
@@ -17,22 +25,30 @@ pub fn outline(left: Int, top: Int, right: Int, bottom: Int, thickness: Int) -> 
   ]
 }
 
-// It has a bit for each pixel, and starts from the bottom row.
+// It has a bit for each pixel, or four if there's any color, and starts from the bottom row.
 fn Sheet.to_bmp(self) -> List<u8> {
-  (start, stride) = (62, @width.ceil_div(32) * 4)
+  var palette: List<Color> = [0xffffff, 0]
+  for block in @blocks {
+    if not palette.has(block.color) { palette.push(block.color) }
+  }
+
+  depth = if palette.size > 2 { 4 } else { 1 }
+  (start, stride) = (54 + 4 * palette.size, (@width * depth).ceil_div(32) * 4)
   var bmp = concat(["BM"])
-  for field in [start + stride * @height, 0, start, 40, @width, @height, 1 << 16 | 1] {
+  for field in [start + stride * @height, 0, start, 40, @width, @height, depth << 16 | 1] {
     bmp.put_le32(u32(field))
   }
 
-  for field in [0, 0, 0, 0, 0, 0, 0xffffff, 0] { bmp.put_le32(u32(field)) }
+  for field in [0, 0, 0, 0, palette.size, 0] { bmp.put_le32(u32(field)) }
+  for color in palette { bmp.put_le32(u32(color)) }
   bmp.grow_by(stride * @height, 0)
   for block in @blocks {
+    index = if block.is_ink { palette.find(block.color) else panic("it was added") } else { 0 }
     for y in block.top..=block.bottom {
       for x in block.left..=block.right {
-        edit byte = bmp[start + (@height - 1 - y) * stride + x / 8]
-        bit = u8(0x80 >> (x % 8))
-        byte = if block.is_ink { byte | bit } else { byte & ~bit }
+        edit byte = bmp[start + (@height - 1 - y) * stride + x * depth / 8]
+        shift = 8 - depth - x * depth % 8
+        byte = (byte & ~u8(((1 << depth) - 1) << shift)) | u8(index << shift)
       }
     }
   }

@@ -10,7 +10,7 @@ import ./rules/color { Color }
 import ./rules/coloring { Coloring }
 import ./rules/fence { Fence, tapped }
 import ./rules/fencing { Fencing }
-import ./rules/footing { Footing, undisturbed }
+import ./rules/footing { Footing, spots_on_pencil, undisturbed }
 import ./rules/gaps { Gap, find_gaps }
 import ./rules/layer { Dab, paint }
 import ./rules/lines { walls_off_lines }
@@ -37,14 +37,15 @@ pub var history = undo.History<Coloring>.new(max_steps: 200)
 // Whether the latest step was a change of stick. A run of those is undone as one.
 var is_trying_sticks = false
 
-// It's none until the drawing has been measured. After the stick or the fences change, it's out of
-// date for a moment.
+// It's none until the drawing has been measured. After the stick, the fences or the switch for blue
+// pencil change, it's out of date for a moment.
 pub var floor_plan: Frozen<Plan>? = none
 
-// The tracing that goes with the plan, which is the same for any stick, and the fences that both
-// have.
+// The tracing that goes with the plan, which is the same for any stick, the fences that both
+// have, and whether both ignore blue pencil.
 var tracing: Frozen<Tracing>? = none
 var standing = List<Fence>()
+var is_without_pencil = false
 
 // The tracing for the plan that's being made. It's none until it has been traced.
 var next_tracing: Frozen<Tracing>? = none
@@ -58,16 +59,19 @@ tested claim if @drawing is some(current) {
   }) and @coloring.dabs.all(dab => dab.spot < current.width * current.height)
 }
 
-live is_measured = @floor_plan is not none and @standing == @coloring.fences
+live is_measured = @floor_plan is not none
+  and @standing == @coloring.fences
+  and @is_without_pencil == @coloring.ignores_pencil
+
 pub live is_ready = @is_measured and @floor_plan?.stick == @coloring.stick
 
-live footing = if @coloring.has_met_fences() or not @standing.is_empty() {
-  footing_of(@tracing, @floor_plan, @coloring.dabs) else undisturbed()
+live footing = if @coloring.has_changed_walls() or not @standing.is_empty() or @is_without_pencil {
+  find_footing() else undisturbed()
 } else {
   undisturbed()
 }
 
-// The dabs as they count, which isn't where they were put if a fence is in their way.
+// The dabs as they count, which isn't where they were put if a wall is in their way.
 pub live counted = @footing.all(@coloring.dabs)
 
 pub live room_count = @floor_plan?.rooms.size else 0
@@ -75,8 +79,15 @@ pub live colored_count = @floor_plan.map(plan => rooms_with(plan, @counted).size
 
 live flats: Frozen<List<i32>>? = @floor_plan.map(it => Frozen.of(paint(it, @counted)))
 
-fn footing_of(traced: Frozen<Tracing>?, plan: Frozen<Plan>?, dabs: [Dab]) -> Footing? {
-  Footing(try traced, try plan, dabs)
+fn find_footing() -> Footing? {
+  (current, traced, plan) = (try @drawing, try @tracing, try @floor_plan)
+  on_pencil = if @coloring.was_colored_without_pencil and not @is_without_pencil {
+    spots_on_pencil(current.scan, current.scan_without_pencil, plan.sketch, @coloring.dabs)
+  } else {
+    Set<Int>()
+  }
+
+  Footing(traced, plan, @coloring.dabs, on_pencil: on_pencil)
 }
 
 // The color of each pixel, at a size that the drawing is shown or saved at.
@@ -138,10 +149,11 @@ fn set_dabs(take dabs: List<Dab>) {
   @is_trying_sticks = false
   @coloring.dabs = dabs
   @coloring.was_colored_with_fences = @coloring.has_met_fences()
+  @coloring.was_colored_without_pencil = @coloring.has_ignored_pencil()
   save()
 }
 
-fn change_fences(take changed: Coloring) {
+fn change_walls(take changed: Coloring) {
   if changed == @coloring { return }
   playback.stop()
   @history.record(@coloring)
@@ -150,16 +162,22 @@ fn change_fences(take changed: Coloring) {
   save()
 }
 
-pub fn put_up(fence: Fence) { change_fences(@coloring.with_fence(fence)) }
+pub fn put_up(fence: Fence) { change_walls(@coloring.with_fence(fence)) }
 
 // A spot is `magnification` screen pixels across.
 pub fn take_down(tap: Point, magnification: F64) {
   index = tapped(@coloring.fences, tap, magnification)
     else return toasts.show("Drag to put up a fence. Tap on one to take it down.")
-  change_fences(@coloring.without_fence(index))
+  change_walls(@coloring.without_fence(index))
 }
 
-pub fn take_all_down() { change_fences(Coloring { ..@coloring, fences: [] }) }
+pub fn take_all_down() { change_walls(Coloring { ..@coloring, fences: [] }) }
+
+pub fn turn_switch(ignores_pencil: Bool) {
+  // After a reload, it can be turned before the picture has been read.
+  await until @drawing is not none
+  change_walls(@coloring.ignoring_pencil(ignores_pencil))
+}
 
 pub fn wipe_all() {
   playback.stop()
@@ -179,7 +197,7 @@ pub fn step_forward() {
 }
 
 task find_rooms {
-  restart on @drawing?.key, @coloring.stick, @coloring.fences
+  restart on @drawing?.key, @coloring.stick, @coloring.fences, @coloring.ignores_pencil
 
   current = @drawing else return
   trace_pixels.stop()
@@ -188,14 +206,15 @@ task find_rooms {
 
   // The slider may still be moving.
   if @floor_plan is some(last) and last.stick != @coloring.stick { await sleep(120ms) }
-  fences = @coloring.fences
+  (fences, ignores_pencil) = (@coloring.fences, @coloring.ignores_pencil)
   known = if @is_measured { @floor_plan?.sketch } else { none }
-  measured = known else await measure(current, fences)
+  measured = known else await measure(current, fences, ignores_pencil)
   length = @coloring.stick
   var (plan, found) = await worker.run(() => survey(measured, length)) else survey(measured, length)
   await until @next_tracing is not none
   @tracing = @next_tracing
   @standing = fences
+  @is_without_pencil = ignores_pencil
   if @tracing?.patches is some(patches) { plan.add_patches(patches) }
 
   // Two rooms may have met in a sliver that's now in a patch.
@@ -209,14 +228,16 @@ fn survey(sketch: Frozen<Sketch>, stick: Stick) -> (Plan, List<Gap>) {
   (plan, found)
 }
 
-fn measure(current: Artwork, fences: List<Fence>) -> Frozen<Sketch> {
-  (width, height, scan) = (current.width, current.height, current.scan)
+fn measure(current: Artwork, fences: List<Fence>, ignores_pencil: Bool) -> Frozen<Sketch> {
+  (width, height, scan) = (current.width, current.height, current.scan_for(ignores_pencil))
   bytes = current.lines.bytes_at(width, height)
   earlier = @floor_plan?.sketch
-  found = await worker.run(() => read_sketch(bytes, scan, width, height, fences, earlier))
-  (measured, fencing) = found else read_sketch(bytes, scan, width, height, fences, earlier)
+  found =
+    await worker.run(() => read_sketch(bytes, scan, width, height, fences, ignores_pencil, earlier))
+  (measured, fencing) =
+    found else read_sketch(bytes, scan, width, height, fences, ignores_pencil, earlier)
   sketch = Frozen.of(measured)
-  trace_pixels(scan, sketch, Frozen.of(fencing))
+  trace_pixels(scan, sketch, Frozen.of(fencing), ignores_pencil)
   sketch
 }
 
@@ -226,6 +247,7 @@ fn read_sketch(
   width: Side,
   height: Side,
   fences: [Fence],
+  ignores_pencil: Bool,
   earlier: Frozen<Sketch>?,
 ) -> (Sketch, Fencing) {
   claim if result.1.over(scan) returns fenced {
@@ -233,7 +255,7 @@ fn read_sketch(
   }
 
   fencing = Fencing(fences, scan, width, height)
-  walls = fencing.walls(Scan(bytes, width, height), scan)
+  walls = fencing.walls(Scan(bytes, width, height, ignores_pencil: ignores_pencil), scan)
   sketch = if earlier is some(before) {
     before.redrawn(walls)
   } else {
@@ -248,7 +270,12 @@ fn trace_fenced(scan: Scan, sketch: Sketch, fencing: Fencing) -> Tracing {
 }
 
 // This goes on while the rooms are being found.
-action trace_pixels(scan: Frozen<Scan>, sketch: Frozen<Sketch>, fencing: Frozen<Fencing>) {
+action trace_pixels(
+  scan: Frozen<Scan>,
+  sketch: Frozen<Sketch>,
+  fencing: Frozen<Fencing>,
+  ignores_pencil: Bool,
+) {
   restart if running
 
   @next_tracing = none
@@ -256,8 +283,8 @@ action trace_pixels(scan: Frozen<Scan>, sketch: Frozen<Sketch>, fencing: Frozen<
   traced = Frozen.of(found else trace_fenced(scan, sketch, fencing))
   @next_tracing = traced
 
-  // A fence must never move a dab for good.
-  if @coloring.has_met_fences() or not fencing.is_fence.is_empty() { return }
+  // Neither a fence nor the switch may move a dab for good.
+  if @coloring.has_changed_walls() or not fencing.is_fence.is_empty() or ignores_pencil { return }
   dabs = @coloring.dabs.filter_map(dab => traced.put_back(sketch, dab))
   if dabs != @coloring.dabs {
     @coloring.dabs = dabs

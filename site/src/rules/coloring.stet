@@ -11,6 +11,9 @@ pub data Coloring {
   fences: List<Fence> = [],
   // Whether the dabs have changed while a fence stood. One may then be in a patch that has gone.
   was_colored_with_fences: Bool = false,
+  ignores_pencil: Bool = false,
+  // Whether the dabs have changed while blue pencil was ignored. One may then be on the pencil.
+  was_colored_without_pencil: Bool = false,
 }
 
 pub Coloring is Json
@@ -18,6 +21,7 @@ pub Coloring is Json
 // What's saved may have been made for a sketch of another size.
 pub fn Coloring.within(self, spot_count: Int) -> Coloring {
   claim result.stick == @stick and identical(result.fences, @fences)
+  claim result.ignores_pencil == @ignores_pencil
   claim every dab in result.dabs { dab.spot < spot_count }
   claim if @dabs.all(dab => dab.spot < spot_count) { identical(result, self) }
 
@@ -26,6 +30,16 @@ pub fn Coloring.within(self, spot_count: Int) -> Coloring {
 
 // Whether a fence could have left any dab on a wall.
 pub fn Coloring.has_met_fences(self) -> Bool { @was_colored_with_fences or not @fences.is_empty() }
+
+// The same for a turn of the switch for blue pencil.
+pub fn Coloring.has_ignored_pencil(self) -> Bool { @was_colored_without_pencil or @ignores_pencil }
+
+// If not, each dab is where it would be on the picture as it was drawn.
+pub fn Coloring.has_changed_walls(self) -> Bool { @has_met_fences() or @has_ignored_pencil() }
+
+pub fn Coloring.ignoring_pencil(self, ignores_pencil: Bool) -> Coloring {
+  Coloring { ..self, ignores_pencil }
+}
 
 pub fn Coloring.with_fence(self, fence: Fence) -> Coloring {
   claim identical(result, Coloring { ..self, fences: result.fences })

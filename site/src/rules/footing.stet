@@ -16,7 +16,12 @@ pub type Footing { moves: Map<Int, Int> = Map() }
 pub fn undisturbed() -> Footing { Footing {} }
 
 // `on_pencil` has the spots of any dabs that blue pencil now covers.
-pub fn Footing.new(tracing: Tracing, plan: Plan, dabs: [Dab], on_pencil: Set<Int> = Set()) -> Footing {
+pub fn Footing.new(
+  tracing: Tracing,
+  plan: Plan,
+  dabs: [Dab],
+  on_pencil: Set<Int> = Set(),
+) -> Footing {
   // A dab only counts from paper. One that's in a room or a patch always counts, and for that one.
   claim every dab in dabs {
     may_count_from(tracing, plan, dab.spot, result.of(dab)?.spot)
@@ -39,7 +44,12 @@ pub fn Footing.new(tracing: Tracing, plan: Plan, dabs: [Dab], on_pencil: Set<Int
 }
 
 // The spots of the dabs that have blue pencil at their middle.
-pub fn spots_on_pencil(with_pencil: Scan, without_pencil: Scan, grid: Sketch, dabs: [Dab]) -> Set<Int> {
+pub fn spots_on_pencil(
+  with_pencil: Scan,
+  without_pencil: Scan,
+  grid: Sketch,
+  dabs: [Dab],
+) -> Set<Int> {
   columns = under_middles(grid.width, with_pencil.width)
   rows = under_middles(grid.height, with_pencil.height)
   var spots = Set<Int>()

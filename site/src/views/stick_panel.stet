@@ -1,3 +1,4 @@
+import ../errands
 import ../studio
 import ./dog { Figure }
 import ./paintbox
@@ -36,6 +37,15 @@ pub view StickPanel() {
     <label>
       <input type="checkbox" role="switch" checked={edit @shows_gaps}/>
       "Show the gaps it can't get through"
+    </label>
+    <label>
+      <input
+        type="checkbox"
+        role="switch"
+        checked={errands.is_switch_on}
+        on.change={errands.turn_switch(checked)}
+      />
+      "Ignore blue pencil"
     </label>
   </section>
 }

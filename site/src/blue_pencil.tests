@@ -1,0 +1,149 @@
+// Positions are in the pixels of a picture that's 1000 by 1000.
+import test_tabs { BrowserTab, css }
+import ./rules/color { Color }
+import ./sheets { Block, Sheet, outline }
+import ./steps { click_and_settle, flats_at, open_page, pick_sketch, scribble, settle }
+
+with test_tabs
+
+const switch = "Ignore blue pencil"
+
+const red = "ff0000"
+const green = "00ff00"
+const pencil = 0x5aa0e0
+
+fn open_box(marks: [Block]) -> BrowserTab {
+  Sheet { width: 1000, height: 1000, blocks: outline(200, 200, 800, 800, 4) + marks }.open()
+}
+
+fn guides(color: Color = pencil) -> List<Block> {
+  [
+    Block { left: 498, top: 204, right: 501, bottom: 796, color },
+    Block { left: 204, top: 498, right: 796, bottom: 501, color },
+  ]
+}
+
+fn places(points: [(Int, Int)]) -> List<(F64, F64)> {
+  points.map(((x, y)) => Sheet { width: 1000, height: 1000, blocks: [] }.place(x, y))
+}
+
+fn fill(tab: BrowserTab, color: Str, x: Int, y: Int) {
+  tab.type("Any color", "#{color}")
+  scribble(tab, places([(x, y)]))
+}
+
+fn colors(tab: BrowserTab, points: [(Int, Int)]) -> List<Text> { flats_at(tab, places(points)) }
+
+// Whether the switch is on, and how many rooms there are.
+fn state(tab: BrowserTab) -> (Bool, Int) {
+  rooms = tab.attribute(css("progress"), "max")?.to_int() else panic("the rooms are counted")
+  (tab.is_checked(switch), rooms)
+}
+
+test "the switch lets color over the guides, and a turn is one step to undo" {
+  set_time_limit(2m)
+  tab = open_box(guides())
+  fill(tab, red, 300, 300)
+  expect state(tab) == (false, 5) and colors(tab, [(700, 700)]) == ["blank"]
+  click_and_settle(tab, switch)
+  expect state(tab) == (true, 2) and colors(tab, [(700, 700), (100, 100)]) == [red, "blank"]
+  click_and_settle(tab, "Undo")
+  expect state(tab) == (false, 5) and colors(tab, [(300, 300), (700, 700)]) == [red, "blank"]
+  click_and_settle(tab, "Redo")
+  expect state(tab) == (true, 2) and colors(tab, [(700, 700)]) == [red]
+}
+
+test "the switch is kept with its own sketch, over a reload and in every tab" {
+  set_time_limit(4m)
+  tab = open_box(guides())
+  click_and_settle(tab, switch)
+  tab.reload()
+  settle(tab)
+  second = open_page()
+  expect state(tab) == (true, 2) and state(second) == (true, 2)
+  pick_sketch(tab, "Harbor")
+  expect not tab.is_checked(switch)
+  pick_sketch(tab, "scan")
+  expect state(tab) == (true, 2)
+  click_and_settle(second, switch)
+  settle(tab)
+  expect state(tab) == (false, 5)
+}
+
+test "a coloring that was kept before there was a switch opens with it off" {
+  set_time_limit(2m)
+  tab = open_box(guides())
+  key = tab.stored(:local, "last-opened") else panic("the scan is open")
+  tab.store_file("colorings/{key}", `{"stick":36,"dabs":[{"spot":300300,"color":65280}]}`.bytes)
+  tab.reload()
+  settle(tab)
+  expect state(tab) == (false, 5) and colors(tab, [(400, 400), (700, 700)]) == [green, "blank"]
+}
+
+test "only blue guides are ignored" {
+  set_time_limit(5m)
+  (color, rooms_off, rooms_on) =
+    each((0x7fb8e6, 5, 2), (0x4a90d9, 5, 2), (0xa4dded, 2, 2), (0xd9534f, 5, 5), (0x808080, 5, 5))
+  tab = open_box(guides(color: color))
+  expect state(tab) == (false, rooms_off)
+  click_and_settle(tab, switch)
+  expect state(tab) == (true, rooms_on)
+}
+
+test "colors that the guides kept apart share the room, until the switch is off again" {
+  set_time_limit(2m)
+  tab = open_box(guides())
+  fill(tab, red, 300, 300)
+  fill(tab, green, 700, 700)
+  click_and_settle(tab, switch)
+  expect colors(tab, [(450, 520), (550, 480)]) == [red, green]
+  click_and_settle(tab, switch)
+  expect colors(tab, [(300, 300), (700, 700), (450, 520), (550, 480)])
+    == [red, green, "blank", "blank"]
+}
+
+test "a tap on a guide colors nothing while the switch is off, but is kept, even over a reload" {
+  set_time_limit(2m)
+  tab = open_box(guides())
+  click_and_settle(tab, switch)
+  fill(tab, red, 500, 300)
+  expect colors(tab, [(300, 700), (700, 700)]) == [red, red]
+  expect not tab.is_visible("That's on a line. Scribble on the paper beside it.")
+  click_and_settle(tab, switch)
+  tab.reload()
+  settle(tab)
+  expect tab.is_visible("0 of 5 rooms colored")
+  fill(tab, green, 500, 300)
+  expect tab.is_visible("That's on a line. Scribble on the paper beside it.")
+  click_and_settle(tab, switch)
+  expect colors(tab, [(300, 700), (700, 700)]) == [red, red]
+}
+
+test "pencil that closed a gap no longer does, and a fence closes it again" {
+  set_time_limit(2m)
+  tab = open_box([Block { left: 400, top: 200, right: 600, bottom: 203, color: pencil }])
+  fill(tab, red, 500, 500)
+  expect state(tab) == (false, 2) and colors(tab, [(100, 100)]) == ["blank"]
+  click_and_settle(tab, switch)
+  expect state(tab) == (true, 1) and colors(tab, [(100, 100)]) == [red]
+  tab.click("Fence")
+  scribble(tab, places([(390, 202), (610, 202)]))
+  expect state(tab) == (true, 2) and colors(tab, [(500, 500), (100, 100)]) == [red, "blank"]
+}
+
+test "two turns wait behind a scribble, and the switch shows each at once" {
+  set_time_limit(2m)
+  tab = open_box(guides())
+  tab.type("Any color", "#{red}")
+  tab.type("Stick length", "40")
+  steps.release_dog(tab, places([(300, 300)]))
+  tab.click(switch)
+  expect tab.is_checked(switch) and tab.attribute(css("#paper"), "aria-busy") == "true"
+  tab.click(switch)
+  settle(tab)
+  expect state(tab) == (false, 5)
+  click_and_settle(tab, "Undo")
+  expect state(tab) == (true, 2) and colors(tab, [(700, 700)]) == [red]
+  click_and_settle(tab, "Undo")
+  expect state(tab) == (false, 5) and colors(tab, [(300, 300), (700, 700)]) == [red, "blank"]
+}
