@@ -47,7 +47,7 @@ async function setField(label, value) {
 }
 
 async function click(label) {
-  const controls = [...document.querySelectorAll("button, [role=menuitem]")];
+  const controls = [...document.querySelectorAll("button, label, [role=menuitem]")];
   controls.find((control) => (control.ariaLabel ?? control.textContent.trim()) === label).click();
   await settle();
 }
@@ -169,6 +169,27 @@ function inkStars(pen, seed) {
     pen.fillStyle = ["#000", "#999"][i % 2];
     inkPolygon(pen, corners, 1 + (i % 3));
   }
+}
+
+// Soft rings of blue pencil, of any width and pressure, and a corner that's cross-hatched with it.
+function sketchRough(pen, seed) {
+  const random = randomNumbers(seed);
+  const { width, height } = pen.canvas;
+  pen.save();
+  for (let i = 0; i < 60; i++) {
+    pen.strokeStyle = ["#a4dded", "#7fb8e6", "#5aa0e0", "#4a90d9"][i % 4];
+    [pen.lineWidth, pen.globalAlpha] = [1 + (random() ** 3 * width) / 40, Math.min(0.5 + random(), 1)];
+    pen.beginPath();
+    pen.arc(random() * width, random() * height, (random() * width) / 2, 0, 2 * Math.PI);
+    pen.stroke();
+  }
+
+  [pen.fillStyle, pen.globalAlpha] = ["#4a90d9", 1];
+  pen.beginPath();
+  pen.rect(0, 0, width / 3, height / 3);
+  pen.clip();
+  for (const degrees of [45, -45]) inkHatching(pen, degrees, 6, 2);
+  pen.restore();
 }
 
 // Rules the whole page with lines at this many degrees from level.

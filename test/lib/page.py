@@ -103,6 +103,9 @@ class Page:
     def set_stick(self, length):
         self.run(f"setField('Stick length', {length})")
 
+    def turn_switch(self):
+        self.click("Ignore blue pencil")
+
     def click(self, label):
         self.run(f"click('{label}')")
 
