@@ -93,7 +93,7 @@ with open_page() as page:
 
     expect("the runs that came out wrong", wrong, [])
 
-    # After a reload, Save can be pressed before the picture has even been read.
+    # After a reload, the switch and Save can be pressed before the picture has even been read.
     page.send("Page.addScriptToEvaluateOnNewDocument", source="""
       const readPicture = createImageBitmap.bind(window);
       createImageBitmap = (file) => new Promise((resolve) => window.finishReading = () => resolve(readPicture(file)));
@@ -101,6 +101,8 @@ with open_page() as page:
     page.send("Page.navigate", url=page.run("location.href"))
     page.run("until(() => window.finishReading)")
     page.run(HELPERS + "fallBehind()")
+    page.turn_switch()
     page.click("Save")
     page.click(SAVES[0])
     page.run("finishReading(); catchUp(); until(() => downloads.length === 1, 20)")
+    expect("whether pencil is ignored", page.run("[...document.querySelectorAll('[role=switch]')].at(-1).checked"), True)

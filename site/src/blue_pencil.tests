@@ -51,6 +51,11 @@ test "the switch lets color over the guides, and a turn is one step to undo" {
   expect state(tab) == (false, 5) and colors(tab, [(300, 300), (700, 700)]) == [red, "blank"]
   click_and_settle(tab, "Redo")
   expect state(tab) == (true, 2) and colors(tab, [(700, 700)]) == [red]
+
+  // The switch still has the focus after it's turned.
+  tab.press_in(switch, "ctrl+z")
+  settle(tab)
+  expect state(tab) == (false, 5)
 }
 
 test "the switch is kept with its own sketch, over a reload and in every tab" {
@@ -129,6 +134,19 @@ test "pencil that closed a gap no longer does, and a fence closes it again" {
   tab.click("Fence")
   scribble(tab, places([(390, 202), (610, 202)]))
   expect state(tab) == (true, 2) and colors(tab, [(500, 500), (100, 100)]) == [red, "blank"]
+}
+
+test "the gaps that are shown, and the pack, follow the switch" {
+  set_time_limit(2m)
+  gap = Block { left: 498, top: 340, right: 501, bottom: 349, is_ink: false }
+  tab = open_box(guides() + [gap])
+  tab.click("Show the gaps it can't get through")
+  expect tab.attribute(css(".gaps"), "d") != ""
+  click_and_settle(tab, switch)
+  expect tab.attribute(css(".gaps"), "d") == ""
+  click_and_settle(tab, "Let the pack finish")
+  found = colors(tab, [(300, 300), (500, 500), (700, 700)])
+  expect found[0] != "blank" and found.all(color => color == found[0])
 }
 
 test "two turns wait behind a scribble, and the switch shows each at once" {
