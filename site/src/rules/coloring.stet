@@ -38,6 +38,9 @@ pub fn Coloring.has_ignored_pencil(self) -> Bool { @was_colored_without_pencil o
 pub fn Coloring.has_changed_walls(self) -> Bool { @has_met_fences() or @has_ignored_pencil() }
 
 pub fn Coloring.ignoring_pencil(self, ignores_pencil: Bool) -> Coloring {
+  claim result.ignores_pencil == ignores_pencil
+  claim identical(result, Coloring { ..self, ignores_pencil: result.ignores_pencil })
+
   Coloring { ..self, ignores_pencil }
 }
 
@@ -60,4 +63,9 @@ pub fn Coloring.without_fence(self, index: Int) -> Coloring {
 
 pub proof fn fence_leaves_no_trace(coloring: Coloring, fence: Fence) {
   claim identical(coloring.with_fence(fence).without_fence(coloring.fences.size), coloring)
+}
+
+pub proof fn switch_leaves_no_trace(coloring: Coloring) {
+  spec was_on = coloring.ignores_pencil
+  claim identical(coloring.ignoring_pencil(not was_on).ignoring_pencil(was_on), coloring)
 }

@@ -27,11 +27,24 @@ pub fn Footing.new(
     may_count_from(tracing, plan, dab.spot, result.of(dab)?.spot)
   }
 
+  // One that's on the pencil counts for no room, unless it's in a patch.
+  claim every dab in dabs {
+    if on_pencil.has(dab.spot) {
+      tracing.can_hold_dab(plan, dab.spot) or result.of(dab) is none
+    }
+  }
+
   var moves = Map<Int, Int>()
   for done, dab in dabs {
     invariant every spot, to in moves { may_count_from(tracing, plan, spot, Size.of(to)) }
     invariant every seen in dabs[..done] {
       moves.has(seen.spot) or may_count_from(tracing, plan, seen.spot, seen.spot)
+    }
+
+    invariant every seen in dabs[..done] {
+      if on_pencil.has(seen.spot) {
+        tracing.can_hold_dab(plan, seen.spot) or moves.get(seen.spot) == nobody
+      }
     }
 
     // Pencil can be broad, and then the nearest paper may be behind an inked line.

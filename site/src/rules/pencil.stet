@@ -1,6 +1,6 @@
 // Tells blue pencil from ink, as a blue filter would. The pencil is nearly as bright as paper in
 // its blue part, and ink that's drawn over it darkens that as much as it would darken paper.
-import ./ink { grey_of }
+import ./ink { always_paper, grey_of }
 
 // The hues of blue pencil, in degrees. Cyan is 180, and pure blue is 240.
 const greenest_hue = 190
@@ -8,6 +8,13 @@ const reddest_hue = 225
 
 // How bright a pixel is while blue pencil is ignored.
 pub fn filtered_grey(red: u8, green: u8, blue: u8) -> u8 {
+  // The switch makes nothing darker, and leaves every color but blue as it was.
+  claim result >= grey_of(red, green, blue)
+  claim red < green < blue or result == grey_of(red, green, blue)
+
+  // The harm: a pixel that's dark in every part is ink, whatever pencil it was drawn over.
+  claim result <= max(red, max(green, blue))
+
   if is_blue(red, green, blue) { blue } else { grey_of(red, green, blue) }
 }
 
@@ -15,4 +22,21 @@ pub fn filtered_grey(red: u8, green: u8, blue: u8) -> u8 {
 fn is_blue(red: u8, green: u8, blue: u8) -> Bool {
   (spread, rise) = (Int(blue) - red, Int(green) - red)
   spread > 0 and (240 - reddest_hue) * spread <= 60 * rise <= (240 - greenest_hue) * spread
+}
+
+// One part of a color that's laid on white. `share` is in 255ths.
+spec fn on_white(level: Int, share: Int) -> Int {
+  (level * share + 255 * (255 - share) + 127) / 255
+}
+
+// The harm: no soft edge of a stroke in these pencils is left as ink.
+pub proof fn pencil_is_paper(red: u8, green: u8, blue: u8, share: u8) {
+  spec laid = (Int(red), Int(green), Int(blue))
+
+  require laid == (on_white(0xa4, share), on_white(0xdd, share), on_white(0xed, share))
+    or laid == (on_white(0x7f, share), on_white(0xb8, share), on_white(0xe6, share))
+    or laid == (on_white(0x5a, share), on_white(0xa0, share), on_white(0xe0, share))
+    or laid == (on_white(0x4a, share), on_white(0x90, share), on_white(0xd9, share))
+
+  claim filtered_grey(red, green, blue) >= always_paper
 }

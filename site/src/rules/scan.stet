@@ -79,6 +79,7 @@ pub type Scanner {
   counts: [Int; 256] = [0; 256],
 }
   claim @greys.size == @filtered.size == @width * @height
+  claim every pixel, grey in @greys { @filtered[pixel] >= grey }
 
 pub fn Scanner.new(
   picture_width: Size,
@@ -117,6 +118,13 @@ pub fn Scanner.read_tile(edit self, left: Int, top: Int, width: Span, height: Sp
 
 // The picture with its blue pencil, and without. Both judge ink against the same paper.
 pub fn Scanner.finish(take self) -> (Scan, Scan) {
+  // Ignoring the pencil puts up no wall.
+  claim result.0.width == result.1.width == old @width
+    and result.0.height == result.1.height == old @height
+  claim every y in 0..result.0.height {
+    every x in 0..result.0.width { result.0.has_ink(x, y) or not result.1.has_ink(x, y) }
+  }
+
   (width, height, limit) = (@width, @height, u8(ink_limit(@counts)))
   with_pencil = Scan { width, height, limit, greys: take @greys }
   (with_pencil, Scan { width, height, limit, greys: take @filtered })
