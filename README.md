@@ -16,7 +16,7 @@ It's written in Stet, whose pages are experimental. It has only been tried in Ch
 - **Change the stick** at any time, and the whole picture is worked out again from your scribbles. A switch shows the gaps that are holding color back. The sketch called Six doors is for trying sticks on.
 - **Ignore blue pencil** is a switch for ink that's on top of a rough in blue. While it's on, the pencil is paper to the dogs. It still shows on the screen and in the whole picture that's saved.
 - **Let the pack finish** colors every room that's left.
-- **Sketches** has four samples and a pad to draw on. You can also open, drop or paste a picture of your own. Your sketches, colors and fences stay in the browser, and so do the lines on the pad.
+- **Sketches** has four samples and a pad to draw on. You can also open, drop or paste a picture of your own. Your sketches, colors, fences and the switch for blue pencil stay in the browser, and so do the lines on the pad.
 - **Save** gives a PNG of the whole picture, or of just the color layer.
 
 The **?** button lists the keys. The arrows take finer steps as you zoom in. With Fence, Enter starts one, the arrows draw it, and Enter again puts it up. Two Enters with no move between are a tap. The pad can't be drawn on with keys.
@@ -31,7 +31,9 @@ Paper that can't be traced to any room is *sealed*. Where close hatching has sea
 
 A *fence* is inked onto copies of the scan and the grid, and the rooms are found on those. The tracing then gives back the paper that it covered, before any color goes under a line.
 
-The code for that is in site/src/rules, and reads best in this order: scan, walls, sketch, walking, race, plan, layer, tracing, patches, scribble, fence, fencing, footing. The words that its claims use are defined in walking, lines, sides and hatching, and the longer proofs are in rules/proofs. site/src/studio.stet has the state, errands.stet keeps the changes to it in order, views/ has the views, and gallery/ has the samples.
+The picture is read into two scans at once, with its *blue pencil* and without. The switch chooses between them, and applies the same rule to the grid.
+
+The code for that is in site/src/rules, and reads best in this order: pencil, scan, walls, sketch, walking, race, plan, layer, tracing, patches, scribble, fence, fencing, footing. The words that its claims use are defined in walking, lines, sides and hatching, and the longer proofs are in rules/proofs. site/src/studio.stet has the state, errands.stet keeps the changes to it in order, views/ has the views, and gallery/ has the samples.
 
 ## The rules, and how each is checked
 
@@ -75,6 +77,16 @@ A spot is one pixel of the grid. It's *in the open* if the stick fits there with
 - Proved: a tap takes down the fence whose distance is least, the newest if they tie, and none beyond 8 screen pixels. Measuring the distances is only tested.
 - Only tested: that the same coloring gives the same pixels, on the screen and when it's saved, even if the sketch was opened again in between.
 
+**With the switch on, blue pencil holds no color back.**
+- Proved: on white paper, a pixel of any of the four blues under Choices and limits is too bright to be ink, at any opacity.
+- Proved: the rule never makes a pixel darker. It only lightens one that has more blue than green and more green than red, and never beyond its blue part, so one that's dark in every part is still ink. As they're read, the scan without the pencil has no ink that the other hasn't.
+- Only tested: the exact hues, grey and cream paper, that the scan and the grid both follow the rule, and that the tools, the pack, the gaps and the saved layer follow the switch. The proofs above hold for whichever scan is in use.
+
+**Turning the switch and turning it back leaves every pixel as it was.**
+- Proved: it gives back the very same coloring, with every dab.
+- Proved: a dab that's found to be on the pencil counts for no room, unless it's on a room's own paper or a patch's floor. Finding those dabs is only tested, and so is that no turn makes a dab count for open paper behind an inked line.
+- Only tested: that the pixels are the same, on the screen and when they're saved, even if the sketch was opened again in between.
+
 **Every filled pixel has exactly one color, and a disputed corner goes to the area that reaches it first.**
 - Proved: each spot is clear, or solid in the color of one dab. A room that has a dab has no clear spot. If the page has a wide spot at all, every spot and every pixel of the scan is in some room.
 - Proved: at any size, each pixel of the layer has the color of the scan's pixel under its middle, so no colors are mixed.
@@ -89,7 +101,7 @@ A spot is one pixel of the grid. It's *in the open* if the stick fits there with
 
 **The page uses those rules.** Stet's claims about a page's handlers are experimental.
 - Proved: a scribble goes through them with its own stroke, color and tool, and starts from the dabs that are there. The pack only adds dabs. Nothing but those two and Wipe all calls `set_dabs`. Removing a sketch erases it and its colors only after a yes. The demo scribbles only on the garden.
-- Checked by the compiler: scribbles, fences, the pack, Wipe all, Undo, Redo and Save all go through one queue.
+- Checked by the compiler: scribbles, fences, turns of the switch, the pack, Wipe all, Undo, Redo and Save all go through one queue.
 - Only tested: that each of those is carried out and kept, in the order that they were asked for, and before another sketch opens. The claims would pass a handler that did nothing.
 - Only tested: the other ways in which the dabs change, which are undo, opening a picture and following another tab.
 - Only tested: that the workers' scan, sketch, plan and tracing all belong to the picture that's open, and that the layer's bytes reach the screen and both saved pictures. The scripts in test/ compare every pixel of those with a paint bucket's answer.
@@ -113,16 +125,16 @@ Everything else is only tested: telling ink from paper, whether a scribble means
 - A scribble is kept only where the stick fitted. So a part that a fence cuts off goes blank if the scribble only ran along its edge, or into a corner of it.
 - A press that moves no more than 4 screen pixels is a tap, or 10 for a finger, so zoom in to draw a shorter fence.
 - **Blue pencil** is any pixel whose hue is from 190° to 225°, and whose blue part alone is too bright to be ink. On white paper that's a blue part of 183 (#b7) or more, as in #a4dded, #7fb8e6, #5aa0e0 and #4a90d9. So pencil is paper however lightly it's laid on, and black ink that's drawn over it is still ink, however fine.
-- The rule goes by color alone. It takes a bright blue pen for pencil, and a pale bluish grey, and a dark blue hairline that has come out pale, if it has such a hue or lies on the pencil. Solid navy, steel blue (#4682b4), pure blue (#0000ff), violet and turquoise are still lines. So is pencil that strongly tinted paper or a wash has pushed out of those hues, or darkened.
-- The switch starts off, and is kept with each sketch's colors. Each turn is a step for Undo, and no turn moves or removes a scribble.
+- The rule goes by color alone. It takes a bright blue pen for pencil, and a pale bluish grey, and a dark blue hairline that has come out pale, if it has such a hue or lies on the pencil. Solid navy, steel blue (#4682b4), pure blue (#0000ff), violet and turquoise are still lines. So is pencil that strongly tinted paper or a wash has pushed out of those hues, or darkened. A JPEG dulls the color of fine strokes, so bits of pencil that's only a pixel or two wide may stay.
+- The switch starts off, and is kept with each sketch's colors. Each turn is a step for Undo, and no turn moves or removes a scribble. If pencil had sealed some inked hatching into a patch, a dab on one of those strokes counts for the paper beside it, or colors nothing while that's only lone slivers.
 - **A scribble that's on the pencil colors nothing while the switch is off,** since the nearest paper may be behind an inked line. That goes dab by dab, so the parts beside the pencil color the rooms that they're in, and one in a patch of pencil hatching colors the patch. A dab that colors nothing is kept, even if you fill or wipe the rooms round it, and counts again when the switch is on. Only Wipe all removes it meanwhile.
-- While the rooms are being found, a scribble or a Save waits for them, and whatever you do next waits its turn. Only the stick changes at once.
+- While the rooms are being found, a scribble or a Save waits for them, and whatever you do next waits its turn. Only the stick changes at once. The switch for blue pencil moves when it's pressed, but takes effect in its turn.
 - Removing a sketch closes it in every tab.
 - Your own picture is scaled to a grid of one to two million pixels, at most 2,000 along a side, and the stick is measured in those. Gaps are rounded to the grid too, so one in a hairline that's a fraction of a spot narrower than the stick may let it through. The picture is saved at its own size, up to 8,192 along a side. In a larger one every line is still a wall, but a hairline comes out paler, and a crack of a pixel or two may close up.
 - Ink is whatever is under 72% as bright as the brightest tenth of the page, so a photo with shadows on it won't work well, and dark toned paper with a wide white margin counts as ink. It's looked for at the picture's own size, and a line is a wall however fine it is.
 - **Dust** is ink that fits in a square one of the stick's pixels across, and has no other ink within half that. Both are rounded up, so on an A4 page they're 5 and 3 pixels at 600 dpi, and 3 and 2 at 300. Dust isn't a wall, with one exception for dotted lines: a speck that's heavy enough to be ink on the grid stays there if it has other ink within five such squares. A picture that's no larger than the grid has no dust.
 - A coloring that was kept before fine lines were seen opens with each dab on the side of the line that it was put on. A dab that's now sealed in a lone sliver is dropped, and one in a patch colors the patch.
-- An A4 page at 600 dpi opens in three to five seconds, and saves in about one and a half. A hatched shadow adds about a second to opening it, and hatching from edge to edge doubles the time. A fence across a gap takes effect in about two thirds of the time that its page takes to open. One from corner to corner, or on a page that's hatched all over, takes nearly as long as opening, and so can a scrawl that makes hundreds of rooms, or longer.
+- An A4 page at 600 dpi opens in three to five seconds, and saves in about one and a half. A hatched shadow adds about a second to opening it, and hatching from edge to edge doubles the time. A fence across a gap takes effect in about two thirds of the time that its page takes to open. One from corner to corner, or on a page that's hatched all over, takes nearly as long as opening, and so can a scrawl that makes hundreds of rooms, or longer. A turn of the switch for blue pencil takes about two thirds of the time too.
 - Rooms are found in a worker, but a race is run on the page's thread. On a test scan with 4,000 rooms, letting the pack finish paused the page for two seconds.
 
 ## Stet's parts
