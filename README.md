@@ -37,76 +37,87 @@ The code for that is in site/src/rules, and reads best in this order: pencil, sc
 
 ## The rules, and how each is checked
 
-A spot is one pixel of the grid. It's *in the open* if the stick fits there with a pixel to spare at each end, and *wide* if it has paper all round it. A dab is a point of a scribble. The proofs are about calls that return, and start from a scan or a grid of ink and paper. They end at the bytes of the color layer. rules/promises.stet has those that go all the way from the picture's pixels to their colors. They suppose that the page has a wide spot, so one that's hatched from edge to edge is only tested. The sizes in the rules for patches and lone specks are shared by the claims and the code, and only tests check them.
+A *spot* is one pixel of the grid. It's *in the open* if the stick fits there with a pixel to spare at each end, and *wide* if it has paper all round it. A scribble is kept as points, called *dabs*. A *coloring* is all that's kept for a sketch: its dabs, fences, stick and switch.
+
+These gaps are shared by all the rules:
+- Apart from the rule for blue pencil, the proofs start once the picture has been read into ink and paper. They end at the bytes of the color layer. Telling ink from paper and scaling the picture to the grid are only tested.
+- They follow color from a dab, which isn't always just where you scribbled. A scribble in a corner leaves its dab further out, where the stick fits. That's proved to be in the same room, but one room can lie on both sides of an outline, through a gap or in a patch. Through a gap, tests check that the dab keeps to its own side. In a patch it may not (REVIEWS.md, bug 1).
+- They don't say that the page ever finishes, and it can get stuck (REVIEWS.md, bug 3).
+- A page with no wide spot, such as one that's hatched from edge to edge, is only tested. So are the sizes in the rules for patches and dust.
+
+rules/promises.stet has the proofs that go all the way from the picture's pixels to their colors.
 
 **Color never escapes into another room through a gap narrower than the stick.**
-- Proved: the page says that the stick fits just where its disc touches no ink and no edge of the page. The ink that's rubbed out of a patch doesn't count.
+- Proved: the stick fits just where its disc touches no ink and no edge of the page. Hatching inside a patch doesn't count.
 - Proved: two spots in the open are in one room exactly when the stick can be carried from one to the other.
-- Proved: two spots are never in one room if there's any shorter stick that can't be carried between them, as long as both are a quarter plus two pixels wider than that one.
-- Proved: a spot only gets the color of a dab in its own room, and the scan's pixels in a wide spot show that spot's color.
-- Proved: a scribble leaves dabs only in rooms whose paper it touched, and leaves one in each room that it ran through in the open. On paper that the grid has sealed off, it touches the room whose color shows at the spot's middle, or else the patch that it's in.
-- Only tested: that a scribble in a corner leaves its dab on its own side of an outline, where a gap makes one room of both sides.
+- Proved: small pockets are kept apart too. If some shorter stick can't be carried between two places, and both are wider than it by a quarter plus two pixels, they're in different rooms.
+- Proved: a spot only gets the color of a dab in its own room, and all the picture's pixels in a wide spot show that color.
+- Proved: a scribble leaves dabs only in rooms whose paper it touched, and leaves one in each room that it ran through in the open. On paper that's too narrow for the grid, it touches the room whose color shows there, or the patch that it's in.
 - Only tested: that any other pocket is a corner, and that a tapering corner fills to its tip.
 - Only tested: where the border falls in and beside a gap. On straight walls, it's within two pixels of the wall.
 
 **Color never crosses an unbroken line into another room.**
-- Proved: any ink but dust is a line, and no step between two spots of paper crosses one, from middle to middle. A stroke that's longer than dust can be loses no pixel to the dust rule, however fine it is.
-- Proved: ink that shows on the grid stays a wall unless its spot has a lone speck, and any other wall has ink within half a step of its middle.
-- Proved: paper that's joined to a room only shows the color of a dab that a paint bucket could get to from there, even in the narrowest strip beside a wall. The bucket ignores dust, and flecks of ink in a wide spot. This leaves out a dab that the grid has sealed off. A scribble leaves none of those outside a patch, but a coloring from an older version may have one.
-- Proved: a scribble's dabs are just where they were when the picture is opened again, if it gives the same scan and grid. An older dab that's now on a wall moves only to a spot that its middle is joined to, or if that's ink, that a pixel within half a spot is. None is dropped if its middle is joined to a room.
-- Only tested: reading the picture into the scan and scaling it to the grid, that all the dust is found, and that the pack's dabs are each in their own room.
-- Only tested: which side's color goes under a line, or into a lone speck or sliver.
+- Proved: all ink but dust is a wall, which no step from one spot's middle to the next can cross. No part of a stroke that's longer than dust is taken for dust, however fine it is.
+- Proved: ink that shows on the grid is a wall, unless its spot has a lone bit of dust. Any other wall has ink within half a step of its middle.
+- Proved: paper that's joined to a room only shows the color of a dab that a paint bucket could get to from there, even in the narrowest strip beside a wall. The bucket ignores dust, and flecks of ink in a wide spot. This leaves out a dab from an older version that the grid has now sealed off.
+- Proved: a scribble's dabs are just where they were when the picture is opened again, if it's read the same. An older version's dab that's now on a wall moves only to paper that it's joined to, or is within half a spot of being joined to. None is dropped if its middle is joined to a room.
+- Only tested: that all the dust is found, and that the pack's dabs are each in their own room.
+- Only tested: which side's color goes under a line, or into a lone speck or sliver of sealed paper.
 
 **A patch of close hatching is one room, and coloring it changes no other.**
-- Proved: the patches that are found are just those that the rule under Choices and limits gives. None is missed, and two are one only if a chain of sealed paper and the ink near it links them. Where there are fences, that rule leaves out the spots that they cut, and finding the ink that's cut beyond a fence's end is only tested.
+- Proved: the patches are just those that the rule under Choices and limits gives. None is missed, and two are one only if sealed paper and the ink near it link them. No patch includes a fence. How far a fence's cut goes on past its end is only tested.
 - Proved: at any stick, each patch adds just one room. It takes none of another room's own paper, and every spot outside a patch stays in the room that it was in.
-- Proved: all of a patch's sealed paper shows its color, and no paper that's joined to another room does. A tap on a spot of a patch, whose middle is sealed paper, means no other room.
-- Proved: the only ink that's rubbed out for scribbles and dogs is a patch's, where it has no paper beside it but that patch's. The rest is still in their way.
-- Proved: a scribble changes the dabs of only the rooms that it leaves fresh ones in, or wipes. A dab that's under a fence goes with the room that it counts for.
-- Checked each time that patches are added to a plan: that they add no wall to its sketch, and take none from outside themselves.
+- Proved: all of a patch's sealed paper shows its color, and no paper that's joined to another room does. A tap on a spot of a patch, whose middle is sealed paper, colors no other room.
+- Proved: scribbles and dogs pass over only the ink inside a patch. Ink that has any other paper beside it is still in their way. A thin outline with close hatching on both sides is inside the patch, so it holds no color back.
+- Proved: a scribble changes the dabs of only the rooms that it colors or wipes. A dab that's under a fence goes with the room that it counts for.
+- Checked each time that patches are added: that they add no wall, and take none from outside themselves.
 
 **Color never crosses a fence into another room, or gets round its end through a gap narrower than the stick.**
-- Proved: a fence's pixels are an unbroken chain through all its points. Each one that's on the page is ink on the scan that's traced, and its spot is a wall that's in no patch and is never rubbed out. No ink is lost from that scan. So the proofs above hold with fences for lines, which leaves out the paper in a fence's own spots.
-- Proved: a dab only counts from paper that's in a room. One that's on a room's own paper or a patch's floor always counts, and for that room.
-- Only tested: that the chain keeps to the stroke between its points, that the colors meet on it, and that none gets to the paper under a fence from behind a line.
+- Proved: a fence is an unbroken wall through all its points on the page. It's never taken for dust or hatching, and it removes no ink. So the proofs above hold for fences as they do for lines, except on the paper right under a fence.
+- Proved: a dab that's still on a room's own paper, or inside a patch, counts for that room. Any other counts from some room's paper, or not at all.
+- Only tested: that a dab or a tap that's under a fence counts for one side of it, and not for a room behind a line.
+- Only tested: that the wall follows the stroke that you drew, that the colors meet on it, and that none gets under it from behind a line.
 - Only tested: that a fence right across a patch splits it, and that one which stops inside doesn't.
-- Only tested: that a dab or a tap that's under a fence counts for one side.
 
 **Putting up a fence and taking it down leaves every pixel as it was.**
-- Proved: it gives back the very same coloring.
-- Proved: a tap takes down the fence whose distance is least, the newest if they tie, and none beyond 8 screen pixels. Measuring the distances is only tested.
-- Only tested: that the same coloring gives the same pixels, on the screen and when it's saved, even if the sketch was opened again in between.
+- Proved: adding a fence to a coloring and removing it again gives the very same coloring.
+- Proved: a tap picks the nearest fence, the newest if they tie, and none beyond 8 screen pixels. Measuring the distances is only tested.
+- Only tested: that no dab is moved or dropped as the rooms are found again. So is that the pixels come back the same, on the screen and when they're saved, even if the sketch was opened again in between.
 
 **With the switch on, blue pencil holds no color back.**
-- Proved: on white paper, a pixel of any of the four blues under Choices and limits is too bright to be ink, at any opacity.
-- Proved: the rule never makes a pixel darker. It only lightens one that has more blue than green and more green than red, and never beyond its blue part, so one that's dark in every part is still ink. As they're read, the scan without the pencil has no ink that the other hasn't.
-- Only tested: the exact hues, grey and cream paper, that the scan and the grid both follow the rule, and that the tools, the pack, the gaps and the saved layer follow the switch. The proofs above hold for whichever scan is in use.
+- Proved: one stroke of any of the four blues under Choices and limits, on white paper, is too bright to be ink at any opacity. A JPEG changes those colors, and then even broad pencil can hold color back (REVIEWS.md, bug 2).
+- Proved: the rule makes no pixel darker, and reading the picture without its pencil adds no ink. It only lightens a pixel that has more blue than green and more green than red, and never beyond its blue part, so black stays black.
+- Only tested: the exact hues, strokes that overlap, and grey and cream paper.
+- Only tested: that the picture is read by that rule, so that the pencil goes and the ink stays, and that the tools, the pack, the gaps and the saved layer follow the switch. The proofs above hold with it on or off.
 
 **Turning the switch and turning it back leaves every pixel as it was.**
-- Proved: it gives back the very same coloring, with every dab.
-- Proved: a dab that's found to be on the pencil counts for no room, unless it's on a room's own paper or a patch's floor. Finding those dabs is only tested, and so is that no turn makes a dab count for open paper behind an inked line.
-- Only tested: that the pixels are the same, on the screen and when they're saved, even if the sketch was opened again in between.
+- Proved: the switch itself changes nothing else in the coloring.
+- Proved: while it's off, a dab that's found to be on the pencil colors nothing, unless it's in a patch or on a room's own paper.
+- Only tested: finding those dabs, and that after a turn a dab counts on its own side of the ink.
+- Only tested, as for a fence: that no dab is moved or dropped, and that the pixels come back the same.
 
 **Every filled pixel has exactly one color, and a disputed corner goes to the area that reaches it first.**
-- Proved: each spot is clear, or solid in the color of one dab. A room that has a dab has no clear spot. If the page has a wide spot at all, every spot and every pixel of the scan is in some room.
-- Proved: at any size, each pixel of the layer has the color of the scan's pixel under its middle, so no colors are mixed.
-- Proved: all areas spread as round ripples of one speed. In each tick of a race, none takes a spot that its ripple hasn't got to or its stick doesn't fit, and none leaves a neighbor free that it could have taken. A spot that's taken is never taken back.
-- Proved: if the stick can be carried from a dab to a spot of its room in so many steps, the spot has that dab's color, or that of a dab within 1.42 times as many pixels. This leaves out the corners, and rooms that are too small for the stick.
-- Only tested: that in a bare room the nearest dab wins, to within two pixels, and that two rooms split a passage where their shorter sticks meet. Round an obstacle, color can go up to 1.4 times as fast in some directions.
+- Proved: each spot is clear, or solid in the color of one dab. A room that has a dab has no clear spot, and every pixel is in some room.
+- Proved: at any size, each pixel of the layer takes the color at its own middle, so no colors are mixed.
+- Proved: at each moment of a race, every area spreads as a round ripple. It takes the free spots that its ripple has got to and its stick fits on, and no others. A spot that's taken is never taken back.
+- Proved: where colors share a room, a dab never loses a spot to a much farther one. If its stick can get there in 100 steps, the winner is within 142 pixels. This leaves out the corners, and rooms that are too small for the stick.
+- Only tested: that the races add up to the right winner for a corner, and that two rooms split a passage where their shorter sticks meet.
+- Only tested: that in a bare room the nearest dab wins, to within two pixels. Round an obstacle, color can go up to 1.4 times as fast in some directions.
 
 **The line drawing is never changed.**
-- Proved: measuring a sketch and finding its rooms leave its ink as it was. No other module can write to it.
-- Checked by the compiler: only line_art.stet can reach the picture's own canvas. It hands that to canvases.stet to be copied, and that neither draws on it is only tested.
-- Only tested: that no pixel of the lines on the screen changes, after each tool, the pack, a new stick, Wipe all and Undo. The same script checks that the saved picture is the lines over the saved layer, pixel for pixel, and that a blank layer has no lines or fences in it. Another checks that a picture which has to be shrunk keeps every hairline.
+- Proved: finding the rooms leaves the grid's copy of the ink as it was.
+- Checked by the compiler: only line_art.stet can reach the picture itself. It hands that to canvases.stet to be copied. That neither draws on it is only tested.
+- Only tested: that no pixel of the lines on the screen changes, after each tool, the pack, a new stick, Wipe all and Undo.
+- Only tested: that the saved picture is the lines over the saved layer, pixel for pixel, that a blank layer has no lines or fences in it, and that a picture which has to be shrunk keeps every hairline.
 
 **The page uses those rules.** Stet's claims about a page's handlers are experimental.
-- Proved: a scribble goes through them with its own stroke, color and tool, and starts from the dabs that are there. The pack only adds dabs. Nothing but those two and Wipe all calls `set_dabs`. Removing a sketch erases it and its colors only after a yes. The demo scribbles only on the garden.
+- Proved: a scribble is worked out from its own stroke, color and tool, and the dabs that are there. The pack only adds dabs. Removing a sketch erases it and its colors only after a yes. The demo scribbles only on the garden.
 - Checked by the compiler: scribbles, fences, turns of the switch, the pack, Wipe all, Undo, Redo and Save all go through one queue.
-- Only tested: that each of those is carried out and kept, in the order that they were asked for, and before another sketch opens. The claims would pass a handler that did nothing.
-- Only tested: the other ways in which the dabs change, which are undo, opening a picture and following another tab.
-- Only tested: that the workers' scan, sketch, plan and tracing all belong to the picture that's open, and that the layer's bytes reach the screen and both saved pictures. The scripts in test/ compare every pixel of those with a paint bucket's answer.
+- Only tested: that each of those is carried out and kept, in the order that they were asked for, and before another sketch opens.
+- Only tested: that the right dabs come back on Undo, on opening a picture and from another tab.
+- Only tested: that the page takes the proved steps in the right order, on the picture that's open and with all its dabs, and that the result reaches the screen and both saved pictures. The scripts in test/ compare every pixel of those with a paint bucket's answer.
 
-Everything else is only tested: telling ink from paper, whether a scribble means a room that it only grazed, the dogs' runs, storage, and opening, dropping or pasting a picture.
+Everything else is only tested: whether a scribble means a room that it only grazed, the dogs' runs, storage, and opening, dropping or pasting a picture.
 
 ## Choices and limits
 
