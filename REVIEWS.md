@@ -1,5 +1,45 @@
 # Reviews
 
+## 2027-01-09, of 8559d95
+
+I drove the built page in Chromium, where the review below didn't look, and found two more bugs. Both are in Share. Pictures, the stick and the *box* are as they are below, and so are that review's three bugs, since the code hasn't changed.
+
+These were all right:
+- 12 random runs of 42 steps with the dogs running, mostly with no wait between steps. They used the samples and pictures from 120 by 90 up, with every tool, the keys, zoom, and a window that changed size. The screen and the saved layer were the same after a reload.
+- Touch at a phone's size, as Chromium emulates it: taps, a long press, a pinch, and taps on either side of a line at 756%.
+- PNGs of 1 and 16 bits, clear paper, half-clear lines, and pages of 8192 by 8192, 14,031 by 19,843 and 1600 by 70,000.
+- A tab that was frozen, or left and returned to with Back, while another tab colored the same sketch.
+- The keys after a button has disabled itself, and with a dialog open.
+- On A4 at 600 dpi, 40 fences, 40 Undos, 60 taps and 15 more pages in a row. Memory leveled off.
+- Storage that fills up in the middle of the work. The page says so, and asks before a reload.
+
+I didn't try a real touch screen or another browser.
+
+### Bugs
+
+**4. One notch of the stick takes away a color that shared a room.**
+- Input: in the box, Fill red at (300, 500), and Share green at (785, 500). Green has the right of the box, 154,358 pixels. Move the stick from 36 to 38.
+- Right: nearly the same picture, with (700, 500) green. The box is bare and has no gaps, so the stick changes no room. README.md says that the picture is worked out again from your scribbles, that one in a corner starts its dog where the stick fits, and that in a bare room the nearest dab wins. The same two taps, made at 38, give green 154,954 pixels.
+- Seen: green is a speck of 101 pixels, and the rest of the box is red, in the saved layer too. There's no message. Going back to 36 brings it back, but someone who lengthened the stick for a leak elsewhere may not notice.
+- It happens with strokes too. Fill red from (300, 300) to (300, 700), and Share green from (775, 300) to (775, 700). At 44, green falls from 154,954 pixels to 9,308, and (740, 500) is red.
+
+**5. In a room that's narrower than the stick, Share can give one color only a speck.**
+- Input: a closed ribbon, with a black outline 4 thick and its outer corners at (196, 496) and (804, 534). It's 30 wide inside, and counts as a room. Fill red at (250, 515), and Share green at (750, 518).
+- Right: each color has about half, and (700, 515) is green, since in a bare room the nearest dab wins. That's what happens with green at (750, 515), or with the stick at 20. README.md leaves such a room out of a proof, but not out of the rule. Its advice to shorten the stick is for a narrow arm of a wider room.
+- Seen: green gets 101 pixels and red 20,423, including (700, 515) and (790, 515), which is behind the green tap. There's no message, and the saved layer is the same. With red at (250, 518) and green at (750, 515), it's red that's left a speck.
+- It went wrong for 3 of 20 pairs of taps at random heights, and 4 of 12 pairs of zigzag scribbles. Ribbons 20, 24, 28, 34 and 36 wide did it too, and ones 40 and 60 wide didn't.
+
+### For the owner to decide
+
+These may be meant, but I tried them, and they could hurt someone. README.md gives the first two as limits.
+- **A longer stick can make a leak.** Make the ribbon 24 wide inside, and break its top from x = 300 to 323. At 26 it's a room. At 36 it isn't, and a tap outside colors it to its far end, through a gap of 24. SPEC.md says that color never gets into another room through a gap narrower than the stick, and the page says "Leaking? Go longer."
+- **A finely dotted outline holds nothing back.** On a page of 4961 by 7016, outline a square of 3000 with black dots of 3 by 3, one every 7 pixels. There's one room, and a tap inside colors the whole page, even at 76. Dots of 4 by 4 every 8 hold.
+- **Wipe all can become final.** It doesn't ask first, and Undo is gone once you've looked at another sketch, or a second tab has so much as moved the stick.
+- **A hand on the sheet stops a pen from coloring.** The stroke is dropped with no message, whether the hand or the pen came down first. The pad allows for that.
+- **A pinch with one finger just off the sheet is a scribble,** and recolors the room under the other finger.
+- **Zoomed in, a scribble that runs out of the frame colors rooms that can't be seen.** At 400%, one turned a green room red, all of it out of view.
+- **"Color it in" empties the pad even if the sketch couldn't be kept.** There's a warning, but after a reload both are gone, though the pad's lines had been safe.
+
 ## 2027-01-09, of b22313c
 
 I drove the built page in Chromium, and found three bugs. Unless it says otherwise, a picture is 1000 by 1000 on white, the stick is 36 and the tool is Fill. The *box* has a black outline 4 thick, with its outer corners at (200, 200) and (800, 800). The *switch* is "Ignore blue pencil".
