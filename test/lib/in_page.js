@@ -82,7 +82,9 @@ function pixelsOf(source, { width, height } = source, quality = "low") {
   return { width, height, words, at: (x, y) => words[y * width + x] };
 }
 
-const [CLEAR, RED, BLUE, WHITE] = [0, 0xff0000ff, 0xffff0000, 0xffffffff];
+const [CLEAR, RED, GREEN, BLUE, WHITE] = [0, 0xff0000ff, 0xff00ff00, 0xffff0000, 0xffffffff];
+
+const nameOf = (pixel) => ({ [CLEAR]: "blank", [RED]: "red", [GREEN]: "green" })[pixel] ?? pixel.toString(16);
 
 // On white paper, this grey and lighter ones aren't ink.
 const isPaper = (pixel) => (pixel & 0xff) >= 183;
@@ -120,6 +122,12 @@ function onScreen(x, y) {
 // Numbers from 0 to 1, which are the same on every run.
 function randomNumbers(seed) {
   return () => (seed = (seed * 48271) % 2147483647) / 2147483647;
+}
+
+// A black outline, whose outer corners are these pixels.
+function inkBox(pen, left, top, right, bottom, thickness) {
+  [pen.strokeStyle, pen.lineWidth] = ["black", thickness];
+  pen.strokeRect(left + thickness / 2, top + thickness / 2, right + 1 - left - thickness, bottom + 1 - top - thickness);
 }
 
 // Inks a closed polygon with a square nib and no smoothing, so a nib of 1 leaves pixels that only

@@ -94,6 +94,14 @@ class Page:
     def fence(self, *points):
         """Drags through the points with a pen, or taps if there's only one."""
         self.click("Fence")
+        self.drag(*points)
+
+    def scribble(self, tool, color, *points):
+        self.run(f"setField('Any color', '{color}')")
+        self.click(tool)
+        self.drag(*points)
+
+    def drag(self, *points):
         places = [self.run(f"onScreen({x}, {y})") for x, y in points]
         moves = [("mouseMoved", place) for place in places[1:]]
         for kind, place in [("mousePressed", places[0]), *moves, ("mouseReleased", places[-1])]:
@@ -122,6 +130,10 @@ class Page:
           const lines = pixelsOf(picture);
           countPixels(saved, (pixel, x, y) => isPaper(lines.at(x, y)) && ({condition}))
         }}""")
+
+    def colors(self, *points, pixels="pixelsOf(find('#flats'), picture)"):
+        """The name of the color at each point, which is on the screen unless `pixels` is "saved"."""
+        return self.run(f"{{ const {{ at }} = {pixels}; {json.dumps(points)}.map(([x, y]) => nameOf(at(x, y))) }}")
 
     def status(self):
         return self.run("document.querySelector('.progress h2').textContent")
