@@ -1,4 +1,6 @@
 import ./samples { Coordinate, drawn, two_rooms }
+import ./sketch { Sketch }
+import ./stick { Stick }
 
 const red = 0xff0000
 const blue = 0x0000ff
@@ -33,6 +35,84 @@ test "in a bare room, each spot has the color of the nearest dab, to within two 
     distances =
       dabs.map(dab => F64(dab.spot % 80 - spot % 80).hypot(F64(dab.spot / 80 - spot / 80)))
     if distances.min() is some(least) { expect distances[color] <= least + 2.0 }
+  }
+}
+
+type ChosenStick = Int where 2 <= it <= 76
+
+// A room with nothing in it, at any slant. Each number is a share of its range.
+data BareRoom { shape: Shape, slant: u8, width: u8 }
+
+type Shape = box | oval | wedge
+
+// It's from 6 to 70 across.
+fn BareRoom.sketch(self) -> Sketch {
+  (angle, half) = (F64(@slant) / 40.0, 3.0 + F64(@width) / 8.0)
+  drawn(120, 120, (x, y) => {
+    (right, down) = (F64(x - 60), F64(y - 60))
+    along = (right * angle.cos() + down * angle.sin()) / 46.0
+    across = (down * angle.cos() - right * angle.sin()).abs() / half
+    match @shape {
+      :box => max(along.abs(), across) > 1.0
+      :oval => along.hypot(across) > 1.0
+      :wedge => along > 1.0 or 2.0 * across > along + 1.0
+    }
+  })
+}
+
+// The dabs can be on any paper that a stick of 2 fits on, since the stick may have been that short.
+test "in a bare room of any width, the nearest dab wins at any stick" (
+  room: BareRoom,
+  stick: ChosenStick,
+  first: u16,
+  others: (u16, u16?, u16?),
+) {
+  plan = Plan(Frozen.of(room.sketch()), stick)
+  own = plan.room_of[60 * 120 + 60]
+  floor = List
+    .filled_by(120 * 120, spot => spot)
+    .filter(
+      spot => plan.room_of[spot] == own and not plan.is_spare[spot] and plan.floor.fits(2, spot)
+    )
+  places = [some(first), some(others.0), others.1, others.2].filter_map(it => it)
+  dabs = List.filled_by(places.size, i => Dab {
+    spot: floor[Int(places[i]) * 7919 % floor.size],
+    color: i,
+  })
+
+  layer = paint(plan, dabs)
+  for spot in floor {
+    distances = dabs.map(dab => F64(plan.floor.squared_distance(dab.spot, spot)).sqrt())
+    expect (spot, distances.all(it => distances[layer[spot]] <= it + 2.0)) == (spot, true)
+  }
+}
+
+// A wall down the middle, which has a gap of 7 near its top and stops well short of the bottom.
+fn open_plan_house() -> Sketch {
+  drawn(80, 80, (x, y) => x == 40 and y < 55 and not (12 <= y < 19))
+}
+
+test "in a shared room, a color only takes a gap that the stick fits, even from beside a wall" {
+  (stick, behind) = each((6, red), (8, blue), (20, blue))
+  red_dab = each(dab_at(28, 15, red), dab_at(38, 8, red), dab_at(30, 1, red))
+  layer = paint(Plan(Frozen.of(open_plan_house()), stick), [red_dab, dab_at(68, 40, blue)])
+  expect layer[15 * 80 + 35] == red and layer[15 * 80 + 46] == behind
+}
+
+test "a longer stick doesn't let a pocket's color out into the room that it has become part of" {
+  // A box that's 14 wide inside, with a break of 12 in its top.
+  sketch = Frozen.of(drawn(80, 80, (x, y) => {
+    10 <= x <= 70
+      and 50 <= y <= 65
+      and (x == 10 or x == 70 or y == 65 or (y == 50 and not (20 <= x < 32)))
+  }))
+
+  dabs = [dab_at(70, 20, red), dab_at(26, 57, blue)]
+  for (stick, rooms) in [(12, 2), (20, 1)] {
+    plan = Plan(sketch, stick)
+    layer = paint(plan, dabs)
+    expect Set.of(dabs.map(dab => plan.room_of[dab.spot])).size == rooms
+    expect (stick, layer[40 * 80 + 26], layer[57 * 80 + 60]) == (stick, i32(red), i32(blue))
   }
 }
 
