@@ -20,7 +20,7 @@ import ./rules/plan { Plan }
 import ./rules/point { Point, spots_along }
 import ./rules/scaling { Span }
 import ./rules/scan { Scan }
-import ./rules/scribble { Tool, apply, dabs_for, rooms_with, sharing_rooms }
+import ./rules/scribble { Tool, apply, dabs_for, meets_any, rooms_with }
 import ./rules/sketch { Side, Sketch }
 import ./rules/stick { Stick }
 import ./rules/tracing { Tracing }
@@ -326,18 +326,16 @@ pub fn release_dog(stroke: List<Point>, tool: Tool, color: Color) {
   traced = @tracing else return
   trail = spots_along(stroke, plan.sketch.width, plan.sketch.height)
   fresh = dabs_for(plan, traced.as_shown(plan, trail), color)
-  there = sharing_rooms(plan, @counted, fresh)
   if fresh.is_empty() {
     return toasts.show("That's on a line. Scribble on the paper beside it.")
   }
 
-  if tool == :wipe and there.is_empty() {
+  if tool == :wipe and not meets_any(plan, @counted, fresh) {
     return toasts.show("There's no color there to wipe off.")
   }
 
-  rivals = if tool == :share { there } else { [] }
-  if playback.wants_motion() { playback.play(Outing(plan, @gaps, fresh, rivals)) }
   set_dabs(apply(plan, @coloring.dabs, tool, fresh, footing: @footing))
+  show_dogs(plan, fresh)
 }
 
 pub fn release_pack() {
@@ -352,8 +350,14 @@ pub fn release_pack() {
   suggestions = current.suggestions.map(picture => bytes_of(picture, current.width, current.height))
   earlier = @coloring.dabs
   fresh = dabs_for_the_rest(plan, @counted, suggestions)
-  if playback.wants_motion() { playback.play(Outing(plan, @gaps, fresh, [])) }
   set_dabs(earlier + fresh)
+  show_dogs(plan, fresh)
+}
+
+fn show_dogs(plan: Plan, fresh: [Dab]) {
+  if playback.wants_motion() and @flats is some(flats) {
+    playback.play(Outing(plan, @gaps, fresh, flats))
+  }
 }
 
 pub fn forget(key: Str) { @saved.remove(key) }

@@ -5,7 +5,7 @@ import ./plan { Plan }
 import ./race { nobody }
 import ./scaling { under_middles }
 import ./scan { Scan }
-import ./scribble { nearest_roomy_spot }
+import ./scribble
 import ./sketch { Sketch }
 import ./tracing { Tracing }
 
@@ -49,7 +49,7 @@ pub fn Footing.new(
 
     // Pencil can be broad, and then the nearest paper may be behind an inked line.
     is_buried = on_pencil.has(dab.spot) and not tracing.can_hold_dab(plan, dab.spot)
-    spot = if is_buried { nobody } else { start_for(tracing, plan, dab.spot) else nobody }
+    spot = if is_buried { nobody } else { tracing.step_aside(plan, dab.spot) else nobody }
     if spot != dab.spot { moves[dab.spot] = spot }
   }
 
@@ -88,29 +88,3 @@ pub fn Footing.of(self, dab: Dab) -> Dab? {
 }
 
 pub fn Footing.all(self, dabs: [Dab]) -> List<Dab> { dabs.filter_map(dab => @of(dab)) }
-
-// A dog whose stick is caught on a fence would lose every race, so it walks out as from a corner.
-fn start_for(tracing: Tracing, plan: Plan, spot: Int) -> Int? {
-  claim may_count_from(tracing, plan, spot, result)
-
-  aside = try tracing.step_aside(plan, spot)
-  is_caught = not plan.is_roomy(aside) and is_by_fence(tracing, plan, aside)
-  if is_caught { nearest_roomy_spot(plan, aside) } else { aside }
-}
-
-// Whether the stick would touch a fence.
-fn is_by_fence(tracing: Tracing, plan: Plan, spot: Int) -> Bool {
-  (grid, radius) = (plan.sketch, plan.stick / 2)
-  (column, row) = (spot % grid.width, spot / grid.width)
-  for y in max(row - radius, 0)..min(row + radius + 1, grid.height) {
-    for x in max(column - radius, 0)..min(column + radius + 1, grid.width) {
-      other = y * grid.width + x
-      if tracing.is_cut_at(other)
-          and 4 * grid.squared_distance(spot, other) <= plan.stick * plan.stick {
-        return true
-      }
-    }
-  }
-
-  false
-}

@@ -2,9 +2,10 @@
 // so it can be made again for another stick, and it has no way to touch the lines.
 import json { Json }
 import ./color { Color }
+import ./necks { rooms_less_necks }
 import ./plan { Plan, room_width }
 import ./race { Race, is_in_reach, is_way, keeps_owners, nobody }
-import ./stick { clearance_for, sticks_after }
+import ./stick { clearance_for }
 import ./walking { any_paper, can_walk }
 
 // One point of a scribble.
@@ -135,6 +136,7 @@ pub spec fn holds_its_ground(plan: Plan, dabs: [Dab], layer: [i32], dab: Dab) ->
 // Where a room has several colors, each spot gets the one that reaches it first.
 fn settle(edit layer: List<i32>, plan: Plan, rivals: [Dab]) {
   proved require layer.size == plan.room_of.size
+  proved require every dab in rivals { plan.room_of.get(dab.spot) != nobody }
   claim layer.size == old layer.size
   claim every spot, color in layer {
     color == (old layer)[spot] or has_dab(plan, rivals, plan.room_of[spot], color)
@@ -148,28 +150,20 @@ fn settle(edit layer: List<i32>, plan: Plan, rivals: [Dab]) {
   }
 }
 
-// Spreads from each dab over its own room: first with the whole stick, then with shorter ones, and
-// last under the lines. The runners are numbered as the dabs are.
-pub fn race_from(plan: Plan, dabs: [Dab]) -> Race {
+// All the dabs set off at once, whether or not the stick fits where they are. They spread over the
+// paper of their rooms, then through the necks, and last under the lines. The runners are numbered
+// as the dabs are.
+fn race_from(plan: Plan, dabs: [Dab]) -> Race {
+  proved require every dab in dabs { plan.room_of.get(dab.spot) != nobody }
   claim result.zones == plan.room_of and result.starts.size == dabs.size
   claim every runner, dab in dabs { result.starts[runner] == dab.spot }
   claim result.is_fair(plan.floor, clearance_for(plan.stick))
 
-  var race = Race(plan.room_of)
-  for entered, dab in dabs {
-    invariant race.zones == plan.room_of and race.starts.size == entered and race.is_at_start()
-
-    race.enter(dab.spot)
-  }
-
-  race.run_round(plan.floor, clearance_for(plan.stick))
-  spec first = race.owners
-  for stick in sticks_after(plan.stick) {
-    invariant keeps_owners(first, race.owners)
-
-    race.run_round(plan.floor, clearance_for(stick))
-  }
-
+  starts = dabs.map(dab => Int(dab.spot))
+  var race = Race.lined_up(rooms_less_necks(plan, starts), starts)
+  race.run_round(plan.floor, any_paper)
+  race.rezone(plan.floor, plan.room_of)
+  race.run_round(plan.floor, any_paper)
   race.run_round(plan.floor, 0)
   race
 }

@@ -2,10 +2,11 @@
 // shows the coloring, which has been settled before it starts.
 import ./color { Color }
 import ./gaps { Gap }
-import ./layer { Dab, race_from }
+import ./layer { Dab, blank }
 import ./plan { Plan }
 import ./point { Point, middle_of }
 import ./race { Race, Tick, nobody }
+import ./stick { clearance_for, sticks_after }
 
 // More dogs than this would only hide the picture, so just the widest rooms get one.
 const most_dogs = 10
@@ -27,14 +28,14 @@ pub data Dog { color: Color, stick: F64, route: List<Waypoint>, gap: Gap? }
 
 pub type Outing { pub readonly order: List<i32>, pub readonly dogs: List<Dog>, beats: List<Beat> }
 
-// `rivals` are the older dabs that share a room with the fresh ones.
-pub fn Outing.new(plan: Plan, gaps: [Gap], fresh: [Dab], rivals: [Dab]) -> Outing {
-  race = race_from(plan, fresh + rivals)
+// `flats` is the layer as the fresh dabs have left it.
+pub fn Outing.new(plan: Plan, gaps: [Gap], fresh: [Dab], flats: [i32]) -> Outing {
+  race = run_out(plan, fresh, flats)
   beats = timed(race.ticks)
   var places = List.filled(race.owners.size, i32(0))
   for place, spot in race.order { places[spot] = i32(place) }
 
-  var widest_first = goals(plan, gaps, race, places, fresh.size).values(), dogs = List<Dog>()
+  var widest_first = goals(plan, gaps, race, places).values(), dogs = List<Dog>()
   widest_first.sort_by(
     goal => -Int(plan.floor.clearance[plan.rooms[plan.room_of[goal.spot]].heart])
   )
@@ -51,6 +52,22 @@ pub fn Outing.new(plan: Plan, gaps: [Gap], fresh: [Dab], rivals: [Dab]) -> Outin
   }
 
   Outing { order: race.order, dogs, beats }
+}
+
+// Spreads from each dab over as much of its room as has one color: first with the whole stick, then
+// with shorter ones, and last under the lines.
+fn run_out(plan: Plan, dabs: [Dab], flats: [i32]) -> Race {
+  var colors = List.filled(plan.rooms.size, i32(blank)), zones = plan.room_of
+  for dab in dabs { colors[zones[dab.spot]] = flats[dab.spot] }
+  for spot, edit zone in zones {
+    if zone != nobody and flats[spot] != colors[zone] { zone = nobody }
+  }
+
+  var race = Race.lined_up(zones, dabs.map(dab => Int(dab.spot)))
+  race.run_round(plan.floor, clearance_for(plan.stick))
+  for stick in sticks_after(plan.stick) { race.run_round(plan.floor, clearance_for(stick)) }
+  race.run_round(plan.floor, 0)
+  race
 }
 
 pub fn Outing.duration(self) -> F64 { (@beats.last()?.time else 0.0) + lingering }
@@ -98,11 +115,11 @@ fn timed(ticks: [Tick]) -> List<Beat> {
 data Goal { spot: Int, gap: Gap? = none }
 
 // Where each room's dog is to run: to the last gap that its color gets to, if there's any.
-fn goals(plan: Plan, gaps: [Gap], race: Race, places: [i32], fresh_count: Int) -> Map<i32, Goal> {
+fn goals(plan: Plan, gaps: [Gap], race: Race, places: [i32]) -> Map<i32, Goal> {
   var found = Map<i32, Goal>()
   for gap in gaps.filter(gap => gap.width() >= narrowest_bonk) {
     for side in [gap.sides.0, gap.sides.1] {
-      if not (0 <= race.owners[side] < fresh_count) { continue }
+      if race.owners[side] == nobody { continue }
       spot = doorstep(plan, race, side)
       edit goal = found.get_or_insert(plan.room_of[spot], Goal { spot, gap })
       if places[spot] > places[goal.spot] { goal = Goal { spot, gap } }
@@ -112,7 +129,7 @@ fn goals(plan: Plan, gaps: [Gap], race: Race, places: [i32], fresh_count: Int) -
   var has_goal = List.filled_by(plan.rooms.size, room => found.has(i32(room)))
   for _, spot in reverse race.order {
     room = plan.room_of[spot]
-    if has_goal[room] or race.owners[spot] >= fresh_count or not plan.is_roomy(spot) { continue }
+    if has_goal[room] or not plan.is_roomy(spot) { continue }
     found[room] = Goal { spot }
     has_goal[room] = true
   }

@@ -4,7 +4,7 @@ import ./samples { two_rooms }
 
 const dab = Dab { spot: 40 * 80 + 8, color: 0xff0000 }
 
-fn outing_in(plan: Plan) -> Outing { Outing(plan, find_gaps(plan), [dab], []) }
+fn outing_in(plan: Plan) -> Outing { Outing(plan, find_gaps(plan), [dab], paint(plan, [dab])) }
 
 test "an outing ends with every pixel of the room shown, the roomy ones first" {
   plan = Plan(Frozen.of(two_rooms(9)), 12)
@@ -34,8 +34,12 @@ test "in a room with no gaps, the dog runs to the far corner" {
   expect dog.point_at(99.0).distance_to(Point { x: 32.5, y: 6.5 }) <= 1.0
 }
 
-test "an older dab that shares the room gets no dog" {
+test "an older dab that shares the room gets no dog, and its part isn't run over" {
   plan = Plan(Frozen.of(two_rooms(9)), 12)
   rival = Dab { spot: 19 * 80 + 30, color: 0x0000ff }
-  expect Outing(plan, find_gaps(plan), [dab], [rival]).dogs.map(dog => dog.color) == [0xff0000]
+  flats = paint(plan, [rival, dab])
+  outing = Outing(plan, find_gaps(plan), [dab], flats)
+  expect outing.dogs.map(dog => dog.color) == [0xff0000]
+  expect outing.order.size == flats.count(color => color == dab.color)
+  expect outing.order.all(spot => flats[spot] == dab.color)
 }

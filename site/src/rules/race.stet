@@ -135,6 +135,20 @@ pub fn Race.new(take zones: List<i32>) -> Race {
   Race { zones, owners: empty, came_from: empty, origins: empty }
 }
 
+// A race with a runner on each of these spots.
+pub fn Race.lined_up(take zones: List<i32>, starts: [Int]) -> Race {
+  claim result.zones == old zones and result.starts == starts and result.is_at_start()
+
+  var race = Race(zones)
+  for entered, spot in starts {
+    invariant race.zones == old zones and race.starts == starts[..entered] and race.is_at_start()
+
+    race.enter(spot)
+  }
+
+  race
+}
+
 // Puts a runner on a spot, from which it sets off in the next round. If the spot is taken, the
 // runner gets nothing.
 pub fn Race.enter(edit self, spot: Int) {
@@ -167,6 +181,24 @@ pub fn Race.run_round(edit self, sketch: Sketch, clearance: Int) {
   claim if (old self).is_at_start() { @is_fair(sketch, clearance) }
 
   @spread(sketch, clearance, replace(edit @edge, []))
+}
+
+// Gives some spots to other zones, so that the runners beside them can go on in the next round.
+pub fn Race.rezone(edit self, sketch: Sketch, zones: [i32]) {
+  require sketch.size() == @zones.size == zones.size
+  proved require every spot, owner in @owners { owner == nobody or zones[spot] == @zones[spot] }
+  proved require every start in @starts { zones[start] == @zones[start] }
+  claim @zones == zones and @starts == old @starts and @owners == old @owners
+
+  for spot, zone in zones {
+    if zone == @zones[spot] { continue }
+    for direction in 0..4 {
+      next = step(sketch, spot, direction)
+      if @owners[next] != nobody { @edge.push(i32(next)) }
+    }
+  }
+
+  @zones = zones
 }
 
 // A late runner spreads from a free spot, while the others stand still.

@@ -98,7 +98,7 @@ fn spot_in_main_room(plan: Plan, trail: [Int]) -> Int? {
 
 // The dog can't start in a corner, since its stick wouldn't fit there, so it walks out. As the crow
 // flies, the nearest spot may be behind the corner's wall.
-pub fn nearest_roomy_spot(plan: Plan, corner: Int) -> Int {
+fn nearest_roomy_spot(plan: Plan, corner: Int) -> Int {
   proved require is_on_paper(plan, corner)
   claim may_start_for(plan, corner, result)
 
@@ -134,10 +134,10 @@ pub fn rooms_with(plan: Plan, dabs: [Dab]) -> Set<i32> {
   Set.of(dabs.map(dab => plan.room_of[dab.spot]))
 }
 
-// Those of `dabs` that are in a room with a fresh one, newest first.
-pub fn sharing_rooms(plan: Plan, dabs: [Dab], fresh: [Dab]) -> List<Dab> {
+// Whether any of `dabs` is in a room with a fresh one.
+pub fn meets_any(plan: Plan, dabs: [Dab], fresh: [Dab]) -> Bool {
   rooms = rooms_with(plan, fresh)
-  dabs.filter(dab => rooms.has(plan.room_of[dab.spot])).reversed()
+  dabs.any(dab => rooms.has(plan.room_of[dab.spot]))
 }
 
 // All the dabs there are, once a tool has been used to make some fresh ones.
