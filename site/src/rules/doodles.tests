@@ -319,6 +319,24 @@ test "no turn of the switch makes a dab count behind an inked line" (
   }
 }
 
+test "a tap in a patch counts on its own side of the ink, once the pencil is ignored" (
+  seed: u32,
+  width: PictureWidth,
+  stick: ChosenStick,
+) {
+  (off, on) = over_pencil(seed, width, stick)
+  regions = on.regions()
+  for spot, is_spare in off.plan.is_spare {
+    region = regions[on.middle(spot)]
+    if region == nobody or not is_spare or not off.tracing.can_hold_dab(off.plan, spot) { continue }
+    dabs = off.tap(spot).filter(dab => off.plan.room_of[dab.spot] == off.plan.room_of[spot])
+    for counted in Footing(on.tracing, on.plan, dabs).all(dabs) {
+      if on.plan.is_spare[counted.spot] { continue }
+      expect (spot, [region, nobody].has(regions[on.middle(counted.spot)])) == (spot, true)
+    }
+  }
+}
+
 test "a dab on broad pencil beside an inked line colors nothing, and one off the pencil counts" {
   lines = List.filled_by(grid_width * grid_height, spot => spot % grid_width == 20)
   both = List.filled_by(lines.size, spot => 20 <= spot % grid_width <= 30)
