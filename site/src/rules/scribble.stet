@@ -25,6 +25,16 @@ pub fn dabs_for(plan: Plan, trail: [Int], color: Color) -> List<Dab> {
     if is_on_paper(plan, spot) { not result.is_empty() }
   }
 
+  var meant = trail.filter(spot => is_well_inside(plan, spot))
+  if spot_in_main_room(plan, trail) is some(spot) { meant.push(spot) }
+
+  // An outline can run through a patch, so there the dabs stay just where the scribble went.
+  patches = Set.of(
+    (meant + trail.filter(spot => plan.is_roomy(spot)))
+      .filter(spot => plan.is_spare[spot])
+      .map(spot => plan.room_of[spot])
+  )
+
   var spots = List<Int>(), counts = Map<i32, Int>()
   for done, spot in trail {
     invariant every chosen in spots { is_touched(plan, trail, chosen) }
@@ -32,14 +42,13 @@ pub fn dabs_for(plan: Plan, trail: [Int], color: Color) -> List<Dab> {
       if is_in_the_open(plan, passed) { counts.has(plan.room_of[passed]) }
     }
 
-    if not plan.is_roomy(spot) { continue }
+    is_in_patch = plan.floor.is_paper(spot) and patches.has(plan.room_of[spot])
+    if not is_in_patch and not plan.is_roomy(spot) { continue }
     edit count = counts.get_or_insert(plan.room_of[spot], 0)
     if count % dab_spacing == 0 { spots.push(spot) }
     count += 1
   }
 
-  var meant = trail.filter(spot => is_well_inside(plan, spot))
-  if spot_in_main_room(plan, trail) is some(spot) { meant.push(spot) }
   for done, spot in meant {
     invariant every chosen in spots { is_touched(plan, trail, chosen) }
     invariant every room, _ in counts { has_spot_in(plan, spots, room) }
@@ -111,14 +120,12 @@ fn nearest_roomy_spot(plan: Plan, corner: Int) -> Int {
     for direction in 0..4 {
       next = step(plan.floor, spot, direction)
       if seen.has(next) or not plan.floor.is_paper(next) { continue }
-      if plan.room_of[next] != plan.room_of[corner] { continue }
-      if plan.is_spare[next] and not plan.is_spare[corner] { continue }
+      if plan.room_of[next] != plan.room_of[corner] or plan.is_spare[next] { continue }
       seen.add(next)
       found.push(next)
     }
   }
 
-  // Walls can cut off part of a patch's floor.
   corner
 }
 

@@ -492,8 +492,15 @@ fn Tracing.stand_in_for(self, plan: Plan, shown: Int) -> Int? {
   claim if result is some(spot) { @can_hold_dab(plan, spot) }
 
   if @can_hold_dab(plan, shown) { return shown }
-  heart = (try plan.rooms.get(try plan.room_of.get(shown))).heart
-  if @can_hold_dab(plan, heart) { heart } else { none }
+  room = try plan.room_of.get(shown)
+
+  // The patch's heart may be behind an outline that runs through it.
+  beside = nearest_in_reach(plan.floor, shown, near => {
+    plan.room_of[near] == room and @can_hold_dab(plan, near)
+  })
+
+  spot = beside else (try plan.rooms.get(room)).heart
+  if @can_hold_dab(plan, spot) { spot } else { none }
 }
 
 // The grid can seal off paper that the picture leaves open, as in hatching, and then has it in
