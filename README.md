@@ -35,7 +35,7 @@ A *fence* is inked onto copies of the scan and the grid, and the rooms are found
 
 The picture is read into two scans at once, with its *blue pencil* and without. The switch chooses between them, and applies the same rule to the grid.
 
-The code for that is in site/src/rules, and reads best in this order: pencil, scan, walls, sketch, walking, race, plan, necks, layer, tracing, patches, scribble, fence, fencing, footing. The words that its claims use are defined in walking, lines, sides and hatching, and the longer proofs are in rules/proofs. site/src/studio.stet has the state, errands.stet keeps the changes to it in order, views/ has the views, and gallery/ has the samples.
+The code for that is in site/src/rules, and reads best in this order: pencil, scan, walls, sketch, walking, race, plan, necks, layer, tracing, patches, scribble, slips, fence, fencing, footing. The words that its claims use are defined in walking, lines, sides and hatching, and the longer proofs are in rules/proofs. site/src/studio.stet has the state, errands.stet keeps the changes to it in order, views/ has the views, and gallery/ has the samples.
 
 ## The rules, and how each is checked
 
@@ -43,7 +43,7 @@ A *spot* is one pixel of the grid. It's *in the open* if the stick fits there wi
 
 These gaps are shared by all the rules:
 - Apart from the rule for blue pencil, the proofs start once the picture has been read into ink and paper. They end at the bytes of the color layer. Telling ink from paper and scaling the picture to the grid are only tested.
-- They follow color from a dab, which isn't always just where you scribbled. A scribble in a corner leaves its dab further out, where the stick fits. That's proved to be in the same room, but one room can lie on both sides of an outline, through a gap or in a patch. Through a gap, tests check that the dab keeps to its own side. In a patch it may not (REVIEWS.md, bug 1).
+- They follow color from a dab, which isn't always just where you scribbled. A scribble in a corner leaves its dab further out, where the stick fits. That's proved to be in the same room, but one room can lie on both sides of an outline, through a gap. Tests check that the dab keeps to its own side. In a patch, a dab isn't moved.
 - They don't say that the page ever finishes, and it can get stuck (REVIEWS.md, bug 3).
 - A page with no wide spot, such as one that's hatched from edge to edge, is only tested. So are the sizes in the rules for patches and dust.
 
@@ -96,6 +96,7 @@ rules/promises.stet has the proofs that go all the way from the picture's pixels
 - Proved: the switch itself changes nothing else in the coloring.
 - Proved: while it's off, a dab that's found to be on the pencil colors nothing, unless it's in a patch or on a room's own paper.
 - Only tested: finding those dabs, and that after a turn a dab counts on its own side of the ink.
+- Only tested: that a scribble in a penciled shadow colors the same sides of the ink, whether the switch is turned on before it or after. Leaving out its slips is proved to cost no room its scribble, and to touch only patches.
 - Only tested, as for a fence: that no dab is moved or dropped, and that the pixels come back the same.
 
 **Every filled pixel has exactly one color, and a disputed corner goes to the area that reaches it first.**
@@ -136,12 +137,13 @@ Everything else is only tested: whether a scribble means a room that it only gra
 - A fence splits a patch if it gets to the outline on both sides. One that stops short inside a patch doesn't, however small the gap, since a patch is one room at any stick. It can also make a patch, by closing off hatching that was open to a room.
 - **A piece that's too small to be a patch** is one with no square of 8 left that's clear of fences. It isn't a room, and nor is any other piece under 3 across. Where the fence cut through its paper, it takes the color from across the fence. The rest of it is lone specks and slivers, and a dab in one of those colors nothing while the fence stands.
 - A dab or a tap that's under a fence counts for one side. Where fences cut a dab's whole room to slivers, it colors nothing until they come down, since the nearest room is behind a line.
-- A scribble is kept only where the stick fitted. So a part that a fence cuts off goes blank if the scribble only ran along its edge, or into a corner of it.
+- Outside a patch, a scribble is kept only where the stick fitted. So a part that a fence cuts off goes blank if the scribble only ran along its edge, or into a corner of it.
 - A press that moves no more than 4 screen pixels is a tap, or 10 for a finger, so zoom in to draw a shorter fence.
 - **Blue pencil** is any pixel whose hue is from 190° to 225°, and whose blue part alone is too bright to be ink. On white paper that's a blue part of 183 (#b7) or more, as in #a4dded, #7fb8e6, #5aa0e0 and #4a90d9. So pencil is paper however lightly it's laid on, and black ink that's drawn over it is still ink, however fine.
 - The rule goes by color alone. It takes a bright blue pen for pencil, and a pale bluish grey, and a dark blue hairline that has come out pale, if it has such a hue or lies on the pencil. Solid navy, steel blue (#4682b4), pure blue (#0000ff), violet and turquoise are still lines. So is pencil that strongly tinted paper or a wash has pushed out of those hues, or darkened. A JPEG dulls the color of fine strokes, so bits of pencil that's only a pixel or two wide may stay.
 - The switch starts off, and is kept with each sketch's colors. Each turn is a step for Undo, and no turn moves or removes a scribble. If pencil had sealed some inked hatching into a patch, a dab on one of those strokes counts for the paper beside it, or colors nothing while that's only lone slivers.
 - **A scribble that's on the pencil colors nothing while the switch is off,** since the nearest paper may be behind an inked line. That goes dab by dab, so the parts beside the pencil color the rooms that they're in, and one in a patch of pencil hatching colors the patch. A dab that colors nothing is kept, even if you fill or wipe the rooms round it, and counts again when the switch is on. Only Wipe all removes it meanwhile.
+- **A scribble in a penciled shadow** colors the whole patch while the switch is off, and its own side of the ink once that's on. That's to within half of one of the stick's pixels. A slip just over the ink is left out, unless the whole scribble keeps within 2 of the ink.
 - While the rooms are being found, a scribble or a Save waits for them, and whatever you do next waits its turn. Only the stick changes at once. The switch for blue pencil moves when it's pressed, but takes effect in its turn.
 - Removing a sketch closes it in every tab.
 - Your own picture is scaled to a grid of one to two million pixels, at most 2,000 along a side, and the stick is measured in those. Gaps are rounded to the grid too, so one in a hairline that's a fraction of a spot narrower than the stick may let it through. The picture is saved at its own size, up to 8,192 along a side. In a larger one every line is still a wall, but a hairline comes out paler, and a crack of a pixel or two may close up.

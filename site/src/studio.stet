@@ -22,6 +22,7 @@ import ./rules/scaling { Span }
 import ./rules/scan { Scan }
 import ./rules/scribble { Tool, apply, dabs_for, meets_any, rooms_with }
 import ./rules/sketch { Side, Sketch }
+import ./rules/slips { less_slips }
 import ./rules/stick { Stick }
 import ./rules/tracing { Tracing }
 
@@ -311,8 +312,9 @@ pub fn release_dog(stroke: List<Point>, tool: Tool, color: Color) {
     chosen == color and last Tracing.as_shown returned shown and shown == trail
   }
 
+  claim before less_slips(_, _, made) { last dabs_for returned dabs and dabs == made }
   claim before apply(_, _, used, fresh, _) {
-    used == tool and last dabs_for returned dabs and dabs == fresh
+    used == tool and last less_slips returned dabs and dabs == fresh
   }
 
   claim before set_dabs(dabs) {
@@ -322,10 +324,12 @@ pub fn release_dog(stroke: List<Point>, tool: Tool, color: Color) {
   }
 
   await wait_for_rooms()
+  current = @drawing else return
   plan = @floor_plan else return
   traced = @tracing else return
   trail = spots_along(stroke, plan.sketch.width, plan.sketch.height)
-  fresh = dabs_for(plan, traced.as_shown(plan, trail), color)
+  made = dabs_for(plan, traced.as_shown(plan, trail), color)
+  fresh = less_slips(plan, current.scan_without_pencil, made)
   if fresh.is_empty() {
     return toasts.show("That's on a line. Scribble on the paper beside it.")
   }

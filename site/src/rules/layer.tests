@@ -1,6 +1,5 @@
 import ./samples { Coordinate, drawn, two_rooms }
 import ./sketch { Sketch }
-import ./stick { Stick }
 
 const red = 0xff0000
 const blue = 0x0000ff

@@ -29,15 +29,13 @@ pub fn dabs_for(plan: Plan, trail: [Int], color: Color) -> List<Dab> {
   if spot_in_main_room(plan, trail) is some(spot) { meant.push(spot) }
 
   // An outline can run through a patch, so there the dabs stay just where the scribble went.
-  patches = Set.of(
-    (meant + trail.filter(spot => plan.is_roomy(spot)))
-      .filter(spot => plan.is_spare[spot])
-      .map(spot => plan.room_of[spot])
-  )
+  patches = patches_among(plan, meant + trail.filter(spot => plan.is_roomy(spot)))
+  prove every room in patches { room >= 0 }
 
   var spots = List<Int>(), counts = Map<i32, Int>()
   for done, spot in trail {
     invariant every chosen in spots { is_touched(plan, trail, chosen) }
+    invariant every room, _ in counts { has_spot_in(plan, spots, room) }
     invariant every passed in trail[..done] {
       if is_in_the_open(plan, passed) { counts.has(plan.room_of[passed]) }
     }
@@ -63,7 +61,17 @@ pub fn dabs_for(plan: Plan, trail: [Int], color: Color) -> List<Dab> {
     spots.push(nearest_roomy_spot(plan, spot))
   }
 
-  spots.map(spot => Dab { spot, color })
+  dabs = spots.map(spot => Dab { spot, color })
+  prove every room, _ in counts { has_any_dab(plan, dabs, room) }
+  dabs
+}
+
+fn patches_among(plan: Plan, spots: [Int]) -> Set<i32> {
+  claim every room in result {
+    any spot in spots { plan.room_of[spot] == room }
+  }
+
+  Set.of(spots.filter(spot => plan.is_spare[spot]).map(spot => plan.room_of[spot]))
 }
 
 // The spot is paper, and the trail runs over paper in the same room. There's no line between them,

@@ -1,12 +1,9 @@
 // An inked line at any slant runs through a shadow that's hatched in blue pencil. Positions are in
 // spots, along the line and out from it.
 import ./footing { Footing }
-import ./layer { Dab, blank, paint }
-import ./plan { Plan }
-import ./point { Point, spots_along }
+import ./layer { blank, paint }
 import ./promises { open_picture }
 import ./samples { scaled_to, scanned }
-import ./scan { Scan }
 import ./scribble { dabs_for }
 import ./tracing { Tracing }
 
@@ -51,8 +48,9 @@ fn Shadow.open(self, has_pencil: Bool, limb: F64? = none) -> Page {
   Page { plan, tracing, scan }
 }
 
-fn Page.dabs(self, stroke: [Point]) -> List<Dab> {
-  dabs_for(@plan, @tracing.as_shown(@plan, spots_along(stroke, side, side)), red)
+fn Page.dabs(self, stroke: [Point], ink: Scan) -> List<Dab> {
+  trail = @tracing.as_shown(@plan, spots_along(stroke, side, side))
+  less_slips(@plan, ink, dabs_for(@plan, trail, red))
 }
 
 // Whether each of these places out from the line is colored, if the switch is turned on before the
@@ -65,7 +63,7 @@ fn Shadow.colored(
 ) -> List<List<Bool>> {
   (off, on) = (@open(true, limb: limb), @open(false, limb: limb))
   points = stroke.map(((along, out)) => @place(along, out))
-  [on.dabs(points), off.dabs(points)].map(dabs => {
+  [on.dabs(points, on.scan), off.dabs(points, on.scan)].map(dabs => {
     flats = paint(on.plan, Footing(on.tracing, on.plan, dabs).all(dabs))
     outs.map(
       out => flats[@place(0.0, out).spot(side, side) else panic("it's on the page")] != blank
@@ -87,7 +85,9 @@ test "a scribble that slips over the line colors only its own side" (
   out: u8,
   slip: u8,
 ) {
-  (near, far) = (-between(4.0, 8.0, out), between(0.0, F64(shadow.stick) / 2.0 - 1.0, slip))
+  // It's no slip if the stick fits there, or if it's halfway to the heart of the far side.
+  farthest = min(F64(shadow.stick) / 2.0 - 1.0, 14.0)
+  (near, far) = (-between(4.0, 8.0, out), between(0.0, farthest, slip))
   stroke = [(-35.0, near), (25.0, near), (27.0, far), (29.0, near)]
   expect shadow.colored(stroke) == either_way(true, false)
 }
