@@ -40,10 +40,7 @@ with open_page() as page:
         pen.fillStyle = "#5aa0e0";
         for (const degrees of [45, -45]) inkHatching(pen, degrees, 14 / Math.SQRT2, 4);
         pen.restore();
-        pen.beginPath();
-        pen.lineWidth = 8;
-        pen.arc(2400, 3000, 900, 0, 2 * Math.PI);
-        pen.stroke();
+        strokeRing(pen, 2400, 3000, 900, 8, "black");
     """)
     for x in [2100, 2700]:
         check([(x, 3820)], {(2400, 3000): "red", (300, 300): "blank"})

@@ -22,14 +22,17 @@ async function settle(title) {
   await nextFrame();
 }
 
-async function drawPicture(width, height, draw) {
+// It's a PNG, unless there's a quality for a JPEG.
+async function drawPicture(width, height, draw, quality) {
   picture = new OffscreenCanvas(width, height);
   const pen = picture.getContext("2d", { willReadFrequently: true });
   pen.fillStyle = "white";
   pen.fillRect(0, 0, width, height);
   pen.fillStyle = "black";
   draw(pen);
-  pictureFile = new File([await picture.convertToBlob()], `${++pictureCount}.png`, { type: "image/png" });
+  const format = quality ? "jpeg" : "png";
+  const type = `image/${format}`;
+  pictureFile = new File([await picture.convertToBlob({ type, quality })], `${++pictureCount}.${format}`, { type });
 }
 
 async function dropPicture() {
@@ -128,6 +131,13 @@ function randomNumbers(seed) {
 function inkBox(pen, left, top, right, bottom, thickness) {
   [pen.strokeStyle, pen.lineWidth] = ["black", thickness];
   pen.strokeRect(left + thickness / 2, top + thickness / 2, right + 1 - left - thickness, bottom + 1 - top - thickness);
+}
+
+function strokeRing(pen, x, y, radius, thickness, color) {
+  [pen.strokeStyle, pen.lineWidth] = [color, thickness];
+  pen.beginPath();
+  pen.arc(x, y, radius, 0, 2 * Math.PI);
+  pen.stroke();
 }
 
 // Inks a closed polygon with a square nib and no smoothing, so a nib of 1 leaves pixels that only

@@ -74,9 +74,9 @@ class Page:
         assert "exceptionDetails" not in reply, reply["exceptionDetails"]
         return reply["result"].get("value")
 
-    def open(self, width, height, drawing):
+    def open(self, width, height, drawing, jpeg_quality=0):
         """`drawing` is a script that draws with `pen` on white paper."""
-        self.run(f"drawPicture({width}, {height}, pen => {{ {drawing} }})")
+        self.run(f"drawPicture({width}, {height}, pen => {{ {drawing} }}, {jpeg_quality})")
         start = time.monotonic()
         self.run("dropPicture()")
         print(f"{width} by {height} opened in {time.monotonic() - start:.1f} s", flush=True)
