@@ -26,5 +26,17 @@ with open_page() as page:
                 strokeRing(pen, 500, 500, 300, {thickness}, "{ink}");
             """, quality, (300, 500))
 
+    # Roughs of all four blues, from 3 to 30 wide, inside an outline that's inked on the pencil.
+    for seed in range(1, 9):
+        check(f"rough {seed}", f"""
+            const random = randomNumbers({seed} * 7919);
+            for (let i = 0; i < 24; i++) {{
+              const [x, y, radius] = [300 + 400 * random(), 300 + 400 * random(), 80 + 200 * random()];
+              strokeRing(pen, x, y, radius, 3 + 27 * random() ** 3, ["#a4dded", "#7fb8e6", "#5aa0e0"][i % 6] ?? "#4a90d9");
+            }}
+            strokeRing(pen, 500, 500, 400, 4 + 12 * random(), "#4a90d9");
+            strokeRing(pen, 500, 500, 400, 2 + 2 * random(), ["black", "#606060", "#1a2a6c", "#707070"][{seed} % 4]);
+        """, [0.9, 0.95][seed % 3 == 0], (250, 250))
+
     wanted = ["1 of 2 rooms colored", "red", "blank"]
     expect("the pictures that came out wrong", {key: it for key, it in found.items() if it != wanted}, {})

@@ -31,6 +31,19 @@ test "pencil is paper however lightly it's laid on, on white, grey or cream" {
   }
 }
 
+// A JPEG keeps a pixel's brightness, and mixes its color with that of the paper beside it.
+fn dulled(color: Color, share: Int) -> Color {
+  [red, green, blue] = parts(color)
+  laid_on(Int(grey_of(red, green, blue)) * 0x010101, color, share)
+}
+
+test "pencil is paper though a JPEG has taken nearly half of its color" {
+  pencil = pencils[each(0..4)]
+  for share in 55..=100 {
+    expect (share, is_ink(dulled(pencil, share)).1) == (share, false)
+  }
+}
+
 test "a stroke that's ink on white paper is ink on top of the pencil" {
   (pencil, pen) = (pencils[each(0..4)], each(0x000000, 0x808080, 0xd9534f))
   for share in 0..=100 {
