@@ -87,9 +87,9 @@ rules/promises.stet has the proofs that go all the way from the picture's pixels
 - Only tested: that no dab is moved or dropped as the rooms are found again. So is that the pixels come back the same, on the screen and when they're saved, even if the sketch was opened again in between.
 
 **With the switch on, blue pencil holds no color back.**
-- Proved: one stroke of any of the four blues under Choices and limits, on white paper, is too bright to be ink at any opacity. A JPEG changes those colors, and then even broad pencil can hold color back (REVIEWS.md, bug 2).
-- Proved: the rule makes no pixel darker, and reading the picture without its pencil adds no ink. It only lightens a pixel that has more blue than green and more green than red, and never beyond its blue part, so black stays black.
-- Only tested: the exact hues, strokes that overlap, and grey and cream paper.
+- Proved: one stroke of any of the four blues under Choices and limits, on white paper, is too bright to be ink at any opacity.
+- Proved: the rule makes no pixel darker, and reading the picture without its pencil adds no ink. It only lightens a pixel that has more blue than green and more green than red, and never to more than 7.5% beyond its blue part, so black stays black.
+- Only tested: the exact hues, strokes that overlap, grey and cream paper, and JPEGs.
 - Only tested: that the picture is read by that rule, so that the pencil goes and the ink stays, and that the tools, the pack, the gaps and the saved layer follow the switch. The proofs above hold with it on or off.
 
 **Turning the switch and turning it back leaves every pixel as it was.**
@@ -139,8 +139,9 @@ Everything else is only tested: whether a scribble means a room that it only gra
 - A dab or a tap that's under a fence counts for one side. Where fences cut a dab's whole room to slivers, it colors nothing until they come down, since the nearest room is behind a line.
 - Outside a patch, a scribble is kept only where the stick fitted. So a part that a fence cuts off goes blank if the scribble only ran along its edge, or into a corner of it.
 - A press that moves no more than 4 screen pixels is a tap, or 10 for a finger, so zoom in to draw a shorter fence.
-- **Blue pencil** is any pixel whose hue is from 190° to 225°, and whose blue part alone is too bright to be ink. On white paper that's a blue part of 183 (#b7) or more, as in #a4dded, #7fb8e6, #5aa0e0 and #4a90d9. So pencil is paper however lightly it's laid on, and black ink that's drawn over it is still ink, however fine.
-- The rule goes by color alone. It takes a bright blue pen for pencil, and a pale bluish grey, and a dark blue hairline that has come out pale, if it has such a hue or lies on the pencil. Solid navy, steel blue (#4682b4), pure blue (#0000ff), violet and turquoise are still lines. So is pencil that strongly tinted paper or a wash has pushed out of those hues, or darkened. A JPEG dulls the color of fine strokes, so bits of pencil that's only a pixel or two wide may stay.
+- **Blue pencil** is any pixel whose hue is from 190° to 225°, and whose blue part alone is too bright to be ink. On white paper that's a blue part of 183 (#b7) or more, as in #a4dded, #7fb8e6, #5aa0e0 and #4a90d9. A *dull* blue, such as a JPEG makes of those, first gets an eighth of the difference between its blue and red parts added. That's one whose red is at least two fifths of its blue, and whose hue is at most 215°. So pencil is paper however lightly it's laid on, and black ink that's drawn over it is still ink, however fine.
+- The rule goes by color alone. It takes a bright blue pen for pencil, and a pale bluish grey, and a dark blue hairline that has come out pale, if it has such a hue or lies on the pencil. Solid navy, steel blue (#4682b4), pure blue (#0000ff), violet and turquoise are still lines. So is pencil that strongly tinted paper or a wash has pushed out of those hues, or darkened.
+- **In a JPEG** of quality 0.9 or more, pencil that's 3 or more wide leaves only stray specks. Finer pencil, or a lower quality, can leave enough of them to hold color back, most of all in #4a90d9. A JPEG also gives ink the color of the pencil under it. Black, navy and dark grey stay lines, but a grey as light as #808080 that's only 2 thick can look just like dulled pencil, and get breaks. So can a grey hairline on the pencil in any picture.
 - The switch starts off, and is kept with each sketch's colors. Each turn is a step for Undo, and no turn moves or removes a scribble. If pencil had sealed some inked hatching into a patch, a dab on one of those strokes counts for the paper beside it, or colors nothing while that's only lone slivers.
 - **A scribble that's on the pencil colors nothing while the switch is off,** since the nearest paper may be behind an inked line. That goes dab by dab, so the parts beside the pencil color the rooms that they're in, and one in a patch of pencil hatching colors the patch. A dab that colors nothing is kept, even if you fill or wipe the rooms round it, and counts again when the switch is on. Only Wipe all removes it meanwhile.
 - **A scribble in a penciled shadow** colors the whole patch while the switch is off, and its own side of the ink once that's on. That's to within half of one of the stick's pixels. A slip just over the ink is left out, unless the whole scribble keeps within 2 of the ink.

@@ -6,6 +6,9 @@ import ./ink { always_paper, grey_of }
 const greenest_hue = 190
 const reddest_hue = 225
 
+// A blue that's any redder than this gets no allowance for being dull, since navy on pencil is one.
+const reddest_dull_hue = 215
+
 // How bright a pixel is while blue pencil is ignored.
 pub fn filtered_grey(red: u8, green: u8, blue: u8) -> u8 {
   // The switch makes nothing darker, and leaves every color but blue as it was.
@@ -13,15 +16,19 @@ pub fn filtered_grey(red: u8, green: u8, blue: u8) -> u8 {
   claim red < green < blue or result == grey_of(red, green, blue)
 
   // The harm: a pixel that's dark in every part is ink, whatever pencil it was drawn over.
-  claim result <= max(red, max(green, blue))
+  claim 40 * result <= 43 * max(red, max(green, blue))
 
-  if is_blue(red, green, blue) { blue } else { grey_of(red, green, blue) }
+  if not is_blue(red, green, blue, reddest_hue) { return grey_of(red, green, blue) }
+
+  // A JPEG dulls the pencil along a stroke's edges, which takes from its blue and adds to its red.
+  is_dull = 5 * Int(red) >= 2 * Int(blue) and is_blue(red, green, blue, reddest_dull_hue)
+  if is_dull { u8(min(Int(blue) + (blue - red) / 8, 255)) } else { blue }
 }
 
 // Where blue is the strongest part and red the weakest, the hue is 240 - 60 * rise / spread.
-fn is_blue(red: u8, green: u8, blue: u8) -> Bool {
+fn is_blue(red: u8, green: u8, blue: u8, reddest: Int) -> Bool {
   (spread, rise) = (Int(blue) - red, Int(green) - red)
-  spread > 0 and (240 - reddest_hue) * spread <= 60 * rise <= (240 - greenest_hue) * spread
+  spread > 0 and (240 - reddest) * spread <= 60 * rise <= (240 - greenest_hue) * spread
 }
 
 // One part of a color that's laid on white. `share` is in 255ths.

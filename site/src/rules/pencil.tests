@@ -64,8 +64,10 @@ test "other colors and dark blues are ink either way" {
 // README.md's rule, for white paper.
 fn is_pencil(color: Color) -> Bool {
   (red, green, blue) = (F64(color >> 16), F64(color >> 8 & 255), F64(color & 255))
-  if blue < 183.0 or blue < max(red, green) or blue == min(red, green) { return false }
-  190.0 <= 240.0 + 60.0 * (red - green) / (blue - min(red, green)) <= 225.0
+  if blue < max(red, green) or blue == min(red, green) { return false }
+  hue = 240.0 + 60.0 * (red - green) / (blue - min(red, green))
+  allowance = if hue <= 215.0 and 5.0 * red >= 2.0 * blue { (blue - red) / 8.0 } else { 0.0 }
+  190.0 <= hue <= 225.0 and blue + allowance >= 183.0
 }
 
 test "the switch takes away just the ink that the rule calls pencil" (red: u8, blue: u8) {
