@@ -10,17 +10,6 @@ SAVES = ["The whole picture", "Just the color layer"]
 STEPS = ["fill", "fill", "undo", "undo", "redo", "Wipe all", *SAVES]
 
 HELPERS = """
-  // As on a slow machine, no worker answers until `catchUp`, and nobody waits for the page.
-  function fallBehind() {
-    const [post, patientSettle, held] = [Worker.prototype.postMessage, settle, []];
-    Worker.prototype.postMessage = function (...message) { held.push(() => post.apply(this, message)) };
-    settle = nextFrame;
-    catchUp = () => {
-      [Worker.prototype.postMessage, settle] = [post, patientSettle];
-      for (const send of held) send();
-    };
-  }
-
   // The thumbnails of sketches get addresses too.
   let downloads = [];
   const makeAddress = URL.createObjectURL;

@@ -22,6 +22,26 @@ async function settle(title) {
   await nextFrame();
 }
 
+// The page isn't busy for a frame between two steps that were waiting, so this waits for longer.
+async function finish() {
+  let lastBusy = performance.now();
+  await until(() => {
+    if (find("#paper")?.ariaBusy !== "false") lastBusy = performance.now();
+    return performance.now() > lastBusy + 1000;
+  }, 90);
+}
+
+// As on a slow machine, no worker answers until `catchUp`, and nobody waits for the page.
+function fallBehind() {
+  const [post, patientSettle, held] = [Worker.prototype.postMessage, settle, []];
+  Worker.prototype.postMessage = function (...message) { held.push(() => post.apply(this, message)) };
+  settle = nextFrame;
+  catchUp = () => {
+    [Worker.prototype.postMessage, settle] = [post, patientSettle];
+    for (const send of held) send();
+  };
+}
+
 // It's a PNG, unless there's a quality for a JPEG.
 async function drawPicture(width, height, draw, quality) {
   picture = new OffscreenCanvas(width, height);
