@@ -1,0 +1,78 @@
+#!/usr/bin/env python3
+"""However taps, drops and picks are hurried, the page ends on the last sketch, and keeps every tap."""
+import random
+import sys
+
+sys.dont_write_bytecode = True
+from lib.page import expect, open_page
+
+BOXES = "for (let i = 0; i < 3; i++) pen.strokeRect(100.5 + 300 * i, 100.5, 200, 200)"
+STEPS = ["fill", "fill", "drop", "drop", "drop a bad file", "pick", "pick", "pick", "read"]
+
+HELPERS = """
+  // As on a slow machine, no picture is read until `finishReading`, and then in either order.
+  const readPicture = createImageBitmap.bind(window);
+  let unread = null;
+  createImageBitmap = (file) =>
+    unread ? new Promise((resolve) => unread.push(() => resolve(readPicture(file)))) : readPicture(file);
+
+  async function finishReading(isBackward, isLast) {
+    const held = isBackward ? unread.reverse() : unread;
+    unread = isLast ? null : [];
+    for (const read of held) {
+      read();
+      await new Promise((resolve) => setTimeout(resolve, 400));
+    }
+  }
+"""
+
+with open_page() as page:
+    def title():
+        return page.run("find('#lines').ariaLabel")
+
+    def pick(wanted):
+        page.click("Sketches")
+        page.click(wanted)
+
+    page.run(HELPERS)
+    wrong = []
+    for seed in range(8):
+        rng = random.Random(seed)
+        red_boxes = {}
+        for _ in range(2):
+            page.open(1200, 900, BOXES)
+            red_boxes[title()] = set()
+
+        listed, last = list(red_boxes), title()
+        steps = ["fill", *rng.choices(STEPS, k=5)]
+        page.run("unread = []; fallBehind()")
+        page.set_stick(40)
+        for step in steps:
+            if step == "fill":
+                box = rng.randrange(3)
+                red_boxes[title()].add(box)
+                page.fill(200 + 300 * box, 200, "#ff0000")
+            elif step == "drop":
+                last = str(page.run(f"drawPicture(1200, 900, (pen) => {{ {BOXES} }}).then(dropPicture).then(() => pictureCount)"))
+                red_boxes[last] = set()
+            elif step == "drop a bad file":
+                page.run("pictureFile = new File(['sticks'], 'notes.png', { type: 'image/png' }); dropPicture()")
+            elif step == "pick":
+                last = rng.choice(listed)
+                pick(last)
+            else:
+                page.run(f"finishReading({rng.randrange(2)})")
+
+        page.run(f"finishReading({rng.randrange(2)}, true).then(catchUp).then(finish)")
+        ended_on, found = title(), {}
+        for sketch in red_boxes:
+            pick(sketch)
+            page.run(f"settle('{sketch}')")
+            colors = page.colors((200, 200), (500, 200), (800, 200))
+            found[sketch] = {box for box, color in enumerate(colors) if color == "red"}
+
+        if (ended_on, found) != (last, red_boxes):
+            wrong.append(seed)
+            print(steps, "gave", (ended_on, found), "and not", (last, red_boxes))
+
+    expect("the runs that came out wrong", wrong, [])
