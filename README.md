@@ -44,7 +44,7 @@ A *spot* is one pixel of the grid. It's *in the open* if the stick fits there wi
 These gaps are shared by all the rules:
 - Apart from the rule for blue pencil, the proofs start once the picture has been read into ink and paper. They end at the bytes of the color layer. Telling ink from paper and scaling the picture to the grid are only tested.
 - They follow color from a dab, which isn't always just where you scribbled. A scribble in a corner leaves its dab further out, where the stick fits. That's proved to be in the same room, but one room can lie on both sides of an outline, through a gap. Tests check that the dab keeps to its own side. In a patch, a dab isn't moved.
-- They don't say that the page ever finishes, and it can get stuck (REVIEWS.md, bug 3).
+- They don't say that the page ever finishes. That's only tested.
 - A page with no wide spot, such as one that's hatched from edge to edge, is only tested. So are the sizes in the rules for patches and dust.
 
 rules/promises.stet has the proofs that go all the way from the picture's pixels to their colors.
@@ -116,7 +116,7 @@ rules/promises.stet has the proofs that go all the way from the picture's pixels
 **The page uses those rules.** Stet's claims about a page's handlers are experimental.
 - Proved: a scribble is worked out from its own stroke, color and tool, and the dabs that are there. The pack only adds dabs. Removing a sketch erases it and its colors only after a yes. The demo scribbles only on the garden.
 - Checked by the compiler: scribbles, fences, turns of the switch, the pack, Wipe all, Undo, Redo and Save all go through one queue.
-- Only tested: that each of those is carried out and kept, in the order that they were asked for, and before another sketch opens.
+- Only tested: that each of those is carried out and kept, in the order that they were asked for, and before another sketch opens. So is that the sketch which was asked for last is the one that opens.
 - Only tested: that the right dabs come back on Undo, on opening a picture and from another tab.
 - Only tested: that the page takes the proved steps in the right order, on the picture that's open and with all its dabs, and that the result reaches the screen and both saved pictures. The scripts in test/ compare every pixel of those with a paint bucket's answer.
 
@@ -146,6 +146,7 @@ Everything else is only tested: whether a scribble means a room that it only gra
 - **A scribble that's on the pencil colors nothing while the switch is off,** since the nearest paper may be behind an inked line. That goes dab by dab, so the parts beside the pencil color the rooms that they're in, and one in a patch of pencil hatching colors the patch. A dab that colors nothing is kept, even if you fill or wipe the rooms round it, and counts again when the switch is on. Only Wipe all removes it meanwhile.
 - **A scribble in a penciled shadow** colors the whole patch while the switch is off, and its own side of the ink once that's on. That's to within half of one of the stick's pixels. A slip just over the ink is left out, unless the whole scribble keeps within 2 of the ink.
 - While the rooms are being found, a scribble or a Save waits for them, and whatever you do next waits its turn. Only the stick changes at once. The switch for blue pencil moves when it's pressed, but takes effect in its turn.
+- If you drop or pick several sketches before the first has opened, only the last one opens, and the dropped ones are kept in Sketches. Until then your steps go to the sketch that's showing.
 - Removing a sketch closes it in every tab.
 - Your own picture is scaled to a grid of one to two million pixels, at most 2,000 along a side, and the stick is measured in those. Gaps are rounded to the grid too, so one in a hairline that's a fraction of a spot narrower than the stick may let it through. The picture is saved at its own size, up to 8,192 along a side. In a larger one every line is still a wall, but a hairline comes out paler, and a crack of a pixel or two may close up.
 - Ink is whatever is under 72% as bright as the brightest tenth of the page, so a photo with shadows on it won't work well, and dark toned paper with a wide white margin counts as ink. It's looked for at the picture's own size, and a line is a wall however fine it is.

@@ -15,13 +15,26 @@ pub data Own { key key: Text, title: Text, file: File }
 
 pub var own = List<Own>()
 
+// Sketches take different times to read, so each request for one is numbered as it's made.
+data Request { number: Int, key: Text }
+
+var request_count = 0
+
+// The newest request, leaving out any file that isn't yet known to be a picture.
+var wanted = Request { number: 0, key: "" }
+
+fn new_request(key: Str) -> Request {
+  @request_count += 1
+  Request { number: @request_count, key }
+}
+
 live watcher = storage.watch(folder, on.outside_change: list_own())
 
 action list_own() {
   queue if running
 
   files = await Storage.files(folder) else return
-  current = @own.first_where(it => it.key == studio.drawing?.key)
+  current = @own.first_where(it => it.key == @wanted.key)
   @own = files.map(((key, file)) => Own { key, title: artwork.title_of(Files.name(file)), file })
 
   // Whichever tab removed it, any more work on it would be lost.
@@ -39,9 +52,11 @@ pub fn reopen() {
 pub action open(key: Text) {
   restart if running
 
+  request = new_request(key)
+  @wanted = request
   await until not studio.is_loading
   chosen = await find(key) else artwork.from_sample(:garden)
-  await show(chosen)
+  await show(chosen, request)
 }
 
 fn find(key: Str) -> Artwork? {
@@ -50,10 +65,11 @@ fn find(key: Str) -> Artwork? {
   await artwork.from_file(key, file)
 }
 
-fn show(take chosen: Artwork) {
+fn show(take chosen: Artwork, request: Request) {
   // Any errands are meant for the drawing that's open now. If there's none, they're waiting for
   // one.
   await until studio.drawing is none or not errands.run.running
+  if request != @wanted { return }
   _ = Storage.set(:local, last_opened, chosen.key)
   studio.open(chosen)
 }
@@ -63,15 +79,17 @@ pub fn add_first(files: [File]) {
 }
 
 pub action add(file: File) {
-  queue if running
+  overlap if running
 
   // Keys are listed in order, so the time puts the newest last.
   key = "{folder}{Clock.now().ms()}-{page.uuid()}"
+  request = new_request(key)
   chosen = await artwork.from_file(key, file) else return toasts.show(
     "{Files.name(file)} couldn't be read as a picture. Try a PNG or a JPEG.",
     kind: :error,
   )
 
+  if request.number > @wanted.number { @wanted = request }
   if await Storage.set_file(key, file) {
     list_own()
   } else {
@@ -81,8 +99,7 @@ pub action add(file: File) {
     )
   }
 
-  open.stop()
-  await show(chosen)
+  await show(chosen, request)
 }
 
 pub action ask_to_remove(unwanted: Own) {

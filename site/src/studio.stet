@@ -32,6 +32,10 @@ live saved = storage.records<Coloring>("colorings", on.outside_change: follow_ot
 pub live is_loading = @saved.is_loading
 
 pub var drawing: Artwork? = none
+
+// How many times a drawing has been opened. Its key may be the same as before, with no plan left.
+var openings = 0
+
 pub var coloring = Coloring {}
 pub var history = undo.History<Coloring>.new(max_steps: 200)
 
@@ -107,6 +111,7 @@ pub fn open(take chosen: Artwork) {
   if @drawing?.key == chosen.key { return }
   trace_pixels.stop()
   @drawing = chosen
+  @openings += 1
   @floor_plan = none
   @tracing = none
   @gaps = []
@@ -198,7 +203,7 @@ pub fn step_forward() {
 }
 
 task find_rooms {
-  restart on @drawing?.key, @coloring.stick, @coloring.fences, @coloring.ignores_pencil
+  restart on @openings, @coloring.stick, @coloring.fences, @coloring.ignores_pencil
 
   current = @drawing else return
   trace_pixels.stop()
