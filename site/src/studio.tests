@@ -66,6 +66,28 @@ test "a scribble that does nothing says why, and leaves nothing to undo" {
   expect tab.attribute("Fill", "aria-pressed") == "true"
 }
 
+test "a tap that does nothing says so only once, however often it's made" {
+  set_time_limit(2m)
+  (tool, place, words) = each(
+    ("Fill", (470.0, 545.0), "That's on a line."),
+    ("Wipe", sun, "There's no color there"),
+    ("Fence", sun, "Drag to put up a fence."),
+  )
+
+  tab = open_page()
+  tab.click(tool)
+
+  // The first three wait for the rooms together, and the last outlasts the first message.
+  tab.type("Stick length", "40")
+  for _ in 0..3 { steps.release_dog(tab, [place]) }
+  settle(tab)
+  for pause in [0s, 3s, 3s] {
+    scribble(tab, [place])
+    wait(pause)
+    expect tab.screen().split_text(words).list().size - 1 == 1
+  }
+}
+
 test "undo and redo step through scribbles and Wipe all" {
   set_time_limit(2m)
   tab = open_page()

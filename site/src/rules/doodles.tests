@@ -6,6 +6,7 @@ import ./footing { Footing, spots_on_pencil }
 import ./layer { Dab, blank, paint }
 import ./pack { dabs_for_the_rest }
 import ./plan { Plan }
+import ./point { Point, spots_along }
 import ./promises { open_picture }
 import ./race { nobody }
 import ./samples { fence_through, scaled_to, scanned }
@@ -170,6 +171,31 @@ fn Doodle.regions(self) -> List<Int> {
   }
 
   regions
+}
+
+fn Doodle.tap_pixel(self, pixel: Int) -> List<Dab> {
+  point = Point {
+    x: (F64(pixel % @scan.width) + 0.5) * F64(grid_width) / F64(@scan.width),
+    y: (F64(pixel / @scan.width) + 0.5) * F64(grid_height) / F64(@scan.height),
+  }
+
+  dabs_for(@plan, @tracing.as_shown(@plan, spots_along([point], grid_width, grid_height)), red)
+}
+
+test "a tap on any pixel of paper that's open to a room colors that pixel" (
+  seed: u32,
+  width: PictureWidth,
+  stick: ChosenStick,
+) {
+  page = doodle(seed, width, stick)
+  regions = page.regions()
+  with_rooms = page.regions_with_rooms(regions)
+  shown = page.tracing.layer(page.plan.room_of, page.scan.width, page.scan.height)
+  for pixel in Int(seed % 7)..regions.size by 7 {
+    if not with_rooms.has(regions[pixel]) { continue }
+    rooms = page.tap_pixel(pixel).map(dab => page.plan.room_of[dab.spot])
+    expect (pixel, rooms) == (pixel, [shown[pixel]])
+  }
 }
 
 test "rooms that a paint bucket keeps apart share no color, even after a change of stick" (
