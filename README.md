@@ -54,7 +54,7 @@ rules/promises.stet has the proofs that go all the way from the picture's pixels
 - Proved: two spots in the open are in one room exactly when the stick can be carried from one to the other.
 - Proved: small pockets are kept apart too. If some shorter stick can't be carried between two places, and both are wider than it by a quarter plus two pixels, they're in different rooms.
 - Proved: a spot only gets the color of a dab in its own room, and all the picture's pixels in a wide spot show that color.
-- Proved: a scribble leaves dabs only in rooms whose paper it touched, and leaves one in each room that it ran through in the open. On paper that's too narrow for the grid, it touches the room whose color shows there, or the patch that it's in.
+- Proved: a scribble leaves dabs only in rooms whose paper it touched, and leaves one in each room that it ran through in the open. On paper that's too narrow for the grid, it touches the room whose color shows there, or the patch that it's in. That holds for each pixel of paper that's joined to a room, even between strokes that are one solid wall on the grid. Finding the pixels under a scribble is only tested.
 - Only tested: that any other pocket is a corner, and that a tapering corner fills to its tip.
 - Only tested: where the border falls in and beside a gap. On straight walls, it's within two pixels of the wall.
 
@@ -69,7 +69,7 @@ rules/promises.stet has the proofs that go all the way from the picture's pixels
 **A patch of close hatching is one room, and coloring it changes no other.**
 - Proved: the patches are just those that the rule under Choices and limits gives. None is missed, and two are one only if sealed paper and the ink near it link them. No patch includes a fence. How far a fence's cut goes on past its end is only tested.
 - Proved: at any stick, each patch adds just one room. It takes none of another room's own paper, and every spot outside a patch stays in the room that it was in.
-- Proved: all of a patch's sealed paper shows its color, and no paper that's joined to another room does. A tap on a spot of a patch, whose middle is sealed paper, colors no other room.
+- Proved: all of a patch's sealed paper shows its color, and no paper that's joined to another room does. A tap on a spot of a patch, whose middle is sealed paper, colors no other room, unless the very pixel that's tapped is that room's paper.
 - Proved: scribbles and dogs pass over only the ink inside a patch. Ink that has any other paper beside it is still in their way. A thin outline with close hatching on both sides is inside the patch, so it holds no color back.
 - Proved: a scribble changes the dabs of only the rooms that it colors or wipes. A dab that's under a fence goes with the room that it counts for.
 - Checked each time that patches are added: that they add no wall, and take none from outside themselves.
@@ -128,6 +128,7 @@ Everything else is only tested: whether a scribble means a room that it only gra
 - **A patch** is where such specks or slivers, with the strokes between them, fill a square 8 of the stick's pixels across. Only strokes up to 6 thick count. On an A4 page that's a square of 1.4 mm and strokes of 1 mm. From that square the patch takes in all the ink within 3 of its sealed paper, then any sealed paper that this ink touches, and so on. So hatched shapes that touch are one patch, and a doubled outline that runs into a patch is part of it.
 - Any other sealed paper is a lone speck or sliver, and takes the color of whichever room is nearest, which may be the one outside the outline. That goes for a hatched strip under 8 wide, and for the cut-off cells at the edge of hatching that's so coarse that its whole cells are rooms. On an A4 page, diagonal cross-hatching is that coarse from about 0.85 mm between strokes.
 - Ink that's more than 3 from any sealed paper is solid, even inside a patch, and a tap on it colors nothing.
+- Between fine strokes that are open to a room, a tap on the paper colors that room, and one on a stroke is on a line. Unless you zoom in, a short scribble across them is surer than a tap.
 - **Screentone doesn't work.** Its dots can cut a page into thousands of rooms, so color the line art before you add it.
 - Any narrow place stops the stick, whether or not it's a break in a line. So a long stick cuts a picture into more rooms, and a scribble has to visit each.
 - A scribble that slips a little over a line doesn't color the next room. One in a corner starts the dog at the nearest spot that it can walk to where the stick fits. That goes for Share too, so to give a narrow arm of a room its own color, shorten the stick until it fits there. Once a dab is there, it races from that spot at any stick.

@@ -17,7 +17,7 @@ import ./rules/lines { walls_off_lines }
 import ./rules/outing { Outing }
 import ./rules/pack { dabs_for_the_rest }
 import ./rules/plan { Plan }
-import ./rules/point { Point, spots_along }
+import ./rules/point { Point }
 import ./rules/scaling { Span }
 import ./rules/scan { Scan }
 import ./rules/scribble { Tool, apply, dabs_for, meets_any, rooms_with }
@@ -310,7 +310,7 @@ fn wait_for_rooms() {
 pub fn release_dog(stroke: List<Point>, tool: Tool, color: Color) {
   // The scribble means the rooms whose colors show under it, and its tool does the rest.
   claim before Tracing.as_shown(_, _, trail) {
-    last spots_along(drawn, _, _) returned spots and spots == trail and identical(drawn, stroke)
+    last Tracing.trail_of(_, _, drawn) returned spots and spots == trail and identical(drawn, stroke)
   }
 
   claim before dabs_for(_, trail, chosen) {
@@ -332,7 +332,7 @@ pub fn release_dog(stroke: List<Point>, tool: Tool, color: Color) {
   current = @drawing else return
   plan = @floor_plan else return
   traced = @tracing else return
-  trail = spots_along(stroke, plan.sketch.width, plan.sketch.height)
+  trail = traced.trail_of(plan.sketch, stroke)
   made = dabs_for(plan, traced.as_shown(plan, trail), color)
   fresh = less_slips(plan, current.scan_without_pencil, made)
   if fresh.is_empty() {

@@ -6,7 +6,7 @@ import ./footing { Footing, spots_on_pencil }
 import ./layer { Dab, blank, paint }
 import ./pack { dabs_for_the_rest }
 import ./plan { Plan }
-import ./point { Point, spots_along }
+import ./point { Point }
 import ./promises { open_picture }
 import ./race { nobody }
 import ./samples { fence_through, scaled_to, scanned }
@@ -179,7 +179,7 @@ fn Doodle.tap_pixel(self, pixel: Int) -> List<Dab> {
     y: (F64(pixel / @scan.width) + 0.5) * F64(grid_height) / F64(@scan.height),
   }
 
-  dabs_for(@plan, @tracing.as_shown(@plan, spots_along([point], grid_width, grid_height)), red)
+  dabs_for(@plan, @tracing.as_shown(@plan, @tracing.trail_of(@plan.sketch, [point])), red)
 }
 
 test "a tap on any pixel of paper that's open to a room colors that pixel" (

@@ -33,16 +33,24 @@ pub fn middle_of(spot: Int, width: Int) -> Point {
   Point { x: F64(spot % width) + 0.5, y: F64(spot / width) + 0.5 }
 }
 
-// The spots that a stroke runs over, a pixel apart however fast it was drawn.
-pub fn spots_along(stroke: [Point], width: Int, height: Int) -> List<Int> {
-  var spots = List<Int>()
+// The points that a stroke runs over, a pixel apart however fast it was drawn.
+pub fn points_along(stroke: [Point]) -> List<Point> {
+  var points = List<Point>()
   for i, to in stroke {
     from = stroke[max(i - 1, 0)]
     steps = from.distance_to(to).ceil().to_int_clamped(1, 100_000)
-    for step in 1..=steps {
-      spot = from.toward(to, F64(step) / F64(steps)).spot(width, height) else continue
-      if spots.last() != spot { spots.push(spot) }
-    }
+    for step in 1..=steps { points.push(from.toward(to, F64(step) / F64(steps))) }
+  }
+
+  points
+}
+
+// The spots that those are in.
+pub fn spots_along(stroke: [Point], width: Int, height: Int) -> List<Int> {
+  var spots = List<Int>()
+  for point in points_along(stroke) {
+    spot = point.spot(width, height) else continue
+    if spots.last() != spot { spots.push(spot) }
   }
 
   spots

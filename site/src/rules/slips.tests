@@ -49,7 +49,7 @@ fn Shadow.open(self, has_pencil: Bool, limb: F64? = none) -> Page {
 }
 
 fn Page.dabs(self, stroke: [Point], ink: Scan) -> List<Dab> {
-  trail = @tracing.as_shown(@plan, spots_along(stroke, side, side))
+  trail = @tracing.as_shown(@plan, @tracing.trail_of(@plan.sketch, stroke))
   less_slips(@plan, ink, dabs_for(@plan, trail, red))
 }
 

@@ -5,6 +5,7 @@ import ./hatching { do_touch }
 import ./layer { Dab, blank }
 import ./patches { Patches, are_the_patches, find_patches, nearest_in_reach }
 import ./plan { Plan, nook_width }
+import ./point { Point, points_along }
 import ./race { nobody }
 import ./scaling { Span, under_middle, under_middles }
 import ./scan { Scan }
@@ -28,6 +29,8 @@ pub type Tracing {
   width: Span,
   height: Span,
   spots: List<i32>,
+  // Whether each of those was traced over paper from a room, and not under a line or a fence.
+  is_open_pixel: List<Bool>,
   // For each spot of the grid, the one that its middle is joined to by paper, or `paper` or `ink`.
   joined: List<i32>,
   pub readonly patches: Patches?,
@@ -49,6 +52,7 @@ pub type Tracing {
       keeps_to_its_side(@scan, @sketch, x, y, spot_in(@spots, @width, x, y))
     }
   }
+  claim marks_open_pixels(@scan, @sketch, @is_open_pixel)
   // The grid's paper is open just where it's joined to a room, on the picture or over the grid.
   claim is_joined_up(@scan, @sketch, @joined)
   claim is_enclosure(@sketch, any_paper, open_spots(@sketch, @joined))
@@ -86,6 +90,8 @@ pub fn Tracing.new(scan: Scan, sketch: Sketch, fencing: Fencing = no_fences()) -
   var shore = spread(edit spots, width, rim(spots, width))
   proof traces_the_paper(scan, sketch, seeds, spots, shore)
   spec traced = spots
+  is_open_pixel = spots.map(spot => spot >= 0)
+  proof finds_open_pixels(scan, sketch, spots, is_open_pixel)
   var joined = at_middles(spots, width, height, sketch)
   spec middles = joined
   join_past_dust(edit joined, sketch)
@@ -119,6 +125,7 @@ pub fn Tracing.new(scan: Scan, sketch: Sketch, fencing: Fencing = no_fences()) -
     width,
     height,
     spots,
+    is_open_pixel,
     joined,
     patches,
     is_cut,
@@ -503,6 +510,37 @@ fn Tracing.stand_in_for(self, plan: Plan, shown: Int) -> Int? {
   if @can_hold_dab(plan, spot) { spot } else { none }
 }
 
+// The spots that a stroke runs over. Between fine strokes a spot can be a wall, or another room's,
+// so a point that's on a room's paper has the spot whose color shows there.
+pub fn Tracing.trail_of(self, grid: Sketch, stroke: [Point]) -> List<Int> {
+  (across, down) = (F64(@width) / F64(grid.width), F64(@height) / F64(grid.height))
+  var trail = List<Int>(), last = (nobody, nobody)
+  for point in points_along(stroke) {
+    spot = point.spot(grid.width, grid.height) else continue
+    x = (point.x * across).to_int_clamped(0, @width - 1)
+    y = (point.y * down).to_int_clamped(0, @height - 1)
+    meant = @shown_on_paper(x, y) else spot
+    if (spot, meant) != last { trail.push(meant) }
+    last = (spot, meant)
+  }
+
+  trail
+}
+
+fn Tracing.shown_on_paper(self, x: Int, y: Int) -> Int? {
+  require 0 <= x < @width and 0 <= y < @height
+  claim if not @scan.has_ink(x, y) and leads_to_room(@scan, @sketch, x, y) {
+    result == @spot_at(x, y)
+  }
+
+  // The harm: it's never a spot that's behind a line.
+  claim if result is some(spot) { leads_to(@scan, @sketch, x, y, spot) }
+
+  proof reads_open_pixel(self, x, y)
+  pixel = row_start(@width, y) + x
+  if @is_open_pixel[pixel] { @spots[pixel] } else { none }
+}
+
 // The grid can seal off paper that the picture leaves open, as in hatching, and then has it in
 // whichever room is nearest. A scribble there means the room whose color it shows. One that's all
 // under fences means a side of them, but any other has only slipped onto one.
@@ -631,6 +669,17 @@ pub spec fn is_joined_up(scan: Scan, sketch: Sketch, joined: [i32]) -> Bool {
 pub spec fn open_spots(sketch: Sketch, joined: [i32]) -> [Bool] {
   range_list(0, sketch.size())
     .map(spot => sketch.clearance[spot] > 0 and joined.get(spot) is some(to) and to >= 0)
+}
+
+// Any ink in a wide spot is only a fleck.
+pub spec fn marks_open_pixels(scan: Scan, sketch: Sketch, is_marked: [Bool]) -> Bool {
+  every y in 0..scan.height {
+    every x in 0..scan.width {
+      is_marked.get(place(scan.width, x, y))
+        == (is_wide(sketch, spot_under(sketch, scan.width, scan.height, x, y))
+          or (not scan.has_ink(x, y) and leads_to_room(scan, sketch, x, y)))
+    }
+  }
 }
 
 // A fence is no more a stroke of hatching than a room's paper is.

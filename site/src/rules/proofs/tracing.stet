@@ -670,3 +670,20 @@ proof fn reads_middle_of(tracing: Tracing, spot: Int) {
     prove keeps_to_its_side(scan, sketch, x, y, tracing.spot_at(x, y))
   }
 }
+
+proof fn finds_open_pixels(scan: Scan, sketch: Sketch, spots: [i32], is_marked: [Bool]) {
+  require is_traced(scan, sketch, spots) and is_marked.size == spots.size
+  require every pixel, spot in spots { is_marked[pixel] == (spot >= 0) }
+  claim marks_open_pixels(scan, sketch, is_marked)
+}
+
+proof fn reads_open_pixel(tracing: Tracing, x: Int, y: Int) {
+  require tracing.scan.has_pixel(x, y)
+  claim if tracing.is_open_pixel.get(place(tracing.width, x, y)) == true {
+    leads_to(tracing.scan, tracing.sketch, x, y, tracing.spot_at(x, y))
+  }
+
+  spec own = spot_under(tracing.sketch, tracing.width, tracing.height, x, y)
+  prove keeps_to_its_side(tracing.scan, tracing.sketch, x, y, tracing.spot_at(x, y))
+  if is_wide(tracing.sketch, own) { sides.leads_to_its_own(tracing.scan, tracing.sketch, x, y) }
+}
