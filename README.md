@@ -131,6 +131,7 @@ Everything else is only tested: whether a scribble means a room that it only gra
 - Between fine strokes that are open to a room, a tap on the paper colors that room, and one on a stroke is on a line. Unless you zoom in, a short scribble across them is surer than a tap.
 - **Screentone doesn't work.** Its dots can cut a page into thousands of rooms, so color the line art before you add it.
 - Any narrow place stops the stick, whether or not it's a break in a line. So a long stick cuts a picture into more rooms, and a scribble has to visit each.
+- A tap that does nothing says why. Each such message replaces the one before.
 - A scribble that slips a little over a line doesn't color the next room. One in a corner starts the dog at the nearest spot that it can walk to where the stick fits. That goes for Share too, so to give a narrow arm of a room its own color, shorten the stick until it fits there. Once a dab is there, it races from that spot at any stick.
 - **A neck** is where a line inside a shared room comes within a stick's length of another. Colors go round it, and meet in it last. So a color that's in a pocket stays there, if some shorter stick would make that pocket a room. In a room that's narrower than the stick, this goes by the longest stick that was carried round it.
 - **A fence** is a wall on each of the stick's pixels that its stroke runs over. It's never dust or hatching, and its colors meet on the stroke. Each part of a room that it splits keeps the scribbles that lie in it. No fence moves or removes a scribble, so taking one down gives back the picture that was there.

@@ -2,9 +2,9 @@
 import storage
 import worker
 import extra/undo
-import widgets/toasts
 import ./artwork { Artwork }
 import ./canvases { bytes_of }
+import ./hints
 import ./playback
 import ./rules/color { Color }
 import ./rules/coloring { Coloring }
@@ -173,7 +173,7 @@ pub fn put_up(fence: Fence) { change_walls(@coloring.with_fence(fence)) }
 // A spot is `magnification` screen pixels across.
 pub fn take_down(tap: Point, magnification: F64) {
   index = tapped(@coloring.fences, tap, magnification)
-    else return toasts.show("Drag to put up a fence. Tap on one to take it down.")
+    else return hints.show("Drag to put up a fence. Tap on one to take it down.")
   change_walls(@coloring.without_fence(index))
 }
 
@@ -310,7 +310,9 @@ fn wait_for_rooms() {
 pub fn release_dog(stroke: List<Point>, tool: Tool, color: Color) {
   // The scribble means the rooms whose colors show under it, and its tool does the rest.
   claim before Tracing.as_shown(_, _, trail) {
-    last Tracing.trail_of(_, _, drawn) returned spots and spots == trail and identical(drawn, stroke)
+    last Tracing.trail_of(_, _, drawn) returned spots
+      and spots == trail
+      and identical(drawn, stroke)
   }
 
   claim before dabs_for(_, trail, chosen) {
@@ -336,11 +338,11 @@ pub fn release_dog(stroke: List<Point>, tool: Tool, color: Color) {
   made = dabs_for(plan, traced.as_shown(plan, trail), color)
   fresh = less_slips(plan, current.scan_without_pencil, made)
   if fresh.is_empty() {
-    return toasts.show("That's on a line. Scribble on the paper beside it.")
+    return hints.show("That's on a line. Scribble on the paper beside it.")
   }
 
   if tool == :wipe and not meets_any(plan, @counted, fresh) {
-    return toasts.show("There's no color there to wipe off.")
+    return hints.show("There's no color there to wipe off.")
   }
 
   set_dabs(apply(plan, @coloring.dabs, tool, fresh, footing: @footing))
