@@ -124,9 +124,9 @@ Everything else is only tested: whether a scribble means a room that it only gra
 
 ## Choices and limits
 
-- **A pocket that's too small for the stick** is a room if it's wider than its way in by a quarter plus two pixels. To be exact, take the shortest stick that can't get in, add a quarter of it (rounded down) and 2, and see whether a stick of that length fits anywhere inside. So a break of 14 needs a width of 19, and the stick that you've chosen makes no difference. Any other pocket counts as a corner of the room outside, though a stick that fits in it and not through its way in still makes it a room. A sealed speck or sliver that's under three of the stick's pixels across is never a room by itself.
+- **A pocket that's too small for the stick** is a room if it's wider than its way in by a quarter plus two pixels. To be exact, take the shortest stick that can't get in, add a quarter of it (rounded down) and 2, and see whether a stick of that length fits anywhere inside. So a break of 14 needs a width of 19, and the stick that you've chosen makes no difference. Any other pocket counts as a corner of the room outside, though a stick that fits in it and not through its way in still makes it a room. So a longer stick can make a leak, into a narrow shape that a shorter one kept apart. A sealed speck or sliver that's under three of the stick's pixels across is never a room by itself.
 - **A patch** is where such specks or slivers, with the strokes between them, fill a square 8 of the stick's pixels across. Only strokes up to 6 thick count. On an A4 page that's a square of 1.4 mm and strokes of 1 mm. From that square the patch takes in all the ink within 3 of its sealed paper, then any sealed paper that this ink touches, and so on. So hatched shapes that touch are one patch, and a doubled outline that runs into a patch is part of it.
-- Any other sealed paper is a lone speck or sliver, and takes the color of whichever room is nearest, which may be the one outside the outline. That goes for a hatched strip under 8 wide, and for the cut-off cells at the edge of hatching that's so coarse that its whole cells are rooms. On an A4 page, diagonal cross-hatching is that coarse from about 0.85 mm between strokes.
+- Any other sealed paper is a lone speck or sliver, and takes the color of whichever room is nearest, which may be the one outside the outline. A tap in it colors that room. So one in a sliver between the pencil and the ink can color the background, even once the switch is on. The same goes for a hatched strip under 8 wide, and for the cut-off cells at the edge of hatching that's so coarse that its whole cells are rooms. On an A4 page, diagonal cross-hatching is that coarse from about 0.85 mm between strokes.
 - Ink that's more than 3 from any sealed paper is solid, even inside a patch, and a tap on it colors nothing.
 - Between fine strokes that are open to a room, a tap on the paper colors that room, and one on a stroke is on a line. Unless you zoom in, a short scribble across them is surer than a tap.
 - **Screentone doesn't work.** Its dots can cut a page into thousands of rooms, so color the line art before you add it.
@@ -145,14 +145,17 @@ Everything else is only tested: whether a scribble means a room that it only gra
 - The rule goes by color alone. It takes a bright blue pen for pencil, and a pale bluish grey, and a dark blue hairline that has come out pale, if it has such a hue or lies on the pencil. Solid navy, steel blue (#4682b4), pure blue (#0000ff), violet and turquoise are still lines. So is pencil that strongly tinted paper or a wash has pushed out of those hues, or darkened.
 - **In a JPEG** of quality 0.9 or more, pencil that's 3 or more wide leaves only stray specks. Finer pencil, or a lower quality, can leave enough of them to hold color back, most of all in #4a90d9. A JPEG also gives ink the color of the pencil under it. Black, navy and dark grey stay lines, but a grey as light as #808080 that's only 2 thick can look just like dulled pencil, and get breaks. So can a grey hairline on the pencil in any picture.
 - The switch starts off, and is kept with each sketch's colors. Each turn is a step for Undo, and no turn moves or removes a scribble. If pencil had sealed some inked hatching into a patch, a dab on one of those strokes counts for the paper beside it, or colors nothing while that's only lone slivers.
-- **A scribble that's on the pencil colors nothing while the switch is off,** since the nearest paper may be behind an inked line. That goes dab by dab, so the parts beside the pencil color the rooms that they're in, and one in a patch of pencil hatching colors the patch. A dab that colors nothing is kept, even if you fill or wipe the rooms round it, and counts again when the switch is on. Only Wipe all removes it meanwhile.
+- **A scribble that's on the pencil colors nothing while the switch is off,** since the nearest paper may be behind an inked line. That goes dab by dab, so the parts beside the pencil color the rooms that they're in, and one in a patch of pencil hatching colors the patch. A dab that colors nothing is kept, even if you fill or wipe the rooms round it, and counts again when the switch is on, so a color that you painted over can come back. Only Wipe all removes it meanwhile.
 - **A scribble in a penciled shadow** colors the whole patch while the switch is off, and its own side of the ink once that's on. That's to within half of one of the stick's pixels. A slip just over the ink is left out, unless the whole scribble keeps within 2 of the ink.
 - While the rooms are being found, a scribble or a Save waits for them, and whatever you do next waits its turn. Only the stick changes at once. The switch for blue pencil moves when it's pressed, but takes effect in its turn.
 - If you drop or pick several sketches before the first has opened, only the last one opens, and the dropped ones are kept in Sketches. Until then your steps go to the sketch that's showing.
 - Removing a sketch closes it in every tab.
-- Your own picture is scaled to a grid of one to two million pixels, at most 2,000 along a side, and the stick is measured in those. Gaps are rounded to the grid too, so one in a hairline that's a fraction of a spot narrower than the stick may let it through. The picture is saved at its own size, up to 8,192 along a side. In a larger one every line is still a wall, but a hairline comes out paler, and a crack of a pixel or two may close up.
-- Ink is whatever is under 72% as bright as the brightest tenth of the page, so a photo with shadows on it won't work well, and dark toned paper with a wide white margin counts as ink. It's looked for at the picture's own size, and a line is a wall however fine it is.
-- **Dust** is ink that fits in a square one of the stick's pixels across, and has no other ink within half that. Both are rounded up, so on an A4 page they're 5 and 3 pixels at 600 dpi, and 3 and 2 at 300. Dust isn't a wall, with one exception for dotted lines: a speck that's heavy enough to be ink on the grid stays there if it has other ink within five such squares. A picture that's no larger than the grid has no dust.
+- **Wipe all** doesn't ask first. It can't be undone once you've opened another sketch, or another tab has changed this one.
+- A hand on the sheet stops a pen from coloring, with no message. A pinch with one finger off the sheet is a scribble. Zoomed in, a scribble that runs out of the frame colors rooms that you can't see.
+- "Color it in" empties the pad even if the browser couldn't keep the sketch, and then a reload loses both.
+- Your own picture is scaled to a grid of one to two million pixels, at most 2,000 along a side, and the stick is measured in those. Gaps are rounded to the grid too, so one in a hairline that's a fraction of a spot narrower than the stick may let it through. The picture is saved at its own size, up to 8,192 along a side. A larger one is saved smaller, with no message. In that one every line is still a wall, but a hairline comes out paler, and a crack of a pixel or two may close up.
+- Ink is whatever is under 72% as bright as the brightest tenth of the page, so a photo with shadows on it won't work well, and dark toned paper with a wide white margin counts as ink. On a page that's nine tenths black, dark grey isn't ink. It's looked for at the picture's own size, and a line is a wall however fine it is.
+- **Dust** is ink that fits in a square one of the stick's pixels across, and has no other ink within half that. Both are rounded up, so on an A4 page they're 5 and 3 pixels at 600 dpi, and 3 and 2 at 300. Dust isn't a wall, with one exception for dotted lines: a speck that's heavy enough to be ink on the grid stays there if it has other ink within five such squares. So an outline of dots that are finer than that holds nothing back. A picture that's no larger than the grid has no dust.
 - A coloring that was kept before fine lines were seen opens with each dab on the side of the line that it was put on. A dab that's now sealed in a lone sliver is dropped, and one in a patch colors the patch.
 - An A4 page at 600 dpi opens in three to five seconds, and saves in about one and a half. A hatched shadow adds about a second to opening it, and hatching from edge to edge doubles the time. A fence across a gap takes effect in about two thirds of the time that its page takes to open. One from corner to corner, or on a page that's hatched all over, takes nearly as long as opening, and so can a scrawl that makes hundreds of rooms, or longer. A turn of the switch for blue pencil takes about two thirds of the time too.
 - Rooms are found in a worker, but a race is run on the page's thread. On a test scan with 4,000 rooms, letting the pack finish paused the page for two seconds.

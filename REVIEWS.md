@@ -1,5 +1,7 @@
 # Reviews
 
+Bugs 1 to 5 have been fixed. The owner left the thirteen other points as they are, and README.md gives each as a limit.
+
 ## 2027-01-09, of 8559d95
 
 I drove the built page in Chromium, where the review below didn't look, and found two more bugs. Both are in Share. Pictures, the stick and the *box* are as they are below, and so are that review's three bugs, since the code hasn't changed.
