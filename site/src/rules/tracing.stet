@@ -29,8 +29,9 @@ pub type Tracing {
   width: Span,
   height: Span,
   spots: List<i32>,
-  // Whether each of those was traced over paper from a room, and not under a line or a fence.
-  is_open_pixel: List<Bool>,
+  // 1 for each of those that was traced over paper from a room, and not under a line or a fence. A
+  // browser takes over a second to make and pass on this many Bools.
+  open_pixels: List<u8>,
   // For each spot of the grid, the one that its middle is joined to by paper, or `paper` or `ink`.
   joined: List<i32>,
   pub readonly patches: Patches?,
@@ -52,7 +53,7 @@ pub type Tracing {
       keeps_to_its_side(@scan, @sketch, x, y, spot_in(@spots, @width, x, y))
     }
   }
-  claim marks_open_pixels(@scan, @sketch, @is_open_pixel)
+  claim marks_open_pixels(@scan, @sketch, @open_pixels)
   // The grid's paper is open just where it's joined to a room, on the picture or over the grid.
   claim is_joined_up(@scan, @sketch, @joined)
   claim is_enclosure(@sketch, any_paper, open_spots(@sketch, @joined))
@@ -90,8 +91,8 @@ pub fn Tracing.new(scan: Scan, sketch: Sketch, fencing: Fencing = no_fences()) -
   var shore = spread(edit spots, width, rim(spots, width))
   proof traces_the_paper(scan, sketch, seeds, spots, shore)
   spec traced = spots
-  is_open_pixel = spots.map(spot => spot >= 0)
-  proof finds_open_pixels(scan, sketch, spots, is_open_pixel)
+  open_pixels = with_spots(spots)
+  proof finds_open_pixels(scan, sketch, spots, open_pixels)
   var joined = at_middles(spots, width, height, sketch)
   spec middles = joined
   join_past_dust(edit joined, sketch)
@@ -125,7 +126,7 @@ pub fn Tracing.new(scan: Scan, sketch: Sketch, fencing: Fencing = no_fences()) -
     width,
     height,
     spots,
-    is_open_pixel,
+    open_pixels,
     joined,
     patches,
     is_cut,
@@ -252,6 +253,19 @@ fn spread(
   }
 
   shore
+}
+
+// 1 for each pixel that has a spot.
+fn with_spots(spots: [i32]) -> List<u8> {
+  claim result.size == spots.size
+    and every pixel, spot in spots { (result[pixel] == 1) == (spot >= 0) }
+
+  var marks = List.filled(spots.size, u8(1))
+  for pixel, spot in spots {
+    if spot < 0 { marks[pixel] = 0 }
+  }
+
+  marks
 }
 
 // What each spot has at its middle, or just off it if that's on a fine line.
@@ -538,7 +552,7 @@ fn Tracing.shown_on_paper(self, x: Int, y: Int) -> Int? {
 
   proof reads_open_pixel(self, x, y)
   pixel = row_start(@width, y) + x
-  if @is_open_pixel[pixel] { @spots[pixel] } else { none }
+  if @open_pixels[pixel] == 1 { @spots[pixel] } else { none }
 }
 
 // The grid can seal off paper that the picture leaves open, as in hatching, and then has it in
@@ -672,10 +686,10 @@ pub spec fn open_spots(sketch: Sketch, joined: [i32]) -> [Bool] {
 }
 
 // Any ink in a wide spot is only a fleck.
-pub spec fn marks_open_pixels(scan: Scan, sketch: Sketch, is_marked: [Bool]) -> Bool {
+pub spec fn marks_open_pixels(scan: Scan, sketch: Sketch, marks: [u8]) -> Bool {
   every y in 0..scan.height {
     every x in 0..scan.width {
-      is_marked.get(place(scan.width, x, y))
+      (marks.get(place(scan.width, x, y)) == 1)
         == (is_wide(sketch, spot_under(sketch, scan.width, scan.height, x, y))
           or (not scan.has_ink(x, y) and leads_to_room(scan, sketch, x, y)))
     }

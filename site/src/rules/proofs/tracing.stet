@@ -671,15 +671,15 @@ proof fn reads_middle_of(tracing: Tracing, spot: Int) {
   }
 }
 
-proof fn finds_open_pixels(scan: Scan, sketch: Sketch, spots: [i32], is_marked: [Bool]) {
-  require is_traced(scan, sketch, spots) and is_marked.size == spots.size
-  require every pixel, spot in spots { is_marked[pixel] == (spot >= 0) }
-  claim marks_open_pixels(scan, sketch, is_marked)
+proof fn finds_open_pixels(scan: Scan, sketch: Sketch, spots: [i32], marks: [u8]) {
+  require is_traced(scan, sketch, spots) and marks.size == spots.size
+  require every pixel, spot in spots { (marks[pixel] == 1) == (spot >= 0) }
+  claim marks_open_pixels(scan, sketch, marks)
 }
 
 proof fn reads_open_pixel(tracing: Tracing, x: Int, y: Int) {
   require tracing.scan.has_pixel(x, y)
-  claim if tracing.is_open_pixel.get(place(tracing.width, x, y)) == true {
+  claim if tracing.open_pixels.get(place(tracing.width, x, y)) == 1 {
     leads_to(tracing.scan, tracing.sketch, x, y, tracing.spot_at(x, y))
   }
 
