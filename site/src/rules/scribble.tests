@@ -90,6 +90,22 @@ test "a scribble that hugs a wall means the room that has most of it" {
   expect corners(plan, dabs_for(plan, along_row(35, 37, 45), red)) == [blank, blank, red]
 }
 
+type ChosenStick = Int where 2 <= it <= 76
+
+test "a stroke along a wall keeps its whole length of a shared room, whatever the stick was" (
+  stick: ChosenStick,
+  width: u8,
+  is_backward: Bool,
+) {
+  // The room is from 10 to 137 across, and blue is just beyond the red stroke's end.
+  height = 10 + Int(width) / 2
+  plan = Plan(Frozen.of(drawn(400, height, (_, _) => false)), stick)
+  trail = List.filled_by(200, x => 400 + 50 + if is_backward { 199 - x } else { x })
+  dabs = dabs_for(plan, trail, red) + dabs_for(plan, [400 + 330], blue)
+  layer = paint(plan, dabs)
+  expect trail.all(spot => layer[spot] == red) and layer[400 + 330] == blue
+}
+
 test "a scribble that's all on a line, or has no spots, means nothing" {
   expect dabs_for(house(), along_row(35, 39, 41), red) == []
   expect dabs_for(house(), [], red) == []
