@@ -25,7 +25,7 @@ The **?** button lists the keys. The arrows take finer steps as you zoom in. Wit
 
 The stick is a disc. The page first divides the whole sketch into *rooms*, colored or not: each is a stretch of paper that the disc can roll around in. Then all the rooms grow at once with shorter and shorter sticks, and at last under the lines. A blank room competes too, which is why a short stick can't carry color into it. A pocket that's too small for the stick becomes a room of its own if it's clearly wider than its way in.
 
-Colors that share a room all set off at once from where they were scribbled, and race over its paper. The stick only closes its *necks*: the gaps inside it that are too narrow for the stick, and that have a way round them or lead to a pocket.
+Colors that share a room all set off at once from their dabs, and race over its paper. The stick only closes its *necks*: the gaps inside it that are too narrow for the stick, and that have a way round them or lead to a pocket.
 
 All of that happens on a grid, which may be coarser than the picture. So the picture is also read pixel by pixel, into a *scan*. Its fine lines become walls on the grid, and at the end each pixel near a line is traced along the paper to a spot of the grid, whose color it takes. The screen and the saved pictures are both drawn from that tracing.
 
@@ -105,7 +105,8 @@ rules/promises.stet has the proofs that go all the way from the picture's pixels
 - Proved: at each moment of a race, every area spreads as a round ripple. It takes the free spots that its ripple has got to and its stick fits on, and no others. A spot that's taken is never taken back.
 - Proved: where colors share a room, a dab never loses a spot to a much farther one. If its stick can get there in 100 steps, the winner is within 142 pixels. This leaves out the corners, and rooms that are too small for the stick.
 - Only tested: that the races add up to the right winner for a corner, and that two rooms split a passage where their shorter sticks meet.
-- Only tested: that in a bare room the nearest dab wins, to within two pixels, at any stick and however narrow the room. That's tried on boxes, ovals and wedges at any slant. So is finding the necks. Round an obstacle, color can go up to 1.4 times as fast in some directions.
+- Only tested: that in a bare room the nearest dab wins, to within two pixels, at any stick and however narrow the room. That's tried on boxes, ovals and wedges at any slant. Round an obstacle, color can go up to 1.4 times as fast in some directions.
+- Proved: no neck closes a spot that the stick fits on. That the narrow gaps in a shared room do get necks is only tested.
 
 **The line drawing is never changed.**
 - Proved: finding the rooms leaves the grid's copy of the ink as it was.
@@ -132,14 +133,14 @@ Everything else is only tested: whether a scribble means a room that it only gra
 - **Screentone doesn't work.** Its dots can cut a page into thousands of rooms, so color the line art before you add it.
 - Any narrow place stops the stick, whether or not it's a break in a line. So a long stick cuts a picture into more rooms, and a scribble has to visit each.
 - A tap that does nothing says why. Each such message replaces the one before.
-- A scribble that slips a little over a line doesn't color the next room. One in a corner starts the dog at the nearest spot that it can walk to where the stick fits. That goes for Share too, so to give a narrow arm of a room its own color, shorten the stick until it fits there. Once a dab is there, it races from that spot at any stick.
+- A scribble that slips a little over a line doesn't color the next room. One in a corner starts the dog at the nearest spot that it can walk to where the stick fits. That goes for Share too, so to give a narrow arm of a room its own color, shorten the stick until it fits there. A stroke that fits the stick nowhere in a room is moved out like that all along its length. One that fits it somewhere is kept only there. Once a dab is there, it races from that spot at any stick.
 - **A neck** is where a line inside a shared room comes within a stick's length of another. Colors go round it, and meet in it last. So a color that's in a pocket stays there, if some shorter stick would make that pocket a room. In a room that's narrower than the stick, this goes by the longest stick that was carried round it.
 - **A fence** is a wall on each of the stick's pixels that its stroke runs over. It's never dust or hatching, and its colors meet on the stroke. Each part of a room that it splits keeps the scribbles that lie in it. No fence moves or removes a scribble, so taking one down gives back the picture that was there.
 - A tap with Fence takes down the nearest one within 8 screen pixels, or the newest if they tie. Wipe and Wipe all leave fences standing. Putting one up, taking one down and taking all down are each a step for Undo.
 - A fence splits a patch if it gets to the outline on both sides. One that stops short inside a patch doesn't, however small the gap, since a patch is one room at any stick. It can also make a patch, by closing off hatching that was open to a room.
 - **A piece that's too small to be a patch** is one with no square of 8 left that's clear of fences. It isn't a room, and nor is any other piece under 3 across. Where the fence cut through its paper, it takes the color from across the fence. The rest of it is lone specks and slivers, and a dab in one of those colors nothing while the fence stands.
 - A dab or a tap that's under a fence counts for one side. Where fences cut a dab's whole room to slivers, it colors nothing until they come down, since the nearest room is behind a line.
-- Outside a patch, a scribble is kept only where the stick fitted. So a part that a fence cuts off goes blank if the scribble only ran along its edge, or into a corner of it.
+- Outside a patch, a scribble is kept only where the stick fitted, if it fitted anywhere in that room. So a part that a fence cuts off goes blank if the scribble only ran along its edge, or into a corner of it.
 - A press that moves no more than 4 screen pixels is a tap, or 10 for a finger, so zoom in to draw a shorter fence.
 - **Blue pencil** is any pixel whose hue is from 190° to 225°, and whose blue part alone is too bright to be ink. On white paper that's a blue part of 183 (#b7) or more, as in #a4dded, #7fb8e6, #5aa0e0 and #4a90d9. A *dull* blue, such as a JPEG makes of those, first gets an eighth of the difference between its blue and red parts added. That's one whose red is at least two fifths of its blue, and whose hue is at most 215°. So pencil is paper however lightly it's laid on, and black ink that's drawn over it is still ink, however fine.
 - The rule goes by color alone. It takes a bright blue pen for pencil, and a pale bluish grey, and a dark blue hairline that has come out pale, if it has such a hue or lies on the pencil. Solid navy, steel blue (#4682b4), pure blue (#0000ff), violet and turquoise are still lines. So is pencil that strongly tinted paper or a wash has pushed out of those hues, or darkened.

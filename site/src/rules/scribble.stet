@@ -58,7 +58,7 @@ pub fn dabs_for(plan: Plan, trail: [Int], color: Color) -> List<Dab> {
 
     if counts.has(plan.room_of[spot]) { continue }
     counts[plan.room_of[spot]] = 1
-    spots.push(nearest_roomy_spot(plan, spot))
+    spots.append(walked_out(plan, trail, spot))
   }
 
   dabs = spots.map(spot => Dab { spot, color })
@@ -111,6 +111,27 @@ fn spot_in_main_room(plan: Plan, trail: [Int]) -> Int? {
   var counts = List.filled(plan.rooms.size, 0)
   for spot in on_paper { counts[plan.room_of[spot]] += 1 }
   on_paper.max_by(spot => counts[plan.room_of[spot]])
+}
+
+// The spots for a room where the stick fits nowhere on the trail. They follow it along the wall,
+// and are no closer together than they are to the trail, so a long arm isn't searched over and
+// over.
+fn walked_out(plan: Plan, trail: [Int], first: Int) -> List<Int> {
+  proved require is_on_paper(plan, first) and trail.has(first)
+  claim every spot in result { is_touched(plan, trail, spot) }
+  claim result.size > 0 and plan.room_of[result[0]] == plan.room_of[first]
+
+  var from = first, to = nearest_roomy_spot(plan, first), spots: List<Int> = [to]
+  for spot in trail {
+    if plan.room_of[spot] != plan.room_of[first] or not plan.floor.is_paper(spot) { continue }
+    apart = max(dab_spacing * dab_spacing, plan.floor.squared_distance(from, to))
+    if plan.floor.squared_distance(from, spot) < apart { continue }
+    from = spot
+    to = nearest_roomy_spot(plan, spot)
+    spots.push(to)
+  }
+
+  spots
 }
 
 // The dog can't start in a corner, since its stick wouldn't fit there, so it walks out. As the crow
