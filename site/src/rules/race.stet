@@ -140,11 +140,7 @@ pub fn Race.lined_up(take zones: List<i32>, starts: [Int]) -> Race {
   claim result.zones == old zones and result.starts == starts and result.is_at_start()
 
   var race = Race(zones)
-  for entered, spot in starts {
-    invariant race.zones == old zones and race.starts == starts[..entered] and race.is_at_start()
-
-    race.enter(spot)
-  }
+  for spot in starts { race.enter(spot) }
 
   race
 }

@@ -35,7 +35,6 @@ pub fn dabs_for(plan: Plan, trail: [Int], color: Color) -> List<Dab> {
   var spots = List<Int>(), counts = Map<i32, Int>()
   for done, spot in trail {
     invariant every chosen in spots { is_touched(plan, trail, chosen) }
-    invariant every room, _ in counts { has_spot_in(plan, spots, room) }
     invariant every passed in trail[..done] {
       if is_in_the_open(plan, passed) { counts.has(plan.room_of[passed]) }
     }

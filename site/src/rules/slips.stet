@@ -36,7 +36,6 @@ pub fn less_slips(plan: Plan, ink: Scan, dabs: [Dab]) -> List<Dab> {
     meant = if is_patch { meant_in_patch(plan, ink, in_room) } else { in_room }
     prove meant.size > 0 and plan.room_of[meant[0].spot] == room
     kept.extend(meant)
-    prove kept.has(meant[0]) and has_any_dab(plan, kept, room)
   }
 
   kept

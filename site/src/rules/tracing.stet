@@ -550,7 +550,6 @@ fn Tracing.shown_on_paper(self, x: Int, y: Int) -> Int? {
   // The harm: it's never a spot that's behind a line.
   claim if result is some(spot) { leads_to(@scan, @sketch, x, y, spot) }
 
-  proof reads_open_pixel(self, x, y)
   pixel = row_start(@width, y) + x
   if @open_pixels[pixel] == 1 { @spots[pixel] } else { none }
 }

@@ -676,14 +676,3 @@ proof fn finds_open_pixels(scan: Scan, sketch: Sketch, spots: [i32], marks: [u8]
   require every pixel, spot in spots { (marks[pixel] == 1) == (spot >= 0) }
   claim marks_open_pixels(scan, sketch, marks)
 }
-
-proof fn reads_open_pixel(tracing: Tracing, x: Int, y: Int) {
-  require tracing.scan.has_pixel(x, y)
-  claim if tracing.open_pixels.get(place(tracing.width, x, y)) == 1 {
-    leads_to(tracing.scan, tracing.sketch, x, y, tracing.spot_at(x, y))
-  }
-
-  spec own = spot_under(tracing.sketch, tracing.width, tracing.height, x, y)
-  prove keeps_to_its_side(tracing.scan, tracing.sketch, x, y, tracing.spot_at(x, y))
-  if is_wide(tracing.sketch, own) { sides.leads_to_its_own(tracing.scan, tracing.sketch, x, y) }
-}
