@@ -10,6 +10,11 @@ with open_page() as page:
     page.send("Emulation.setEmulatedMedia", features=[{"name": "prefers-reduced-motion", "value": "no-preference"}])
     page.open(1500, 1200, """
         inkShapes(pen, 7);
+
+        // This box has a gap, so the stick makes a difference.
+        inkBox(pen, 700, 700, 800, 800, 3);
+        pen.fillStyle = "white";
+        pen.fillRect(740, 700, 16, 3);
         pen.fillStyle = "black";
         pen.fillRect(700, 20, 2, 2);
         pen.rect(340, 500, 70, 200);
