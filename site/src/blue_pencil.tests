@@ -1,44 +1,13 @@
 // Positions are in the pixels of a picture that's 1000 by 1000.
 import test_tabs { BrowserTab, css }
-import ./rules/color { Color }
-import ./sheets { Block, Sheet, outline }
-import ./steps { click_and_settle, flats_at, open_page, pick_sketch, scribble, settle }
+import ./box { colors, fill, green, guides, open_box, pencil, places, red, rooms, switch, use_tool }
+import ./sheets { Block }
+import ./steps { click_and_settle, open_page, pick_sketch, settle }
 
 with test_tabs
 
-const switch = "Ignore blue pencil"
-
-const red = "ff0000"
-const green = "00ff00"
-const pencil = 0x5aa0e0
-
-fn open_box(marks: [Block]) -> BrowserTab {
-  Sheet { width: 1000, height: 1000, blocks: outline(200, 200, 800, 800, 4) + marks }.open()
-}
-
-fn guides(color: Color = pencil) -> List<Block> {
-  [
-    Block { left: 498, top: 204, right: 501, bottom: 796, color },
-    Block { left: 204, top: 498, right: 796, bottom: 501, color },
-  ]
-}
-
-fn places(points: [(Int, Int)]) -> List<(F64, F64)> {
-  points.map(((x, y)) => Sheet { width: 1000, height: 1000, blocks: [] }.place(x, y))
-}
-
-fn fill(tab: BrowserTab, color: Str, x: Int, y: Int) {
-  tab.type("Any color", "#{color}")
-  scribble(tab, places([(x, y)]))
-}
-
-fn colors(tab: BrowserTab, points: [(Int, Int)]) -> List<Text> { flats_at(tab, places(points)) }
-
 // Whether the switch is on, and how many rooms there are.
-fn state(tab: BrowserTab) -> (Bool, Int) {
-  rooms = tab.attribute(css("progress"), "max")?.to_int() else panic("the rooms are counted")
-  (tab.is_checked(switch), rooms)
-}
+fn state(tab: BrowserTab) -> (Bool, Int) { (tab.is_checked(switch), rooms(tab)) }
 
 test "the switch lets color over the guides, and a turn is one step to undo" {
   set_time_limit(2m)
@@ -131,8 +100,7 @@ test "pencil that closed a gap no longer does, and a fence closes it again" {
   expect state(tab) == (false, 2) and colors(tab, [(100, 100)]) == ["blank"]
   click_and_settle(tab, switch)
   expect state(tab) == (true, 1) and colors(tab, [(100, 100)]) == [red]
-  tab.click("Fence")
-  scribble(tab, places([(390, 202), (610, 202)]))
+  use_tool(tab, "Fence", [(390, 202), (610, 202)])
   expect state(tab) == (true, 2) and colors(tab, [(500, 500), (100, 100)]) == [red, "blank"]
 }
 

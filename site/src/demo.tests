@@ -1,5 +1,6 @@
 import test_tabs { BrowserTab, becomes_true, css, open_blank_tab, wait }
-import ./steps { click_and_settle, drop_scan, flats_at, settle, sky }
+import ./sheets { drop_scan }
+import ./steps { click_and_settle, flats_at, settle, sky }
 
 with test_tabs
 

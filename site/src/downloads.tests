@@ -1,5 +1,5 @@
 import test_tabs { BrowserTab, TestColor, becomes_true, css }
-import ./steps { on_screen, open_page, release_dog, scribble, settle, sky, sun }
+import ./steps { drop_picture, on_screen, open_page, release_dog, scribble, settle, sky, sun }
 
 with test_tabs
 
@@ -14,10 +14,7 @@ fn save_and_open(tab: BrowserTab, item: Str, name: Str) {
   png = tab.downloads()[0]
   expect png.name == "{name}.png"
   expect png.body.be32(16) == 2400 and png.body.be32(20) == 1800
-  tab.add_file(png.name, "image/png", png.body)
-  tab.drop_files(css("#paper"), [png.name])
-  expect becomes_true(10s, () => tab.name_of(css("#lines")) == name)
-  settle(tab)
+  drop_picture(tab, name, "png", png.body)
 }
 
 fn pixel_at(tab: BrowserTab, at: (F64, F64)) -> TestColor {

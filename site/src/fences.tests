@@ -1,58 +1,34 @@
 // Positions are in the pixels of a picture that's 1000 by 1000.
 import test_tabs { BrowserTab, css }
-import ./sheets { Block, Sheet, outline }
-import ./steps {
-  click_and_settle, flats_at, on_screen, open_page, pick_sketch, scribble, settle, slide_stick,
-}
+import ./box { blue, colors, fill, green, open_box, places, red, rooms, square_sheet, use_tool }
+import ./sheets { Block, outline }
+import ./steps { click_and_settle, on_screen, open_page, pick_sketch, settle, slide_stick }
 
 with test_tabs
 
-const red = "ff0000"
-const green = "00ff00"
-const blue = "0000ff"
-
 const across_the_gap: List<(Int, Int)> = [(390, 202), (610, 202)]
 
-fn open_box() -> BrowserTab {
-  gap = Block { left: 400, top: 200, right: 600, bottom: 203, is_ink: false }
-  Sheet { width: 1000, height: 1000, blocks: outline(200, 200, 800, 800, 4) + [gap] }.open()
+fn open_gappy_box() -> BrowserTab {
+  open_box([Block { left: 400, top: 200, right: 600, bottom: 203, is_ink: false }])
 }
-
-fn places(points: [(Int, Int)]) -> List<(F64, F64)> {
-  points.map(((x, y)) => Sheet { width: 1000, height: 1000, blocks: [] }.place(x, y))
-}
-
-fn fill(tab: BrowserTab, color: Str, x: Int, y: Int) {
-  tab.type("Any color", "#{color}")
-  scribble(tab, places([(x, y)]))
-}
-
-fn use_fence(tab: BrowserTab, points: [(Int, Int)]) {
-  tab.click("Fence")
-  scribble(tab, places(points))
-}
-
-fn colors(tab: BrowserTab, points: [(Int, Int)]) -> List<Text> { flats_at(tab, places(points)) }
-
-fn rooms(tab: BrowserTab) -> Int? { tab.attribute(css("progress"), "max")?.to_int() }
 
 fn fences_shown(tab: BrowserTab) -> Int { tab.count(css(".fence")) }
 
 // It's red inside, and blue outside.
 fn fenced_box() -> BrowserTab {
-  tab = open_box()
+  tab = open_gappy_box()
   fill(tab, red, 500, 500)
-  use_fence(tab, across_the_gap)
+  use_tool(tab, "Fence", across_the_gap)
   fill(tab, blue, 100, 100)
   tab
 }
 
 test "a fence splits a colored room, and the part with no scribble goes blank" {
   set_time_limit(2m)
-  tab = open_box()
+  tab = open_gappy_box()
   fill(tab, red, 500, 500)
   expect rooms(tab) == 1 and colors(tab, [(100, 100)]) == [red]
-  use_fence(tab, across_the_gap)
+  use_tool(tab, "Fence", across_the_gap)
   for stick in [2, 76, 36] {
     slide_stick(tab, stick)
     expect rooms(tab) == 2
@@ -65,9 +41,9 @@ test "a fence splits a colored room, and the part with no scribble goes blank" {
 
 test "a fence that stops short leaves gaps, which show, and which a short stick gets through" {
   set_time_limit(2m)
-  tab = open_box()
+  tab = open_gappy_box()
   fill(tab, red, 500, 500)
-  use_fence(tab, [(410, 202), (590, 202)])
+  use_tool(tab, "Fence", [(410, 202), (590, 202)])
   tab.click("Show the gaps it can't get through")
   for (stick, count, outside, gaps) in [(76, 2, "blank", 2), (36, 2, "blank", 2), (4, 1, red, 0)] {
     slide_stick(tab, stick)
@@ -79,7 +55,7 @@ test "a fence that stops short leaves gaps, which show, and which a short stick 
 test "a fence that ends where it began makes a room, which the pack colors too" {
   set_time_limit(2m)
   tab = fenced_box()
-  use_fence(tab, [(490, 600), (510, 600), (510, 620), (490, 620), (490, 600)])
+  use_tool(tab, "Fence", [(490, 600), (510, 600), (510, 620), (490, 620), (490, 600)])
   expect rooms(tab) == 3 and colors(tab, [(500, 610)]) == ["blank"]
   click_and_settle(tab, "Let the pack finish")
   expect not ["blank", red].has(colors(tab, [(500, 610)])[0])
@@ -94,11 +70,11 @@ test "a patch is split once its fences run right across it" {
     blocks.push(Block { left: x, top: 400, right: x, bottom: 600 })
   }
 
-  tab = Sheet { width: 1000, height: 1000, blocks }.open()
+  tab = square_sheet(blocks).open()
   expect rooms(tab) == 2
-  use_fence(tab, [(280, 500), (500, 500)])
+  use_tool(tab, "Fence", [(280, 500), (500, 500)])
   expect rooms(tab) == 2
-  use_fence(tab, [(490, 500), (720, 500)])
+  use_tool(tab, "Fence", [(490, 500), (720, 500)])
   expect rooms(tab) == 3
   fill(tab, green, 401, 450)
   expect colors(tab, [(602, 450), (401, 550), (602, 550), (100, 100)])
@@ -119,7 +95,7 @@ test "a fence shows with its tool or the gaps, in every tab, and only on its own
   second = open_page()
   second.click("Fence")
   expect fences_shown(second) == 1 and colors(second, [(500, 190), (500, 210)]) == [blue, red]
-  use_fence(second, [(190, 600), (810, 600)])
+  use_tool(second, "Fence", [(190, 600), (810, 600)])
   settle(tab)
   expect fences_shown(tab) == 2 and rooms(tab) == 3
 
@@ -134,9 +110,9 @@ const how_to_fence = "Drag to put up a fence. Tap on one to take it down."
 test "a tap on a fence takes it down, a tap elsewhere says how, and each is a step to undo" {
   set_time_limit(2m)
   tab = fenced_box()
-  use_fence(tab, [(500, 400)])
+  use_tool(tab, "Fence", [(500, 400)])
   expect tab.is_visible(how_to_fence) and fences_shown(tab) == 1
-  use_fence(tab, [(500, 204)])
+  use_tool(tab, "Fence", [(500, 204)])
   expect fences_shown(tab) == 0 and rooms(tab) == 1
   expect colors(tab, [(500, 500), (100, 100)]) == [red, blue]
   click_and_settle(tab, "Undo")
@@ -152,16 +128,15 @@ test "a tap that's under a fence is kept, and only the fences' own button takes 
   set_time_limit(2m)
   tab = fenced_box()
   halves: List<(Int, Int)> = [(500, 300), (500, 700)]
-  use_fence(tab, [(190, 500), (810, 500)])
+  use_tool(tab, "Fence", [(190, 500), (810, 500)])
   split = colors(tab, halves)
   expect rooms(tab) == 3 and split.sorted() == ["blank", red]
   tab.reload()
   settle(tab)
   expect colors(tab, halves) == split and tab.is_visible("2 of 3 rooms colored")
-  use_fence(tab, [(300, 500)])
+  use_tool(tab, "Fence", [(300, 500)])
   expect colors(tab, halves) == [red, red]
-  tab.click("Wipe")
-  scribble(tab, places([(500, 202)]))
+  use_tool(tab, "Wipe", [(500, 202)])
   expect tab.is_visible("1 of 2 rooms colored")
   click_and_settle(tab, "Wipe all")
   expect tab.is_visible("0 of 2 rooms colored")
@@ -196,7 +171,7 @@ fn press_keys(tab: BrowserTab, keys: Str) {
 
 test "the keys put up a fence, whatever the mouse does meanwhile, and take it down" {
   set_time_limit(2m)
-  tab = open_box()
+  tab = open_gappy_box()
   fill(tab, red, 500, 500)
   press_keys(tab, "e shift+up shift+up shift+up shift+up shift+up shift+left shift+left enter")
   steps.point_at(tab, (100.0, 800.0))
@@ -226,8 +201,8 @@ test "a tap on hatching that a fence closed off still counts once it's down, and
     blocks.push(Block { left: x, top: 400, right: x + 3, bottom: 600 })
   }
 
-  tab = Sheet { width: 1000, height: 1000, blocks }.open()
-  use_fence(tab, [(280, 410), (720, 410)])
+  tab = square_sheet(blocks).open()
+  use_tool(tab, "Fence", [(280, 410), (720, 410)])
 
   // This is on a stroke, which is a wall again when the fence is down.
   fill(tab, green, 500, 500)
@@ -241,7 +216,7 @@ test "a tap on hatching that a fence closed off still counts once it's down, and
 
 test "a fence waits its turn behind a scribble, and undo takes them back in that order" {
   set_time_limit(2m)
-  tab = open_box()
+  tab = open_gappy_box()
   tab.type("Any color", "#{red}")
   tab.type("Stick length", "40")
   steps.release_dog(tab, places([(500, 500)]))

@@ -1,7 +1,8 @@
 import test_tabs { becomes_true, css }
+import ./sheets { drop_scan }
 import ./steps {
-  click_and_settle, drop_scan, flat_at, flats_at, open_page, pick_sketch, release_dog, roof,
-  scribble, settle, sky, slide_stick, sun,
+  click_and_settle, flat_at, flats_at, open_page, pick_sketch, release_dog, roof, scribble, settle,
+  sky, slide_stick, sun,
 }
 
 with test_tabs

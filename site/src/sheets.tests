@@ -1,7 +1,7 @@
 // Pictures for the page tests to open. Positions are in the picture's own pixels.
-import test_tabs { BrowserTab, becomes_true, css }
+import test_tabs { BrowserTab }
 import ./rules/color { Color }
-import ./steps { open_page, settle }
+import ./steps { drop_picture, open_page }
 
 // Each of its four edges is part of it.
 pub data Block {
@@ -58,11 +58,19 @@ fn Sheet.to_bmp(self) -> List<u8> {
 
 pub fn Sheet.open(self) -> BrowserTab {
   tab = open_page()
-  tab.add_file("scan.bmp", "image/bmp", @to_bmp())
-  tab.drop_files(css("#paper"), ["scan.bmp"])
-  expect becomes_true(10s, () => tab.name_of(css("#lines")) == "scan")
-  settle(tab)
+  drop_picture(tab, "scan", "bmp", @to_bmp())
   tab
+}
+
+// A small picture on grey paper, with a wall down its middle that has a small gap.
+pub fn drop_scan(tab: BrowserTab) {
+  blocks: List<Block> = [
+    Block { left: 0, top: 0, right: 119, bottom: 89, color: 0xc8c8c8 },
+    Block { left: 59, top: 0, right: 60, bottom: 43, color: 0x1e1e1e },
+    Block { left: 59, top: 46, right: 60, bottom: 89, color: 0x1e1e1e },
+  ]
+
+  drop_picture(tab, "page 1", "bmp", Sheet { width: 120, height: 90, blocks }.to_bmp())
 }
 
 // The middle of a pixel, as the shared steps count positions.

@@ -80,25 +80,11 @@ pub fn pick_sketch(tab: BrowserTab, title: Str) {
   click_and_settle(tab, title)
 }
 
-// A 120 by 90 picture on grey paper, with a wall down its middle that has a small gap.
-pub fn scan_of_two_rooms() -> List<u8> {
-  (width, height) = (120, 90)
-  var bmp = concat(["BM"])
-  for field in [54 + width * height * 3, 0, 54, 40, width, height, 24 << 16 | 1, 0, 0, 0, 0, 0, 0] {
-    bmp.put_le32(u32(field))
-  }
-
-  for spot in 0..width * height {
-    is_ink = 59 <= spot % width <= 60 and not (44 <= spot / width <= 45)
-    bmp.grow_by(3, if is_ink { 30 } else { 200 })
-  }
-
-  bmp
-}
-
-pub fn drop_scan(tab: BrowserTab) {
-  tab.add_file("page 1.bmp", "image/bmp", scan_of_two_rooms())
-  tab.drop_files(css("#paper"), ["page 1.bmp"])
-  expect becomes_true(10s, () => tab.name_of(css("#lines")) == "page 1")
+// Drops a picture on the page, and waits for it to open.
+pub fn drop_picture(tab: BrowserTab, title: Str, format: Str, bytes: [u8]) {
+  name = "{title}.{format}"
+  tab.add_file(name, "image/{format}", bytes)
+  tab.drop_files(css("#paper"), [name])
+  expect becomes_true(10s, () => tab.name_of(css("#lines")) == title)
   settle(tab)
 }
