@@ -6,18 +6,8 @@ sys.dont_write_bytecode = True
 from lib.page import expect, open_page
 
 with open_page() as page:
-    def remember():
-        page.save("Just the color layer")
-        page.run("before = [saved, pixelsOf(find('#flats'))]; null")
-
-    def count_changes():
-        page.save("Just the color layer")
-        return page.run("countDifferences(saved, before[0]) + countDifferences(pixelsOf(find('#flats')), before[1])")
-
     page.open(1000, 1000, """
-        pen.fillRect(200, 200, 600, 600);
-        pen.fillStyle = "white";
-        pen.fillRect(204, 204, 592, 592);
+        inkBox(pen, 200, 200, 799, 799, 4);
         pen.fillStyle = "#5aa0e0";
         pen.fillRect(498, 204, 4, 592);
         pen.fillRect(204, 498, 592, 4);
@@ -30,23 +20,20 @@ with open_page() as page:
 
     page.turn_switch()
     page.fill(700, 700, "#00ff00")
-    remember()
+    page.remember()
     page.turn_switch()
-    expect("whether a turn changes the picture", count_changes() > 0, True)
+    expect("whether a turn changes the picture", page.count_changes() > 0, True)
     page.turn_switch()
-    expect("what's changed once it's off again", count_changes(), 0)
+    expect("what's changed once it's off again", page.count_changes(), 0)
 
     # This tap is on a guide, and the sketch is opened afresh while that's a wall.
     page.turn_switch()
     page.fill(500, 300, "#ff0000")
-    remember()
+    page.remember()
     page.turn_switch()
-    for title in ["'Harbor'", "`${pictureCount}`"]:
-        page.click("Sketches")
-        page.run(f"click({title}).then(() => settle({title}))")
-
+    page.reopen()
     page.turn_switch()
-    expect("what's changed once it's on again", count_changes(), 0)
+    expect("what's changed once it's on again", page.count_changes(), 0)
 
     page.click("Wipe all")
     page.save("The whole picture")

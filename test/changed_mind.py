@@ -26,7 +26,7 @@ with open_page() as page:
 
     for when in ["at first", "after a reload"]:
         page.run("finish()")
-        expect(f"the sketch {when}", page.run("find('#lines').ariaLabel"), "1")
+        expect(f"the sketch {when}", page.title(), "1")
         expect(f"the switch {when}", page.run("[...document.querySelectorAll('[role=switch]')].at(-1).checked"), True)
         expect(f"the colors {when}", page.colors((1500, 1500), (1500, 3500)), ["red", "green"])
         page.send("Page.navigate", url=page.run("location.href"))

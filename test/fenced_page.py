@@ -8,18 +8,17 @@ from lib.page import expect, open_page
 
 with open_page() as page:
     page.open(4961, 7016, """
-        pen.fillRect(1000, 1000, 3000, 3000);
+        inkBox(pen, 1000, 1000, 3999, 3999, 8);
         pen.fillStyle = "white";
-        pen.fillRect(1008, 1008, 2984, 2984);
         pen.fillRect(2000, 1000, 1000, 8);
     """)
 
-    page.run("patientSettle = settle; settle = nextFrame")
-    page.fence((1960, 1004), (3040, 1004))
-    page.fill(2500, 2500, "#ff0000")
-    page.fill(300, 300, "#0000ff")
-    page.save("Just the color layer")
-    page.run("settle = patientSettle; settle()")
+    with page.hurried():
+        page.fence((1960, 1004), (3040, 1004))
+        page.fill(2500, 2500, "#ff0000")
+        page.fill(300, 300, "#0000ff")
+        page.save("Just the color layer")
+
     expect("the layer", page.run("""({
       size: [saved.width, saved.height],
       clear: countPixels(saved, (pixel) => pixel !== RED && pixel !== BLUE),

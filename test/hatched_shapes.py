@@ -13,8 +13,7 @@ with open_page() as page:
         found[what] = page.count_paper(f"pixel !== ({wanted})")
 
     page.open(4961, 7016, """
-        pen.lineWidth = 2;
-        pen.strokeRect(501, 501, 999, 999);
+        inkBox(pen, 500, 500, 1500, 1500, 2);
         for (let y = 510; y <= 1490; y += 10) pen.fillRect(500, y, 1001, 2);
     """)
     is_in_box = "Math.min(x, y) >= 500 && Math.max(x, y) <= 1500"

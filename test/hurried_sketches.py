@@ -6,7 +6,7 @@ import sys
 sys.dont_write_bytecode = True
 from lib.page import expect, open_page
 
-BOXES = "for (let i = 0; i < 3; i++) pen.strokeRect(100.5 + 300 * i, 100.5, 200, 200)"
+BOXES = "inkBoxes(pen, 3)"
 STEPS = ["fill", "fill", "drop", "drop", "drop a bad file", "pick", "pick", "pick", "read"]
 
 HELPERS = """
@@ -27,13 +27,6 @@ HELPERS = """
 """
 
 with open_page() as page:
-    def title():
-        return page.run("find('#lines').ariaLabel")
-
-    def pick(wanted):
-        page.click("Sketches")
-        page.click(wanted)
-
     page.run(HELPERS)
     wrong = []
     for seed in range(8):
@@ -41,16 +34,16 @@ with open_page() as page:
         red_boxes = {}
         for _ in range(2):
             page.open(1200, 900, BOXES)
-            red_boxes[title()] = set()
+            red_boxes[page.title()] = set()
 
-        listed, last = list(red_boxes), title()
+        listed, last = list(red_boxes), page.title()
         steps = ["fill", *rng.choices(STEPS, k=5)]
         page.run("unread = []; fallBehind()")
         page.set_stick(40)
         for step in steps:
             if step == "fill":
                 box = rng.randrange(3)
-                red_boxes[title()].add(box)
+                red_boxes[page.title()].add(box)
                 page.fill(200 + 300 * box, 200, "#ff0000")
             elif step == "drop":
                 last = str(page.run(f"drawPicture(1200, 900, (pen) => {{ {BOXES} }}).then(dropPicture).then(() => pictureCount)"))
@@ -59,15 +52,14 @@ with open_page() as page:
                 page.run("pictureFile = new File(['sticks'], 'notes.png', { type: 'image/png' }); dropPicture()")
             elif step == "pick":
                 last = rng.choice(listed)
-                pick(last)
+                page.pick(last)
             else:
                 page.run(f"finishReading({rng.randrange(2)})")
 
         page.run(f"finishReading({rng.randrange(2)}, true).then(catchUp).then(finish)")
-        ended_on, found = title(), {}
+        ended_on, found = page.title(), {}
         for sketch in red_boxes:
-            pick(sketch)
-            page.run(f"settle('{sketch}')")
+            page.pick(sketch)
             colors = page.colors((200, 200), (500, 200), (800, 200))
             found[sketch] = {box for box, color in enumerate(colors) if color == "red"}
 

@@ -47,7 +47,7 @@ with open_page() as page:
         steps = [(step, rng.randrange(3)) for step in ["fill", *rng.choices(STEPS, k=5)]]
         wanted = with_pauses(steps)
 
-        page.open(1200, 900, "for (let i = 0; i < 3; i++) pen.strokeRect(100.5 + 300 * i, 100.5, 200, 200)")
+        page.open(1200, 900, "inkBoxes(pen, 3)")
         page.fill(200, 200, "#ff0000")
         page.run("downloads = []; fallBehind()")
         page.set_stick(40)
@@ -63,14 +63,12 @@ with open_page() as page:
 
         # Half the time, another sketch is picked before the page has caught up.
         if seed % 2:
-            page.click("Sketches")
-            page.click("Harbor")
+            page.pick("Harbor")
         page.run("catchUp(); settle()")
         if seed % 2:
             page.run("settle('Harbor')")
             expect("the harbor", page.status()[:2], "0 ")
-            page.click("Sketches")
-            page.run("click(`${pictureCount}`).then(() => settle(`${pictureCount}`))")
+            page.pick(page.run("pictureCount"))
 
         page.run(f"until(() => downloads.length >= {len(wanted[1])}, 5).catch(() => {{}}).then(() => settle())")
         stick = int(page.run("find('input[type=range]').value"))

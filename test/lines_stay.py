@@ -24,17 +24,12 @@ with open_page() as page:
     page.run("linesAtFirst = pixelsOf(find('#lines')); flatsBefore = pixelsOf(find('#flats')); null")
     expect("the lines show", page.run("countPixels(linesAtFirst, (pixel) => !isPaper(pixel)) > 1000"), True)
 
-    def fill(x, y, color, tool="Fill"):
-        page.run(f"setField('Any color', '{color}')")
-        page.click(tool)
-        page.tap(x, y)
-
     steps = {
-        "fill": lambda: fill(20, 20, "#ff0000"),
-        "share": lambda: fill(1480, 1180, "#0000ff", "Share"),
-        "fill a patch": lambda: fill(375, 600, "#00ff00"),
+        "fill": lambda: page.scribble("Fill", "#ff0000", (20, 20)),
+        "share": lambda: page.scribble("Share", "#0000ff", (1480, 1180)),
+        "fill a patch": lambda: page.scribble("Fill", "#00ff00", (375, 600)),
         "the pack": lambda: page.click("Let the pack finish"),
-        "wipe": lambda: fill(187, 100, "#00ff00", "Wipe"),
+        "wipe": lambda: page.scribble("Wipe", "#00ff00", (187, 100)),
         "another stick": lambda: page.set_stick(2),
         "a fence": lambda: page.fence((0, 300), (1520, 320)),
         "wipe all": lambda: page.click("Wipe all"),

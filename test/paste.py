@@ -14,9 +14,7 @@ with open_page() as page:
             page.send("Input.dispatchKeyEvent", type=kind, key="v", modifiers=2, commands=commands)
 
     def copy_boxes(count):
-        page.run(f"""drawPicture(1200, 900, pen => {{
-          for (let i = 0; i < {count}; i++) pen.strokeRect(100.5 + 300 * i, 100.5, 200, 200);
-        }})""")
+        page.run(f"drawPicture(1200, 900, (pen) => inkBoxes(pen, {count}))")
         page.run("navigator.clipboard.write([new ClipboardItem({ 'image/png': pictureFile })])")
 
     def wait_for(status):

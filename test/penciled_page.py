@@ -8,19 +8,17 @@ from lib.page import expect, open_page
 
 with open_page() as page:
     page.open(4961, 7016, """
-        pen.fillRect(1000, 1000, 3000, 3000);
-        pen.fillStyle = "white";
-        pen.fillRect(1008, 1008, 2984, 2984);
+        inkBox(pen, 1000, 1000, 3999, 3999, 8);
         pen.fillStyle = "#5aa0e0";
         pen.fillRect(2496, 1008, 8, 2984);
         pen.fillRect(1008, 2496, 2984, 8);
     """)
 
-    page.run("patientSettle = settle; settle = nextFrame")
-    page.turn_switch()
-    page.fill(1500, 1500, "#ff0000")
-    page.save("Just the color layer")
-    page.run("settle = patientSettle; settle()")
+    with page.hurried():
+        page.turn_switch()
+        page.fill(1500, 1500, "#ff0000")
+        page.save("Just the color layer")
+
     expect("the layer", page.run("""({
       size: [saved.width, saved.height],
       outside: saved.at(300, 300),

@@ -6,7 +6,7 @@ sys.dont_write_bytecode = True
 from lib.page import expect, open_page
 
 with open_page() as page:
-    page.open(4961, 7016, "pen.lineWidth = 2; pen.strokeRect(501, 501, 999, 999)")
+    page.open(4961, 7016, "inkBox(pen, 500, 500, 1500, 1500, 2)")
     page.fill(1000, 1000, "#ff0000")
     page.save("Just the color layer")
     box = page.run("""({
@@ -19,7 +19,7 @@ with open_page() as page:
         ([x, y]) => saved.at(x, y) === RED),
     })""")
 
-    page.open(4961, 7016, "pen.lineWidth = 4; pen.arc(2480, 3508, 1240, 0, 2 * Math.PI); pen.stroke()")
+    page.open(4961, 7016, "strokeRing(pen, 2480, 3508, 1240, 4, 'black')")
     page.fill(2480, 3508, "#ff0000")
     page.save("Just the color layer")
     circle = page.run("""{

@@ -15,8 +15,12 @@ async function until(isTrue, seconds = 120) {
   } while (!isTrue());
 }
 
+// While this is set, nobody waits for the page.
+let isHurried = false;
+
 // Waits until the page has nothing more to work out or to show.
 async function settle(title) {
+  if (isHurried) return nextFrame();
   await until(() => find("#paper")?.ariaBusy === "false" && (!title || find("#lines").ariaLabel === title));
   await nextFrame();
   await nextFrame();
@@ -33,11 +37,11 @@ async function finish() {
 
 // As on a slow machine, no worker answers until `catchUp`, and nobody waits for the page.
 function fallBehind() {
-  const [post, patientSettle, held] = [Worker.prototype.postMessage, settle, []];
+  const [post, held] = [Worker.prototype.postMessage, []];
   Worker.prototype.postMessage = function (...message) { held.push(() => post.apply(this, message)) };
-  settle = nextFrame;
+  isHurried = true;
   catchUp = () => {
-    [Worker.prototype.postMessage, settle] = [post, patientSettle];
+    [Worker.prototype.postMessage, isHurried] = [post, false];
     for (const send of held) send();
   };
 }
@@ -151,6 +155,11 @@ function randomNumbers(seed) {
 function inkBox(pen, left, top, right, bottom, thickness) {
   [pen.strokeStyle, pen.lineWidth] = ["black", thickness];
   pen.strokeRect(left + thickness / 2, top + thickness / 2, right + 1 - left - thickness, bottom + 1 - top - thickness);
+}
+
+// A row of hairline boxes, whose middles are at (200, 200), (500, 200) and so on.
+function inkBoxes(pen, count) {
+  for (let i = 0; i < count; i++) inkBox(pen, 100 + 300 * i, 100, 300 + 300 * i, 300, 1);
 }
 
 function strokeRing(pen, x, y, radius, thickness, color) {

@@ -117,12 +117,42 @@ class Page:
     def click(self, label):
         self.run(f"click('{label}')")
 
+    def pick(self, title):
+        self.click("Sketches")
+        self.click(title)
+        self.run(f"settle('{title}')")
+
+    def title(self):
+        return self.run("find('#lines').ariaLabel")
+
+    def reopen(self):
+        """Opens the same sketch afresh, by way of another."""
+        title = self.title()
+        self.pick("Harbor")
+        self.pick(title)
+
+    @contextlib.contextmanager
+    def hurried(self):
+        """No step in the block waits for the page, though its workers go on as usual."""
+        self.run("isHurried = true")
+        yield
+        self.run("isHurried = false; settle()")
+
     def save(self, item):
         """The picture is then `saved` in the page."""
         start = time.monotonic()
         self.run(f"save('{item}')")
         print(f"{item} saved in {time.monotonic() - start:.1f} s", flush=True)
         self.run("readSaved()")
+
+    def remember(self):
+        """Keeps the color layer for `count_changes`, both as it's saved and as it's on the screen."""
+        self.save("Just the color layer")
+        self.run("remembered = [saved, pixelsOf(find('#flats'))]; null")
+
+    def count_changes(self):
+        self.save("Just the color layer")
+        return self.run("countDifferences(saved, remembered[0]) + countDifferences(pixelsOf(find('#flats')), remembered[1])")
 
     def count_paper(self, condition):
         """Counts each `pixel` of the saved picture that's on paper, at `x` and `y`, and meets the condition."""
