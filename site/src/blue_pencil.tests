@@ -1,6 +1,9 @@
 // Positions are in the pixels of a picture that's 1000 by 1000.
 import test_tabs { BrowserTab, css }
-import ./box { colors, fill, green, guides, open_box, pencil, places, red, rooms, switch, use_tool }
+import ./box {
+  blue, box, colors, fill, green, guides, open_box, pencil, places, red, rooms, square_sheet,
+  switch, use_tool,
+}
 import ./sheets { Block }
 import ./steps { click_and_settle, open_page, pick_sketch, settle }
 
@@ -62,6 +65,40 @@ test "only blue guides are ignored" {
   expect state(tab) == (false, rooms_off)
   click_and_settle(tab, switch)
   expect state(tab) == (true, rooms_on)
+}
+
+test "a dull blue is ignored just if its allowance makes it bright enough" {
+  set_time_limit(3m)
+  (color, rooms_on) = each((0x7492b0, 2), (0x7391af, 5))
+  tab = open_box(guides(color: color))
+  expect state(tab) == (false, 5)
+  click_and_settle(tab, switch)
+  expect state(tab) == (true, rooms_on)
+}
+
+test "a tap in a penciled shadow goes with its own side of the ink, and is wiped with it" {
+  set_time_limit(3m)
+  var mesh = List<Block>()
+  for x in 400..=600 by 4 {
+    mesh.push(Block { left: x, top: 780, right: x + 1, bottom: 881, color: pencil })
+  }
+
+  for y in 780..=880 by 4 {
+    mesh.push(Block { left: 400, top: y, right: 601, bottom: y + 1, color: pencil })
+  }
+
+  tab = square_sheet(mesh + box()).open()
+  points: List<(Int, Int)> = [(500, 500), (502, 786), (502, 870), (100, 100)]
+  fill(tab, red, 500, 500)
+  fill(tab, blue, 100, 100)
+  fill(tab, green, 502, 870)
+  expect colors(tab, points) == [red, green, green, blue]
+  click_and_settle(tab, switch)
+  expect colors(tab, points) == [red, red, green, blue]
+  use_tool(tab, "Wipe", [(100, 100)])
+  click_and_settle(tab, switch)
+  expect tab.is_visible("1 of 3 rooms colored")
+  expect colors(tab, points) == [red, "blank", "blank", "blank"]
 }
 
 test "colors that the guides kept apart share the room, until the switch is off again" {

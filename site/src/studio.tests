@@ -1,4 +1,6 @@
-import test_tabs { css, wait }
+import test_tabs { BrowserTab, css, wait }
+import ./box { colors, fill, green, guides, open_box, red, rooms, switch, use_tool }
+import ./sheets { Block }
 import ./steps {
   click_and_settle, flat_at, flats_at, open_page, point_at, roof, scribble, slide_stick, settle,
   sky, sun,
@@ -18,6 +20,27 @@ test "a short stick leaks through the gaps, and undo takes back the whole change
   expect flats_at(tab, [sky, sun]) == [biscuit, biscuit]
   click_and_settle(tab, "Undo")
   expect tab.value("Stick length") == "36" and flats_at(tab, [sky, sun]) == [biscuit, "blank"]
+}
+
+// The switch, the stick and the number of rooms.
+fn setup(tab: BrowserTab) -> (Bool, Text, Int) {
+  (tab.is_checked(switch), tab.value("Stick length"), rooms(tab))
+}
+
+test "a run of sticks is one step to undo, and a fence or a turn of the switch ends the run" {
+  set_time_limit(4m)
+  tab = open_box(guides())
+  for stick in [40, 44] { slide_stick(tab, stick) }
+  use_tool(tab, "Fence", [(190, 350), (810, 350)])
+  for stick in [50, 60] { slide_stick(tab, stick) }
+  click_and_settle(tab, switch)
+  expect setup(tab) == (true, "60", 3)
+  for (stick, count) in [(60, 7), (44, 7), (44, 5), (36, 5)] {
+    click_and_settle(tab, "Undo")
+    expect setup(tab) == (false, "{stick}", count)
+  }
+
+  expect tab.is_disabled("Undo")
 }
 
 test "a scribble that's made just after the stick changes uses the new stick" {
@@ -54,6 +77,22 @@ test "share splits a room halfway between two scribbles, and wipe clears both" {
   expect flats_at(tab, [(795.0, 260.0), (805.0, 260.0)]) == ["blank", "blank"]
 }
 
+test "a gap inside a shared room holds a color back only while the stick won't fit" {
+  set_time_limit(3m)
+  tab = open_box([
+    Block { left: 498, top: 200, right: 501, bottom: 289 },
+    Block { left: 498, top: 310, right: 501, bottom: 649 },
+  ])
+
+  fill(tab, red, 450, 300)
+  tab.click("Share")
+  fill(tab, green, 750, 500)
+  for (stick, beyond) in [(36, green), (10, red), (36, green)] {
+    slide_stick(tab, stick)
+    expect rooms(tab) == 2 and colors(tab, [(480, 300), (540, 300)]) == [red, beyond]
+  }
+}
+
 test "a scribble that does nothing says why, and leaves nothing to undo" {
   set_time_limit(2m)
   tab = open_page()
@@ -86,6 +125,25 @@ test "a tap that does nothing says so only once, however often it's made" {
     wait(pause)
     expect tab.screen().split_text(words).list().size - 1 == 1
   }
+}
+
+const hint_starts = ["That's on a line.", "There's no color there", "Drag to put up a fence."]
+
+fn hints_shown(tab: BrowserTab) -> List<Str> {
+  screen = tab.screen()
+  hint_starts.filter(words => screen.contains(words))
+}
+
+test "each hint replaces the last, and OK takes it away" {
+  set_time_limit(2m)
+  tab = open_box([])
+  for i, (tool, x) in [("Fill", 201), ("Wipe", 500), ("Fence", 500)] {
+    use_tool(tab, tool, [(x, 500)])
+    expect hints_shown(tab) == [hint_starts[i]]
+  }
+
+  click_and_settle(tab, "OK")
+  expect hints_shown(tab).is_empty() and tab.is_disabled("Undo")
 }
 
 test "undo and redo step through scribbles and Wipe all" {

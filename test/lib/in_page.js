@@ -59,11 +59,11 @@ async function drawPicture(width, height, draw, quality) {
   pictureFile = new File([await picture.convertToBlob({ type, quality })], `${++pictureCount}.${format}`, { type });
 }
 
-async function dropPicture() {
+async function dropPicture(title = `${pictureCount}`) {
   const dataTransfer = new DataTransfer();
   dataTransfer.items.add(pictureFile);
   find("#paper").dispatchEvent(new DragEvent("drop", { dataTransfer, bubbles: true, cancelable: true }));
-  await settle(`${pictureCount}`);
+  await settle(title);
 }
 
 async function setField(label, value) {
@@ -111,7 +111,7 @@ function pixelsOf(source, { width, height } = source, quality = "low") {
 
 const [CLEAR, RED, GREEN, BLUE, WHITE] = [0, 0xff0000ff, 0xff00ff00, 0xffff0000, 0xffffffff];
 
-const nameOf = (pixel) => ({ [CLEAR]: "blank", [RED]: "red", [GREEN]: "green" })[pixel] ?? pixel.toString(16);
+const nameOf = (pixel) => ({ [CLEAR]: "blank", [RED]: "red", [GREEN]: "green", [WHITE]: "white" })[pixel] ?? pixel.toString(16);
 
 // On white paper, this grey and lighter ones aren't ink.
 const isPaper = (pixel) => (pixel & 0xff) >= 183;
