@@ -10,7 +10,7 @@ import ./rules/color { Color }
 import ./rules/coloring { Coloring }
 import ./rules/fence { Fence, tapped }
 import ./rules/fencing { Fencing }
-import ./rules/footing { Footing, spots_on_pencil, undisturbed }
+import ./rules/footing { Footing, put_back, spots_on_pencil, undisturbed }
 import ./rules/gaps { Gap, find_gaps }
 import ./rules/layer { Dab, paint }
 import ./rules/lines { walls_off_lines }
@@ -291,7 +291,7 @@ action trace_pixels(
 
   // Neither a fence nor the switch may move a dab for good.
   if @coloring.has_changed_walls() or not fencing.is_fence.is_empty() or ignores_pencil { return }
-  dabs = @coloring.dabs.filter_map(dab => traced.put_back(sketch, dab))
+  dabs = @coloring.dabs.filter_map(dab => put_back(traced, sketch, dab))
   if dabs != @coloring.dabs {
     @coloring.dabs = dabs
     save()

@@ -2,7 +2,7 @@
 import random
 import ./color { Color }
 import ./fence { Fence }
-import ./footing { Footing, spots_on_pencil }
+import ./footing { Footing, can_hold_dab, put_back, spots_on_pencil }
 import ./layer { Dab, blank, paint }
 import ./pack { dabs_for_the_rest }
 import ./plan { Plan }
@@ -92,7 +92,7 @@ test "whatever a tap colors is still colored when the picture is opened again" (
   plan = page.plan
   for spot in 0..plan.room_of.size {
     for dab in page.tap(spot) {
-      expect (spot, page.tracing.put_back(page.plan.sketch, dab)) == (spot, some(dab))
+      expect (spot, put_back(page.tracing, page.plan.sketch, dab)) == (spot, some(dab))
     }
   }
 }
@@ -107,7 +107,7 @@ test "the pack colors every room, and its dabs are kept" (
   dabs = dabs_for_the_rest(plan, [], none)
   expect dabs.map(dab => Int(plan.room_of[dab.spot]))
     == List.filled_by(plan.rooms.size, room => room)
-  expect dabs.all(dab => page.tracing.put_back(page.plan.sketch, dab) == dab)
+  expect dabs.all(dab => put_back(page.tracing, page.plan.sketch, dab) == dab)
   expect plan.rooms.is_empty() or not page.layer(dabs).has(blank)
 }
 
@@ -332,7 +332,7 @@ test "no turn of the switch makes a dab count behind an inked line" (
     for spot in 0..before.plan.room_of.size {
       region = regions[on.middle(spot)]
       if region == nobody or not before.plan.is_roomy(spot) { continue }
-      if not before.tracing.can_hold_dab(before.plan, spot) { continue }
+      if not can_hold_dab(before.tracing, before.plan, spot) { continue }
       dabs = [Dab { spot, color: red }]
       on_pencil = spots_on_pencil(after.scan, on.scan, after.plan.sketch, dabs)
       counted =
@@ -354,7 +354,10 @@ test "a tap in a patch counts on its own side of the ink, once the pencil is ign
   regions = on.regions()
   for spot, is_spare in off.plan.is_spare {
     region = regions[on.middle(spot)]
-    if region == nobody or not is_spare or not off.tracing.can_hold_dab(off.plan, spot) { continue }
+    if region == nobody or not is_spare or not can_hold_dab(off.tracing, off.plan, spot) {
+      continue
+    }
+
     dabs = off.tap(spot).filter(dab => off.plan.room_of[dab.spot] == off.plan.room_of[spot])
     for counted in Footing(on.tracing, on.plan, dabs).all(dabs) {
       if on.plan.is_spare[counted.spot] { continue }

@@ -1,5 +1,6 @@
 // These take a picture all the way to its color layer, as the page does.
 import ./color { Color }
+import ./footing { put_back }
 import ./layer { Dab, blank, paint }
 import ./plan { Plan }
 import ./point { Point }
@@ -130,7 +131,7 @@ test "a shape that's hatched all over is one room, which a tap anywhere in it co
   page.tap(x, y, red)
   shade = if page.is_solid_at(x, y) { blank } else { red }
   expect page.flecks(at => if shading.radius_at(at) < 18.0 { shade } else { blue }) == 0
-  expect page.dabs.all(dab => page.tracing.put_back(page.plan.sketch, dab) == dab)
+  expect page.dabs.all(dab => put_back(page.tracing, page.plan.sketch, dab) == dab)
   page.tap(x, y, red, tool: :wipe)
   expect page.flecks(at => if shading.radius_at(at) < 18.0 { blank } else { blue }) == 0
 }
@@ -306,6 +307,6 @@ test "a slip over the edge of a patch doesn't count, either way" {
 test "an old dab on the outline of a patch stays on its own side" {
   // The outline is the last pixel of column 29, and the middle of that column is outside it.
   page = opened(4, 8, at => -0.25 < at.x < 0.0 or (at.x > 0.0 and (at.y + 30.0) % 2.0 < 0.5))
-  kept = page.tracing.put_back(page.plan.sketch, Dab { spot: spot_at(-1, 1), color: blue })
+  kept = put_back(page.tracing, page.plan.sketch, Dab { spot: spot_at(-1, 1), color: blue })
   expect kept.map(dab => page.plan.room_of[dab.spot]) == page.plan.room_of[spot_at(-15, 0)]
 }

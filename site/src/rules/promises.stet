@@ -2,6 +2,7 @@
 import ./color { Color }
 import ./fence { Fence }
 import ./fencing { Fencing, scale_of }
+import ./footing { put_back }
 import ./layer { Dab, blank, paint }
 import ./lines { side_of_spot, walls_off_lines }
 import ./plan { Plan }
@@ -154,7 +155,7 @@ pub proof fn dabs_stay_put(tracing: Tracing, plan: Plan, wide: Int, trail: [Int]
     if dabs_for(plan, shown, color) returns dabs {
       every dab in dabs {
         (not plan.is_spare[dab.spot] or is_in_patch(tracing.patches, dab.spot))
-          and if tracing.put_back(plan.sketch, dab) returns kept { kept == dab }
+          and if put_back(tracing, plan.sketch, dab) returns kept { kept == dab }
       }
     }
   }

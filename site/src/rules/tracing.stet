@@ -1,8 +1,9 @@
 // Which spot of the dog's grid each of the picture's pixels takes its color from. A spot that a
 // fine line runs through has paper on both sides, so its own color won't do for all of its pixels.
 import ./fencing { Fencing, no_fences }
+import ./footing { can_hold_dab, stand_in_for, step_aside }
 import ./hatching { do_touch }
-import ./layer { Dab, blank }
+import ./layer { blank }
 import ./patches { Patches, are_the_patches, find_patches, nearest_in_reach }
 import ./plan { Plan, nook_width }
 import ./point { Point, points_along }
@@ -472,56 +473,26 @@ fn fill_covered_cells(
   spread_from(edit spots, edit shore, width, front)
 }
 
-fn Tracing.is_inside_patch(self, spot: Int) -> Bool {
+pub fn Tracing.is_inside_patch(self, spot: Int) -> Bool {
   @patches is some(patches) and patches.patch_of[spot] != nobody and patches.floor.is_paper(spot)
 }
 
 pub fn Tracing.is_cut_at(self, spot: Int) -> Bool { @is_cut.get(spot) == true }
 
-// The spot is a room's own paper, or the floor of a patch.
-pub fn Tracing.can_hold_dab(self, plan: Plan, spot: Int) -> Bool {
-  plan.room_of.get(spot) is some(room)
-    and room != nobody
-    and plan.floor.is_paper(spot)
-    and (not plan.is_spare[spot] or @is_inside_patch(spot))
+// What a spot has at its middle: paper that's joined to a wide spot, paper that isn't, or ink.
+pub type Ground = joined_to(Size) | sealed | inked
+
+pub fn Tracing.ground_at(self, spot: Int) -> Ground { ground_of(@joined[spot]) }
+
+// The same, once the paper under any fences has its colors.
+pub fn Tracing.ground_under_fences(self, spot: Int) -> Ground {
+  ground_of(
+    if @joined_under_fences.is_empty() { @joined[spot] } else { @joined_under_fences[spot] }
+  )
 }
 
-// A spot that can hold a dab, on the same side of the lines as this one. There's none if the fences
-// have left no room on that side.
-pub fn Tracing.step_aside(self, plan: Plan, spot: Int) -> Int? {
-  claim if result is some(aside) { @can_hold_dab(plan, aside) }
-  claim if @can_hold_dab(plan, spot) { result == spot }
-
-  if @can_hold_dab(plan, spot) { return spot }
-  sides = if @joined_under_fences.is_empty() { @joined[..] } else { @joined_under_fences[..] }
-  if sides[spot] >= 0 { return @stand_in_for(plan, sides[spot]) }
-  if sides[spot] == paper and not @is_cut_at(spot) { return none }
-
-  // What's left is on a stroke of hatching, which may no longer be a patch. If it's now lone
-  // specks, any room nearby is behind their outline.
-  grid = plan.floor
-  if nearest_in_reach(grid, spot, near => @is_inside_patch(near)) is some(near) {
-    return @stand_in_for(plan, near)
-  }
-
-  if nearest_in_reach(grid, spot, near => sides[near] == paper) is not none { return none }
-  @stand_in_for(plan, sides[try nearest_in_reach(grid, spot, near => sides[near] >= 0)])
-}
-
-// The paper at the edge of a patch can show a spot that's a wall, where no dab can go.
-fn Tracing.stand_in_for(self, plan: Plan, shown: Int) -> Int? {
-  claim if result is some(spot) { @can_hold_dab(plan, spot) }
-
-  if @can_hold_dab(plan, shown) { return shown }
-  room = try plan.room_of.get(shown)
-
-  // The patch's heart may be behind an outline that runs through it.
-  beside = nearest_in_reach(plan.floor, shown, near => {
-    plan.room_of[near] == room and @can_hold_dab(plan, near)
-  })
-
-  spot = beside else (try plan.rooms.get(room)).heart
-  if @can_hold_dab(plan, spot) { spot } else { none }
+fn ground_of(traced: Int) -> Ground {
+  if traced >= 0 { :joined_to(traced) } else if traced == paper { :sealed } else { :inked }
 }
 
 // The spots that a stroke runs over. Between fine strokes a spot can be a wall, or another room's,
@@ -570,7 +541,7 @@ pub fn Tracing.as_shown(self, plan: Plan, trail: [Int]) -> List<Int> {
     proof reads_middle_of(self, spot)
     shown = @spots[row_start(@width, rows[spot / grid.width]) + columns[spot % grid.width]]
     if @is_cut_at(spot) and not has_paper {
-      return @step_aside(plan, spot) else @stand_in_for(plan, shown) else spot
+      return step_aside(self, plan, spot) else stand_in_for(self, plan, shown) else spot
     }
 
     if not plan.is_spare[spot] or not grid.is_paper(spot) { return spot }
@@ -584,7 +555,7 @@ pub fn Tracing.as_shown(self, plan: Plan, trail: [Int]) -> List<Int> {
 pub spec fn Tracing.means(self, plan: Plan, spot: Int, meant: Int) -> Bool {
   (x, y) = (middle_x(@sketch, @width, spot), middle_y(@sketch, @height, spot))
   if @is_cut_at(spot) and plan.floor.clearance.get(spot) == 0 {
-    return meant == spot or @can_hold_dab(plan, meant)
+    return meant == spot or can_hold_dab(self, plan, meant)
   }
 
   if plan.is_spare.get(spot) != true or plan.floor.clearance[spot] == 0 { return meant == spot }
@@ -598,32 +569,6 @@ pub spec fn Tracing.means(self, plan: Plan, spot: Int, meant: Int) -> Bool {
 
   if @spot_at(x, y) < 0 { return meant == spot }
   meant == @spot_at(x, y) or (meant == spot and is_in_patch(@patches, spot))
-}
-
-// A coloring that was kept before fine lines were seen may have a dab on what's now a wall. That
-// goes to the side of the line that it was put on. One that's now sealed in a lone sliver is
-// dropped, since it would color the room outside.
-pub fn Tracing.put_back(self, sketch: Sketch, dab: Dab) -> Dab? {
-  claim if result is some(kept) { kept.color == dab.color }
-  claim if identical(sketch, @sketch) { @may_become(dab.spot, result?.spot) }
-
-  if @is_inside_patch(dab.spot) { return dab }
-  joined = @joined[dab.spot]
-  if sketch.is_paper(dab.spot) and joined != paper { return dab }
-  Dab { spot: try Size.of(joined), color: dab.color }
-}
-
-// A dab stays on open paper and in a patch. One on a wall goes to a spot that it looks onto,
-// and none is dropped if its middle is joined to a room.
-pub spec fn Tracing.may_become(self, spot: Int, kept: Int?) -> Bool {
-  is_paper = 0 <= spot < @sketch.size() and @sketch.clearance[spot] > 0
-  if @is_open(spot) or @is_on_floor_of_patch(spot) { return kept == spot }
-  other = kept else return not has_open_middle(@scan, @sketch, spot)
-  if is_paper {
-    other == spot and not has_sealed_middle(@scan, @sketch, spot)
-  } else {
-    looks_onto(@scan, @sketch, spot, other)
-  }
 }
 
 // The spot is paper on the grid, and the picture joins it to some room.

@@ -1,4 +1,5 @@
-import ./layer { paint }
+import ./footing { put_back }
+import ./layer { Dab, paint }
 import ./plan { Plan }
 import ./samples { Coordinate, drawn, scanned }
 import ./walls { with_fine_lines }
@@ -71,7 +72,7 @@ test "an old dab stays on its own side of a new wall, and is dropped if it's sea
   sketch = Sketch(30, 30, with_fine_lines(drawn(30, 30, (_, _) => false).ink, scan, 30, 30))
   tracing = Tracing(scan, sketch)
   columns = [2, 4, 5, 10, 16, 22, 23].map(column => {
-    tracing.put_back(sketch, Dab { spot: 15 * 30 + column, color: red }).map(dab => dab.spot % 30)
+    put_back(tracing, sketch, Dab { spot: 15 * 30 + column, color: red }).map(dab => dab.spot % 30)
   })
 
   expect columns == [some(2), some(4), some(7), some(8), some(18), none, none]
