@@ -20,10 +20,10 @@ import ./rules/plan { Plan }
 import ./rules/point { Point }
 import ./rules/scaling { Span }
 import ./rules/scan { Scan }
-import ./rules/scribble { Tool, apply, dabs_for, meets_any, rooms_with }
+import ./rules/scribble { Tool, apply, meets_any, rooms_with }
 import ./rules/sketch { Side, Sketch }
-import ./rules/slips { less_slips }
 import ./rules/stick { Stick }
+import ./rules/stroke { dabs_along }
 import ./rules/tracing { Tracing }
 
 // Each drawing's coloring, by the drawing's key.
@@ -308,20 +308,10 @@ fn wait_for_rooms() {
 }
 
 pub fn release_dog(stroke: List<Point>, tool: Tool, color: Color) {
-  // The scribble means the rooms whose colors show under it, and its tool does the rest.
-  claim before Tracing.as_shown(_, _, trail) {
-    last Tracing.trail_of(_, _, drawn) returned spots
-      and spots == trail
-      and identical(drawn, stroke)
-  }
-
-  claim before dabs_for(_, trail, chosen) {
-    chosen == color and last Tracing.as_shown returned shown and shown == trail
-  }
-
-  claim before less_slips(_, _, made) { last dabs_for returned dabs and dabs == made }
+  // The dabs come from this stroke and color, and the tool does the rest.
+  claim before dabs_along(_, _, _, drawn, chosen) { identical(drawn, stroke) and chosen == color }
   claim before apply(_, _, used, fresh, _) {
-    used == tool and last less_slips returned dabs and dabs == fresh
+    used == tool and last dabs_along returned dabs and dabs == fresh
   }
 
   claim before set_dabs(dabs) {
@@ -334,9 +324,7 @@ pub fn release_dog(stroke: List<Point>, tool: Tool, color: Color) {
   current = @drawing else return
   plan = @floor_plan else return
   traced = @tracing else return
-  trail = traced.trail_of(plan.sketch, stroke)
-  made = dabs_for(plan, traced.as_shown(plan, trail), color)
-  fresh = less_slips(plan, current.scan_without_pencil, made)
+  fresh = dabs_along(traced, plan, current.scan_without_pencil, stroke, color)
   if fresh.is_empty() {
     return hints.show("That's on a line. Scribble on the paper beside it.")
   }

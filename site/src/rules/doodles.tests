@@ -13,6 +13,7 @@ import ./samples { fence_through, scaled_to, scanned }
 import ./scan { Scan }
 import ./scribble { dabs_for }
 import ./stick { Stick }
+import ./stroke { as_shown, dabs_along }
 import ./tracing { Tracing }
 import ./walking { step }
 
@@ -71,7 +72,7 @@ fn doodled(seed: u32, width: Int, height: Int) -> List<Bool> {
 }
 
 fn Doodle.tap(self, spot: Int, color: Color = red) -> List<Dab> {
-  dabs_for(@plan, @tracing.as_shown(@plan, [spot]), color)
+  dabs_for(@plan, as_shown(@tracing, @plan, [spot]), color)
 }
 
 fn Doodle.layer(self, dabs: [Dab]) -> List<i32> {
@@ -179,7 +180,7 @@ fn Doodle.tap_pixel(self, pixel: Int) -> List<Dab> {
     y: (F64(pixel / @scan.width) + 0.5) * F64(grid_height) / F64(@scan.height),
   }
 
-  dabs_for(@plan, @tracing.as_shown(@plan, @tracing.trail_of(@plan.sketch, [point])), red)
+  dabs_along(@tracing, @plan, @scan, [point], red)
 }
 
 test "a tap on any pixel of paper that's open to a room colors that pixel" (

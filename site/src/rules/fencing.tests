@@ -9,6 +9,7 @@ import ./promises { open_picture }
 import ./samples { fence_through, scaled_to, scanned }
 import ./scribble { apply, dabs_for }
 import ./stick { Stick }
+import ./stroke { as_shown }
 import ./tracing { Tracing }
 
 const red = 0xff0000
@@ -37,7 +38,7 @@ fn place_of(size: Int, pixel: Int) -> Point {
 }
 
 fn Page.tap(self, x: Int, y: Int, color: Color) -> List<Dab> {
-  dabs_for(@plan, @tracing.as_shown(@plan, [y * side + x]), color)
+  dabs_for(@plan, as_shown(@tracing, @plan, [y * side + x]), color)
 }
 
 fn Page.flats(self, dabs: [Dab]) -> List<i32> {
@@ -275,7 +276,7 @@ test "a dab that a fence has crowded still wins its share of a room" {
 test "a scribble that slips onto a fence doesn't color the far side, even with a short stick" {
   page = opened(side, 2, [slanting(0.0)], _ => false)
   for rows in [[27, 28, 29, 30], [33, 32, 31, 30]] {
-    trail = page.tracing.as_shown(page.plan, rows.map(y => y * side + 30))
+    trail = as_shown(page.tracing, page.plan, rows.map(y => y * side + 30))
     expect Set.of(dabs_for(page.plan, trail, red).map(dab => page.plan.room_of[dab.spot])).size == 1
   }
 }

@@ -9,6 +9,7 @@ import ./samples { Coordinate, ruled, scanned }
 import ./scan { Scan }
 import ./scribble { Tool, apply, dabs_for }
 import ./stick { Stick }
+import ./stroke { as_shown }
 import ./tracing { Tracing }
 
 const red = 0xff0000
@@ -57,7 +58,7 @@ fn scaled_down(scan: Scan, scale: Scale) -> Scan {
 fn spot_at(x: Int, y: Int) -> Int { (y + side / 2) * side + x + side / 2 }
 
 fn Page.dabs_at(self, spot: Int, color: Color) -> List<Dab> {
-  dabs_for(@plan, @tracing.as_shown(@plan, [spot]), color)
+  dabs_for(@plan, as_shown(@tracing, @plan, [spot]), color)
 }
 
 fn Page.tap(edit self, x: Int, y: Int, color: Color, tool: Tool = :fill) {
@@ -299,7 +300,7 @@ test "a slip over the edge of a patch doesn't count, either way" {
   for (from, to, left, right) in [(-25, 4, red, blank), (-25, 12, red, red), (-4, 25, blank, red)] {
     var page = opened(1, 20, at => at.x > 0.0 and is_mesh(at))
     trail = List.filled_by(to - from + 1, i => spot_at(from + i, 0))
-    page.dabs = dabs_for(page.plan, page.tracing.as_shown(page.plan, trail), red)
+    page.dabs = dabs_for(page.plan, as_shown(page.tracing, page.plan, trail), red)
     expect (page.color_at(-15, 0), page.color_at(15, 0)) == (i32(left), i32(right))
   }
 }

@@ -16,6 +16,7 @@ import ./sides {
 }
 import ./sketch { Sketch, has_clearance_on_paper }
 import ./stick { Stick }
+import ./stroke { as_shown, means }
 import ./tracing { Tracing, is_in_patch }
 import ./walking { any_paper, can_walk, is_wide }
 
@@ -151,7 +152,7 @@ pub proof fn every_pixel_is_in_a_room(tracing: Tracing, plan: Plan, wide: Int, x
 pub proof fn dabs_stay_put(tracing: Tracing, plan: Plan, wide: Int, trail: [Int], color: Color) {
   require is_opened(tracing, plan) and is_wide(plan.sketch, wide)
   require every spot in trail { 0 <= spot < plan.sketch.size() }
-  claim if tracing.as_shown(plan, trail) returns shown {
+  claim if as_shown(tracing, plan, trail) returns shown {
     if dabs_for(plan, shown, color) returns dabs {
       every dab in dabs {
         (not plan.is_spare[dab.spot] or is_in_patch(tracing.patches, dab.spot))
@@ -164,7 +165,7 @@ pub proof fn dabs_stay_put(tracing: Tracing, plan: Plan, wide: Int, trail: [Int]
   shows_everywhere(tracing, wide)
   prove every spot in 0..plan.sketch.size() {
     every meant: Int {
-      if tracing.means(plan, spot, meant) and scribble.is_on_paper(plan, meant) {
+      if means(tracing, plan, spot, meant) and scribble.is_on_paper(plan, meant) {
         is_fit_for_dab(tracing, plan, meant)
       }
     }

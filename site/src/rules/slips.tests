@@ -4,7 +4,7 @@ import ./footing { Footing }
 import ./layer { blank, paint }
 import ./promises { open_picture }
 import ./samples { scaled_to, scanned }
-import ./scribble { dabs_for }
+import ./stroke { dabs_along }
 import ./tracing { Tracing }
 
 const red = 0xff0000
@@ -49,8 +49,7 @@ fn Shadow.open(self, has_pencil: Bool, limb: F64? = none) -> Page {
 }
 
 fn Page.dabs(self, stroke: [Point], ink: Scan) -> List<Dab> {
-  trail = @tracing.as_shown(@plan, @tracing.trail_of(@plan.sketch, stroke))
-  less_slips(@plan, ink, dabs_for(@plan, trail, red))
+  dabs_along(@tracing, @plan, ink, stroke, red)
 }
 
 // Whether each of these places out from the line is colored, if the switch is turned on before the

@@ -1,12 +1,10 @@
 // Which spot of the dog's grid each of the picture's pixels takes its color from. A spot that a
 // fine line runs through has paper on both sides, so its own color won't do for all of its pixels.
 import ./fencing { Fencing, no_fences }
-import ./footing { can_hold_dab, stand_in_for, step_aside }
 import ./hatching { do_touch }
 import ./layer { blank }
 import ./patches { Patches, are_the_patches, find_patches, nearest_in_reach }
-import ./plan { Plan, nook_width }
-import ./point { Point, points_along }
+import ./plan { nook_width }
 import ./race { nobody }
 import ./scaling { Span, under_middle, under_middles }
 import ./scan { Scan }
@@ -27,8 +25,8 @@ const margin = -3
 
 // `spots` has a margin of one pixel all round, so that a step needn't look out for the page's edge.
 pub type Tracing {
-  width: Span,
-  height: Span,
+  pub readonly width: Span,
+  pub readonly height: Span,
   spots: List<i32>,
   // 1 for each of those that was traced over paper from a room, and not under a line or a fence. A
   // browser takes over a second to make and pass on this many Bools.
@@ -495,24 +493,8 @@ fn ground_of(traced: Int) -> Ground {
   if traced >= 0 { :joined_to(traced) } else if traced == paper { :sealed } else { :inked }
 }
 
-// The spots that a stroke runs over. Between fine strokes a spot can be a wall, or another room's,
-// so a point that's on a room's paper has the spot whose color shows there.
-pub fn Tracing.trail_of(self, grid: Sketch, stroke: [Point]) -> List<Int> {
-  (across, down) = (F64(@width) / F64(grid.width), F64(@height) / F64(grid.height))
-  var trail = List<Int>(), last = (nobody, nobody)
-  for point in points_along(stroke) {
-    spot = point.spot(grid.width, grid.height) else continue
-    x = (point.x * across).to_int_clamped(0, @width - 1)
-    y = (point.y * down).to_int_clamped(0, @height - 1)
-    meant = @shown_on_paper(x, y) else spot
-    if (spot, meant) != last { trail.push(meant) }
-    last = (spot, meant)
-  }
-
-  trail
-}
-
-fn Tracing.shown_on_paper(self, x: Int, y: Int) -> Int? {
+// The spot whose color a pixel shows, if it's paper that's joined to a room.
+pub fn Tracing.shown_on_paper(self, x: Int, y: Int) -> Int? {
   require 0 <= x < @width and 0 <= y < @height
   claim if not @scan.has_ink(x, y) and leads_to_room(@scan, @sketch, x, y) {
     result == @spot_at(x, y)
@@ -525,50 +507,11 @@ fn Tracing.shown_on_paper(self, x: Int, y: Int) -> Int? {
   if @open_pixels[pixel] == 1 { @spots[pixel] } else { none }
 }
 
-// The grid can seal off paper that the picture leaves open, as in hatching, and then has it in
-// whichever room is nearest. A scribble there means the room whose color it shows. One that's all
-// under fences means a side of them, but any other has only slipped onto one.
-pub fn Tracing.as_shown(self, plan: Plan, trail: [Int]) -> List<Int> {
-  claim result.size == trail.size
-  claim if identical(plan.sketch, @sketch) {
-    every i, spot in trail { @means(plan, spot, result[i]) }
-  }
+// The spot whose color any pixel shows. It's negative on a page with no rooms.
+pub fn Tracing.shown_at(self, x: Int, y: Int) -> Int {
+  claim result == @spot_at(x, y)
 
-  grid = plan.floor
-  (columns, rows) = (under_middles(grid.width, @width), under_middles(grid.height, @height))
-  has_paper = trail.any(spot => grid.is_paper(spot))
-  trail.map(spot => {
-    proof reads_middle_of(self, spot)
-    shown = @spots[row_start(@width, rows[spot / grid.width]) + columns[spot % grid.width]]
-    if @is_cut_at(spot) and not has_paper {
-      return step_aside(self, plan, spot) else stand_in_for(self, plan, shown) else spot
-    }
-
-    if not plan.is_spare[spot] or not grid.is_paper(spot) { return spot }
-    if @is_inside_patch(spot) and @joined[spot] < 0 { return spot }
-    if shown >= 0 { shown } else { spot }
-  })
-}
-
-// Only spare paper means another spot, and then it's the one that its middle shows. A patch's own
-// sealed paper never does. A spot under a fence may mean any that can hold a dab.
-pub spec fn Tracing.means(self, plan: Plan, spot: Int, meant: Int) -> Bool {
-  (x, y) = (middle_x(@sketch, @width, spot), middle_y(@sketch, @height, spot))
-  if @is_cut_at(spot) and plan.floor.clearance.get(spot) == 0 {
-    return meant == spot or can_hold_dab(self, plan, meant)
-  }
-
-  if plan.is_spare.get(spot) != true or plan.floor.clearance[spot] == 0 { return meant == spot }
-  if has_open_middle(@scan, @sketch, spot) {
-    return meant == @spot_at(x, y) and leads_to(@scan, @sketch, x, y, meant)
-  }
-
-  if is_in_patch(@patches, spot) and has_sealed_middle(@scan, @sketch, spot) {
-    return meant == spot
-  }
-
-  if @spot_at(x, y) < 0 { return meant == spot }
-  meant == @spot_at(x, y) or (meant == spot and is_in_patch(@patches, spot))
+  @spots[row_start(@width, y) + x]
 }
 
 // The spot is paper on the grid, and the picture joins it to some room.

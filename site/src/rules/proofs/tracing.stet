@@ -652,25 +652,6 @@ proof fn joins_up(scan: Scan, sketch: Sketch, spots: [i32], middles: [i32], join
   }
 }
 
-proof fn reads_middle_of(tracing: Tracing, spot: Int) {
-  spec scan = tracing.scan
-  spec sketch = tracing.sketch
-  spec x = middle_x(sketch, scan.width, spot)
-  spec y = middle_y(sketch, scan.height, spot)
-  claim if 0 <= spot < sketch.size() and has_open_middle(scan, sketch, spot) {
-    leads_to(scan, sketch, x, y, tracing.spot_at(x, y))
-  }
-
-  claim if is_in_patch(tracing.patches, spot) and has_sealed_middle(scan, sketch, spot) {
-    tracing.spot_at(x, y) == spot
-  }
-
-  if 0 <= spot < sketch.size() {
-    sides.has_its_middle(sketch, scan.width, scan.height, spot)
-    prove keeps_to_its_side(scan, sketch, x, y, tracing.spot_at(x, y))
-  }
-}
-
 proof fn finds_open_pixels(scan: Scan, sketch: Sketch, spots: [i32], marks: [u8]) {
   require is_traced(scan, sketch, spots) and marks.size == spots.size
   require every pixel, spot in spots { (marks[pixel] == 1) == (spot >= 0) }
