@@ -1,20 +1,13 @@
-// Takes generated doodles all the way to their color layer, as the page does.
+// Takes generated doodles all the way to their color layer.
 import random
-import ./color { Color }
 import ./fence { Fence }
 import ./footing { Footing, can_hold_dab, put_back, spots_on_pencil }
-import ./layer { Dab, blank, paint }
+import ./layer { Dab, blank }
 import ./pack { dabs_for_the_rest }
-import ./plan { Plan }
-import ./point { Point }
-import ./promises { open_picture }
+import ./pictures { Aim, Picture }
 import ./race { nobody }
-import ./samples { fence_through, scaled_to, scanned }
-import ./scan { Scan }
-import ./scribble { dabs_for }
+import ./samples { fence_through, scanned }
 import ./stick { Stick }
-import ./stroke { as_shown, dabs_along }
-import ./tracing { Tracing }
 import ./walking { step }
 
 const red = 0xff0000
@@ -27,20 +20,15 @@ type ChosenStick = Int where 2 <= it <= 20
 // From the size of the grid to over four times that, and seldom a whole multiple.
 type PictureWidth = Int where grid_width <= it <= 190
 
-data Doodle { scan: Scan, plan: Plan, tracing: Tracing }
-
-fn doodle(seed: u32, width: PictureWidth, stick: Stick, fences: [Fence] = []) -> Doodle {
+fn doodle(seed: u32, width: PictureWidth, stick: Stick, fences: [Fence] = []) -> Picture {
   opened(doodled(seed, width, height_for(width)), width, stick, fences)
 }
 
 fn height_for(width: PictureWidth) -> Int { width * grid_height / grid_width }
 
-fn opened(ink: [Bool], width: PictureWidth, stick: Stick, fences: [Fence]) -> Doodle {
-  height = height_for(width)
-  scan = scanned(width, height, (x, y) => ink[y * width + x])
-  (tracing, plan) =
-    open_picture(scaled_to(scan, grid_width, grid_height), scan, stick, fences: fences)
-  Doodle { scan, plan, tracing }
+fn opened(ink: [Bool], width: PictureWidth, stick: Stick, fences: [Fence]) -> Picture {
+  scan = scanned(width, height_for(width), (x, y) => ink[y * width + x])
+  Picture(scan, grid_width, grid_height, stick, fences: fences)
 }
 
 // Strokes, rings, hatched boxes and specks, which cross each other anyhow.
@@ -71,17 +59,14 @@ fn doodled(seed: u32, width: Int, height: Int) -> List<Bool> {
   ink
 }
 
-fn Doodle.tap(self, spot: Int, color: Color = red) -> List<Dab> {
-  dabs_for(@plan, as_shown(@tracing, @plan, [spot]), color)
+// The dabs of a tap in the spot, each way that it can be aimed.
+fn taps_in(page: Picture, spot: Int) -> List<Dab> {
+  Aim.all.flat_map(aim => page.tap_spot(spot, aim, red))
 }
 
-fn Doodle.layer(self, dabs: [Dab]) -> List<i32> {
-  @tracing.layer(paint(@plan, dabs), @scan.width, @scan.height)
-}
-
-fn Doodle.middle(self, spot: Int) -> Int {
-  (2 * (spot / grid_width) + 1) * @scan.height / (2 * grid_height) * @scan.width
-    + (2 * (spot % grid_width) + 1) * @scan.width / (2 * grid_width)
+fn middle(page: Picture, spot: Int) -> Int {
+  (2 * (spot / grid_width) + 1) * page.scan.height / (2 * grid_height) * page.scan.width
+    + (2 * (spot % grid_width) + 1) * page.scan.width / (2 * grid_width)
 }
 
 test "whatever a tap colors is still colored when the picture is opened again" (
@@ -92,7 +77,7 @@ test "whatever a tap colors is still colored when the picture is opened again" (
   page = doodle(seed, width, stick)
   plan = page.plan
   for spot in 0..plan.room_of.size {
-    for dab in page.tap(spot) {
+    for dab in taps_in(page, spot) {
       expect (spot, put_back(page.tracing, page.plan.sketch, dab)) == (spot, some(dab))
     }
   }
@@ -119,23 +104,23 @@ test "a tap on paper that the grid has sealed off means the room whose color sho
 ) {
   page = doodle(seed, width, stick)
   plan = page.plan
-  shown = page.tracing.layer(plan.room_of, page.scan.width, page.scan.height)
+  shown = page.shown(plan.room_of)
   for spot in 0..plan.room_of.size {
-    if not plan.is_spare[spot] or page.scan.is_ink(page.middle(spot)) { continue }
-    for dab in page.tap(spot) {
-      expect (spot, plan.room_of[dab.spot]) == (spot, shown[page.middle(spot)])
+    if not plan.is_spare[spot] or page.scan.is_ink(middle(page, spot)) { continue }
+    for dab in taps_in(page, spot) {
+      expect (spot, plan.room_of[dab.spot]) == (spot, shown[middle(page, spot)])
     }
   }
 }
 
 // The spots of the rooms' own paper that are in a patch, or beside a wall that it has rubbed out.
-fn Doodle.spots_lost_to_patches(self) -> List<Int> {
-  patches = @tracing.patches else return []
-  plan = @plan
+fn spots_lost_to_patches(page: Picture) -> List<Int> {
+  patches = page.tracing.patches else return []
+  plan = page.plan
   List.filled_by(plan.room_of.size, spot => spot).filter(spot => {
     is_widened = [0, 1, 2, 3].any(direction => {
-      next = step(@plan.sketch, spot, direction)
-      plan.floor.is_paper(next) != @plan.sketch.is_paper(next)
+      next = step(page.plan.sketch, spot, direction)
+      plan.floor.is_paper(next) != page.plan.sketch.is_paper(next)
     })
 
     not plan.is_spare[spot] and (patches.patch_of[spot] != nobody or is_widened)
@@ -146,26 +131,26 @@ test "a patch takes none of a room's paper, and none of its walls" (
   seed: u32,
   width: PictureWidth,
 ) {
-  expect doodle(seed, width, 8).spots_lost_to_patches() == []
+  expect spots_lost_to_patches(doodle(seed, width, 8)) == []
 }
 
 test "a spot with dust on its middle is still its room's, though a patch is near" {
   page = doodle(0, 78, 8)
   spot = 14 * grid_width + 5
-  expect page.plan.sketch.is_paper(spot) and page.scan.is_ink(page.middle(spot))
-  expect page.tracing.patches is not none and page.spots_lost_to_patches() == []
+  expect page.plan.sketch.is_paper(spot) and page.scan.is_ink(middle(page, spot))
+  expect page.tracing.patches is not none and spots_lost_to_patches(page) == []
 }
 
 // What a paint bucket makes of the picture. Each pixel of paper gets the number of the first one
 // that it's joined to.
-fn Doodle.regions(self) -> List<Int> {
-  (width, height) = (@scan.width, @scan.height)
+fn bucket_regions(page: Picture) -> List<Int> {
+  (width, height) = (page.scan.width, page.scan.height)
   var regions = List.filled(width * height, nobody)
   for first in 0..regions.size {
     var waiting: List<(Int, Int)> = [(first % width, first / width)]
     while waiting.pop() is some((x, y)) {
       if not (0 <= x < width and 0 <= y < height) { continue }
-      if @scan.is_ink_at(x, y) or regions[y * width + x] != nobody { continue }
+      if page.scan.is_ink_at(x, y) or regions[y * width + x] != nobody { continue }
       regions[y * width + x] = first
       waiting.extend([(x - 1, y), (x + 1, y), (x, y - 1), (x, y + 1)])
     }
@@ -174,27 +159,18 @@ fn Doodle.regions(self) -> List<Int> {
   regions
 }
 
-fn Doodle.tap_pixel(self, pixel: Int) -> List<Dab> {
-  point = Point {
-    x: (F64(pixel % @scan.width) + 0.5) * F64(grid_width) / F64(@scan.width),
-    y: (F64(pixel / @scan.width) + 0.5) * F64(grid_height) / F64(@scan.height),
-  }
-
-  dabs_along(@tracing, @plan, @scan, [point], red)
-}
-
 test "a tap on any pixel of paper that's open to a room colors that pixel" (
   seed: u32,
   width: PictureWidth,
   stick: ChosenStick,
 ) {
   page = doodle(seed, width, stick)
-  regions = page.regions()
-  with_rooms = page.regions_with_rooms(regions)
-  shown = page.tracing.layer(page.plan.room_of, page.scan.width, page.scan.height)
+  regions = bucket_regions(page)
+  with_rooms = regions_with_rooms(page, regions)
+  shown = page.shown(page.plan.room_of)
   for pixel in Int(seed % 7)..regions.size by 7 {
     if not with_rooms.has(regions[pixel]) { continue }
-    rooms = page.tap_pixel(pixel).map(dab => page.plan.room_of[dab.spot])
+    rooms = page.scribble([page.place_of(pixel)], red).map(dab => page.plan.room_of[dab.spot])
     expect (pixel, rooms) == (pixel, [shown[pixel]])
   }
 }
@@ -206,28 +182,31 @@ test "rooms that a paint bucket keeps apart share no color, even after a change 
   next_stick: ChosenStick,
 ) {
   page = doodle(seed, width, stick)
-  regions = page.regions()
+  regions = bucket_regions(page)
 
-  // Each tap has the number of its region for a color.
-  var dabs = List<Dab>(), tapped = Set<Int>()
-  for spot, is_spare in page.plan.is_spare {
-    region = regions[page.middle(spot)]
-    if is_spare or region == nobody { continue }
-    dabs.append(page.tap(spot, color: region))
-    tapped.add(region)
-  }
+  next = doodle(seed, width, next_stick)
+  for aim in Aim.all {
+    // Each tap has the number of its region for a color.
+    var dabs = List<Dab>(), tapped = Set<Int>()
+    for spot, is_spare in page.plan.is_spare {
+      region = regions[middle(page, spot)]
+      if is_spare or region == nobody { continue }
+      dabs.append(page.tap_spot(spot, aim, region))
+      tapped.add(region)
+    }
 
-  for pixel, color in doodle(seed, width, next_stick).layer(dabs) {
-    if tapped.has(regions[pixel]) { expect color == regions[pixel] or color == blank }
-  }
+    for pixel, color in next.layer(dabs) {
+      if tapped.has(regions[pixel]) { expect color == regions[pixel] or color == blank }
+    }
 
-  for pixel, color in page.layer(dabs) {
-    if tapped.has(regions[pixel]) { expect color == regions[pixel] }
+    for pixel, color in page.layer(dabs) {
+      if tapped.has(regions[pixel]) { expect color == regions[pixel] }
+    }
   }
 }
 
 // A few fences, which bend and may run off the page.
-fn fenced_doodle(seed: u32, width: PictureWidth, stick: Stick) -> Doodle {
+fn fenced_doodle(seed: u32, width: PictureWidth, stick: Stick) -> Picture {
   var rng = random.new(Int(seed) + 1), fences = List<Fence>()
   for _ in 0..rng.below(4) + 1 {
     var points = List<(F64, F64)>()
@@ -244,8 +223,9 @@ fn fenced_doodle(seed: u32, width: PictureWidth, stick: Stick) -> Doodle {
 test "no tap under a fence is refused" (seed: u32, width: PictureWidth, stick: ChosenStick) {
   page = fenced_doodle(seed, width, stick)
   for spot, is_cut in page.tracing.is_cut {
-    if is_cut {
-      expect (spot, page.tap(spot).is_empty()) == (spot, page.plan.rooms.is_empty())
+    if not is_cut { continue }
+    for aim in Aim.all {
+      expect (spot, page.tap_spot(spot, aim, red).is_empty()) == (spot, page.plan.rooms.is_empty())
     }
   }
 }
@@ -256,10 +236,10 @@ test "no fence makes a dab count behind a line, or loses one that still has a ro
   stick: ChosenStick,
 ) {
   (before, after) = (doodle(seed, width, stick), fenced_doodle(seed, width, stick))
-  regions = before.regions()
-  with_rooms = after.regions_with_rooms(regions)
+  regions = bucket_regions(before)
+  with_rooms = regions_with_rooms(after, regions)
   for spot, is_spare in before.plan.is_spare {
-    region = regions[before.middle(spot)]
+    region = regions[middle(before, spot)]
     if is_spare or region == nobody { continue }
     dab = Dab { spot, color: red }
     counted = Footing(after.tracing, after.plan, [dab]).of(dab) else {
@@ -269,14 +249,16 @@ test "no fence makes a dab count behind a line, or loses one that still has a ro
 
     // A patch can take in what a fence has sealed off beside it.
     if after.plan.is_spare[counted.spot] { continue }
-    expect (spot, [region, nobody].has(regions[after.middle(counted.spot)])) == (spot, true)
+    expect (spot, [region, nobody].has(regions[middle(after, counted.spot)])) == (spot, true)
   }
 }
 
-fn Doodle.regions_with_rooms(self, regions: [Int]) -> Set<Int> {
+fn regions_with_rooms(page: Picture, regions: [Int]) -> Set<Int> {
   var found = Set<Int>()
-  for spot, is_spare in @plan.is_spare {
-    if not is_spare and regions[@middle(spot)] != nobody { found.add(regions[@middle(spot)]) }
+  for spot, is_spare in page.plan.is_spare {
+    if not is_spare and regions[middle(page, spot)] != nobody {
+      found.add(regions[middle(page, spot)])
+    }
   }
 
   found
@@ -284,17 +266,13 @@ fn Doodle.regions_with_rooms(self, regions: [Int]) -> Set<Int> {
 
 test "fences let no color through a line" (seed: u32, width: PictureWidth, stick: ChosenStick) {
   (before, after) = (doodle(seed, width, stick), fenced_doodle(seed, width, stick))
-  regions = before.regions()
-  with_rooms = after.regions_with_rooms(regions)
+  regions = bucket_regions(before)
+  with_rooms = regions_with_rooms(after, regions)
 
   // Each spot of a room's own paper has the number of its region for a color.
-  shown = after.tracing.layer(
-    List.filled_by(after.plan.room_of.size, spot => {
-      i32(if after.plan.is_spare[spot] { nobody } else { regions[after.middle(spot)] })
-    }),
-    after.scan.width,
-    after.scan.height,
-  )
+  shown = after.shown(List.filled_by(after.plan.room_of.size, spot => {
+    i32(if after.plan.is_spare[spot] { nobody } else { regions[middle(after, spot)] })
+  }))
 
   for pixel, region in regions {
     if with_rooms.has(region) {
@@ -310,16 +288,16 @@ test "the pack colors every room that fences have made" (
 ) {
   page = fenced_doodle(seed, width, stick)
   dabs = dabs_for_the_rest(page.plan, [], none)
-  expect page.plan.rooms.is_empty()
-    or not page.layer(Footing(page.tracing, page.plan, dabs).all(dabs)).has(blank)
+  expect page.plan.rooms.is_empty() or not page.layer(dabs).has(blank)
 }
 
 // A doodle that's inked over another in blue pencil, with the pencil and without it.
-fn over_pencil(seed: u32, width: PictureWidth, stick: Stick) -> (Doodle, Doodle) {
+fn over_pencil(seed: u32, width: PictureWidth, stick: Stick) -> (Picture, Picture) {
   ink = doodled(seed, width, height_for(width))
   pencil = doodled(seed +% 1, width, height_for(width))
   both = List.filled_by(ink.size, pixel => ink[pixel] or pencil[pixel])
-  (opened(both, width, stick, []), opened(ink, width, stick, []))
+  on = opened(ink, width, stick, [])
+  (opened(both, width, stick, []).under(on), on)
 }
 
 test "no turn of the switch makes a dab count behind an inked line" (
@@ -328,10 +306,10 @@ test "no turn of the switch makes a dab count behind an inked line" (
   stick: ChosenStick,
 ) {
   (off, on) = over_pencil(seed, width, stick)
-  regions = on.regions()
+  regions = bucket_regions(on)
   for (before, after) in [(on, off), (off, on)] {
     for spot in 0..before.plan.room_of.size {
-      region = regions[on.middle(spot)]
+      region = regions[middle(on, spot)]
       if region == nobody or not before.plan.is_roomy(spot) { continue }
       if not can_hold_dab(before.tracing, before.plan, spot) { continue }
       dabs = [Dab { spot, color: red }]
@@ -341,7 +319,7 @@ test "no turn of the switch makes a dab count behind an inked line" (
 
       // A patch has the paper on both sides of its strokes.
       if after.plan.is_spare[counted.spot] { continue }
-      expect (spot, [region, nobody].has(regions[on.middle(counted.spot)])) == (spot, true)
+      expect (spot, [region, nobody].has(regions[middle(on, counted.spot)])) == (spot, true)
     }
   }
 }
@@ -352,17 +330,17 @@ test "a tap in a patch counts on its own side of the ink, once the pencil is ign
   stick: ChosenStick,
 ) {
   (off, on) = over_pencil(seed, width, stick)
-  regions = on.regions()
+  regions = bucket_regions(on)
   for spot, is_spare in off.plan.is_spare {
-    region = regions[on.middle(spot)]
+    region = regions[middle(on, spot)]
     if region == nobody or not is_spare or not can_hold_dab(off.tracing, off.plan, spot) {
       continue
     }
 
-    dabs = off.tap(spot).filter(dab => off.plan.room_of[dab.spot] == off.plan.room_of[spot])
-    for counted in Footing(on.tracing, on.plan, dabs).all(dabs) {
+    dabs = taps_in(off, spot).filter(dab => off.plan.room_of[dab.spot] == off.plan.room_of[spot])
+    for counted in on.counted(dabs) {
       if on.plan.is_spare[counted.spot] { continue }
-      expect (spot, [region, nobody].has(regions[on.middle(counted.spot)])) == (spot, true)
+      expect (spot, [region, nobody].has(regions[middle(on, counted.spot)])) == (spot, true)
     }
   }
 }
@@ -371,7 +349,7 @@ test "a dab on broad pencil beside an inked line colors nothing, and one off the
   lines = List.filled_by(grid_width * grid_height, spot => spot % grid_width == 20)
   both = List.filled_by(lines.size, spot => 20 <= spot % grid_width <= 30)
   (off, on) = (opened(both, grid_width, 2, []), opened(lines, grid_width, 2, []))
-  (buried, clear) = (on.tap(10 * grid_width + 22), on.tap(10 * grid_width + 35))
+  (buried, clear) = (on.tap(22, 10, red), on.tap(35, 10, red))
   dabs = buried + clear
   on_pencil = spots_on_pencil(off.scan, on.scan, off.plan.sketch, dabs)
   expect dabs.size == 2

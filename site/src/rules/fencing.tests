@@ -1,16 +1,12 @@
-// These take a picture with fences all the way to its color layer, as the page does.
-import ./color { Color }
+// These take a picture with fences all the way to its color layer.
 import ./footing { Footing }
 import ./gaps { find_gaps }
-import ./layer { Dab, blank, paint }
+import ./layer { Dab, blank }
 import ./patches { nearest_in_reach }
-import ./plan { Plan }
-import ./promises { open_picture }
-import ./samples { fence_through, scaled_to, scanned }
-import ./scribble { apply, dabs_for }
+import ./pictures { Picture, square_picture }
+import ./samples { between, fence_through }
+import ./scribble { apply }
 import ./stick { Stick }
-import ./stroke { as_shown }
-import ./tracing { Tracing }
 
 const red = 0xff0000
 const blue = 0x0000ff
@@ -23,37 +19,8 @@ type PictureSide = Int where side <= it <= 250
 
 type ChosenStick = Int where 2 <= it <= 76
 
-data Page { scan: Scan, plan: Plan, tracing: Tracing }
-
-// `is_ink` is given the middle of each pixel, measured in spots.
-fn opened(size: PictureSide, stick: Stick, fences: [Fence], is_ink: fn(Point) -> Bool) -> Page {
-  scan = scanned(size, size, (x, y) => is_ink(place_of(size, y * size + x)))
-  (tracing, plan) = open_picture(scaled_to(scan, side, side), scan, stick, fences: fences)
-  Page { scan, plan, tracing }
-}
-
-fn place_of(size: Int, pixel: Int) -> Point {
-  spots = F64(side) / F64(size)
-  Point { x: (F64(pixel % size) + 0.5) * spots, y: (F64(pixel / size) + 0.5) * spots }
-}
-
-fn Page.tap(self, x: Int, y: Int, color: Color) -> List<Dab> {
-  dabs_for(@plan, as_shown(@tracing, @plan, [y * side + x]), color)
-}
-
-fn Page.flats(self, dabs: [Dab]) -> List<i32> {
-  paint(@plan, Footing(@tracing, @plan, dabs).all(dabs))
-}
-
-// The places of the picture's paper whose color isn't right.
-fn Page.flecks(self, dabs: [Dab], is_right: fn(Point, Int) -> Bool) -> List<Point> {
-  var found = List<Point>()
-  for pixel, color in @tracing.layer(@flats(dabs), @scan.width, @scan.height) {
-    at = place_of(@scan.width, pixel)
-    if not @scan.is_ink(pixel) and not is_right(at, color) { found.push(at) }
-  }
-
-  found
+fn opened(size: PictureSide, stick: Stick, fences: [Fence], is_ink: fn(Point) -> Bool) -> Picture {
+  square_picture(side, size, stick, is_ink, fences: fences)
 }
 
 // It runs through the middle of the page, and off it at both ends.
@@ -68,10 +35,10 @@ fn right_of(angle: F64, at: Point) -> F64 {
 }
 
 // One color on each side of `slanting`.
-fn Page.tap_both_sides(self, angle: F64) -> List<Dab> {
+fn tap_both_sides(page: Picture, angle: F64) -> List<Dab> {
   [(8.0, red), (-8.0, blue)].flat_map(((aside, color)) => {
     x = (30.0 - aside * angle.sin()).to_int_clamped(0, side)
-    @tap(x, (30.0 + aside * angle.cos()).to_int_clamped(0, side), color)
+    page.tap(x, (30.0 + aside * angle.cos()).to_int_clamped(0, side), color)
   })
 }
 
@@ -84,7 +51,7 @@ test "a fence at any slant makes two rooms at any stick, whose colors meet on it
   page = opened(size, stick, [slanting(angle)], _ => false)
   expect page.plan.rooms.size == 2 and find_gaps(page.plan).is_empty()
   leeway = 1.7 * F64(side) / F64(size)
-  expect page.flecks(page.tap_both_sides(angle), (at, color) => {
+  expect page.flecks(tap_both_sides(page, angle), (at, color) => {
     (color == red and right_of(angle, at) > -leeway)
       or (color == blue and right_of(angle, at) < leeway)
   }) == []
@@ -133,8 +100,8 @@ data Hatching { is_crossed: Bool, slant: u8, stroke: u8, gap: u8 }
 fn Hatching.is_ink(self, size: Int, at: Point) -> Bool {
   if not is_in_box(at) { return is_outline(at, 4.0) }
   finest = 1.01 * F64(side) / F64(size)
-  stroke = finest + (2.0 - finest) * F64(@stroke) / 255.0
-  apart = stroke + finest + (1.5 - finest) * F64(@gap) / 255.0
+  stroke = between(finest, 2.0, @stroke)
+  apart = stroke + between(finest, 1.5, @gap)
   angle = F64(@slant) / 80.0
   (right_of(angle, at) + 100.0) % apart < stroke
     or (@is_crossed and (right_of(angle + 1.5708, at) + 100.0) % apart < stroke)
@@ -142,11 +109,9 @@ fn Hatching.is_ink(self, size: Int, at: Point) -> Bool {
 
 const upright = Hatching { is_crossed: false, slant: 126, stroke: 0, gap: 128 }
 
-fn hatched(size: PictureSide, hatching: Hatching, fences: [Fence]) -> Page {
+fn hatched(size: PictureSide, hatching: Hatching, fences: [Fence]) -> Picture {
   opened(size, 8, fences, at => hatching.is_ink(size, at))
 }
-
-fn Page.patch_count(self) -> Int { @tracing.patches?.starts.size else 0 }
 
 test "a fence right across a patch makes two rooms, whose colors meet on it" (
   size: PictureSide,
@@ -163,7 +128,7 @@ test "a cell of hatching that's all under a fence doesn't show the room behind t
 fn expect_two_halves(size: PictureSide, hatching: Hatching, angle: F64) {
   page = hatched(size, hatching, [slanting(angle)])
   expect page.patch_count() == 2
-  expect page.flecks(page.tap_both_sides(angle), (at, color) => {
+  expect page.flecks(tap_both_sides(page, angle), (at, color) => {
     if not is_in_box(at) { return color == blank }
     (color == red and right_of(angle, at) > -2.0) or (color == blue and right_of(angle, at) < 2.0)
   }) == []
@@ -186,7 +151,7 @@ test "a piece that's too small for a patch is no room, and has the color from ac
 }
 
 // A hatched box that has no top.
-fn comb(size: PictureSide, fences: [Fence]) -> Page {
+fn comb(size: PictureSide, fences: [Fence]) -> Picture {
   opened(size, 8, fences, at => at.y > 11.0 and upright.is_ink(size, at))
 }
 
@@ -208,16 +173,18 @@ test "fences are never hatching, however close together" (size: PictureSide, apa
 }
 
 // Whether the box is red on just one side of `slanting`, and nothing else is.
-fn Page.has_one_red_half(self, dabs: [Dab], angle: F64) -> Bool {
+fn has_one_red_half(page: Picture, dabs: [Dab], angle: F64) -> Bool {
   [1.0, -1.0].any(sign => {
-    @flecks(dabs, (at, color) => {
-      aside = sign * right_of(angle, at)
-      if is_in_box(at) {
-        aside.abs() < 2.0 or (color == red) == (aside > 0.0)
-      } else {
-        color == blank
-      }
-    }).is_empty()
+    page
+      .flecks(dabs, (at, color) => {
+        aside = sign * right_of(angle, at)
+        if is_in_box(at) {
+          aside.abs() < 2.0 or (color == red) == (aside > 0.0)
+        } else {
+          color == blank
+        }
+      })
+      .is_empty()
   })
 }
 
@@ -233,8 +200,8 @@ test "a dab or a tap that's under a fence counts for one side, in a bare room or
 
   spot = nearest_in_reach(page.plan.sketch, 30 * side + 30, near => page.tracing.is_cut_at(near))
     else panic("the fence runs through the middle")
-  expect page.has_one_red_half([Dab { spot, color: red }], angle)
-  expect page.has_one_red_half(page.tap(spot % side, spot / side, red), angle)
+  expect has_one_red_half(page, [Dab { spot, color: red }], angle)
+  expect has_one_red_half(page, page.tap(spot % side, spot / side, red), angle)
 }
 
 test "a fence that's too small to hold a room leaves the color of a dab inside it" (
@@ -275,9 +242,9 @@ test "a dab that a fence has crowded still wins its share of a room" {
 
 test "a scribble that slips onto a fence doesn't color the far side, even with a short stick" {
   page = opened(side, 2, [slanting(0.0)], _ => false)
-  for rows in [[27, 28, 29, 30], [33, 32, 31, 30]] {
-    trail = as_shown(page.tracing, page.plan, rows.map(y => y * side + 30))
-    expect Set.of(dabs_for(page.plan, trail, red).map(dab => page.plan.room_of[dab.spot])).size == 1
+  for from in [27, 33] {
+    dabs = page.drag([(30, from), (30, 30)], red)
+    expect Set.of(dabs.map(dab => page.plan.room_of[dab.spot])).size == 1
   }
 }
 
@@ -286,6 +253,6 @@ test "a tap in a patch that a fence made still counts when the fence has come do
 ) {
   (closed, open) = (comb(size, [comb_lid()]), comb(size, []))
   for x in 28..34 {
-    expect open.flecks(closed.tap(x, 30, red), (_, color) => color == red) == []
+    expect open.flecks(open.counted(closed.tap(x, 30, red)), (_, color) => color == red) == []
   }
 }

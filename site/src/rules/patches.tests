@@ -1,16 +1,13 @@
-// These take a picture all the way to its color layer, as the page does.
-import ./color { Color }
+// These take a picture all the way to its color layer. Places are measured in spots from the
+// middle of the page.
 import ./footing { put_back }
-import ./layer { Dab, blank, paint }
-import ./plan { Plan }
+import ./layer { Dab, blank }
+import ./pictures { Aim, Picture, square_picture }
 import ./point { Point }
-import ./promises { open_picture }
-import ./samples { Coordinate, ruled, scanned }
+import ./samples { Coordinate, between, ruled }
 import ./scan { Scan }
-import ./scribble { Tool, apply, dabs_for }
+import ./scribble { apply }
 import ./stick { Stick }
-import ./stroke { as_shown }
-import ./tracing { Tracing }
 
 const red = 0xff0000
 const blue = 0x0000ff
@@ -23,73 +20,21 @@ type Scale = Int where 1 <= it <= 4
 
 type ChosenStick = Int where 2 <= it <= 76
 
-data Page { scale: Scale, scan: Scan, plan: Plan, tracing: Tracing, dabs: List<Dab> = [] }
-
-// `is_ink` is given the middle of each pixel, measured in spots from the middle of the page.
-fn opened(scale: Scale, stick: Stick, is_ink: fn(Point) -> Bool) -> Page {
-  scan = scanned(side * scale, side * scale, (x, y) => is_ink(place_of(scale, x, y)))
-  (tracing, plan) = open_picture(scaled_down(scan, scale), scan, stick)
-  Page { scale, scan, plan, tracing }
-}
-
-fn place_of(scale: Scale, x: Int, y: Int) -> Point {
-  Point {
-    x: (F64(x) + 0.5) / F64(scale) - F64(side / 2),
-    y: (F64(y) + 0.5) / F64(scale) - F64(side / 2),
-  }
-}
-
-fn scaled_down(scan: Scan, scale: Scale) -> Scan {
-  var bytes = List<u8>()
-  for spot in 0..side * side {
-    var paper = 0
-    for y in 0..scale {
-      for x in 0..scale {
-        if not scan.is_ink_at(spot % side * scale + x, spot / side * scale + y) { paper += 1 }
-      }
-    }
-
-    bytes.grow_by(4, u8(255 * paper / (scale * scale)))
-  }
-
-  Scan(bytes, side, side)
-}
-
-fn spot_at(x: Int, y: Int) -> Int { (y + side / 2) * side + x + side / 2 }
-
-fn Page.dabs_at(self, spot: Int, color: Color) -> List<Dab> {
-  dabs_for(@plan, as_shown(@tracing, @plan, [spot]), color)
-}
-
-fn Page.tap(edit self, x: Int, y: Int, color: Color, tool: Tool = :fill) {
-  @dabs = apply(@plan, @dabs, tool, @dabs_at(spot_at(x, y), color))
+fn opened(scale: Scale, stick: Stick, is_ink: fn(Point) -> Bool) -> Picture {
+  square_picture(side, side * scale, stick, is_ink, origin: side / 2)
 }
 
 // Whether there's no paper within three spots. Fine strokes can run together like that.
-fn Page.is_solid_at(self, x: Int, y: Int) -> Bool {
-  (left, top, span) = ((x + side / 2 - 3) * @scale, (y + side / 2 - 3) * @scale, 7 * @scale)
+fn is_solid_at(page: Picture, x: Int, y: Int) -> Bool {
+  scale = page.scan.width / side
+  (left, top, span) = ((x + side / 2 - 3) * scale, (y + side / 2 - 3) * scale, 7 * scale)
   List
-    .filled_by(span * span, at => @scan.is_ink_at(left + at % span, top + at / span))
+    .filled_by(span * span, at => page.scan.is_ink_at(left + at % span, top + at / span))
     .all(it => it)
-}
-
-// The pixels of paper whose color isn't the one that's wanted there.
-fn Page.flecks(self, wanted: fn(Point) -> Int) -> Int {
-  width = side * @scale
-  var count = 0
-  for pixel, color in @tracing.layer(paint(@plan, @dabs), width, width) {
-    if not @scan.is_ink(pixel) and color != wanted(place_of(@scale, pixel % width, pixel / width)) {
-      count += 1
-    }
-  }
-
-  count
 }
 
 // Close hatching in a round or a square outline. Each number is a share of its range.
 data Shading { is_round: Bool, is_crossed: Bool, slant: u8, stroke: u8, gap: u8, outline: u8 }
-
-fn between(low: F64, high: F64, share: u8) -> F64 { low + (high - low) * F64(share) / 255.0 }
 
 fn Shading.radius_at(self, at: Point) -> F64 {
   if @is_round { at.x.hypot(at.y) } else { max(at.x.abs(), at.y.abs()) }
@@ -110,6 +55,10 @@ fn Shading.is_ink(self, scale: Scale, at: Point) -> Bool {
     or (@is_crossed and (along + 100.0) % (stroke + gap) < stroke)
 }
 
+fn Shading.flecks(self, page: Picture, dabs: [Dab], inside: Int, outside: Int) -> List<Point> {
+  page.flecks(dabs, (at, color) => color == if @radius_at(at) < 18.0 { inside } else { outside })
+}
+
 type Offset = Int where -10 <= it <= 10
 
 test "a shape that's hatched all over is one room, which a tap anywhere in it colors" (
@@ -119,22 +68,21 @@ test "a shape that's hatched all over is one room, which a tap anywhere in it co
   x: Offset,
   y: Offset,
 ) {
-  var page = opened(scale, stick, at => shading.is_ink(scale, at))
+  page = opened(scale, stick, at => shading.is_ink(scale, at))
 
   // A long stick cuts the sky into several rooms.
+  var sky = List<Dab>()
   for spot in 0..side * side {
-    if shading.radius_at(place_of(1, spot % side, spot / side)) > 23.0 {
-      page.dabs.push(Dab { spot, color: blue })
-    }
+    at = Point { x: F64(spot % side - side / 2) + 0.5, y: F64(spot / side - side / 2) + 0.5 }
+    if shading.radius_at(at) > 23.0 { sky.push(Dab { spot, color: blue }) }
   }
 
-  expect page.flecks(at => if shading.radius_at(at) < 18.0 { blank } else { blue }) == 0
-  page.tap(x, y, red)
-  shade = if page.is_solid_at(x, y) { blank } else { red }
-  expect page.flecks(at => if shading.radius_at(at) < 18.0 { shade } else { blue }) == 0
-  expect page.dabs.all(dab => put_back(page.tracing, page.plan.sketch, dab) == dab)
-  page.tap(x, y, red, tool: :wipe)
-  expect page.flecks(at => if shading.radius_at(at) < 18.0 { blank } else { blue }) == 0
+  expect shading.flecks(page, sky, blank, blue) == []
+  tapped = page.tap(x, y, red)
+  filled = apply(page.plan, sky, :fill, tapped)
+  expect shading.flecks(page, filled, if is_solid_at(page, x, y) { blank } else { red }, blue) == []
+  expect filled.all(dab => put_back(page.tracing, page.plan.sketch, dab) == dab)
+  expect shading.flecks(page, apply(page.plan, filled, :wipe, tapped), blank, blue) == []
 }
 
 test "a tap on a thick stroke near the outline colors the patch" {
@@ -147,9 +95,8 @@ test "a tap on a thick stroke near the outline colors the patch" {
     outline: 0,
   }
 
-  var page = opened(1, 2, at => shading.is_ink(1, at))
-  page.tap(10, 9, red)
-  expect page.flecks(at => if shading.radius_at(at) < 18.0 { red } else { blank }) == 0
+  page = opened(1, 2, at => shading.is_ink(1, at))
+  expect shading.flecks(page, page.tap(10, 9, red), red, blank) == []
 }
 
 test "a tap on a blot of solid ink in a patch colors nothing" {
@@ -163,7 +110,7 @@ test "a tap on a blot of solid ink in a patch colors nothing" {
   }
 
   page = opened(1, 2, at => shading.is_ink(1, at))
-  expect page.is_solid_at(0, -2) and page.dabs_at(spot_at(0, -2), red).is_empty()
+  expect is_solid_at(page, 0, -2) and page.tap(0, -2, red).is_empty()
 }
 
 test "a mark grows to a square, which stops at the page's edges" (
@@ -186,21 +133,19 @@ test "hatching that's open to a room fills from it, and no tap there colors the 
   // The strokes run out from a bare band, which is square to them.
   shading = Shading { is_round: true, is_crossed: false, slant, stroke, gap, outline: 0 }
   angle = between(0.0, 3.1416, slant)
-  var page = opened(scale, 8, at => {
+  page = opened(scale, 8, at => {
     is_bare = (at.y * angle.cos() - at.x * angle.sin()).abs() < 6.0 and shading.radius_at(at) < 18.0
     shading.is_ink(scale, at) and not is_bare
   })
 
-  page.tap(-24, -24, blue)
-  page.tap(0, 0, red)
   width = side * scale
-  layer = page.tracing.layer(paint(page.plan, page.dabs), width, width)
+  layer = page.layer(apply(page.plan, page.tap(-24, -24, blue), :fill, page.tap(0, 0, red)))
   for pixel in bucket(page.scan, width / 2 * width + width / 2) {
     expect layer[pixel] == red
     (x, y) = (pixel % width, pixel / width)
     if x % scale != scale / 2 or y % scale != scale / 2 { continue }
-    for dab in page.dabs_at(y / scale * side + x / scale, red) {
-      expect page.plan.room_of[dab.spot] != page.plan.room_of[spot_at(-24, -24)]
+    for dab in Aim.all.flat_map(aim => page.tap_spot(y / scale * side + x / scale, aim, red)) {
+      expect page.plan.room_of[dab.spot] != page.plan.room_of[page.spot_at(-24, -24)]
     }
   }
 }
@@ -218,10 +163,6 @@ fn bucket(scan: Scan, start: Int) -> Set<Int> {
 
   filled
 }
-
-fn Page.patch_count(self) -> Int { @tracing.patches?.starts.size else 0 }
-
-fn Page.color_at(self, x: Int, y: Int) -> Int { paint(@plan, @dabs)[spot_at(x, y)] }
 
 test "a doubled outline is never a patch, whatever its shape and its strokes" (
   shading: Shading,
@@ -244,7 +185,7 @@ test "a doubled outline is never a patch, whatever its shape and its strokes" (
 }
 
 // A black page, with slits that are one spot wide in these columns.
-fn slit(columns: [Int], length: Int) -> Page {
+fn slit(columns: [Int], length: Int) -> Picture {
   opened(1, 36, at => not (0.0 < at.y < F64(length) and columns.any(x => F64(x) + 0.5 == at.x)))
 }
 
@@ -265,49 +206,47 @@ fn is_in_box(at: Point, left: F64, right: F64) -> Bool {
 }
 
 test "hatched shapes that don't touch are two rooms, and the sky runs between them" (scale: Scale) {
-  var page =
+  page =
     opened(scale, 4, at => is_mesh(at) and (is_in_box(at, -21.0, -2.0) or is_in_box(at, 0.0, 19.0)))
-  page.tap(0, -20, blue)
-  page.tap(-10, 0, red)
+  dabs = apply(page.plan, page.tap(0, -20, blue), :fill, page.tap(-10, 0, red))
   expect page.plan.rooms.size == 3
-  expect page.flecks(at => {
-    if is_in_box(at, -21.0, -2.0) { red } else if is_in_box(at, 0.0, 19.0) { blank } else { blue }
-  }) == 0
+  expect page.flecks(dabs, (at, color) => {
+    if is_in_box(at, -21.0, -2.0) { return color == red }
+    color == if is_in_box(at, 0.0, 19.0) { blank } else { blue }
+  }) == []
 }
 
 test "a patch with a narrow waist is one room" (stick: ChosenStick, scale: Scale) {
-  var page =
-    opened(scale, stick, at => is_mesh(at) or (at.x.abs() < 8.0 and not (0.0 < at.y < 3.0)))
-  page.tap(-20, 0, red)
-  expect page.plan.rooms.size == 1 and page.flecks(_ => red) == 0
+  page = opened(scale, stick, at => is_mesh(at) or (at.x.abs() < 8.0 and not (0.0 < at.y < 3.0)))
+  expect page.plan.rooms.size == 1
+  expect page.flecks(page.tap(-20, 0, red), (_, color) => color == red) == []
 }
 
 test "a cell that's wide enough stays a room, in the middle of a patch" (stick: ChosenStick) {
-  var page = opened(1, stick, at => is_mesh(at) and not (1.0 < at.x < 6.0 and 1.0 < at.y < 6.0))
-  page.tap(-20, 0, red)
+  page = opened(1, stick, at => is_mesh(at) and not (1.0 < at.x < 6.0 and 1.0 < at.y < 6.0))
   expect page.plan.rooms.size == 2
-  expect page.flecks(at => if 1.0 < at.x < 6.0 and 1.0 < at.y < 6.0 { blank } else { red }) == 0
+  expect page.flecks(page.tap(-20, 0, red), (at, color) => {
+    color == if 1.0 < at.x < 6.0 and 1.0 < at.y < 6.0 { blank } else { red }
+  }) == []
 }
 
 test "two colors share a patch halfway between them, and don't run along its slivers" {
-  var page = opened(1, 8, at => (at.y + 30.0) % 3.0 < 1.0)
-  page.tap(-15, 1, red)
-  page.tap(14, 1, blue, tool: :share)
-  expect page.flecks(at => if at.x < 0.0 { red } else { blue }) == 0
+  page = opened(1, 8, at => (at.y + 30.0) % 3.0 < 1.0)
+  dabs = apply(page.plan, page.tap(-15, 1, red), :share, page.tap(14, 1, blue))
+  expect page.flecks(dabs, (at, color) => color == if at.x < 0.0 { red } else { blue }) == []
 }
 
 test "a slip over the edge of a patch doesn't count, either way" {
   for (from, to, left, right) in [(-25, 4, red, blank), (-25, 12, red, red), (-4, 25, blank, red)] {
-    var page = opened(1, 20, at => at.x > 0.0 and is_mesh(at))
-    trail = List.filled_by(to - from + 1, i => spot_at(from + i, 0))
-    page.dabs = dabs_for(page.plan, as_shown(page.tracing, page.plan, trail), red)
-    expect (page.color_at(-15, 0), page.color_at(15, 0)) == (i32(left), i32(right))
+    page = opened(1, 20, at => at.x > 0.0 and is_mesh(at))
+    flats = page.flats(page.drag([(from, 0), (to, 0)], red))
+    expect (flats[page.spot_at(-15, 0)], flats[page.spot_at(15, 0)]) == (i32(left), i32(right))
   }
 }
 
 test "an old dab on the outline of a patch stays on its own side" {
   // The outline is the last pixel of column 29, and the middle of that column is outside it.
   page = opened(4, 8, at => -0.25 < at.x < 0.0 or (at.x > 0.0 and (at.y + 30.0) % 2.0 < 0.5))
-  kept = put_back(page.tracing, page.plan.sketch, Dab { spot: spot_at(-1, 1), color: blue })
-  expect kept.map(dab => page.plan.room_of[dab.spot]) == page.plan.room_of[spot_at(-15, 0)]
+  kept = put_back(page.tracing, page.plan.sketch, Dab { spot: page.spot_at(-1, 1), color: blue })
+  expect kept.map(dab => page.plan.room_of[dab.spot]) == page.plan.room_of[page.spot_at(-15, 0)]
 }

@@ -33,6 +33,9 @@ pub fn scaled_to(scan: Scan, width: Int, height: Int) -> Scan {
   Scan(List.filled_by(4 * light.size, at => u8(light[at / 4] / counts[at / 4])), width, height)
 }
 
+// For a generated number that stands for a share of a range.
+pub fn between(low: F64, high: F64, share: u8) -> F64 { low + (high - low) * F64(share) / 255.0 }
+
 pub type Coordinate = Int where 0 <= it < 24
 
 // A level or an upright line, of which a few make a sketch with rooms and gaps.

@@ -1,11 +1,8 @@
 // An inked line at any slant runs through a shadow that's hatched in blue pencil. Positions are in
 // spots, along the line and out from it.
-import ./footing { Footing }
-import ./layer { blank, paint }
-import ./promises { open_picture }
-import ./samples { scaled_to, scanned }
-import ./stroke { dabs_along }
-import ./tracing { Tracing }
+import ./layer { blank }
+import ./pictures { Picture, square_picture }
+import ./samples { between }
 
 const red = 0xff0000
 
@@ -18,38 +15,23 @@ type ChosenStick = Int where 12 <= it <= 40
 // Each number is a share of its range.
 data Shadow { scale: Scale, stick: ChosenStick, slant: u8, line: u8, rim: u8 }
 
-data Page { plan: Plan, tracing: Tracing, scan: Scan }
-
-fn between(low: F64, high: F64, share: u8) -> F64 { low + (high - low) * F64(share) / 255.0 }
-
 fn Shadow.place(self, along: F64, out: F64) -> Point {
   angle = F64(@slant) / 40.0
-  Point {
-    x: 65.0 + along * angle.cos() - out * angle.sin(),
-    y: 65.0 + along * angle.sin() + out * angle.cos(),
-  }
+  Point { x: along * angle.cos() - out * angle.sin(), y: along * angle.sin() + out * angle.cos() }
 }
 
 // The shadow reaches from 12 to 40 on the near side of the line, and 40 on the far side.
-fn Shadow.open(self, has_pencil: Bool, limb: F64? = none) -> Page {
+fn Shadow.open(self, has_pencil: Bool, limb: F64?) -> Picture {
   (angle, half) = (F64(@slant) / 40.0, between(0.6, 2.0, @line))
-  scan = scanned(side * @scale, side * @scale, (x, y) => {
-    (right, down) = ((F64(x) + 0.5) / F64(@scale) - 65.0, (F64(y) + 0.5) / F64(@scale) - 65.0)
+  square_picture(side, side * @scale, @stick, origin: side / 2, at => {
     (along, out) =
-      (right * angle.cos() + down * angle.sin(), down * angle.cos() - right * angle.sin())
+      (at.x * angle.cos() + at.y * angle.sin(), at.y * angle.cos() - at.x * angle.sin())
     is_shaded = along.abs() < 45.0 and -between(12.0, 40.0, @rim) < out < 40.0
-    is_mesh = x / @scale % 3 == 0 or y / @scale % 3 == 0
+    is_mesh = (at.x + 65.0) % 3.0 < 1.0 or (at.y + 65.0) % 3.0 < 1.0
     out.abs() < half
       or (limb is some(width) and (out - width).abs() < half)
       or (has_pencil and is_shaded and is_mesh)
   })
-
-  (tracing, plan) = open_picture(scaled_to(scan, side, side), scan, @stick)
-  Page { plan, tracing, scan }
-}
-
-fn Page.dabs(self, stroke: [Point], ink: Scan) -> List<Dab> {
-  dabs_along(@tracing, @plan, ink, stroke, red)
 }
 
 // Whether each of these places out from the line is colored, if the switch is turned on before the
@@ -60,13 +42,12 @@ fn Shadow.colored(
   outs: [F64] = [-20.0, 20.0],
   limb: F64? = none,
 ) -> List<List<Bool>> {
-  (off, on) = (@open(true, limb: limb), @open(false, limb: limb))
+  on = @open(false, limb)
+  off = @open(true, limb).under(on)
   points = stroke.map(((along, out)) => @place(along, out))
-  [on.dabs(points, on.scan), off.dabs(points, on.scan)].map(dabs => {
-    flats = paint(on.plan, Footing(on.tracing, on.plan, dabs).all(dabs))
-    outs.map(
-      out => flats[@place(0.0, out).spot(side, side) else panic("it's on the page")] != blank
-    )
+  [on.scribble(points, red), off.scribble(points, red)].map(dabs => {
+    flats = on.flats(on.counted(dabs))
+    outs.map(out => flats[on.spot_under(@place(0.0, out))] != blank)
   })
 }
 
