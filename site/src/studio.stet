@@ -290,7 +290,7 @@ action trace_pixels(
   @next_tracing = traced
 
   // Neither a fence nor the switch may move a dab for good.
-  if @coloring.has_changed_walls() or not fencing.is_fence.is_empty() or ignores_pencil { return }
+  if @coloring.has_changed_walls() or traced.fenced is not none or ignores_pencil { return }
   dabs = @coloring.dabs.filter_map(dab => put_back(traced, sketch, dab))
   if dabs != @coloring.dabs {
     @coloring.dabs = dabs

@@ -222,8 +222,8 @@ fn fenced_doodle(seed: u32, width: PictureWidth, stick: Stick) -> Picture {
 
 test "no tap under a fence is refused" (seed: u32, width: PictureWidth, stick: ChosenStick) {
   page = fenced_doodle(seed, width, stick)
-  for spot, is_cut in page.tracing.is_cut {
-    if not is_cut { continue }
+  for spot in 0..page.plan.room_of.size {
+    if not page.tracing.is_cut_at(spot) { continue }
     for aim in Aim.all {
       expect (spot, page.tap_spot(spot, aim, red).is_empty()) == (spot, page.plan.rooms.is_empty())
     }

@@ -12,8 +12,8 @@ import ./walking { Direction, step }
 import ./walls { find_walls }
 
 pub type Fencing {
-  // Whether a fence runs over each spot. It's empty if there are no fences.
-  pub readonly is_fence: List<Bool> = [],
+  // Whether a fence runs over each spot, if there are any fences.
+  is_fence: List<Bool>? = none,
   // The picture's paper in those spots, and the part of it that's not on a stroke itself.
   pub readonly covered: List<Int> = [],
   pub readonly verges: List<Int> = [],
@@ -23,15 +23,18 @@ pub type Fencing {
 
 pub fn no_fences() -> Fencing { Fencing {} }
 
+// The spots that the fences run over, in the form that the claims below take.
+pub spec fn Fencing.marks(self) -> [Bool] { @is_fence else [] }
+
 // `width` and `height` are the grid's.
 pub fn Fencing.new(fences: [Fence], scan: Scan, width: Side, height: Side) -> Fencing {
   claim every fence in fences {
     if fence.pixels(scale_of(scan, width, height)) returns pixels {
-      are_marked(result.is_fence, scan, width, height, pixels)
+      are_marked(result.marks(), scan, width, height, pixels)
     }
   }
 
-  claim lists_paper(result.covered, result.is_fence, scan, width, height, scan.height)
+  claim lists_paper(result.covered, result.marks(), scan, width, height, scan.height)
   claim if fences.is_empty() { identical(result, no_fences()) }
 
   if fences.is_empty() { return no_fences() }
@@ -150,14 +153,15 @@ pub fn Fencing.walls(self, take bold: Scan, take scan: Scan) -> List<List<Bool>>
 
   // A fence is never dust.
   claim every y, row in result {
-    every x, is_wall in row { is_wall or @is_fence.get(y * row.size + x) != true }
+    every x, is_wall in row { is_wall or @marks().get(y * row.size + x) != true }
   }
 
+  is_fence = @is_fence else return find_walls(bold, @over(scan))
   var spots = List<Int>()
-  for spot, is_fence in @is_fence {
-    invariant every passed in 0..spot { spots.has(passed) or not @is_fence[passed] }
+  for spot, is_marked in is_fence {
+    invariant every passed in 0..spot { spots.has(passed) or not is_fence[passed] }
 
-    if is_fence { spots.push(spot) }
+    if is_marked { spots.push(spot) }
   }
 
   width = bold.width
@@ -179,12 +183,12 @@ pub fn Fencing.walls(self, take bold: Scan, take scan: Scan) -> List<List<Bool>>
 
 // The spots that no patch may have, if there are any fences. A patch takes in the inside of its
 // outline, and would get round a fence that stops there, so the cut goes on through that ink.
-pub fn Fencing.cuts(self, sketch: Sketch, has_sealed: [Bool], is_open: [Bool]) -> List<Bool> {
+pub fn Fencing.cuts(self, sketch: Sketch, has_sealed: [Bool], is_open: [Bool]) -> List<Bool>? {
   require has_sealed.size == sketch.size()
-  claim every spot, is_fence in @is_fence { result.get(spot) == true or not is_fence }
-  claim if identical(self, no_fences()) { result.is_empty() }
+  claim every spot, is_fence in @marks() { result?.get(spot) == true or not is_fence }
+  claim if identical(self, no_fences()) { result is none }
 
-  var is_cut = @is_fence
+  var is_cut = try @is_fence
   if @ends.is_empty() { return is_cut }
   is_close = grown(sketch, has_sealed)
   is_outside = List.filled_by(sketch.size(), spot => is_open[spot] or not is_close[spot])

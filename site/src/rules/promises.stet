@@ -27,9 +27,7 @@ part proofs/promises
 pub fn open_picture(bold: Scan, scan: Scan, stick: Stick, fences: [Fence] = []) -> (Tracing, Plan) {
   require stick > 0
   claim is_opened(result.0, result.1)
-  claim if fences.is_empty() {
-    identical(result.0.scan, scan) and result.0.is_cut.is_empty()
-  }
+  claim if fences.is_empty() { identical(result.0.scan, scan) and result.0.fenced is none }
 
   // Every line is still there, and each fence is one more, so the promises below hold for both.
   claim result.0.scan.width == scan.width and result.0.scan.height == scan.height

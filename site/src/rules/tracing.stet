@@ -23,6 +23,14 @@ const paper = -1
 const ink = -2
 const margin = -3
 
+// What's only worked out if there are fences.
+pub type Fenced {
+  // Whether a fence keeps the patches off each spot.
+  is_cut: List<Bool>,
+  // What each spot's middle is joined to, once the paper under the fences has its colors.
+  joined: List<i32>,
+}
+
 // `spots` has a margin of one pixel all round, so that a step needn't look out for the page's edge.
 pub type Tracing {
   pub readonly width: Span,
@@ -34,11 +42,7 @@ pub type Tracing {
   // For each spot of the grid, the one that its middle is joined to by paper, or `paper` or `ink`.
   joined: List<i32>,
   pub readonly patches: Patches?,
-  // Whether a fence keeps the patches off each spot. It's empty if there are no fences.
-  pub readonly is_cut: List<Bool>,
-  // What `joined` has, once the paper under the fences has its colors. It's empty if there are
-  // none.
-  joined_under_fences: List<i32>,
+  pub readonly fenced: Fenced?,
   // What it was traced from.
   pub readonly scan: ProofOnly<Scan>,
   pub readonly sketch: ProofOnly<Sketch>,
@@ -61,7 +65,7 @@ pub type Tracing {
     @patches,
     @sketch,
     sealed_spots(@scan, @sketch),
-    off_limits(open_spots(@sketch, @joined), @is_cut),
+    off_limits(open_spots(@sketch, @joined), @fenced?.is_cut),
   )
   claim every y in 0..@height {
     every x in 0..@width {
@@ -79,8 +83,8 @@ pub type Tracing {
 pub fn Tracing.new(scan: Scan, sketch: Sketch, fencing: Fencing = no_fences()) -> Tracing {
   require scan.width >= sketch.width and scan.height >= sketch.height
   claim identical(result.scan, scan) and identical(result.sketch, sketch)
-  claim every spot, is_fence in fencing.is_fence { result.is_cut_at(spot) or not is_fence }
-  claim if identical(fencing, no_fences()) { result.is_cut.is_empty() }
+  claim every spot, is_fence in fencing.marks() { result.is_cut_at(spot) or not is_fence }
+  claim if identical(fencing, no_fences()) { result.fenced is none }
 
   (width, height) = (scan.width, scan.height)
   var spots = seeded(scan, sketch)
@@ -100,7 +104,7 @@ pub fn Tracing.new(scan: Scan, sketch: Sketch, fencing: Fencing = no_fences()) -
   has_sealed = with_sealed_paper(spots, width, height, sketch)
   proof finds_sealed_spots(scan, sketch, spots, has_sealed)
   is_cut = fencing.cuts(sketch, has_sealed, is_open)
-  is_off_limits = List.filled_by(sketch.size(), spot => is_open[spot] or is_cut.get(spot) == true)
+  is_off_limits = List.filled_by(sketch.size(), spot => is_open[spot] or is_cut?.get(spot) == true)
   prove is_off_limits == off_limits(open_spots(sketch, joined), is_cut)
   patches = find_patches(sketch, has_sealed, is_off_limits)
   if patches is some(found) {
@@ -110,10 +114,10 @@ pub fn Tracing.new(scan: Scan, sketch: Sketch, fencing: Fencing = no_fences()) -
 
   // The paper under the fences comes before the lines, so no color gets to it from behind one.
   spec filled = spots
-  var joined_under_fences = List<i32>()
-  if not fencing.is_fence.is_empty() {
+  var fenced: Fenced? = none
+  if is_cut is some(cuts) {
     spread_under_fences(edit spots, edit shore, width, height, fencing, patches)
-    joined_under_fences = at_middles(spots, width, height, sketch)
+    fenced = Fenced { is_cut: cuts, joined: at_middles(spots, width, height, sketch) }
   }
 
   spec uncovered = spots
@@ -128,8 +132,7 @@ pub fn Tracing.new(scan: Scan, sketch: Sketch, fencing: Fencing = no_fences()) -
     open_pixels,
     joined,
     patches,
-    is_cut,
-    joined_under_fences,
+    fenced,
     scan: proof_only(scan),
     sketch: proof_only(sketch),
   }
@@ -475,7 +478,9 @@ pub fn Tracing.is_inside_patch(self, spot: Int) -> Bool {
   @patches is some(patches) and patches.patch_of[spot] != nobody and patches.floor.is_paper(spot)
 }
 
-pub fn Tracing.is_cut_at(self, spot: Int) -> Bool { @is_cut.get(spot) == true }
+pub fn Tracing.is_cut_at(self, spot: Int) -> Bool {
+  @fenced is some(fenced) and fenced.is_cut.get(spot) == true
+}
 
 // What a spot has at its middle: paper that's joined to a wide spot, paper that isn't, or ink.
 pub type Ground = joined_to(Size) | sealed | inked
@@ -484,9 +489,7 @@ pub fn Tracing.ground_at(self, spot: Int) -> Ground { ground_of(@joined[spot]) }
 
 // The same, once the paper under any fences has its colors.
 pub fn Tracing.ground_under_fences(self, spot: Int) -> Ground {
-  ground_of(
-    if @joined_under_fences.is_empty() { @joined[spot] } else { @joined_under_fences[spot] }
-  )
+  if @fenced is some(fenced) { ground_of(fenced.joined[spot]) } else { @ground_at(spot) }
 }
 
 fn ground_of(traced: Int) -> Ground {
@@ -584,8 +587,8 @@ pub spec fn marks_open_pixels(scan: Scan, sketch: Sketch, marks: [u8]) -> Bool {
 }
 
 // A fence is no more a stroke of hatching than a room's paper is.
-pub spec fn off_limits(is_open: [Bool], is_cut: [Bool]) -> [Bool] {
-  range_list(0, is_open.size).map(spot => is_open[spot] or is_cut.get(spot) == true)
+pub spec fn off_limits(is_open: [Bool], is_cut: List<Bool>?) -> [Bool] {
+  range_list(0, is_open.size).map(spot => is_open[spot] or is_cut?.get(spot) == true)
 }
 
 // Sealed paper in a patch has the patch's color. No pixel has that of any other narrow spot.
