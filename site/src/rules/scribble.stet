@@ -10,8 +10,8 @@ const dab_spacing = 6
 
 pub type Tool = fill | share | wipe
 
-// The dabs for a scribble that ran over these spots. It means each room that it got well inside,
-// so a slip just over a line doesn't count. The room that has most of it always counts.
+// The dabs for a scribble that ran over these spots. In each room that it means, they stay on the
+// trail where the stick fits, or all along it in a patch. If that leaves none, they're walked out.
 pub fn dabs_for(plan: Plan, trail: [Int], color: Color) -> List<Dab> {
   claim every dab in result { dab.color == color and is_touched(plan, trail, dab.spot) }
 
@@ -25,44 +25,47 @@ pub fn dabs_for(plan: Plan, trail: [Int], color: Color) -> List<Dab> {
     if is_on_paper(plan, spot) { not result.is_empty() }
   }
 
-  var meant = trail.filter(spot => is_well_inside(plan, spot))
-  if spot_in_main_room(plan, trail) is some(spot) { meant.push(spot) }
+  meant = meant_spots(plan, trail)
 
   // An outline can run through a patch, so there the dabs stay just where the scribble went.
-  patches = patches_among(plan, meant + trail.filter(spot => plan.is_roomy(spot)))
-  prove every room in patches { room >= 0 }
+  patches = patches_among(plan, meant)
+  in_place = trail.filter(spot => {
+    plan.is_roomy(spot) or (plan.floor.is_paper(spot) and patches.has(plan.room_of[spot]))
+  })
 
-  var spots = List<Int>(), counts = Map<i32, Int>()
-  for done, spot in trail {
-    invariant every chosen in spots { is_touched(plan, trail, chosen) }
-    invariant every passed in trail[..done] {
-      if is_in_the_open(plan, passed) { counts.has(plan.room_of[passed]) }
-    }
+  var spots = spaced_out(plan, in_place), served = Set.of(spots.map(spot => plan.room_of[spot]))
+  for spot in meant {
+    if served.add(plan.room_of[spot]) { spots.append(walked_out(plan, trail, spot)) }
+  }
 
-    is_in_patch = plan.floor.is_paper(spot) and patches.has(plan.room_of[spot])
-    if not is_in_patch and not plan.is_roomy(spot) { continue }
+  spots.map(spot => Dab { spot, color })
+}
+
+// The spots that show which rooms a scribble means. Those are the ones that it got well inside, so
+// a slip just over a line doesn't count, and always the one that has most of it.
+fn meant_spots(plan: Plan, trail: [Int]) -> List<Int> {
+  claim every spot in result { trail.has(spot) and is_on_paper(plan, spot) }
+  claim not result.is_empty() or every spot in trail { not is_on_paper(plan, spot) }
+
+  var meant = trail.filter(spot => plan.is_roomy(spot) or is_well_inside(plan, spot))
+  if spot_in_main_room(plan, trail) is some(spot) { meant.push(spot) }
+
+  meant
+}
+
+// The first of the spots in each room, and one in every few after that.
+fn spaced_out(plan: Plan, spots: [Int]) -> List<Int> {
+  claim every spot in result { spots.has(spot) }
+  claim every spot in spots { has_spot_in(plan, result, plan.room_of[spot]) }
+
+  var chosen = List<Int>(), counts = Map<i32, Int>()
+  for spot in spots {
     edit count = counts.get_or_insert(plan.room_of[spot], 0)
-    if count % dab_spacing == 0 { spots.push(spot) }
+    if count % dab_spacing == 0 { chosen.push(spot) }
     count += 1
   }
 
-  for done, spot in meant {
-    invariant every chosen in spots { is_touched(plan, trail, chosen) }
-    invariant every room, _ in counts { has_spot_in(plan, spots, room) }
-    invariant every passed in trail {
-      if is_in_the_open(plan, passed) { counts.has(plan.room_of[passed]) }
-    }
-
-    invariant done == 0 or not spots.is_empty()
-
-    if counts.has(plan.room_of[spot]) { continue }
-    counts[plan.room_of[spot]] = 1
-    spots.append(walked_out(plan, trail, spot))
-  }
-
-  dabs = spots.map(spot => Dab { spot, color })
-  prove every room, _ in counts { has_any_dab(plan, dabs, room) }
-  dabs
+  chosen
 }
 
 fn patches_among(plan: Plan, spots: [Int]) -> Set<i32> {
@@ -133,8 +136,9 @@ fn walked_out(plan: Plan, trail: [Int], first: Int) -> List<Int> {
   spots
 }
 
-// The dog can't start in a corner, since its stick wouldn't fit there, so it walks out. As the crow
-// flies, the nearest spot may be behind the corner's wall.
+// A dab that was left in a corner could be in another room once the stick has changed, so it goes
+// to where the stick fits. That's found by walking, since as the crow flies the nearest such spot
+// may be behind the corner's wall.
 fn nearest_roomy_spot(plan: Plan, corner: Int) -> Int {
   proved require is_on_paper(plan, corner)
   claim may_start_for(plan, corner, result)
