@@ -1,10 +1,8 @@
 // Lays fences over a picture and its grid. While the rooms are found, each spot that a fence runs
 // over is solid ink. That's on copies, and the tracing then gives back the paper that was covered.
 import ./fence { Fence }
-import ./hatching { reach }
 import ./lines { walls_off_lines }
-import ./patches { grown }
-import ./point { Point }
+import ./nearby { grown, reach }
 import ./scaling { under_middle, under_middles }
 import ./scan { Scan }
 import ./sketch { Side, Sketch }
@@ -29,7 +27,7 @@ pub spec fn Fencing.marks(self) -> [Bool] { @is_fence else [] }
 // `width` and `height` are the grid's.
 pub fn Fencing.new(fences: [Fence], scan: Scan, width: Side, height: Side) -> Fencing {
   claim every fence in fences {
-    if fence.pixels(scale_of(scan, width, height)) returns pixels {
+    if fence.pixels(scan.pixels_per_spot(width, height)) returns pixels {
       are_marked(result.marks(), scan, width, height, pixels)
     }
   }
@@ -42,7 +40,7 @@ pub fn Fencing.new(fences: [Fence], scan: Scan, width: Side, height: Side) -> Fe
   var is_fence = List.filled(width * height, false), strokes = Set<Int>(), ends = List<Int>()
   for fence in fences {
     spec before = is_fence
-    pixels = fence.pixels(scale_of(scan, width, height))
+    pixels = fence.pixels(scan.pixels_per_spot(width, height))
     for i, (x, y) in pixels {
       invariant is_fence.size == before.size
         and every spot, was in before { is_fence[spot] or not was }
@@ -102,11 +100,6 @@ pub spec fn lists_paper(
       }
     }
   }
-}
-
-// How many of the picture's pixels there are to a spot, across and down.
-pub fn scale_of(scan: Scan, width: Side, height: Side) -> Point {
-  Point { x: F64(scan.width) / F64(width), y: F64(scan.height) / F64(height) }
 }
 
 fn paper_in(is_marked: [Bool], scan: Scan, width: Side, height: Side) -> List<Int> {

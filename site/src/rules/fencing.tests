@@ -2,11 +2,12 @@
 import ./footing { Footing }
 import ./gaps { find_gaps }
 import ./layer { Dab, blank }
-import ./patches { nearest_in_reach }
+import ./nearby { nearest_in_reach }
 import ./pictures { Picture, square_picture }
 import ./samples { between, fence_through }
 import ./scribble { apply }
 import ./stick { Stick }
+import ./point { Point }
 
 const red = 0xff0000
 const blue = 0x0000ff

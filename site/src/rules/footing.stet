@@ -2,7 +2,7 @@
 // dabs that are kept never move for them, and each is where it was when a fence comes down, or the
 // pencil is ignored again. Only `put_back` moves a dab for good.
 import ./layer { Dab }
-import ./patches { nearest_in_reach }
+import ./nearby { nearest_in_reach }
 import ./plan { Plan }
 import ./race { nobody }
 import ./scaling { under_middles }

@@ -1,23 +1,10 @@
 // What it means for hatching to be a patch. Nothing here runs: patches.stet is proved to follow it.
+import ./nearby { is_marked_at, is_near, reach }
 import ./sketch { Sketch }
 import ./walking { are_side_by_side }
 
-// A stroke that's up to twice this many spots thick is part of the hatching on each side of it.
-pub const reach = 3
-
 // Hatching is a patch if it fills a square of this side somewhere. A lone sliver is too narrow.
 pub const least_side = 8
-
-pub spec fn is_marked_at(sketch: Sketch, is_marked: [Bool], x: Int, y: Int) -> Bool {
-  0 <= x < sketch.width and 0 <= y < sketch.height and is_marked.get(y * sketch.width + x) == true
-}
-
-// Some marked spot is within reach, both across and down.
-pub spec fn is_near(sketch: Sketch, is_marked: [Bool], x: Int, y: Int) -> Bool {
-  any b in y - reach..=y + reach {
-    any a in x - reach..=x + reach { is_marked_at(sketch, is_marked, a, b) }
-  }
-}
 
 // The spot is no room's paper, and there's sealed paper near everything that's near it.
 pub spec fn is_hatched(

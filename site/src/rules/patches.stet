@@ -1,8 +1,7 @@
 // Finds the patches of close hatching. No speck or sliver in one is wide enough to be a room, so
 // they make one room together.
-import ./hatching {
-  are_linked, do_touch, is_corner, is_marked_at, is_near, is_part, least_side, reach,
-}
+import ./hatching { are_linked, do_touch, is_corner, is_part, least_side }
+import ./nearby { grown, is_grown_to, is_marked_at, is_near }
 import ./race { keeps_owners, nobody }
 import ./sketch { Sketch }
 import ./walking { are_side_by_side, step }
@@ -222,63 +221,6 @@ fn spread_patch(
     proof walking.has_four_steps(sketch, spot)
     done += 1
   }
-}
-
-// The steps across and down to each spot within reach, nearest first.
-const surroundings: List<(Int, Int)> = {
-  span = 2 * reach + 1
-  List
-    .filled_by(span * span, at => (at % span - reach, at / span - reach))
-    .sorted_by(((across, down)) => across * across + down * down)
-}
-
-// The nearest spot within reach that's wanted, which may be this one.
-pub fn nearest_in_reach(sketch: Sketch, spot: Int, is_wanted: fn(Int) -> Bool) -> Int? {
-  for (across, down) in surroundings {
-    (x, y) = (spot % sketch.width + across, spot / sketch.width + down)
-    if 0 <= x < sketch.width and 0 <= y < sketch.height and is_wanted(y * sketch.width + x) {
-      return y * sketch.width + x
-    }
-  }
-
-  none
-}
-
-// Whether each spot has a marked one within reach, both across and down.
-pub fn grown(sketch: Sketch, is_marked: [Bool]) -> List<Bool> {
-  proved require is_marked.size == sketch.size()
-  claim result.size == sketch.size()
-  claim every spot, is_reached in result {
-    is_reached == is_near(sketch, is_marked, spot % sketch.width, spot / sketch.width)
-  }
-
-  (width, height) = (sketch.width, sketch.height)
-  var is_reached = List.filled(sketch.size(), false)
-
-  // The search runs `reach` ahead, both ways. For each column, this is the last row that a mark
-  // which has been seen so far reaches.
-  var bottoms = List.filled(width, -1)
-  for y in 0..height + reach {
-    invariant is_grown_to(sketch, is_marked, is_reached, 0, y - reach)
-
-    var right = -1
-    for x in 0..width + reach {
-      invariant is_right(sketch, is_marked, x, y, right)
-      invariant bottoms.size == width and every column, bottom in bottoms {
-        is_bottom(sketch, is_marked, column, if column < x - reach { y + 1 } else { y }, bottom)
-      }
-
-      invariant is_grown_to(sketch, is_marked, is_reached, x - reach, y - reach)
-
-      if x < width and y < height and is_marked[y * width + x] { right = x + reach }
-      (column, row) = (x - reach, y - reach)
-      if column < 0 { continue }
-      if column <= right { bottoms[column] = y + reach }
-      if 0 <= row <= bottoms[column] { is_reached[row * width + column] = true }
-    }
-  }
-
-  is_reached
 }
 
 // The bottom right corner of each square of `least_side` that's all hatched.

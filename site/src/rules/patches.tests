@@ -4,7 +4,7 @@ import ./footing { put_back }
 import ./layer { Dab, blank }
 import ./pictures { Aim, Picture, square_picture }
 import ./point { Point }
-import ./samples { Coordinate, between, ruled }
+import ./samples { between }
 import ./scan { Scan }
 import ./scribble { apply }
 import ./stick { Stick }
@@ -111,17 +111,6 @@ test "a tap on a blot of solid ink in a patch colors nothing" {
 
   page = opened(1, 2, at => shading.is_ink(1, at))
   expect is_solid_at(page, 0, -2) and page.tap(0, -2, red).is_empty()
-}
-
-test "a mark grows to a square, which stops at the page's edges" (
-  marks: List<(Coordinate, Coordinate)>,
-) {
-  is_marked = List.filled_by(24 * 20, spot => marks.has((spot % 24, spot / 24)))
-  for spot, is_reached in grown(ruled([]), is_marked) {
-    expect is_reached == marks.any(((x, y)) => {
-      y < 20 and (x - spot % 24).abs() <= 3 and (y - spot / 24).abs() <= 3
-    })
-  }
 }
 
 test "hatching that's open to a room fills from it, and no tap there colors the sky" (

@@ -1,7 +1,7 @@
 // The page's promises about the picture itself, which follow from the claims of its steps.
 import ./color { Color }
 import ./fence { Fence }
-import ./fencing { Fencing, scale_of }
+import ./fencing { Fencing }
 import ./footing { put_back }
 import ./layer { Dab, blank, paint }
 import ./lines { side_of_spot, walls_off_lines }
@@ -36,7 +36,7 @@ pub fn open_picture(bold: Scan, scan: Scan, stick: Stick, fences: [Fence] = []) 
   }
 
   claim every fence in fences {
-    if fence.pixels(scale_of(scan, bold.width, bold.height)) returns pixels {
+    if fence.pixels(scan.pixels_per_spot(bold.width, bold.height)) returns pixels {
       every pixel in pixels {
         if scan.has_pixel(pixel.0, pixel.1) { is_barred(result.0, result.1, pixel.0, pixel.1) }
       }

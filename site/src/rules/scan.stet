@@ -1,6 +1,7 @@
 // A picture's ink, pixel by pixel. Scaling the picture to the dog's grid would fade its fine lines.
 import ./ink { always_paper, grey_of, ink_limit }
 import ./pencil { filtered_grey }
+import ./point { Point }
 import ./scaling { Span, under_middles }
 
 const white = 255
@@ -18,6 +19,11 @@ pub fn Scan.new(bytes: [u8], width: Span, height: Span, ignores_pencil: Bool = f
   scanner.read_tile(0, 0, width, height, bytes)
   (with_pencil, without_pencil) = scanner.finish()
   if ignores_pencil { without_pencil } else { with_pencil }
+}
+
+// Across and down, for a grid of this size.
+pub fn Scan.pixels_per_spot(self, grid_width: Int, grid_height: Int) -> Point {
+  Point { x: F64(@width) / F64(grid_width), y: F64(@height) / F64(grid_height) }
 }
 
 // Pixels are numbered row by row from the top left.

@@ -2,9 +2,8 @@
 // only slipped over it. A dab that's left there would color the far side once the pencil is
 // ignored, so the slips are found on the ink itself. `scale` is its pixels to a spot.
 import math { pi }
-import ./fencing { scale_of }
-import ./hatching { reach }
 import ./layer { Dab, has_any_dab }
+import ./nearby { reach }
 import ./plan { Plan }
 import ./point { Point, middle_of, spots_along }
 import ./scan { Scan }
@@ -46,7 +45,7 @@ fn meant_in_patch(plan: Plan, ink: Scan, dabs: [Dab]) -> List<Dab> {
   claim every dab in result { dabs.has(dab) }
   claim result.is_empty() == dabs.is_empty()
 
-  scale = scale_of(ink, plan.floor.width, plan.floor.height)
+  scale = ink.pixels_per_spot(plan.floor.width, plan.floor.height)
   places = dabs.map(dab => middle_of(dab.spot, plan.floor.width))
 
   // If the hatching is inked, the patch is one room whichever way the switch is.

@@ -3,7 +3,8 @@
 import ./fencing { Fencing, no_fences }
 import ./hatching { do_touch }
 import ./layer { blank }
-import ./patches { Patches, are_the_patches, find_patches, nearest_in_reach }
+import ./nearby { nearest_in_reach }
+import ./patches { Patches, are_the_patches, find_patches }
 import ./plan { nook_width }
 import ./race { nobody }
 import ./scaling { Span, under_middle, under_middles }

@@ -1,41 +1,5 @@
 part of patches
 
-spec fn is_near_in_row(sketch: Sketch, is_marked: [Bool], column: Int, y: Int) -> Bool {
-  any a in column - reach..=column + reach { is_marked_at(sketch, is_marked, a, y) }
-}
-
-// Of the rows above `y`, the last with a mark near this column reaches down to `bottom`.
-spec fn is_bottom(sketch: Sketch, is_marked: [Bool], column: Int, y: Int, bottom: Int) -> Bool {
-  -1 <= bottom < y + reach
-    and (bottom == -1 or is_near_in_row(sketch, is_marked, column, bottom - reach))
-    and every b in 0..y {
-      b + reach <= bottom or not is_near_in_row(sketch, is_marked, column, b)
-    }
-}
-
-// The same for the marks to the left of `x` in one row.
-spec fn is_right(sketch: Sketch, is_marked: [Bool], x: Int, y: Int, right: Int) -> Bool {
-  -1 <= right < x + reach
-    and (right == -1 or is_marked_at(sketch, is_marked, right - reach, y))
-    and every a in 0..x {
-      a + reach <= right or not is_marked_at(sketch, is_marked, a, y)
-    }
-}
-
-// The answers are right up to this place in the rows, and false from there on.
-spec fn is_grown_to(
-  sketch: Sketch,
-  is_marked: [Bool],
-  is_reached: [Bool],
-  column: Int,
-  row: Int,
-) -> Bool {
-  is_reached.size == sketch.size() and every spot, answer in is_reached {
-    (x, y) = (spot % sketch.width, spot / sketch.width)
-    answer == ((y < row or (y == row and x < column)) and is_near(sketch, is_marked, x, y))
-  }
-}
-
 // The column has just this many marks in a row, counting up from the row above `y`.
 spec fn is_height(sketch: Sketch, is_marked: [Bool], x: Int, y: Int, height: Int) -> Bool {
   0 <= height <= y
