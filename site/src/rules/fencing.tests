@@ -4,10 +4,10 @@ import ./gaps { find_gaps }
 import ./layer { Dab, blank }
 import ./nearby { nearest_in_reach }
 import ./pictures { Picture, square_picture }
+import ./point { Point }
 import ./samples { between, fence_through }
 import ./scribble { apply }
 import ./stick { Stick }
-import ./point { Point }
 
 const red = 0xff0000
 const blue = 0x0000ff

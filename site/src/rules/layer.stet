@@ -4,7 +4,7 @@ import json { Json }
 import ./color { Color }
 import ./necks { rooms_less_necks }
 import ./plan { Plan, room_width }
-import ./race { Race, is_in_reach, is_way, keeps_owners, nobody }
+import ./race { Race, is_in_reach, is_way, nobody }
 import ./stick { clearance_for }
 import ./walking { any_paper, can_walk }
 

@@ -3,11 +3,14 @@
 // The strips by the walls and the corners have none, so a bare room is the same at any stick.
 import ./plan { Plan, room_width }
 import ./race { nobody }
-import ./stick { Stick, longest_stick }
+import ./stick { Stick, longest_fit, longest_stick }
 
 // The steps across and down to a spot's neighbors, in a ring. The even ones are at its sides.
 const across = [1, 1, 0, -1, -1, -1, 0, 1]
 const down = [0, 1, 1, 1, 0, -1, -1, -1]
+
+// With a bit for each place in the ring, these are the four at the sides.
+const at_sides: u8 = 0b0101_0101
 
 // Each spot's room, or `nobody` for a neck. Only the rooms that have a start are looked at.
 pub fn rooms_less_necks(plan: Plan, starts: [Int]) -> List<i32> {
@@ -43,7 +46,7 @@ fn find_necks(plan: Plan, is_wanted: [Bool]) -> List<i32> {
     if plan.floor.fits(room_width(plan.rooms[room].stick), spot) {
       is_open[spot] = true
     } else {
-      by_stick[(4 * Int(plan.floor.clearance[spot]) - 1).isqrt()].push(i32(spot))
+      by_stick[longest_fit(plan.floor.clearance[spot])].push(i32(spot))
     }
   }
 
@@ -70,7 +73,7 @@ fn open_up(edit is_open: List<Bool>, plan: Plan, stick: Stick, take front: List<
     done += 1
     if is_open[spot] { continue }
     ring = open_neighbors(is_open, plan, spot)
-    if ring & 0x55 != 0 and (not joins_two_sides(ring) or plan.is_roomy(spot)) {
+    if ring & at_sides != 0 and (not joins_two_sides(ring) or plan.is_roomy(spot)) {
       open_spot(edit is_open, edit front, plan, stick, spot)
     }
   }
@@ -106,7 +109,7 @@ fn for_neighbors(plan: Plan, spot: Int, visit: fn(Int, Int)) {
 // doesn't go on round the corner to the next.
 fn joins_two_sides(ring: u8) -> Bool {
   goes_on = ring.rotate_right(1) & ring.rotate_right(2)
-  (ring & ~goes_on & 0x55).count_ones() > 1
+  (ring & ~goes_on & at_sides).count_ones() > 1
 }
 
 expect [0b0000_0001, 0b0000_0111, 0b1100_0001, 0b1111_1111].all(

@@ -62,29 +62,31 @@ pub spec fn is_inner(sketch: Sketch, patch_of: [i32], spot: Int) -> Bool {
     }
 }
 
-// `has_sealed` marks the spots where the picture has some paper that isn't joined to any room, and
-// `is_open` the grid's paper that is. Beside a fine line, a spot can be both.
-pub fn find_patches(sketch: Sketch, has_sealed: [Bool], is_open: [Bool]) -> Patches? {
-  require has_sealed.size == sketch.size() and is_open.size == sketch.size()
-  claim are_the_patches(result, sketch, has_sealed, is_open)
+// `has_sealed` marks the spots where the picture has some paper that isn't joined to any room.
+// `is_off_limits` marks those that no patch may take: the grid's paper that is joined to one, and
+// the fences. Beside a fine line, a spot can be both.
+pub fn find_patches(sketch: Sketch, has_sealed: [Bool], is_off_limits: [Bool]) -> Patches? {
+  require has_sealed.size == sketch.size() and is_off_limits.size == sketch.size()
+  claim are_the_patches(result, sketch, has_sealed, is_off_limits)
 
   // Growing the sealed paper and shrinking it again fills in the strokes between.
   is_close = grown(sketch, has_sealed)
   is_outside = grown(sketch, is_close.map(it => not it))
-  is_hatched = List.filled_by(sketch.size(), spot => not is_open[spot] and not is_outside[spot])
+  is_hatched =
+    List.filled_by(sketch.size(), spot => not is_off_limits[spot] and not is_outside[spot])
 
   corners = square_corners(sketch, is_hatched)
-  proof finds_corners(sketch, has_sealed, is_open, is_close, is_outside, is_hatched, corners)
+  proof finds_corners(sketch, has_sealed, is_off_limits, is_close, is_outside, is_hatched, corners)
 
   var starts = List<Int>()
   var patch_of = List.filled(sketch.size(), i32(nobody)), sources = patch_of
   for tried, start in corners {
-    invariant is_linked_up(sketch, has_sealed, is_open, starts, patch_of, sources)
+    invariant is_linked_up(sketch, has_sealed, is_off_limits, starts, patch_of, sources)
     invariant every corner in corners[..tried] { patch_of[corner] != nobody }
 
     if patch_of[start] != nobody { continue }
     starts.push(start)
-    spread_patch(edit patch_of, edit sources, starts, sketch, has_sealed, is_open, is_close)
+    spread_patch(edit patch_of, edit sources, starts, sketch, has_sealed, is_off_limits, is_close)
   }
 
   if starts.is_empty() { return none }
@@ -98,55 +100,60 @@ pub spec fn are_the_patches(
   found: Patches?,
   sketch: Sketch,
   has_sealed: [Bool],
-  is_open: [Bool],
+  is_off_limits: [Bool],
 ) -> Bool {
-  patches = found
-    else return every spot in 0..sketch.size() { not is_corner(sketch, has_sealed, is_open, spot) }
+  patches = found else return every spot in 0..sketch.size() {
+    not is_corner(sketch, has_sealed, is_off_limits, spot)
+  }
+
   patches.has_floor_of(sketch)
     and (every spot, patch in patches.patch_of {
-      patch != nobody or not is_corner(sketch, has_sealed, is_open, spot)
+      patch != nobody or not is_corner(sketch, has_sealed, is_off_limits, spot)
     })
     and (every patch, start in patches.starts {
-      is_corner(sketch, has_sealed, is_open, start) and patches.patch_of[start] == patch
+      is_corner(sketch, has_sealed, is_off_limits, start) and patches.patch_of[start] == patch
     })
-    and is_linked_up(sketch, has_sealed, is_open, patches.starts, patches.patch_of, patches.sources)
-    and is_whole(sketch, has_sealed, is_open, patches.patch_of, patches.sources)
+    and is_linked_up(
+      sketch, has_sealed, is_off_limits, patches.starts, patches.patch_of, patches.sources,
+    )
+    and is_whole(sketch, has_sealed, is_off_limits, patches.patch_of, patches.sources)
 }
 
 // Each spot with a source is linked to the start of that source's patch. It's in the patch itself,
-// unless it's a room's paper.
+// unless it's off limits.
 pub spec fn is_linked_up(
   sketch: Sketch,
   has_sealed: [Bool],
-  is_open: [Bool],
+  is_off_limits: [Bool],
   starts: [Int],
   patch_of: [i32],
   sources: [i32],
 ) -> Bool {
-  patch_of.size == sources.size == is_open.size == sketch.size() and every spot, source in sources {
-    if source == nobody {
-      patch_of[spot] == nobody
-    } else {
-      0 <= source < patch_of.size
-        and 0 <= patch_of[source] < starts.size
-        and is_part(sketch, has_sealed, is_open, spot)
-        and are_linked(sketch, has_sealed, is_open, starts[patch_of[source]], spot)
-        and if is_open[spot] { patch_of[spot] == nobody } else { source == spot }
+  patch_of.size == sources.size == is_off_limits.size == sketch.size()
+    and every spot, source in sources {
+      if source == nobody {
+        patch_of[spot] == nobody
+      } else {
+        0 <= source < patch_of.size
+          and 0 <= patch_of[source] < starts.size
+          and is_part(sketch, has_sealed, is_off_limits, spot)
+          and are_linked(sketch, has_sealed, is_off_limits, starts[patch_of[source]], spot)
+          and if is_off_limits[spot] { patch_of[spot] == nobody } else { source == spot }
+      }
     }
-  }
 }
 
 // Parts that touch have their sources in the same patch.
 pub spec fn is_whole(
   sketch: Sketch,
   has_sealed: [Bool],
-  is_open: [Bool],
+  is_off_limits: [Bool],
   patch_of: [i32],
   sources: [i32],
 ) -> Bool {
   every a in 0..sources.size {
     every b in 0..sources.size {
-      if sources[a] != nobody and do_touch(sketch, has_sealed, is_open, a, b) {
+      if sources[a] != nobody and do_touch(sketch, has_sealed, is_off_limits, a, b) {
         sources[b] != nobody and patch_of.get(sources[a]) == patch_of.get(sources[b])
       }
     }
@@ -160,20 +167,20 @@ fn spread_patch(
   starts: [Int],
   sketch: Sketch,
   has_sealed: [Bool],
-  is_open: [Bool],
+  is_off_limits: [Bool],
   is_close: [Bool],
 ) {
   proved require has_sealed.size == sketch.size()
     and is_grown_to(sketch, has_sealed, is_close, 0, sketch.height)
   proved require starts.size > 0
-    and is_linked_up(sketch, has_sealed, is_open, starts, patch_of, sources)
-  proved require is_whole(sketch, has_sealed, is_open, patch_of, sources)
+    and is_linked_up(sketch, has_sealed, is_off_limits, starts, patch_of, sources)
+  proved require is_whole(sketch, has_sealed, is_off_limits, patch_of, sources)
   proved require starts.last() is some(last)
-    and is_part(sketch, has_sealed, is_open, last)
-    and not is_open[last]
+    and is_part(sketch, has_sealed, is_off_limits, last)
+    and not is_off_limits[last]
     and patch_of[last] == nobody
-  claim is_linked_up(sketch, has_sealed, is_open, starts, patch_of, sources)
-  claim is_whole(sketch, has_sealed, is_open, patch_of, sources)
+  claim is_linked_up(sketch, has_sealed, is_off_limits, starts, patch_of, sources)
+  claim is_whole(sketch, has_sealed, is_off_limits, patch_of, sources)
   claim keeps_owners(old patch_of, patch_of)
     and patch_of[starts[starts.size - 1]] == starts.size - 1
 
@@ -182,33 +189,35 @@ fn spread_patch(
   var found: List<i32> = [start], done = 0
   sources[start] = start
   patch_of[start] = patch
-  proof hatching.links_to_itself(sketch, has_sealed, is_open, start)
+  proof hatching.links_to_itself(sketch, has_sealed, is_off_limits, start)
   while found.get(done) is some(spot) {
     invariant 0 <= done <= found.size
       and keeps_owners(old patch_of, patch_of)
       and patch_of[start] == patch
-    invariant is_linked_up(sketch, has_sealed, is_open, starts, patch_of, sources)
-    invariant is_spreading(sketch, has_sealed, is_open, patch_of, sources, patch, found, done)
+    invariant is_linked_up(sketch, has_sealed, is_off_limits, starts, patch_of, sources)
+    invariant is_spreading(sketch, has_sealed, is_off_limits, patch_of, sources, patch, found, done)
 
     for direction in 0..4 {
       invariant 0 <= done < found.size
         and found[done] == spot
         and keeps_owners(old patch_of, patch_of)
         and patch_of[start] == patch
-      invariant is_linked_up(sketch, has_sealed, is_open, starts, patch_of, sources)
-      invariant is_spreading(sketch, has_sealed, is_open, patch_of, sources, patch, found, done)
+      invariant is_linked_up(sketch, has_sealed, is_off_limits, starts, patch_of, sources)
+      invariant is_spreading(
+        sketch, has_sealed, is_off_limits, patch_of, sources, patch, found, done,
+      )
       invariant every tried in 0..direction {
         sources[step(sketch, spot, tried)] != nobody
-          or not is_part(sketch, has_sealed, is_open, step(sketch, spot, tried))
+          or not is_part(sketch, has_sealed, is_off_limits, step(sketch, spot, tried))
       }
 
       next = step(sketch, spot, direction)
-      belongs = has_sealed[next] or (is_close[next] and not is_open[next])
+      belongs = has_sealed[next] or (is_close[next] and not is_off_limits[next])
       if not belongs or sources[next] != nobody { continue }
-      proof hatching.links_on(sketch, has_sealed, is_open, start, spot, next)
+      proof hatching.links_on(sketch, has_sealed, is_off_limits, start, spot, next)
 
-      // An open spot stays its room's, so its sealed paper takes the color of one nearby.
-      if is_open[next] {
+      // The patch can't take this spot, so its sealed paper has the color of one nearby.
+      if is_off_limits[next] {
         sources[next] = sources[spot]
       } else {
         sources[next] = i32(next)

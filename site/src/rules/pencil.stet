@@ -15,7 +15,8 @@ pub fn filtered_grey(red: u8, green: u8, blue: u8) -> u8 {
   claim result >= grey_of(red, green, blue)
   claim red < green < blue or result == grey_of(red, green, blue)
 
-  // The harm: a pixel that's dark in every part is ink, whatever pencil it was drawn over.
+  // The harm: a pixel that's dark in every part is ink, whatever pencil it was drawn over. A dull
+  // blue's red is at least 2/5 of its blue, so an eighth of the difference adds at most 3/40.
   claim 40 * result <= 43 * max(red, max(green, blue))
 
   if not is_blue(red, green, blue, reddest_hue) { return grey_of(red, green, blue) }

@@ -49,7 +49,7 @@ fn meant_in_patch(plan: Plan, ink: Scan, dabs: [Dab]) -> List<Dab> {
   places = dabs.map(dab => middle_of(dab.spot, plan.floor.width))
 
   // If the hatching is inked, the patch is one room whichever way the switch is.
-  if not places.any(place => is_clear(ink, scale, place, widest_cell)) { return dabs }
+  if not places.any(place => has_no_ink_within(ink, scale, place, widest_cell)) { return dabs }
 
   // The stick fits this far from a line, or else that's halfway to the heart of the widest room.
   well_inside = min(plan.stick / 2, longest_stick / 4)
@@ -88,22 +88,27 @@ fn crosses_ink(ink: Scan, scale: Point, way: [Point]) -> Bool {
   })
 }
 
-// The place is close to a line, and there's paper beside it that's twice as far from any.
+// The place is close to a line, and there's paper beside it that's twice as far from any. So it's
+// less than halfway to the heart of its room, which is how scribble.stet tells a slip. A depth is a
+// distance from the nearest ink.
 fn is_by_line(ink: Scan, scale: Point, place: Point, well_inside: Int) -> Bool {
-  if is_clear(ink, scale, place, well_inside) { return false }
+  if has_no_ink_within(ink, scale, place, well_inside) { return false }
   var depth = 0
-  while is_clear(ink, scale, place, depth + 1) { depth += 1 }
+  while has_no_ink_within(ink, scale, place, depth + 1) { depth += 1 }
 
+  // Right on a line, twice the depth is nothing, and any cell of inked hatching would have that.
   deeper = max(2 * depth, reach)
+
+  // A stride straight out from the line ends `reach` deeper than it needs to. That's to spare for
+  // the nearest of eight directions, which is seldom straight out.
   stride = F64(deeper + reach - depth)
   List.filled_by(8, eighth => F64(eighth) * pi / 4.0).any(angle => {
     beside = Point { x: place.x + stride * angle.cos(), y: place.y + stride * angle.sin() }
-    is_clear(ink, scale, beside, deeper)
+    has_no_ink_within(ink, scale, beside, deeper)
   })
 }
 
-// Whether there's no ink within this many spots.
-fn is_clear(ink: Scan, scale: Point, place: Point, spots: Int) -> Bool {
+fn has_no_ink_within(ink: Scan, scale: Point, place: Point, spots: Int) -> Bool {
   (x, y, radius) = (place.x * scale.x, place.y * scale.y, F64(spots) * scale.x)
   for row in (y - radius).to_int_clamped(0, ink.height)..(y + radius).ceil()
       .to_int_clamped(0, ink.height) {

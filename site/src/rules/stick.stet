@@ -13,6 +13,14 @@ pub fn clearance_for(stick: Stick) -> Int {
   stick * stick / 4 + 1
 }
 
+// The other way round: the longest stick that fits on paper with this clearance.
+pub fn longest_fit(clearance: Int) -> Int {
+  require clearance >= 1
+  claim every stick in 0..=longest_stick { (stick <= result) == (4 * clearance > stick * stick) }
+
+  (4 * clearance - 1).isqrt()
+}
+
 // The sticks that a dog carries in turn, down to one that fits on any pixel of paper. Each is only
 // a fifth shorter than the last, so a color has its narrow parts before a rival's stick gets in.
 pub fn sticks_after(stick: Stick) -> List<Stick> {

@@ -29,7 +29,7 @@ spec fn lists_corners(sketch: Sketch, is_marked: [Bool], corners: [i32], end: In
 spec fn is_spreading(
   sketch: Sketch,
   has_sealed: [Bool],
-  is_open: [Bool],
+  is_off_limits: [Bool],
   patch_of: [i32],
   sources: [i32],
   patch: Int,
@@ -41,7 +41,7 @@ spec fn is_spreading(
   })
     and every a in 0..sources.size {
       every b in 0..sources.size {
-        if sources[a] != nobody and do_touch(sketch, has_sealed, is_open, a, b) {
+        if sources[a] != nobody and do_touch(sketch, has_sealed, is_off_limits, a, b) {
           if sources[b] == nobody {
             any place in done..found.size { found.get(place) is some(spot) and spot == a }
           } else {
@@ -55,28 +55,28 @@ spec fn is_spreading(
 proof fn finds_corners(
   sketch: Sketch,
   has_sealed: [Bool],
-  is_open: [Bool],
+  is_off_limits: [Bool],
   is_close: [Bool],
   is_outside: [Bool],
   is_hatched: [Bool],
   corners: [i32],
 ) {
-  require has_sealed.size == is_open.size == is_hatched.size == sketch.size()
+  require has_sealed.size == is_off_limits.size == is_hatched.size == sketch.size()
   require is_grown_to(sketch, has_sealed, is_close, 0, sketch.height)
   require is_grown_to(sketch, is_close.map(it => not it), is_outside, 0, sketch.height)
   require every spot, answer in is_hatched {
-    answer == (not is_open[spot] and not is_outside[spot])
+    answer == (not is_off_limits[spot] and not is_outside[spot])
   }
 
   require lists_corners(sketch, is_hatched, corners, sketch.size())
   claim every spot in corners {
-    is_corner(sketch, has_sealed, is_open, spot)
-      and is_part(sketch, has_sealed, is_open, spot)
-      and not is_open[spot]
+    is_corner(sketch, has_sealed, is_off_limits, spot)
+      and is_part(sketch, has_sealed, is_off_limits, spot)
+      and not is_off_limits[spot]
   }
 
   claim every spot in 0..sketch.size() {
-    if is_corner(sketch, has_sealed, is_open, spot) {
+    if is_corner(sketch, has_sealed, is_off_limits, spot) {
       any corner in corners { corner == spot }
     }
   }
@@ -94,7 +94,7 @@ proof fn finds_corners(
   prove every x: Int {
     every y: Int {
       is_marked_at(sketch, is_hatched, x, y)
-        == hatching.is_hatched(sketch, has_sealed, is_open, x, y)
+        == hatching.is_hatched(sketch, has_sealed, is_off_limits, x, y)
     }
   }
 }

@@ -401,14 +401,14 @@ proof fn leaves_no_paper_beside_patch(
   scan: Scan,
   sketch: Sketch,
   patches: Patches,
-  is_open: [Bool],
+  is_off_limits: [Bool],
   traced: [i32],
   filled: [i32],
 ) {
   spec width = scan.width
 
   require width >= sketch.width and scan.height >= sketch.height and is_traced(scan, sketch, traced)
-  require are_the_patches(patches, sketch, sealed_spots(scan, sketch), is_open)
+  require are_the_patches(patches, sketch, sealed_spots(scan, sketch), is_off_limits)
   require is_filled_to(traced, filled, sketch, patches, width, scan.height, 0, scan.height)
 
   claim every a in 0..filled.size {
@@ -431,7 +431,7 @@ proof fn leaves_no_paper_beside_patch(
     prove is_sealed(scan, sketch, x, y) and is_sealed(scan, sketch, next_x, next_y)
     neighbors_touch(width, scan.height, a, b)
     spots_touch(sketch, width, scan.height, x, y, next_x, next_y)
-    prove one == other or do_touch(sketch, sealed_spots(scan, sketch), is_open, one, other)
+    prove one == other or do_touch(sketch, sealed_spots(scan, sketch), is_off_limits, one, other)
   }
 }
 
@@ -439,7 +439,7 @@ proof fn keeps_its_rules(
   scan: Scan,
   sketch: Sketch,
   found: Patches?,
-  is_open: [Bool],
+  is_off_limits: [Bool],
   traced: [i32],
   filled: [i32],
   uncovered: [i32],
@@ -449,7 +449,7 @@ proof fn keeps_its_rules(
   spec width = scan.width
 
   require is_traced(scan, sketch, traced)
-    and are_the_patches(found, sketch, sealed_spots(scan, sketch), is_open)
+    and are_the_patches(found, sketch, sealed_spots(scan, sketch), is_off_limits)
   require is_filled_to(traced, filled, sketch, found, width, scan.height, 0, scan.height)
   require has_filled_in(filled, uncovered, found)
   require has_flowed(uncovered, spots, width, true)
@@ -477,7 +477,7 @@ proof fn keeps_its_rules(
     }
   }
 
-  shows_only_rooms(scan, sketch, found, is_open, traced, filled, uncovered, spots)
+  shows_only_rooms(scan, sketch, found, is_off_limits, traced, filled, uncovered, spots)
   leaves_no_hole(scan, sketch, traced, spots, shore)
 }
 
@@ -485,14 +485,14 @@ proof fn shows_only_rooms(
   scan: Scan,
   sketch: Sketch,
   found: Patches?,
-  is_open: [Bool],
+  is_off_limits: [Bool],
   traced: [i32],
   filled: [i32],
   uncovered: [i32],
   spots: [i32],
 ) {
   require is_traced(scan, sketch, traced)
-    and are_the_patches(found, sketch, sealed_spots(scan, sketch), is_open)
+    and are_the_patches(found, sketch, sealed_spots(scan, sketch), is_off_limits)
   require is_filled_to(traced, filled, sketch, found, scan.width, scan.height, 0, scan.height)
   require has_filled_in(filled, uncovered, found) and has_flowed(uncovered, spots, scan.width, true)
   claim every spot in spots { is_shown(sketch, found, spot) }
