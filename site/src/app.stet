@@ -16,6 +16,7 @@ import ./views/progress { Progress }
 import ./views/stick_panel { StickPanel }
 
 // These hold for every handler, action and task.
+claim never uses studio.take_step except [studio.set_stick, studio.set_dabs, studio.change_walls]
 claim never uses studio.set_dabs except [studio.release_dog, studio.release_pack, studio.wipe_all]
 
 claim never uses studio.change_walls except [

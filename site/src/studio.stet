@@ -140,32 +140,28 @@ fn save() {
   if @drawing is some(current) { @saved.set(current.key, @coloring) }
 }
 
-pub fn set_stick(stick: Stick) {
-  if stick == @coloring.stick { return }
-  playback.stop()
-  if not @is_trying_sticks { @history.record(@coloring) }
-  @is_trying_sticks = true
-  @coloring.stick = stick
+// Keeps a change, as a step for Undo. A change of stick that follows another joins its step.
+fn take_step(take changed: Coloring, is_stick: Bool = false) {
+  if not (is_stick and @is_trying_sticks) { @history.record(@coloring) }
+  @is_trying_sticks = is_stick
+  @coloring = changed
   save()
 }
 
+pub fn set_stick(stick: Stick) {
+  if stick == @coloring.stick { return }
+  playback.stop()
+  take_step(Coloring { ..@coloring, stick }, is_stick: true)
+}
+
 fn set_dabs(take dabs: List<Dab>) {
-  if dabs == @coloring.dabs { return }
-  @history.record(@coloring)
-  @is_trying_sticks = false
-  @coloring.dabs = dabs
-  @coloring.was_colored_with_fences = @coloring.has_met_fences()
-  @coloring.was_colored_without_pencil = @coloring.has_ignored_pencil()
-  save()
+  if dabs != @coloring.dabs { take_step(@coloring.with_dabs(dabs)) }
 }
 
 fn change_walls(take changed: Coloring) {
   if changed == @coloring { return }
   playback.stop()
-  @history.record(@coloring)
-  @is_trying_sticks = false
-  @coloring = changed
-  save()
+  take_step(changed)
 }
 
 pub fn put_up(fence: Fence) { change_walls(@coloring.with_fence(fence)) }

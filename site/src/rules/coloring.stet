@@ -29,13 +29,22 @@ pub fn Coloring.within(self, spot_count: Int) -> Coloring {
 }
 
 // Whether a fence could have left any dab on a wall.
-pub fn Coloring.has_met_fences(self) -> Bool { @was_colored_with_fences or not @fences.is_empty() }
+fn Coloring.has_met_fences(self) -> Bool { @was_colored_with_fences or not @fences.is_empty() }
 
 // The same for a turn of the switch for blue pencil.
-pub fn Coloring.has_ignored_pencil(self) -> Bool { @was_colored_without_pencil or @ignores_pencil }
+fn Coloring.has_ignored_pencil(self) -> Bool { @was_colored_without_pencil or @ignores_pencil }
 
 // If not, each dab is where it would be on the picture as it was drawn.
 pub fn Coloring.has_changed_walls(self) -> Bool { @has_met_fences() or @has_ignored_pencil() }
+
+pub fn Coloring.with_dabs(self, take dabs: List<Dab>) -> Coloring {
+  Coloring {
+    ..self,
+    dabs,
+    was_colored_with_fences: @has_met_fences(),
+    was_colored_without_pencil: @has_ignored_pencil(),
+  }
+}
 
 pub fn Coloring.ignoring_pencil(self, ignores_pencil: Bool) -> Coloring {
   claim result.ignores_pencil == ignores_pencil
