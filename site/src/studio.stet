@@ -1,6 +1,5 @@
 // The drawing that's open, and what has been done to it.
 import storage
-import worker
 import extra/undo
 import ./artwork { Artwork }
 import ./canvases { bytes_of }
@@ -9,22 +8,17 @@ import ./playback
 import ./rules/color { Color }
 import ./rules/coloring { Coloring }
 import ./rules/fence { Fence, tapped }
-import ./rules/fencing { Fencing }
 import ./rules/footing { Footing, put_back, spots_on_pencil, undisturbed }
-import ./rules/gaps { Gap, find_gaps }
 import ./rules/layer { Dab, paint }
-import ./rules/lines { walls_off_lines }
 import ./rules/outing { Outing }
 import ./rules/pack { dabs_for_the_rest }
-import ./rules/plan { Plan }
 import ./rules/point { Point }
 import ./rules/scaling { Span }
-import ./rules/scan { Scan }
 import ./rules/scribble { Tool, apply, meets_any, rooms_with }
-import ./rules/sketch { Side, Sketch }
 import ./rules/stick { Stick }
 import ./rules/stroke { dabs_along }
 import ./rules/tracing { Tracing }
+import ./surveying { Survey }
 
 // Each drawing's coloring, by the drawing's key.
 live saved = storage.records<Coloring>("colorings", on.outside_change: follow_other_tab())
@@ -44,55 +38,43 @@ var is_trying_sticks = false
 
 // It's none until the drawing has been measured. After the stick, the fences or the switch for blue
 // pencil change, it's out of date for a moment.
-pub var floor_plan: Frozen<Plan>? = none
-
-// The tracing that goes with the plan, which is the same for any stick, the fences that both
-// have, and whether both ignore blue pencil.
-var tracing: Frozen<Tracing>? = none
-var standing = List<Fence>()
-var is_without_pencil = false
-
-// The tracing for the plan that's being made. It's none until it has been traced.
-var next_tracing: Frozen<Tracing>? = none
-
-pub var gaps = List<Gap>()
+pub var survey: Survey? = none
 
 // The plan and the dabs always fit the drawing that's open, whatever was under way when it opened.
 tested claim if @drawing is some(current) {
-  (if @floor_plan is some(plan) {
-    plan.sketch.width == current.width and plan.sketch.height == current.height
+  (if @survey is some(found) {
+    found.plan.sketch.width == current.width and found.plan.sketch.height == current.height
   }) and @coloring.dabs.all(dab => dab.spot < current.width * current.height)
 }
 
-live is_measured = @floor_plan is not none
-  and @standing == @coloring.fences
-  and @is_without_pencil == @coloring.ignores_pencil
+pub live is_ready = @survey is some(found)
+  and found.walls == @coloring.walls()
+  and found.plan.stick == @coloring.stick
 
-pub live is_ready = @is_measured and @floor_plan?.stick == @coloring.stick
+// Whether a fence or the switch may have put a wall in a dab's way. The rooms that are showing can
+// still have walls that the coloring has just lost.
+live has_changed_walls =
+  @coloring.has_changed_walls() or (@survey is some(found) and not found.walls.are_as_drawn())
 
-live footing = if @coloring.has_changed_walls() or not @standing.is_empty() or @is_without_pencil {
-  find_footing() else undisturbed()
-} else {
-  undisturbed()
-}
+live footing = if @has_changed_walls { find_footing() else undisturbed() } else { undisturbed() }
 
 // The dabs as they count, which isn't where they were put if a wall is in their way.
 pub live counted = @footing.all(@coloring.dabs)
 
-pub live room_count = @floor_plan?.rooms.size else 0
-pub live colored_count = @floor_plan.map(plan => rooms_with(plan, @counted).size) else 0
+pub live room_count = @survey?.plan.rooms.size else 0
+pub live colored_count = @survey.map(found => rooms_with(found.plan, @counted).size) else 0
 
-live flats: Frozen<List<i32>>? = @floor_plan.map(it => Frozen.of(paint(it, @counted)))
+live flats: Frozen<List<i32>>? = @survey.map(found => Frozen.of(paint(found.plan, @counted)))
 
 fn find_footing() -> Footing? {
-  (current, traced, plan) = (try @drawing, try @tracing, try @floor_plan)
-  on_pencil = if @coloring.was_colored_without_pencil and not @is_without_pencil {
-    spots_on_pencil(current.scan, current.scan_without_pencil, plan.sketch, @coloring.dabs)
+  (current, found) = (try @drawing, try @survey)
+  on_pencil = if @coloring.was_colored_without_pencil and not found.walls.ignores_pencil {
+    spots_on_pencil(current.scan, current.scan_without_pencil, found.plan.sketch, @coloring.dabs)
   } else {
     Set<Int>()
   }
 
-  Footing(traced, plan, @coloring.dabs, on_pencil: on_pencil)
+  Footing(found.tracing, found.plan, @coloring.dabs, on_pencil: on_pencil)
 }
 
 // The color of each pixel, at a size that the drawing is shown or saved at.
@@ -104,17 +86,14 @@ pub fn layer_at(width: Span, height: Span) -> List<i32>? {
       and down == height
   }
 
-  (try @tracing).layer(try @flats, width, height)
+  (try @survey).tracing.layer(try @flats, width, height)
 }
 
 pub fn open(take chosen: Artwork) {
   if @drawing?.key == chosen.key { return }
-  trace_pixels.stop()
   @drawing = chosen
   @openings += 1
-  @floor_plan = none
-  @tracing = none
-  @gaps = []
+  @survey = none
   start_from(saved_coloring())
 }
 
@@ -198,96 +177,30 @@ pub fn step_forward() {
   if @history.redo(edit @coloring) { save() }
 }
 
-task find_rooms {
-  restart on @openings, @coloring.stick, @coloring.fences, @coloring.ignores_pencil
+task keep_survey_up_to_date {
+  restart on @openings, @coloring.stick, @coloring.walls()
 
   current = @drawing else return
-  trace_pixels.stop()
-  @next_tracing = @tracing
   if @is_ready { return }
+  (walls, stick) = (@coloring.walls(), @coloring.stick)
 
   // The slider may still be moving.
-  if @floor_plan is some(last) and last.stick != @coloring.stick { await sleep(120ms) }
-  (fences, ignores_pencil) = (@coloring.fences, @coloring.ignores_pencil)
-  known = if @is_measured { @floor_plan?.sketch } else { none }
-  measured = known else await measure(current, fences, ignores_pencil)
-  length = @coloring.stick
-  var (plan, found) = await worker.run(() => survey(measured, length)) else survey(measured, length)
-  await until @next_tracing is not none
-  @tracing = @next_tracing
-  @standing = fences
-  @is_without_pencil = ignores_pencil
-  if @tracing?.patches is some(patches) { plan.add_patches(patches) }
+  if @survey is some(last) and last.plan.stick != stick { await sleep(120ms) }
 
-  // Two rooms may have met in a sliver that's now in a patch.
-  @gaps = found.filter(gap => plan.room_of[gap.sides.0] != plan.room_of[gap.sides.1])
-  @floor_plan = Frozen.of(plan)
-}
-
-fn survey(sketch: Frozen<Sketch>, stick: Stick) -> (Plan, List<Gap>) {
-  plan = Plan(sketch, stick)
-  found = find_gaps(plan)
-  (plan, found)
-}
-
-fn measure(current: Artwork, fences: List<Fence>, ignores_pencil: Bool) -> Frozen<Sketch> {
-  (width, height, scan) = (current.width, current.height, current.scan_for(ignores_pencil))
-  bytes = current.lines.bytes_at(width, height)
-  earlier = @floor_plan?.sketch
-  found =
-    await worker.run(() => read_sketch(bytes, scan, width, height, fences, ignores_pencil, earlier))
-  (measured, fencing) =
-    found else read_sketch(bytes, scan, width, height, fences, ignores_pencil, earlier)
-  sketch = Frozen.of(measured)
-  trace_pixels(scan, sketch, Frozen.of(fencing), ignores_pencil)
-  sketch
-}
-
-fn read_sketch(
-  bytes: [u8],
-  scan: Scan,
-  width: Side,
-  height: Side,
-  fences: [Fence],
-  ignores_pencil: Bool,
-  earlier: Frozen<Sketch>?,
-) -> (Sketch, Fencing) {
-  claim if result.1.over(scan) returns fenced {
-    walls_off_lines(result.0.ink, fenced, result.0.width, result.0.height)
-  }
-
-  fencing = Fencing(fences, scan, width, height)
-  walls = fencing.walls(Scan(bytes, width, height, ignores_pencil: ignores_pencil), scan)
-  sketch = if earlier is some(before) {
-    before.redrawn(walls)
+  if @survey is some(last) and last.walls == walls {
+    @survey = await last.with_stick(stick)
   } else {
-    Sketch(width, height, walls)
+    @survey = await surveying.survey(current, walls, stick, @survey?.plan.sketch)
+    move_old_dabs_off_walls()
   }
-
-  (sketch, fencing)
 }
 
-fn trace_fenced(scan: Scan, sketch: Sketch, fencing: Fencing) -> Tracing {
-  Tracing(fencing.over(scan), sketch, fencing: fencing)
-}
-
-// This goes on while the rooms are being found.
-action trace_pixels(
-  scan: Frozen<Scan>,
-  sketch: Frozen<Sketch>,
-  fencing: Frozen<Fencing>,
-  ignores_pencil: Bool,
-) {
-  restart if running
-
-  @next_tracing = none
-  found = await worker.run(() => trace_fenced(scan, sketch, fencing))
-  traced = Frozen.of(found else trace_fenced(scan, sketch, fencing))
-  @next_tracing = traced
-
+// This rewrites what's kept, and is no step for Undo.
+fn move_old_dabs_off_walls() {
   // Neither a fence nor the switch may move a dab for good.
-  if @coloring.has_changed_walls() or traced.fenced is not none or ignores_pencil { return }
-  dabs = @coloring.dabs.filter_map(dab => put_back(traced, sketch, dab))
+  if @has_changed_walls { return }
+  found = @survey else return
+  dabs = @coloring.dabs.filter_map(dab => put_back(found.tracing, found.plan.sketch, dab))
   if dabs != @coloring.dabs {
     @coloring.dabs = dabs
     save()
@@ -318,19 +231,18 @@ pub fn release_dog(stroke: List<Point>, tool: Tool, color: Color) {
 
   await wait_for_rooms()
   current = @drawing else return
-  plan = @floor_plan else return
-  traced = @tracing else return
-  fresh = dabs_along(traced, plan, current.scan_without_pencil, stroke, color)
+  found = @survey else return
+  fresh = dabs_along(found.tracing, found.plan, current.scan_without_pencil, stroke, color)
   if fresh.is_empty() {
     return hints.show("That's on a line. Scribble on the paper beside it.")
   }
 
-  if tool == :wipe and not meets_any(plan, @counted, fresh) {
+  if tool == :wipe and not meets_any(found.plan, @counted, fresh) {
     return hints.show("There's no color there to wipe off.")
   }
 
-  set_dabs(apply(plan, @coloring.dabs, tool, fresh, footing: @footing))
-  show_dogs(plan, fresh)
+  set_dabs(apply(found.plan, @coloring.dabs, tool, fresh, footing: @footing))
+  show_dogs(found, fresh)
 }
 
 pub fn release_pack() {
@@ -341,17 +253,17 @@ pub fn release_pack() {
 
   await wait_for_rooms()
   current = @drawing else return
-  plan = @floor_plan else return
+  found = @survey else return
   suggestions = current.suggestions.map(picture => bytes_of(picture, current.width, current.height))
   earlier = @coloring.dabs
-  fresh = dabs_for_the_rest(plan, @counted, suggestions)
+  fresh = dabs_for_the_rest(found.plan, @counted, suggestions)
   set_dabs(earlier + fresh)
-  show_dogs(plan, fresh)
+  show_dogs(found, fresh)
 }
 
-fn show_dogs(plan: Plan, fresh: [Dab]) {
+fn show_dogs(found: Survey, fresh: [Dab]) {
   if playback.wants_motion() and @flats is some(flats) {
-    playback.play(Outing(plan, @gaps, fresh, flats))
+    playback.play(Outing(found.plan, found.gaps, fresh, flats))
   }
 }
 

@@ -18,6 +18,13 @@ pub data Coloring {
 
 pub Coloring is Json
 
+// The part of a coloring that changes a picture's walls.
+pub data Walls { fences: List<Fence> = [], ignores_pencil: Bool = false }
+
+pub fn Walls.are_as_drawn(self) -> Bool { @fences.is_empty() and not @ignores_pencil }
+
+pub fn Coloring.walls(self) -> Walls { Walls { fences: @fences, ignores_pencil: @ignores_pencil } }
+
 // What's saved may have been made for a sketch of another size.
 pub fn Coloring.within(self, spot_count: Int) -> Coloring {
   claim result.stick == @stick and identical(result.fences, @fences)

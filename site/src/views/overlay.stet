@@ -49,7 +49,7 @@ view Railing(points: [Point]) {
 
 // The disc that the stick sweeps, which changes color where it would hit a line.
 view StickRing(at: Point) {
-  sketch = studio.floor_plan?.floor else return
+  sketch = studio.survey?.plan.floor else return
   spot = at.spot(sketch.width, sketch.height) else return
   stick = studio.coloring.stick
 
@@ -63,7 +63,9 @@ view StickRing(at: Point) {
 }
 
 view Gaps() {
-  <path class="gaps" d={studio.gaps.map(gap => path_through([gap.from, gap.to])).join(" ")}/>
+  gaps = studio.survey?.gaps else []
+
+  <path class="gaps" d={gaps.map(gap => path_through([gap.from, gap.to])).join(" ")}/>
 }
 
 // The earlier scribbles, from which a shared room's colors will race.
