@@ -29,16 +29,27 @@ pub fn dabs_for(plan: Plan, trail: [Int], color: Color) -> List<Dab> {
 
   // An outline can run through a patch, so there the dabs stay just where the scribble went.
   patches = patches_among(plan, meant)
+  prove every room in patches { room >= 0 }
   in_place = trail.filter(spot => {
     plan.is_roomy(spot) or (plan.floor.is_paper(spot) and patches.has(plan.room_of[spot]))
   })
 
   var spots = spaced_out(plan, in_place), served = Set.of(spots.map(spot => plan.room_of[spot]))
-  for spot in meant {
+  for done, spot in meant {
+    invariant every chosen in spots { is_touched(plan, trail, chosen) }
+    invariant every room in served { has_spot_in(plan, spots, room) }
+    invariant every passed in trail {
+      if is_in_the_open(plan, passed) { served.has(plan.room_of[passed]) }
+    }
+
+    invariant done == 0 or not spots.is_empty()
+
     if served.add(plan.room_of[spot]) { spots.append(walked_out(plan, trail, spot)) }
   }
 
-  spots.map(spot => Dab { spot, color })
+  dabs = spots.map(spot => Dab { spot, color })
+  prove every room in served { has_any_dab(plan, dabs, room) }
+  dabs
 }
 
 // The spots that show which rooms a scribble means. Those are the ones that it got well inside, so
