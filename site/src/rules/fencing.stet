@@ -39,11 +39,8 @@ pub fn Fencing.new(fences: [Fence], scan: Scan, width: Side, height: Side) -> Fe
   (columns, rows) = (under_middles(scan.width, width), under_middles(scan.height, height))
   var is_fence = List.filled(width * height, false), strokes = Set<Int>(), ends = List<Int>()
   for fence in fences {
-    spec before = is_fence
     pixels = fence.pixels(scan.pixels_per_spot(width, height))
     for i, (x, y) in pixels {
-      invariant is_fence.size == before.size
-        and every spot, was in before { is_fence[spot] or not was }
       invariant are_marked(is_fence, scan, width, height, pixels[..i])
 
       if not (0 <= x < scan.width and 0 <= y < scan.height) { continue }

@@ -53,6 +53,7 @@ pub fn grown(sketch: Sketch, is_marked: [Bool]) -> List<Bool> {
   // which has been seen so far reaches.
   var bottoms = List.filled(width, -1)
   for y in 0..height + reach {
+    // The rows that no unseen mark can reach have their answers.
     invariant is_grown_to(sketch, is_marked, is_reached, 0, y - reach)
 
     var right = -1

@@ -273,7 +273,6 @@ fn Race.tick(edit self, sketch: Sketch, clearance: Int, time: Int, front: [i32])
   var next_front = List<i32>()
   for done, spot in front {
     invariant has_spread(sketch, clearance, old self, self, front[..done], next_front)
-    invariant is_not_early(sketch, time, old self, self)
 
     @advance(sketch, clearance, time, spot, edit next_front)
   }

@@ -39,6 +39,7 @@ proof fn widens(before: Sketch, after: Sketch, spot: Int) {
 
   claim after.clearance[spot] >= before.clearance[spot]
 
+  // Any wall that's left was there before, so the nearest is no nearer.
   prove every x: Int {
     every y: Int {
       if is_wall(after.ink, x, y) { is_wall(before.ink, x, y) }

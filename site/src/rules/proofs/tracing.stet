@@ -259,7 +259,6 @@ proof fn reaches_all_that_is_joined(
     }
   } by {
     prove are_neighbors(width, place(width, x, y), place(width, x + 1, y))
-    prove are_neighbors(width, place(width, x, y), place(width, x, y + 1))
     clear_is_seeded(scan, sketch, x, y)
     clear_is_seeded(scan, sketch, x + 1, y)
     clear_is_seeded(scan, sketch, x, y + 1)

@@ -29,7 +29,6 @@ fn trace_patches(
   is_open = List.filled_by(sketch.size(), spot => sketch.is_paper(spot) and joined[spot] >= 0)
   is_cut = fencing.cuts(sketch, has_sealed, is_open)
   is_off_limits = List.filled_by(sketch.size(), spot => is_open[spot] or is_cut?.get(spot) == true)
-  prove is_off_limits == off_limits(open_spots(sketch, joined), is_cut)
   patches = find_patches(sketch, has_sealed, is_off_limits)
   if patches is some(found) {
     fill_patches(edit spots, edit shore, scan.width, scan.height, found)

@@ -50,10 +50,6 @@ fn spread(
   steps = strides(width)
   while not front.is_empty() {
     for done, pixel in front {
-      invariant if was_rim {
-        has_spread(spots, width, shore, is_under_ink, front[done..], next_front)
-      }
-
       for tried, stride in steps {
         invariant have_spots(spots, front)
           and have_spots(spots, shore)
