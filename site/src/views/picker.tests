@@ -1,4 +1,4 @@
-import test_tabs { css }
+import test_tabs { becomes_true, css }
 import ../steps {
   click_and_settle, flat_at, flats_at, open_page, pick_sketch, roof, scribble, sky, slide_stick,
   sun,
@@ -21,6 +21,31 @@ test "the lawn's color gets into just the kennels whose doors are wider than the
     expect flats_at(tab, kennels)
       == List<Text>.filled_by(6, i => if i < shut_out { "blank" } else { "e8a95b" })
   }
+}
+
+test "the first picture in README.md comes out as it says" {
+  set_time_limit(2m)
+  (leaf, tomato) = ("3f9e5a", "e5484d")
+  middle = (600.0, 450.0)
+  tab = open_page()
+  pick_sketch(tab, "Six doors")
+  expect tab.is_visible("0 of 19 rooms colored")
+  tab.click("Leaf")
+  scribble(tab, [middle])
+  expect flats_at(tab, kennels) == ["blank", "blank", "blank", leaf, leaf, leaf]
+  tab.click("Tomato")
+  scribble(tab, [(230.0, 390.0)])
+  expect tab.is_visible("2 of 19 rooms colored") and flat_at(tab, middle) == leaf
+  slide_stick(tab, 26)
+  expect flats_at(tab, kennels) == [tomato, "blank", leaf, leaf, leaf, leaf]
+  click_and_settle(tab, "Let the pack finish")
+  expect tab.is_visible("All colored in. Good dog!")
+  tab.click("Save")
+  tab.click("Just the color layer")
+  expect becomes_true(10s, () => tab.downloads().size == 1)
+  png = tab.downloads()[0]
+  expect png.name == "Six doors flats.png"
+  expect png.body.be32(16) == 2400 and png.body.be32(20) == 1800
 }
 
 test "the page counts the rooms and the gaps" {
