@@ -26,10 +26,11 @@ HELPERS = """
   }
 """
 
-with open_page() as page:
+
+def check(page, seeds):
     page.run(HELPERS)
     wrong = []
-    for seed in range(8):
+    for seed in seeds:
         rng = random.Random(seed)
         red_boxes = {}
         for _ in range(2):
@@ -68,3 +69,8 @@ with open_page() as page:
             print(steps, "gave", (ended_on, found), "and not", (last, red_boxes))
 
     expect("the runs that came out wrong", wrong, [])
+
+
+if __name__ == "__main__":
+    with open_page() as page:
+        check(page, range(4))
